@@ -22,6 +22,21 @@ pub spec fn lane(word: u64, i: Int) -> Int {
 
 pub spec fn is_clear(word: u64) -> Bool { word & guards == 0 }
 
+pub inline fn pack(a: Amount, b: Amount, c: Amount, d: Amount) -> u64 {
+  claim is_clear(result) by bits
+  claim lane(result, 0) == a and lane(result, 1) == b by bits
+  claim lane(result, 2) == c and lane(result, 3) == d by bits
+
+  u64(a) | (u64(b) << 16) | (u64(c) << 32) | (u64(d) << 48)
+}
+
+pub inline fn get(word: u64, i: Int) -> Amount {
+  require 0 <= i < lanes
+  claim if is_clear(word) { result == lane(word, i) } by bits
+
+  Int((word >> (16 * i)) & max_amount)
+}
+
 // Subtracts every lane at once. A lane keeps its guard if it had enough.
 pub inline fn surviving_guards(have: u64, need: u64) -> u64 {
   claim if is_clear(have) and is_clear(need) {
@@ -62,6 +77,20 @@ pub inline fn saturating_product(word: u64, factor: Amount) -> u64 {
   even = scale_halves(word & even_lanes, factor)
   odd = scale_halves((word >> 16) & even_lanes, factor)
   even | (odd <<% 16)
+}
+
+// Returns none if a lane is short and has no income. Only the lanes that are short need a division.
+pub inline fn ticks_to_afford(stock: u64, cost: u64, income: u64) -> Amount? {
+  var short = surviving_guards(stock, cost) ^ guards, ticks: Amount = 0
+  while short != 0 {
+    i = short.trailing_zeros() / 16
+    rate = u32(get(income, i))
+    if rate == 0 { return none }
+    ticks = max(ticks, Int(u32(get(cost, i) - get(stock, i)).ceil_div(rate)))
+    short &= short - 1
+  }
+
+  ticks
 }
 
 pub inline fn total(word: u64) -> Int {
