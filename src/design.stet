@@ -1,0 +1,42 @@
+// What the designer wrote, in plain numbers.
+import ./counts { Count, KindId }
+import ./word { Amount, max_amount }
+
+// Housing takes the last of the eight lanes.
+pub const max_resources = 7
+
+// The search keeps times in lanes too.
+pub const last_tick = max_amount
+
+pub type Tick = Amount
+
+pub data Resource { name: Text, start: Amount = 0, cap: Amount = 0 }
+
+// A kind of building or worker. `needs` has an item for each kind, and the other lists have one for
+// each resource.
+pub data Kind {
+  name: Text,
+  is_worker: Bool,
+  start: Count = 0,
+  limit: Count = 0,  // This includes those that the village starts with.
+  time: Tick = 0,    // This is 0 only for a kind that starts at its limit.
+  cost: List<Amount>,
+  needs: List<Count>,
+  workplace: KindId? = none,  // One of these is busy for as long as the job takes.
+  yields: List<Amount>,
+  stores: List<Amount>,
+  houses: Amount = 0,
+}
+
+pub data Goal { stock: List<Amount>, counts: List<Count> }
+
+pub data Design { resources: List<Resource>, kinds: List<Kind>, goal: Goal }
+
+// Workers need housing only in a design where something provides it.
+pub fn Design.has_housing(self) -> Bool { @kinds.any(kind => kind.houses > 0) }
+
+// One purchase, and the tick on which it's paid for and begun.
+pub data Step { kind: KindId, at: Tick }
+
+// `finish` is the tick on which the goal is met.
+pub data Plan { steps: List<Step>, finish: Tick }

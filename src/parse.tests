@@ -1,0 +1,99 @@
+const sample = """
+  # Names may be used before they're declared.
+  goal 1 hut, 30 wood
+  resource wood  start 20  cap 50
+  worker cutter  start 1  limit 3  time 4  cost 10 wood  uses hut  yields 2 wood
+  building hut
+    limit 2, time 6
+    needs 1 cutter  # A comment can end any line.
+    stores 25 wood
+  """
+
+fn error_of(text: Str) -> Text {
+  _ = design(text) catch e {
+    return if e.line is some(line) { "{line}: {e.message}" } else { e.message }
+  }
+
+  "no error"
+}
+
+test "every property is read" {
+  read = design(sample)
+  expect read.resources == [Resource { name: "wood", start: 20, cap: 50 }]
+  expect read.goal == Goal { stock: [30], counts: [0, 1] }
+  expect read.kinds[0] == Kind {
+    name: "cutter",
+    is_worker: true,
+    start: 1,
+    limit: 3,
+    time: 4,
+    cost: [10],
+    needs: [0, 0],
+    workplace: 1,
+    yields: [2],
+    stores: [0],
+  }
+
+  expect read.kinds[1] == Kind {
+    name: "hut",
+    is_worker: false,
+    limit: 2,
+    time: 6,
+    cost: [0],
+    needs: [1, 0],
+    yields: [0],
+    stores: [25],
+  }
+
+  expect not read.has_housing()
+  expect design("building hall start 1 limit 1 houses 5 goal 1 hall").kinds[0].houses == 5
+}
+
+test "a mistake is reported with its line" {
+  expect error_of("\nfarm") == "2: expected resource, building, worker or goal, but found 'farm'"
+  expect error_of("resource") == "1: expected a name, but the file ends"
+  expect error_of("resource 5") == "1: expected a name, but found '5'"
+  expect error_of("worker time") == "1: 'time' is a keyword, so it can't be a name"
+  expect error_of("resource a\nworker a") == "2: 'a' is declared twice"
+  expect error_of("resource a") == "1: a has no cap"
+  expect error_of("resource a time 1") == "1: expected one of start, cap, but found 'time'"
+  expect error_of("resource a cap 1 cap 2") == "1: 'cap' is given twice"
+  expect error_of("worker a") == "1: a has no limit"
+  expect error_of("worker a limit 1") == "1: a has no time"
+  expect error_of("worker a limit 1 start 2") == "1: a starts above its limit"
+  expect error_of("worker a time 0") == "1: expected a whole number from 1 to 32767, but found '0'"
+  expect error_of("worker a cost 1 a") == "1: expected a resource, but found 'a'"
+  expect error_of("worker a uses b") == "1: expected a building or a worker, but found 'b'"
+  expect error_of("worker a needs 1 a 2 a") == "1: a is listed twice"
+  expect error_of("resource a cap 1 goal 1 a\ngoal 1 a") == "2: there's already a goal"
+  expect error_of("") == "there's no goal"
+}
+
+test "a village can't start with more than it holds" {
+  expect error_of("resource a start 2 cap 1 goal 1 a") == "a starts at 2, but only 1 fits"
+  expect error_of("worker a start 2 limit 2 building b start 1 limit 1 houses 1 goal 1 a")
+    == "the village starts with 2 workers, but houses only 1"
+}
+
+test "a design that could outgrow a lane is refused" {
+  start = "resource a cap 1 goal 1 a building b time 1 limit 2"
+  too_much = "but a lane holds at most 32767"
+  expect error_of("{start} stores 16383 a") == "no error"
+  expect error_of("{start} stores 16384 a") == "the storage for a could reach 32769, {too_much}"
+  expect error_of("{start} yields 16384 a") == "the income of a could reach 32768, {too_much}"
+  expect error_of("{start} houses 16384") == "housing could reach 32768, {too_much}"
+  expect error_of("{start} needs 128 b") == "1: there can be at most 127 of b"
+  expect error_of("resource a cap 32768")
+    == "1: expected a whole number from 0 to 32767, but found '32768'"
+  expect error_of(List.filled_by(8, i => "resource r{i}").join("\n"))
+    == "8: the lanes have room for only 7 resources"
+  expect error_of(List.filled_by(33, i => "worker w{i}").join("\n"))
+    == "33: the lanes have room for only 32 kinds of building and worker"
+}
+
+test "damaged text is read or refused, without a panic" (position: u16, new_byte: u8?) {
+  var text = copy sample.bytes
+  at = Int(position) % text.size
+  if new_byte is some(byte) { text[at] = byte } else { text.truncate(at) }
+  _ = error_of(text.utf8_lossy())
+}
