@@ -1,0 +1,57 @@
+import ./design { Step }
+import ./parse
+
+const camp = """
+  resource wood    start 10  cap 20
+  building hall    start 1  limit 1  houses 3
+  worker cutter    start 1  limit 4  time 3  cost 4 wood  uses hall  yields 2 wood
+  building shed    limit 1  time 5  stores 20 wood  houses 1
+  building tower   limit 1  time 2  cost 30 wood  needs 1 shed
+  worker guard     limit 1  time 1  uses tower
+  goal 2 cutter
+  """
+const wood = 0
+const hall = 0
+const cutter = 1
+const shed = 2
+const tower = 3
+const guard = 4
+
+fn played(steps: [(Int, Int)], finish: Int) -> Timeline {
+  replay(parse.design(camp), Plan { steps: steps.map(((kind, at)) => Step { kind, at }), finish })
+}
+
+test "a legal plan gets its waits, its stocks and its overflow" {
+  timeline = played([(cutter, 0), (cutter, 3), (shed, 3), (cutter, 8), (tower, 11)], 11)
+  expect timeline.entries.map(entry => entry.waited) == [0, 3, 0, 5, 3, 0]
+  expect timeline.entries.map(entry => entry.stock_left[wood]) == [6, 8, 8, 16, 4, 4]
+  expect timeline.entries.map(entry => entry.held_up_by)
+    == [[], [:busy(hall)], [], [:housing], [:resource(wood)], []]
+  expect timeline.overflow == [12]
+}
+
+test "a plan can't spend what it doesn't have" {
+  expect played([(shed, 0), (tower, 9)], 20) fails Foul.too_early(1, [:resource(wood)])
+  expect played([(tower, 99)], 200) fails Foul.too_early(0, [:storage(wood), :unfinished(shed)])
+}
+
+test "a plan can't use what's unfinished or busy" {
+  expect played([(shed, 0), (tower, 10), (guard, 11)], 20) fails Foul.too_early(2, [
+    :unfinished(tower),
+  ])
+  expect played([(cutter, 0), (cutter, 2)], 20) fails Foul.too_early(1, [:busy(hall)])
+}
+
+test "a worker in training takes up housing" {
+  expect played([(cutter, 0), (cutter, 3), (cutter, 5)], 20) fails Foul.too_early(2, [
+    :housing,
+    :busy(hall),
+  ])
+}
+
+test "a plan has to keep to the limits, go forward in time and meet the goal" {
+  expect played([(shed, 0), (shed, 0)], 20) fails Foul.over_limit(1)
+  expect played([(shed, 1), (cutter, 0)], 20) fails Foul.out_of_order(1)
+  expect played([(cutter, 0)], 2) fails Foul.too_early(1, [:unfinished(cutter)])
+  expect played([(cutter, 0)], 3).entries[1].held_up_by == [:unfinished(cutter)]
+}
