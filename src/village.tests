@@ -1,0 +1,42 @@
+import ./design { Design, Goal }
+import ./parse
+import ./referee
+import ./samples { small_design }
+
+test "each purchase is made on the first tick that the referee allows" (
+  seed: u64,
+  picks: List<u8>,
+) {
+  full = small_design(seed, most: 3)
+  design = Design { ..full, goal: Goal { stock: [], counts: [] } }
+  rules = Rules.new(design)
+  var order = List<KindId>()
+  for pick in picks {
+    kind = design.kinds.size - 1 - Int(pick) % 4
+    has_room = design.kinds[kind].start + order.count(k => k == kind) < design.kinds[kind].limit
+    if has_room and schedule(rules, order + [kind], 500) is not none { order.push(kind) }
+  }
+
+  plan = schedule(rules, order, 500) else panic("each step was tried")
+  for entry in referee.replay(design, plan).entries {
+    expect entry.waited == 0 or not entry.held_up_by.is_empty()
+  }
+}
+
+test "a long wait at a full store doesn't leak into the next resource" {
+  rules = Rules.new(parse.design("""
+    resource wood cap 32767  resource stone cap 32767
+    building mill start 1 limit 1 yields 32767 wood
+    goal 1 stone
+    """))
+  var village = Village.at_start(rules)
+  village.advance_to(rules, 32_767)
+  expect village.stock.get(0) == 32_767 and village.stock.get(1) == 0
+  expect schedule(rules, [], 32_767) is none
+}
+
+test "the deadline is the last tick that counts" {
+  rules = Rules.new(parse.design("building hut limit 1 time 32767 goal 1 hut"))
+  expect schedule(rules, [0], 32_767)?.finish == 32_767
+  expect schedule(rules, [0], 32_766) is none
+}
