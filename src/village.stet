@@ -31,6 +31,27 @@ pub fn Village.settled(rules: Rules, finished: Counts) -> Village {
   Village { now: 0, stock: Stocks.empty(), income, storage, finished, idle: finished, jobs: [] }
 }
 
+// Becomes a settled village at a given time and stock. It keeps its memory for jobs.
+pub inline fn Village.reset(edit self, settled: Village, now: Tick, stock: Stocks) {
+  @now = now
+  @stock = stock
+  @income = settled.income
+  @storage = settled.storage
+  @finished = settled.finished
+  @idle = settled.idle
+  @jobs.clear()
+}
+
+// Turns something that was counted as finished back into a job.
+pub inline fn Village.reopen(edit self, rules: Rules, job: Job) {
+  blueprint = rules.blueprints[job.kind]
+  @income = @income.minus(blueprint.yields)
+  @storage = @storage.minus(blueprint.stores)
+  @finished.add(job.kind, -1)
+  @idle.add(job.kind, -1)
+  @add_job(rules, job)
+}
+
 pub inline fn Village.can_meet(self, price: Price) -> Bool {
   claim result == meets(self, price)
 

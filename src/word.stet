@@ -30,6 +30,14 @@ pub inline fn pack(a: Amount, b: Amount, c: Amount, d: Amount) -> u64 {
   u64(a) | (u64(b) << 16) | (u64(c) << 32) | (u64(d) << 48)
 }
 
+pub inline fn repeated(amount: Amount) -> u64 { u64(amount) * 0x0001_0001_0001_0001 }
+
+pub inline fn only(i: Int, amount: Amount) -> u64 {
+  require 0 <= i < lanes
+
+  u64(amount) << (16 * i)
+}
+
 pub inline fn get(word: u64, i: Int) -> Amount {
   require 0 <= i < lanes
   claim if is_clear(word) { result == lane(word, i) } by bits
@@ -79,18 +87,27 @@ pub inline fn saturating_product(word: u64, factor: Amount) -> u64 {
   even | (odd <<% 16)
 }
 
-// Returns none if a lane is short and has no income. Only the lanes that are short need a division.
-pub inline fn ticks_to_afford(stock: u64, cost: u64, income: u64) -> Amount? {
-  var short = surviving_guards(stock, cost) ^ guards, ticks: Amount = 0
+pub inline fn each_short_lane(have: u64, need: u64, visit: fn(Int)) {
+  var short = surviving_guards(have, need) ^ guards
   while short != 0 {
-    i = short.trailing_zeros() / 16
-    rate = u32(get(income, i))
-    if rate == 0 { return none }
-    ticks = max(ticks, Int(u32(get(cost, i) - get(stock, i)).ceil_div(rate)))
+    visit(short.trailing_zeros() / 16)
     short &= short - 1
   }
+}
 
-  ticks
+// Returns none if a lane is short and has no income. Only the lanes that are short need a division.
+pub inline fn ticks_to_afford(stock: u64, cost: u64, income: u64) -> Amount? {
+  var ticks: Amount = 0, is_stuck = false
+  each_short_lane(stock, cost, i => {
+    rate = u32(get(income, i))
+    if rate == 0 {
+      is_stuck = true
+    } else {
+      ticks = max(ticks, Int(u32(get(cost, i) - get(stock, i)).ceil_div(rate)))
+    }
+  })
+
+  if is_stuck { none } else { ticks }
 }
 
 pub inline fn total(word: u64) -> Int {
