@@ -1,0 +1,98 @@
+// The slow and obvious answer. On each tick it tries every set of purchases, including none, so it
+// doesn't assume that buying early is best. It has no lanes or bounds, and only drops a position
+// that it has already been in.
+import ./design { Design, Kind }
+
+// A job is a kind and the ticks that it has left.
+data Position { stock: List<Int>, finished: List<Int>, jobs: List<(Int, Int)> }
+
+pub fn fastest_finish(design: Design) -> Int? {
+  start = Position {
+    stock: design.resources.map(resource => Int(resource.start)),
+    finished: design.kinds.map(kind => Int(kind.start)),
+    jobs: [],
+  }
+
+  var seen = Set.of([start]), pending: List<Position> = [start], now = 0
+  while not pending.is_empty() {
+    var next_tick = List<Position>()
+    while pending.pop() is some(position) {
+      if has(position, design.goal.stock.map(n => Int(n)), design.goal.counts.map(n => Int(n))) {
+        return now
+      }
+
+      for id in 0..design.kinds.size {
+        if bought(design, position, id) is some(next) and seen.add(next) { pending.push(next) }
+      }
+
+      next_tick.push(ticked(design, position))
+    }
+
+    for position in next_tick {
+      if seen.add(position) { pending.push(position) }
+    }
+
+    now += 1
+  }
+
+  none
+}
+
+fn has(position: Position, stock: [Int], finished: [Int]) -> Bool {
+  for r, amount in stock {
+    if position.stock[r] < amount { return false }
+  }
+
+  for id, count in finished {
+    if position.finished[id] < count { return false }
+  }
+
+  true
+}
+
+fn total(design: Design, position: Position, property: fn(Kind) -> Int) -> Int {
+  var sum = 0
+  for id, count in position.finished {
+    if count > 0 { sum += count * property(design.kinds[id]) }
+  }
+
+  sum
+}
+
+fn bought(design: Design, position: Position, id: Int) -> Position? {
+  kind = design.kinds[id]
+  if position.finished[id] + position.jobs.count(job => job.0 == id) >= kind.limit { return none }
+  if not has(position, kind.cost.map(n => Int(n)), kind.needs.map(n => Int(n))) { return none }
+  if kind.workplace is some(place) {
+    busy = position.jobs.count(job => design.kinds[job.0].workplace == place)
+    if busy >= position.finished[place] { return none }
+  }
+
+  if kind.is_worker and design.kinds.any(other => other.houses > 0) {
+    workers = total(design, position, other => Int(other.is_worker))
+      + position.jobs.count(job => design.kinds[job.0].is_worker)
+    if workers >= total(design, position, other => other.houses) { return none }
+  }
+
+  var next = position
+  for r, cost in kind.cost { next.stock[r] -= cost }
+  next.jobs.push((id, kind.time))
+  next.jobs.sort()
+  next
+}
+
+fn ticked(design: Design, position: Position) -> Position {
+  var next = Position { ..position, jobs: [] }
+  for r, resource in design.resources {
+    next.stock[r] = min(
+      position.stock[r] + total(design, position, kind => kind.yields[r]),
+      resource.cap + total(design, position, kind => kind.stores[r]),
+    )
+  }
+
+  for (id, left) in position.jobs {
+    if left == 1 { next.finished[id] += 1 } else { next.jobs.push((id, left - 1)) }
+  }
+
+  next
+}
