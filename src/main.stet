@@ -1,49 +1,52 @@
-// program [FILE]
+// opening [FILE]
 //
-// Reads the named file, or standard input if there's none, passes the bytes to the rules module,
-// and writes the result to standard output.
+// Reads a design, and prints the fastest way to reach its goal.
 import cli
 import io
 import system
-import ./sample
+import ./design { Design, last_tick }
+import ./parse
+import ./referee
+import ./report
+import ./rules { Rules }
+import ./search { Outcome }
 
-// Reads a file, and writes the result.
-data Options { file: cli.File? }
+// Finds the fastest way to reach the goal of a village-building design.
+data Options {
+  file: cli.File?,  // the design (standard input if there's none)
+}
 
 Options is cli.Cli { file as "FILE" }
 
-// The ways that a run can fail. Each one holds the message for the user.
-type Failure = read_failed(Text) | write_failed(Text)
-
-// This keeps the whole input in memory. If it may be large, use the reader's `each_line` instead.
-fn read_input(file: cli.File?) -> List<u8> {
-  reader = if file is some(named) { io.reader(named.path()) } else { io.stdin() }
-  reader.read_all()
+fn read_design(file: cli.File?) -> Design {
+  bytes = io.reader_or_stdin(file?.path()).read_all()
+  parse.design(bytes.utf8()
+    else fail parse.BadDesign { line: none, message: "the design isn't UTF-8" })
 }
 
-// If you add commands that change saved data, have them all save through one function, and check
-// your rules about that data there (`stet doc PROVE-MORE.change`).
-fn run(options: Options) {
-  input = read_input(options.file) catch e { fail Failure.read_failed("{e}") }
-  output = sample.process(input)
-  io.with_stdout(printer => printer(output)) catch e {
-    fail Failure.write_failed("the output is incomplete: {e.text()}")
-  }
+fn answer(design: Design, outcome: Outcome) -> Text {
+  plan = outcome.plan else return "No plan meets the goal within {last_tick.with_commas()} ticks.\n"
+  played = referee.replay(design, plan) catch _ { panic("the search's plan breaks a rule") }
+  "Fastest plan: {plan.finish.with_noun("tick", "ticks")}. Every other branch was ruled out.\n\n"
+    + report.timeline(design, played)
 }
 
-// Prints the message on standard error, with any control characters escaped, and returns the code.
-fn report_error(exit_code: u8, message: Str) -> u8 {
-  io.report(exit_code, "program: {system.unquoted_line(message)}")
-}
+fn complain(message: Str) -> u8 { io.report(2, "opening: {system.unquoted_line(message)}") }
 
 fn main() -> u8 {
-  options = cli.read<Options>("program") catch e { return cli.report(e) }
-  run(options) catch failure {
-    return match failure {
-      :read_failed(message) => report_error(2, message)
-      :write_failed(message) => report_error(3, message)
+  options = cli.read<Options>("opening") catch e { return cli.report(e) }
+  design = read_design(options.file) catch e {
+    return match e {
+      io.Error(error) => complain("{error}")
+      parse.BadDesign(bad) =>
+        complain(if bad.line is some(line) { "line {line}: {bad.message}" } else { bad.message })
     }
   }
 
-  0
+  outcome = search.search(Rules.new(design))
+  io.with_stdout(add => add(answer(design, outcome) + report.effort(outcome.tally))) catch e {
+    return complain("the output is incomplete: {e.text()}")
+  }
+
+  if outcome.plan is none { 1 } else { 0 }
 }

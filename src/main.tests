@@ -1,80 +1,67 @@
-// These tests run the real main on a simulated machine. Add your spec's examples here.
-import tasks
-import server/scenarios { CommandResult, check_concurrent, run_command, start_command }
+// These tests run the real main on a simulated machine.
+import server/scenarios { CommandResult, run_command, start_command }
 
-// Runs a test's commands on a machine that starts with these files.
+const hamlet: [u8] = embed "../designs/hamlet.txt"
+
 fn with_tool(scene: fn()) {
-  scenarios.run(main, autostart: false, files: [("in", "a\nb\n")], scene)
+  scenarios.run(main, autostart: false, files: [("hamlet", hamlet.utf8_lossy())], scene)
 }
 
-// Commands that may run at the same time on the same files. List every command that writes, and one
-// that reads. The test pauses one command at each of its file operations in turn, and runs the
-// other meanwhile. If two runs never share a file, delete this table and its test.
-table Concurrent | arguments: Str {
-  read           | "in"
-}
-
-test "two commands at once act as if one ran after the other" (
-  first: Concurrent,
-  second: Concurrent,
-) with scenarios {
-  // `busy` lists the messages with which a command refuses to run beside another on purpose.
-  with_tool(() => check_concurrent(first.arguments, second.arguments, busy: ["it's busy"]))
-}
-
-// A test like this one suits a command that writes files. It tries a kill, a power loss and a
-// failing disk at each of the command's file operations, and then runs the command again. `reads`
-// are commands that print the state. Without them, it compares the files.
-//
-//   test "whatever fails, the state is the old one or the new one" with scenarios {
-//     with_tool(() => check_all_or_nothing("append in c", reads: ["show c"]))
-//   }
-
-// The generated input uses only a few words, so that the same word often appears more than once.
-table Word | text: Str {
-  a        | "a"
-  b        | "b"
-  blank    | ""
-}
-
-// Replace this with a model of your spec: work out the answer in a slow and obvious way, and
-// compare the whole output.
-test "matches a simple model" (words: List<Word>, ends_with_newline: Bool) with scenarios {
-  var input = words.map(word => word.text).join("\n")
-  if ends_with_newline { input += "\n" }
-  expected = input  // Compute this from `words`, as the spec describes.
+test "it prints the timeline, and what held up each step" with scenarios {
   with_tool(() => {
-    expect run_command("", input: input) == CommandResult { stdout: expected }
+    run = run_command("hamlet")
+    expect run.exit_code == 0 and run.stderr == ""
+    expect run.stdout.cut_text("\nStates examined: ").0 == """
+      Fastest plan: 184 ticks. Every other branch was ruled out.
+
+      tick  step           ready  waited  held up by             food  wood
+         0  woodcutter #2     15                                   50    40
+         0  house             20                                   50    10
+        20  woodcutter #3     35      20  housing                  20    35
+        33  storehouse #1     58      13  wood                     33     1
+        50  woodcutter #4     65      17  food                      0    50
+        58  storehouse #2     83       8  builder busy              8    14
+       144  watchtower       184      86  wood                     14     1
+       184  goal met                  40  watchtower unfinished    54   161
+
+      Ticks held up by: wood 99, watchtower unfinished 40, housing 20, food 17, builder busy 8.
+      """
   })
 }
 
-// Changes one byte of a valid input, or truncates the input there. A loop that stops making
-// progress runs into the limits and fails this test.
-test "damaged input doesn't hang the program" (position: u16, new_byte: u8?) {
-  var input = copy "a\nb\n".bytes  // Use an input that has every part of your format in it.
-  index = Int(position) % input.size
-  if new_byte is some(byte) { input[index] = byte } else { input.truncate(index) }
-  _ = tasks.isolated(
-    limits: tasks.Limits { cpu: :total(1s), memory: 1 << 28 },
-    () => sample.process(input).size,
-  )
+test "what's lost to full storage is reported" with scenarios {
+  with_tool(() => {
+    run = run_command("", input: """
+      resource wood cap 10
+      building mill start 1 limit 1 yields 9 wood
+      building shed limit 1 time 5 stores 5 wood
+      goal 12 wood
+      """)
+    expect run.stdout.contains("Ticks held up by: wood 6.\nLost to full storage: 39 wood.\n")
+  })
 }
 
-// Write one line for each case. Keep long output in a file:
-// `const expected: [u8] = embed "../test/a.out"`.
-test "the spec's examples, and each exit code" with scenarios {
+test "a goal that's out of reach exits with 1" with scenarios {
   with_tool(() => {
-    expect run_command("in") == CommandResult { stdout: "a\nb\n" }
+    run = run_command("", input: "resource wood cap 5  goal 1 wood")
+    expect run.exit_code == 1
+    expect run.stdout.starts_with("No plan meets the goal within 32,767 ticks.\n")
+  })
+}
+
+test "a design that can't be read exits with 2" with scenarios {
+  with_tool(() => {
     expect run_command("x")
-      == CommandResult { exit_code: 2, stderr: "program: \"x\": no such file or folder\n" }
-    expect run_command("--help").stdout.contains("usage")
+      == CommandResult { exit_code: 2, stderr: "opening: \"x\": no such file or folder\n" }
+    expect run_command("", input: "\nresource wood")
+      == CommandResult { exit_code: 2, stderr: "opening: line 2: wood has no cap\n" }
+    expect run_command("") == CommandResult { exit_code: 2, stderr: "opening: there's no goal\n" }
   })
 }
 
-// To choose another code, print with `io.write_stdout`.
 test "a reader that goes away ends the tool with 141" with scenarios {
   with_tool(() => {
-    process = start_command("in")
+    process = start_command("hamlet")
     process.close_output()
     expect process.wait_for_exit(1m) == 141
   })

@@ -1,0 +1,77 @@
+// Words the answer for the designer.
+import unicode { Align }
+import ./design { Design }
+import ./group { Tally }
+import ./referee { Entry, Lack, Timeline }
+
+pub fn timeline(design: Design, played: Timeline) -> Text {
+  var rows: List<List<Text>> = [["tick", "step", "ready", "waited", "held up by"]]
+  var alignments: List<Align> = [:right, :left, :right, :right, :left]
+  for resource in design.resources {
+    rows[0].push(resource.name)
+    alignments.push(:right)
+  }
+
+  var begun = design.kinds.map(kind => Int(kind.start))
+  for entry in played.entries {
+    var row: List<Text> = ["{entry.at}"]
+    if entry.kind is some(id) {
+      kind = design.kinds[id]
+      begun[id] += 1
+      row.push(if kind.limit == 1 { kind.name } else { "{kind.name} #{begun[id]}" })
+      row.push("{entry.at + kind.time}")
+    } else {
+      row += ["goal met", ""]
+    }
+
+    row.push(if entry.waited == 0 { "" } else { "{entry.waited}" })
+    row.push(entry.held_up_by.map(lack => describe(design, lack)).join(", "))
+    rows.push(row + entry.stock_left.map(amount => "{amount}"))
+  }
+
+  unicode.format_table(rows, alignments)
+    + "\n"
+    + waits(design, played.entries)
+    + overflow(design, played.overflow)
+}
+
+pub fn effort(tally: Tally) -> Text {
+  "States examined: {tally.examined.with_commas()} ({tally.beaten.with_commas()} beaten by another).\n"
+}
+
+fn describe(design: Design, lack: Lack) -> Text {
+  match lack {
+    :resource(r) => design.resources[r].name
+    :storage(r) => "{design.resources[r].name} storage"
+    :housing => "housing"
+    :unfinished(kind) => "{design.kinds[kind].name} unfinished"
+    :busy(kind) => "{design.kinds[kind].name} busy"
+  }
+}
+
+// A wait with two causes counts in full against both.
+fn waits(design: Design, entries: [Entry]) -> Text {
+  var ticks = Map<Lack, Int>()
+  for entry in entries {
+    for lack in entry.held_up_by { ticks.get_or_insert(lack, 0) += entry.waited }
+  }
+
+  longest_first = ticks.entry_list().sorted_by(wait => -wait.value)
+  listing(
+    "Ticks held up by",
+    longest_first.map(wait => "{describe(design, wait.key)} {wait.value}"),
+  )
+}
+
+fn overflow(design: Design, lost: [Int]) -> Text {
+  var items = List<Text>()
+  for r, amount in lost {
+    if amount > 0 { items.push("{amount} {design.resources[r].name}") }
+  }
+
+  listing("Lost to full storage", items)
+}
+
+fn listing(title: Str, items: [Text]) -> Text {
+  if items.is_empty() { "" } else { "{title}: {items.join(", ")}.\n" }
+}
