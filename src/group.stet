@@ -3,6 +3,7 @@ import ./counts { Counts, KindId }
 import ./design { Tick }
 import ./front { Front }
 import ./layout { Layout }
+import ./outlook { Outlook }
 import ./rules { Rules }
 import ./village { Village }
 import ./word
@@ -18,11 +19,12 @@ pub data Source { group: Int, kind: KindId }
 // A state that meets the goal at `finish`, with no more purchases.
 pub data Arrival { finish: Tick, link: Link }
 
-pub data Tally { examined: Int = 0, beaten: Int = 0 }
+pub data Tally { examined: Int = 0, beaten: Int = 0, too_slow: Int = 0 }
 
 pub fn Tally.add(edit self, other: Tally) {
   @examined += other.examined
   @beaten += other.beaten
+  @too_slow += other.too_slow
 }
 
 pub type Group {
@@ -39,7 +41,7 @@ pub fn Group.at_start(rules: Rules, deadline: Int) -> Group {
   var group = Group.empty(rules, rules.start_counts)
   var candidates = Group.empty(rules, rules.start_counts)
   candidates.push(Village.at_start(rules), Link { parent: 0, kind: 0 })
-  group.keep_best(rules, candidates, deadline)
+  group.keep_best(rules, candidates, Outlook.new(rules, rules.start_counts, deadline), deadline)
   group
 }
 
@@ -52,11 +54,13 @@ pub fn Group.from_sources(
   deadline: Int,
 ) -> Group {
   var group = Group.empty(rules, begun), candidates = copy group, village = Village.at_start(rules)
+  outlook = Outlook.new(rules, begun, deadline)
   for source in sources {
+    latest_finish = outlook.latest_finish(rules, source.kind, deadline)
     parents = layer_before[source.group]
     for i in 0..parents.states.size {
       parents.load(rules, i, edit village)
-      if village.buy(rules, source.kind, deadline) {
+      if village.buy(rules, source.kind, latest_finish) {
         candidates.push(village, Link {
           parent: u32(parents.first_number + i),
           kind: u8(source.kind),
@@ -65,7 +69,7 @@ pub fn Group.from_sources(
     }
   }
 
-  group.keep_best(rules, candidates, deadline)
+  group.keep_best(rules, candidates, outlook, deadline)
   group
 }
 
@@ -73,7 +77,13 @@ fn Group.empty(rules: Rules, begun: Counts) -> Group {
   Group { begun, layout: Layout.new(rules, begun) }
 }
 
-fn Group.keep_best(edit self, rules: Rules, candidates: Group, deadline: Int) {
+fn Group.keep_best(
+  edit self,
+  rules: Rules,
+  candidates: Group,
+  take outlook: Outlook,
+  deadline: Int,
+) {
   var front = Front.new(rules, @layout), village = Village.at_start(rules), now: Tick = 0
   has_goal_counts = @begun.covers(rules.goal.finished)
   for i in candidates.strongest_first() {
@@ -91,6 +101,11 @@ fn Group.keep_best(edit self, rules: Rules, candidates: Group, deadline: Int) {
     }
 
     candidates.load(rules, i, edit village)
+    if outlook.is_hopeless(rules, village) {
+      @tally.too_slow += 1
+      continue
+    }
+
     front.add(row, village)
     @states.push(state)
     @rows.extend(row)

@@ -36,7 +36,8 @@ pub fn timeline(design: Design, played: Timeline) -> Text {
 }
 
 pub fn effort(tally: Tally) -> Text {
-  "States examined: {tally.examined.with_commas()} ({tally.beaten.with_commas()} beaten by another).\n"
+  "States examined: {tally.examined.with_commas()}, of which {tally.beaten.with_commas()} were "
+    + "beaten by another and {tally.too_slow.with_commas()} were too slow.\n"
 }
 
 fn describe(design: Design, lack: Lack) -> Text {

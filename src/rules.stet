@@ -2,6 +2,7 @@
 // a finished house adds to it, and ordering a worker spends one.
 import ./counts { Count, Counts, KindId }
 import ./design { Design, Kind, Tick }
+import ./milestones { Milestone }
 import ./stocks { Stocks }
 import ./word { Amount, max_amount }
 
@@ -23,6 +24,7 @@ pub data Blueprint {
 pub data Rules {
   blueprints: List<Blueprint>,
   goal: Price,
+  milestones: List<Milestone>,
   start_counts: Counts,
   start_stock: Stocks,
   base_storage: Stocks,
@@ -33,6 +35,7 @@ pub fn Rules.new(design: Design) -> Rules {
   Rules {
     blueprints: design.kinds.map(kind => blueprint(design, kind)),
     goal: price(pack_stocks(design.goal.stock, 0), design.goal.counts, none),
+    milestones: milestones.of(design),
     start_counts: pack_counts(design.kinds.map(kind => kind.start)),
     start_stock: pack_stocks(design.resources.map(resource => resource.start), spare_housing),
     base_storage: pack_stocks(design.resources.map(resource => resource.cap), max_amount),

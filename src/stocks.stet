@@ -93,7 +93,7 @@ inline fn Stocks.add_up_to(self, gain: Stocks, storage: Stocks) -> Stocks {
   @saturating_plus(gain).capped(storage)
 }
 
-inline fn Stocks.saturating_plus(self, other: Stocks) -> Stocks {
+pub inline fn Stocks.saturating_plus(self, other: Stocks) -> Stocks {
   claim every i in 0..8 {
     amount(result, i) == min(amount(self, i) + amount(other, i), max_amount)
   }

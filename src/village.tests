@@ -8,7 +8,8 @@ test "each purchase is made on the first tick that the referee allows" (
   picks: List<u8>,
 ) {
   full = small_design(seed, most: 3)
-  design = Design { ..full, goal: Goal { stock: [], counts: [] } }
+  no_goal = Goal { stock: full.resources.map(_ => 0), counts: full.kinds.map(_ => 0) }
+  design = Design { ..full, goal: no_goal }
   rules = Rules.new(design)
   var order = List<KindId>()
   for pick in picks {
