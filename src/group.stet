@@ -11,7 +11,8 @@ import ./word
 // How a state was reached: a state's number in the layer before, and what that one bought.
 pub data Link { parent: u32, kind: u8 }
 
-pub data State { now: u16, link: Link }
+// `guess` is a rough time for the goal. It only ranks the states when there are too many to keep.
+pub data State { now: u16, guess: u16 = 0, link: Link }
 
 // A group in the layer before, which becomes this one by buying one of a kind.
 pub data Source { group: Int, kind: KindId }
@@ -73,6 +74,18 @@ pub fn Group.from_sources(
   group
 }
 
+pub fn Group.retain(edit self, keep: fn(State) -> Bool) {
+  var states = List<State>(), rows = List<u64>()
+  for i, state in @states {
+    if keep(state) {
+      states.push(state)
+      rows.extend(@row(i))
+    }
+  }
+
+  (@states, @rows) = (states, rows)
+}
+
 fn Group.empty(rules: Rules, begun: Counts) -> Group {
   Group { begun, layout: Layout.new(rules, begun) }
 }
@@ -107,7 +120,7 @@ fn Group.keep_best(
     }
 
     front.add(row, village)
-    @states.push(state)
+    @states.push(State { ..state, guess: outlook.guess(rules, village) })
     @rows.extend(row)
 
     latest = if @arrival is some(earlier) { earlier.finish - 1 } else { deadline }

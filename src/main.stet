@@ -1,10 +1,10 @@
-// opening [FILE]
+// opening [--width N] [FILE]
 //
 // Reads a design, and prints the fastest way to reach its goal.
 import cli
 import io
 import system
-import ./design { Design, last_tick }
+import ./design { Design }
 import ./parse
 import ./referee
 import ./report
@@ -13,7 +13,8 @@ import ./search { Outcome }
 
 // Finds the fastest way to reach the goal of a village-building design.
 data Options {
-  file: cli.File?,  // the design (standard input if there's none)
+  file: cli.File?,                  // the design (standard input if there's none)
+  width: search.Width = 2_000_000,  // keep at most N states after each purchase
 }
 
 Options is cli.Cli { file as "FILE" }
@@ -25,10 +26,10 @@ fn read_design(file: cli.File?) -> Design {
 }
 
 fn answer(design: Design, outcome: Outcome) -> Text {
-  plan = outcome.plan else return "No plan meets the goal within {last_tick.with_commas()} ticks.\n"
+  headline = report.headline(outcome.plan?.finish, outcome.is_complete)
+  plan = outcome.plan else return headline
   played = referee.replay(design, plan) catch _ { panic("the search's plan breaks a rule") }
-  "Fastest plan: {plan.finish.with_noun("tick", "ticks")}. Every other branch was ruled out.\n\n"
-    + report.timeline(design, played)
+  "{headline}\n{report.timeline(design, played)}"
 }
 
 fn complain(message: Str) -> u8 { io.report(2, "opening: {system.unquoted_line(message)}") }
@@ -43,10 +44,10 @@ fn main() -> u8 {
     }
   }
 
-  outcome = search.search(Rules.new(design))
+  outcome = search.search(Rules.new(design), options.width)
   io.with_stdout(add => add(answer(design, outcome) + report.effort(outcome.tally))) catch e {
     return complain("the output is incomplete: {e.text()}")
   }
 
-  if outcome.plan is none { 1 } else { 0 }
+  if not outcome.is_complete { 3 } else if outcome.plan is none { 1 } else { 0 }
 }

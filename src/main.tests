@@ -41,6 +41,15 @@ test "what's lost to full storage is reported" with scenarios {
   })
 }
 
+test "a search that drops branches doesn't call its plan fastest" with scenarios {
+  with_tool(() => {
+    run = run_command("--width 2 hamlet")
+    expect run.exit_code == 3 and run.stdout.starts_with("Best plan found: ")
+    expect not run.stdout.contains("Fastest")
+    expect run_command("--width 0 hamlet").exit_code == 2
+  })
+}
+
 test "a goal that's out of reach exits with 1" with scenarios {
   with_tool(() => {
     run = run_command("", input: "resource wood cap 5  goal 1 wood")

@@ -74,6 +74,29 @@ pub fn Outlook.is_hopeless(edit self, rules: Rules, village: Village) -> Bool {
   false
 }
 
+// Guesses when the goal would be met if the village bought only its milestones. It's no bound. A
+// resource with no income counts as half a unit a tick, so that getting some looks like progress.
+pub fn Outlook.guess(self, rules: Rules, village: Village) -> u16 {
+  var income = village.income
+  for job in village.jobs { income = income.plus(rules.blueprints[job.kind].yields) }
+  settled_at = Int(village.jobs.first()?.finish else village.now)
+  supply = supply_by(rules, village, settled_at)
+  last = @checkpoints[@checkpoints.size - 1]
+
+  var longest = last.tick - @checkpoints[0].tick, total_deficit = 0, total_income = 0
+  for r in 0..housing {
+    if last.due.get(r) == 0 { continue }
+    deficit = last.due.get(r) - supply.get(r)
+    doubled_income = max(2 * income.get(r), 1)
+    longest = max(longest, settled_at - village.now + 2 * deficit / doubled_income)
+    total_deficit += deficit
+    total_income += doubled_income
+  }
+
+  average = max(settled_at - village.now + 2 * total_deficit / max(total_income, 1), 0)
+  u16(min(village.now + (longest + average) / 2, u16.max_value()))
+}
+
 // What the village would have by then, with no more purchases and endless storage.
 inline fn supply_by(rules: Rules, village: Village, tick: Int) -> Stocks {
   var supply = village.stock.filled(village.income, tick - village.now, Stocks.full())

@@ -1,8 +1,18 @@
 // Words the answer for the designer.
 import unicode { Align }
-import ./design { Design }
+import ./design { Design, last_tick }
 import ./group { Tally }
 import ./referee { Entry, Lack, Timeline }
+
+pub fn headline(finish: Int?, is_complete: Bool) -> Text {
+  untried = "Some branches weren't tried, so raise --width to settle it."
+  match (finish.map(ticks => ticks.with_noun("tick", "ticks")), is_complete) {
+    (some(time), true) => "Fastest plan: {time}. Every other branch was ruled out.\n"
+    (some(time), false) => "Best plan found: {time}. {untried}\n"
+    (none, true) => "No plan meets the goal within {last_tick.with_commas()} ticks.\n"
+    (none, false) => "No plan was found. {untried}\n"
+  }
+}
 
 pub fn timeline(design: Design, played: Timeline) -> Text {
   var rows: List<List<Text>> = [["tick", "step", "ready", "waited", "held up by"]]

@@ -11,26 +11,74 @@ import ./group { Group, Link, Source, Tally }
 import ./rules { Rules }
 import ./village
 
-pub data Outcome { plan: Plan?, tally: Tally }
+// States in a layer are numbered by a u32.
+pub type Width = Int where 1 <= it < 1 << 32
 
-pub fn search(rules: Rules) -> Outcome {
-  var outcome = Outcome { plan: none, tally: Tally {} }
-  var layer: List<Group> = [Group.at_start(rules, last_tick)], history = List<List<Link>>()
+// `is_complete` says that no branch was left untried, so there's no faster plan, or with no plan,
+// none at all.
+pub data Outcome { plan: Plan?, is_complete: Bool, tally: Tally }
+
+const scouting_widths: List<Width> = [300, 10_000]
+
+// Keeps at most `width` states in a layer. Narrow sweeps go first, since the faster the plan that
+// they find, the more the last sweep can rule out.
+pub fn search(rules: Rules, width: Width) -> Outcome {
+  var outcome = Outcome { plan: none, is_complete: false, tally: Tally {} }
+  for sweep_width in scouting_widths.filter(narrow => narrow < width) + [width] {
+    outcome.is_complete = sweep(rules, sweep_width, edit outcome.plan, edit outcome.tally)
+    if outcome.is_complete { break }
+  }
+
+  outcome
+}
+
+// Looks for a plan that's faster than the best, and returns whether it tried every branch.
+fn sweep(rules: Rules, width: Width, edit best: Plan?, edit tally: Tally) -> Bool {
+  claim if result { drop_worst never called }
+
+  var layer: List<Group> = [Group.at_start(rules, deadline(best))], history = List<List<Link>>()
+  var is_complete = true
   while not layer.is_empty() {
     for group in layer {
-      outcome.tally.add(group.tally)
-      if group.arrival is some(arrival) and arrival.finish <= deadline(outcome.plan) {
-        outcome.plan = village.schedule(rules, order_of(arrival.link, history), arrival.finish)
+      tally.add(group.tally)
+      if group.arrival is some(arrival) and arrival.finish <= deadline(best) {
+        best = village.schedule(rules, order_of(arrival.link, history), arrival.finish)
           else panic("an order that the search found can be played")
       }
     }
 
+    if layer.sum(group => group.states.size) > width {
+      drop_worst(edit layer, width)
+      is_complete = false
+    }
+
     layer.retain(group => not group.states.is_empty())
     history.push(number_states(edit layer))
-    layer = next_layer(rules, layer, deadline(outcome.plan))
+    layer = next_layer(rules, layer, deadline(best))
   }
 
-  outcome
+  is_complete
+}
+
+// Keeps the states with the earliest guesses. Of those that tie for last place, the first stay.
+fn drop_worst(edit layer: [Group], width: Width) {
+  var by_guess = List.filled(1 << 16, 0)
+  for group in layer {
+    for state in group.states { by_guess[state.guess] += 1 }
+  }
+
+  var cutoff = 0, room = Int(width)
+  while by_guess[cutoff] < room {
+    room -= by_guess[cutoff]
+    cutoff += 1
+  }
+
+  for edit group in layer {
+    group.retain(state => {
+      if state.guess == cutoff { room -= 1 }
+      state.guess < cutoff or (state.guess == cutoff and room >= 0)
+    })
+  }
 }
 
 // Only a plan that's faster than the best so far is of interest.

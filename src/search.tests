@@ -3,13 +3,26 @@ import ./parse
 import ./referee
 import ./samples { small_design }
 
-fn plan_for(text: Str) -> Plan? { search(Rules.new(parse.design(text))).plan }
+fn plan_for(text: Str) -> Plan? { search(Rules.new(parse.design(text)), 1_000_000).plan }
 
 test "it's as fast as trying everything on every tick" (seed: u64) {
   design = small_design(seed)
-  plan = search(Rules.new(design)).plan
+  Outcome { plan, is_complete, .. } = search(Rules.new(design), 1_000_000)
+  expect is_complete
   expect plan?.finish == model.fastest_finish(design)
   if plan is some(found) { _ = referee.replay(design, found) }
+}
+
+test "a narrow search that says it's complete is right" (seed: u64, width: u8) {
+  design = small_design(seed, kinds: 5, most: 3)
+  rules = Rules.new(design)
+  fastest = search(rules, 1_000_000).plan?.finish
+  narrow = search(rules, 1 + Int(width) % 8)
+  if narrow.is_complete { expect narrow.plan?.finish == fastest }
+  if narrow.plan is some(found) {
+    _ = referee.replay(design, found)
+    expect fastest is some(least) and least <= found.finish
+  }
 }
 
 test "a worker is bought only when it pays for itself" {

@@ -147,7 +147,7 @@ inline fn Village.finish(edit self, rules: Rules, kind: KindId) {
 pub fn schedule(rules: Rules, order: [KindId], deadline: Tick) -> Plan? {
   var village = Village.at_start(rules), steps = List<Step>()
   for kind in order {
-    if not village.buy(rules, kind, deadline) { return none }
+    if not village.buy(rules, kind, last_tick) { return none }
     steps.push(Step { kind, at: village.now })
   }
 

@@ -36,6 +36,11 @@ test "a long wait at a full store doesn't leak into the next resource" {
   expect schedule(rules, [], 32_767) is none
 }
 
+test "a job may still be running when the goal is met" {
+  rules = Rules.new(parse.design("building a limit 1 time 9 building b limit 1 time 2 goal 1 b"))
+  expect schedule(rules, [0, 1], 2)?.finish == 2
+}
+
 test "the deadline is the last tick that counts" {
   rules = Rules.new(parse.design("building hut limit 1 time 32767 goal 1 hut"))
   expect schedule(rules, [0], 32_767)?.finish == 32_767
