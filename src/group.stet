@@ -11,8 +11,7 @@ import ./word
 // How a state was reached: a state's number in the layer before, and what that one bought.
 pub data Link { parent: u32, kind: u8 }
 
-// `guess` is a rough time for the goal. It only ranks the states when there are too many to keep.
-pub data State { now: u16, guess: u16 = 0, link: Link }
+pub data State { now: u16, link: Link }
 
 // A group in the layer before, which becomes this one by buying one of a kind.
 pub data Source { group: Int, kind: KindId }
@@ -74,10 +73,19 @@ pub fn Group.from_sources(
   group
 }
 
-pub fn Group.retain(edit self, keep: fn(State) -> Bool) {
+pub fn Group.slacks(self, rules: Rules, deadline: Int) -> List<u16> {
+  var outlook = Outlook.new(rules, @begun, deadline), village = Village.at_start(rules)
+  List.filled_by(@states.size, i => {
+    @load(rules, i, edit village)
+    u16(outlook.slack(rules, village))
+  })
+}
+
+// `keep` is asked about each state's position in turn.
+pub fn Group.retain(edit self, keep: fn(Int) -> Bool) {
   var states = List<State>(), rows = List<u64>()
   for i, state in @states {
-    if keep(state) {
+    if keep(i) {
       states.push(state)
       rows.extend(@row(i))
     }
@@ -120,7 +128,7 @@ fn Group.keep_best(
     }
 
     front.add(row, village)
-    @states.push(State { ..state, guess: outlook.guess(rules, village) })
+    @states.push(state)
     @rows.extend(row)
 
     latest = if @arrival is some(earlier) { earlier.finish - 1 } else { deadline }

@@ -4,7 +4,7 @@
 // bring in by then has to come from new purchases. Every guess here errs in the village's favor: no
 // stock overflows, housing is free, and nothing waits for the price of a new purchase.
 import ./counts { Counts, KindId }
-import ./design { last_tick }
+import ./design { Tick, last_tick }
 import ./rules { Rules, housing }
 import ./stocks { Stocks }
 import ./village { Village }
@@ -54,9 +54,26 @@ pub fn Outlook.latest_finish(self, rules: Rules, kind: KindId, deadline: Int) ->
 }
 
 pub fn Outlook.is_hopeless(edit self, rules: Rules, village: Village) -> Bool {
-  if village.now > @checkpoints[0].tick { return true }
+  @rules_out(rules, village, sooner: 0)
+}
+
+// Returns by how many ticks the village might beat the deadline, or 0 if it can't.
+pub fn Outlook.slack(edit self, rules: Rules, village: Village) -> Tick {
+  var low = 0, high = @checkpoints[0].tick - village.now
+  while low < high {
+    middle = (low + high + 1) / 2
+    if @rules_out(rules, village, sooner: middle) { high = middle - 1 } else { low = middle }
+  }
+
+  low
+}
+
+// Tests a deadline that's `sooner` ticks before the real one.
+fn Outlook.rules_out(edit self, rules: Rules, village: Village, sooner: Int) -> Bool {
+  if village.now > @checkpoints[0].tick - sooner { return true }
   for index in reverse 0..@checkpoints.size {
-    Checkpoint { tick, due } = @checkpoints[index]
+    due = @checkpoints[index].due
+    tick = @checkpoints[index].tick - sooner
     supply = supply_by(rules, village, tick)
     var short: Resources = 0, total = 0
     for r in 0..housing {
@@ -72,29 +89,6 @@ pub fn Outlook.is_hopeless(edit self, rules: Rules, village: Village) -> Bool {
   }
 
   false
-}
-
-// Guesses when the goal would be met if the village bought only its milestones. It's no bound. A
-// resource with no income counts as half a unit a tick, so that getting some looks like progress.
-pub fn Outlook.guess(self, rules: Rules, village: Village) -> u16 {
-  var income = village.income
-  for job in village.jobs { income = income.plus(rules.blueprints[job.kind].yields) }
-  settled_at = Int(village.jobs.first()?.finish else village.now)
-  supply = supply_by(rules, village, settled_at)
-  last = @checkpoints[@checkpoints.size - 1]
-
-  var longest = last.tick - @checkpoints[0].tick, total_deficit = 0, total_income = 0
-  for r in 0..housing {
-    if last.due.get(r) == 0 { continue }
-    deficit = last.due.get(r) - supply.get(r)
-    doubled_income = max(2 * income.get(r), 1)
-    longest = max(longest, settled_at - village.now + 2 * deficit / doubled_income)
-    total_deficit += deficit
-    total_income += doubled_income
-  }
-
-  average = max(settled_at - village.now + 2 * total_deficit / max(total_income, 1), 0)
-  u16(min(village.now + (longest + average) / 2, u16.max_value()))
 }
 
 // What the village would have by then, with no more purchases and endless storage.

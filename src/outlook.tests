@@ -11,6 +11,10 @@ fn is_hopeless_at_start(text: Str, deadline: Int) -> Bool {
 fn expect_bound(text: Str, ticks: Int) {
   expect not is_hopeless_at_start(text, ticks)
   expect is_hopeless_at_start(text, ticks - 1)
+
+  rules = Rules.new(parse.design(text))
+  var outlook = Outlook.new(rules, rules.start_counts, ticks + 100)
+  expect outlook.slack(rules, Village.at_start(rules)) == 100
 }
 
 const army = """

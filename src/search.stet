@@ -18,7 +18,7 @@ pub type Width = Int where 1 <= it < 1 << 32
 // none at all.
 pub data Outcome { plan: Plan?, is_complete: Bool, tally: Tally }
 
-const scouting_widths: List<Width> = [300, 10_000]
+const scouting_widths: List<Width> = [300, 10_000, 100_000]
 
 // Keeps at most `width` states in a layer. Narrow sweeps go first, since the faster the plan that
 // they find, the more the last sweep can rule out.
@@ -48,7 +48,7 @@ fn sweep(rules: Rules, width: Width, edit best: Plan?, edit tally: Tally) -> Boo
     }
 
     if layer.sum(group => group.states.size) > width {
-      drop_worst(edit layer, width)
+      drop_worst(rules, edit layer, width, deadline(best))
       is_complete = false
     }
 
@@ -60,23 +60,24 @@ fn sweep(rules: Rules, width: Width, edit best: Plan?, edit tally: Tally) -> Boo
   is_complete
 }
 
-// Keeps the states with the earliest guesses. Of those that tie for last place, the first stay.
-fn drop_worst(edit layer: [Group], width: Width) {
-  var by_guess = List.filled(1 << 16, 0)
-  for group in layer {
-    for state in group.states { by_guess[state.guess] += 1 }
+// Keeps the states with the most slack. Of those that tie for last place, the first stay.
+fn drop_worst(rules: Rules, edit layer: [Group], width: Width, deadline: Int) {
+  slacks = parallel.map(layer, group => group.slacks(rules, deadline))
+  var by_slack = List.filled(last_tick + 1, 0)
+  for group_slacks in slacks {
+    for slack in group_slacks { by_slack[slack] += 1 }
   }
 
-  var cutoff = 0, room = Int(width)
-  while by_guess[cutoff] < room {
-    room -= by_guess[cutoff]
-    cutoff += 1
+  var cutoff = last_tick, room = Int(width)
+  while by_slack[cutoff] < room {
+    room -= by_slack[cutoff]
+    cutoff -= 1
   }
 
-  for edit group in layer {
-    group.retain(state => {
-      if state.guess == cutoff { room -= 1 }
-      state.guess < cutoff or (state.guess == cutoff and room >= 0)
+  for index, group_slacks in slacks {
+    layer[index].retain(i => {
+      if group_slacks[i] == cutoff { room -= 1 }
+      group_slacks[i] > cutoff or (group_slacks[i] == cutoff and room >= 0)
     })
   }
 }
