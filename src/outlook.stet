@@ -54,41 +54,51 @@ pub fn Outlook.latest_finish(self, rules: Rules, kind: KindId, deadline: Int) ->
 }
 
 pub fn Outlook.is_hopeless(edit self, rules: Rules, village: Village) -> Bool {
-  @rules_out(rules, village, sooner: 0)
+  if village.now > @checkpoints[0].tick { return true }
+  for index in reverse 0..@checkpoints.size {
+    Checkpoint { tick, due } = @checkpoints[index]
+    if not @might_gather(rules, village, due, tick) { return true }
+  }
+
+  false
 }
 
 // Returns by how many ticks the village might beat the deadline, or 0 if it can't.
 pub fn Outlook.slack(edit self, rules: Rules, village: Village) -> Tick {
-  var low = 0, high = @checkpoints[0].tick - village.now
-  while low < high {
-    middle = (low + high + 1) / 2
-    if @rules_out(rules, village, sooner: middle) { high = middle - 1 } else { low = middle }
+  var slack = max(@checkpoints[0].tick - village.now, 0)
+  for index in reverse 0..@checkpoints.size {
+    Checkpoint { tick, due } = @checkpoints[index]
+    if slack == 0 or @might_gather(rules, village, due, tick - slack) { continue }
+
+    // This checkpoint is the tightest so far. Bisect for what it allows.
+    var too_much = slack
+    slack = 0
+    while slack + 1 < too_much {
+      middle = (slack + too_much) / 2
+      if @might_gather(rules, village, due, tick - middle) {
+        slack = middle
+      } else {
+        too_much = middle
+      }
+    }
   }
 
-  low
+  slack
 }
 
-// Tests a deadline that's `sooner` ticks before the real one.
-fn Outlook.rules_out(edit self, rules: Rules, village: Village, sooner: Int) -> Bool {
-  if village.now > @checkpoints[0].tick - sooner { return true }
-  for index in reverse 0..@checkpoints.size {
-    due = @checkpoints[index].due
-    tick = @checkpoints[index].tick - sooner
-    supply = supply_by(rules, village, tick)
-    var short: Resources = 0, total = 0
-    for r in 0..housing {
-      deficit = due.get(r) - supply.get(r)
-      if deficit <= 0 { continue }
-      if deficit > @most_gain(rules, village, 1 << r, tick) { return true }
-      short |= 1 << r
-      total += deficit
-    }
-
-    // Each resource alone might be found in time, but they compete for the same workplaces.
-    if short.count_ones() > 1 and total > @most_gain(rules, village, short, tick) { return true }
+fn Outlook.might_gather(edit self, rules: Rules, village: Village, due: Stocks, tick: Int) -> Bool {
+  supply = supply_by(rules, village, tick)
+  var short: Resources = 0, total = 0
+  for r in 0..housing {
+    deficit = due.get(r) - supply.get(r)
+    if deficit <= 0 { continue }
+    if deficit > @most_gain(rules, village, 1 << r, tick) { return false }
+    short |= 1 << r
+    total += deficit
   }
 
-  false
+  // Each resource alone might be found in time, but they compete for the same workplaces.
+  short.count_ones() <= 1 or total <= @most_gain(rules, village, short, tick)
 }
 
 // What the village would have by then, with no more purchases and endless storage.
