@@ -26,6 +26,7 @@ pub fn search(rules: Rules, width: Width) -> Outcome {
   var outcome = Outcome { plan: none, is_complete: false, tally: Tally {} }
   for sweep_width in scouting_widths.filter(narrow => narrow < width) + [width] {
     outcome.is_complete = sweep(rules, sweep_width, edit outcome.plan, edit outcome.tally)
+    outcome.plan = outcome.plan.map(plan => without_spare_steps(rules, plan))
     if outcome.is_complete { break }
   }
 
@@ -80,6 +81,24 @@ fn drop_worst(rules: Rules, edit layer: [Group], width: Width, deadline: Int) {
       group_slacks[i] > cutoff or (group_slacks[i] == cutoff and room >= 0)
     })
   }
+}
+
+// A sweep's plan may buy things that make no difference, which would mislead the designer.
+fn without_spare_steps(rules: Rules, plan: Plan) -> Plan {
+  claim result.finish <= plan.finish
+
+  var best = plan, has_changed = true
+  while has_changed {
+    has_changed = false
+    for i in reverse 0..best.steps.size {
+      var order = best.steps.map(step => step.kind)
+      order.remove(i)
+      best = village.schedule(rules, order, best.finish) else continue
+      has_changed = true
+    }
+  }
+
+  best
 }
 
 // Only a plan that's faster than the best so far is of interest.

@@ -25,6 +25,17 @@ test "a narrow search that says it's complete is right" (seed: u64, width: u8) {
   }
 }
 
+test "steps that make no difference are left out" {
+  rules = Rules.new(parse.design("""
+    building shed limit 1 time 1
+    building well limit 1 time 1 needs 1 shed
+    building wall limit 1 time 9
+    goal 1 wall
+    """))
+  wasteful = village.schedule(rules, [2, 0, 1], 9) else panic("it's legal")
+  expect without_spare_steps(rules, wasteful).steps.map(step => step.kind) == [2]
+}
+
 test "a worker is bought only when it pays for itself" {
   camp = """
     resource wood start 10 cap 1000
