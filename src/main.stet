@@ -5,16 +5,17 @@ import cli
 import io
 import system
 import ./design { Design }
+import ./obstacles
 import ./parse
 import ./referee
 import ./report
 import ./rules { Rules }
-import ./search { Outcome }
+import ./search { Width }
 
 // Finds the fastest way to reach the goal of a village-building design.
 data Options {
-  file: cli.File?,                  // the design (standard input if there's none)
-  width: search.Width = 2_000_000,  // keep at most N states after each purchase
+  file: cli.File?,           // the design (standard input if there's none)
+  width: Width = 2_000_000,  // keep at most N states after each purchase
 }
 
 Options is cli.Cli { file as "FILE" }
@@ -25,11 +26,20 @@ fn read_design(file: cli.File?) -> Design {
     else fail parse.BadDesign { line: none, message: "the design isn't UTF-8" })
 }
 
-fn answer(design: Design, outcome: Outcome) -> Text {
-  headline = report.headline(outcome.plan?.finish, outcome.is_complete)
-  plan = outcome.plan else return headline
-  played = referee.replay(design, plan) catch _ { panic("the search's plan breaks a rule") }
-  "{headline}\n{report.timeline(design, played)}"
+// Returns what to print, and the exit code.
+fn answer(design: Design, width: Width) -> (Text, u8) {
+  reasons = obstacles.find(design)
+  if not reasons.is_empty() { return (report.out_of_reach(reasons), 1) }
+
+  outcome = search.search(Rules.new(design), width)
+  var text = report.headline(outcome.plan?.finish, outcome.is_complete)
+  if outcome.plan is some(plan) {
+    played = referee.replay(design, plan) catch _ { panic("the search's plan breaks a rule") }
+    text += "\n{report.timeline(design, played)}"
+  }
+
+  text += report.effort(outcome.tally)
+  (text, if not outcome.is_complete { 3 } else if outcome.plan is none { 1 } else { 0 })
 }
 
 fn complain(message: Str) -> u8 { io.report(2, "opening: {system.unquoted_line(message)}") }
@@ -44,10 +54,10 @@ fn main() -> u8 {
     }
   }
 
-  outcome = search.search(Rules.new(design), options.width)
-  io.with_stdout(add => add(answer(design, outcome) + report.effort(outcome.tally))) catch e {
+  (text, exit_code) = answer(design, options.width)
+  io.with_stdout(add => add(text)) catch e {
     return complain("the output is incomplete: {e.text()}")
   }
 
-  if not outcome.is_complete { 3 } else if outcome.plan is none { 1 } else { 0 }
+  exit_code
 }

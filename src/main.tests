@@ -52,7 +52,15 @@ test "a search that drops branches doesn't call its plan fastest" with scenarios
 
 test "a goal that's out of reach exits with 1" with scenarios {
   with_tool(() => {
-    run = run_command("", input: "resource wood cap 5  goal 1 wood")
+    expect run_command("", input: "resource wood cap 5  goal 1 wood") == CommandResult {
+      exit_code: 1,
+      stdout: "No plan meets the goal:\n- the goal needs 1 wood, but there can never be any\n",
+    }
+
+    run = run_command(
+      "",
+      input: "building a limit 1 time 1 building b limit 1 time 32767 needs 1 a goal 1 b",
+    )
     expect run.exit_code == 1
     expect run.stdout.starts_with("No plan meets the goal within 32,767 ticks.\n")
   })

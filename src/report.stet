@@ -14,6 +14,10 @@ pub fn headline(finish: Int?, is_complete: Bool) -> Text {
   }
 }
 
+pub fn out_of_reach(reasons: [Text]) -> Text {
+  "No plan meets the goal:\n" + reasons.map(reason => "- {reason}\n").join("")
+}
+
 pub fn timeline(design: Design, played: Timeline) -> Text {
   var rows: List<List<Text>> = [["tick", "step", "ready", "waited", "held up by"]]
   var alignments: List<Align> = [:right, :left, :right, :right, :left]

@@ -1,0 +1,33 @@
+import ./model
+import ./parse
+import ./samples { small_design }
+
+fn reasons(text: Str) -> List<Text> { find(parse.design(text)) }
+
+test "a goal that can be met has no obstacle" (seed: u64) {
+  design = small_design(seed)
+  if not find(design).is_empty() { expect model.fastest_finish(design) is none }
+}
+
+test "a store that costs more than fits is no help" {
+  expect reasons("""
+    resource wood cap 50
+    building mill start 1 limit 1 yields 1 wood
+    building shed limit 1 time 1 cost 60 wood stores 100 wood
+    building keep limit 1 time 1 cost 80 wood
+    goal 1 keep
+    """)
+    == [
+      "the goal needs 1 keep, but there can never be any",
+      "keep needs 80 wood, but there can never be more than 50",
+    ]
+}
+
+test "limits, cycles and housing are named" {
+  expect reasons("building a limit 2 time 1 goal 3 a")
+    == ["the goal needs 3 a, but there can never be more than 2"]
+  expect reasons("building a limit 1 time 1 uses a goal 1 a")
+    .has("a needs 1 a, but there can never be any")
+  expect reasons("building a limit 1 time 1 houses 2 worker b limit 3 time 1 goal 3 b")
+    == ["the goal needs housing for 3, but there can never be more than 2"]
+}
