@@ -1,4 +1,4 @@
-// opening [--width N] [FILE]
+// opening [--time-limit 5m] [FILE]
 //
 // Reads a design, and prints the fastest way to reach its goal.
 import cli
@@ -10,12 +10,12 @@ import ./parse
 import ./referee
 import ./report
 import ./rules { Rules }
-import ./search { Width }
+import ./search
 
 // Finds the fastest way to reach the goal of a village-building design.
 data Options {
-  file: cli.File?,           // the design (standard input if there's none)
-  width: Width = 2_000_000,  // keep at most N states after each purchase
+  file: cli.File?,            // the design (standard input if there's none)
+  time_limit: Duration = 1m,  // settle for the best plan so far after about this long
 }
 
 Options is cli.Cli { file as "FILE" }
@@ -27,11 +27,12 @@ fn read_design(file: cli.File?) -> Design {
 }
 
 // Returns what to print, and the exit code.
-fn answer(design: Design, width: Width) -> (Text, u8) {
+fn answer(design: Design, time_limit: Duration) -> (Text, u8) {
   reasons = obstacles.find(design)
   if not reasons.is_empty() { return (report.out_of_reach(reasons), 1) }
 
-  outcome = search.search(Rules.new(design), width)
+  start = Clock.monotonic()
+  outcome = search.search(Rules.new(design), () => Clock.monotonic() - start >= time_limit)
   var text = report.headline(outcome.plan?.finish, outcome.is_complete)
   if outcome.plan is some(plan) {
     played = referee.replay(design, plan) catch _ { panic("the search's plan breaks a rule") }
@@ -54,7 +55,7 @@ fn main() -> u8 {
     }
   }
 
-  (text, exit_code) = answer(design, options.width)
+  (text, exit_code) = answer(design, options.time_limit)
   io.with_stdout(add => add(text)) catch e {
     return complain("the output is incomplete: {e.text()}")
   }

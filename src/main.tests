@@ -41,13 +41,16 @@ test "what's lost to full storage is reported" with scenarios {
   })
 }
 
-test "a search that drops branches doesn't call its plan fastest" with scenarios {
+test "a search that runs out of time settles nothing" with scenarios {
   with_tool(() => {
-    run = run_command("--width 2 hamlet")
-    expect run.exit_code == 3 and run.stdout.starts_with("Best plan found: ")
-    expect not run.stdout.contains("Fastest")
-    expect run_command("--width 0 hamlet").exit_code == 2
+    run = run_command("--time-limit 0s hamlet")
+    expect run.exit_code == 3 and run.stdout.starts_with("No plan was found. Some branches")
   })
+}
+
+test "a plan isn't called fastest while branches are left" {
+  expect report.headline(5, is_complete: false)
+    == "Best plan found: 5 ticks. Some branches weren't tried, so raise --time-limit to settle it.\n"
 }
 
 test "a goal that's out of reach exits with 1" with scenarios {

@@ -5,7 +5,7 @@ import ./group { Tally }
 import ./referee { Entry, Lack, Timeline }
 
 pub fn headline(finish: Int?, is_complete: Bool) -> Text {
-  untried = "Some branches weren't tried, so raise --width to settle it."
+  untried = "Some branches weren't tried, so raise --time-limit to settle it."
   match (finish.map(ticks => ticks.with_noun("tick", "ticks")), is_complete) {
     (some(time), true) => "Fastest plan: {time}. Every other branch was ruled out.\n"
     (some(time), false) => "Best plan found: {time}. {untried}\n"

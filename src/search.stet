@@ -11,34 +11,44 @@ import ./group { Group, Link, Source, Tally }
 import ./rules { Rules }
 import ./village
 
-// States in a layer are numbered by a u32.
-pub type Width = Int where 1 <= it < 1 << 32
+// How many states a sweep keeps in each layer. They're numbered by a u32.
+type Width = Int where 1 <= it < 1 << 32
 
 // `is_complete` says that no branch was left untried, so there's no faster plan, or with no plan,
 // none at all.
 pub data Outcome { plan: Plan?, is_complete: Bool, tally: Tally }
 
-const scouting_widths: List<Width> = [300, 10_000, 100_000]
+// Sweeps ever wider, until one has room for every state. The narrow ones aren't wasted, since the
+// faster the plan that they find, the more the next can rule out.
+pub fn search(rules: Rules, should_stop: fn() -> Bool) -> Outcome {
+  claim result.is_complete == (last sweep returned :complete)
 
-// Keeps at most `width` states in a layer. Narrow sweeps go first, since the faster the plan that
-// they find, the more the last sweep can rule out.
-pub fn search(rules: Rules, width: Width) -> Outcome {
-  var outcome = Outcome { plan: none, is_complete: false, tally: Tally {} }
-  for sweep_width in scouting_widths.filter(narrow => narrow < width) + [width] {
-    outcome.is_complete = sweep(rules, sweep_width, edit outcome.plan, edit outcome.tally)
-    outcome.plan = outcome.plan.map(plan => without_spare_steps(rules, plan))
-    if outcome.is_complete { break }
+  var best: Plan? = none, tally = Tally {}, width: Width = 1
+  loop {
+    ending = sweep(rules, width, edit best, edit tally, should_stop)
+    best = best.map(plan => without_spare_steps(rules, plan))
+    if ending == :trimmed and Width.of(10 * width) is some(wider) {
+      width = wider
+    } else {
+      return Outcome { plan: best, is_complete: ending == :complete, tally }
+    }
   }
-
-  outcome
 }
 
-// Looks for a plan that's faster than the best, and returns whether it tried every branch.
-fn sweep(rules: Rules, width: Width, edit best: Plan?, edit tally: Tally) -> Bool {
-  claim if result { drop_worst never called }
+type Ending = complete | trimmed | stopped
+
+// Looks for a plan that's faster than the best.
+fn sweep(
+  rules: Rules,
+  width: Width,
+  edit best: Plan?,
+  edit tally: Tally,
+  should_stop: fn() -> Bool,
+) -> Ending {
+  claim if result == :complete { drop_worst never called }
 
   var layer: List<Group> = [Group.at_start(rules, deadline(best))], history = List<List<Link>>()
-  var is_complete = true
+  var ending = Ending.complete
   while not layer.is_empty() {
     for group in layer {
       tally.add(group.tally)
@@ -48,9 +58,10 @@ fn sweep(rules: Rules, width: Width, edit best: Plan?, edit tally: Tally) -> Boo
       }
     }
 
+    if should_stop() { return :stopped }
     if layer.sum(group => group.states.size) > width {
       drop_worst(rules, edit layer, width, deadline(best))
-      is_complete = false
+      ending = :trimmed
     }
 
     layer.retain(group => not group.states.is_empty())
@@ -58,7 +69,7 @@ fn sweep(rules: Rules, width: Width, edit best: Plan?, edit tally: Tally) -> Boo
     layer = next_layer(rules, layer, deadline(best))
   }
 
-  is_complete
+  ending
 }
 
 // Keeps the states with the most slack. Of those that tie for last place, the first stay.

@@ -3,26 +3,52 @@ import ./parse
 import ./referee
 import ./samples { small_design }
 
-fn plan_for(text: Str) -> Plan? { search(Rules.new(parse.design(text)), 1_000_000).plan }
+fn plan_for(text: Str) -> Plan? { search(Rules.new(parse.design(text)), () => false).plan }
 
 test "it's as fast as trying everything on every tick" (seed: u64) {
   design = small_design(seed)
-  Outcome { plan, is_complete, .. } = search(Rules.new(design), 1_000_000)
+  Outcome { plan, is_complete, .. } = search(Rules.new(design), () => false)
   expect is_complete
   expect plan?.finish == model.fastest_finish(design)
   if plan is some(found) { _ = referee.replay(design, found) }
 }
 
-test "a narrow search that says it's complete is right" (seed: u64, width: u8) {
+// The bounds are at their tightest when the deadline is the fastest time itself.
+test "a deadline of the fastest time doesn't rule out the fastest plan" (seed: u64) {
+  design = small_design(seed)
+  fastest = model.fastest_finish(design) else return
+  var best: Plan? = Plan { steps: [], finish: fastest + 1 }, tally = Tally {}
+  expect sweep(Rules.new(design), 1_000_000, edit best, edit tally, () => false) == :complete
+  expect best?.finish == fastest
+}
+
+test "a search that's cut short only says it's complete if it's right" (seed: u64, layers: u8) {
   design = small_design(seed, kinds: 5, most: 3)
   rules = Rules.new(design)
-  fastest = search(rules, 1_000_000).plan?.finish
-  narrow = search(rules, 1 + Int(width) % 8)
-  if narrow.is_complete { expect narrow.plan?.finish == fastest }
-  if narrow.plan is some(found) {
+  fastest = search(rules, () => false).plan?.finish
+  var left = Int(layers) % 40
+  hurried = search(rules, () => {
+    left -= 1
+    left < 0
+  })
+
+  if hurried.is_complete { expect hurried.plan?.finish == fastest }
+  if hurried.plan is some(found) {
     _ = referee.replay(design, found)
     expect fastest is some(least) and least <= found.finish
   }
+}
+
+test "a narrow sweep only says it's complete if it's right" (seed: u64, width: u8) {
+  design = small_design(seed, kinds: 5, most: 3)
+  rules = Rules.new(design)
+  var best: Plan? = none, tally = Tally {}
+  ending = sweep(rules, 1 + Int(width) % 8, edit best, edit tally, () => false)
+  if ending == :complete {
+    expect best?.finish == search(rules, () => false).plan?.finish
+  }
+
+  if best is some(found) { _ = referee.replay(design, found) }
 }
 
 test "steps that make no difference are left out" {
