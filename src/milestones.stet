@@ -30,6 +30,16 @@ pub fn of(design: Design) -> List<Milestone> {
   milestones.sorted_by(milestone => -milestone.lead)
 }
 
+// Returns how many of each kind there have to be in the end.
+pub fn required(design: Design, milestones: [Milestone]) -> List<Count> {
+  var counts = design.kinds.map(kind => kind.start)
+  for milestone in milestones {
+    counts[milestone.kind] = max(counts[milestone.kind], milestone.count)
+  }
+
+  counts
+}
+
 // Returns a lead for each of the kind that has to be bought.
 fn leads_of(design: Design, id: KindId, tails: [Int]) -> List<Int> {
   kind = design.kinds[id]

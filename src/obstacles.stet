@@ -8,11 +8,7 @@ import ./word { Amount }
 // If this is empty, the goal may still be out of reach.
 pub fn find(design: Design) -> List<Text> {
   most = most_of_each(design)
-  var wanted = design.kinds.map(kind => kind.start)
-  for milestone in milestones.of(design) {
-    wanted[milestone.kind] = max(wanted[milestone.kind], milestone.count)
-  }
-
+  wanted = milestones.required(design, milestones.of(design))
   var reasons = shortfalls(design, most, "the goal", design.goal.stock, design.goal.counts)
   var workers = 0, housing = 0
   for id, kind in design.kinds {

@@ -12,9 +12,9 @@ import ./village { Village }
 // By `tick`, the village has to have gathered `due`, counting what's in stock.
 type Checkpoint { tick: Int, due: Stocks }
 
-// The best that one more purchase could do for a set of resources. It's finished no sooner than
-// `delay` ticks after its workplace is free.
-type Investment { yields: Int, cost: Int, delay: Int, workplace: KindId? }
+// The best that each of `count` more purchases could do for a set of resources. They're finished no
+// sooner than `delay` ticks after their workplace is free.
+type Investment { count: Int, yields: Int, cost: Int, delay: Int, workplace: KindId? }
 
 // A set of resources, with a bit for each lane.
 type Resources = u8
@@ -123,7 +123,8 @@ fn Outlook.most_gain(edit self, rules: Rules, village: Village, set: Resources, 
       free_at = soonest_free(rules, village, @begun, workplace)
     }
 
-    gain += max(investment.yields * (tick - free_at - investment.delay) - investment.cost, 0)
+    earned = investment.yields * (tick - free_at - investment.delay)
+    gain += investment.count * max(earned - investment.cost, 0)
   }
 
   gain
@@ -148,20 +149,19 @@ fn soonest_free(rules: Rules, village: Village, begun: Counts, workplace: KindId
   soonest
 }
 
-// Lists every purchase that's left and yields some of the set. Those that share a workplace take
-// turns, with the best yields first, and each gets the lowest cost and time of any of them.
+// Lists every purchase that's left and yields some of the set, by workplace.
 fn investments(rules: Rules, begun: Counts, set: Resources) -> List<Investment> {
   var offers = List<Investment>()
   for kind, blueprint in rules.blueprints {
+    count = blueprint.limit - begun.get(kind)
     yields = sum_of(blueprint.yields, set)
-    if yields == 0 { continue }
+    if count == 0 or yields == 0 { continue }
 
     // A milestone's cost is already in what's due.
-    is_due = rules.milestones.any(
-      milestone => milestone.kind == kind and milestone.count > begun.get(kind)
-    )
+    is_due = begun.get(kind) < rules.required.get(kind)
     cost = if is_due { 0 } else { sum_of(blueprint.price.stock, set) }
-    offers.grow_by(blueprint.limit - begun.get(kind), Investment {
+    offers.push(Investment {
+      count,
       yields,
       cost,
       delay: blueprint.time,
@@ -172,24 +172,33 @@ fn investments(rules: Rules, begun: Counts, set: Resources) -> List<Investment> 
   offers.sort_by(offer => (offer.workplace else -1, -offer.yields))
   var result = List<Investment>()
   for queue in offers.chunks_by(offer => offer.workplace) {
-    workplace = queue[0].workplace else {
+    if queue[0].workplace is some(workplace) {
+      take_turns(queue, rules.blueprints[workplace].limit, edit result)
+    } else {
       result.extend(queue)
-      continue
-    }
-
-    at_once = rules.blueprints[workplace].limit
-    if at_once == 0 { continue }
-    var cost = queue[0].cost, time = queue[0].delay
-    for offer in queue {
-      (cost, time) = (min(cost, offer.cost), min(time, offer.delay))
-    }
-
-    for n, offer in queue {
-      result.push(Investment { ..offer, cost, delay: (n / at_once + 1) * time })
     }
   }
 
   result
+}
+
+// The best yields get the first turns, and each gets the lowest cost and time of any of them.
+fn take_turns(queue: [Investment], at_once: Int, edit result: List<Investment>) {
+  if at_once == 0 { return }
+  var cost = queue[0].cost, time = queue[0].delay, placed = 0
+  for offer in queue {
+    (cost, time) = (min(cost, offer.cost), min(time, offer.delay))
+  }
+
+  for offer in queue {
+    end = placed + offer.count
+    while placed < end {
+      turn = placed / at_once + 1
+      count = min(end, turn * at_once) - placed
+      result.push(Investment { ..offer, count, cost, delay: turn * time })
+      placed += count
+    }
+  }
 }
 
 fn sum_of(stocks: Stocks, set: Resources) -> Int {

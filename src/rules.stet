@@ -25,6 +25,7 @@ pub data Rules {
   blueprints: List<Blueprint>,
   goal: Price,
   milestones: List<Milestone>,
+  required: Counts,  // what the milestones come to
   start_counts: Counts,
   start_stock: Stocks,
   base_storage: Stocks,
@@ -32,10 +33,12 @@ pub data Rules {
 
 pub fn Rules.new(design: Design) -> Rules {
   spare_housing = design.kinds.sum(kind => kind.start * (kind.houses - housing_taken(design, kind)))
+  agenda = milestones.of(design)
   Rules {
     blueprints: design.kinds.map(kind => blueprint(design, kind)),
     goal: price(pack_stocks(design.goal.stock, 0), design.goal.counts, none),
-    milestones: milestones.of(design),
+    milestones: agenda,
+    required: pack_counts(milestones.required(design, agenda)),
     start_counts: pack_counts(design.kinds.map(kind => kind.start)),
     start_stock: pack_stocks(design.resources.map(resource => resource.start), spare_housing),
     base_storage: pack_stocks(design.resources.map(resource => resource.cap), max_amount),

@@ -102,6 +102,10 @@ fn without_spare_steps(rules: Rules, plan: Plan) -> Plan {
   while has_changed {
     has_changed = false
     for i in reverse 0..best.steps.size {
+      kind = best.steps[i].kind
+      least = rules.required.get(kind) - rules.start_counts.get(kind)
+      if best.steps.count(step => step.kind == kind) == least { continue }
+
       var order = best.steps.map(step => step.kind)
       order.remove(i)
       best = village.schedule(rules, order, best.finish) else continue
