@@ -65,3 +65,16 @@ test "two resources compete for one workplace" {
     35,
   )
 }
+
+test "at a shared workplace, the best yield goes first and at the lowest price" {
+  expect_bound(
+    """
+      resource wood cap 100
+      building hall start 1 limit 1
+      worker novice limit 1 time 10 cost 5 wood uses hall yields 1 wood
+      worker expert limit 1 time 10 uses hall yields 3 wood
+      goal 100 wood
+      """,
+    38,
+  )
+}

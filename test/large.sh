@@ -1,0 +1,37 @@
+#!/bin/sh
+# Runs the built program, $PROGRAM, on a real search and on the largest designs that it accepts.
+set -eu
+
+"$PROGRAM" --time-limit 10m "$(dirname "$0")/../designs/castle.txt" > out
+grep -q '^Fastest plan: 377 ticks' out
+grep -Eq '^States examined: [0-9]+,[0-9]{3},[0-9]{3},' out
+
+# Every lane is in use and gets full. Each kind waits for the one before, and the last finishes on
+# the last tick.
+{
+  for r in 0 1 2 3 4 5 6; do echo "resource r$r cap 32767"; done
+  echo "building k0 start 1 limit 1 yields 32767 r0 32767 r1 32767 r2 32767 r3 32767 r4 32767 r5"
+  echo "  32767 r6"
+  echo "building k1 start 126 limit 127 time 1057"
+  for k in $(seq 2 31); do
+    echo "building k$k start 126 limit 127 time 1057 cost 32767 r$((k % 7)) needs 127 k$((k - 1))"
+  done
+  echo "goal 127 k31, 32767 r6"
+} > full
+"$PROGRAM" full > out
+grep -q '^Fastest plan: 32,767 ticks' out
+
+# This needs some 4,000 purchases, which is far too many to settle. It has to stop and say so.
+{
+  for r in 0 1 2 3 4 5 6; do echo "resource r$r start 100 cap 20000"; done
+  for k in $(seq 0 31); do
+    echo "building k$k start 1 limit 127 time $((20 + k)) cost $((10 + k)) r$((k % 7))"
+    echo "  yields 1 r$(((k + 3) % 7))"
+  done
+  echo goal
+  for k in $(seq 0 31); do echo "127 k$k"; done
+} > huge
+code=0
+"$PROGRAM" --time-limit 2s huge > out || code=$?
+[ "$code" = 3 ]
+grep -q "Some branches weren't tried" out
