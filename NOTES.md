@@ -10,4 +10,11 @@ SPEC.md is a short brief, so these were decided here. The owner may want otherwi
 2. No plan uses a building or a worker that isn't finished, or gives one two jobs at once.
 3. A full stock stays full, and never spills into the neighboring field.
 4. A plan is called fastest, or a goal out of reach, only when every remaining branch has been ruled out.
-5. What the timeline blames for a wait really was missing until that step began.
+5. What the timeline blames for a wait really was still missing on the tick before that step.
+
+## Other rules
+- A worker takes up housing from the moment that it's ordered.
+- Within a tick, income comes first, then jobs finish, and then any number of purchases can be made.
+- A wait is blamed on what was missing on its last tick. With two causes, it counts in full against both in the summary.
+- Of equally fast plans, the same one is printed on every run that finishes. It has no step that could be left out without slowing it.
+- The time limit is checked between layers of the search, so a large search can run some way over it.
