@@ -1,4 +1,8 @@
-import arrays
+fn packed(amount_of: fn(Int) -> Amount) -> Stocks {
+  var amounts: [Amount; 8] = [0; 8]
+  for r in 0..8 { amounts[r] = amount_of(r) }
+  Stocks.of(amounts)
+}
 
 test "amounts come back as they were packed" (amounts: [Amount; 8]) {
   for i, expected in amounts { expect Stocks.of(amounts).get(i) == expected }
@@ -15,9 +19,9 @@ test "one unit short in any lane refuses the purchase" {
 }
 
 test "the wait ends on the first tick that has enough" (lanes: [(u8, u8, u8); 8]) {
-  stock = Stocks.of(arrays.map(lanes, lane => Amount(lane.0 / 2)))
-  cost = Stocks.of(arrays.map(lanes, lane => Amount(lane.1)))
-  income = Stocks.of(arrays.map(lanes, lane => Amount(lane.2 % 16)))
+  stock = packed(r => lanes[r].0 / 2)
+  cost = packed(r => lanes[r].1)
+  income = packed(r => lanes[r].2 % 16)
   storage = Stocks.of([254; 8])
   first = List
     .filled_by(256, ticks => ticks)
