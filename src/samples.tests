@@ -40,3 +40,30 @@ pub fn small_design(seed: u64, kinds: Int = 4, most: Int = 2) -> Design {
 fn earlier_kind(edit rng: random.Rng, k: Int, kinds: Int) -> Int {
   rng.below(if rng.below(8) == 0 { kinds } else { k })
 }
+
+// A real opening in miniature: gatherers, housing, a chain of buildings and an army.
+pub fn small_opening(seed: u64) -> Design {
+  var rng = random.new(seed)
+  builder = if rng.below(2) == 0 { "builder" } else { "farmer" }
+  soldiers = 2 + rng.below(3)
+  text = """
+    resource food start {rng.below(12)} cap {if rng.below(2) == 0 { 12 } else { 32_767 }}
+    resource wood start {rng.below(12)} cap {10 + rng.below(20)}
+    building hall start 1 limit 1 houses {4 + rng.below(3)}
+    worker builder start 1 limit 1
+    worker farmer start {1 + rng.below(2)} limit 3 time {2 + rng.below(4)} uses hall
+      cost {2 + rng.below(6)} food yields {1 + rng.below(2)} food
+    worker cutter start {rng.below(2)} limit 2 time {2 + rng.below(4)} uses hall
+      cost {2 + rng.below(6)} food yields {1 + rng.below(3)} wood
+    building house limit 2 time {1 + rng.below(5)} uses {builder}
+      cost {1 + rng.below(5)} food houses {2 + rng.below(3)}
+    building age limit 1 time {3 + rng.below(9)} uses {if rng.below(2) == 0 { "hall" } else { builder }}
+      cost {4 + rng.below(9)} food stores {1 + rng.below(9)} wood
+    building barracks limit {1 + rng.below(3)} time {2 + rng.below(6)} uses {builder}
+      cost {2 + rng.below(11)} wood {if rng.below(2) == 0 { "needs 1 age" } else { "" }}
+    worker soldier limit {soldiers} time {2 + rng.below(9)} uses barracks
+      cost {1 + rng.below(8)} food {1 + rng.below(8)} wood
+    goal {soldiers} soldier {if rng.below(3) == 0 { "{5 + rng.below(9)} wood" } else { "" }}
+    """
+  parse.design(text) catch e { panic("{e.message} in {text}") }
+}

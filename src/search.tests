@@ -1,7 +1,8 @@
 import ./model
 import ./parse
+import ./plain
 import ./referee
-import ./samples { small_design }
+import ./samples { small_design, small_opening }
 
 fn plan_for(text: Str) -> Plan? { search(Rules.new(parse.design(text)), () => false).plan }
 
@@ -10,6 +11,14 @@ test "it's as fast as trying everything on every tick" (seed: u64) {
   Outcome { plan, is_complete, .. } = search(Rules.new(design), () => false)
   expect is_complete
   expect plan?.finish == model.fastest_finish(design)
+  if plan is some(found) { _ = referee.replay(design, found) }
+}
+
+test "it's as fast as the plain search on a small opening" (seed: u64) {
+  design = small_opening(seed)
+  Outcome { plan, is_complete, .. } = search(Rules.new(design), () => false)
+  expect is_complete
+  expect plan?.finish == plain.fastest_finish(design)
   if plan is some(found) { _ = referee.replay(design, found) }
 }
 

@@ -6,6 +6,11 @@ set -eu
 grep -q '^Fastest plan: 377 ticks' out
 grep -Eq '^States examined: [0-9]+,[0-9]{3},[0-9]{3},' out
 
+for opening in fortress:410 next_age:646 army:226; do
+  "$PROGRAM" --time-limit 10m "$(dirname "$0")/../designs/${opening%:*}.txt" > out
+  grep -q "^Fastest plan: ${opening#*:} ticks" out
+done
+
 # Every lane is in use and gets full. Each kind waits for the one before, and the last finishes on
 # the last tick.
 {
