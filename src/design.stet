@@ -28,6 +28,8 @@ pub data Kind {
   houses: Amount = 0,
 }
 
+pub fn Kind.gathers(self) -> Bool { @yields.any(amount => amount > 0) }
+
 pub data Goal { stock: List<Amount>, counts: List<Count> }
 
 pub data Design { resources: List<Resource>, kinds: List<Kind>, goal: Goal }

@@ -9,7 +9,6 @@ import ./obstacles
 import ./parse
 import ./referee
 import ./report
-import ./rules { Rules }
 import ./search
 
 // Finds the fastest way to reach the goal of a village-building design.
@@ -32,7 +31,7 @@ fn answer(design: Design, time_limit: Duration) -> (Text, u8) {
   if not reasons.is_empty() { return (report.out_of_reach(reasons), 1) }
 
   start = Clock.monotonic()
-  outcome = search.search(Rules.new(design), () => Clock.monotonic() - start >= time_limit)
+  outcome = search.search(design, () => Clock.monotonic() - start >= time_limit)
   var text = report.headline(outcome.plan?.finish, outcome.is_complete)
   if outcome.plan is some(plan) {
     played = referee.replay(design, plan) catch _ { panic("the search's plan breaks a rule") }

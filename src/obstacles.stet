@@ -2,13 +2,13 @@
 // search that would have no deadline to cut it short.
 import ./counts { Count }
 import ./design { Design, Kind }
-import ./milestones
+import ./quotas
 import ./word { Amount }
 
 // If this is empty, the goal may still be out of reach.
 pub fn find(design: Design) -> List<Text> {
   most = most_of_each(design)
-  wanted = milestones.required(design, milestones.of(design))
+  wanted = quotas.fewest(design)
   var reasons = shortfalls(design, most, "the goal", design.goal.stock, design.goal.counts)
   var workers = 0, housing = 0
   for id, kind in design.kinds {

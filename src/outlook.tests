@@ -1,8 +1,13 @@
-import ./milestones
+import ./agenda { Agenda }
 import ./parse
 
+fn rules_for(text: Str) -> Rules {
+  design = parse.design(text)
+  Rules.new(design).keeping_to(Agenda.new(design, last_tick))
+}
+
 fn is_hopeless_at_start(text: Str, deadline: Int) -> Bool {
-  rules = Rules.new(parse.design(text))
+  rules = rules_for(text)
   var outlook = Outlook.new(rules, rules.start_counts, deadline)
   outlook.is_hopeless(rules, Village.at_start(rules))
 }
@@ -12,7 +17,7 @@ fn expect_bound(text: Str, ticks: Int) {
   expect not is_hopeless_at_start(text, ticks)
   expect is_hopeless_at_start(text, ticks - 1)
 
-  rules = Rules.new(parse.design(text))
+  rules = rules_for(text)
   var outlook = Outlook.new(rules, rules.start_counts, ticks + 100)
   expect outlook.slack(rules, Village.at_start(rules)) == 100
 }
@@ -24,11 +29,7 @@ const army = """
   goal 5 archer
   """
 
-test "needs and busy workplaces add up to a lead" {
-  expect milestones.of(parse.design(army)).map(m => (m.kind, m.count, m.lead))
-    == [(0, 1, 26), (1, 1, 19), (2, 1, 9), (2, 2, 6), (2, 3, 6), (2, 4, 3), (2, 5, 3)]
-  expect_bound(army, 26)
-}
+test "needs and busy workplaces add up to a lead" { expect_bound(army, 26) }
 
 test "a cost is due when its job has to begin" {
   expect_bound(

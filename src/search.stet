@@ -5,8 +5,9 @@
 // in groups by what they bought. A group only reads the layer before it, so all cores can work on a
 // layer without locks, and the answer is the same on every run.
 import parallel
+import ./agenda { Agenda }
 import ./counts { Counts, KindId }
-import ./design { Plan, last_tick }
+import ./design { Design, Plan, Tick, last_tick }
 import ./group { Group, Link, Source, Tally }
 import ./rules { Rules }
 import ./village
@@ -20,12 +21,13 @@ pub data Outcome { plan: Plan?, is_complete: Bool, tally: Tally }
 
 // Sweeps ever wider, until one has room for every state. The narrow ones aren't wasted, since the
 // faster the plan that they find, the more the next can rule out.
-pub fn search(rules: Rules, should_stop: fn() -> Bool) -> Outcome {
+pub fn search(design: Design, should_stop: fn() -> Bool) -> Outcome {
   claim result.is_complete == (last sweep returned :complete)
 
+  rules = Rules.new(design)
   var best: Plan? = none, tally = Tally {}, width: Width = 1
   loop {
-    ending = sweep(rules, width, edit best, edit tally, should_stop)
+    ending = sweep(design, width, edit best, edit tally, should_stop)
     best = best.map(plan => without_spare_steps(rules, plan))
     if ending == :trimmed and Width.of(10 * width) is some(wider) {
       width = wider
@@ -39,7 +41,7 @@ type Ending = complete | trimmed | stopped
 
 // Looks for a plan that's faster than the best.
 fn sweep(
-  rules: Rules,
+  design: Design,
   width: Width,
   edit best: Plan?,
   edit tally: Tally,
@@ -47,6 +49,11 @@ fn sweep(
 ) -> Ending {
   claim if result == :complete { drop_worst never called }
 
+  agenda = Agenda.new(design, Tick.of(deadline(best)) else return :complete) catch _ {
+    return :complete
+  }
+
+  rules = Rules.new(design).keeping_to(agenda)
   var layer: List<Group> = [Group.at_start(rules, deadline(best))], history = List<List<Link>>()
   var ending = Ending.complete
   while not layer.is_empty() {

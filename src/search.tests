@@ -4,11 +4,11 @@ import ./plain
 import ./referee
 import ./samples { small_design, small_opening }
 
-fn plan_for(text: Str) -> Plan? { search(Rules.new(parse.design(text)), () => false).plan }
+fn plan_for(text: Str) -> Plan? { search(parse.design(text), () => false).plan }
 
 test "it's as fast as trying everything on every tick" (seed: u64) {
   design = small_design(seed)
-  Outcome { plan, is_complete, .. } = search(Rules.new(design), () => false)
+  Outcome { plan, is_complete, .. } = search(design, () => false)
   expect is_complete
   expect plan?.finish == model.fastest_finish(design)
   if plan is some(found) { _ = referee.replay(design, found) }
@@ -16,7 +16,7 @@ test "it's as fast as trying everything on every tick" (seed: u64) {
 
 test "it's as fast as the plain search on a small opening" (seed: u64) {
   design = small_opening(seed)
-  Outcome { plan, is_complete, .. } = search(Rules.new(design), () => false)
+  Outcome { plan, is_complete, .. } = search(design, () => false)
   expect is_complete
   expect plan?.finish == plain.fastest_finish(design)
   if plan is some(found) { _ = referee.replay(design, found) }
@@ -27,16 +27,15 @@ test "a deadline of the fastest time doesn't rule out the fastest plan" (seed: u
   design = small_design(seed)
   fastest = model.fastest_finish(design) else return
   var best: Plan? = Plan { steps: [], finish: fastest + 1 }, tally = Tally {}
-  expect sweep(Rules.new(design), 1_000_000, edit best, edit tally, () => false) == :complete
+  expect sweep(design, 1_000_000, edit best, edit tally, () => false) == :complete
   expect best?.finish == fastest
 }
 
 test "a search that's cut short only says it's complete if it's right" (seed: u64, layers: u8) {
   design = small_design(seed, kinds: 5, most: 3)
-  rules = Rules.new(design)
-  fastest = search(rules, () => false).plan?.finish
+  fastest = search(design, () => false).plan?.finish
   var left = Int(layers) % 40
-  hurried = search(rules, () => {
+  hurried = search(design, () => {
     left -= 1
     left < 0
   })
@@ -50,11 +49,10 @@ test "a search that's cut short only says it's complete if it's right" (seed: u6
 
 test "a narrow sweep only says it's complete if it's right" (seed: u64, width: u8) {
   design = small_design(seed, kinds: 5, most: 3)
-  rules = Rules.new(design)
   var best: Plan? = none, tally = Tally {}
-  ending = sweep(rules, 1 + Int(width) % 8, edit best, edit tally, () => false)
+  ending = sweep(design, 1 + Int(width) % 8, edit best, edit tally, () => false)
   if ending == :complete {
-    expect best?.finish == search(rules, () => false).plan?.finish
+    expect best?.finish == search(design, () => false).plan?.finish
   }
 
   if best is some(found) { _ = referee.replay(design, found) }

@@ -1,0 +1,279 @@
+// When each purchase can be made, in the plans that meet a deadline.
+//
+// Working back from the goal gives some purchases a last tick: the goal's own, and then the
+// buildings, housing, storage and gatherers that those can't do without.
+import ./counts { KindId, max_count, max_kinds }
+import ./design { Design, Kind, Tick, last_tick, max_resources }
+import ./quotas
+import ./word { Amount }
+
+// A purchase is made from `earliest` to `latest`. One that a plan can do without has no latest.
+pub data Window { earliest: Int = 0, latest: Int = no_latest }
+
+pub const no_latest = last_tick + 1
+
+// No plan can keep to the windows.
+pub data Impossible {}
+
+// Looking at fewer ticks only rules out less. It keeps a design with thousands of purchases quick.
+const max_checkpoints = 64
+
+// By `tick`, the purchases that can't wait have cost `due`.
+pub data Checkpoint { tick: Int, due: [Int; max_resources] }
+
+pub type Agenda {
+  design: read Design,
+  pub readonly deadline: Tick,
+  // Each kind has a run of these, in the order of its purchases, so both ticks only rise along it.
+  all_windows: List<Window>,
+  run_starts: [u16; max_kinds + 1],
+  has_changed: Bool = false,
+}
+
+// Fails with Impossible if it's plain that no plan meets the deadline.
+pub fn Agenda.new(design: Design, deadline: Tick) -> Agenda {
+  var run_starts = [u16(0); max_kinds + 1], size = 0
+  for id, most in quotas.most_useful(design) {
+    size += most - design.kinds[id].start
+    run_starts[id + 1] = u16(size)
+  }
+
+  var agenda = Agenda { design, deadline, all_windows: List.filled(size, Window {}), run_starts }
+  for id, count in design.goal.counts { agenda.demand(id, count, deadline) }
+  agenda.tighten()
+  agenda
+}
+
+// Has one for each of the kind that's worth buying.
+pub inline fn Agenda.windows(self, id: KindId) -> [Window] {
+  @all_windows[Int(@run_starts[id])..Int(@run_starts[id + 1])]
+}
+
+// The most of a kind that can be finished by then.
+pub fn Agenda.most_finished(self, id: KindId, tick: Int) -> Int {
+  kind = @design.kinds[id]
+  kind.start + @windows(id).partition_point(window => window.earliest + kind.time <= tick)
+}
+
+// How many of a kind have to have been bought by then.
+pub fn Agenda.fewest_bought(self, id: KindId, tick: Int) -> Int {
+  @windows(id).partition_point(window => window.latest <= tick)
+}
+
+// How many jobs of a kind can run at once.
+pub fn Agenda.at_once(self, kind: Kind) -> Int {
+  if kind.workplace is some(workplace) { @most_finished(workplace, @deadline) } else { max_count }
+}
+
+// They're in order of time, and the last is at the deadline.
+pub fn Agenda.checkpoints(self) -> List<Checkpoint> {
+  purchases = @required_purchases(_ => true)
+  var checkpoints = List<Checkpoint>(), due = [0; max_resources], next_at = 0
+  spacing = purchases.size.ceil_div(max_checkpoints - 1)
+  for i, purchase in purchases {
+    for r, cost in @design.kinds[purchase.kind].cost { due[r] += cost }
+    if i >= next_at and purchases.get(i + 1)?.latest != purchase.latest {
+      checkpoints.push(Checkpoint { tick: purchase.latest, due })
+      next_at = i + spacing
+    }
+  }
+
+  for r, amount in @design.goal.stock { due[r] += amount }
+  checkpoints.push(Checkpoint { tick: @deadline, due })
+  checkpoints
+}
+
+type Purchase { latest: Int, kind: KindId }
+
+// The most urgent comes first.
+fn Agenda.required_purchases(self, is_wanted: fn(Kind) -> Bool) -> List<Purchase> {
+  var purchases = List<Purchase>()
+  for id, kind in @design.kinds {
+    if not is_wanted(kind) { continue }
+    for window in @windows(id) {
+      if window.latest == no_latest { break }
+      purchases.push(Purchase { latest: window.latest, kind: id })
+    }
+  }
+
+  purchases.sort_by(purchase => purchase.latest)
+  purchases
+}
+
+// Narrows the windows by each rule in turn. Stopping early is safe, and ends a cycle of needs.
+fn Agenda.tighten(edit self) {
+  for _ in 0..=@design.kinds.size {
+    @has_changed = false
+    for id in 0..@design.kinds.size { @wait_for_needs(id) }
+    for id in reverse 0..@design.kinds.size { @demand_needs(id) }
+    @demand_storage(@design.goal.stock, @deadline)
+    if @design.has_housing() { @demand_housing() }
+    if not @has_changed { @demand_gatherers() }
+    if not @has_changed { return }
+  }
+}
+
+// Has `count` of a kind finished by `tick`.
+fn Agenda.demand(edit self, id: KindId, count: Int, tick: Int) {
+  kind = @design.kinds[id]
+  if count - kind.start > @windows(id).size { fail Impossible {} }
+  for n in reverse 0..count - kind.start {
+    edit window = @all_windows[Int(@run_starts[id]) + n]
+    if window.latest <= tick - kind.time { return }
+    window.latest = tick - kind.time
+    if window.latest < window.earliest { fail Impossible {} }
+    @has_changed = true
+  }
+}
+
+// Keeps a kind's purchases from being made before `tick`, apart from the first `spared`.
+fn Agenda.postpone(edit self, id: KindId, spared: Int, tick: Int) {
+  earliest = min(tick, no_latest)
+  for edit window in @all_windows[Int(@run_starts[id]) + spared..Int(@run_starts[id + 1])] {
+    if window.earliest >= earliest { return }
+    window.earliest = earliest
+    if window.latest < window.earliest { fail Impossible {} }
+    @has_changed = true
+  }
+}
+
+// The first tick on which `count` of a kind can be finished.
+fn Agenda.first_finish(self, id: KindId, count: Int) -> Int {
+  kind = @design.kinds[id]
+  if count <= kind.start { return 0 }
+  window = @windows(id).get(count - kind.start - 1) else return no_latest
+  window.earliest + kind.time
+}
+
+fn Agenda.wait_for_needs(edit self, id: KindId) {
+  kind = @design.kinds[id]
+  var first = if kind.workplace is some(workplace) { @first_finish(workplace, 1) } else { 0 }
+  for needed, count in kind.needs {
+    if count > 0 { first = max(first, @first_finish(needed, count)) }
+  }
+
+  @postpone(id, 0, first)
+
+  // With every workplace taken, a job has to wait for an earlier one to finish.
+  at_once = max(@at_once(kind), 1)
+  for n in at_once..@windows(id).size {
+    @postpone(id, n, @windows(id)[n - at_once].earliest + kind.time)
+  }
+}
+
+fn Agenda.demand_needs(edit self, id: KindId) {
+  kind = @design.kinds[id]
+  required = @fewest_bought(id, @deadline)
+  if required == 0 { return }
+  if kind.workplace is some(workplace) {
+    // A job can only begin if enough of those before it have finished.
+    for n in reverse 0..required {
+      tick = @windows(id)[n].latest
+      @demand(id, kind.start + n + 1 - max(@most_finished(workplace, tick), 1), tick)
+    }
+
+    @demand(workplace, 1, @windows(id)[0].latest)
+  }
+
+  first = @windows(id)[0].latest
+  for needed, count in kind.needs {
+    if count > 0 { @demand(needed, count, first) }
+  }
+
+  @demand_storage(kind.cost, first)
+}
+
+fn Agenda.demand_storage(edit self, stock: [Amount], tick: Int) {
+  for r, amount in stock {
+    cap = @design.resources[r].cap
+    if amount > cap {
+      _ = @demand_total(amount - cap, tick, kind => kind.stores[r])
+    }
+  }
+}
+
+fn Agenda.demand_housing(edit self) {
+  var workers = @design.kinds.sum(kind => if kind.is_worker { kind.start } else { 0 }), room = 0
+  for purchase in @required_purchases(kind => kind.is_worker) {
+    workers += 1
+    if workers > room {
+      room = @demand_total(workers, purchase.latest, kind => kind.houses)
+    }
+  }
+}
+
+// Has what's finished by `tick` provide `total` between them. Each kind has to make up what all the
+// others can't. Returns how much is then certain.
+fn Agenda.demand_total(edit self, total: Int, tick: Int, provided_by: fn(Kind) -> Int) -> Int {
+  var spare = -total, certain = 0
+  for id, kind in @design.kinds {
+    if provided_by(kind) > 0 { spare += provided_by(kind) * @most_finished(id, tick) }
+  }
+
+  if spare < 0 { fail Impossible {} }
+  for id, kind in @design.kinds {
+    if provided_by(kind) == 0 { continue }
+    count = max(@most_finished(id, tick) - spare / provided_by(kind), kind.start)
+    @demand(id, count, tick)
+    certain += count * provided_by(kind)
+  }
+
+  certain
+}
+
+// Each kind of gatherer has to bring in what all the others can't.
+fn Agenda.demand_gatherers(edit self) {
+  checkpoints = @checkpoints()
+  for r, resource in @design.resources {
+    income = @design.kinds.sum(kind => kind.start * kind.yields[r])
+    var gatherers = List<KindId>(), gains = [0; max_kinds]
+    for id, kind in @design.kinds {
+      if kind.yields[r] > 0 { gatherers.push(id) }
+    }
+
+    var earlier_due = 0
+    for checkpoint in checkpoints {
+      (tick, due) = (checkpoint.tick, checkpoint.due[r])
+      var spare = resource.start + income * tick - due
+      if spare >= 0 or due == replace(edit earlier_due, due) { continue }
+      for id in gatherers {
+        gains[id] = @windows(id).sum(window => gain(@design.kinds[id], window, r, tick))
+        spare += gains[id]
+      }
+
+      if spare < 0 { fail Impossible {} }
+      for id in gatherers { @demand_gain(id, r, gains[id] - spare, tick) }
+    }
+  }
+}
+
+// Has a kind's purchases add `total` to a resource by `tick`.
+fn Agenda.demand_gain(edit self, id: KindId, r: Int, total: Int, tick: Int) {
+  kind = @design.kinds[id]
+  at_once = @at_once(kind)
+  var missing = total, n = 0
+  while missing > 0 {
+    // Those before this one can't do it alone. Share the rest among as many as it helps to have.
+    var work = missing, sharers = 0, lag = 0, free = at_once
+    for window in @windows(id)[n..] {
+      if free == 0 { (lag, free) = (lag + kind.time, at_once) }
+      loss = kind.yields[r] * lag + extra_cost(kind, window, r, tick)
+      if sharers > 0 and loss * sharers >= work { break }
+      (work, sharers, free) = (work + loss, sharers + 1, free - 1)
+    }
+
+    missing -= gain(kind, @windows(id)[n], r, tick)
+    n += 1
+    @demand(id, kind.start + n, tick - work.ceil_div(kind.yields[r] * sharers))
+  }
+}
+
+// The most that a purchase can add to a resource by then.
+inline fn gain(kind: Kind, window: Window, r: Int, tick: Int) -> Int {
+  max(kind.yields[r] * (tick - window.earliest - kind.time) - extra_cost(kind, window, r, tick), 0)
+}
+
+// What can't wait is already counted in what's due.
+inline fn extra_cost(kind: Kind, window: Window, r: Int, tick: Int) -> Int {
+  if window.latest <= tick { 0 } else { kind.cost[r] }
+}
