@@ -2,7 +2,7 @@
 //
 // Working back from the goal gives some purchases a last tick: the goal's own, and then the
 // buildings, housing, storage and gatherers that those can't do without.
-import ./counts { KindId, max_count, max_kinds }
+import ./counts { Counts, KindId, max_count, max_kinds }
 import ./design { Design, Kind, Tick, last_tick, max_resources }
 import ./quotas
 import ./word { Amount }
@@ -58,6 +58,18 @@ pub fn Agenda.most_finished(self, id: KindId, tick: Int) -> Int {
 // How many of a kind have to have been bought by then.
 pub fn Agenda.fewest_bought(self, id: KindId, tick: Int) -> Int {
   @windows(id).partition_point(window => window.latest <= tick)
+}
+
+// The last tick for any purchase, by a village that has begun these.
+pub fn Agenda.latest_next(self, begun: Counts) -> Int {
+  var latest = Int(@deadline)
+  for id, kind in @design.kinds {
+    if @windows(id).get(begun.get(id) - kind.start) is some(next) {
+      latest = min(latest, next.latest)
+    }
+  }
+
+  latest
 }
 
 // How many jobs of a kind can run at once.

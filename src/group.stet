@@ -1,9 +1,10 @@
 // The states that have bought the same things, in whatever order.
+import ./agenda { Agenda }
 import ./counts { Counts, KindId }
 import ./design { Tick }
 import ./front { Front }
 import ./layout { Layout }
-import ./outlook { Outlook }
+import ./outlook { Dues, Outlook }
 import ./rules { Rules }
 import ./village { Village }
 import ./word
@@ -11,7 +12,7 @@ import ./word
 // How a state was reached: a state's number in the layer before, and what that one bought.
 pub data Link { parent: u32, kind: u8 }
 
-pub data State { now: u16, link: Link }
+pub data State { now: u16, margin: F32, link: Link }
 
 // A group in the layer before, which becomes this one by buying one of a kind.
 pub data Source { group: Int, kind: KindId }
@@ -37,27 +38,29 @@ pub type Group {
   rows: List<u64> = [],
 }
 
-pub fn Group.at_start(rules: Rules, deadline: Int) -> Group {
+pub fn Group.at_start(rules: Rules, agenda: Agenda, outlook: Outlook, deadline: Int) -> Group {
   var group = Group.empty(rules, rules.start_counts)
   var candidates = Group.empty(rules, rules.start_counts)
   candidates.push(Village.at_start(rules), Link { parent: 0, kind: 0 })
-  group.keep_best(rules, candidates, Outlook.new(rules, rules.start_counts, deadline), deadline)
+  group.keep_best(rules, candidates, agenda, outlook, deadline)
   group
 }
 
 // Tries each source's purchase from each of its states, and keeps the results that are worth it.
 pub fn Group.from_sources(
   rules: Rules,
+  agenda: Agenda,
+  outlook: Outlook,
   begun: Counts,
   sources: [Source],
   layer_before: [Group],
   deadline: Int,
 ) -> Group {
   var group = Group.empty(rules, begun), candidates = copy group, village = Village.at_start(rules)
-  outlook = Outlook.new(rules, begun, deadline)
   for source in sources {
-    latest_finish = outlook.latest_finish(rules, source.kind, deadline)
     parents = layer_before[source.group]
+    latest_finish =
+      min(agenda.latest_next(parents.begun) + rules.blueprints[source.kind].time, deadline)
     for i in 0..parents.states.size {
       parents.load(rules, i, edit village)
       if village.buy(rules, source.kind, latest_finish) {
@@ -69,16 +72,8 @@ pub fn Group.from_sources(
     }
   }
 
-  group.keep_best(rules, candidates, outlook, deadline)
+  group.keep_best(rules, candidates, agenda, outlook, deadline)
   group
-}
-
-pub fn Group.slacks(self, rules: Rules, deadline: Int) -> List<u16> {
-  var outlook = Outlook.new(rules, @begun, deadline), village = Village.at_start(rules)
-  List.filled_by(@states.size, i => {
-    @load(rules, i, edit village)
-    u16(outlook.slack(rules, village))
-  })
 }
 
 // `keep` is asked about each state's position in turn.
@@ -102,10 +97,14 @@ fn Group.keep_best(
   edit self,
   rules: Rules,
   candidates: Group,
-  take outlook: Outlook,
+  agenda: Agenda,
+  outlook: Outlook,
   deadline: Int,
 ) {
   var front = Front.new(rules, @layout), village = Village.at_start(rules), now: Tick = 0
+  var dues = Dues.new()
+  outlook.work_out(@begun, edit dues)
+  latest_next = agenda.latest_next(@begun)
   has_goal_counts = @begun.covers(rules.goal.finished)
   for i in candidates.strongest_first() {
     state = candidates.states[i]
@@ -122,13 +121,18 @@ fn Group.keep_best(
     }
 
     candidates.load(rules, i, edit village)
-    if outlook.is_hopeless(rules, village) {
+    margin = outlook.margin(edit dues, village)
+    if margin < 0.0 {
       @tally.too_slow += 1
       continue
     }
 
     front.add(row, village)
-    @states.push(state)
+    @states.push(State {
+      ..state,
+      margin: min(margin * F32(deadline - now), F32(latest_next - now)),
+    })
+
     @rows.extend(row)
 
     latest = if @arrival is some(earlier) { earlier.finish - 1 } else { deadline }
@@ -150,7 +154,7 @@ fn Group.strongest_first(self) -> List<Int> {
 }
 
 inline fn Group.push(edit self, village: Village, link: Link) {
-  @states.push(State { now: u16(village.now), link })
+  @states.push(State { now: u16(village.now), margin: 0.0, link })
   @layout.append_row(village, edit @rows)
 }
 

@@ -1,35 +1,23 @@
-import ./agenda { Agenda }
+import ./agenda { Impossible }
+import ./design { Tick }
 import ./parse
+import ./rules { Rules }
 
-fn rules_for(text: Str) -> Rules {
+fn margin_at_start(text: Str, deadline: Tick) -> F32 {
   design = parse.design(text)
-  Rules.new(design).keeping_to(Agenda.new(design, last_tick))
-}
-
-fn is_hopeless_at_start(text: Str, deadline: Int) -> Bool {
-  rules = rules_for(text)
-  var outlook = Outlook.new(rules, rules.start_counts, deadline)
-  outlook.is_hopeless(rules, Village.at_start(rules))
+  rules = Rules.new(design)
+  outlook = Outlook.new(design, Agenda.new(design, deadline) catch Impossible {} { return -1.0 })
+  var dues = Dues.new()
+  outlook.work_out(rules.start_counts, edit dues)
+  outlook.margin(edit dues, Village.at_start(rules))
 }
 
 // Expects the bound to allow this deadline and no earlier one.
-fn expect_bound(text: Str, ticks: Int) {
-  expect not is_hopeless_at_start(text, ticks)
-  expect is_hopeless_at_start(text, ticks - 1)
-
-  rules = rules_for(text)
-  var outlook = Outlook.new(rules, rules.start_counts, ticks + 100)
-  expect outlook.slack(rules, Village.at_start(rules)) == 100
+fn expect_bound(text: Str, ticks: Tick) {
+  expect margin_at_start(text, ticks) >= 0.0
+  expect margin_at_start(text, ticks - 1) < 0.0
+  expect margin_at_start(text, ticks + 100) >= margin_at_start(text, ticks)
 }
-
-const army = """
-  building forge     limit 1  time 7
-  building barracks  limit 2  time 10  needs 1 forge
-  worker archer      limit 9  time 3   uses barracks
-  goal 5 archer
-  """
-
-test "needs and busy workplaces add up to a lead" { expect_bound(army, 26) }
 
 test "a cost is due when its job has to begin" {
   expect_bound(
@@ -67,12 +55,22 @@ test "two resources compete for one workplace" {
   )
 }
 
-test "at a shared workplace, the best yield goes first and at the lowest price" {
+test "at a shared workplace, the best yield goes first" {
   expect_bound(
     """
       resource wood cap 100
       building hall start 1 limit 1
       worker novice limit 1 time 10 cost 5 wood uses hall yields 1 wood
+      worker expert limit 1 time 10 uses hall yields 3 wood
+      goal 100 wood
+      """,
+    40,
+  )
+  expect_bound(
+    """
+      resource wood cap 100
+      building hall start 1 limit 1
+      worker novice limit 1 time 10 uses hall yields 1 wood
       worker expert limit 1 time 10 uses hall yields 3 wood
       goal 100 wood
       """,

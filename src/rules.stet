@@ -1,6 +1,5 @@
 // A design, packed into lanes for the search. Housing becomes one more stock, which has no income:
 // a finished house adds to it, and ordering a worker spends one.
-import ./agenda { Agenda, no_latest }
 import ./counts { Count, Counts, KindId }
 import ./design { Design, Kind, Tick }
 import ./quotas
@@ -22,15 +21,10 @@ pub data Blueprint {
   houses: Stocks,
 }
 
-// The purchase that brings a kind up to `count` has to be made at least `lead` ticks before the
-// goal is met.
-pub data Milestone { kind: KindId, count: Count, lead: Int }
-
 pub data Rules {
   blueprints: List<Blueprint>,
   goal: Price,
-  milestones: List<Milestone>,
-  required: Counts,  // what the milestones come to
+  required: Counts,  // what every plan ends with
   start_counts: Counts,
   start_stock: Stocks,
   base_storage: Stocks,
@@ -41,28 +35,11 @@ pub fn Rules.new(design: Design) -> Rules {
   Rules {
     blueprints: design.kinds.map(kind => blueprint(design, kind)),
     goal: price(pack_stocks(design.goal.stock, 0), design.goal.counts, none),
-    milestones: [],
     required: pack_counts(quotas.fewest(design)),
     start_counts: pack_counts(design.kinds.map(kind => kind.start)),
     start_stock: pack_stocks(design.resources.map(resource => resource.start), spare_housing),
     base_storage: pack_stocks(design.resources.map(resource => resource.cap), max_amount),
   }
-}
-
-pub fn Rules.keeping_to(self, agenda: Agenda) -> Rules {
-  var rules = Rules { ..self, required: @start_counts }
-  for kind in 0..@blueprints.size {
-    rules.blueprints[kind].limit = @start_counts.get(kind) + agenda.windows(kind).size
-    for window in agenda.windows(kind) {
-      if window.latest == no_latest { break }
-      rules.required.add(kind, 1)
-      count = rules.required.get(kind)
-      rules.milestones.push(Milestone { kind, count, lead: agenda.deadline - window.latest })
-    }
-  }
-
-  rules.milestones.sort_by(milestone => -milestone.lead)
-  rules
 }
 
 fn blueprint(design: Design, kind: Kind) -> Blueprint {

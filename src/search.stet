@@ -9,6 +9,7 @@ import ./agenda { Agenda }
 import ./counts { Counts, KindId }
 import ./design { Design, Plan, Tick, last_tick }
 import ./group { Group, Link, Source, Tally }
+import ./outlook { Outlook }
 import ./rules { Rules }
 import ./village
 
@@ -27,7 +28,8 @@ pub fn search(design: Design, should_stop: fn() -> Bool) -> Outcome {
   rules = Rules.new(design)
   var best: Plan? = none, tally = Tally {}, width: Width = 1
   loop {
-    ending = sweep(design, width, edit best, edit tally, should_stop)
+    scout(design, width, edit best, edit tally, should_stop)
+    ending = sweep(design, deadline(best), width, edit best, edit tally, should_stop)
     best = best.map(plan => without_spare_steps(rules, plan))
     if ending == :trimmed and Width.of(10 * width) is some(wider) {
       width = wider
@@ -37,11 +39,28 @@ pub fn search(design: Design, should_stop: fn() -> Bool) -> Outcome {
   }
 }
 
+// Margins only tell states apart under a tight deadline, so this bisects for one that can be met.
+fn scout(
+  design: Design,
+  width: Width,
+  edit best: Plan?,
+  edit tally: Tally,
+  should_stop: fn() -> Bool,
+) {
+  var low = 0
+  while low < deadline(best) and width <= 100 {
+    guess = if best is none { min(low + low / 2, last_tick) } else { (low + deadline(best)) / 2 }
+    _ = sweep(design, guess, width, edit best, edit tally, should_stop)
+    if deadline(best) >= guess { low = guess + 1 }
+  }
+}
+
 type Ending = complete | trimmed | stopped
 
 // Looks for a plan that's faster than the best.
 fn sweep(
   design: Design,
+  target: Int,
   width: Width,
   edit best: Plan?,
   edit tally: Tally,
@@ -49,12 +68,12 @@ fn sweep(
 ) -> Ending {
   claim if result == :complete { drop_worst never called }
 
-  agenda = Agenda.new(design, Tick.of(deadline(best)) else return :complete) catch _ {
-    return :complete
-  }
+  agenda = Agenda.new(design, Tick.of(target) else return :complete) catch _ { return :complete }
 
-  rules = Rules.new(design).keeping_to(agenda)
-  var layer: List<Group> = [Group.at_start(rules, deadline(best))], history = List<List<Link>>()
+  rules = Rules.new(design)
+  outlook = Outlook.new(design, agenda)
+  var layer: List<Group> = [Group.at_start(rules, agenda, outlook, target)]
+  var history = List<List<Link>>()
   var ending = Ending.complete
   while not layer.is_empty() {
     for group in layer {
@@ -67,36 +86,29 @@ fn sweep(
 
     if should_stop() { return :stopped }
     if layer.sum(group => group.states.size) > width {
-      drop_worst(rules, edit layer, width, deadline(best))
+      drop_worst(edit layer, width)
       ending = :trimmed
     }
 
     layer.retain(group => not group.states.is_empty())
     history.push(number_states(edit layer))
-    layer = next_layer(rules, layer, deadline(best))
+    layer = next_layer(rules, agenda, outlook, layer, min(target, deadline(best)))
   }
 
   ending
 }
 
-// Keeps the states with the most slack. Of those that tie for last place, the first stay.
-fn drop_worst(rules: Rules, edit layer: [Group], width: Width, deadline: Int) {
-  slacks = parallel.map(layer, group => group.slacks(rules, deadline))
-  var by_slack = List.filled(last_tick + 1, 0)
-  for group_slacks in slacks {
-    for slack in group_slacks { by_slack[slack] += 1 }
-  }
-
-  var cutoff = last_tick, room = Int(width)
-  while by_slack[cutoff] < room {
-    room -= by_slack[cutoff]
-    cutoff -= 1
-  }
-
-  for index, group_slacks in slacks {
-    layer[index].retain(i => {
-      if group_slacks[i] == cutoff { room -= 1 }
-      group_slacks[i] > cutoff or (group_slacks[i] == cutoff and room >= 0)
+// Keeps the states with the widest margins. Of those that tie for last place, the first stay.
+fn drop_worst(edit layer: [Group], width: Width) {
+  margins = layer.flat_map(group => group.states.map(state => state.margin))
+  cutoff = margins.sorted_by(margin => -margin)[width - 1]
+  var room = width - margins.count(margin => margin > cutoff), next = 0
+  for edit group in layer {
+    group.retain(_ => {
+      margin = margins[next]
+      next += 1
+      if margin == cutoff { room -= 1 }
+      margin > cutoff or (margin == cutoff and room >= 0)
     })
   }
 }
@@ -107,7 +119,14 @@ fn without_spare_steps(rules: Rules, plan: Plan) -> Plan {
 
   var best = plan, has_changed = true
   while has_changed {
-    has_changed = false
+    // Steps on one tick go in the design's order, which may let one of them begin earlier.
+    in_order = best.steps.sorted_by(step => (step.at, step.kind))
+    has_changed = in_order != best.steps
+    if has_changed {
+      best = village.schedule(rules, in_order.map(step => step.kind), best.finish)
+        else panic("the order within a tick makes no difference")
+    }
+
     for i in reverse 0..best.steps.size {
       kind = best.steps[i].kind
       least = rules.required.get(kind) - rules.start_counts.get(kind)
@@ -128,11 +147,17 @@ fn deadline(best: Plan?) -> Int {
   if best is some(plan) { plan.finish - 1 } else { last_tick }
 }
 
-fn next_layer(rules: Rules, layer: [Group], deadline: Int) -> List<Group> {
+fn next_layer(
+  rules: Rules,
+  agenda: Agenda,
+  outlook: Outlook,
+  layer: [Group],
+  deadline: Int,
+) -> List<Group> {
   var sources = Map<Counts, List<Source>>()
   for index, group in layer {
     for kind, blueprint in rules.blueprints {
-      if group.begun.get(kind) == blueprint.limit { continue }
+      if group.begun.get(kind) == agenda.most_finished(kind, agenda.deadline) { continue }
       if not group.begun.covers(blueprint.price.finished) { continue }
       if not group.begun.covers(blueprint.price.idle) { continue }
       var begun = group.begun
@@ -142,7 +167,7 @@ fn next_layer(rules: Rules, layer: [Group], deadline: Int) -> List<Group> {
   }
 
   parallel.map(sources.entry_list(), entry => {
-    Group.from_sources(rules, entry.key, entry.value, layer, deadline)
+    Group.from_sources(rules, agenda, outlook, entry.key, entry.value, layer, deadline)
   })
 }
 

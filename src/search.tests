@@ -27,7 +27,7 @@ test "a deadline of the fastest time doesn't rule out the fastest plan" (seed: u
   design = small_design(seed)
   fastest = model.fastest_finish(design) else return
   var best: Plan? = Plan { steps: [], finish: fastest + 1 }, tally = Tally {}
-  expect sweep(design, 1_000_000, edit best, edit tally, () => false) == :complete
+  expect sweep(design, fastest, 1_000_000, edit best, edit tally, () => false) == :complete
   expect best?.finish == fastest
 }
 
@@ -50,7 +50,7 @@ test "a search that's cut short only says it's complete if it's right" (seed: u6
 test "a narrow sweep only says it's complete if it's right" (seed: u64, width: u8) {
   design = small_design(seed, kinds: 5, most: 3)
   var best: Plan? = none, tally = Tally {}
-  ending = sweep(design, 1 + Int(width) % 8, edit best, edit tally, () => false)
+  ending = sweep(design, last_tick, 1 + Int(width) % 8, edit best, edit tally, () => false)
   if ending == :complete {
     expect best?.finish == search(design, () => false).plan?.finish
   }
