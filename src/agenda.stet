@@ -3,7 +3,7 @@
 // Working back from the goal gives some purchases a last tick: the goal's own, and then the
 // buildings, housing, storage and gatherers that those can't do without.
 import ./counts { Counts, KindId, max_count, max_kinds }
-import ./design { Design, Kind, Tick, last_tick, max_resources }
+import ./design { Design, Kind, Step, Tick, last_tick, max_resources }
 import ./quotas
 import ./word { Amount }
 
@@ -60,16 +60,44 @@ pub fn Agenda.fewest_bought(self, id: KindId, tick: Int) -> Int {
   @windows(id).partition_point(window => window.latest <= tick)
 }
 
-// The last tick for any purchase, by a village that has begun these.
-pub fn Agenda.latest_next(self, begun: Counts) -> Int {
-  var latest = Int(@deadline)
+// What presses on a village that has begun certain things.
+pub data Urgency {
+  latest: Tick,       // for its next purchase, whatever that is
+  flexible_by: Tick,  // the same, leaving out purchases whose window is a single tick
+  fixed: Step?,       // the first of those
+  has_bought_enough: Bool,
+}
+
+pub fn Agenda.urgency(self, begun: Counts) -> Urgency {
+  var flexible_by = @deadline, fixed: Step? = none
   for id, kind in @design.kinds {
-    if @windows(id).get(begun.get(id) - kind.start) is some(next) {
-      latest = min(latest, next.latest)
+    next = @windows(id).get(begun.get(id) - kind.start) else continue
+    if next.earliest < next.latest {
+      flexible_by = min(flexible_by, next.latest)
+    } else if next.latest < (fixed?.at else no_latest) {
+      fixed = Step { kind: id, at: next.latest }
     }
   }
 
-  latest
+  latest = min(flexible_by, fixed?.at else flexible_by)
+  Urgency { latest, flexible_by, fixed, has_bought_enough: latest == @deadline }
+}
+
+// Visits each purchase that could come next, from `now` on. The order within a tick makes no
+// difference, so one that's fixed goes first.
+pub inline fn Agenda.each_choice(
+  self,
+  begun: Counts,
+  urgency: Urgency,
+  now: Tick,
+  visit: fn(KindId, Window),
+) {
+  for id, kind in @design.kinds {
+    next = @windows(id).get(begun.get(id) - kind.start) else continue
+    var latest = min(urgency.latest, @deadline - kind.time)
+    if urgency.fixed is some(step) and step.kind != id { latest = min(latest, step.at - 1) }
+    if max(next.earliest, now) <= latest { visit(id, Window { earliest: next.earliest, latest }) }
+  }
 }
 
 // How many jobs of a kind can run at once.

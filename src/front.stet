@@ -1,103 +1,122 @@
-// The states that no other beats, among those that have bought the same things.
+// Finds the villages that no other beats, among those that have bought the same things.
 //
-// One state beats another if it's no later, each of its jobs finishes no later, and by the other's
-// time it has as much of every stock. It can then copy whatever the other goes on to do.
-//
-// States are offered in order of time, and the members' stocks are brought forward to match, so
-// that a comparison is one subtraction for each word.
-import ./design { Tick }
-import ./layout { Layout }
+// One village beats another if it's no later, each of its jobs finishes no later, and by the
+// other's time it has as much of every stock. It can then copy whatever the other goes on to do.
+import masks
+import ./counts { max_kinds }
+import ./design { Tick, max_resources }
 import ./rules { Rules }
 import ./stocks { Stocks }
-import ./village { Village }
-import ./word { guards }
+import ./village { Job, Snapshot, Totals, Village }
+import ./word
 
-const block_size = 8
+// Lanes in which a village has at least as much as any that it beats, so that one comparison of
+// vectors rules out nearly every pair. There's one for each resource, and the rest are timers.
+type Summary = [i16; 32]
 
-// The same word of eight members' rows, side by side for a vector unit.
-type Column = [u64; block_size]
+const timers = 32 - max_resources
 
-// A member's income and storage, which hold until its next job finishes.
-type Member { now: Tick, income: Stocks, storage: Stocks, next_event: Int }
+// The lower key comes first, so that no village comes before one that beats it.
+type Place { key: Int, entry: Size }
 
+type Entry { summary: Summary, snapshot: Snapshot }
+
+// It's used for one group after another, and keeps its memory.
 pub type Front {
-  row_size: Size,
-  columns: List<Column>,  // Each block of members has `row_size` of them.
-  members: List<Member>,
-  row: List<u64>,  // This and the village are scratch space.
-  village: Village,
+  entries: List<Entry> = [],
+  jobs: List<Job> = [],
+  places: List<Place> = [],
+  members: List<Entry> = [],
 }
 
-pub fn Front.new(rules: Rules, layout: Layout) -> Front {
-  Front {
-    row_size: layout.row_size,
-    columns: [],
-    members: [],
-    row: List.filled(layout.row_size, 0),
-    village: Village.at_start(rules),
-  }
+pub fn Front.new() -> Front { Front {} }
+
+pub fn Front.clear(edit self) {
+  @entries.clear()
+  @jobs.clear()
+  @places.clear()
+  @members.clear()
 }
 
-pub fn Front.add(edit self, row: [u64], village: Village) {
-  index = @members.size
-  if index % block_size == 0 { @columns.grow_by(@row_size, [0; block_size]) }
-  for w, lanes in row {
-    @columns[index / block_size * @row_size + w][index % block_size] = lanes
-  }
-
-  @members.push(member_of(village))
-}
-
-// The row has to be for the time that the front has been brought to.
-pub fn Front.beats(self, row: [u64]) -> Bool { any_covers(@columns, @members.size, row) }
-
-pub fn Front.advance_to(edit self, rules: Rules, layout: Layout, now: Tick) {
-  for index in 0..@members.size {
-    first = index / block_size * @row_size
-    slot = index % block_size
-    edit member = @members[index]
-    var stock = Stocks.from_words(@columns[first][slot], @columns[first + 1][slot])
-    if now < member.next_event {
-      stock = stock.filled(member.income, now - member.now, member.storage)
-      member.now = now
-    } else {
-      for w in 0..@row_size { @row[w] = @columns[first + w][slot] }
-      layout.load(rules, @row, member.now, edit @village)
-      @village.advance_to(rules, now)
-      stock = @village.stock
-      member = member_of(@village)
+// The horizon has to be the same for a whole group, and no earlier than any of its villages.
+pub inline fn Front.enter(edit self, rules: Rules, village: Village, horizon: Tick) {
+  var supply = village.stock.filled(village.income, horizon - village.now, Stocks.full())
+  var summary = [i16(-village.now); 32], seen = [u8(0); max_kinds]
+  var strength = word.total(village.stock.low) + word.total(village.stock.high)
+  for job in village.jobs {
+    if job.finish < horizon {
+      supply = supply.filled(rules.blueprints[job.kind].yields, horizon - job.finish, Stocks.full())
     }
 
-    @columns[first][slot] = stock.low
-    @columns[first + 1][slot] = stock.high
+    // A timer counts down to a kind's last job, or its last but one, and so on. Where two jobs
+    // share a timer, the later counts.
+    edit timer = summary[max_resources + (6 * Int(job.kind) + seen[job.kind]) % timers]
+    timer = min(timer, -i16(job.finish))
+    seen[job.kind] += 1
+    strength -= job.finish - village.now
+  }
+
+  // Housing is left out, since it follows from the jobs.
+  for r in 0..max_resources { summary[r] = i16(supply.get(r)) }
+  @places.push(Place { key: (village.now << 32) - strength, entry: @entries.size })
+  @entries.push(Entry { summary, snapshot: village.save(edit @jobs) })
+}
+
+// Calls `keep` for each village that isn't beaten, in order of time, with its position among those
+// entered and its jobs. Of equals, the first stays. `village` is scratch space.
+pub inline fn Front.each_unbeaten(
+  edit self,
+  rules: Rules,
+  totals: Totals,
+  edit village: Village,
+  keep: fn(Size, Snapshot, [Job]),
+) {
+  @places.sort_by(place => place.key)
+  for place in @places {
+    entry = @entries[place.entry]
+    if @is_beaten(rules, totals, entry, edit village) { continue }
+    @members.push(entry)
+    keep(place.entry, entry.snapshot, entry.snapshot.jobs(@jobs))
   }
 }
 
-inline fn member_of(village: Village) -> Member {
-  Member {
-    now: village.now,
-    income: village.income,
-    storage: village.storage,
-    next_event: village.next_event(),
-  }
-}
+// It starts with the newest members, which are the likeliest to beat an entry.
+inline fn Front.is_beaten(
+  self,
+  rules: Rules,
+  totals: Totals,
+  entry: Entry,
+  edit village: Village,
+) -> Bool {
+  (summary, b) = (entry.summary, entry.snapshot)
+  for member in reverse @members {
+    if masks.bitmask_x32(k => member.summary[k] < summary[k]) != 0 { continue }
 
-// It starts with the newest members, which are the likeliest to beat a row.
-simd fn any_covers(columns: [Column], members: Size, row: [u64]) -> Bool {
-  for block in reverse 0..members.ceil_div(block_size) {
-    var surviving = [guards; block_size]
-    for w, column in columns[block * row.size..(block + 1) * row.size] {
-      for k in 0..block_size { surviving[k] &= word.surviving_guards(column[k], row[w]) }
-    }
-
-    var covering: u32 = 0
-    for k in 0..block_size {
-      covering |= if surviving[k] == guards { u32(1) << k } else { 0 }
-    }
-
-    // The last block may have empty slots.
-    if covering != 0 and block * block_size + covering.trailing_zeros() < members { return true }
+    a = member.snapshot
+    if not finish_no_later(a.jobs(@jobs), b.jobs(@jobs), b.now) { continue }
+    if a.stock.covers(b.stock) { return true }
+    village.load(rules, totals, a, @jobs)
+    village.advance_to(rules, b.now)
+    if village.stock.covers(b.stock) { return true }
   }
 
   false
+}
+
+// Whether each job in `a` that's unfinished at `now` has its own match in `b`, of the same kind and
+// no earlier. Both have the last to finish first.
+inline fn finish_no_later(a: [Job], b: [Job], now: Tick) -> Bool {
+  var unmatched = [u8(0); max_kinds], next = 0
+  for job in a {
+    if job.finish <= now { break }
+    while next < b.size and b[next].finish >= job.finish {
+      unmatched[b[next].kind] += 1
+      next += 1
+    }
+
+    if unmatched[job.kind] == 0 { return false }
+    unmatched[job.kind] -= 1
+  }
+
+  true
 }

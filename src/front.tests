@@ -1,5 +1,5 @@
+import ./design { last_tick }
 import ./parse
-import ./village { Job }
 
 const camp = """
   resource wood cap 40  resource stone cap 40
@@ -23,29 +23,39 @@ fn plainly_beats(a: Sketch, b: Sketch) -> Bool {
     and min(a.stone + a.finishes().sum(finish => 2 * max(b.now - finish, 0)), 40) >= b.stone
 }
 
-test "it beats just the states that one of its members beats" (sketches: List<Sketch>) {
+fn Sketch.village(self, rules: Rules, totals: Totals) -> Village {
+  running = @finishes().reversed().filter(finish => finish > @now)
+  jobs = running.map(finish => Job { kind: 1, finish: u16(finish) })
+  stock = Stocks.of([@wood, @stone, 0, 0, 0, 0, 0, 0])
+  var village = Village.blank()
+  snapshot = Snapshot { stock, first_job: 0, job_count: u16(jobs.size), now: u16(@now) }
+  village.load(rules, totals, snapshot, jobs)
+  village
+}
+
+test "it keeps just the states that no other beats" (sketches: List<Sketch>, far: Bool) {
   rules = Rules.new(parse.design(camp))
-  var begun = copy rules.start_counts
-  begun.add(1, 2)
-  layout = Layout.new(rules, begun)
-  var front = Front.new(rules, layout), village = Village.at_start(rules)
-  in_order = sketches.sorted_by(sketch => sketch.now)
-  for i, sketch in in_order {
-    stock = Stocks.of([sketch.wood, sketch.stone, 0, 0, 0, 0, 0, 0])
-    village.reset(Village.settled(rules, begun), sketch.now, stock)
-    for finish in sketch.finishes() {
-      if finish > sketch.now { village.reopen(rules, Job { kind: 1, finish }) }
+  totals = Totals.at_start(rules).with_one(rules, 1).with_one(rules, 1)
+  var front = Front.new(), scratch = Village.blank(), kept = List<Int>()
+  for sketch in sketches {
+    front.enter(rules, sketch.village(rules, totals), if far { last_tick } else { 12 })
+  }
+
+  front.each_unbeaten(rules, totals, edit scratch, (i, _, _) => kept.push(i))
+  expect kept.map(i => sketches[i].now).is_sorted()
+  for i, sketch in sketches {
+    var is_beaten = false
+    for j, other in sketches {
+      is_beaten |= plainly_beats(other, sketch) and (j < i or not plainly_beats(sketch, other))
     }
 
-    var row = List<u64>()
-    layout.append_row(village, edit row)
-    front.advance_to(rules, layout, sketch.now)
-    expect front.beats(row) == in_order[..i].any(earlier => plainly_beats(earlier, sketch))
-    front.add(row, village)
+    expect kept.count(entry => entry == i) == Int(not is_beaten)
   }
 }
 
-test "an empty slot beats nothing" {
-  expect not any_covers([[0; 8]], 0, [0])
-  expect any_covers([[0; 8]], 1, [0])
+test "an empty front keeps nothing" {
+  rules = Rules.new(parse.design(camp))
+  var front = Front.new(), scratch = Village.blank(), kept = 0
+  front.each_unbeaten(rules, Totals.at_start(rules), edit scratch, (_, _, _) => { kept += 1 })
+  expect kept == 0
 }

@@ -18,7 +18,7 @@ pub fn fastest_finish(design: Design) -> Int? {
         for id, kind in design.kinds {
           if begun.get(id) == kind.limit { continue }
           var buyer = copy village, more = copy begun
-          if not buyer.buy(rules, id, deadline(fastest)) { continue }
+          if not buyer.buy(rules, id, deadline(fastest) - kind.time) { continue }
           more.add(id, 1)
           edit rivals = next.get_or_insert(more, [])
           if rivals.any(rival => beats(rules, rival, buyer)) { continue }

@@ -1,7 +1,7 @@
 // Words the answer for the designer.
 import unicode { Align }
 import ./design { Design, last_tick }
-import ./group { Tally }
+import ./layer { Tally }
 import ./referee { Entry, Lack, Timeline }
 
 pub fn headline(finish: Int?, is_complete: Bool) -> Text {

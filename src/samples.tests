@@ -48,7 +48,7 @@ pub fn small_opening(seed: u64) -> Design {
   soldiers = 2 + rng.below(3)
   text = """
     resource food start {rng.below(12)} cap {if rng.below(2) == 0 { 12 } else { 32_767 }}
-    resource wood start {rng.below(12)} cap {10 + rng.below(20)}
+    resource wood start {rng.below(12)} cap {11 + rng.below(20)}
     building hall start 1 limit 1 houses {4 + rng.below(3)}
     worker builder start 1 limit 1
     worker farmer start {1 + rng.below(2)} limit 3 time {2 + rng.below(4)} uses hall

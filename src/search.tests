@@ -22,15 +22,6 @@ test "it's as fast as the plain search on a small opening" (seed: u64) {
   if plan is some(found) { _ = referee.replay(design, found) }
 }
 
-// The bounds are at their tightest when the deadline is the fastest time itself.
-test "a deadline of the fastest time doesn't rule out the fastest plan" (seed: u64) {
-  design = small_design(seed)
-  fastest = model.fastest_finish(design) else return
-  var best: Plan? = Plan { steps: [], finish: fastest + 1 }, tally = Tally {}
-  expect sweep(design, fastest, 1_000_000, edit best, edit tally, () => false) == :complete
-  expect best?.finish == fastest
-}
-
 test "a search that's cut short only says it's complete if it's right" (seed: u64, layers: u8) {
   design = small_design(seed, kinds: 5, most: 3)
   fastest = search(design, () => false).plan?.finish
@@ -47,17 +38,6 @@ test "a search that's cut short only says it's complete if it's right" (seed: u6
   }
 }
 
-test "a narrow sweep only says it's complete if it's right" (seed: u64, width: u8) {
-  design = small_design(seed, kinds: 5, most: 3)
-  var best: Plan? = none, tally = Tally {}
-  ending = sweep(design, last_tick, 1 + Int(width) % 8, edit best, edit tally, () => false)
-  if ending == :complete {
-    expect best?.finish == search(design, () => false).plan?.finish
-  }
-
-  if best is some(found) { _ = referee.replay(design, found) }
-}
-
 test "steps that make no difference are left out" {
   rules = Rules.new(parse.design("""
     building shed limit 1 time 1
@@ -66,7 +46,7 @@ test "steps that make no difference are left out" {
     goal 1 wall
     """))
   wasteful = village.schedule(rules, [2, 0, 1], 9) else panic("it's legal")
-  expect without_spare_steps(rules, wasteful).steps.map(step => step.kind) == [2]
+  expect tidy(rules, wasteful).steps.map(step => step.kind) == [2]
 }
 
 test "a worker is bought only when it pays for itself" {

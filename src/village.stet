@@ -4,7 +4,34 @@ import ./design { Plan, Step, Tick, last_tick }
 import ./rules { Price, Rules }
 import ./stocks { Stocks, amount }
 
-pub data Job { kind: KindId, finish: Tick }
+pub data Job { kind: u8, finish: u16 }
+
+// What a village would have if all that it has begun were finished.
+pub data Totals { begun: Counts, income: Stocks, storage: Stocks }
+
+pub fn Totals.at_start(rules: Rules) -> Totals {
+  var income = Stocks.empty(), storage = rules.base_storage
+  for kind, blueprint in rules.blueprints {
+    income = income.filled(blueprint.yields, rules.start_counts.get(kind), Stocks.full())
+    storage = storage.filled(blueprint.stores, rules.start_counts.get(kind), Stocks.full())
+  }
+
+  Totals { begun: rules.start_counts, income, storage }
+}
+
+pub inline fn Totals.with_one(self, rules: Rules, kind: KindId) -> Totals {
+  blueprint = rules.blueprints[kind]
+  var begun = @begun
+  begun.add(kind, 1)
+  Totals { begun, income: @income.plus(blueprint.yields), storage: @storage.plus(blueprint.stores) }
+}
+
+// With its totals, this is all that there is to a village. Its jobs are in a list that many share.
+pub data Snapshot { stock: Stocks, first_job: u32, job_count: u16, now: u16 }
+
+pub inline fn Snapshot.jobs(self, shared_jobs: [Job]) -> [Job] {
+  shared_jobs[Int(@first_job)..Int(@first_job) + @job_count]
+}
 
 pub type Village {
   pub readonly now: Tick,
@@ -16,40 +43,59 @@ pub type Village {
   pub readonly jobs: List<Job>,  // The next to finish is last.
 }
 
-pub fn Village.at_start(rules: Rules) -> Village {
-  Village { ..Village.settled(rules, rules.start_counts), stock: rules.start_stock }
-}
-
-// A village in which all of these are finished, with nothing in stock.
-pub fn Village.settled(rules: Rules, finished: Counts) -> Village {
-  var income = Stocks.empty(), storage = rules.base_storage
-  for kind, blueprint in rules.blueprints {
-    income = income.filled(blueprint.yields, finished.get(kind), Stocks.full())
-    storage = storage.filled(blueprint.stores, finished.get(kind), Stocks.full())
+pub fn Village.blank() -> Village {
+  (nothing, nobody) = (Stocks.empty(), Counts.zero())
+  Village {
+    now: 0,
+    stock: nothing,
+    income: nothing,
+    storage: nothing,
+    finished: nobody,
+    idle: nobody,
+    jobs: [],
   }
-
-  Village { now: 0, stock: Stocks.empty(), income, storage, finished, idle: finished, jobs: [] }
 }
 
-// Becomes a settled village at a given time and stock. It keeps its memory for jobs.
-pub inline fn Village.reset(edit self, settled: Village, now: Tick, stock: Stocks) {
-  @now = now
-  @stock = stock
-  @income = settled.income
-  @storage = settled.storage
-  @finished = settled.finished
-  @idle = settled.idle
+pub fn Village.at_start(rules: Rules) -> Village {
+  Totals { begun, income, storage } = Totals.at_start(rules)
+  Village {
+    now: 0,
+    stock: rules.start_stock,
+    income,
+    storage,
+    finished: begun,
+    idle: begun,
+    jobs: [],
+  }
+}
+
+pub inline fn Village.save(self, edit shared_jobs: List<Job>) -> Snapshot {
+  first_job = u32(shared_jobs.size)
+  for job in @jobs { shared_jobs.push(job) }
+  Snapshot { stock: @stock, first_job, job_count: u16(@jobs.size), now: u16(@now) }
+}
+
+// Becomes a village that was saved. It keeps its memory for jobs.
+pub inline fn Village.load(
+  edit self,
+  rules: Rules,
+  totals: Totals,
+  snapshot: Snapshot,
+  shared_jobs: [Job],
+) {
+  (@now, @stock) = (snapshot.now, snapshot.stock)
+  (@income, @storage, @finished, @idle) =
+    (totals.income, totals.storage, totals.begun, totals.begun)
   @jobs.clear()
-}
-
-// Turns something that was counted as finished back into a job.
-pub inline fn Village.reopen(edit self, rules: Rules, job: Job) {
-  blueprint = rules.blueprints[job.kind]
-  @income = @income.minus(blueprint.yields)
-  @storage = @storage.minus(blueprint.stores)
-  @finished.add(job.kind, -1)
-  @idle.add(job.kind, -1)
-  @add_job(rules, job)
+  for job in snapshot.jobs(shared_jobs) {
+    blueprint = rules.blueprints[job.kind]
+    @income = @income.minus(blueprint.yields)
+    @storage = @storage.minus(blueprint.stores)
+    @finished.add(job.kind, -1)
+    @idle.add(job.kind, -1)
+    if blueprint.workplace is some(workplace) { @idle.add(workplace, -1) }
+    @jobs.push(job)
+  }
 }
 
 pub inline fn Village.can_meet(self, price: Price) -> Bool {
@@ -84,13 +130,12 @@ pub fn Village.wait_for(edit self, rules: Rules, price: Price, deadline: Int) ->
   @now <= deadline
 }
 
-// Waits until one of a kind can be bought, and begins it. Returns false if it wouldn't be finished
-// by the deadline.
-pub fn Village.buy(edit self, rules: Rules, kind: KindId, deadline: Int) -> Bool {
+// Waits until one of a kind can be bought, and begins it. Returns false if that's after `latest`.
+pub fn Village.buy(edit self, rules: Rules, kind: KindId, latest: Int) -> Bool {
   blueprint = rules.blueprints[kind]
-  if not @wait_for(rules, blueprint.price, deadline - blueprint.time) { return false }
+  if not @wait_for(rules, blueprint.price, min(latest, last_tick - blueprint.time)) { return false }
   @pay(blueprint.price)
-  @add_job(rules, Job { kind, finish: @now + blueprint.time })
+  @add_job(rules, Job { kind: u8(kind), finish: u16(@now + blueprint.time) })
   true
 }
 
@@ -106,7 +151,9 @@ pub fn Village.advance_to(edit self, rules: Rules, tick: Tick) {
 }
 
 // Returns when the next job finishes, or a tick past the last if there's none.
-pub inline fn Village.next_event(self) -> Int { @jobs.last()?.finish else last_tick + 1 }
+pub inline fn Village.next_event(self) -> Int {
+  if @jobs.last() is some(job) { job.finish } else { last_tick + 1 }
+}
 
 inline fn Village.pay(edit self, price: Price) {
   proved require meets(self, price)

@@ -46,3 +46,18 @@ test "the deadline is the last tick that counts" {
   expect schedule(rules, [0], 32_767)?.finish == 32_767
   expect schedule(rules, [0], 32_766) is none
 }
+
+test "a village comes back from its snapshot" (seed: u64, picks: List<u8>) {
+  rules = Rules.new(small_design(seed, most: 6))
+  var village = Village.at_start(rules), loaded = Village.blank()
+  var totals = Totals.at_start(rules), jobs = List<Job>()
+  for pick in picks {
+    kind = rules.blueprints.size - 1 - Int(pick) % 4
+    if totals.begun.get(kind) == rules.blueprints[kind].limit { continue }
+    if village.buy(rules, kind, last_tick) { totals = totals.with_one(rules, kind) }
+
+    snapshot = village.save(edit jobs)
+    loaded.load(rules, totals, snapshot, jobs)
+    expect loaded == village
+  }
+}

@@ -1,0 +1,275 @@
+// The states after some number of purchases, in groups by what they bought.
+//
+// A layer is split into parts. Each only reads the layer before it, so all cores can work on a
+// layer without locks, and the answer is the same on every run.
+import ./agenda { Agenda, Urgency }
+import ./counts { Counts, KindId }
+import ./design { Tick }
+import ./front { Front }
+import ./outlook { Dues, Outlook }
+import ./rules { Rules }
+import ./village { Job, Snapshot, Totals, Village }
+
+// A part has at least about this many purchases to try, so that it's worth another core's while.
+const part_work = 1000
+const max_parts = 64
+
+// What a sweep plays by.
+pub data Course { rules: Rules, agenda: Agenda, outlook: Outlook }
+
+// How a state was reached: a state's number in the layer before, and what that one bought.
+pub data Link { parent: u32, kind: u8 }
+
+// A state that meets the goal at `finish`, with no more purchases.
+pub data Arrival { finish: Tick, link: Link }
+
+pub data Tally { examined: Int = 0, beaten: Int = 0, too_slow: Int = 0 }
+
+pub fn Tally.add(edit self, other: Tally) {
+  @examined += other.examined
+  @beaten += other.beaten
+  @too_slow += other.too_slow
+}
+
+// The higher its rank, the likelier a state is to lead to a plan.
+type Label { link: Link, rank: u32 }
+
+// Its states are those from `start` to `end` in its part, in order of time.
+type Group { totals: Totals, urgency: Urgency, start: Size, end: Size }
+
+type Part {
+  groups: List<Group> = [],
+  snapshots: List<Snapshot> = [],
+  labels: List<Label> = [],
+  jobs: List<Job> = [],
+  first_number: Size = 0,  // States are numbered across their whole layer.
+  arrival: Arrival? = none,
+  tally: Tally = Tally {},
+  // The rest is scratch space.
+  front: Front = Front.new(),
+  entered: List<Label> = [],
+  dues: Dues = Dues.new(),
+  village: Village = Village.blank(),
+}
+
+// A purchase that leads from a group in the layer before to a target. `next` is its next such move.
+type Move { part: u8, kind: u8, earliest: u16, latest: u16, group: u32, next: u32? }
+
+// A group that's about to be made, and how many purchases that will try.
+type Target { first_move: u32, work: Size }
+
+// A sweep uses two by turns, and they keep their memory.
+pub type Layer {
+  parts: List<Part> = [],
+  moves: List<Move> = [],
+  targets: List<Target> = [],
+  target_of: Map<Counts, Size> = Map(),
+}
+
+pub fn Layer.new() -> Layer { Layer {} }
+
+pub fn Layer.at_start(course: Course) -> Layer {
+  var part = Part { village: Village.at_start(course.rules) }
+  totals = Totals.at_start(course.rules)
+  urgency = course.agenda.urgency(totals.begun)
+  course.outlook.work_out(totals.begun, edit part.dues)
+  part.consider(course, urgency, Link { parent: 0, kind: 0 })
+  part.close_group(course, totals, urgency)
+  Layer { parts: [part] }
+}
+
+pub fn Layer.size(self) -> Size { @parts.sum(part => part.labels.size) }
+
+pub fn Layer.add_tally_to(self, edit tally: Tally) {
+  for part in @parts { tally.add(part.tally) }
+}
+
+pub fn Layer.first_arrival(self) -> Arrival? {
+  var first: Arrival? = none
+  for part in @parts {
+    if part.arrival is some(arrival) and arrival.finish < (first?.finish else arrival.finish + 1) {
+      first = arrival
+    }
+  }
+
+  first
+}
+
+// Keeps the states of the highest rank. Of those that tie for last place, the first stay.
+pub fn Layer.drop_worst(edit self, width: Size) {
+  var ranks = List<u32>()
+  for part in @parts {
+    for label in part.labels { ranks.push(label.rank) }
+  }
+
+  ranks.sort_by_int(rank => -Int(rank))
+  cutoff = ranks[width - 1]
+  var room = width - ranks.partition_point(rank => rank > cutoff)
+  for edit part in @parts {
+    part.retain(rank => {
+      if rank == cutoff { room -= 1 }
+      rank > cutoff or (rank == cutoff and room >= 0)
+    })
+  }
+}
+
+// Returns each state's link, which is all that's kept of a layer once the next one is made.
+pub fn Layer.number_states(edit self) -> List<Link> {
+  var links = List<Link>()
+  links.reserve(@size())
+  for edit part in @parts {
+    part.first_number = links.size
+    for label in part.labels { links.push(label.link) }
+  }
+
+  links
+}
+
+// Becomes the layer after another.
+pub fn Layer.follow(edit self, course: Course, before: Layer) {
+  @list_moves(course, before)
+  work = @targets.sum(target => target.work)
+  part_count = (work / part_work).clamp(1, max_parts)
+  while @parts.size < part_count { @parts.push(Part {}) }
+  @parts.truncate(part_count)
+  if part_count == 1 { return @parts[0].fill(course, before, @targets, @moves) }
+
+  var bounds: List<Size> = [0], done = 0
+  for i, target in @targets {
+    done += target.work
+    while bounds.size <= done * part_count / work { bounds.push(i + 1) }
+  }
+
+  @parts.parallel_each((i, edit part) => {
+    part.fill(course, before, @targets[bounds[i]..bounds[i + 1]], @moves)
+  })
+}
+
+fn Layer.list_moves(edit self, course: Course, before: Layer) {
+  @moves.clear()
+  @targets.clear()
+  @target_of.clear()
+  for p, part in before.parts {
+    for g, group in part.groups {
+      now = part.snapshots[group.start].now
+      course.agenda.each_choice(group.totals.begun, group.urgency, now, (kind, window) => {
+        price = course.rules.blueprints[kind].price
+        if not group.totals.begun.covers(price.finished) { return }
+        if not group.totals.begun.covers(price.idle) { return }
+        var begun = copy group.totals.begun
+        begun.add(kind, 1)
+        index = @target_of.get_or_insert(begun, @targets.size)
+        next = @targets.get(index)?.first_move
+        if next is none { @targets.push(Target { first_move: 0, work: 0 }) }
+        @targets[index].first_move = u32(@moves.size)
+        @targets[index].work += group.end - group.start
+        @moves.push(Move {
+          part: u8(p),
+          kind: u8(kind),
+          earliest: u16(window.earliest),
+          latest: u16(window.latest),
+          group: u32(g),
+          next,
+        })
+      })
+    }
+  }
+}
+
+simd fn Part.fill(edit self, course: Course, before: Layer, targets: [Target], moves: [Move]) {
+  @groups.clear()
+  @snapshots.clear()
+  @labels.clear()
+  @jobs.clear()
+  (@arrival, @tally) = (none, Tally {})
+  for target in targets { @add_group(course, before, moves, target.first_move) }
+}
+
+// Tries each move from each of its group's states, and keeps the results that are worth it.
+inline fn Part.add_group(edit self, course: Course, before: Layer, moves: [Move], first_move: u32) {
+  first = moves[first_move]
+  totals = before.parts[first.part].groups[first.group].totals.with_one(course.rules, first.kind)
+  var urgency: Urgency? = none, next: u32? = first_move
+  while next is some(index) {
+    move = moves[index]
+    next = move.next
+    parents = before.parts[move.part]
+    group = parents.groups[move.group]
+    for i in group.start..group.end {
+      if parents.snapshots[i].now > move.latest { break }
+      @village.load(course.rules, group.totals, parents.snapshots[i], parents.jobs)
+      if move.earliest > @village.now { @village.advance_to(course.rules, move.earliest) }
+      if not @village.buy(course.rules, move.kind, move.latest) { continue }
+
+      // Many targets are never reached, so this waits for the first state.
+      if urgency is none {
+        urgency = course.agenda.urgency(totals.begun)
+        course.outlook.work_out(totals.begun, edit @dues)
+      }
+
+      link = Link { parent: u32(parents.first_number + i), kind: move.kind }
+      @consider(course, urgency else panic("it was just worked out"), link)
+    }
+  }
+
+  if urgency is some(known) { @close_group(course, totals, known) }
+}
+
+// Enters the scratch village in the front, unless it's too slow.
+inline fn Part.consider(edit self, course: Course, urgency: Urgency, link: Link) {
+  @tally.examined += 1
+  margin = course.outlook.margin(edit @dues, @village)
+  if margin < 0.0 {
+    @tally.too_slow += 1
+    return
+  }
+
+  // It's roughly the ticks that the state has to spare, in 256ths.
+  now = @village.now
+  slack = min(margin * F32(course.agenda.deadline - now), F32(urgency.flexible_by - now))
+  @entered.push(Label { link, rank: u32((256.0 * slack).to_int_clamped(0, 1 << 24)) })
+  @front.enter(course.rules, @village, urgency.latest)
+}
+
+// Makes a group of the states that were entered and aren't beaten.
+inline fn Part.close_group(edit self, course: Course, totals: Totals, urgency: Urgency) {
+  start = @labels.size
+  @front.each_unbeaten(course.rules, totals, edit @village, (entry, snapshot, jobs) => {
+    @snapshots.push(Snapshot { ..snapshot, first_job: u32(@jobs.size) })
+    @labels.push(@entered[entry])
+    @jobs.extend(jobs)
+  })
+
+  @tally.beaten += @entered.size - (@labels.size - start)
+  @front.clear()
+  @entered.clear()
+  if @labels.size == start { return }
+  @groups.push(Group { totals, urgency, start, end: @labels.size })
+  if not urgency.has_bought_enough { return }
+  for i in start..@labels.size {
+    @village.load(course.rules, totals, @snapshots[i], @jobs)
+    latest = if @arrival is some(earlier) { earlier.finish - 1 } else { course.agenda.deadline }
+    if @village.wait_for(course.rules, course.rules.goal, latest) {
+      @arrival = Arrival { finish: @village.now, link: @labels[i].link }
+    }
+  }
+}
+
+// `keep` is asked about each state's rank in turn.
+fn Part.retain(edit self, keep: fn(u32) -> Bool) {
+  var kept: Size = 0
+  for edit group in @groups {
+    start = kept
+    for i in group.start..group.end {
+      if not keep(@labels[i].rank) { continue }
+      (@snapshots[kept], @labels[kept]) = (@snapshots[i], @labels[i])
+      kept += 1
+    }
+
+    (group.start, group.end) = (start, kept)
+  }
+
+  @groups.retain(group => group.start < group.end)
+  @snapshots.truncate(kept)
+  @labels.truncate(kept)
+}

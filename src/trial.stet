@@ -1,0 +1,84 @@
+// Settles whether any plan meets a deadline.
+import ./agenda { Agenda, Impossible }
+import ./design { Design, Plan, Tick }
+import ./layer { Course, Tally }
+import ./outlook { Outlook }
+import ./rules { Rules }
+import ./sweep { Sweep, Width }
+import ./village
+
+// This many sweeps run at a time, each for about this many states before the clock is read. Neither
+// depends on the machine, so that the answer doesn't.
+const batch_size = 8
+const states_per_round = 50_000
+
+pub type Verdict =
+  | found(Plan)
+  | ruled_out
+  | trimmed  // It needs wider sweeps.
+  | stopped
+
+// An agenda that hasn't been ruled out.
+type Lead {
+  agenda: Agenda,
+  sweep: Sweep? = none,
+  verdict: Verdict? = none,
+  tally: Tally = Tally {},
+}
+
+pub type Trial { design: read Design, rules: read Rules, leads: List<Lead> }
+
+pub fn Trial.new(design: Design, rules: Rules, deadline: Int) -> Trial {
+  Trial { design, rules, leads: agendas_for(design, deadline).map(agenda => Lead { agenda }) }
+}
+
+fn agendas_for(design: Design, deadline: Int) -> List<Agenda> {
+  [Agenda.new(design, Tick.of(deadline) else return []) catch Impossible {} { return [] }]
+}
+
+// After :trimmed it can be run again, and only sweeps what's left.
+pub fn Trial.run(edit self, width: Width, edit tally: Tally, should_stop: fn() -> Bool) -> Verdict {
+  var unsettled = List<Lead>()
+  while not @leads.is_empty() {
+    if should_stop() { return :stopped }
+    size = min(@leads.size, batch_size)
+    @leads[..size].parallel_each((_, edit lead) => lead.follow(@design, @rules, width))
+
+    var fastest: Plan? = none
+    for i in reverse 0..size {
+      tally.add(replace(edit @leads[i].tally, Tally {}))
+      match @leads[i].verdict.take() else continue {
+        :found(plan) => if plan.finish <= (fastest?.finish else plan.finish) { fastest = plan }
+        :ruled_out => _ = @leads.remove(i)
+        :trimmed | :stopped => unsettled.push(@leads.remove(i))
+      }
+    }
+
+    if fastest is some(plan) { return :found(plan) }
+  }
+
+  @leads = unsettled
+  if @leads.is_empty() { :ruled_out } else { :trimmed }
+}
+
+// Sweeps for one round, or until there's a verdict.
+fn Lead.follow(edit self, design: Design, rules: Rules, width: Width) {
+  while @verdict is none and @tally.examined < states_per_round {
+    if @sweep is none {
+      @sweep =
+        Sweep.new(Course { rules, agenda: @agenda, outlook: Outlook.new(design, @agenda) }, width)
+    }
+
+    edit sweep = @sweep else panic("it was just made")
+    ending = sweep.step(edit @tally) else continue
+    @sweep = none
+    @verdict = match ending {
+      :arrived(order) => :found(
+        village.schedule(rules, order, @agenda.deadline)
+          else panic("an order that the search found can be played")
+      )
+      :ruled_out => :ruled_out
+      :trimmed => :trimmed
+    }
+  }
+}

@@ -1,0 +1,44 @@
+import ./design { last_tick }
+import ./model
+import ./plain
+import ./referee
+import ./samples { small_design, small_opening }
+
+fn verdict(design: Design, deadline: Int, width: Width) -> Verdict {
+  rules = Rules.new(design)
+  var trial = Trial.new(design, rules, deadline), tally = Tally {}
+  trial.run(width, edit tally, () => false)
+}
+
+// The bounds are at their tightest when the deadline is the fastest time itself.
+fn expect_fastest(design: Design, fastest: Int) {
+  expect verdict(design, fastest, 1_000_000) is :found(plan) and plan.finish == fastest
+  expect verdict(design, fastest - 1, 1_000_000) == :ruled_out
+}
+
+test "a deadline of the fastest time doesn't rule out the fastest plan" (seed: u64) {
+  design = small_design(seed)
+  expect_fastest(design, model.fastest_finish(design) else return)
+}
+
+test "nor does it in a small opening" (seed: u64) {
+  design = small_opening(seed)
+  expect_fastest(design, plain.fastest_finish(design) else return)
+}
+
+test "a narrow sweep only rules out a deadline that can't be met" (
+  seed: u64,
+  width: u8,
+  spare: u8,
+) {
+  design = small_design(seed, kinds: 5, most: 3)
+  fastest = plain.fastest_finish(design)
+  deadline = each(last_tick, (fastest else 0) + Int(spare) % 4)
+  match verdict(design, deadline, 1 + Int(width) % 8) {
+    :found(plan) => expect referee.replay(design, plan).entries.last()?.at == plan.finish
+      and plan.finish <= deadline
+    :ruled_out => expect fastest is none
+    :trimmed => {}
+    :stopped => panic("nothing stopped it")
+  }
+}
