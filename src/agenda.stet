@@ -27,6 +27,8 @@ pub type Agenda {
   // Each kind has a run of these, in the order of its purchases, so both ticks only rise along it.
   all_windows: List<Window>,
   run_starts: [u16; max_kinds + 1],
+  // The least that a resource could have to spare at a checkpoint, in thousandths of what's due.
+  pub readonly margin: Int = 0,
   has_changed: Bool = false,
 }
 
@@ -121,6 +123,56 @@ pub fn Agenda.checkpoints(self) -> List<Checkpoint> {
   for r, amount in @design.goal.stock { due[r] += amount }
   checkpoints.push(Checkpoint { tick: @deadline, due })
   checkpoints
+}
+
+// A workplace that's counted on at `tick`, though the agenda doesn't have it bought in time.
+pub type Doubt { workplace: KindId, count: Int, tick: Int }
+
+// The last ticks are worked out as if every workplace that could be finished were, but they only
+// charge for the first. This settles one such doubt both ways: the workplace is finished in time
+// and paid for, or it isn't and the jobs move earlier. Every plan that keeps to this agenda keeps
+// to one of those returned.
+pub fn Agenda.split(take self, doubt: Doubt) -> List<Agenda> {
+  Doubt { workplace, count, tick } = doubt
+  kind = @design.kinds[workplace]
+  var halves = List<Agenda>()
+  for is_in_time in [true, false] {
+    var half = copy self
+    {
+      if is_in_time {
+        half.demand(workplace, count, tick)
+      } else {
+        half.postpone(workplace, count - kind.start - 1, tick + 1 - kind.time)
+      }
+
+      half.tighten()
+    } catch Impossible {} {
+      continue
+    }
+
+    halves.push(half)
+  }
+
+  halves
+}
+
+pub fn Agenda.last_doubt(self) -> Doubt? {
+  var last: Doubt? = none
+  for id, kind in @design.kinds {
+    workplace = kind.workplace else continue
+    place = @design.kinds[workplace]
+    for n in reverse 0..@fewest_bought(id, @deadline) {
+      tick = @windows(id)[n].latest
+      if tick <= (last?.tick else -1) { break }
+      running = @fewest_bought(id, tick) - @fewest_bought(id, tick - kind.time)
+      count = min(running, @most_finished(workplace, tick))
+      if count > place.start + @fewest_bought(workplace, tick - place.time) {
+        last = Doubt { workplace, count, tick }
+      }
+    }
+  }
+
+  last
 }
 
 type Purchase { latest: Int, kind: KindId }
@@ -264,6 +316,7 @@ fn Agenda.demand_total(edit self, total: Int, tick: Int, provided_by: fn(Kind) -
 // Each kind of gatherer has to bring in what all the others can't.
 fn Agenda.demand_gatherers(edit self) {
   checkpoints = @checkpoints()
+  @margin = Int.max_value()
   for r, resource in @design.resources {
     income = @design.kinds.sum(kind => kind.start * kind.yields[r])
     var gatherers = List<KindId>(), gains = [0; max_kinds]
@@ -282,6 +335,7 @@ fn Agenda.demand_gatherers(edit self) {
       }
 
       if spare < 0 { fail Impossible {} }
+      @margin = min(@margin, 1000 * spare / due)
       for id in gatherers { @demand_gain(id, r, gains[id] - spare, tick) }
     }
   }

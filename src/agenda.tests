@@ -3,8 +3,11 @@ import ./parse
 // The last tick for each purchase that has one, by kind.
 fn last_ticks(text: Str, deadline: Tick) -> List<List<Int>> {
   design = parse.design(text)
-  agenda = Agenda.new(design, deadline)
-  List.filled_by(design.kinds.size, id => {
+  last_ticks_of(Agenda.new(design, deadline))
+}
+
+fn last_ticks_of(agenda: Agenda) -> List<List<Int>> {
+  List.filled_by(agenda.design.kinds.size, id => {
     agenda.windows(id).map(window => window.latest).filter(latest => latest != no_latest)
   })
 }
@@ -19,6 +22,23 @@ const army = """
 test "needs and busy workplaces add up to a lead" {
   expect last_ticks(army, 26) == [[0], [7], [17, 20, 20, 23, 23]]
   expect last_ticks(army, 25) fails Impossible {}
+}
+
+fn halves(design: Design, deadline: Tick) -> List<Agenda> {
+  agenda = Agenda.new(design, deadline)
+  doubt = agenda.last_doubt() else panic("there's a doubt")
+  agenda.split(doubt)
+}
+
+test "a second workplace is either paid for in time, or done without" {
+  design = parse.design(army)
+  [with_it, without] = halves(design, 40) else panic("both can be met")
+  expect last_ticks_of(with_it) == [[14], [21, 27], [31, 34, 34, 37, 37]]
+  expect last_ticks_of(without) == [[8], [15], [25, 28, 31, 34, 37]]
+  expect without.last_doubt() is none
+
+  // There's no time to do without it.
+  expect halves(design, 26).size == 1
 }
 
 test "housing and storage are due before what needs them" {

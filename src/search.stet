@@ -22,13 +22,13 @@ pub fn search(design: Design, should_stop: fn() -> Bool) -> Outcome {
   rules = Rules.new(design)
   var best: Plan? = none, tally = Tally {}, width: Width = first_width
   scout(design, rules, width, edit best, edit tally, should_stop)
-  var trial = Trial.new(design, rules, deadline(best))
+  var trial = Trial.new(design, rules, deadline(best), :everything)
   loop {
     verdict = trial.run(width, edit tally, should_stop)
     if verdict is :found(plan) {
       best = tidy(rules, plan)
       scout(design, rules, width, edit best, edit tally, should_stop)
-      trial = Trial.new(design, rules, deadline(best))
+      trial = Trial.new(design, rules, deadline(best), :everything)
     } else if verdict is :trimmed and Width.of(widening * width) is some(wider) {
       width = wider
     } else {
@@ -55,7 +55,7 @@ fn scout(
       max((low + deadline(best)) / 2, deadline(best) - stride)
     }
 
-    var trial = Trial.new(design, rules, guess)
+    var trial = Trial.new(design, rules, guess, :glance)
     match trial.run(width, edit tally, should_stop) {
       :found(plan) => (best, stride) = (tidy(rules, plan), min(2 * stride, last_tick))
       :ruled_out | :trimmed => low = guess + 1

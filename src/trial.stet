@@ -12,6 +12,9 @@ import ./village
 const batch_size = 8
 const states_per_round = 50_000
 
+const max_agendas = 128
+const glance_size = 2
+
 pub type Verdict =
   | found(Plan)
   | ruled_out
@@ -28,12 +31,39 @@ type Lead {
 
 pub type Trial { design: read Design, rules: read Rules, leads: List<Lead> }
 
-pub fn Trial.new(design: Design, rules: Rules, deadline: Int) -> Trial {
-  Trial { design, rules, leads: agendas_for(design, deadline).map(agenda => Lead { agenda }) }
+// A trial covers every plan. A glance only follows the few agendas that look best, so it's quick
+// to find a plan, but can't rule one out.
+pub type Scope = everything | glance
+
+pub fn Trial.new(design: Design, rules: Rules, deadline: Int, scope: Scope) -> Trial {
+  agendas = agendas_for(design, deadline, scope)
+  Trial { design, rules, leads: agendas.map(agenda => Lead { agenda }) }
 }
 
-fn agendas_for(design: Design, deadline: Int) -> List<Agenda> {
-  [Agenda.new(design, Tick.of(deadline) else return []) catch Impossible {} { return [] }]
+// Splits them for as long as there's room. Those with the widest margins come first.
+fn agendas_for(design: Design, deadline: Int, scope: Scope) -> List<Agenda> {
+  whole = Agenda.new(design, Tick.of(deadline) else return []) catch Impossible {} { return [] }
+  var settled = List<Agenda>(), doubtful: List<Agenda> = [whole]
+  while not doubtful.is_empty() and settled.size + 2 * doubtful.size <= max_agendas {
+    var halves = List<Agenda>()
+    for agenda in take doubtful {
+      if agenda.last_doubt() is some(doubt) {
+        halves += agenda.split(doubt)
+      } else {
+        settled.push(agenda)
+      }
+    }
+
+    doubtful = halves
+    if scope == :glance {
+      doubtful.sort_by(agenda => -agenda.margin)
+      doubtful.truncate(glance_size)
+    }
+  }
+
+  var agendas = (settled + doubtful).sorted_by(agenda => -agenda.margin)
+  if scope == :glance { agendas.truncate(glance_size) }
+  agendas
 }
 
 // After :trimmed it can be run again, and only sweeps what's left.

@@ -6,7 +6,7 @@ import ./samples { small_design, small_opening }
 
 fn verdict(design: Design, deadline: Int, width: Width) -> Verdict {
   rules = Rules.new(design)
-  var trial = Trial.new(design, rules, deadline), tally = Tally {}
+  var trial = Trial.new(design, rules, deadline, :everything), tally = Tally {}
   trial.run(width, edit tally, () => false)
 }
 
