@@ -22,25 +22,39 @@ const max_checkpoints = 64
 pub data Checkpoint { tick: Int, due: [Int; max_resources] }
 
 pub type Agenda {
-  design: read Design,
+  pub readonly design: read Design,
   pub readonly deadline: Tick,
   // Each kind has a run of these, in the order of its purchases, so both ticks only rise along it.
   all_windows: List<Window>,
   run_starts: [u16; max_kinds + 1],
   // The least that a resource could have to spare at a checkpoint, in thousandths of what's due.
   pub readonly margin: Int = 0,
+  most_homes: Int,
+  required: [u8; max_kinds],  // how many of each kind there have to be in the end
   has_changed: Bool = false,
 }
 
 // Fails with Impossible if it's plain that no plan meets the deadline.
 pub fn Agenda.new(design: Design, deadline: Tick) -> Agenda {
   var run_starts = [u16(0); max_kinds + 1], size = 0
+  var most_homes = if design.has_housing() { 0 } else { max_kinds * max_count }
+  var required = [u8(0); max_kinds]
   for id, most in quotas.most_useful(design) {
     size += most - design.kinds[id].start
     run_starts[id + 1] = u16(size)
+    most_homes += most * design.kinds[id].houses
+    required[id] = u8(design.kinds[id].start)
   }
 
-  var agenda = Agenda { design, deadline, all_windows: List.filled(size, Window {}), run_starts }
+  var agenda = Agenda {
+    design,
+    deadline,
+    all_windows: List.filled(size, Window {}),
+    run_starts,
+    most_homes,
+    required,
+  }
+
   for id, count in design.goal.counts { agenda.demand(id, count, deadline) }
   agenda.tighten()
   agenda
@@ -68,11 +82,13 @@ pub data Urgency {
   flexible_by: Tick,  // the same, leaving out purchases whose window is a single tick
   fixed: Step?,       // the first of those
   has_bought_enough: Bool,
+  has_spare_home: Bool,  // for a worker that the agenda doesn't ask for
 }
 
 pub fn Agenda.urgency(self, begun: Counts) -> Urgency {
-  var flexible_by = @deadline, fixed: Step? = none
+  var flexible_by = @deadline, fixed: Step? = none, spare_homes = @most_homes
   for id, kind in @design.kinds {
+    if kind.is_worker { spare_homes -= max(begun.get(id), @required[id]) }
     next = @windows(id).get(begun.get(id) - kind.start) else continue
     if next.earliest < next.latest {
       flexible_by = min(flexible_by, next.latest)
@@ -82,7 +98,13 @@ pub fn Agenda.urgency(self, begun: Counts) -> Urgency {
   }
 
   latest = min(flexible_by, fixed?.at else flexible_by)
-  Urgency { latest, flexible_by, fixed, has_bought_enough: latest == @deadline }
+  Urgency {
+    latest,
+    flexible_by,
+    fixed,
+    has_bought_enough: latest == @deadline,
+    has_spare_home: spare_homes > 0,
+  }
 }
 
 // Visits each purchase that could come next, from `now` on. The order within a tick makes no
@@ -96,6 +118,7 @@ pub inline fn Agenda.each_choice(
 ) {
   for id, kind in @design.kinds {
     next = @windows(id).get(begun.get(id) - kind.start) else continue
+    if kind.is_worker and next.latest == no_latest and not urgency.has_spare_home { continue }
     var latest = min(urgency.latest, @deadline - kind.time)
     if urgency.fixed is some(step) and step.kind != id { latest = min(latest, step.at - 1) }
     if max(next.earliest, now) <= latest { visit(id, Window { earliest: next.earliest, latest }) }
@@ -123,6 +146,13 @@ pub fn Agenda.checkpoints(self) -> List<Checkpoint> {
   for r, amount in @design.goal.stock { due[r] += amount }
   checkpoints.push(Checkpoint { tick: @deadline, due })
   checkpoints
+}
+
+// Has each of a kind bought on its last tick, or not at all.
+pub fn Agenda.pin(edit self, id: KindId) {
+  for edit window in @all_windows[Int(@run_starts[id])..Int(@run_starts[id + 1])] {
+    window.earliest = window.latest
+  }
 }
 
 // A workplace that's counted on at `tick`, though the agenda doesn't have it bought in time.
@@ -209,6 +239,7 @@ fn Agenda.tighten(edit self) {
 fn Agenda.demand(edit self, id: KindId, count: Int, tick: Int) {
   kind = @design.kinds[id]
   if count - kind.start > @windows(id).size { fail Impossible {} }
+  if count > @required[id] { @required[id] = u8(count) }
   for n in reverse 0..count - kind.start {
     edit window = @all_windows[Int(@run_starts[id]) + n]
     if window.latest <= tick - kind.time { return }

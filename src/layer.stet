@@ -2,25 +2,23 @@
 //
 // A layer is split into parts. Each only reads the layer before it, so all cores can work on a
 // layer without locks, and the answer is the same on every run.
-import ./agenda { Agenda, Urgency }
+import ./agenda { Urgency }
 import ./counts { Counts, KindId }
+import ./course { Course }
 import ./design { Tick }
 import ./front { Front }
-import ./outlook { Dues, Outlook }
-import ./rules { Rules }
+import ./outlook { Dues }
 import ./village { Job, Snapshot, Totals, Village }
 
 // A part has at least about this many purchases to try, so that it's worth another core's while.
 const part_work = 1000
 const max_parts = 64
 
-// What a sweep plays by.
-pub data Course { rules: Rules, agenda: Agenda, outlook: Outlook }
-
 // How a state was reached: a state's number in the layer before, and what that one bought.
 pub data Link { parent: u32, kind: u8 }
 
-// A state that meets the goal at `finish`, with no more purchases.
+// A state that meets the goal at `finish`, with no more purchases. Under easier rules, it may also
+// be one that they can't follow any further.
 pub data Arrival { finish: Tick, link: Link }
 
 pub data Tally { examined: Int = 0, beaten: Int = 0, too_slow: Int = 0 }
@@ -208,6 +206,12 @@ inline fn Part.add_group(edit self, course: Course, before: Layer, moves: [Move]
       }
 
       link = Link { parent: u32(parents.first_number + i), kind: move.kind }
+      if not course.brim.covers(
+        @village.stock.plus(course.rules.blueprints[move.kind].price.stock)
+      ) {
+        @arrival = Arrival { finish: course.agenda.deadline, link }
+      }
+
       @consider(course, urgency else panic("it was just worked out"), link)
     }
   }

@@ -13,7 +13,7 @@ pub data Price { stock: Stocks, finished: Counts, idle: Counts }
 
 pub data Blueprint {
   price: Price,
-  time: Tick,
+  time: Tick,  // If this is 0, it has no workplace, or none can be bought.
   limit: Count,
   workplace: KindId?,
   yields: Stocks,

@@ -42,6 +42,12 @@ pub inline fn Stocks.get(self, i: Lane) -> Amount {
   if i < 4 { word.get(@low, i) } else { word.get(@high, i - 4) }
 }
 
+pub fn Stocks.without(self, i: Lane) -> Stocks {
+  var ceiling: [Amount; lanes] = [max_amount; lanes]
+  ceiling[i] = 0
+  @capped(Stocks.of(ceiling))
+}
+
 pub inline fn Stocks.covers(self, cost: Stocks) -> Bool {
   claim result == every i in 0..8 { amount(self, i) >= amount(cost, i) }
 

@@ -3,7 +3,8 @@
 // Nothing has upkeep, so a purchase is never better for being put off. A plan is therefore just an
 // order, with each purchase made as early as its window allows.
 import ./counts { KindId }
-import ./layer { Course, Layer, Link, Tally }
+import ./course { Course }
+import ./layer { Layer, Link, Tally }
 
 // How many states a sweep keeps in each layer. They're numbered by a u32.
 pub type Width = Int where 1 <= it < 1 << 32

@@ -1,8 +1,8 @@
 // Settles whether any plan meets a deadline.
 import ./agenda { Agenda, Impossible }
+import ./course { Course, Pinning }
 import ./design { Design, Plan, Tick }
-import ./layer { Course, Tally }
-import ./outlook { Outlook }
+import ./layer { Tally }
 import ./rules { Rules }
 import ./sweep { Sweep, Width }
 import ./village
@@ -24,12 +24,13 @@ pub type Verdict =
 // An agenda that hasn't been ruled out.
 type Lead {
   agenda: Agenda,
+  pinning: Pinning = :all_kinds,
   sweep: Sweep? = none,
   verdict: Verdict? = none,
   tally: Tally = Tally {},
 }
 
-pub type Trial { design: read Design, rules: read Rules, leads: List<Lead> }
+pub type Trial { rules: read Rules, leads: List<Lead> }
 
 // A trial covers every plan. A glance only follows the few agendas that look best, so it's quick
 // to find a plan, but can't rule one out.
@@ -37,7 +38,7 @@ pub type Scope = everything | glance
 
 pub fn Trial.new(design: Design, rules: Rules, deadline: Int, scope: Scope) -> Trial {
   agendas = agendas_for(design, deadline, scope)
-  Trial { design, rules, leads: agendas.map(agenda => Lead { agenda }) }
+  Trial { rules, leads: agendas.map(agenda => Lead { agenda }) }
 }
 
 // Splits them for as long as there's room. Those with the widest margins come first.
@@ -72,7 +73,7 @@ pub fn Trial.run(edit self, width: Width, edit tally: Tally, should_stop: fn() -
   while not @leads.is_empty() {
     if should_stop() { return :stopped }
     size = min(@leads.size, batch_size)
-    @leads[..size].parallel_each((_, edit lead) => lead.follow(@design, @rules, width))
+    @leads[..size].parallel_each((_, edit lead) => lead.follow(@rules, width))
 
     var fastest: Plan? = none
     for i in reverse 0..size {
@@ -92,23 +93,22 @@ pub fn Trial.run(edit self, width: Width, edit tally: Tally, should_stop: fn() -
 }
 
 // Sweeps for one round, or until there's a verdict.
-fn Lead.follow(edit self, design: Design, rules: Rules, width: Width) {
+fn Lead.follow(edit self, rules: Rules, width: Width) {
   while @verdict is none and @tally.examined < states_per_round {
     if @sweep is none {
-      @sweep =
-        Sweep.new(Course { rules, agenda: @agenda, outlook: Outlook.new(design, @agenda) }, width)
+      @sweep = Sweep.new(Course.new(rules, @agenda, @pinning), width)
     }
 
     edit sweep = @sweep else panic("it was just made")
     ending = sweep.step(edit @tally) else continue
     @sweep = none
-    @verdict = match ending {
-      :arrived(order) => :found(
-        village.schedule(rules, order, @agenda.deadline)
-          else panic("an order that the search found can be played")
-      )
-      :ruled_out => :ruled_out
-      :trimmed => :trimmed
+    match ending {
+      :ruled_out => @verdict = :ruled_out
+      :trimmed => @verdict = :trimmed
+      :arrived(order) if village.schedule(rules, order, @agenda.deadline) is some(plan) =>
+        @verdict = :found(plan)
+      :arrived(_) => @pinning =
+        @pinning.next(@agenda.design) else panic("with nothing pinned, the rules are real")
     }
   }
 }

@@ -1,5 +1,6 @@
 import ./design { last_tick }
 import ./model
+import ./parse
 import ./plain
 import ./referee
 import ./samples { small_design, small_opening }
@@ -41,4 +42,25 @@ test "a narrow sweep only rules out a deadline that can't be met" (
     :trimmed => {}
     :stopped => panic("nothing stopped it")
   }
+}
+
+// Spending early makes room for more income, which a pinned purchase would lose.
+test "pinning loses no plan to a full stock" {
+  design = parse.design("""
+    resource wood cap {each(10_000, 32_767)}
+    building mill start 1 limit 1 yields 10000 wood
+    building hut limit 5 time 1 cost 10000 wood
+    goal 5 hut, 10000 wood
+    """)
+  expect_fastest(design, 6)
+}
+
+test "a plan that only works with its purchases pinned isn't taken" {
+  design = parse.design("""
+    worker builder start 1 limit 1
+    building wall limit 1 time 5 uses builder
+    building gate limit 1 time 5 uses builder
+    goal 1 wall, 1 gate
+    """)
+  expect_fastest(design, 10)
 }

@@ -135,7 +135,12 @@ pub fn Village.buy(edit self, rules: Rules, kind: KindId, latest: Int) -> Bool {
   blueprint = rules.blueprints[kind]
   if not @wait_for(rules, blueprint.price, min(latest, last_tick - blueprint.time)) { return false }
   @pay(blueprint.price)
-  @add_job(rules, Job { kind: u8(kind), finish: u16(@now + blueprint.time) })
+  if blueprint.time == 0 {
+    @finish(rules, kind)
+  } else {
+    @add_job(rules, Job { kind: u8(kind), finish: u16(@now + blueprint.time) })
+  }
+
   true
 }
 
