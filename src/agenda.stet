@@ -78,33 +78,24 @@ pub fn Agenda.fewest_bought(self, id: KindId, tick: Int) -> Int {
 
 // What presses on a village that has begun certain things.
 pub data Urgency {
-  latest: Tick,       // for its next purchase, whatever that is
-  flexible_by: Tick,  // the same, leaving out purchases whose window is a single tick
-  fixed: Step?,       // the first of those
+  latest: Tick,  // for its next purchase, whatever that is
+  fixed: Step?,  // the first purchase left whose window is a single tick
   has_bought_enough: Bool,
   has_spare_home: Bool,  // for a worker that the agenda doesn't ask for
 }
 
 pub fn Agenda.urgency(self, begun: Counts) -> Urgency {
-  var flexible_by = @deadline, fixed: Step? = none, spare_homes = @most_homes
+  var latest = @deadline, fixed: Step? = none, spare_homes = @most_homes
   for id, kind in @design.kinds {
     if kind.is_worker { spare_homes -= max(begun.get(id), @required[id]) }
     next = @windows(id).get(begun.get(id) - kind.start) else continue
-    if next.earliest < next.latest {
-      flexible_by = min(flexible_by, next.latest)
-    } else if next.latest < (fixed?.at else no_latest) {
+    latest = min(latest, next.latest)
+    if next.earliest == next.latest and next.latest < (fixed?.at else no_latest) {
       fixed = Step { kind: id, at: next.latest }
     }
   }
 
-  latest = min(flexible_by, fixed?.at else flexible_by)
-  Urgency {
-    latest,
-    flexible_by,
-    fixed,
-    has_bought_enough: latest == @deadline,
-    has_spare_home: spare_homes > 0,
-  }
+  Urgency { latest, fixed, has_bought_enough: latest == @deadline, has_spare_home: spare_homes > 0 }
 }
 
 // Visits each purchase that could come next, from `now` on. The order within a tick makes no

@@ -38,6 +38,25 @@ pub inline fn Counts.add(edit self, kind: KindId, change: Int) {
   @words[kind / 8] = with_lane(@words[kind / 8], kind % 8, @get(kind) + change)
 }
 
+// These two panic too, if any count would leave its range.
+pub inline fn Counts.plus(self, other: Counts) -> Counts {
+  var sum = @words
+  for w in 0..words { sum[w] +%= other.words[w] }
+  Counts.from_words(sum)
+}
+
+pub inline fn Counts.minus(self, other: Counts) -> Counts {
+  var difference = @words
+  for w in 0..words { difference[w] -%= other.words[w] }
+  Counts.from_words(difference)
+}
+
+inline fn Counts.from_words(packed: [u64; words]) -> Counts {
+  require (packed[0] | packed[1] | packed[2] | packed[3]) & guards == 0
+
+  Counts { words: packed }
+}
+
 pub inline fn Counts.covers(self, need: Counts) -> Bool {
   claim result == every kind in 0..32 { count(self, kind) >= count(need, kind) }
 

@@ -34,7 +34,7 @@ pub fn Course.new(take rules: Rules, take agenda: Agenda, pinning: Pinning) -> C
     if not is_pinned[id] { continue }
     agenda.pin(id)
     blueprint.price = Price { ..blueprint.price, finished: Counts.zero(), idle: Counts.zero() }
-    (blueprint.time, blueprint.workplace, blueprint.stores) = (0, none, Stocks.empty())
+    (blueprint.time, blueprint.stores) = (0, Stocks.empty())
   }
 
   // The storage is all there from the start, with room for what the pinned purchases put off

@@ -154,8 +154,7 @@ fn Layer.list_moves(edit self, course: Course, before: Layer) {
         price = course.rules.blueprints[kind].price
         if not group.totals.begun.covers(price.finished) { return }
         if not group.totals.begun.covers(price.idle) { return }
-        var begun = copy group.totals.begun
-        begun.add(kind, 1)
+        begun = group.totals.begun.plus(course.rules.blueprints[kind].one)
         index = @target_of.get_or_insert(begun, @targets.size)
         next = @targets.get(index)?.first_move
         if next is none { @targets.push(Target { first_move: 0, work: 0 }) }
@@ -228,11 +227,16 @@ inline fn Part.consider(edit self, course: Course, urgency: Urgency, link: Link)
     return
   }
 
-  // It's roughly the ticks that the state has to spare, in 256ths.
-  now = @village.now
-  slack = min(margin * F32(course.agenda.deadline - now), F32(urgency.flexible_by - now))
-  @entered.push(Label { link, rank: u32((256.0 * slack).to_int_clamped(0, 1 << 24)) })
+  @entered.push(Label { link, rank: rank(@village, margin, course.agenda.deadline) })
   @front.enter(course.rules, @village, urgency.latest)
+}
+
+// It favors a wide margin and plenty of time left. The margin has blind spots, such as a lack of
+// housing, so some jitter keeps a narrow sweep from filling up with states that share one.
+inline fn rank(village: Village, margin: F32, deadline: Tick) -> u32 {
+  jitter = ((village.stock.low +% village.stock.high) *% 0x9e37_79b9_7f4a_7c15) >> 59
+  score = (min(margin, 1.0) + 0.1) * F32(deadline - village.now) * F32(256 + jitter)
+  u32(score.to_int_clamped(0, 1 << 24))
 }
 
 // Makes a group of the states that were entered and aren't beaten.

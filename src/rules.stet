@@ -13,9 +13,9 @@ pub data Price { stock: Stocks, finished: Counts, idle: Counts }
 
 pub data Blueprint {
   price: Price,
-  time: Tick,  // If this is 0, it has no workplace, or none can be bought.
+  time: Tick,
   limit: Count,
-  workplace: KindId?,
+  one: Counts,  // of this kind
   yields: Stocks,
   stores: Stocks,
   houses: Stocks,
@@ -33,7 +33,7 @@ pub data Rules {
 pub fn Rules.new(design: Design) -> Rules {
   spare_housing = design.kinds.sum(kind => kind.start * (kind.houses - housing_taken(design, kind)))
   Rules {
-    blueprints: design.kinds.map(kind => blueprint(design, kind)),
+    blueprints: List.filled_by(design.kinds.size, id => blueprint(design, id)),
     goal: price(pack_stocks(design.goal.stock, 0), design.goal.counts, none),
     required: pack_counts(quotas.fewest(design)),
     start_counts: pack_counts(design.kinds.map(kind => kind.start)),
@@ -42,12 +42,15 @@ pub fn Rules.new(design: Design) -> Rules {
   }
 }
 
-fn blueprint(design: Design, kind: Kind) -> Blueprint {
+fn blueprint(design: Design, id: KindId) -> Blueprint {
+  kind = design.kinds[id]
+  var one = Counts.zero()
+  one.add(id, 1)
   Blueprint {
     price: price(pack_stocks(kind.cost, housing_taken(design, kind)), kind.needs, kind.workplace),
     time: kind.time,
     limit: kind.limit,
-    workplace: kind.workplace,
+    one,
     yields: pack_stocks(kind.yields, 0),
     stores: pack_stocks(kind.stores, 0),
     houses: pack_stocks([], kind.houses),

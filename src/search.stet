@@ -8,10 +8,19 @@ import ./village
 
 const first_width = 4
 const widening = 8
+const max_scouting_width = 32
 
 // `is_complete` says that no branch was left untried, so there's no faster plan, or with no plan,
 // none at all.
 pub data Outcome { plan: Plan?, is_complete: Bool, tally: Tally }
+
+type Search {
+  design: read Design,
+  rules: read Rules,
+  best: Plan? = none,
+  floor: Int = 0,  // Guesses below this have come to nothing.
+  tally: Tally = Tally {},
+}
 
 // Tries to beat the best plan with ever wider sweeps, until they have room for every state. The
 // narrow ones aren't wasted, since the faster the plan that they find, the more the next can rule
@@ -20,48 +29,51 @@ pub fn search(design: Design, should_stop: fn() -> Bool) -> Outcome {
   claim result.is_complete == (last Trial.run returned :ruled_out)
 
   rules = Rules.new(design)
-  var best: Plan? = none, tally = Tally {}, width: Width = first_width
-  scout(design, rules, width, edit best, edit tally, should_stop)
-  var trial = Trial.new(design, rules, deadline(best), :everything)
+  var progress = Search { design, rules }, width: Width = first_width
+  _ = progress.scout(width, should_stop)
+  var trial = Trial.new(design, rules, progress.deadline(), :everything)
   loop {
-    verdict = trial.run(width, edit tally, should_stop)
+    verdict = trial.run(width, edit progress.tally, should_stop)
+    var has_improved = true
     if verdict is :found(plan) {
-      best = tidy(rules, plan)
-      scout(design, rules, width, edit best, edit tally, should_stop)
-      trial = Trial.new(design, rules, deadline(best), :everything)
+      progress.best = tidy(rules, plan)
+      width = max(first_width, width / widening)
     } else if verdict is :trimmed and Width.of(widening * width) is some(wider) {
       width = wider
+      has_improved = width <= max_scouting_width and progress.scout(width, should_stop)
     } else {
-      return Outcome { plan: best, is_complete: verdict is :ruled_out, tally }
+      is_complete = verdict is :ruled_out
+      return Outcome { plan: progress.best, is_complete, tally: progress.tally }
+    }
+
+    if has_improved {
+      trial = Trial.new(design, rules, progress.deadline(), :everything)
     }
   }
 }
 
-// Ranks only tell states apart under a tight deadline, so this guesses at ones that can be met. It
-// works up from 0 until it has a plan, and then down from the best in growing strides.
-fn scout(
-  design: Design,
-  rules: Rules,
-  width: Width,
-  edit best: Plan?,
-  edit tally: Tally,
-  should_stop: fn() -> Bool,
-) {
-  var low = 0, stride = if best is none { last_tick } else { 1 }
-  while low < deadline(best) {
-    guess = if best is none {
-      min(low + low / 4, last_tick)
-    } else {
-      max((low + deadline(best)) / 2, deadline(best) - stride)
-    }
+// Only a plan that's faster than the best so far is of interest.
+fn Search.deadline(self) -> Int {
+  if @best is some(plan) { plan.finish - 1 } else { last_tick }
+}
 
-    var trial = Trial.new(design, rules, guess, :glance)
-    match trial.run(width, edit tally, should_stop) {
-      :found(plan) => (best, stride) = (tidy(rules, plan), min(2 * stride, last_tick))
-      :ruled_out | :trimmed => low = guess + 1
-      :stopped => return
+// A sweep finds a plan that meets its deadline, and seldom a much faster one. So this guesses at
+// tighter deadlines: upward until there's a plan, and then by bisection. Returns whether it found a
+// faster plan.
+fn Search.scout(edit self, width: Width, should_stop: fn() -> Bool) -> Bool {
+  var low = @floor, has_improved = false
+  while low < @deadline() {
+    guess = if @best is none { min(low + low / 4, last_tick) } else { (low + @deadline()) / 2 }
+    var trial = Trial.new(@design, @rules, guess, :glance)
+    match trial.run(width, edit @tally, should_stop) {
+      :found(plan) => (@best, has_improved) = (tidy(@rules, plan), true)
+      :ruled_out => (@floor, low) = (guess + 1, guess + 1)
+      :trimmed => low = guess + 1
+      :stopped => break
     }
   }
+
+  has_improved
 }
 
 // A sweep's plan may buy things that make no difference, which would mislead the designer.
@@ -91,9 +103,4 @@ fn tidy(rules: Rules, plan: Plan) -> Plan {
   }
 
   best
-}
-
-// Only a plan that's faster than the best so far is of interest.
-fn deadline(best: Plan?) -> Int {
-  if best is some(plan) { plan.finish - 1 } else { last_tick }
 }

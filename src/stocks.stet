@@ -114,7 +114,8 @@ inline fn Stocks.saturating_times(self, factor: Amount) -> Stocks {
 
   Stocks {
     low: word.saturating_product(@low, factor),
-    high: word.saturating_product(@high, factor),
+    // Most designs have at most four resources.
+    high: if @high == 0 { 0 } else { word.saturating_product(@high, factor) },
   }
 }
 

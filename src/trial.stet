@@ -7,13 +7,16 @@ import ./rules { Rules }
 import ./sweep { Sweep, Width }
 import ./village
 
-// This many sweeps run at a time, each for about this many states before the clock is read. Neither
-// depends on the machine, so that the answer doesn't.
-const batch_size = 8
+// A few sweeps run at a time, each for about this many states before the clock is read. None of
+// this depends on the machine, so that the answer doesn't.
+const batch_size = 4
 const states_per_round = 50_000
 
+// Wide sweeps keep the cores busy by themselves, so they take turns, which saves memory.
+const batch_width = 8192
+
 const max_agendas = 128
-const glance_size = 2
+const glance_size = 4
 
 pub type Verdict =
   | found(Plan)
@@ -72,7 +75,7 @@ pub fn Trial.run(edit self, width: Width, edit tally: Tally, should_stop: fn() -
   var unsettled = List<Lead>()
   while not @leads.is_empty() {
     if should_stop() { return :stopped }
-    size = min(@leads.size, batch_size)
+    size = min(@leads.size, (batch_width / width).clamp(1, batch_size))
     @leads[..size].parallel_each((_, edit lead) => lead.follow(@rules, width))
 
     var fastest: Plan? = none

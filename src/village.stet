@@ -21,9 +21,11 @@ pub fn Totals.at_start(rules: Rules) -> Totals {
 
 pub inline fn Totals.with_one(self, rules: Rules, kind: KindId) -> Totals {
   blueprint = rules.blueprints[kind]
-  var begun = @begun
-  begun.add(kind, 1)
-  Totals { begun, income: @income.plus(blueprint.yields), storage: @storage.plus(blueprint.stores) }
+  Totals {
+    begun: @begun.plus(blueprint.one),
+    income: @income.plus(blueprint.yields),
+    storage: @storage.plus(blueprint.stores),
+  }
 }
 
 // With its totals, this is all that there is to a village. Its jobs are in a list that many share.
@@ -83,19 +85,18 @@ pub inline fn Village.load(
   snapshot: Snapshot,
   shared_jobs: [Job],
 ) {
-  (@now, @stock) = (snapshot.now, snapshot.stock)
-  (@income, @storage, @finished, @idle) =
-    (totals.income, totals.storage, totals.begun, totals.begun)
+  var income = totals.income, storage = totals.storage, finished = totals.begun, idle = totals.begun
   @jobs.clear()
   for job in snapshot.jobs(shared_jobs) {
     blueprint = rules.blueprints[job.kind]
-    @income = @income.minus(blueprint.yields)
-    @storage = @storage.minus(blueprint.stores)
-    @finished.add(job.kind, -1)
-    @idle.add(job.kind, -1)
-    if blueprint.workplace is some(workplace) { @idle.add(workplace, -1) }
+    (income, storage) = (income.minus(blueprint.yields), storage.minus(blueprint.stores))
+    finished = finished.minus(blueprint.one)
+    idle = idle.minus(blueprint.one).minus(blueprint.price.idle)
     @jobs.push(job)
   }
+
+  (@now, @stock, @income, @storage) = (snapshot.now, snapshot.stock, income, storage)
+  (@finished, @idle) = (finished, idle)
 }
 
 pub inline fn Village.can_meet(self, price: Price) -> Bool {
@@ -112,7 +113,7 @@ pub spec fn meets(village: Village, price: Price) -> Bool {
 
 // Jumps to the first tick on which the price can be met. Returns false if that's after the
 // deadline.
-pub fn Village.wait_for(edit self, rules: Rules, price: Price, deadline: Int) -> Bool {
+pub inline fn Village.wait_for(edit self, rules: Rules, price: Price, deadline: Int) -> Bool {
   claim if result { meets(self, price) and @now <= deadline }
 
   while not @can_meet(price) {
@@ -131,7 +132,7 @@ pub fn Village.wait_for(edit self, rules: Rules, price: Price, deadline: Int) ->
 }
 
 // Waits until one of a kind can be bought, and begins it. Returns false if that's after `latest`.
-pub fn Village.buy(edit self, rules: Rules, kind: KindId, latest: Int) -> Bool {
+pub inline fn Village.buy(edit self, rules: Rules, kind: KindId, latest: Int) -> Bool {
   blueprint = rules.blueprints[kind]
   if not @wait_for(rules, blueprint.price, min(latest, last_tick - blueprint.time)) { return false }
   @pay(blueprint.price)
@@ -144,7 +145,7 @@ pub fn Village.buy(edit self, rules: Rules, kind: KindId, latest: Int) -> Bool {
   true
 }
 
-pub fn Village.advance_to(edit self, rules: Rules, tick: Tick) {
+pub inline fn Village.advance_to(edit self, rules: Rules, tick: Tick) {
   while @jobs.last() is some(job) and job.finish <= tick {
     Job { kind, finish } = job
     @jobs.pop()
@@ -175,7 +176,7 @@ inline fn Village.gather_until(edit self, tick: Tick) {
 }
 
 inline fn Village.add_job(edit self, rules: Rules, job: Job) {
-  if rules.blueprints[job.kind].workplace is some(workplace) { @idle.add(workplace, -1) }
+  @idle = @idle.minus(rules.blueprints[job.kind].price.idle)
   @jobs.push(job)
   var at = @jobs.size - 1
   while at > 0 and @jobs[at - 1].finish < job.finish {
@@ -189,9 +190,8 @@ inline fn Village.finish(edit self, rules: Rules, kind: KindId) {
   @stock = @stock.plus(blueprint.houses)
   @income = @income.plus(blueprint.yields)
   @storage = @storage.plus(blueprint.stores)
-  @finished.add(kind, 1)
-  @idle.add(kind, 1)
-  if blueprint.workplace is some(workplace) { @idle.add(workplace, 1) }
+  @finished = @finished.plus(blueprint.one)
+  @idle = @idle.plus(blueprint.one).plus(blueprint.price.idle)
 }
 
 // Makes each purchase in turn, as early as it can be made. Returns none if the goal isn't then met
