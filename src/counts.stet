@@ -40,21 +40,53 @@ pub inline fn Counts.add(edit self, kind: KindId, change: Int) {
 
 // These two panic too, if any count would leave its range.
 pub inline fn Counts.plus(self, other: Counts) -> Counts {
-  var sum = @words
-  for w in 0..words { sum[w] +%= other.words[w] }
-  Counts.from_words(sum)
+  claim every kind in 0..32 {
+    count(result, kind) == count(self, kind) + count(other, kind)
+  }
+
+  Counts.from_words([
+    word_sum(@words[0], other.words[0]),
+    word_sum(@words[1], other.words[1]),
+    word_sum(@words[2], other.words[2]),
+    word_sum(@words[3], other.words[3]),
+  ])
 }
 
 pub inline fn Counts.minus(self, other: Counts) -> Counts {
-  var difference = @words
-  for w in 0..words { difference[w] -%= other.words[w] }
-  Counts.from_words(difference)
+  claim every kind in 0..32 {
+    count(result, kind) == count(self, kind) - count(other, kind)
+  }
+
+  Counts.from_words([
+    word_difference(@words[0], other.words[0]),
+    word_difference(@words[1], other.words[1]),
+    word_difference(@words[2], other.words[2]),
+    word_difference(@words[3], other.words[3]),
+  ])
 }
 
 inline fn Counts.from_words(packed: [u64; words]) -> Counts {
   require (packed[0] | packed[1] | packed[2] | packed[3]) & guards == 0
+  claim result.words == packed
 
   Counts { words: packed }
+}
+
+inline fn word_sum(a: u64, b: u64) -> u64 {
+  claim if (a | b) & guards == 0 {
+    every i in 0..8 { lane(result, i) == lane(a, i) + lane(b, i) }
+  } by bits
+
+  a +% b
+}
+
+// A lane that's short sets its guard.
+inline fn word_difference(a: u64, b: u64) -> u64 {
+  claim if (a | b | result) & guards == 0 {
+    every i in 0..8 { lane(result, i) == lane(a, i) - lane(b, i) }
+  } by bits
+
+  a -% b
 }
 
 pub inline fn Counts.covers(self, need: Counts) -> Bool {

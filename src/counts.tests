@@ -19,3 +19,13 @@ test "one short of any kind isn't enough" {
   expect not have.covers(packed([127; 32]))
   expect have.covers(packed([126; 32]))
 }
+
+test "whole counts add and subtract lane by lane" (a: [Count; 32], b: [Count; 32]) {
+  var part = a, rest = a
+  for kind in 0..32 {
+    (part[kind], rest[kind]) = (min(a[kind], b[kind]), max(a[kind] - b[kind], 0))
+  }
+
+  expect packed(part).plus(packed(rest)) == packed(a)
+  expect packed(a).minus(packed(part)) == packed(rest)
+}

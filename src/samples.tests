@@ -2,6 +2,7 @@
 import random
 import ./design { Design }
 import ./parse
+import ./word { Amount, max_amount }
 
 // Spare resources and kinds come first, which moves the real ones into every lane and word.
 pub fn small_design(seed: u64, kinds: Int = 4, most: Int = 2) -> Design {
@@ -66,4 +67,25 @@ pub fn small_opening(seed: u64) -> Design {
     goal {soldiers} soldier {if rng.below(3) == 0 { "{5 + rng.below(9)} wood" } else { "" }}
     """
   parse.design(text) catch e { panic("{e.message} in {text}") }
+}
+
+// Multiplies every amount, as far as a lane allows.
+pub fn scaled(take design: Design, factor: Int) -> Design {
+  for edit resource in design.resources {
+    (resource.start, resource.cap) =
+      (resource.start * factor, min(resource.cap * factor, max_amount))
+  }
+
+  for edit kind in design.kinds {
+    scale(edit kind.cost, factor)
+    scale(edit kind.yields, factor)
+    scale(edit kind.stores, factor)
+  }
+
+  scale(edit design.goal.stock, factor)
+  design
+}
+
+fn scale(edit amounts: [Amount], factor: Int) {
+  for edit amount in amounts { amount *= factor }
 }

@@ -17,7 +17,7 @@ pub data Outcome { plan: Plan?, is_complete: Bool, tally: Tally }
 type Search {
   design: read Design,
   rules: read Rules,
-  best: Plan? = none,
+  best: Plan?,
   floor: Int = 0,  // Guesses below this have come to nothing.
   tally: Tally = Tally {},
 }
@@ -29,7 +29,8 @@ pub fn search(design: Design, should_stop: fn() -> Bool) -> Outcome {
   claim result.is_complete == (last Trial.run returned :ruled_out)
 
   rules = Rules.new(design)
-  var progress = Search { design, rules }, width: Width = first_width
+  var progress = Search { design, rules, best: village.schedule(rules, [], last_tick) }
+  var width: Width = first_width
   _ = progress.scout(width, should_stop)
   var trial = Trial.new(design, rules, progress.deadline(), :everything)
   loop {
@@ -63,11 +64,11 @@ fn Search.deadline(self) -> Int {
 fn Search.scout(edit self, width: Width, should_stop: fn() -> Bool) -> Bool {
   var low = @floor, has_improved = false
   while low < @deadline() {
-    guess = if @best is none { min(low + low / 4, last_tick) } else { (low + @deadline()) / 2 }
+    guess = min(low + low / 4, (low + @deadline()) / 2)
     var trial = Trial.new(@design, @rules, guess, :glance)
     match trial.run(width, edit @tally, should_stop) {
       :found(plan) => (@best, has_improved) = (tidy(@rules, plan), true)
-      :ruled_out => (@floor, low) = (guess + 1, guess + 1)
+      :ruled_out | :missed => (@floor, low) = (guess + 1, guess + 1)
       :trimmed => low = guess + 1
       :stopped => break
     }

@@ -21,6 +21,7 @@ const glance_size = 4
 pub type Verdict =
   | found(Plan)
   | ruled_out
+  | missed   // A glance ruled out all that it looked at.
   | trimmed  // It needs wider sweeps.
   | stopped
 
@@ -33,15 +34,20 @@ type Lead {
   tally: Tally = Tally {},
 }
 
-pub type Trial { rules: read Rules, leads: List<Lead> }
+pub type Trial {
+  rules: read Rules,
+  scope: Scope,
+  leads: List<Lead>,
+  trimmed_leads: List<Lead> = [],  // These wait for a wider run.
+}
 
-// A trial covers every plan. A glance only follows the few agendas that look best, so it's quick
+// A glance only follows the few agendas that look best, so it's quick
 // to find a plan, but can't rule one out.
 pub type Scope = everything | glance
 
 pub fn Trial.new(design: Design, rules: Rules, deadline: Int, scope: Scope) -> Trial {
   agendas = agendas_for(design, deadline, scope)
-  Trial { rules, leads: agendas.map(agenda => Lead { agenda }) }
+  Trial { rules, scope, leads: agendas.map(agenda => Lead { agenda }) }
 }
 
 // Splits them for as long as there's room. Those with the widest margins come first.
@@ -72,7 +78,11 @@ fn agendas_for(design: Design, deadline: Int, scope: Scope) -> List<Agenda> {
 
 // After :trimmed it can be run again, and only sweeps what's left.
 pub fn Trial.run(edit self, width: Width, edit tally: Tally, should_stop: fn() -> Bool) -> Verdict {
-  var unsettled = List<Lead>()
+  claim if result is :ruled_out {
+    @scope == :everything and @leads.is_empty() and @trimmed_leads.is_empty()
+  }
+
+  @leads.append(replace(edit @trimmed_leads, []))
   while not @leads.is_empty() {
     if should_stop() { return :stopped }
     size = min(@leads.size, (batch_width / width).clamp(1, batch_size))
@@ -84,19 +94,28 @@ pub fn Trial.run(edit self, width: Width, edit tally: Tally, should_stop: fn() -
       match @leads[i].verdict.take() else continue {
         :found(plan) => if plan.finish <= (fastest?.finish else plan.finish) { fastest = plan }
         :ruled_out => _ = @leads.remove(i)
-        :trimmed | :stopped => unsettled.push(@leads.remove(i))
+        :missed | :trimmed | :stopped => @trimmed_leads.push(@leads.remove(i))
       }
     }
 
     if fastest is some(plan) { return :found(plan) }
   }
 
-  @leads = unsettled
-  if @leads.is_empty() { :ruled_out } else { :trimmed }
+  if not @trimmed_leads.is_empty() {
+    :trimmed
+  } else if @scope == :glance {
+    :missed
+  } else {
+    :ruled_out
+  }
 }
 
 // Sweeps for one round, or until there's a verdict.
 fn Lead.follow(edit self, rules: Rules, width: Width) {
+  claim if old @verdict is none and @verdict is some(:ruled_out) {
+    last Sweep.step returned some(:ruled_out)
+  }
+
   while @verdict is none and @tally.examined < states_per_round {
     if @sweep is none {
       @sweep = Sweep.new(Course.new(rules, @agenda, @pinning), width)
@@ -108,10 +127,12 @@ fn Lead.follow(edit self, rules: Rules, width: Width) {
     match ending {
       :ruled_out => @verdict = :ruled_out
       :trimmed => @verdict = :trimmed
-      :arrived(order) if village.schedule(rules, order, @agenda.deadline) is some(plan) =>
+      :arrived(order) => if village.schedule(rules, order, @agenda.deadline) is some(plan) {
         @verdict = :found(plan)
-      :arrived(_) => @pinning =
-        @pinning.next(@agenda.design) else panic("with nothing pinned, the rules are real")
+      } else {
+        @pinning =
+          @pinning.next(@agenda.design) else panic("with nothing pinned, the rules are real")
+      }
     }
   }
 }

@@ -3,7 +3,7 @@ import ./model
 import ./parse
 import ./plain
 import ./referee
-import ./samples { small_design, small_opening }
+import ./samples { small_design, scaled, small_opening }
 
 fn verdict(design: Design, deadline: Int, width: Width) -> Verdict {
   rules = Rules.new(design)
@@ -40,7 +40,7 @@ test "a narrow sweep only rules out a deadline that can't be met" (
       and plan.finish <= deadline
     :ruled_out => expect fastest is none
     :trimmed => {}
-    :stopped => panic("nothing stopped it")
+    :missed | :stopped => panic("it covers everything, and nothing stopped it")
   }
 }
 
@@ -63,4 +63,43 @@ test "a plan that only works with its purchases pinned isn't taken" {
     goal 1 wall, 1 gate
     """)
   expect_fastest(design, 10)
+}
+
+test "nor do amounts that fill a lane" (seed: u64) {
+  design = scaled(small_opening(seed), 797)
+  expect_fastest(design, plain.fastest_finish(design) else return)
+}
+
+test "nor do more purchases than there are checkpoints" {
+  huts = each(15, 17, 40, 127)
+  design = parse.design("""
+    resource wood start 2 cap 50
+    building mill start 1 limit 3 time 9 cost 11 wood yields 1 wood
+    worker builder start 1 limit 1
+    building hut limit 127 time 2 cost 5 wood uses builder
+    goal {huts} hut, 7 wood
+    """)
+  expect_fastest(design, plain.fastest_finish(design) else panic("it can be met"))
+}
+
+test "a glance rules nothing out" {
+  design = parse.design("building hut limit 1 time 5 goal 1 hut")
+  rules = Rules.new(design)
+  var trial = Trial.new(design, rules, 4, :glance), tally = Tally {}
+  expect trial.run(1000, edit tally, () => false) == :missed
+}
+
+test "a trial that's stopped or trimmed loses nothing when it's run again" (seed: u64, rounds: u8) {
+  design = small_opening(seed)
+  rules = Rules.new(design)
+  fastest = plain.fastest_finish(design) else return
+  var trial = Trial.new(design, rules, fastest, :everything)
+  var tally = Tally {}
+  var left = Int(rounds) % 3
+  first = trial.run(1, edit tally, () => {
+    left -= 1
+    left < 0
+  })
+
+  expect first is :found(_) or trial.run(1_000_000, edit tally, () => false) is :found(_)
 }

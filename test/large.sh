@@ -4,12 +4,19 @@ set -eu
 
 "$PROGRAM" --time-limit 10m "$(dirname "$0")/../designs/castle.txt" > out
 grep -q '^Fastest plan: 377 ticks' out
-grep -Eq '^States examined: [0-9]+,[0-9]{3},[0-9]{3},' out
+grep -Eq '^States examined: [0-9]+,[0-9]{3},' out
 
 for opening in fortress:410 next_age:646 army:226; do
   "$PROGRAM" --time-limit 10m "$(dirname "$0")/../designs/${opening%:*}.txt" > out
   grep -q "^Fastest plan: ${opening#*:} ticks" out
 done
+
+# This one is wide enough to share each layer among the cores. Every run has to print the same.
+sed 's/limit 10, time 20/limit 11, time 20/; s/^goal.*/goal 1 keep, 6 archer, 200 gold, 400 food/' \
+  "$(dirname "$0")/../designs/fortress.txt" > wide
+"$PROGRAM" --time-limit 10m wide > out
+grep -q '^Fastest plan: 392 ticks' out
+"$PROGRAM" --time-limit 10m wide | cmp - out
 
 # Every lane is in use and gets full. Each kind waits for the one before, and the last finishes on
 # the last tick.
