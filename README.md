@@ -35,9 +35,9 @@ tick  step           ready  waited  held up by             food  wood
  184  goal met                  40  watchtower unfinished    54   161
 
 Ticks held up by: wood 99, watchtower unfinished 40, housing 20, food 17, builder busy 8.
-States examined: 126, of which 22 were beaten by another and 38 were too slow.
+States examined: 114, of which 12 were beaten by another and 22 were too slow.
 ```
-designs/castle.txt has 4 resources and 14 kinds, and is settled in about a second on four cores, after 2 million states. The work grows very fast with the number of choices, so keep the limits low. After about a minute, or `--time-limit`, it prints the best plan so far and says that it isn't settled. A minute's search can take a few GB of memory.
+designs/ also has four full openings, of 8 to 14 kinds. Each is settled in under a tenth of a second on four cores, and in under 5 MB. The work grows very fast with the number of choices, so keep the limits low. After about a minute, or `--time-limit`, it prints the best plan so far and says that it isn't settled. A minute's search can take a few GB of memory.
 
 | Exit code | Meaning |
 |-|-|
@@ -72,17 +72,20 @@ A design can have 7 resources, 32 kinds and 127 of each kind. Amounts, total sto
 | word, stocks, counts | Lanes with guard bits, so that one subtraction a word tests a purchase |
 | design, parse, rules | The design, in plain numbers and then packed |
 | village | Jumping ahead to the next affordable purchase |
-| search, group, layout | Sweeps through the orders of purchases, on all cores |
+| search, trial | Asking whether any plan meets a deadline, until none beats the best |
+| quotas, agenda | When each purchase can be made under a deadline, split by when workplaces are built |
+| course | Easier rules that are tried first, with the goal's own purchases on their last tick |
+| sweep, layer | Going through the orders of purchases, on all cores |
 | front | Dropping states that another beats in every respect |
-| milestones, outlook, obstacles | Ruling out what can't be in time, or can't be done at all |
+| outlook, obstacles | Ruling out what can't be paid for in time, or can't be done at all |
 | referee, report | Replaying the plan a tick at a time, and printing it |
 
 ## How sure it is
 **Proved:**
 - A full stock never spills. Gathering gives each resource exactly its income, up to its storage, and paying or changing a count leaves the neighboring lanes alone.
 - The packed test passes exactly when every stock, and every count of finished and of idle things, is enough. The search pays for a purchase only when it passes. Packing a design, and keeping those counts up to date, are only tested.
-- A search counts as complete only if its last sweep dropped no state for lack of room. That one cut short by the time limit doesn't count is only tested.
+- A sweep that dropped a state for lack of room rules nothing out. A search counts as complete only if its last trial was a full one, and not a scouting glance, and had no agenda left open. That a trial covers the right deadline, and only closes an agenda that a sweep ruled out, is only tested.
 
 **Checked on every run:** before a plan is printed, the referee replays it in plain numbers. It stops the program if the plan overspends, uses something unfinished or busy, exceeds the housing or a limit, or misses the goal.
 
-**Only tested:** that no faster plan is lost by buying as early as possible, by dropping beaten states or by the bounds. On small generated designs, the answer is compared with a model that tries everything on every tick. The parser, the referee, the reasons for a wait and the wording of the verdict are tested too.
+**Only tested:** that no faster plan is lost by buying as early as possible, by dropping beaten states, by the agendas, by the easier rules or by the bounds. On small generated designs, the answer is compared with a model that tries everything on every tick, and on small generated openings with a plain search that has no bounds. The parser, the referee, the reasons for a wait and the wording of the verdict are tested too.

@@ -37,6 +37,9 @@ test "a second workplace is either paid for in time, or done without" {
   expect last_ticks_of(without) == [[8], [15], [25, 28, 31, 34, 37]]
   expect without.last_doubt() is none
 
+  // No tick falls between the halves.
+  expect without.windows(1)[1].earliest == with_it.windows(1)[1].latest + 1
+
   // There's no time to do without it.
   expect halves(design, 26).size == 1
 }

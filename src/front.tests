@@ -59,3 +59,12 @@ test "an empty front keeps nothing" {
   front.each_unbeaten(rules, Totals.at_start(rules), edit scratch, (_, _, _) => { kept += 1 })
   expect kept == 0
 }
+
+test "each running job needs its own match, of its kind and no earlier" {
+  (mason, late_mason, farmer) =
+    (Job { kind: 1, finish: 5 }, Job { kind: 1, finish: 6 }, Job { kind: 2, finish: 9 })
+  expect finish_no_later([mason, mason], [farmer, late_mason, mason], 0)
+  expect not finish_no_later([late_mason], [mason], 0)
+  expect not finish_no_later([mason, mason], [farmer, late_mason], 0)
+  expect finish_no_later([mason], [], 5)
+}

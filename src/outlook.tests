@@ -77,3 +77,16 @@ test "at a shared workplace, the best yield goes first" {
     38,
   )
 }
+
+test "a costly gatherer doesn't raise the price of a cheap one" {
+  expect_bound(
+    """
+      resource wood start 10 cap 200
+      building hall start 1 limit 1
+      worker cutter limit 3 time 10 uses hall yields 1 wood
+      worker lord limit 1 time 10 cost 200 wood uses hall yields 1 wood
+      goal 70 wood
+      """,
+    40,
+  )
+}
