@@ -60,6 +60,8 @@ pub fn Agenda.new(design: Design, deadline: Tick) -> Agenda {
   agenda
 }
 
+pub fn Agenda.size(self) -> Size { @all_windows.size }
+
 // Has one for each of the kind that's worth buying.
 pub inline fn Agenda.windows(self, id: KindId) -> [Window] {
   @all_windows[Int(@run_starts[id])..Int(@run_starts[id + 1])]

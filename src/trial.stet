@@ -18,6 +18,10 @@ const batch_width = 8192
 const max_agendas = 128
 const glance_size = 4
 
+// A split takes time for each window, and the clock isn't read meanwhile. So a design with
+// thousands of purchases only gets a few.
+const windows_to_split = 32_768
+
 pub type Verdict =
   | found(Plan)
   | ruled_out
@@ -53,8 +57,10 @@ pub fn Trial.new(design: Design, rules: Rules, deadline: Int, scope: Scope) -> T
 // Splits them for as long as there's room. Those with the widest margins come first.
 fn agendas_for(design: Design, deadline: Int, scope: Scope) -> List<Agenda> {
   whole = Agenda.new(design, Tick.of(deadline) else return []) catch Impossible {} { return [] }
+  var splits_left = windows_to_split / max(whole.size(), 1)
   var settled = List<Agenda>(), doubtful: List<Agenda> = [whole]
-  while not doubtful.is_empty() and settled.size + 2 * doubtful.size <= max_agendas {
+  while 0 < doubtful.size <= splits_left and settled.size + 2 * doubtful.size <= max_agendas {
+    splits_left -= doubtful.size
     var halves = List<Agenda>()
     for agenda in take doubtful {
       if agenda.last_doubt() is some(doubt) {

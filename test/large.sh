@@ -47,3 +47,18 @@ code=0
 "$PROGRAM" --time-limit 2s huge > out || code=$?
 [ "$code" = 3 ]
 grep -q "Some branches weren't tried" out
+
+# Here every kind is a workplace for others, so the agendas could be split for a long time.
+{
+  for r in 0 1 2 3 4 5 6; do echo "resource r$r start 100 cap 20000"; done
+  echo "building k0 start 1 limit 127 time 9 cost 30 r0 yields 1 r0 1 r1 1 r2 1 r3 1 r4 1 r5 1 r6"
+  for k in $(seq 1 31); do
+    echo "building k$k limit 127 time $((20 + k)) cost $((10 + k)) r$((k % 7)) uses k$((k / 2))"
+  done
+  echo goal
+  for k in $(seq 16 31); do echo "127 k$k"; done
+} > nested
+code=0
+"$PROGRAM" --time-limit 2s nested > out || code=$?
+[ "$code" = 3 ]
+grep -Eq '^States examined: [1-9]' out
