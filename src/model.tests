@@ -1,26 +1,28 @@
 // The slow and obvious answer. On each tick it tries every set of purchases, including none, so it
 // doesn't assume that buying early is best. It has no lanes or bounds, and only drops a position
 // that it has already been in.
+import ./counts { Count }
 import ./design { Design, Kind }
+import ./word { Amount }
 
 // A job is a kind and the ticks that it has left.
-data Position { stock: List<Int>, finished: List<Int>, jobs: List<(Int, Int)> }
+pub data Position { stock: List<Int>, finished: List<Int>, jobs: List<(Int, Int)> }
 
-pub fn fastest_finish(design: Design) -> Int? {
-  start = Position {
+pub fn at_start(design: Design) -> Position {
+  Position {
     stock: design.resources.map(resource => Int(resource.start)),
     finished: design.kinds.map(kind => Int(kind.start)),
     jobs: [],
   }
+}
 
+pub fn fastest_finish(design: Design) -> Int? {
+  start = at_start(design)
   var seen = Set.of([start]), pending: List<Position> = [start], now = 0
   while not pending.is_empty() {
     var next_tick = List<Position>()
     while pending.pop() is some(position) {
-      if has(position, design.goal.stock.map(n => Int(n)), design.goal.counts.map(n => Int(n))) {
-        return now
-      }
-
+      if has(position, design.goal.stock, design.goal.counts) { return now }
       for id in 0..design.kinds.size {
         if bought(design, position, id) is some(next) and seen.add(next) { pending.push(next) }
       }
@@ -38,7 +40,7 @@ pub fn fastest_finish(design: Design) -> Int? {
   none
 }
 
-fn has(position: Position, stock: [Int], finished: [Int]) -> Bool {
+pub fn has(position: Position, stock: [Amount], finished: [Count]) -> Bool {
   for r, amount in stock {
     if position.stock[r] < amount { return false }
   }
@@ -59,10 +61,10 @@ fn total(design: Design, position: Position, property: fn(Kind) -> Int) -> Int {
   sum
 }
 
-fn bought(design: Design, position: Position, id: Int) -> Position? {
+pub fn bought(design: Design, position: Position, id: Int) -> Position? {
   kind = design.kinds[id]
   if position.finished[id] + position.jobs.count(job => job.0 == id) >= kind.limit { return none }
-  if not has(position, kind.cost.map(n => Int(n)), kind.needs.map(n => Int(n))) { return none }
+  if not has(position, kind.cost, kind.needs) { return none }
   if kind.workplace is some(place) {
     busy = position.jobs.count(job => design.kinds[job.0].workplace == place)
     if busy >= position.finished[place] { return none }
@@ -81,7 +83,7 @@ fn bought(design: Design, position: Position, id: Int) -> Position? {
   next
 }
 
-fn ticked(design: Design, position: Position) -> Position {
+pub fn ticked(design: Design, position: Position) -> Position {
   var next = Position { ..position, jobs: [] }
   for r, resource in design.resources {
     next.stock[r] = min(

@@ -1,50 +1,62 @@
-// The search in its plain form, for designs that are too large for the model. It tries every order
-// of purchases, and drops a village only when another beats it or a faster plan is known.
-import ./counts { Counts }
-import ./design { Design, last_tick }
-import ./rules { Rules }
-import ./village { Village }
+// The search in its plain form, for designs that are too large for the model. It makes the model's
+// moves, a tick at a time, and shares no code with the real search. It has no bounds, and only
+// drops a position that's no better than one that it has already been in.
+import ./design { Design }
+import ./model { Position }
+
+// The positions that nothing has beaten, by how many of each kind they've begun.
+type Seen { fronts: Map<List<Int>, List<Position>>, plenty: List<Int> }
 
 pub fn fastest_finish(design: Design) -> Int? {
-  rules = Rules.new(design)
-  var fastest: Int? = none, layer = Map<Counts, List<Village>>()
-  layer[rules.start_counts] = [Village.at_start(rules)]
-  while not layer.is_empty() {
-    var next = Map<Counts, List<Village>>()
-    for begun, villages in layer {
-      for village in villages {
-        var idler = copy village
-        if idler.wait_for(rules, rules.goal, deadline(fastest)) { fastest = idler.now }
-        for id, kind in design.kinds {
-          if begun.get(id) == kind.limit { continue }
-          var buyer = copy village, more = copy begun
-          if not buyer.buy(rules, id, deadline(fastest) - kind.time) { continue }
-          more.add(id, 1)
-          edit rivals = next.get_or_insert(more, [])
-          if rivals.any(rival => beats(rules, rival, buyer)) { continue }
-          rivals.retain(rival => not beats(rules, buyer, rival))
-          rivals.push(buyer)
-        }
+  var seen = Seen { fronts: Map(), plenty: plenty(design) }
+  var pending: List<Position> = [model.at_start(design)], now = 0
+  while not pending.is_empty() {
+    var next_tick = List<Position>(), done = 0
+    while done < pending.size {
+      position = pending[done]
+      done += 1
+      if not seen.add(position) { continue }
+      if model.has(position, design.goal.stock, design.goal.counts) { return now }
+      for id in 0..design.kinds.size {
+        if model.bought(design, position, id) is some(next) { pending.push(next) }
       }
+
+      next_tick.push(model.ticked(design, position))
     }
 
-    layer = next
+    (pending, now) = (next_tick, now + 1)
   }
 
-  fastest
+  none
 }
 
-fn deadline(fastest: Int?) -> Int {
-  if fastest is some(finish) { finish - 1 } else { last_tick }
+// Enough of each resource to buy everything and meet the goal. More than that is no better, which
+// spares a hopeless search from waiting for a large store to fill.
+fn plenty(design: Design) -> List<Int> {
+  List.filled_by(design.resources.size, r => {
+    design.goal.stock[r] + design.kinds.sum(kind => (kind.limit - kind.start) * kind.cost[r])
+  })
 }
 
-// Both have to have bought the same things.
-pub fn beats(rules: Rules, a: Village, b: Village) -> Bool {
-  if a.now > b.now { return false }
-  var later = copy a
-  later.advance_to(rules, b.now)
-  later.stock.covers(b.stock) and later.jobs.all(job => {
-    later.jobs.count(other => other.kind == job.kind and other.finish >= job.finish)
-      <= b.jobs.count(other => other.kind == job.kind and other.finish >= job.finish)
+// Returns false if the position is beaten.
+fn Seen.add(edit self, position: Position) -> Bool {
+  var begun = copy position.finished
+  for (id, _) in position.jobs { begun[id] += 1 }
+  edit rivals = @fronts.get_or_insert(begun, [])
+  if rivals.any(rival => beats(rival, position, @plenty)) { return false }
+  rivals.retain(rival => not beats(position, rival, @plenty))
+  rivals.push(position)
+  true
+}
+
+// Both have to have begun the same things.
+fn beats(a: Position, b: Position, plenty: [Int]) -> Bool {
+  for r, enough in plenty {
+    if a.stock[r] < min(b.stock[r], enough) { return false }
+  }
+
+  a.jobs.all(((id, left)) => {
+    a.jobs.count(job => job.0 == id and job.1 >= left)
+      <= b.jobs.count(job => job.0 == id and job.1 >= left)
   })
 }

@@ -14,6 +14,11 @@ test "it's as fast as trying everything on every tick" (seed: u64) {
   if plan is some(found) { _ = referee.replay(design, found) }
 }
 
+test "the plain search agrees with the model" (seed: u64) {
+  design = small_design(seed)
+  expect plain.fastest_finish(design) == model.fastest_finish(design)
+}
+
 test "it's as fast as the plain search on a small opening" (seed: u64) {
   design = small_opening(seed)
   Outcome { plan, is_complete, .. } = search(design, () => false)
