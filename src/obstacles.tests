@@ -1,12 +1,18 @@
 import ./model
 import ./parse
-import ./samples { small_design }
+import ./plain
+import ./samples { odd_design, small_design }
 
 fn reasons(text: Str) -> List<Text> { find(parse.design(text)) }
 
 test "a goal that can be met has no obstacle" (seed: u64) {
   design = small_design(seed)
   if not find(design).is_empty() { expect model.fastest_finish(design) is none }
+}
+
+test "nor has one in an odd design" (seed: u64) {
+  design = odd_design(seed)
+  if not find(design).is_empty() { expect plain.fastest_finish(design) is none }
 }
 
 test "a store that costs more than fits is no help" {

@@ -1,6 +1,7 @@
-// Makes up small designs, in which caps, housing and busy workplaces often matter.
+// Makes up designs, in which caps, housing and busy workplaces often matter.
 import random
-import ./design { Design }
+import ./counts { max_kinds }
+import ./design { Design, max_resources }
 import ./parse
 import ./word { Amount, max_amount }
 
@@ -34,7 +35,7 @@ pub fn small_design(seed: u64, kinds: Int = 4, most: Int = 2) -> Design {
   text.add("\ngoal {1 + rng.below(4) / 2} k{kinds - 1}")
   if rng.below(2) == 0 { text.add(" 1 k{kinds - 2}") }
   if rng.below(2) == 0 { text.add(" {1 + rng.below(7)} r{rng.below(2)}") }
-  parse.design(text) catch e { panic("{e.message} in {text}") }
+  parsed(text)
 }
 
 // Now and then it's any kind, so that some designs have a cycle.
@@ -66,7 +67,138 @@ pub fn small_opening(seed: u64) -> Design {
       cost {1 + rng.below(8)} food {1 + rng.below(8)} wood
     goal {soldiers} soldier {if rng.below(3) == 0 { "{5 + rng.below(9)} wood" } else { "" }}
     """
+  parsed(text)
+}
+
+// Anything goes: any number of resources, and kinds that mix gathering, storing, housing and work.
+// `scale` stretches the limits, times and amounts.
+pub fn odd_design(seed: u64, kinds: Int = 5, scale: Int = 1) -> Design {
+  var rng = random.new(seed), text = ""
+  resources = if rng.chance(0.5) { rng.between(1, 3) } else { rng.between(1, max_resources) }
+  for r in 0..resources {
+    cap = rng.between(7, 24) * scale
+    text.add("resource r{r} start {rng.between(0, cap / 2)} cap {cap}\n")
+  }
+
+  has_housing = rng.chance(0.4)
+  text.add("building k0 start {rng.between(1, 2)} limit 2 time {rng.between(1, 4 * scale)}")
+  text.add(" cost {amounts(edit rng, resources, 1.0, 9 * scale)}")
+  text.add(" yields {amounts(edit rng, resources, 0.9 * F64(resources), 1)}")
+  if has_housing { text.add(" houses {kinds / 2 + 1}") }
+  var goal = "", homes = kinds / 2 + 1
+  for k in 1..kinds {
+    is_worker = rng.chance(0.5)
+    start = Int(rng.chance(0.25) and homes > 0)
+    homes -= start
+    limit = rng.between(1, 3 * scale)
+    text.add("\n{if is_worker { "worker" } else { "building" }} k{k} start {start} limit {limit}")
+    text.add(" time {rng.between(1, 5 * scale)}")
+    if rng.chance(0.9) {
+      text.add(" cost {amounts(edit rng, resources, 1.5, 12 * scale)}")
+    }
+
+    if rng.chance(0.5) { text.add(" yields {amounts(edit rng, resources, 1.5, 3)}") }
+    if rng.chance(0.25) {
+      text.add(" stores {amounts(edit rng, resources, 2.0, 6 * scale)}")
+    }
+
+    if rng.chance(0.6) { text.add(" uses k{earlier_kind(edit rng, k, kinds)}") }
+    if rng.chance(0.25) {
+      text.add(" needs {1 + rng.below(4) / 3} k{earlier_kind(edit rng, k, kinds)}")
+    }
+
+    if has_housing and rng.chance(0.4) { text.add(" houses {rng.between(1, 3)}") }
+    if k == kinds - 1 or rng.chance(0.4) { goal.add(" {rng.between((limit + 1) / 2, limit)} k{k}") }
+  }
+
+  if rng.chance(0.5) { goal.add(" {amounts(edit rng, resources, 1.5, 18 * scale)}") }
+  parsed("{text}\ngoal{goal}")
+}
+
+// A list such as "3 r0 1 r2", of about `expected` resources and at least one.
+fn amounts(edit rng: random.Rng, resources: Int, expected: F64, most: Int) -> Text {
+  var items = List<Text>()
+  certain = rng.below(resources)
+  for r in 0..resources {
+    if r == certain or rng.float() * F64(resources - 1) < expected - 1.0 {
+      items.push("{rng.between(1, most)} r{r}")
+    }
+  }
+
+  items.join(" ")
+}
+
+// An opening with three resources, rival gatherers, and two kinds of soldier that may share a
+// workplace. `scale` stretches the limits and times.
+pub fn mixed_opening(seed: u64, scale: Int = 1) -> Design {
+  var rng = random.new(seed)
+  time = List.filled_by(8, _ => rng.between(2, 5 * scale))
+  cost = List.filled_by(11, _ => rng.between(2, 7 * scale))
+  (archers, knights) = (rng.between(1, 3 * scale), rng.between(1, 2 * scale))
+  parsed("""
+    resource food start {rng.below(10 * scale)} cap {one_of(edit rng, [10 * scale, 99 * scale])}
+    resource wood start {rng.below(10 * scale)} cap {one_of(edit rng, [10 * scale, 32_000])}
+    resource gold start {rng.below(4)} cap {rng.between(6, 12) * scale}
+    building hall start 1 limit {one_of(edit rng, [1, 1, 2])} time {time[0]} cost {cost[0]} wood
+      houses {rng.between(4, 7) * scale} yields 1 wood
+    worker farmer start 1 limit {2 * scale} time {time[1]} uses hall cost {cost[1]} food
+      yields 1 food
+    worker trader limit {scale} time {time[2]} uses hall cost {cost[2]} food
+      yields {one_of(edit rng, ["1 food", "2 food", "1 wood"])} 1 gold
+    building mine limit {scale} time {time[3]} uses farmer cost {cost[3]} wood
+      yields {rng.between(1, 2)} gold {one_of(edit rng, ["", "stores 9 gold", "houses 2"])}
+    building barracks limit {rng.between(1, 2 * scale)} time {time[4]} uses farmer
+      cost {cost[4]} wood
+    building stable limit {scale} time {time[5]} uses {one_of(edit rng, ["farmer", "hall"])}
+      cost {cost[5]} wood {one_of(edit rng, ["", "needs 1 barracks", "stores 5 food"])}
+    worker archer limit {archers} time {time[6]} uses barracks cost {cost[6]} food {cost[7]} wood
+    worker knight limit {knights} time {time[7]} uses {one_of(edit rng, ["stable", "barracks"])}
+      cost {cost[8]} food {cost[9]} gold {one_of(edit rng, ["", "", "needs 1 archer"])}
+    goal {archers} archer {knights} knight {one_of(edit rng, ["", "{cost[10]} gold"])}
+    """)
+}
+
+fn one_of<T: Copy>(edit rng: random.Rng, choices: [T]) -> T { choices[rng.below(choices.size)] }
+
+fn parsed(text: Str) -> Design {
   parse.design(text) catch e { panic("{e.message} in {text}") }
+}
+
+// The same design in another order, with unused resources and kinds among its own. That moves each
+// of them into every lane and word, and can't change the fastest time.
+pub fn shuffled(design: Design, seed: u64) -> Design {
+  var rng = random.new(seed), lines = List<Text>()
+  (resources, kinds) =
+    (design.resources.map(each => each.name), design.kinds.map(each => each.name))
+  for resource in design.resources {
+    lines.push("resource {resource.name} start {resource.start} cap {resource.cap}")
+  }
+
+  for kind in design.kinds {
+    var line = "{if kind.is_worker { "worker" } else { "building" }} {kind.name}"
+    line += " start {kind.start} limit {kind.limit} time {max(kind.time, 1)}"
+    line += listed("cost", kind.cost, resources) + listed("needs", kind.needs, kinds)
+    line += listed("yields", kind.yields, resources) + listed("stores", kind.stores, resources)
+    if kind.workplace is some(workplace) { line += " uses {kinds[workplace]}" }
+    if kind.houses > 0 { line += " houses {kind.houses}" }
+    lines.push(line)
+  }
+
+  goal = listed("", design.goal.stock, resources) + listed("", design.goal.counts, kinds)
+  lines.push("goal {goal}")
+  for i in 0..rng.between(0, max_resources - resources.size) { lines.push("resource x{i} cap 0") }
+  for i in 0..rng.between(0, max_kinds - kinds.size) { lines.push("building y{i} limit 0") }
+  rng.shuffle(edit lines)
+  parsed(lines.join("\n"))
+}
+
+fn listed(property: Str, numbers: [Int], names: [Text]) -> Text {
+  var text = ""
+  for i, number in numbers {
+    if number > 0 { text.add(" {number} {names[i]}") }
+  }
+
+  if text.is_empty() { "" } else { " {property}{text}" }
 }
 
 // Multiplies every amount, as far as a lane allows.

@@ -2,16 +2,20 @@ import ./model
 import ./parse
 import ./plain
 import ./referee
-import ./samples { small_design, small_opening }
+import ./samples { mixed_opening, odd_design, shuffled, small_design, small_opening }
 
 fn plan_for(text: Str) -> Plan? { search(parse.design(text), () => false).plan }
 
-test "it's as fast as trying everything on every tick" (seed: u64) {
-  design = small_design(seed)
+fn expect_finish(design: Design, fastest: Int?) {
   Outcome { plan, is_complete, .. } = search(design, () => false)
   expect is_complete
-  expect plan?.finish == model.fastest_finish(design)
+  expect plan?.finish == fastest
   if plan is some(found) { _ = referee.replay(design, found) }
+}
+
+test "it's as fast as trying everything on every tick" (seed: u64) {
+  design = small_design(seed)
+  expect_finish(design, model.fastest_finish(design))
 }
 
 test "the plain search agrees with the model" (seed: u64) {
@@ -21,10 +25,17 @@ test "the plain search agrees with the model" (seed: u64) {
 
 test "it's as fast as the plain search on a small opening" (seed: u64) {
   design = small_opening(seed)
-  Outcome { plan, is_complete, .. } = search(design, () => false)
-  expect is_complete
-  expect plan?.finish == plain.fastest_finish(design)
-  if plan is some(found) { _ = referee.replay(design, found) }
+  expect_finish(design, plain.fastest_finish(design))
+}
+
+test "it's as fast as the plain search on an odd design, in any order" (seed: u64) {
+  design = odd_design(seed)
+  expect_finish(shuffled(design, seed), plain.fastest_finish(design))
+}
+
+test "it's as fast as the plain search on a mixed opening, in any order" (seed: u64) {
+  design = mixed_opening(seed)
+  expect_finish(shuffled(design, seed), plain.fastest_finish(design))
 }
 
 test "a search that's cut short only says it's complete if it's right" (seed: u64, layers: u8) {

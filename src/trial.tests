@@ -3,7 +3,7 @@ import ./model
 import ./parse
 import ./plain
 import ./referee
-import ./samples { small_design, scaled, small_opening }
+import ./samples { mixed_opening, odd_design, scaled, shuffled, small_design, small_opening }
 
 fn verdict(design: Design, deadline: Int, width: Width) -> Verdict {
   rules = Rules.new(design)
@@ -25,6 +25,18 @@ test "a deadline of the fastest time doesn't rule out the fastest plan" (seed: u
 test "nor does it in a small opening" (seed: u64) {
   design = small_opening(seed)
   expect_fastest(design, plain.fastest_finish(design) else return)
+}
+
+test "nor does it in an odd design, however large its amounts" (seed: u64) {
+  design = odd_design(seed)
+  fastest = plain.fastest_finish(design) else return
+  expect_fastest(shuffled(design, seed), fastest)
+  expect_fastest(scaled(design, 367), fastest)
+}
+
+test "nor does it in a mixed opening" (seed: u64) {
+  design = mixed_opening(seed)
+  expect_fastest(shuffled(design, seed), plain.fastest_finish(design) else return)
 }
 
 test "a narrow sweep only rules out a deadline that can't be met" (
