@@ -5,11 +5,12 @@
 // easier rules pin them there. Any real plan still works under those, with its purchases moved, so
 // what they rule out is ruled out. A plan that they allow has to be tried under the real rules.
 import ./agenda { Agenda }
-import ./counts { Counts }
+import ./counts { Counts, KindId }
 import ./design { Design }
 import ./outlook { Outlook }
 import ./rules { Price, Rules }
 import ./stocks { Stocks }
+import ./village { Village }
 import ./word { Amount, max_amount }
 
 // Which of the kinds that only serve the goal are pinned.
@@ -61,6 +62,12 @@ pub fn Course.new(take rules: Rules, take agenda: Agenda, pinning: Pinning) -> C
 
   rules.base_storage = Stocks.of(storage)
   Course { rules, agenda, outlook, brim: Stocks.of(brim) }
+}
+
+// Whether a lane was full just before the village bought one of a kind. The easier rules can't
+// follow it any further, so they mustn't rule it out.
+pub inline fn Course.may_have_overflowed(self, village: Village, kind: KindId) -> Bool {
+  not @brim.covers(village.stock.plus(@rules.blueprints[kind].price.stock))
 }
 
 // Skips any that pins the same kinds as this one.

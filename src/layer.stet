@@ -205,9 +205,7 @@ inline fn Part.add_group(edit self, course: Course, before: Layer, moves: [Move]
       }
 
       link = Link { parent: u32(parents.first_number + i), kind: move.kind }
-      if not course.brim.covers(
-        @village.stock.plus(course.rules.blueprints[move.kind].price.stock)
-      ) {
+      if course.may_have_overflowed(@village, move.kind) {
         @arrival = Arrival { finish: course.agenda.deadline, link }
       }
 

@@ -4,6 +4,7 @@
 import cli
 import io
 import system
+import ./audit
 import ./design { Design }
 import ./obstacles
 import ./parse
@@ -35,6 +36,10 @@ fn answer(design: Design, time_limit: Duration) -> (Text, u8) {
   var text = report.headline(outcome.plan?.finish, outcome.is_complete)
   if outcome.plan is some(plan) {
     played = referee.replay(design, plan) catch _ { panic("the search's plan breaks a rule") }
+    if outcome.is_complete and not audit.admits(design, plan) {
+      panic("the search's shortcuts rule out its own plan")
+    }
+
     text += "\n{report.timeline(design, played)}"
   }
 

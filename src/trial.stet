@@ -55,7 +55,7 @@ pub fn Trial.new(design: Design, rules: Rules, deadline: Int, scope: Scope) -> T
 }
 
 // Splits them for as long as there's room. Those with the widest margins come first.
-fn agendas_for(design: Design, deadline: Int, scope: Scope) -> List<Agenda> {
+pub fn agendas_for(design: Design, deadline: Int, scope: Scope) -> List<Agenda> {
   whole = Agenda.new(design, Tick.of(deadline) else return []) catch Impossible {} { return [] }
   var splits_left = windows_to_split / max(whole.size(), 1)
   var settled = List<Agenda>(), doubtful: List<Agenda> = [whole]
