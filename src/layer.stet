@@ -11,7 +11,7 @@ import ./outlook { Dues }
 import ./village { Job, Snapshot, Totals, Village }
 
 // A part has at least about this many purchases to try, so that it's worth another core's while.
-const part_work = 1000
+const usual_part_work = 1000
 const max_parts = 64
 
 // How a state was reached: a state's number in the layer before, and what that one bought.
@@ -124,7 +124,7 @@ pub fn Layer.number_states(edit self) -> List<Link> {
 }
 
 // Becomes the layer after another.
-pub fn Layer.follow(edit self, course: Course, before: Layer) {
+pub fn Layer.follow(edit self, course: Course, before: Layer, part_work: Size = usual_part_work) {
   @list_moves(course, before)
   work = @targets.sum(target => target.work)
   part_count = (work / part_work).clamp(1, max_parts)

@@ -1,0 +1,72 @@
+import ./agenda { Agenda }
+import ./course { Pinning }
+import ./rules { Rules }
+import ./samples { mixed_opening }
+import ./search
+import ./stocks { Stocks }
+
+data State { begun: Counts, now: u16, stock: Stocks, jobs: List<Job>, label: Label }
+
+// All that a layer holds, in order, whichever parts it's in.
+fn Layer.states(self) -> List<State> {
+  var states = List<State>()
+  for part in @parts {
+    for group in part.groups {
+      for i in group.start..group.end {
+        snapshot = part.snapshots[i]
+        states.push(State {
+          begun: group.totals.begun,
+          now: snapshot.now,
+          stock: snapshot.stock,
+          jobs: copy snapshot.jobs(part.jobs),
+          label: part.labels[i],
+        })
+      }
+    }
+  }
+
+  states
+}
+
+fn Layer.tally(self) -> Tally {
+  var tally = Tally {}
+  @add_tally_to(edit tally)
+  tally
+}
+
+// Goes on as a sweep does, with two layers by turns. Returns the links of the layer that it leaves.
+fn step(
+  course: Course,
+  width: Size,
+  work: Size,
+  edit layer: Layer,
+  edit spare: Layer,
+) -> List<Link> {
+  if layer.size() > width {
+    ranks = layer.states().map(state => state.label.rank).sorted()
+    layer.drop_worst(width)
+    expect layer.states().map(state => state.label.rank).sorted() == ranks.last_items(width)
+  }
+
+  links = layer.number_states()
+  spare.follow(course, layer, work)
+  swap(edit layer, edit spare)
+  links
+}
+
+test "a layer that's shared among the cores is the same as one that isn't" (seed: u64, work: u8) {
+  design = mixed_opening(seed)
+  fastest = search.search(design, () => false).plan?.finish else return
+  agenda = Agenda.new(design, fastest + 2)
+  course = Course.new(Rules.new(design), agenda, each(Pinning.all_kinds, :no_kinds))
+  width = each(20, 300)
+  var whole = Layer.at_start(course), spare_whole = Layer.new()
+  var shared = Layer.at_start(course), spare_shared = Layer.new()
+  while whole.size() > 0 {
+    expect step(course, width, 1 + Int(work) % 16, edit shared, edit spare_shared)
+      == step(course, width, 1_000_000, edit whole, edit spare_whole)
+    expect shared.states() == whole.states()
+    expect shared.first_arrival() == whole.first_arrival()
+    expect shared.tally() == whole.tally()
+  }
+}
