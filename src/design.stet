@@ -1,5 +1,5 @@
 // What the designer wrote, in plain numbers.
-import ./counts { Count, KindId }
+import ./counts { Count, KindId, max_kinds }
 import ./word { Amount, max_amount }
 
 // Housing takes the last of the eight lanes.
@@ -33,6 +33,21 @@ pub fn Kind.gathers(self) -> Bool { @yields.any(amount => amount > 0) }
 pub data Goal { stock: List<Amount>, counts: List<Count> }
 
 pub data Design { resources: List<Resource>, kinds: List<Kind>, goal: Goal }
+  where resources.size <= max_resources
+    and kinds.size <= max_kinds
+    and goal.stock.size == resources.size
+    and goal.counts.size == kinds.size
+    and every kind in kinds { kind.fits(resources.size, kinds.size) }
+
+fn Kind.fits(self, resources: Size, kinds: Size) -> Bool {
+  @cost.size == resources
+    and @yields.size == resources
+    and @stores.size == resources
+    and @needs.size == kinds
+    and (@workplace else -1) < kinds
+    and @start <= @limit
+    and (@time > 0 or @start == @limit)
+}
 
 // Workers need housing only in a design where something provides it.
 pub fn Design.has_housing(self) -> Bool { @kinds.any(kind => kind.houses > 0) }

@@ -1,7 +1,8 @@
 // Plays a plan a tick at a time in plain numbers, to check it and to see what held up each step. It
 // shares no code with the search, so that one slip can't fool both.
-import ./counts { Count }
-import ./design { Design, Kind, Plan }
+import ./counts { Count, KindId }
+import ./design { Design, Kind, Plan, Step, Tick }
+import ./rulebook { busy, finished, stock, storage }
 import ./word { Amount }
 
 // Something that a step or the goal is missing. The number is a resource's or a kind's position.
@@ -26,18 +27,88 @@ pub data Entry {
 // Only `replay` makes one, so whatever is printed has been checked.
 pub type Timeline { pub readonly entries: List<Entry>, pub readonly overflow: List<Int> }
 
-type Job { kind: Int, finish: Int }
-
 type Game {
   design: read Design,
   now: Int,
   stock: List<Int>,
   finished: List<Int>,
-  jobs: List<Job>,
+  jobs: List<Step>,
   overflow: List<Int>,
+  steps: ProofOnly<List<Step>> = proof_only([]),
+}
+
+// The game's running figures are the ones that the rulebook gives.
+spec fn is_right(game: Game) -> Bool {
+  Game { design, now, steps, .. } = game
+  0 <= rulebook.last_at(steps) <= now
+    and game.stock.size == design.resources.size
+    and every r, amount in game.stock { amount == stock(design, steps, now, r) }
+    and counts_are_right(game)
+    and game.jobs == steps.filter(step => rulebook.ready_at(design, step) > now)
+}
+
+spec fn counts_are_right(game: Game) -> Bool {
+  Game { design, now, steps, .. } = game
+  game.finished.size == design.kinds.size
+    and every id, count in game.finished { count == finished(design, steps, now, id) }
+}
+
+// What it means for something to be missing for one of a kind, or with none, for the goal.
+pub spec fn is_missing(design: Design, steps: [Step], tick: Int, wanted: Int?, lack: Lack) -> Bool {
+  id = wanted else return is_short(design, steps, tick, design.goal.stock, design.goal.counts, lack)
+  kind = design.kinds.get(id) else return false
+  is_short(design, steps, tick, kind.cost, kind.needs, lack) or match lack {
+    :housing => kind.is_worker and rulebook.is_housing_full(design, steps, tick)
+    :unfinished(place) => kind.workplace == place and finished(design, steps, tick, place) == 0
+    :busy(place) => kind.workplace == place
+      and 0 < finished(design, steps, tick, place) <= busy(design, steps, tick, place)
+    :resource(_) | :storage(_) => false
+  }
+}
+
+pub spec fn is_short(
+  design: Design,
+  steps: [Step],
+  tick: Int,
+  cost: [Amount],
+  needs: [Count],
+  lack: Lack,
+) -> Bool {
+  match lack {
+    :resource(r) => 0 <= r < cost.size
+      and stock(design, steps, tick, r) < cost[r] <= storage(design, steps, tick, r)
+    :storage(r) => 0 <= r < cost.size
+      and max(stock(design, steps, tick, r), storage(design, steps, tick, r)) < cost[r]
+    :unfinished(id) => 0 <= id < needs.size and finished(design, steps, tick, id) < needs[id]
+    :housing | :busy(_) => false
+  }
+}
+
+// Whether an entry is true of the step that comes after `steps`, or with no kind, of the goal.
+pub spec fn is_true(entry: Entry, design: Design, steps: [Step], kind: Int?, at: Int) -> Bool {
+  entry.kind == kind
+    and entry.at == at
+    and entry.waited == at - rulebook.last_at(steps)
+    and every lack: Lack {
+      entry.held_up_by.has(lack)
+        == (entry.waited > 0 and is_missing(design, steps, at - 1, kind, lack))
+    }
+    and entry.stock_left.size == design.resources.size
+    and every r, left in entry.stock_left {
+      left >= 0 and left == stock(design, steps, at, r) - rulebook.cost(design, kind else -1, r)
+    }
 }
 
 pub fn replay(design: Design, plan: Plan) -> Timeline {
+  claim succeeds == rulebook.is_legal(design, plan)
+  claim if succeeds {
+    result.entries.size == plan.steps.size + 1
+      and every i, step in plan.steps {
+        is_true(result.entries[i], design, plan.steps[..i], step.kind, step.at)
+      }
+      and is_true(result.entries[plan.steps.size], design, plan.steps, none, plan.finish)
+  }
+
   var game = Game {
     design,
     now: 0,
@@ -48,18 +119,53 @@ pub fn replay(design: Design, plan: Plan) -> Timeline {
   }
 
   var entries = List<Entry>()
-  for position, step in plan.steps { entries.push(game.play(position, step.kind, step.at)) }
+  for position, step in plan.steps {
+    invariant is_right(game) and game.design == design and game.steps == plan.steps[..position]
+    invariant game.now == rulebook.last_at(game.steps)
+    invariant rulebook.are_legal(design, plan.steps[..position])
+    invariant entries.size == position
+    invariant every i in 0..position {
+      is_true(entries[i], design, plan.steps[..i], plan.steps[i].kind, plan.steps[i].at)
+    }
+
+    entries.push(game.play(position, step.kind, step.at))
+  }
 
   entries.push(game.play(plan.steps.size, none, plan.finish))
   Timeline { entries, overflow: game.overflow }
 }
 
 // Waits until `at`, and then begins one of a kind, or with none, checks the goal.
-fn Game.play(edit self, position: Int, kind: Int?, at: Int) -> Entry {
+fn Game.play(edit self, position: Int, kind: KindId?, at: Tick) -> Entry {
+  proved require is_right(self) and @now == rulebook.last_at(@steps)
+  claim @design == old @design
+  claim succeeds
+    == if kind is some(id) {
+      rulebook.can_buy(@design, old @steps, at, id)
+    } else {
+      old @now <= at
+        and rulebook.has(@design, old @steps, at, @design.goal.stock, @design.goal.counts)
+    }
+
+  claim if succeeds {
+    is_right(self) and @now == at and is_true(result, @design, old @steps, kind, at)
+  }
+
+  claim if succeeds and kind is some(id) { @steps == old @steps + [Step { kind: id, at }] }
+
   waited = at - @now
   if waited < 0 { fail Foul.out_of_order(position) }
   var held_up_by = List<Lack>()
   while @now < at {
+    invariant is_right(self)
+      and @design == old @design
+      and @steps == old @steps
+      and old @now <= @now <= at
+    invariant every lack: Lack {
+      held_up_by.has(lack)
+        == (waited > 0 and @now == at and is_missing(@design, @steps, at - 1, kind, lack))
+    }
+
     if @now == at - 1 { held_up_by = @lacks(kind) }
     @tick()
   }
@@ -68,44 +174,70 @@ fn Game.play(edit self, position: Int, kind: Int?, at: Int) -> Entry {
   if not lacks.is_empty() { fail Foul.too_early(position, lacks) }
   if kind is some(id) {
     if @started(id) >= @design.kinds[id].limit { fail Foul.over_limit(position) }
-    for r, cost in @design.kinds[id].cost { @stock[r] -= cost }
-    @jobs.push(Job { kind: id, finish: @now + @design.kinds[id].time })
+    @begin(Step { kind: id, at })
   }
 
   Entry { kind, at, waited, held_up_by, stock_left: @stock }
 }
 
+fn Game.begin(edit self, step: Step) {
+  proved require is_right(self) and step.at == @now < rulebook.ready_at(@design, step)
+  claim is_right(self) and @design == old @design and @now == old @now
+  claim @steps == old @steps + [step]
+
+  for r, cost in @design.kinds[step.kind].cost { @stock[r] -= cost }
+  @jobs.push(step)
+  @steps = proof_only(@steps + [step])
+}
+
 // Income comes before jobs finish, so a new worker first yields on the tick after it's ready.
 fn Game.tick(edit self) {
+  proved require is_right(self)
+  claim is_right(self) and @design == old @design and @steps == old @steps and @now == old @now + 1
+
   for r in 0..@stock.size {
-    gathered = @stock[r] + @total(kind => kind.yields[r])
+    invariant @stock.size == old @stock.size
+    invariant every i, amount in @stock {
+      amount == stock(@design, @steps, if i < r { @now + 1 } else { @now }, i)
+    }
+
+    gathered = @stock[r] + @income(r)
     @stock[r] = min(gathered, @storage(r))
     @overflow[r] += gathered - @stock[r]
   }
 
   @now += 1
-  for job in @jobs {
-    if job.finish == @now { @finished[job.kind] += 1 }
+  for i, job in @jobs {
+    invariant @finished.size == old @finished.size
+    invariant every id, count in @finished {
+      count
+        == (old @finished)[id]
+          + @jobs[..i].count(each => each.kind == id and rulebook.ready_at(@design, each) == @now)
+    }
+
+    if ready_at(@design, job) == @now { @finished[job.kind] += 1 }
   }
 
-  @jobs.retain(job => job.finish > @now)
+  proof one_tick_on(@design, @steps, @now - 1)
+  @jobs.retain(job => ready_at(@design, job) > @now)
 }
 
+fn ready_at(design: Design, job: Step) -> Int { job.at + design.kinds[job.kind].time }
+
 fn Game.lacks(self, wanted: Int?) -> List<Lack> {
+  proved require is_right(self)
+  claim every lack: Lack {
+    result.has(lack) == is_missing(@design, @steps, @now, wanted, lack)
+  }
+
   id = wanted else return @lacks_of(@design.goal.stock, @design.goal.counts)
   kind = @design.kinds[id]
   var lacks = @lacks_of(kind.cost, kind.needs)
-  if kind.is_worker
-      and @design.has_housing()
-      and @workers() >= @total(each_kind => each_kind.houses) {
-    lacks.push(:housing)
-  }
-
+  if kind.is_worker and @is_housing_full() { lacks.push(:housing) }
   if kind.workplace is some(workplace) {
-    busy = @jobs.count(job => @design.kinds[job.kind].workplace == workplace)
     if @finished[workplace] == 0 {
       lacks.push_unique(:unfinished(workplace))
-    } else if busy >= @finished[workplace] {
+    } else if @busy(workplace) >= @finished[workplace] {
       lacks.push(:busy(workplace))
     }
   }
@@ -113,38 +245,116 @@ fn Game.lacks(self, wanted: Int?) -> List<Lack> {
   lacks
 }
 
-fn Game.lacks_of(self, stock: [Amount], finished: [Count]) -> List<Lack> {
+fn Game.lacks_of(self, cost: [Amount], needs: [Count]) -> List<Lack> {
+  proved require is_right(self)
+  claim every lack: Lack {
+    result.has(lack) == is_short(@design, @steps, @now, cost, needs, lack)
+  }
+
+  claim result.is_empty() == rulebook.has(@design, @steps, @now, cost, needs)
+
   var lacks = List<Lack>()
-  for r, amount in stock {
+  for r, amount in cost {
+    invariant every lack: Lack {
+      lacks.has(lack) == is_short(@design, @steps, @now, cost[..r], [], lack)
+    }
+
+    invariant lacks.is_empty() == rulebook.has(@design, @steps, @now, cost[..r], [])
+
     if @stock[r] < amount {
       lacks.push(if @storage(r) < amount { :storage(r) } else { :resource(r) })
     }
   }
 
-  for id, count in finished {
+  for id, count in needs {
+    invariant every lack: Lack {
+      lacks.has(lack) == is_short(@design, @steps, @now, cost, needs[..id], lack)
+    }
+
+    invariant lacks.is_empty() == rulebook.has(@design, @steps, @now, cost, needs[..id])
+
     if @finished[id] < count { lacks.push(:unfinished(id)) }
   }
 
   lacks
 }
 
-fn Game.started(self, id: Int) -> Int { @finished[id] + @jobs.count(job => job.kind == id) }
+fn Game.started(self, id: Int) -> Int {
+  proved require is_right(self)
+  claim result == rulebook.begun(@design, @steps, id)
+
+  @finished[id] + @jobs.count(job => job.kind == id)
+}
 
 // A worker takes up housing from the moment that it's ordered.
 fn Game.workers(self) -> Int {
+  proved require is_right(self)
+  claim result == rulebook.workers(@design, @steps)
+
   var workers = 0
   for id, kind in @design.kinds {
+    invariant workers == range_list(0, id).sum(each => if @design.kinds[each].is_worker {
+      rulebook.begun(@design, @steps, each)
+    } else {
+      0
+    })
+
     if kind.is_worker { workers += @started(id) }
   }
 
   workers
 }
 
-fn Game.storage(self, r: Int) -> Int { @design.resources[r].cap + @total(kind => kind.stores[r]) }
+fn Game.income(self, r: Int) -> Int {
+  proved require counts_are_right(self)
+  claim result == rulebook.income(@design, @steps, @now, r)
+
+  @total(kind => kind.yields[r])
+}
+
+fn Game.storage(self, r: Int) -> Int {
+  proved require counts_are_right(self)
+  claim result == storage(@design, @steps, @now, r)
+
+  @design.resources[r].cap + @total(kind => kind.stores[r])
+}
+
+fn Game.is_housing_full(self) -> Bool {
+  proved require is_right(self)
+  claim result == rulebook.is_housing_full(@design, @steps, @now)
+
+  @design.has_housing() and @workers() >= @homes()
+}
+
+fn Game.homes(self) -> Int {
+  proved require counts_are_right(self)
+  claim result == rulebook.homes(@design, @steps, @now)
+
+  @total(kind => kind.houses)
+}
+
+fn Game.busy(self, place: Int) -> Int {
+  proved require is_right(self)
+  claim result == busy(@design, @steps, @now, place)
+
+  @jobs.count(job => @design.kinds[job.kind].workplace == place)
+}
 
 // Adds up a property over everything that's finished.
 fn Game.total(self, property: fn(Kind) -> Int) -> Int {
   var total = 0
   for id, kind in @design.kinds { total += @finished[id] * property(kind) }
   total
+}
+
+proof fn one_tick_on(design: Design, steps: [Step], now: Int) {
+  spec jobs = steps.filter(step => rulebook.ready_at(design, step) > now)
+  claim every id in 0..design.kinds.size {
+    finished(design, steps, now + 1, id)
+      == finished(design, steps, now, id)
+        + jobs.count(each => each.kind == id and rulebook.ready_at(design, each) == now + 1)
+  }
+
+  claim jobs.filter(step => rulebook.ready_at(design, step) > now + 1)
+    == steps.filter(step => rulebook.ready_at(design, step) > now + 1)
 }

@@ -1,5 +1,8 @@
-import ./design { Step }
+import random
+import ./design { Goal }
+import ./model
 import ./parse
+import ./samples { odd_design }
 
 const camp = """
   resource wood    start 10  cap 20
@@ -54,4 +57,26 @@ test "a plan has to keep to the limits, go forward in time and meet the goal" {
   expect played([(shed, 1), (cutter, 0)], 20) fails Foul.out_of_order(1)
   expect played([(cutter, 0)], 2) fails Foul.too_early(1, [:unfinished(cutter)])
   expect played([(cutter, 0)], 3).entries[1].held_up_by == [:unfinished(cutter)]
+}
+
+// The referee is proved to follow the rulebook, so this tries the rulebook against another account.
+test "it allows the same purchases as the model, and leaves the same stocks" (seed: u64) {
+  full = odd_design(seed)
+  design = Design {
+    ..full,
+    goal: Goal { stock: full.resources.map(_ => 0), counts: full.kinds.map(_ => 0) },
+  }
+
+  var rng = random.new(seed), position = model.at_start(design), steps = List<Step>(), now = 0
+  for _ in 0..40 {
+    if rng.chance(0.5) { (position, now) = (model.ticked(design, position), now + 1) }
+    step = Step { kind: rng.below(design.kinds.size), at: now }
+    plan = Plan { steps: steps + [step], finish: now }
+    if model.bought(design, position, step.kind) is some(next) {
+      expect replay(design, plan).entries.last()?.stock_left == next.stock
+      (position, steps) = (next, plan.steps)
+    } else {
+      expect replay(design, plan) fails Foul.too_early(_, _) | Foul.over_limit(_)
+    }
+  }
 }
