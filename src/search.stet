@@ -2,8 +2,8 @@
 import ./design { Design, Plan, last_tick }
 import ./layer { Tally }
 import ./rules { Rules }
-import ./sweep { Width }
-import ./trial { Trial }
+import ./sweep { Sweep, Width }
+import ./trial { Trial, agendas_for, is_ruled_out }
 import ./village
 
 const first_width = 4
@@ -12,7 +12,15 @@ const max_scouting_width = 32
 
 // `is_complete` says that no branch was left untried, so there's no faster plan, or with no plan,
 // none at all.
-pub data Outcome { plan: Plan?, is_complete: Bool, tally: Tally }
+pub data Outcome { plan: Plan?, is_complete: Bool, tally: Tally, sweeps: ProofOnly<List<Sweep>> }
+
+// Its sweeps have ruled out every agenda for finishing a tick sooner, or with no plan, at all.
+pub spec fn leaves_no_branch(design: Design, outcome: Outcome) -> Bool {
+  deadline = if outcome.plan is some(plan) { plan.finish - 1 } else { 32_767 }
+  every agenda in agendas_for(design, deadline, :everything) {
+    is_ruled_out(outcome.sweeps, agenda)
+  }
+}
 
 type Search {
   design: read Design,
@@ -27,6 +35,7 @@ type Search {
 // out.
 pub fn search(design: Design, should_stop: fn() -> Bool) -> Outcome {
   claim result.is_complete == (last Trial.run returned :ruled_out)
+  claim if result.is_complete { leaves_no_branch(design, result) }
 
   rules = Rules.new(design)
   var progress = Search { design, rules, best: village.schedule(rules, [], last_tick) }
@@ -34,6 +43,8 @@ pub fn search(design: Design, should_stop: fn() -> Bool) -> Outcome {
   _ = progress.scout(width, should_stop)
   var trial = Trial.new(design, rules, progress.deadline(), :everything)
   loop {
+    invariant trial.agendas == agendas_for(design, progress.deadline(), :everything)
+
     verdict = trial.run(width, edit progress.tally, should_stop)
     var has_improved = true
     if verdict is :found(plan) {
@@ -44,7 +55,12 @@ pub fn search(design: Design, should_stop: fn() -> Bool) -> Outcome {
       has_improved = width <= max_scouting_width and progress.scout(width, should_stop)
     } else {
       is_complete = verdict is :ruled_out
-      return Outcome { plan: progress.best, is_complete, tally: progress.tally }
+      return Outcome {
+        plan: progress.best,
+        is_complete,
+        tally: progress.tally,
+        sweeps: trial.spent_sweeps,
+      }
     }
 
     if has_improved {
@@ -62,6 +78,8 @@ fn Search.deadline(self) -> Int {
 // tighter deadlines: upward until there's a plan, and then by bisection. Returns whether it found a
 // faster plan.
 fn Search.scout(edit self, width: Width, should_stop: fn() -> Bool) -> Bool {
+  claim result or @best == old @best
+
   var low = @floor, has_improved = false
   while low < @deadline() {
     guess = min(low + low / 4, (low + @deadline()) / 2)

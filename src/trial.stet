@@ -1,6 +1,6 @@
 // Settles whether any plan meets a deadline.
 import ./agenda { Agenda, Impossible }
-import ./course { Course, Pinning }
+import ./course { Pinning }
 import ./design { Design, Plan, Tick }
 import ./layer { Tally }
 import ./rules { Rules }
@@ -33,16 +33,34 @@ pub type Verdict =
 type Lead {
   agenda: Agenda,
   pinning: Pinning = :all_kinds,
-  sweep: Sweep? = none,
+  sweep: Sweep? = none,  // One that has ruled the agenda out is kept, for the claims to point to.
   verdict: Verdict? = none,
   tally: Tally = Tally {},
 }
+  claim if @sweep is some(sweep) { sweep.agenda == @agenda }
+  claim if @verdict is some(:ruled_out) { @sweep is some(sweep) and sweep.has_ruled_out() }
 
 pub type Trial {
   rules: read Rules,
   scope: Scope,
   leads: List<Lead>,
-  trimmed_leads: List<Lead> = [],  // These wait for a wider run.
+  trimmed_leads: List<Lead> = [],                 // These wait for a wider run.
+  pub readonly agendas: ProofOnly<List<Agenda>>,  // all that it began with
+  pub readonly spent_sweeps: ProofOnly<List<Sweep>> = proof_only([]),
+}
+  // An agenda stays open until a sweep of it has ruled it out.
+  claim every agenda in @agendas {
+    is_among(@leads, agenda)
+      or is_among(@trimmed_leads, agenda)
+      or is_ruled_out(@spent_sweeps, agenda)
+  }
+
+spec fn is_among(leads: [Lead], agenda: Agenda) -> Bool {
+  any lead in leads { lead.agenda == agenda }
+}
+
+pub spec fn is_ruled_out(sweeps: [Sweep], agenda: Agenda) -> Bool {
+  any sweep in sweeps { sweep.agenda == agenda and sweep.has_ruled_out() }
 }
 
 // A glance only follows the few agendas that look best, so it's quick
@@ -50,8 +68,15 @@ pub type Trial {
 pub type Scope = everything | glance
 
 pub fn Trial.new(design: Design, rules: Rules, deadline: Int, scope: Scope) -> Trial {
+  claim result.agendas == agendas_for(design, deadline, scope)
+
   agendas = agendas_for(design, deadline, scope)
-  Trial { rules, scope, leads: agendas.map(agenda => Lead { agenda }) }
+  Trial {
+    rules,
+    scope,
+    leads: agendas.map(agenda => Lead { agenda }),
+    agendas: proof_only(agendas),
+  }
 }
 
 // Splits them for as long as there's room. Those with the widest margins come first.
@@ -88,6 +113,12 @@ pub fn Trial.run(edit self, width: Width, edit tally: Tally, should_stop: fn() -
     @scope == :everything and @leads.is_empty() and @trimmed_leads.is_empty()
   }
 
+  claim if result is :ruled_out {
+    every agenda in @agendas { is_ruled_out(@spent_sweeps, agenda) }
+  }
+
+  claim @agendas == old @agendas
+
   @leads.append(replace(edit @trimmed_leads, []))
   while not @leads.is_empty() {
     if should_stop() { return :stopped }
@@ -99,7 +130,12 @@ pub fn Trial.run(edit self, width: Width, edit tally: Tally, should_stop: fn() -
       tally.add(replace(edit @leads[i].tally, Tally {}))
       match @leads[i].verdict.take() else continue {
         :found(plan) => if plan.finish <= (fastest?.finish else plan.finish) { fastest = plan }
-        :ruled_out => _ = @leads.remove(i)
+        :ruled_out => {
+          spec spent = @leads[i].sweep
+          @spent_sweeps =
+            proof_only(@spent_sweeps + if spent is some(sweep) { [sweep] } else { [] })
+          _ = @leads.remove(i)
+        }
         :missed | :trimmed | :stopped => @trimmed_leads.push(@leads.remove(i))
       }
     }
@@ -122,14 +158,14 @@ fn Lead.follow(edit self, rules: Rules, width: Width) {
     last Sweep.step returned some(:ruled_out)
   }
 
+  claim @agenda == old @agenda
+
   while @verdict is none and @tally.examined < states_per_round {
-    if @sweep is none {
-      @sweep = Sweep.new(Course.new(rules, @agenda, @pinning), width)
-    }
+    if @sweep is none { @sweep = Sweep.new(rules, @agenda, @pinning, width) }
 
     edit sweep = @sweep else panic("it was just made")
     ending = sweep.step(edit @tally) else continue
-    @sweep = none
+    if ending is not :ruled_out { @sweep = none }
     match ending {
       :ruled_out => @verdict = :ruled_out
       :trimmed => @verdict = :trimmed
