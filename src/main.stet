@@ -10,6 +10,7 @@ import ./obstacles
 import ./parse
 import ./referee
 import ./report
+import ./rulebook
 import ./search
 
 // Finds the fastest way to reach the goal of a village-building design.
@@ -28,6 +29,35 @@ fn read_design(file: cli.File?) -> Design {
 
 // Returns what to print, and the exit code.
 fn answer(design: Design, time_limit: Duration) -> (Text, u8) {
+  claim result.1 is 0 | 1 | 3
+  claim report.says_fastest(result.0) == (result.1 == 0)
+  claim report.says_out_of_reach(result.0) == (result.1 == 1)
+  claim if result.1 == 0 {
+    last search.search returned outcome
+      and outcome.plan is some(plan)
+      and search.leaves_no_branch(design, outcome)
+      and rulebook.is_legal(design, plan)
+      and audit.admits(design, plan)
+      and report.headline(plan.finish, true).bytes.is_prefix_of(result.0.bytes)
+  }
+
+  claim if result.1 == 1 and obstacles.find(design).is_empty() {
+    last search.search returned outcome
+      and outcome.plan is none
+      and search.leaves_no_branch(design, outcome)
+  }
+
+  claim if result.1 == 3 {
+    last search.search returned outcome and not outcome.is_complete
+  }
+
+  // A timeline is only printed for the plan that was found, and only if that's legal.
+  claim before report.timeline(_, shown) {
+    last search.search returned outcome
+      and outcome.plan is some(plan)
+      and referee.replay(design, plan) == shown
+  }
+
   reasons = obstacles.find(design)
   if not reasons.is_empty() { return (report.out_of_reach(reasons), 1) }
 
@@ -50,6 +80,13 @@ fn answer(design: Design, time_limit: Duration) -> (Text, u8) {
 fn complain(message: Str) -> u8 { io.report(2, "opening: {system.unquoted_line(message)}") }
 
 fn main() -> u8 {
+  // Unless the output is lost, it prints the answer and nothing else, and exits with its code.
+  claim every answer(_, _) returned reply {
+    result == 2 or (result == reply.1 and io.printed() == reply.0.bytes)
+  }
+
+  claim result == 2 or answer called or cli.read failed _
+
   options = cli.read<Options>("opening") catch e { return cli.report(e) }
   design = read_design(options.file) catch e {
     return match e {

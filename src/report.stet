@@ -4,7 +4,16 @@ import ./design { Design, last_tick }
 import ./layer { Tally }
 import ./referee { Entry, Lack, Timeline }
 
+pub spec fn says_fastest(text: [u8]) -> Bool { "Fastest".bytes.is_prefix_of(text) }
+pub spec fn says_out_of_reach(text: [u8]) -> Bool { "No plan meets".bytes.is_prefix_of(text) }
+
 pub fn headline(finish: Int?, is_complete: Bool) -> Text {
+  claim says_fastest(result) == (is_complete and finish is not none)
+  claim says_out_of_reach(result) == (is_complete and finish is none)
+  claim if is_complete and finish is some(ticks) {
+    "Fastest plan: {ticks.with_noun("tick", "ticks")}.".bytes.is_prefix_of(result.bytes)
+  }
+
   untried = "Some branches weren't tried, so raise --time-limit to settle it."
   match (finish.map(ticks => ticks.with_noun("tick", "ticks")), is_complete) {
     (some(time), true) => "Fastest plan: {time}. Every other branch was ruled out.\n"
@@ -15,6 +24,8 @@ pub fn headline(finish: Int?, is_complete: Bool) -> Text {
 }
 
 pub fn out_of_reach(reasons: [Text]) -> Text {
+  claim says_out_of_reach(result) and not says_fastest(result)
+
   "No plan meets the goal:\n" + reasons.map(reason => "- {reason}\n").join("")
 }
 
