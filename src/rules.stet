@@ -1,9 +1,9 @@
 // A design, packed into lanes for the search. Housing becomes one more stock, which has no income:
 // a finished house adds to it, and ordering a worker spends one.
-import ./counts { Count, Counts, KindId }
+import ./counts { Count, Counts, KindId, count }
 import ./design { Design, Kind, Tick }
 import ./quotas
-import ./stocks { Stocks }
+import ./stocks { Stocks, amount }
 import ./word { Amount, max_amount }
 
 pub const housing = stocks.lanes - 1
@@ -30,7 +30,51 @@ pub data Rules {
   base_storage: Stocks,
 }
 
+// Each resource has its own lane, any others are empty, and the last has `homes`.
+pub spec fn holds_amounts(stocks: Stocks, resources: [Amount], homes: Int) -> Bool {
+  every r in 0..7 { amount(stocks, r) == (resources.get(r) else 0) } and amount(stocks, 7) == homes
+}
+
+pub spec fn holds_counts(counts: Counts, plain: [Count]) -> Bool {
+  every id in 0..32 { count(counts, id) == (plain.get(id) else 0) }
+}
+
+pub spec fn holds_one(counts: Counts, kind: Int?) -> Bool {
+  every id in 0..32 { count(counts, id) == Int(kind == id) }
+}
+
+pub spec fn is_blueprint_of(blueprint: Blueprint, design: Design, id: Int) -> Bool {
+  kind = design.kinds.get(id) else return false
+  blueprint.time == kind.time
+    and blueprint.limit == kind.limit
+    and holds_one(blueprint.one, id)
+    and holds_amounts(
+      blueprint.price.stock,
+      kind.cost,
+      Int(kind.is_worker and design.has_housing()),
+    )
+    and holds_counts(blueprint.price.finished, kind.needs)
+    and holds_one(blueprint.price.idle, kind.workplace)
+    and holds_amounts(blueprint.yields, kind.yields, 0)
+    and holds_amounts(blueprint.stores, kind.stores, 0)
+    and holds_amounts(blueprint.houses, [], kind.houses)
+}
+
 pub fn Rules.new(design: Design) -> Rules {
+  claim result.blueprints.size == design.kinds.size
+  claim every id, blueprint in result.blueprints { is_blueprint_of(blueprint, design, id) }
+  claim holds_amounts(result.goal.stock, design.goal.stock, 0)
+  claim holds_counts(result.goal.finished, design.goal.counts) and holds_one(result.goal.idle, none)
+  claim holds_counts(result.start_counts, design.kinds.map(kind => kind.start))
+  claim holds_amounts(result.base_storage, design.resources.map(resource => resource.cap), 32_767)
+  claim holds_amounts(
+    result.start_stock,
+    design.resources.map(resource => resource.start),
+    design.kinds.sum(
+      kind => kind.start * (kind.houses - Int(kind.is_worker and design.has_housing()))
+    ),
+  )
+
   spare_housing = design.kinds.sum(kind => kind.start * (kind.houses - housing_taken(design, kind)))
   Rules {
     blueprints: List.filled_by(design.kinds.size, id => blueprint(design, id)),
@@ -43,6 +87,8 @@ pub fn Rules.new(design: Design) -> Rules {
 }
 
 fn blueprint(design: Design, id: KindId) -> Blueprint {
+  claim is_blueprint_of(result, design, id)
+
   kind = design.kinds[id]
   var one = Counts.zero()
   one.add(id, 1)
@@ -69,15 +115,23 @@ fn price(stock: Stocks, needs: [Count], workplace: KindId?) -> Price {
 
 fn pack_stocks(resources: [Amount], housing_amount: Amount) -> Stocks {
   require resources.size <= housing
+  claim holds_amounts(result, resources, housing_amount)
 
   var amounts: [Amount; 8] = [0; 8]
-  for r, amount in resources { amounts[r] = amount }
+  for r, n in resources { amounts[r] = n }
   amounts[housing] = housing_amount
   Stocks.of(amounts)
 }
 
 fn pack_counts(plain: [Count]) -> Counts {
+  claim holds_counts(result, plain)
+
   var packed = Counts.zero()
-  for kind, count in plain { packed.add(kind, count) }
+  for kind, n in plain {
+    invariant holds_counts(packed, plain[..kind])
+
+    packed.add(kind, n)
+  }
+
   packed
 }
