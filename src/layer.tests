@@ -28,6 +28,21 @@ fn Layer.states(self) -> List<State> {
   states
 }
 
+fn Layer.villages(self, course: Course) -> List<Village> {
+  var villages = List<Village>()
+  for part in @parts {
+    for group in part.groups {
+      for snapshot in part.snapshots[group.start..group.end] {
+        var village = Village.blank()
+        village.load(course.rules, group.totals, snapshot, part.jobs)
+        villages.push(village)
+      }
+    }
+  }
+
+  villages
+}
+
 fn Layer.tally(self) -> Tally {
   var tally = Tally {}
   @add_tally_to(edit tally)
@@ -68,5 +83,31 @@ test "a layer that's shared among the cores is the same as one that isn't" (seed
     expect shared.states() == whole.states()
     expect shared.first_arrival() == whole.first_arrival()
     expect shared.tally() == whole.tally()
+  }
+}
+
+// This is what ties a snapshot to its own group's totals, and a link to its own parent.
+test "each state is the village that its links lead to" (seed: u64) {
+  design = mixed_opening(seed)
+  fastest = search.search(design, () => false).plan?.finish else return
+  course = Course.new(
+    Rules.new(design),
+    Agenda.new(design, fastest + 2),
+    each(Pinning.all_kinds, :no_kinds),
+  )
+  var layer = Layer.at_start(course), spare = Layer.new()
+  var villages = layer.villages(course)
+  while layer.size() > 0 {
+    _ = step(course, 1_000_000, 8, edit layer, edit spare)
+    if layer.size() > 40 { layer.drop_worst(40) }
+    parents = replace(edit villages, layer.villages(course))
+    for i, state in layer.states() {
+      Link { parent, kind } = state.label.link
+      var village = copy parents[parent]
+      window = course.agenda.windows(kind)[state.begun.get(kind) - design.kinds[kind].start - 1]
+      village.advance_to(course.rules, max(village.now, window.earliest))
+      expect village.buy(course.rules, kind, window.latest)
+      expect village == villages[i]
+    }
   }
 }

@@ -1,7 +1,7 @@
 // A village in packed form, which jumps from one event to the next instead of counting ticks.
 import ./counts { Counts, KindId, count }
 import ./design { Plan, Step, Tick, last_tick }
-import ./rules { Price, Rules }
+import ./rules { Blueprint, Price, Rules }
 import ./stocks { Stocks, amount }
 
 pub data Job { kind: u8, finish: u16 }
@@ -10,8 +10,28 @@ pub data Job { kind: u8, finish: u16 }
 pub data Totals { begun: Counts, income: Stocks, storage: Stocks }
 
 pub fn Totals.at_start(rules: Rules) -> Totals {
+  claim result.begun == rules.start_counts
+  claim every r in 0..8 {
+    amount(result.income, r)
+        == min(at_start_of(rules, rules.blueprints.size, each => amount(each.yields, r)), 32_767)
+      and amount(result.storage, r) == min(
+        amount(rules.base_storage, r)
+          + at_start_of(rules, rules.blueprints.size, each => amount(each.stores, r)),
+        32_767,
+      )
+  }
+
   var income = Stocks.empty(), storage = rules.base_storage
   for kind, blueprint in rules.blueprints {
+    invariant kind <= 32
+    invariant every r in 0..8 {
+      amount(income, r) == min(at_start_of(rules, kind, each => amount(each.yields, r)), 32_767)
+        and amount(storage, r) == min(
+          amount(rules.base_storage, r) + at_start_of(rules, kind, each => amount(each.stores, r)),
+          32_767,
+        )
+    }
+
     income = income.filled(blueprint.yields, rules.start_counts.get(kind), Stocks.full())
     storage = storage.filled(blueprint.stores, rules.start_counts.get(kind), Stocks.full())
   }
@@ -19,7 +39,25 @@ pub fn Totals.at_start(rules: Rules) -> Totals {
   Totals { begun: rules.start_counts, income, storage }
 }
 
+// Adds up a property over what the village starts with, of the first few kinds.
+pub spec fn at_start_of(rules: Rules, kinds: Int, property: fn(Blueprint) -> Int) -> Int {
+  range_list(0, min(kinds, min(rules.blueprints.size, 32)))
+    .sum(id => count(rules.start_counts, id) * property(rules.blueprints[id]))
+}
+
+pub spec fn is_one_more(more: Totals, totals: Totals, blueprint: Blueprint) -> Bool {
+  every id in 0..32 {
+    count(more.begun, id) == count(totals.begun, id) + count(blueprint.one, id)
+  }
+    and every r in 0..8 {
+      amount(more.income, r) == amount(totals.income, r) + amount(blueprint.yields, r)
+        and amount(more.storage, r) == amount(totals.storage, r) + amount(blueprint.stores, r)
+    }
+}
+
 pub inline fn Totals.with_one(self, rules: Rules, kind: KindId) -> Totals {
+  claim is_one_more(result, self, rules.blueprints[kind])
+
   blueprint = rules.blueprints[kind]
   Totals {
     begun: @begun.plus(blueprint.one),
@@ -45,6 +83,61 @@ pub type Village {
   pub readonly jobs: List<Job>,  // The next to finish is last.
 }
 
+// A job that's running counts for nothing yet, and keeps its workplace from being idle.
+pub spec fn adds_up(village: Village, rules: Rules, totals: Totals) -> Bool {
+  every id in 0..32 {
+    begun(village, rules, id) == count(totals.begun, id) and unaccounted(village, rules, id) == 0
+  }
+    and every r in 0..8 {
+      final_income(village, rules, r) == amount(totals.income, r)
+        and final_storage(village, rules, r) == amount(totals.storage, r)
+    }
+}
+
+pub spec fn begun(village: Village, rules: Rules, id: Int) -> Int {
+  count(village.finished, id) + running(village.jobs, rules, each => count(each.one, id))
+}
+
+// Those that are finished, but neither idle nor at work.
+pub spec fn unaccounted(village: Village, rules: Rules, id: Int) -> Int {
+  at_work = running(village.jobs, rules, each => count(each.price.idle, id))
+  count(village.finished, id) - count(village.idle, id) - at_work
+}
+
+pub spec fn final_income(village: Village, rules: Rules, r: Int) -> Int {
+  amount(village.income, r) + running(village.jobs, rules, each => amount(each.yields, r))
+}
+
+pub spec fn final_storage(village: Village, rules: Rules, r: Int) -> Int {
+  amount(village.storage, r) + running(village.jobs, rules, each => amount(each.stores, r))
+}
+
+pub spec fn running(jobs: [Job], rules: Rules, property: fn(Blueprint) -> Int) -> Int {
+  jobs.sum(job => if rules.blueprints.get(job.kind) is some(each) { property(each) } else { 0 })
+}
+
+pub spec fn has_same_totals(a: Village, b: Village, rules: Rules) -> Bool {
+  every id in 0..32 {
+    begun(a, rules, id) == begun(b, rules, id)
+      and unaccounted(a, rules, id) == unaccounted(b, rules, id)
+  }
+    and every r in 0..8 {
+      final_income(a, rules, r) == final_income(b, rules, r)
+        and final_storage(a, rules, r) == final_storage(b, rules, r)
+    }
+}
+
+pub spec fn is_in_order(jobs: [Job]) -> Bool {
+  every i in 0..jobs.size {
+    every j in i..jobs.size { jobs[i].finish >= jobs[j].finish }
+  }
+}
+
+// The only jobs that have gone are some whose time had come.
+pub spec fn ends_no_job_early(before: [Job], after: [Job], now: Int) -> Bool {
+  after.is_prefix_of(before) and every i in after.size..before.size { before[i].finish <= now }
+}
+
 pub fn Village.blank() -> Village {
   (nothing, nobody) = (Stocks.empty(), Counts.zero())
   Village {
@@ -59,6 +152,9 @@ pub fn Village.blank() -> Village {
 }
 
 pub fn Village.at_start(rules: Rules) -> Village {
+  claim adds_up(result, rules, Totals.at_start(rules))
+  claim result.now == 0 and result.stock == rules.start_stock and result.jobs.is_empty()
+
   Totals { begun, income, storage } = Totals.at_start(rules)
   Village {
     now: 0,
@@ -72,6 +168,9 @@ pub fn Village.at_start(rules: Rules) -> Village {
 }
 
 pub inline fn Village.save(self, edit shared_jobs: List<Job>) -> Snapshot {
+  claim shared_jobs == old shared_jobs + @jobs
+  claim result.stock == @stock and result.now == @now and result.jobs(shared_jobs) == @jobs
+
   first_job = u32(shared_jobs.size)
   for job in @jobs { shared_jobs.push(job) }
   Snapshot { stock: @stock, first_job, job_count: u16(@jobs.size), now: u16(@now) }
@@ -85,9 +184,15 @@ pub inline fn Village.load(
   snapshot: Snapshot,
   shared_jobs: [Job],
 ) {
+  claim @stock == snapshot.stock and @now == snapshot.now and @jobs == snapshot.jobs(shared_jobs)
+  claim adds_up(self, rules, totals)
+
   var income = totals.income, storage = totals.storage, finished = totals.begun, idle = totals.begun
   @jobs.clear()
-  for job in snapshot.jobs(shared_jobs) {
+  for done, job in snapshot.jobs(shared_jobs) {
+    invariant @jobs == snapshot.jobs(shared_jobs)[..done]
+    invariant adds_up(Village { ..self, income, storage, finished, idle }, rules, totals)
+
     blueprint = rules.blueprints[job.kind]
     (income, storage) = (income.minus(blueprint.yields), storage.minus(blueprint.stores))
     finished = finished.minus(blueprint.one)
@@ -97,6 +202,20 @@ pub inline fn Village.load(
 
   (@now, @stock, @income, @storage) = (snapshot.now, snapshot.stock, income, storage)
   (@finished, @idle) = (finished, idle)
+}
+
+// So a village that's loaded with its own totals is the one that was saved.
+pub proof fn snapshot_says_it_all(saved: Village, loaded: Village, rules: Rules, totals: Totals) {
+  require adds_up(saved, rules, totals), adds_up(loaded, rules, totals), loaded.jobs == saved.jobs
+  claim every id in 0..32 {
+    count(loaded.finished, id) == count(saved.finished, id)
+      and count(loaded.idle, id) == count(saved.idle, id)
+  }
+
+  claim every r in 0..8 {
+    amount(loaded.income, r) == amount(saved.income, r)
+      and amount(loaded.storage, r) == amount(saved.storage, r)
+  }
 }
 
 pub inline fn Village.can_meet(self, price: Price) -> Bool {
@@ -115,8 +234,13 @@ pub spec fn meets(village: Village, price: Price) -> Bool {
 // deadline.
 pub inline fn Village.wait_for(edit self, rules: Rules, price: Price, deadline: Int) -> Bool {
   claim if result { meets(self, price) and @now <= deadline }
+  claim has_same_totals(self, old self, rules)
+  claim old @now <= @now and ends_no_job_early(old @jobs, @jobs, @now)
 
   while not @can_meet(price) {
+    invariant has_same_totals(self, old self, rules)
+    invariant old @now <= @now and ends_no_job_early(old @jobs, @jobs, @now)
+
     var next = @next_event()
     if @finished.covers(price.finished) & @idle.covers(price.idle) {
       if @stock.ticks_to_afford(price.stock, @income, @storage) is some(ticks) {
@@ -133,20 +257,54 @@ pub inline fn Village.wait_for(edit self, rules: Rules, price: Price, deadline: 
 
 // Waits until one of a kind can be bought, and begins it. Returns false if that's after `latest`.
 pub inline fn Village.buy(edit self, rules: Rules, kind: KindId, latest: Int) -> Bool {
+  claim if not result { has_same_totals(self, old self, rules) }
+  claim every totals: Totals {
+    every more: Totals {
+      if result
+          and adds_up(old self, rules, totals)
+          and is_one_more(more, totals, rules.blueprints[kind]) {
+        adds_up(self, rules, more)
+      }
+    }
+  }
+
+  claim if result { old @now <= @now <= latest }
+
+  // The new job takes its full time, and no other is cut short.
+  claim if result and rules.blueprints[kind].time > 0 {
+    any job in @jobs {
+      job.kind == kind and job.finish == @now + rules.blueprints[kind].time
+    }
+  }
+
+  claim every job in old @jobs { job.finish <= @now or @jobs.has(job) }
+  claim if is_in_order(old @jobs) { is_in_order(@jobs) }
+
   blueprint = rules.blueprints[kind]
   if not @wait_for(rules, blueprint.price, min(latest, last_tick - blueprint.time)) { return false }
   @pay(blueprint.price)
   if blueprint.time == 0 {
     @finish(rules, kind)
   } else {
-    @add_job(rules, Job { kind: u8(kind), finish: u16(@now + blueprint.time) })
+    @add_job(Job { kind: u8(kind), finish: u16(@now + blueprint.time) })
   }
 
   true
 }
 
 pub inline fn Village.advance_to(edit self, rules: Rules, tick: Tick) {
+  claim has_same_totals(self, old self, rules)
+  claim old @now <= @now == tick and ends_no_job_early(old @jobs, @jobs, tick)
+  claim if is_in_order(old @jobs) {
+    every job in @jobs { job.finish > tick }
+  }
+
+  claim every r in 0..8 { amount(@stock, r) <= amount(@storage, r) }
+
   while @jobs.last() is some(job) and job.finish <= tick {
+    invariant has_same_totals(self, old self, rules)
+    invariant old @now <= @now and ends_no_job_early(old @jobs, @jobs, tick)
+
     Job { kind, finish } = job
     @jobs.pop()
     @gather_until(finish)
@@ -161,6 +319,7 @@ pub inline fn Village.next_event(self) -> Int {
   if @jobs.last() is some(job) { job.finish } else { last_tick + 1 }
 }
 
+// The workplace is taken until the purchase is finished.
 inline fn Village.pay(edit self, price: Price) {
   proved require meets(self, price)
   claim every r in 0..8 {
@@ -168,6 +327,7 @@ inline fn Village.pay(edit self, price: Price) {
   }
 
   @stock = @stock.minus(price.stock)
+  @idle = @idle.minus(price.idle)
 }
 
 inline fn Village.gather_until(edit self, tick: Tick) {
@@ -175,11 +335,17 @@ inline fn Village.gather_until(edit self, tick: Tick) {
   @now = tick
 }
 
-inline fn Village.add_job(edit self, rules: Rules, job: Job) {
-  @idle = @idle.minus(rules.blueprints[job.kind].price.idle)
+inline fn Village.add_job(edit self, job: Job) {
+  claim is_permutation(@jobs, old @jobs + [job])
+  claim if is_in_order(old @jobs) { is_in_order(@jobs) }
+
   @jobs.push(job)
   var at = @jobs.size - 1
   while at > 0 and @jobs[at - 1].finish < job.finish {
+    invariant 0 <= at < @jobs.size and @jobs == (old @jobs)[..at] + [job] + (old @jobs)[at..]
+    invariant every i in at..(old @jobs).size { (old @jobs)[i].finish < job.finish }
+    invariant is_permutation(@jobs, old @jobs + [job])
+
     @jobs.swap(at - 1, at)
     at -= 1
   }

@@ -1,13 +1,13 @@
 import ./design { Design, Goal }
 import ./parse
 import ./referee
-import ./samples { small_design }
+import ./samples { odd_design, small_design }
 
 test "each purchase is made on the first tick that the referee allows" (
   seed: u64,
   picks: List<u8>,
 ) {
-  full = small_design(seed, most: 3)
+  full = each(small_design(seed, most: 3), odd_design(seed, kinds: 4, scale: 2))
   no_goal = Goal { stock: full.resources.map(_ => 0), counts: full.kinds.map(_ => 0) }
   design = Design { ..full, goal: no_goal }
   rules = Rules.new(design)
