@@ -1,6 +1,7 @@
 // Reads a design. It's a run of words, so lines, indents and commas are only for the eye.
 import ./counts { max_count, max_kinds }
 import ./design { Design, Goal, Kind, Resource, last_tick, max_resources }
+import ./rulebook
 import ./word { max_amount }
 
 pub data BadDesign { line: Int?, message: Text }
@@ -18,6 +19,8 @@ type Token { text: Text, line: Int }
 type Parser { tokens: List<Token>, at: Int, resource_names: List<Text>, kind_names: List<Text> }
 
 pub fn design(text: Str) -> Design {
+  claim if succeeds { rulebook.starts_with_room(result) }
+
   var parser = Parser.new(text)
   var resources = List<Resource>(), kinds = List<Kind>(), goal: Goal? = none
   while parser.peek() is not none {
@@ -207,6 +210,10 @@ fn Token.unexpected(self, expected: Str) -> BadDesign {
 fn whole_file_error(message: Str) -> BadDesign { BadDesign { line: none, message } }
 
 fn check_storage(design: Design) {
+  claim if succeeds {
+    every r, resource in design.resources { resource.start <= rulebook.storage(design, [], 0, r) }
+  }
+
   for r, resource in design.resources {
     storage = resource.cap + design.kinds.sum(kind => kind.start * kind.stores[r])
     if resource.start > storage {
@@ -225,6 +232,10 @@ fn check_storage(design: Design) {
 }
 
 fn check_housing(design: Design) {
+  claim if succeeds and design.has_housing() {
+    rulebook.workers(design, []) <= rulebook.homes(design, [], 0)
+  }
+
   if not design.has_housing() { return }
   workers = design.kinds.sum(kind => if kind.is_worker { kind.start } else { 0 })
   housing = design.kinds.sum(kind => kind.start * kind.houses)

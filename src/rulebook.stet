@@ -5,6 +5,12 @@ import ./counts { Count }
 import ./design { Design, Plan, Step }
 import ./word { Amount }
 
+// What the village starts with fits in its storage and its housing.
+pub spec fn starts_with_room(design: Design) -> Bool {
+  every r, resource in design.resources { resource.start <= storage(design, [], 0, r) }
+    and if design.has_housing() { workers(design, []) <= homes(design, [], 0) }
+}
+
 pub spec fn is_legal(design: Design, plan: Plan) -> Bool {
   are_legal(design, plan.steps)
     and last_at(plan.steps) <= plan.finish
