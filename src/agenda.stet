@@ -2,9 +2,13 @@
 //
 // Working back from the goal gives some purchases a last tick: the goal's own, and then the
 // buildings, housing, storage and gatherers that those can't do without.
+part agenda_proofs
+
 import ./counts { Counts, KindId, max_count, max_kinds }
-import ./design { Design, Kind, Step, Tick, last_tick, max_resources }
+import ./design { Design, Kind, Plan, Step, Tick, last_tick, max_resources }
 import ./quotas
+import ./rulebook { finished }
+import ./timetable { meets, nth }
 import ./word { Amount }
 
 // A purchase is made from `earliest` to `latest`. One that a plan can do without has no latest.
@@ -33,13 +37,54 @@ pub type Agenda {
   required: [u8; max_kinds],  // how many of each kind there have to be in the end
   has_changed: Bool = false,
 }
+  claim every i in 0..=@design.kinds.size {
+    every j in i..=@design.kinds.size { @run_starts[i] <= @run_starts[j] <= @all_windows.size }
+  }
+  claim every id in 0..@design.kinds.size {
+    are_in_order(@all_windows[Int(@run_starts[id])..Int(@run_starts[id + 1])], @deadline)
+  }
+
+spec fn are_in_order(windows: [Window], deadline: Int) -> Bool {
+  windows.size <= max_count and every n, window in windows {
+    0 <= window.earliest <= window.latest
+      and (window.latest <= deadline or window.latest == no_latest)
+      and every later in n..windows.size {
+        window.earliest <= windows[later].earliest and window.latest <= windows[later].latest
+      }
+  }
+}
+
+// The plan is legal, meets the deadline, and makes each purchase within its window.
+pub spec fn Agenda.allows(self, plan: Plan) -> Bool {
+  meets(@design, plan, @deadline) and every id in 0..@design.kinds.size {
+    nth(plan.steps, id, run_of(self, id).size) == no_latest
+      and every n, window in run_of(self, id) {
+        window.earliest <= nth(plan.steps, id, n) <= window.latest
+      }
+  }
+}
+
+pub spec fn run_of(agenda: Agenda, id: Int) -> [Window] {
+  if not (0 <= id < agenda.design.kinds.size) { return [] }
+  agenda.all_windows[Int(agenda.run_starts[id])..Int(agenda.run_starts[id + 1])]
+}
 
 // Fails with Impossible if it's plain that no plan meets the deadline.
 pub fn Agenda.new(design: Design, deadline: Tick) -> Agenda {
   var run_starts = [u16(0); max_kinds + 1], size = 0
   var most_homes = if design.has_housing() { 0 } else { max_kinds * max_count }
   var required = [u8(0); max_kinds]
-  for id, most in quotas.most_useful(design) {
+  quota = quotas.most_useful(design)
+  for id, most in quota {
+    invariant size == run_starts[id]
+    invariant every i in 0..=id {
+      every j in i..=id { run_starts[i] <= run_starts[j] }
+    }
+
+    invariant every i in 0..id {
+      run_starts[i + 1] - run_starts[i] == quota[i] - design.kinds[i].start
+    }
+
     size += most - design.kinds[id].start
     run_starts[id + 1] = u16(size)
     most_homes += most * design.kinds[id].houses
@@ -64,17 +109,23 @@ pub fn Agenda.size(self) -> Size { @all_windows.size }
 
 // Has one for each of the kind that's worth buying.
 pub inline fn Agenda.windows(self, id: KindId) -> [Window] {
+  claim if id < @design.kinds.size { result == run_of(self, id) }
+
   @all_windows[Int(@run_starts[id])..Int(@run_starts[id + 1])]
 }
 
 // The most of a kind that can be finished by then.
 pub fn Agenda.most_finished(self, id: KindId, tick: Int) -> Int {
+  claim result == most_by(self, id, tick)
+
   kind = @design.kinds[id]
   kind.start + @windows(id).partition_point(window => window.earliest + kind.time <= tick)
 }
 
 // How many of a kind have to have been bought by then.
 pub fn Agenda.fewest_bought(self, id: KindId, tick: Int) -> Int {
+  claim if id < @design.kinds.size { result == fewest_by(self, id, tick) }
+
   @windows(id).partition_point(window => window.latest <= tick)
 }
 
@@ -120,6 +171,8 @@ pub inline fn Agenda.each_choice(
 
 // How many jobs of a kind can run at once.
 pub fn Agenda.at_once(self, kind: Kind) -> Int {
+  claim result == most_at_once(self, kind)
+
   if kind.workplace is some(workplace) { @most_finished(workplace, @deadline) } else { max_count }
 }
 
@@ -143,6 +196,8 @@ pub fn Agenda.checkpoints(self) -> List<Checkpoint> {
 
 // Has each of a kind bought on its last tick, or not at all.
 pub fn Agenda.pin(edit self, id: KindId) {
+  require id < @design.kinds.size
+
   for edit window in @all_windows[Int(@run_starts[id])..Int(@run_starts[id + 1])] {
     window.earliest = window.latest
   }
@@ -230,31 +285,80 @@ fn Agenda.tighten(edit self) {
 
 // Has `count` of a kind finished by `tick`.
 fn Agenda.demand(edit self, id: KindId, count: Int, tick: Int) {
+  require tick <= @deadline
+  claim is_sooner(old self, self)
+  claim every plan: Plan {
+    if (old self).allows(plan) and finished(@design, plan.steps, tick, id) >= count {
+      succeeds and @allows(plan)
+    }
+  }
+
   kind = @design.kinds[id]
+  proof due_by(self, id, count, tick)
   if count - kind.start > @windows(id).size { fail Impossible {} }
   if count > @required[id] { @required[id] = u8(count) }
   for n in reverse 0..count - kind.start {
+    invariant @all_windows.size == (old @all_windows).size
+    invariant every i, window in @all_windows {
+      window.earliest == (old @all_windows)[i].earliest
+        and if @run_starts[id] + n <= i < @run_starts[id] + count - kind.start {
+          window.latest == tick - kind.time
+            and window.earliest <= window.latest < (old @all_windows)[i].latest
+        } else {
+          window.latest == (old @all_windows)[i].latest
+        }
+    }
+
     edit window = @all_windows[Int(@run_starts[id]) + n]
     if window.latest <= tick - kind.time { return }
+    if tick - kind.time < window.earliest { fail Impossible {} }
     window.latest = tick - kind.time
-    if window.latest < window.earliest { fail Impossible {} }
     @has_changed = true
   }
 }
 
 // Keeps a kind's purchases from being made before `tick`, apart from the first `spared`.
 fn Agenda.postpone(edit self, id: KindId, spared: Int, tick: Int) {
+  require id < @design.kinds.size and spared >= 0
+  claim is_same_question(old self, self)
+  claim every plan: Plan {
+    if (old self).allows(plan) and nth(plan.steps, id, spared) >= min(tick, no_latest) {
+      succeeds and @allows(plan)
+    }
+  }
+
+  proof purchases_are_in_order(self, id)
   earliest = min(tick, no_latest)
-  for edit window in @all_windows[Int(@run_starts[id]) + spared..Int(@run_starts[id + 1])] {
+  for i in Int(@run_starts[id]) + spared..Int(@run_starts[id + 1]) {
+    invariant @all_windows.size == (old @all_windows).size
+    invariant every j, window in @all_windows {
+      window.latest == (old @all_windows)[j].latest
+        and if @run_starts[id] + spared <= j < i {
+          window.earliest == earliest and (old @all_windows)[j].earliest < earliest <= window.latest
+        } else {
+          window.earliest == (old @all_windows)[j].earliest
+        }
+    }
+
+    edit window = @all_windows[i]
     if window.earliest >= earliest { return }
+    if window.latest < earliest { fail Impossible {} }
     window.earliest = earliest
-    if window.latest < window.earliest { fail Impossible {} }
     @has_changed = true
   }
 }
 
 // The first tick on which `count` of a kind can be finished.
 fn Agenda.first_finish(self, id: KindId, count: Int) -> Int {
+  claim every plan: Plan {
+    every tick in 0..no_latest {
+      if @allows(plan) and finished(@design, plan.steps, tick, id) >= count { result <= tick }
+    }
+  } by {
+    timetable.finished_by(@design, plan, @deadline, id, count, tick)
+    due_by(self, id, count, tick)
+  }
+
   kind = @design.kinds[id]
   if count <= kind.start { return 0 }
   window = @windows(id).get(count - kind.start - 1) else return no_latest
@@ -262,9 +366,19 @@ fn Agenda.first_finish(self, id: KindId, count: Int) -> Int {
 }
 
 fn Agenda.wait_for_needs(edit self, id: KindId) {
+  claim is_same_question(old self, self)
+  claim every plan: Plan {
+    if (old self).allows(plan) { succeeds and @allows(plan) }
+  }
+
   kind = @design.kinds[id]
+  proof needs_are_met(self, id)
   var first = if kind.workplace is some(workplace) { @first_finish(workplace, 1) } else { 0 }
   for needed, count in kind.needs {
+    invariant every plan: Plan {
+      if @allows(plan) { min(first, no_latest) <= nth(plan.steps, id, 0) }
+    }
+
     if count > 0 { first = max(first, @first_finish(needed, count)) }
   }
 
@@ -272,27 +386,43 @@ fn Agenda.wait_for_needs(edit self, id: KindId) {
 
   // With every workplace taken, a job has to wait for an earlier one to finish.
   at_once = max(@at_once(kind), 1)
+  proof turns_are_taken(self, id)
   for n in at_once..@windows(id).size {
+    invariant loses_none(old self, self)
+
     @postpone(id, n, @windows(id)[n - at_once].earliest + kind.time)
   }
 }
 
 fn Agenda.demand_needs(edit self, id: KindId) {
+  claim is_same_question(old self, self)
+  claim every plan: Plan {
+    if (old self).allows(plan) { succeeds and @allows(plan) }
+  }
+
   kind = @design.kinds[id]
   required = @fewest_bought(id, @deadline)
   if required == 0 { return }
+  proof splits_at_fewest(self, id, @deadline)
   if kind.workplace is some(workplace) {
     // A job can only begin if enough of those before it have finished.
     for n in reverse 0..required {
+      invariant loses_none(old self, self) and is_sooner(old self, self)
+
       tick = @windows(id)[n].latest
+      proof earlier_jobs_are_done(self, id, workplace, n, tick)
       @demand(id, kind.start + n + 1 - max(@most_finished(workplace, tick), 1), tick)
     }
 
+    proof needs_are_due(self, id)
     @demand(workplace, 1, @windows(id)[0].latest)
   }
 
   first = @windows(id)[0].latest
+  proof needs_are_due(self, id)
   for needed, count in kind.needs {
+    invariant loses_none(old self, self)
+
     if count > 0 { @demand(needed, count, first) }
   }
 
@@ -300,7 +430,23 @@ fn Agenda.demand_needs(edit self, id: KindId) {
 }
 
 fn Agenda.demand_storage(edit self, stock: [Amount], tick: Int) {
+  claim is_same_question(old self, self)
+  claim every plan: Plan {
+    if (old self).allows(plan)
+        and every r, amount in stock { amount <= rulebook.storage(@design, plan.steps, tick, r) } {
+      succeeds and @allows(plan)
+    }
+  }
+
   for r, amount in stock {
+    invariant is_same_question(old self, self)
+    invariant every plan: Plan {
+      if (old self).allows(plan)
+          and every i, most in stock { most <= rulebook.storage(@design, plan.steps, tick, i) } {
+        @allows(plan)
+      }
+    }
+
     cap = @design.resources[r].cap
     if amount > cap {
       _ = @demand_total(amount - cap, tick, kind => kind.stores[r])
@@ -320,15 +466,34 @@ fn Agenda.demand_housing(edit self) {
 
 // Has what's finished by `tick` provide `total` between them. Each kind has to make up what all the
 // others can't. Returns how much is then certain.
-fn Agenda.demand_total(edit self, total: Int, tick: Int, provided_by: fn(Kind) -> Int) -> Int {
+fn Agenda.demand_total(edit self, total: Int, tick: Int, provided_by: fn(Kind) -> Amount) -> Int {
+  spec shares = (old @design).kinds.map(provided_by)
+  claim is_same_question(old self, self)
+  claim every plan: Plan {
+    if (old self).allows(plan) and provided(@design, plan, tick, shares) >= total {
+      succeeds and @allows(plan)
+    }
+  }
+
   var spare = -total, certain = 0
   for id, kind in @design.kinds {
+    invariant spare + total == most_provided(self, tick, shares[..id])
+
     if provided_by(kind) > 0 { spare += provided_by(kind) * @most_finished(id, tick) }
   }
 
+  proof each_does_its_share(self, shares, total, tick)
   if spare < 0 { fail Impossible {} }
   for id, kind in @design.kinds {
+    invariant is_sooner(old self, self)
+    invariant every plan: Plan {
+      if (old self).allows(plan) and provided(@design, plan, tick, shares) >= total {
+        @allows(plan)
+      }
+    }
+
     if provided_by(kind) == 0 { continue }
+    proof sooner_run(old self, self, id, tick)
     count = max(@most_finished(id, tick) - spare / provided_by(kind), kind.start)
     @demand(id, count, tick)
     certain += count * provided_by(kind)

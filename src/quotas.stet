@@ -22,6 +22,9 @@ pub fn fewest(design: Design) -> List<Count> {
 
 // A plan that buys more than these is as fast without them.
 pub fn most_useful(design: Design) -> List<Count> {
+  claim result.size == design.kinds.size
+  claim every id, kind in design.kinds { kind.start <= result[id] <= kind.limit }
+
   var most = design.kinds.map(kind => kind.limit), has_changed = true
   while has_changed {
     has_changed = false
