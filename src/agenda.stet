@@ -8,7 +8,7 @@ import ./counts { Counts, KindId, max_count, max_kinds }
 import ./design { Design, Kind, Plan, Step, Tick, last_tick, max_resources }
 import ./quotas
 import ./rulebook { finished }
-import ./timetable { meets, nth }
+import ./timetable { bought, meets, nth, paid }
 import ./word { Amount }
 
 // A purchase is made from `earliest` to `latest`. One that a plan can do without has no latest.
@@ -178,15 +178,41 @@ pub fn Agenda.at_once(self, kind: Kind) -> Int {
 
 // They're in order of time, and the last is at the deadline.
 pub fn Agenda.checkpoints(self) -> List<Checkpoint> {
+  claim every checkpoint in result { is_owed(self, checkpoint) }
+
   purchases = @required_purchases(_ => true)
   var checkpoints = List<Checkpoint>(), due = [0; max_resources], next_at = 0
   spacing = purchases.size.ceil_div(max_checkpoints - 1)
   for i, purchase in purchases {
+    invariant every checkpoint in checkpoints { is_owed(self, checkpoint) }
+    invariant every r in 0..@design.resources.size {
+      due[r] == paid(purchases[..i], no_latest, timetable.costs(@design, r))
+    }
+
     for r, cost in @design.kinds[purchase.kind].cost { due[r] += cost }
-    if i >= next_at and purchases.get(i + 1)?.latest != purchase.latest {
-      checkpoints.push(Checkpoint { tick: purchase.latest, due })
+    prove every r in 0..@design.resources.size {
+      due[r] <= owed(self, purchase.at, timetable.costs(@design, r))
+    } by {
+      prove due[r] == paid(purchases[..i + 1], no_latest, timetable.costs(@design, r))
+      first_purchases_are_owed(self, purchases, i + 1, purchase.at, timetable.costs(@design, r))
+    }
+
+    if i >= next_at and purchases.get(i + 1)?.at != purchase.at {
+      checkpoints.push(Checkpoint { tick: purchase.at, due })
       next_at = i + spacing
     }
+  }
+
+  prove every r in 0..@design.resources.size {
+    due[r] <= owed(self, @deadline, timetable.costs(@design, r))
+  } by {
+    first_purchases_are_owed(
+      self,
+      purchases,
+      purchases.size,
+      @deadline,
+      timetable.costs(@design, r),
+    )
   }
 
   for r, amount in @design.goal.stock { due[r] += amount }
@@ -253,20 +279,45 @@ pub fn Agenda.last_doubt(self) -> Doubt? {
   last
 }
 
-type Purchase { latest: Int, kind: KindId }
+// Each is on its last tick, and the most urgent comes first.
+fn Agenda.required_purchases(self, is_wanted: fn(Kind) -> Bool) -> List<Step> {
+  claim are_required(self, result)
+  claim every purchase in result { is_wanted(@design.kinds[purchase.kind]) }
 
-// The most urgent comes first.
-fn Agenda.required_purchases(self, is_wanted: fn(Kind) -> Bool) -> List<Purchase> {
-  var purchases = List<Purchase>()
+  var purchases = List<Step>()
   for id, kind in @design.kinds {
+    invariant every purchase in purchases {
+      purchase.kind < id and purchase.at <= @deadline and is_wanted(@design.kinds[purchase.kind])
+    }
+
+    invariant every other in 0..id {
+      every tick in 0..no_latest {
+        bought(purchases, other, tick) <= fewest_by(self, other, tick)
+      }
+    }
+
     if not is_wanted(kind) { continue }
-    for window in @windows(id) {
+    for n, window in @windows(id) {
+      invariant every purchase in purchases {
+        purchase.kind <= id and purchase.at <= @deadline and is_wanted(@design.kinds[purchase.kind])
+      }
+
+      invariant every other in 0..id {
+        every tick in 0..no_latest {
+          bought(purchases, other, tick) <= fewest_by(self, other, tick)
+        }
+      }
+
+      invariant every tick in 0..no_latest {
+        bought(purchases, id, tick) <= run_of(self, id)[..n].count(each => each.latest <= tick)
+      }
+
       if window.latest == no_latest { break }
-      purchases.push(Purchase { latest: window.latest, kind: id })
+      purchases.push(Step { kind: id, at: window.latest })
     }
   }
 
-  purchases.sort_by(purchase => purchase.latest)
+  purchases.sort_by(purchase => purchase.at)
   purchases
 }
 
@@ -455,11 +506,21 @@ fn Agenda.demand_storage(edit self, stock: [Amount], tick: Int) {
 }
 
 fn Agenda.demand_housing(edit self) {
+  proved require @design.has_housing()
+  claim is_same_question(old self, self)
+  claim every plan: Plan {
+    if (old self).allows(plan) { succeeds and @allows(plan) }
+  }
+
   var workers = @design.kinds.sum(kind => if kind.is_worker { kind.start } else { 0 }), room = 0
-  for purchase in @required_purchases(kind => kind.is_worker) {
+  purchases = @required_purchases(kind => kind.is_worker)
+  proof workers_are_housed(self, purchases)
+  for i, purchase in purchases {
+    invariant loses_none(old self, self) and workers == rulebook.workers(@design, []) + i
+
     workers += 1
     if workers > room {
-      room = @demand_total(workers, purchase.latest, kind => kind.houses)
+      room = @demand_total(workers, purchase.at, kind => kind.houses)
     }
   }
 }

@@ -245,3 +245,100 @@ proof fn whole_shares(gap: Int, share: Int, spare: Int) {
   require share > 0, 0 <= gap * share <= spare
   claim gap <= spare / share
 }
+
+spec fn are_required(agenda: Agenda, purchases: [Step]) -> Bool {
+  every i, purchase in purchases {
+    purchase.kind < agenda.design.kinds.size
+      and purchase.at <= agenda.deadline
+      and every later in i..purchases.size { purchase.at <= purchases[later].at }
+  }
+    and every id in 0..agenda.design.kinds.size {
+      every tick in 0..no_latest { bought(purchases, id, tick) <= fewest_by(agenda, id, tick) }
+    }
+}
+
+// What the purchases that can't wait beyond `tick` come to.
+spec fn owed(agenda: Agenda, tick: Int, prices: [Amount]) -> Int {
+  range_list(0, prices.size).sum(id => fewest_by(agenda, id, tick) * prices[id])
+}
+
+spec fn is_owed(agenda: Agenda, checkpoint: Checkpoint) -> Bool {
+  Checkpoint { tick, due } = checkpoint
+  0 <= tick <= agenda.deadline and every r, amount in agenda.design.goal.stock {
+    due[r]
+      <= owed(agenda, tick, timetable.costs(agenda.design, r))
+        + if tick == agenda.deadline { amount } else { 0 }
+  }
+}
+
+proof fn first_purchases_are_owed(
+  agenda: Agenda,
+  purchases: [Step],
+  size: Int,
+  tick: Int,
+  prices: [Amount],
+) {
+  require are_required(agenda, purchases), prices.size == agenda.design.kinds.size
+  require 0 <= size <= purchases.size,
+    0 <= tick < no_latest,
+    size == 0 or purchases[size - 1].at <= tick
+  claim paid(purchases[..size], no_latest, prices) <= owed(agenda, tick, prices)
+
+  prove paid(purchases[..size], no_latest, prices) == paid(purchases[..size], tick, prices)
+  prove paid(purchases[..size], tick, prices) <= paid(purchases, tick, prices)
+
+  timetable.paid_by_kind(purchases, tick, prices)
+  prove every id, price in prices {
+    bought(purchases, id, tick) * price <= fewest_by(agenda, id, tick) * price
+  }
+}
+
+proof fn at_least(agenda: Agenda, plan: Plan, id: Int, tick: Int) {
+  require agenda.allows(plan), tick < no_latest
+  claim bought(plan.steps, id, tick) >= fewest_by(agenda, id, tick)
+
+  splits_at_fewest(agenda, id, tick)
+  if fewest_by(agenda, id, tick) > 0 {
+    timetable.bought_by(
+      agenda.design,
+      plan,
+      agenda.deadline,
+      id,
+      fewest_by(agenda, id, tick) - 1,
+      tick,
+    )
+  }
+}
+
+proof fn owed_is_paid(agenda: Agenda, plan: Plan, tick: Int, prices: [Amount]) {
+  require agenda.allows(plan), tick < no_latest
+  claim owed(agenda, tick, prices) <= paid(plan.steps, tick, prices)
+
+  timetable.paid_by_kind(plan.steps, tick, prices)
+  prove every id, price in prices {
+    fewest_by(agenda, id, tick) * price <= bought(plan.steps, id, tick) * price
+  } by {
+    at_least(agenda, plan, id, tick)
+  }
+}
+
+proof fn workers_are_housed(agenda: Agenda, purchases: [Step]) {
+  spec design = agenda.design
+
+  require design.has_housing(), are_required(agenda, purchases)
+  require every purchase in purchases { design.kinds[purchase.kind].is_worker }
+
+  claim every plan: Plan {
+    every i, purchase in purchases {
+      if agenda.allows(plan) {
+        rulebook.workers(design, []) + i < rulebook.homes(design, plan.steps, purchase.at)
+      }
+    }
+  } by {
+    spec (prices, tick) = (timetable.homes_taken(design), purchase.at)
+    first_purchases_are_owed(agenda, purchases, i + 1, tick, prices)
+    prove paid(purchases[..i + 1], no_latest, prices) == i + 1
+    owed_is_paid(agenda, plan, tick, prices)
+    timetable.never_overcrowds(design, plan.steps, tick)
+  }
+}

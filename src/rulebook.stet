@@ -164,7 +164,7 @@ pub proof fn never_overbooks(design: Design, steps: [Step], tick: Int, place: In
   }
 }
 
-proof fn stock_is_what_is_left(design: Design, steps: [Step], tick: Int, r: Int) {
+pub proof fn stock_is_what_is_left(design: Design, steps: [Step], tick: Int, r: Int) {
   require 0 <= r < design.resources.size
   decreases steps.size + max(tick, 0)
   claim stock(design, steps, tick, r) + steps.sum(step => cost(design, step.kind, r))
@@ -192,7 +192,7 @@ proof fn more_steps_gather_more(design: Design, steps: [Step], tick: Int, r: Int
   prove income(design, before, tick - 1, r) <= income(design, steps, tick - 1, r)
 }
 
-proof fn gathering_adds_up(design: Design, steps: [Step], from: Int, to: Int, r: Int) {
+pub proof fn gathering_adds_up(design: Design, steps: [Step], from: Int, to: Int, r: Int) {
   require from <= to
   decreases to - from
   claim gathered(design, steps, from, r) <= gathered(design, steps, to, r)

@@ -224,3 +224,77 @@ pub proof fn jobs_take_turns(
       step => rulebook.works_at(design, step, place) and step.at <= tick < ready_at(design, step)
     )
 }
+
+// What the purchases up to `tick` come to, with a price for each kind.
+pub spec fn paid(steps: [Step], tick: Int, prices: [Amount]) -> Int {
+  steps.sum(step => if step.at <= tick { prices.get(step.kind) else 0 } else { 0 })
+}
+
+pub spec fn costs(design: Design, r: Int) -> [Amount] {
+  design.kinds.map(kind => kind.cost.get(r) else 0)
+}
+
+pub spec fn homes_taken(design: Design) -> [Amount] {
+  design.kinds.map(kind => Amount(Int(kind.is_worker)))
+}
+
+pub proof fn paid_by_kind(steps: [Step], tick: Int, prices: [Amount]) {
+  claim paid(steps, tick, prices)
+    == range_list(0, prices.size).sum(id => bought(steps, id, tick) * prices[id])
+
+  if prices.size == 0 { return }
+  spec last = prices.size - 1
+  paid_by_kind(steps, tick, prices[..last])
+  paid_for_last_kind(steps, tick, prices)
+}
+
+proof fn paid_for_last_kind(steps: [Step], tick: Int, prices: [Amount]) {
+  require prices.size > 0
+
+  spec last = prices.size - 1
+  claim paid(steps, tick, prices)
+    == paid(steps, tick, prices[..last]) + bought(steps, last, tick) * prices[last]
+
+  if steps.size > 0 { paid_for_last_kind(steps[..steps.size - 1], tick, prices) }
+}
+
+pub proof fn stays_within_means(design: Design, plan: Plan, deadline: Int, tick: Int, r: Int) {
+  require meets(design, plan, deadline), 0 <= tick <= deadline, 0 <= r < design.resources.size
+  claim paid(plan.steps, tick, costs(design, r))
+      + (if tick == deadline { design.goal.stock[r] } else { 0 })
+    <= design.resources[r].start + rulebook.gathered(design, plan.steps, tick, r)
+
+  rulebook.never_overspends(design, plan.steps, tick, r)
+  prove paid(plan.steps, tick, costs(design, r)) == rulebook.spent(design, plan.steps, tick, r)
+  prove rulebook.spent(design, plan.steps, tick, r)
+    <= plan.steps.sum(step => rulebook.cost(design, step.kind, r))
+  rulebook.stock_is_what_is_left(design, plan.steps, plan.finish, r)
+  rulebook.gathering_adds_up(design, plan.steps, plan.finish, deadline, r)
+}
+
+pub proof fn never_overcrowds(design: Design, steps: [Step], tick: Int) {
+  require rulebook.starts_with_room(design),
+    design.has_housing(),
+    are_legal(design, steps),
+    tick >= 0
+  claim rulebook.workers(design, []) + paid(steps, tick, homes_taken(design))
+    <= homes(design, steps, tick)
+
+  only_grows(design, steps, 0, 0, tick, 0)
+  last = steps.last() else return
+  spec before = steps[..steps.size - 1]
+  legal_before_last(design, steps)
+  if last.at <= tick and design.kinds[last.kind].is_worker {
+    only_grows(design, steps, before.size, last.at, tick, 0)
+    paid_by_kind(before, tick, homes_taken(design))
+    prove every id in 0..design.kinds.size {
+      bought(before, id, tick) == before.count(step => step.kind == id)
+    }
+
+    prove rulebook.workers(design, before)
+      == rulebook.workers(design, []) + paid(before, tick, homes_taken(design))
+  } else {
+    never_overcrowds(design, before, tick)
+    only_grows(design, steps, before.size, tick, tick, 0)
+  }
+}
