@@ -563,57 +563,142 @@ fn Agenda.demand_total(edit self, total: Int, tick: Int, provided_by: fn(Kind) -
   certain
 }
 
-// Each kind of gatherer has to bring in what all the others can't.
+// New gatherers have to bring in whatever the village's first income won't by each checkpoint.
 fn Agenda.demand_gatherers(edit self) {
+  claim is_same_question(old self, self)
+  claim every plan: Plan {
+    if (old self).allows(plan) { succeeds and @allows(plan) }
+  }
+
   checkpoints = @checkpoints()
   @margin = Int.max_value()
   for r, resource in @design.resources {
-    income = @design.kinds.sum(kind => kind.start * kind.yields[r])
-    var gatherers = List<KindId>(), gains = [0; max_kinds]
-    for id, kind in @design.kinds {
-      if kind.yields[r] > 0 { gatherers.push(id) }
-    }
+    invariant loses_none(old self, self) and is_sooner(old self, self)
 
+    income = @design.kinds.sum(kind => kind.start * kind.yields[r])
+    prove income == first_income(@design, r)
     var earlier_due = 0
     for checkpoint in checkpoints {
-      (tick, due) = (checkpoint.tick, checkpoint.due[r])
-      var spare = resource.start + income * tick - due
-      if spare >= 0 or due == replace(edit earlier_due, due) { continue }
-      for id in gatherers {
-        gains[id] = @windows(id).sum(window => gain(@design.kinds[id], window, r, tick))
-        spare += gains[id]
-      }
+      invariant loses_none(old self, self) and is_sooner(old self, self)
 
-      if spare < 0 { fail Impossible {} }
+      (tick, due) = (checkpoint.tick, checkpoint.due[r])
+      shortfall = due - resource.start - income * tick
+      if shortfall <= 0 or due == replace(edit earlier_due, due) { continue }
+      proof shortfall_is_gathered(old self, self, checkpoint, r, shortfall)
+      spare = @demand_gains(r, shortfall, tick)
       @margin = min(@margin, 1000 * spare / due)
-      for id in gatherers { @demand_gain(id, r, gains[id] - spare, tick) }
     }
   }
+}
+
+// Has the purchases add `total` to a resource by `tick`. Each kind has to bring in what all the
+// others can't. Returns the most that they could have to spare.
+fn Agenda.demand_gains(edit self, r: Int, total: Int, tick: Int) -> Int {
+  proved require 0 <= r < @design.resources.size and total > 0 and tick <= @deadline
+  claim is_sooner(old self, self)
+  claim every plan: Plan {
+    if (old self).allows(plan)
+        and real_gains(old self, plan, r, tick, @design.kinds.size) >= total {
+      succeeds and @allows(plan)
+    }
+  }
+
+  var spare = -total, gains = [0; max_kinds]
+  for id, kind in @design.kinds {
+    invariant spare + total == most_gains(self, r, tick, id)
+    invariant every other in 0..max_kinds {
+      gains[other] == if other < id { most_gain(self, other, r, tick) } else { 0 }
+    }
+
+    if kind.yields[r] == 0 { continue }
+    gains[id] = @windows(id).sum(window => gain(kind, window, r, tick))
+    spare += gains[id]
+  }
+
+  proof each_gathers_its_share(self, r, tick)
+  if spare < 0 { fail Impossible {} }
+  for id in 0..@design.kinds.size {
+    invariant is_sooner(old self, self)
+    invariant every plan: Plan {
+      if (old self).allows(plan)
+          and real_gains(old self, plan, r, tick, @design.kinds.size) >= total {
+        @allows(plan)
+      }
+    }
+
+    proof sooner_gains_more(old self, self, id, r, tick, 0)
+    if gains[id] > spare { @demand_gain(id, r, gains[id] - spare, tick) }
+  }
+
+  spare
 }
 
 // Has a kind's purchases add `total` to a resource by `tick`.
 fn Agenda.demand_gain(edit self, id: KindId, r: Int, total: Int, tick: Int) {
+  proved require tick <= @deadline
+  claim is_sooner(old self, self)
+  claim every plan: Plan {
+    if (old self).allows(plan) and real_gain(old self, plan, id, r, tick, 0) >= total {
+      succeeds and @allows(plan)
+    }
+  }
+
   kind = @design.kinds[id]
-  at_once = @at_once(kind)
   var missing = total, n = 0
   while missing > 0 {
-    // Those before this one can't do it alone. Share the rest among as many as it helps to have.
-    var work = missing, sharers = 0, lag = 0, free = at_once
-    for window in @windows(id)[n..] {
-      if free == 0 { (lag, free) = (lag + kind.time, at_once) }
-      loss = kind.yields[r] * lag + extra_cost(kind, window, r, tick)
-      if sharers > 0 and loss * sharers >= work { break }
-      (work, sharers, free) = (work + loss, sharers + 1, free - 1)
+    invariant is_sooner(old self, self) and n >= 0
+    invariant every plan: Plan {
+      if (old self).allows(plan) and real_gain(old self, plan, id, r, tick, 0) >= total {
+        @allows(plan) and real_gain(self, plan, id, r, tick, n) >= missing
+      }
     }
 
+    lead = @lead_time(id, n, r, missing, tick)
+    spec before = self
+    proof lead_is_needed(self, id, n, r, missing, tick, lead)
     missing -= gain(kind, @windows(id)[n], r, tick)
+    proof rest_gather_the_rest(self, id, r, tick, n)
     n += 1
-    @demand(id, kind.start + n, tick - work.ceil_div(kind.yields[r] * sharers))
+    @demand(id, kind.start + n, tick - lead)
+    proof sooner_gains_more(before, self, id, r, tick, n)
   }
+}
+
+// How long before `tick` a kind's purchase has to be finished, if those from it on are to add
+// `missing`. That's shared among as many of them as it helps to have.
+fn Agenda.lead_time(self, id: KindId, n: Int, r: Int, missing: Int, tick: Int) -> Int {
+  proved require missing > 0
+  claim 0 <= n < run_of(self, id).size and 0 <= r < @design.resources.size
+  claim falls_short(
+    losses(self, id, n, r, tick),
+    @design.kinds[id].yields[r] * (result - 1),
+    missing,
+  )
+
+  kind = @design.kinds[id]
+  at_once = max(@at_once(kind), 1)
+  spec all = losses(self, id, n, r, tick)
+  var work = missing, sharers = 0
+  for i, window in @windows(id)[n..] {
+    invariant sharers == i and work == missing + all[..i].sum()
+    invariant i == 0 or all[i - 1] * i < work
+
+    loss = kind.yields[r] * (sharers / at_once * kind.time) + extra_cost(kind, window, r, tick)
+    prove loss == all[i]
+    if sharers > 0 and loss * sharers >= work { break }
+    (work, sharers) = (work + loss, sharers + 1)
+  }
+
+  lead = work.ceil_div(kind.yields[r] * sharers)
+  proof losses_rise(self, id, n, r, tick)
+  proof best_sharing(all, sharers, missing, kind.yields[r], lead)
+  lead
 }
 
 // The most that a purchase can add to a resource by then.
 inline fn gain(kind: Kind, window: Window, r: Int, tick: Int) -> Int {
+  claim result == gain_at(kind, window.earliest, window.latest, r, tick)
+
   max(kind.yields[r] * (tick - window.earliest - kind.time) - extra_cost(kind, window, r, tick), 0)
 }
 

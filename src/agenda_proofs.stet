@@ -342,3 +342,430 @@ proof fn workers_are_housed(agenda: Agenda, purchases: [Step]) {
     timetable.never_overcrowds(design, plan.steps, tick)
   }
 }
+
+spec fn yield_of(design: Design, id: Int, r: Int) -> Int {
+  claim result >= 0
+
+  kind = design.kinds.get(id) else return 0
+  kind.yields.get(r) else 0
+}
+
+spec fn first_income(design: Design, r: Int) -> Int {
+  range_list(0, design.kinds.size).sum(id => design.kinds[id].start * yield_of(design, id, r))
+}
+
+// What a purchase that's made at `at` adds, less its cost if that isn't already due.
+spec fn gain_at(kind: Kind, at: Int, latest: Int, r: Int, tick: Int) -> Int {
+  cost = if latest <= tick { 0 } else { kind.cost.get(r) else 0 }
+  max((kind.yields.get(r) else 0) * (tick - at - kind.time) - cost, 0)
+}
+
+spec fn real_gain(agenda: Agenda, plan: Plan, id: Int, r: Int, tick: Int, first: Int) -> Int {
+  kind = agenda.design.kinds.get(id) else return 0
+  run = run_of(agenda, id)
+  range_list(max(first, 0), run.size)
+    .sum(n => gain_at(kind, nth(plan.steps, id, n), run[n].latest, r, tick))
+}
+
+spec fn most_gain(agenda: Agenda, id: Int, r: Int, tick: Int) -> Int {
+  kind = agenda.design.kinds.get(id) else return 0
+  if yield_of(agenda.design, id, r) == 0 { return 0 }
+  run_of(agenda, id).sum(window => gain_at(kind, window.earliest, window.latest, r, tick))
+}
+
+spec fn real_gains(agenda: Agenda, plan: Plan, r: Int, tick: Int, kinds: Int) -> Int {
+  range_list(0, kinds).sum(id => real_gain(agenda, plan, id, r, tick, 0))
+}
+
+spec fn most_gains(agenda: Agenda, r: Int, tick: Int, kinds: Int) -> Int {
+  range_list(0, kinds).sum(id => most_gain(agenda, id, r, tick))
+}
+
+proof fn later_gains_less(kind: Kind, early: Int, late: Int, latest: Int, r: Int, tick: Int) {
+  require early <= late
+  claim gain_at(kind, late, latest, r, tick) <= gain_at(kind, early, latest, r, tick)
+}
+
+proof fn real_is_at_most(agenda: Agenda, plan: Plan, id: Int, r: Int, tick: Int) {
+  require agenda.allows(plan), 0 <= id < agenda.design.kinds.size
+  claim real_gain(agenda, plan, id, r, tick, 0) <= most_gain(agenda, id, r, tick)
+
+  spec kind = agenda.design.kinds[id]
+  prove every n, window in run_of(agenda, id) {
+    gain_at(kind, nth(plan.steps, id, n), window.latest, r, tick)
+      <= gain_at(kind, window.earliest, window.latest, r, tick)
+  } by {
+    later_gains_less(kind, window.earliest, nth(plan.steps, id, n), window.latest, r, tick)
+  }
+}
+
+proof fn each_gathers_its_share(agenda: Agenda, r: Int, tick: Int) {
+  spec kinds = agenda.design.kinds.size
+  claim every plan: Plan {
+    every id in 0..kinds {
+      if agenda.allows(plan) {
+        0
+          <= most_gain(agenda, id, r, tick) - real_gain(agenda, plan, id, r, tick, 0)
+          <= most_gains(agenda, r, tick, kinds) - real_gains(agenda, plan, r, tick, kinds)
+      }
+    }
+  } by {
+    one_gain_gap_is_within_all(agenda, plan, r, tick, id, kinds)
+  }
+
+  claim every plan: Plan {
+    if agenda.allows(plan) {
+      real_gains(agenda, plan, r, tick, kinds) <= most_gains(agenda, r, tick, kinds)
+    }
+  } by {
+    if kinds > 0 { one_gain_gap_is_within_all(agenda, plan, r, tick, 0, kinds) }
+  }
+}
+
+proof fn one_gain_gap_is_within_all(
+  agenda: Agenda,
+  plan: Plan,
+  r: Int,
+  tick: Int,
+  id: Int,
+  kinds: Int,
+) {
+  require agenda.allows(plan), 0 <= id < kinds <= agenda.design.kinds.size
+  claim 0
+    <= most_gain(agenda, id, r, tick) - real_gain(agenda, plan, id, r, tick, 0)
+    <= most_gains(agenda, r, tick, kinds) - real_gains(agenda, plan, r, tick, kinds)
+
+  real_is_at_most(agenda, plan, kinds - 1, r, tick)
+  if kinds > 1 {
+    one_gain_gap_is_within_all(agenda, plan, r, tick, min(id, kinds - 2), kinds - 1)
+  }
+}
+
+proof fn sooner_gains_more(before: Agenda, after: Agenda, id: Int, r: Int, tick: Int, first: Int) {
+  require is_sooner(before, after), 0 <= id < before.design.kinds.size
+  claim every plan: Plan {
+    real_gain(after, plan, id, r, tick, first) >= real_gain(before, plan, id, r, tick, first)
+  } by {
+    sooner_run(before, after, id, tick)
+    spec kind = before.design.kinds[id]
+    prove every n, window in run_of(after, id) {
+      gain_at(kind, nth(plan.steps, id, n), window.latest, r, tick)
+        >= gain_at(kind, nth(plan.steps, id, n), run_of(before, id)[n].latest, r, tick)
+    }
+  }
+}
+
+proof fn rest_gather_the_rest(agenda: Agenda, id: Int, r: Int, tick: Int, n: Int) {
+  require 0 <= n < run_of(agenda, id).size
+
+  spec (kind, window) = (agenda.design.kinds[id], run_of(agenda, id)[n])
+  claim every plan: Plan {
+    if agenda.allows(plan) {
+      real_gain(agenda, plan, id, r, tick, n)
+        <= gain_at(kind, window.earliest, window.latest, r, tick)
+          + real_gain(agenda, plan, id, r, tick, n + 1)
+    }
+  } by {
+    later_gains_less(kind, window.earliest, nth(plan.steps, id, n), window.latest, r, tick)
+  }
+}
+
+// How much less than purchase `n` each from it on has to add, by waiting its turn and by its cost.
+spec fn losses(agenda: Agenda, id: Int, n: Int, r: Int, tick: Int) -> [Int] {
+  kind = agenda.design.kinds.get(id) else return []
+  run = run_of(agenda, id)
+  if not (0 <= n <= run.size) { return [] }
+  at_once = max(most_at_once(agenda, kind), 1)
+  range_list(0, run.size - n).map(i => {
+    cost = if run[n + i].latest <= tick { 0 } else { kind.cost.get(r) else 0 }
+    yield_of(agenda.design, id, r) * (i / at_once * kind.time) + cost
+  })
+}
+
+spec fn falls_short(losses: [Int], first_gain: Int, missing: Int) -> Bool {
+  losses.sum(loss => max(first_gain - loss, 0)) < missing
+}
+
+spec fn only_rise(losses: [Int]) -> Bool {
+  every i in 0..losses.size {
+    every j in i..losses.size { losses[i] <= losses[j] }
+  }
+}
+
+proof fn losses_rise(agenda: Agenda, id: Int, n: Int, r: Int, tick: Int) {
+  require 0 <= n < run_of(agenda, id).size
+  claim only_rise(losses(agenda, id, n, r, tick))
+
+  spec (kind, all) = (agenda.design.kinds[id], losses(agenda, id, n, r, tick))
+  prove every i in 0..all.size {
+    every j in i..all.size { all[i] <= all[j] }
+  } by {
+    later_turns_lose_more(
+      i,
+      j,
+      max(most_at_once(agenda, kind), 1),
+      kind.time,
+      yield_of(agenda.design, id, r),
+    )
+  }
+}
+
+proof fn later_turns_lose_more(i: Int, j: Int, at_once: Int, time: Int, yields: Int) {
+  require 0 <= i <= j, at_once > 0, time >= 0, yields >= 0
+  claim yields * (i / at_once * time) <= yields * (j / at_once * time)
+
+  prove i / at_once <= j / at_once
+  prove i / at_once * time <= j / at_once * time
+}
+
+// Where one more sharer would no longer help, a shorter lead can't be made up by any number.
+proof fn best_sharing(losses: [Int], sharers: Int, missing: Int, yields: Int, lead: Int) {
+  require only_rise(losses), 0 < sharers <= losses.size, yields > 0
+
+  spec work = missing + losses[..sharers].sum()
+
+  require losses[sharers - 1] * sharers < work,
+    sharers == losses.size or losses[sharers] * sharers >= work
+  require lead == work.ceil_div(yields * sharers)
+
+  claim falls_short(losses, yields * (lead - 1), missing)
+
+  spec first_gain = yields * (lead - 1)
+  prove (lead - 1) * (yields * sharers) < work
+  prove first_gain * sharers < work
+  spec most = max(first_gain, losses[sharers - 1])
+  prove most * sharers < work
+  sharers_gain_at_most(losses[..sharers], first_gain, most)
+  prove if sharers < losses.size { losses[sharers] > first_gain }
+  prove losses[sharers..].sum(loss => max(first_gain - loss, 0)) == 0
+}
+
+proof fn sharers_gain_at_most(losses: [Int], first_gain: Int, most: Int) {
+  require first_gain <= most, every loss in losses { loss <= most }
+  claim losses.sum(loss => max(first_gain - loss, 0)) <= most * losses.size - losses.sum()
+
+  if losses.size > 0 {
+    sharers_gain_at_most(losses[..losses.size - 1], first_gain, most)
+  }
+}
+
+proof fn waits_its_turn(agenda: Agenda, plan: Plan, id: Int, n: Int, i: Int) {
+  require agenda.allows(plan), 0 <= n, 0 <= i < run_of(agenda, id).size - n
+  decreases i
+
+  spec kind = agenda.design.kinds[id]
+  spec at_once = max(most_at_once(agenda, kind), 1)
+  claim nth(plan.steps, id, n + i)
+    >= min(nth(plan.steps, id, n) + i / at_once * kind.time, no_latest)
+
+  if i < at_once {
+    timetable.nth_rises(agenda.design, plan, agenda.deadline, id, n, n + i)
+  } else {
+    waits_its_turn(agenda, plan, id, n, i - at_once)
+    turns_are_taken(agenda, id)
+    prove nth(plan.steps, id, n + i)
+      >= min(nth(plan.steps, id, n + i - at_once) + kind.time, no_latest)
+    prove i / at_once == (i - at_once) / at_once + 1
+  }
+}
+
+proof fn lead_is_needed(
+  agenda: Agenda,
+  id: Int,
+  n: Int,
+  r: Int,
+  missing: Int,
+  tick: Int,
+  lead: Int,
+) {
+  require 0 <= n < run_of(agenda, id).size, tick < no_latest
+  require falls_short(
+    losses(agenda, id, n, r, tick),
+    yield_of(agenda.design, id, r) * (lead - 1),
+    missing,
+  )
+  claim every plan: Plan {
+    if agenda.allows(plan) and real_gain(agenda, plan, id, r, tick, n) >= missing {
+      finished(agenda.design, plan.steps, tick - lead, id) > agenda.design.kinds[id].start + n
+    }
+  } by {
+    spec kind = agenda.design.kinds[id]
+    timetable.finished_by(agenda.design, plan, agenda.deadline, id, kind.start + n + 1, tick - lead)
+    if nth(plan.steps, id, n) >= min(tick - lead - kind.time + 1, no_latest) {
+      late_gains_little(agenda, plan, id, n, r, tick, lead, run_of(agenda, id).size - n)
+    }
+  }
+}
+
+proof fn late_gains_little(
+  agenda: Agenda,
+  plan: Plan,
+  id: Int,
+  n: Int,
+  r: Int,
+  tick: Int,
+  lead: Int,
+  size: Int,
+) {
+  require agenda.allows(plan), 0 <= n < run_of(agenda, id).size, tick < no_latest
+
+  spec (kind, run) = (agenda.design.kinds[id], run_of(agenda, id))
+
+  require 0 <= size <= run.size - n,
+    nth(plan.steps, id, n) >= min(tick - lead - kind.time + 1, no_latest)
+
+  spec (yields, all) = (yield_of(agenda.design, id, r), losses(agenda, id, n, r, tick))
+  claim range_list(n, n + size)
+      .sum(m => gain_at(kind, nth(plan.steps, id, m), run[m].latest, r, tick))
+    <= all[..size].sum(loss => max(yields * (lead - 1) - loss, 0))
+
+  if size == 0 { return }
+  spec i = size - 1
+  late_gains_little(agenda, plan, id, n, r, tick, lead, i)
+  waits_its_turn(agenda, plan, id, n, i)
+  spec (at, lag) = (nth(plan.steps, id, n + i), i / max(most_at_once(agenda, kind), 1) * kind.time)
+  prove lag >= 0
+  prove at == no_latest or tick - at - kind.time <= lead - 1 - lag
+  prove yields * (tick - at - kind.time) <= max(yields * (lead - 1) - yields * lag, 0)
+  prove gain_at(kind, at, run[n + i].latest, r, tick) <= max(yields * (lead - 1) - all[i], 0)
+}
+
+// For how many ticks, added up, the first `size` that a plan buys of a kind have been finished.
+spec fn worked(plan: Plan, id: Int, time: Int, tick: Int, size: Int) -> Int {
+  range_list(0, size).sum(n => max(tick - nth(plan.steps, id, n) - time, 0))
+}
+
+proof fn worked_one_more(
+  design: Design,
+  plan: Plan,
+  deadline: Int,
+  id: Int,
+  time: Int,
+  tick: Int,
+  size: Int,
+) {
+  require meets(design, plan, deadline), size >= 0, time >= 0, tick < no_latest
+  claim worked(plan, id, time, tick + 1, size)
+    == worked(plan, id, time, tick, size) + min(bought(plan.steps, id, tick - time), size)
+
+  if size == 0 { return }
+  worked_one_more(design, plan, deadline, id, time, tick, size - 1)
+  timetable.bought_by(design, plan, deadline, id, size - 1, tick - time)
+}
+
+spec fn yielded(agenda: Agenda, plan: Plan, id: Int, r: Int, tick: Int) -> Int {
+  kind = agenda.design.kinds.get(id) else return 0
+  yield_of(agenda.design, id, r) * worked(plan, id, kind.time, tick, run_of(agenda, id).size)
+}
+
+proof fn gathered_by_kind(agenda: Agenda, plan: Plan, r: Int, tick: Int) {
+  require agenda.allows(plan), 0 <= tick < no_latest
+
+  spec design = agenda.design
+  claim rulebook.gathered(design, plan.steps, tick, r)
+    == first_income(design, r) * tick
+      + range_list(0, design.kinds.size).sum(id => yielded(agenda, plan, id, r, tick))
+
+  if tick == 0 {
+    prove every id in 0..design.kinds.size { yielded(agenda, plan, id, r, 0) == 0 } by {
+      prove worked(plan, id, design.kinds[id].time, 0, run_of(agenda, id).size) == 0
+    }
+
+    return
+  }
+
+  gathered_by_kind(agenda, plan, r, tick - 1)
+  prove every id in 0..design.kinds.size {
+    finished(design, plan.steps, tick - 1, id) * yield_of(design, id, r)
+      == design.kinds[id].start * yield_of(design, id, r)
+        + yielded(agenda, plan, id, r, tick)
+        - yielded(agenda, plan, id, r, tick - 1)
+  } by {
+    spec (time, size) = (design.kinds[id].time, run_of(agenda, id).size)
+    worked_one_more(design, plan, agenda.deadline, id, time, tick - 1, size)
+    timetable.bought_by(design, plan, agenda.deadline, id, size, tick - 1 - time)
+    timetable.finished_is_bought(design, plan.steps, id, tick - 1)
+    prove finished(design, plan.steps, tick - 1, id)
+      == design.kinds[id].start
+        + worked(plan, id, time, tick, size)
+        - worked(plan, id, time, tick - 1, size)
+  }
+}
+
+proof fn kind_pays_its_way(agenda: Agenda, plan: Plan, id: Int, r: Int, tick: Int, size: Int) {
+  require agenda.allows(plan), 0 <= id < agenda.design.kinds.size, tick < no_latest
+
+  spec (kind, run) = (agenda.design.kinds[id], run_of(agenda, id))
+
+  require 0 <= size <= run.size
+
+  spec unforced = min(bought(plan.steps, id, tick), size) - min(fewest_by(agenda, id, tick), size)
+  claim yield_of(agenda.design, id, r) * worked(plan, id, kind.time, tick, size)
+      - unforced * (kind.cost.get(r) else 0)
+    <= range_list(0, size).sum(n => gain_at(kind, nth(plan.steps, id, n), run[n].latest, r, tick))
+
+  if size == 0 { return }
+  kind_pays_its_way(agenda, plan, id, r, tick, size - 1)
+  timetable.bought_by(agenda.design, plan, agenda.deadline, id, size - 1, tick)
+  splits_at_fewest(agenda, id, tick)
+  spec at = nth(plan.steps, id, size - 1)
+  prove worked(plan, id, kind.time, tick, size)
+    == worked(plan, id, kind.time, tick, size - 1) + max(tick - at - kind.time, 0)
+}
+
+proof fn shortfall_is_gathered(
+  first: Agenda,
+  agenda: Agenda,
+  checkpoint: Checkpoint,
+  r: Int,
+  shortfall: Int,
+) {
+  spec (design, tick) = (agenda.design, checkpoint.tick)
+
+  require is_sooner(first, agenda), is_owed(first, checkpoint), 0 <= r < design.resources.size
+  require shortfall
+    == checkpoint.due[r] - design.resources[r].start - first_income(design, r) * tick
+
+  claim every plan: Plan {
+    if agenda.allows(plan) {
+      real_gains(agenda, plan, r, tick, design.kinds.size) >= shortfall
+    }
+  } by {
+    spec prices = timetable.costs(design, r)
+    timetable.stays_within_means(design, plan, agenda.deadline, tick, r)
+    gathered_by_kind(agenda, plan, r, tick)
+    timetable.paid_by_kind(plan.steps, tick, prices)
+    kinds_pay_their_way(first, agenda, plan, r, tick, design.kinds.size)
+  }
+}
+
+proof fn kinds_pay_their_way(
+  first: Agenda,
+  agenda: Agenda,
+  plan: Plan,
+  r: Int,
+  tick: Int,
+  kinds: Int,
+) {
+  require is_sooner(first, agenda),
+    agenda.allows(plan),
+    0 <= kinds <= agenda.design.kinds.size,
+    tick < no_latest
+
+  spec (ids, prices) = (range_list(0, kinds), timetable.costs(agenda.design, r))
+  claim ids.sum(id => yielded(agenda, plan, id, r, tick))
+      + ids.sum(id => fewest_by(first, id, tick) * prices[id])
+    <= real_gains(agenda, plan, r, tick, kinds)
+      + ids.sum(id => bought(plan.steps, id, tick) * prices[id])
+
+  if kinds == 0 { return }
+  spec last = kinds - 1
+  kinds_pay_their_way(first, agenda, plan, r, tick, last)
+  spec size = run_of(agenda, last).size
+  kind_pays_its_way(agenda, plan, last, r, tick, size)
+  timetable.bought_by(agenda.design, plan, agenda.deadline, last, size, tick)
+  sooner_run(first, agenda, last, tick)
+  prove fewest_by(first, last, tick) * prices[last] <= fewest_by(agenda, last, tick) * prices[last]
+  prove yielded(agenda, plan, last, r, tick) + fewest_by(agenda, last, tick) * prices[last]
+    <= real_gain(agenda, plan, last, r, tick, 0) + bought(plan.steps, last, tick) * prices[last]
+}
