@@ -64,6 +64,10 @@ pub spec fn Agenda.allows(self, plan: Plan) -> Bool {
   }
 }
 
+pub spec fn is_allowed(agendas: [Agenda], plan: Plan) -> Bool {
+  any agenda in agendas { agenda.allows(plan) }
+}
+
 pub spec fn run_of(agenda: Agenda, id: Int) -> [Window] {
   if not (0 <= id < agenda.design.kinds.size) { return [] }
   agenda.all_windows[Int(agenda.run_starts[id])..Int(agenda.run_starts[id + 1])]
@@ -71,6 +75,13 @@ pub spec fn run_of(agenda: Agenda, id: Int) -> [Window] {
 
 // Fails with Impossible if it's plain that no plan meets the deadline.
 pub fn Agenda.new(design: Design, deadline: Tick) -> Agenda {
+  claim if succeeds { result.design == design and result.deadline == deadline }
+  claim every plan: Plan {
+    if meets(design, plan, deadline) and quotas.is_within(design, plan) {
+      succeeds and result.allows(plan)
+    }
+  }
+
   var run_starts = [u16(0); max_kinds + 1], size = 0
   var most_homes = if design.has_housing() { 0 } else { max_kinds * max_count }
   var required = [u8(0); max_kinds]
@@ -100,7 +111,15 @@ pub fn Agenda.new(design: Design, deadline: Tick) -> Agenda {
     required,
   }
 
-  for id, count in design.goal.counts { agenda.demand(id, count, deadline) }
+  proof starts_wide_open(agenda)
+  proof goal_is_due(agenda)
+  spec wide_open = agenda
+  for id, count in design.goal.counts {
+    invariant loses_none(wide_open, agenda)
+
+    agenda.demand(id, count, deadline)
+  }
+
   agenda.tighten()
   agenda
 }
@@ -237,27 +256,47 @@ pub type Doubt { workplace: KindId, count: Int, tick: Int }
 // and paid for, or it isn't and the jobs move earlier. Every plan that keeps to this agenda keeps
 // to one of those returned.
 pub fn Agenda.split(take self, doubt: Doubt) -> List<Agenda> {
-  Doubt { workplace, count, tick } = doubt
-  kind = @design.kinds[workplace]
-  var halves = List<Agenda>()
-  for is_in_time in [true, false] {
-    var half = copy self
-    {
-      if is_in_time {
-        half.demand(workplace, count, tick)
-      } else {
-        half.postpone(workplace, count - kind.start - 1, tick + 1 - kind.time)
-      }
-
-      half.tighten()
-    } catch Impossible {} {
-      continue
-    }
-
-    halves.push(half)
+  claim every half in result {
+    half.design == old @design and half.deadline == old @deadline
   }
 
+  claim every plan: Plan {
+    if (old self).allows(plan) { is_allowed(result, plan) }
+  }
+
+  var halves = List<Agenda>()
+  if @half(doubt, is_in_time: true) is some(half) { halves.push(half) }
+  if @half(doubt, is_in_time: false) is some(half) { halves.push(half) }
   halves
+}
+
+fn Agenda.half(take self, doubt: Doubt, is_in_time: Bool) -> Agenda? {
+  claim if result is some(half) { is_same_question(old self, half) }
+  claim every plan: Plan {
+    if (old self).allows(plan)
+        and is_in_time
+          == (finished(old @design, plan.steps, doubt.tick, doubt.workplace) >= doubt.count) {
+      result is some(half) and half.allows(plan)
+    }
+  }
+
+  Doubt { workplace, count, tick } = doubt
+  kind = @design.kinds[workplace]
+  proof too_late_for(self, workplace, count, tick)
+  var half = self
+  {
+    if is_in_time {
+      half.demand(workplace, count, tick)
+    } else {
+      half.postpone(workplace, count - kind.start - 1, tick + 1 - kind.time)
+    }
+
+    half.tighten()
+  } catch Impossible {} {
+    return none
+  }
+
+  half
 }
 
 pub fn Agenda.last_doubt(self) -> Doubt? {
@@ -323,10 +362,28 @@ fn Agenda.required_purchases(self, is_wanted: fn(Kind) -> Bool) -> List<Step> {
 
 // Narrows the windows by each rule in turn. Stopping early is safe, and ends a cycle of needs.
 fn Agenda.tighten(edit self) {
-  for _ in 0..=@design.kinds.size {
+  claim is_same_question(old self, self)
+  claim every plan: Plan {
+    if (old self).allows(plan) { succeeds and @allows(plan) }
+  }
+
+  for _ in 0..@design.kinds.size + 1 {
+    invariant loses_none(old self, self)
+
     @has_changed = false
-    for id in 0..@design.kinds.size { @wait_for_needs(id) }
-    for id in reverse 0..@design.kinds.size { @demand_needs(id) }
+    for id in 0..@design.kinds.size {
+      invariant loses_none(old self, self)
+
+      @wait_for_needs(id)
+    }
+
+    for id in reverse 0..@design.kinds.size {
+      invariant loses_none(old self, self)
+
+      @demand_needs(id)
+    }
+
+    proof goal_is_due(self)
     @demand_storage(@design.goal.stock, @deadline)
     if @design.has_housing() { @demand_housing() }
     if not @has_changed { @demand_gatherers() }

@@ -769,3 +769,50 @@ proof fn kinds_pay_their_way(
   prove yielded(agenda, plan, last, r, tick) + fewest_by(agenda, last, tick) * prices[last]
     <= real_gain(agenda, plan, last, r, tick, 0) + bought(plan.steps, last, tick) * prices[last]
 }
+
+proof fn goal_is_due(agenda: Agenda) {
+  spec design = agenda.design
+  claim every plan: Plan {
+    if agenda.allows(plan) {
+      timetable.is_ready_for(
+        design, plan.steps, agenda.deadline, design.goal.stock, design.goal.counts,
+      )
+    }
+  } by {
+    timetable.goal_is_met(design, plan, agenda.deadline)
+  }
+}
+
+proof fn starts_wide_open(agenda: Agenda) {
+  spec design = agenda.design
+
+  require every window in agenda.all_windows { window == Window {} }
+  require every id, kind in design.kinds {
+    run_of(agenda, id).size == quotas.most_useful(design)[id] - kind.start
+  }
+
+  claim every plan: Plan {
+    if meets(design, plan, agenda.deadline) and quotas.is_within(design, plan) {
+      agenda.allows(plan)
+    }
+  } by {
+    prove every id in 0..design.kinds.size {
+      nth(plan.steps, id, run_of(agenda, id).size) == no_latest
+    } by {
+      timetable.bought_by(design, plan, agenda.deadline, id, run_of(agenda, id).size, 0)
+    }
+  }
+}
+
+proof fn too_late_for(agenda: Agenda, id: Int, count: Int, tick: Int) {
+  require 0 <= id < agenda.design.kinds.size
+
+  spec kind = agenda.design.kinds[id]
+  claim every plan: Plan {
+    if agenda.allows(plan) and finished(agenda.design, plan.steps, tick, id) < count {
+      nth(plan.steps, id, count - kind.start - 1) >= min(tick + 1 - kind.time, no_latest)
+    }
+  } by {
+    timetable.finished_by(agenda.design, plan, agenda.deadline, id, count, tick)
+  }
+}

@@ -1,6 +1,7 @@
 // How many of each kind a plan can end with, whatever its deadline.
 import ./counts { Count, KindId }
-import ./design { Design }
+import ./design { Design, Plan }
+import ./rulebook
 
 // What the goal asks for, with all that those need and use.
 pub fn fewest(design: Design) -> List<Count> {
@@ -18,6 +19,10 @@ pub fn fewest(design: Design) -> List<Count> {
   }
 
   counts
+}
+
+pub spec fn is_within(design: Design, plan: Plan) -> Bool {
+  every id, most in most_useful(design) { rulebook.begun(design, plan.steps, id) <= most }
 }
 
 // A plan that buys more than these is as fast without them.

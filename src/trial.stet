@@ -1,10 +1,12 @@
 // Settles whether any plan meets a deadline.
-import ./agenda { Agenda, Impossible }
+import ./agenda { Agenda, Impossible, is_allowed }
 import ./course { Pinning }
 import ./design { Design, Plan, Tick }
 import ./layer { Tally }
+import ./quotas
 import ./rules { Rules }
 import ./sweep { Sweep, Width }
+import ./timetable
 import ./village
 
 // A few sweeps run at a time, each for about this many states before the clock is read. None of
@@ -81,13 +83,40 @@ pub fn Trial.new(design: Design, rules: Rules, deadline: Int, scope: Scope) -> T
 
 // Splits them for as long as there's room. Those with the widest margins come first.
 pub fn agendas_for(design: Design, deadline: Int, scope: Scope) -> List<Agenda> {
+  claim every agenda in result { agenda.design == design and agenda.deadline == deadline }
+  claim every plan: Plan {
+    if scope == :everything
+        and timetable.meets(design, plan, deadline)
+        and quotas.is_within(design, plan) {
+      is_allowed(result, plan)
+    }
+  }
+
   whole = Agenda.new(design, Tick.of(deadline) else return []) catch Impossible {} { return [] }
+  spec unsplit = whole
   var splits_left = windows_to_split / max(whole.size(), 1)
   var settled = List<Agenda>(), doubtful: List<Agenda> = [whole]
   while 0 < doubtful.size <= splits_left and settled.size + 2 * doubtful.size <= max_agendas {
+    invariant every agenda in settled { agenda.design == design and agenda.deadline == deadline }
+    invariant every agenda in doubtful { agenda.design == design and agenda.deadline == deadline }
+    invariant every plan: Plan {
+      if scope == :everything and unsplit.allows(plan) {
+        is_allowed(settled, plan) or is_allowed(doubtful, plan)
+      }
+    }
+
     splits_left -= doubtful.size
     var halves = List<Agenda>()
-    for agenda in take doubtful {
+    spec before = doubtful
+    for i, agenda in take doubtful {
+      invariant every each in settled { each.design == design and each.deadline == deadline }
+      invariant every each in halves { each.design == design and each.deadline == deadline }
+      invariant every plan: Plan {
+        if scope == :everything and unsplit.allows(plan) {
+          is_allowed(settled, plan) or is_allowed(halves, plan) or is_allowed(before[i..], plan)
+        }
+      }
+
       if agenda.last_doubt() is some(doubt) {
         halves += agenda.split(doubt)
       } else {
