@@ -1,7 +1,11 @@
 // How many of each kind a plan can end with, whatever its deadline.
+part quotas_proofs
+
 import ./counts { Count, KindId }
-import ./design { Design, Plan }
-import ./rulebook
+import ./design { Design, Plan, Step }
+import ./rulebook { are_legal, begun, can_buy, finished, last_at, ready_at, stock }
+import ./timetable
+import ./word { Amount }
 
 // What the goal asks for, with all that those need and use.
 pub fn fewest(design: Design) -> List<Count> {
@@ -22,20 +26,56 @@ pub fn fewest(design: Design) -> List<Count> {
 }
 
 pub spec fn is_within(design: Design, plan: Plan) -> Bool {
-  every id, most in most_useful(design) { rulebook.begun(design, plan.steps, id) <= most }
+  every id, most in most_useful(design) { begun(design, plan.steps, id) <= most }
+}
+
+// The plan without what it buys beyond the quotas, or too late to be finished.
+pub spec fn essentials(design: Design, plan: Plan) -> Plan {
+  Plan { steps: kept(design, most_useful(design), plan.finish, plan.steps), finish: plan.finish }
+}
+
+pub proof fn essentials_suffice(design: Design, plan: Plan, deadline: Int) {
+  require rulebook.starts_with_room(design),
+    rulebook.is_legal(design, plan),
+    plan.finish <= deadline <= 32_767
+  claim timetable.meets(design, essentials(design, plan), deadline)
+  claim is_within(design, essentials(design, plan))
+
+  spec most = most_useful(design)
+  kept_are_legal(design, most, plan.finish, plan.steps)
+  kept_have_enough(
+    design, most, plan.finish, plan.steps, plan.finish, design.goal.stock, design.goal.counts,
+  )
+  prove every id in 0..most.size {
+    begun(design, kept(design, most, plan.finish, plan.steps), id) <= most[id]
+  } by {
+    kept_counts(design, most, plan.finish, plan.steps, plan.finish, id)
+  }
 }
 
 // A plan that buys more than these is as fast without them.
 pub fn most_useful(design: Design) -> List<Count> {
   claim result.size == design.kinds.size
   claim every id, kind in design.kinds { kind.start <= result[id] <= kind.limit }
+  claim are_enough(design, result)
+  claim terminates
+  claim never panics
 
   var most = design.kinds.map(kind => kind.limit), has_changed = true
   while has_changed {
+    invariant are_enough(design, most)
+    decreases most.sum() + Int(has_changed)
+
     has_changed = false
+    spec before = most.sum()
     for id, kind in design.kinds {
+      invariant are_enough(design, most) and most.sum() + Int(has_changed) <= before
+
       wanted = max(most_wanted(design, most, id), kind.start)
-      if wanted < most[id] { (most[id], has_changed) = (wanted, true) }
+      if wanted < most[id] {
+        proof still_enough(design, most, id, wanted)
+        (most[id], has_changed) = (wanted, true)
+      }
     }
   }
 
@@ -43,10 +83,17 @@ pub fn most_useful(design: Design) -> List<Count> {
 }
 
 fn most_wanted(design: Design, most: [Count], id: KindId) -> Int {
+  proved require most.size == design.kinds.size
+    and every other, kind in design.kinds { most[other] >= kind.start }
+  claim every count in result..design.kinds[id].limit { is_plenty(design, most, id, count) }
+
   kind = design.kinds[id]
   if kind.gathers() or kind.stores.any(amount => amount > 0) { return kind.limit }
   var wanted = Int(design.goal.counts[id]), homeless = 0
   for other_id, other in design.kinds {
+    invariant wanted >= design.goal.counts[id] and homeless == unhoused(design, most, id, other_id)
+    invariant every user in 0..other_id { serves(design, most, user, id, wanted) }
+
     if other.is_worker { homeless += most[other_id] }
     if other_id != id { homeless -= other.start * other.houses }
     if most[other_id] == other.start { continue }

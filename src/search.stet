@@ -1,9 +1,11 @@
 // Finds the fastest plan, by asking again and again whether one meets a deadline.
 import ./design { Design, Plan, last_tick }
 import ./layer { Tally }
+import ./quotas
+import ./rulebook
 import ./rules { Rules }
 import ./sweep { Sweep, Width }
-import ./trial { Trial, agendas_for, is_ruled_out }
+import ./trial { Trial, cover_every_plan }
 import ./village
 
 const first_width = 4
@@ -14,11 +16,20 @@ const max_scouting_width = 32
 // none at all.
 pub data Outcome { plan: Plan?, is_complete: Bool, tally: Tally, sweeps: ProofOnly<List<Sweep>> }
 
-// Its sweeps have ruled out every agenda for finishing a tick sooner, or with no plan, at all.
+// Any plan that finished a tick sooner, or with no plan, any at all, would be within the agenda of
+// a sweep that ran out of states. So it could only exist if that sweep had missed it.
 pub spec fn leaves_no_branch(design: Design, outcome: Outcome) -> Bool {
   deadline = if outcome.plan is some(plan) { plan.finish - 1 } else { 32_767 }
-  every agenda in agendas_for(design, deadline, :everything) {
-    is_ruled_out(outcome.sweeps, agenda)
+  every faster: Plan {
+    if rulebook.starts_with_room(design)
+        and rulebook.is_legal(design, faster)
+        and faster.finish <= deadline {
+      any sweep in outcome.sweeps {
+        sweep.has_ruled_out()
+          and sweep.agenda.design == design
+          and sweep.agenda.allows(quotas.essentials(design, faster))
+      }
+    }
   }
 }
 
@@ -43,7 +54,7 @@ pub fn search(design: Design, should_stop: fn() -> Bool) -> Outcome {
   _ = progress.scout(width, should_stop)
   var trial = Trial.new(design, rules, progress.deadline(), :everything)
   loop {
-    invariant trial.agendas == agendas_for(design, progress.deadline(), :everything)
+    invariant cover_every_plan(trial.agendas, design, progress.deadline())
 
     verdict = trial.run(width, edit progress.tally, should_stop)
     var has_improved = true

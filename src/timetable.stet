@@ -34,7 +34,7 @@ pub spec fn bought(steps: [Step], id: Int, tick: Int) -> Int {
   steps.count(step => step.kind == id and step.at <= tick)
 }
 
-proof fn legal_before_last(design: Design, steps: [Step]) {
+pub proof fn legal_before_last(design: Design, steps: [Step]) {
   require are_legal(design, steps), steps.size > 0
 
   spec before = steps[..steps.size - 1]

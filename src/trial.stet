@@ -4,6 +4,7 @@ import ./course { Pinning }
 import ./design { Design, Plan, Tick }
 import ./layer { Tally }
 import ./quotas
+import ./rulebook
 import ./rules { Rules }
 import ./sweep { Sweep, Width }
 import ./timetable
@@ -65,14 +66,37 @@ pub spec fn is_ruled_out(sweeps: [Sweep], agenda: Agenda) -> Bool {
   any sweep in sweeps { sweep.agenda == agenda and sweep.has_ruled_out() }
 }
 
+// They're for this deadline, and each plan that meets it keeps to one of them in its essentials.
+pub spec fn cover_every_plan(agendas: [Agenda], design: Design, deadline: Int) -> Bool {
+  every agenda in agendas { agenda.design == design and agenda.deadline == deadline }
+    and every plan: Plan {
+      if rulebook.starts_with_room(design)
+          and rulebook.is_legal(design, plan)
+          and plan.finish <= deadline <= 32_767 {
+        is_allowed(agendas, quotas.essentials(design, plan))
+      }
+    }
+}
+
 // A glance only follows the few agendas that look best, so it's quick
 // to find a plan, but can't rule one out.
 pub type Scope = everything | glance
 
 pub fn Trial.new(design: Design, rules: Rules, deadline: Int, scope: Scope) -> Trial {
-  claim result.agendas == agendas_for(design, deadline, scope)
+  claim if scope == :everything { cover_every_plan(result.agendas, design, deadline) }
 
   agendas = agendas_for(design, deadline, scope)
+  prove every plan: Plan {
+    if rulebook.starts_with_room(design)
+        and rulebook.is_legal(design, plan)
+        and plan.finish <= deadline <= 32_767 {
+      timetable.meets(design, quotas.essentials(design, plan), deadline)
+        and quotas.is_within(design, quotas.essentials(design, plan))
+    }
+  } by {
+    quotas.essentials_suffice(design, plan, deadline)
+  }
+
   Trial {
     rules,
     scope,
