@@ -1,17 +1,30 @@
 // Finds plain reasons why a goal can never be met. They tell the designer what to mend, and spare a
 // search that would have no deadline to cut it short.
+part obstacles_proofs
+
 import ./counts { Count }
-import ./design { Design, Kind }
+import ./design { Design, Kind, Plan, Step }
 import ./quotas
+import ./rulebook { are_legal, begun, finished, is_legal, starts_with_room }
+import ./timetable
 import ./word { Amount }
 
 // If this is empty, the goal may still be out of reach.
 pub fn find(design: Design) -> List<Text> {
+  claim every plan: Plan {
+    if starts_with_room(design) and is_legal(design, plan) { result.is_empty() }
+  }
+
   most = most_of_each(design)
   wanted = quotas.fewest(design)
+  proof no_obstacle_to_a_plan(design, most, wanted)
   var reasons = shortfalls(design, most, "the goal", design.goal.stock, design.goal.counts)
   var workers = 0, housing = 0
   for id, kind in design.kinds {
+    invariant workers == workers_among(design, wanted[..id])
+      and housing == homes_among(design, most[..id])
+    invariant if has_a_plan(design) { reasons.is_empty() }
+
     if wanted[id] > kind.start { reasons += kind_shortfalls(design, most, kind) }
     if kind.is_worker { workers += wanted[id] }
     housing += most[id] * kind.houses
@@ -26,10 +39,20 @@ pub fn find(design: Design) -> List<Text> {
 
 // A kind might reach its limit if one could be bought when all else is at its most.
 fn most_of_each(design: Design) -> List<Count> {
-  var most = design.kinds.map(kind => kind.start)
-  for _ in 0..design.kinds.size {
+  claim is_closed(design, result)
+
+  var most = design.kinds.map(kind => kind.start), has_changed = true
+  while has_changed {
+    invariant are_in_range(design, most) and (has_changed or is_closed(design, most))
+
+    has_changed = false
     for id, kind in design.kinds {
-      if kind_shortfalls(design, most, kind).is_empty() { most[id] = kind.limit }
+      invariant are_in_range(design, most)
+      invariant has_changed or every other in 0..id { is_settled(design, most, other) }
+
+      if most[id] < kind.limit and kind_shortfalls(design, most, kind).is_empty() {
+        (most[id], has_changed) = (kind.limit, true)
+      }
     }
   }
 
@@ -37,6 +60,9 @@ fn most_of_each(design: Design) -> List<Count> {
 }
 
 fn kind_shortfalls(design: Design, most: [Count], kind: Kind) -> List<Text> {
+  proved require most.size == design.kinds.size and design.kinds.has(kind)
+  claim result.is_empty() == might_buy(design, most, kind)
+
   var needs = copy kind.needs
   if kind.workplace is some(workplace) { needs[workplace] = max(needs[workplace], 1) }
   shortfalls(design, most, kind.name, kind.cost, needs)
@@ -49,10 +75,20 @@ fn shortfalls(
   stock: [Amount],
   needs: [Count],
 ) -> List<Text> {
+  proved require most.size == design.kinds.size
+    and needs.size == most.size
+    and stock.size == design.resources.size
+  claim result.is_empty() == might_have(design, most, stock, needs)
+
   var reasons = List<Text>()
   for r, resource in design.resources {
+    invariant reasons.is_empty() == might_have(design, most, stock[..r], [])
+
     var income = 0, storage = Int(resource.cap)
     for id, kind in design.kinds {
+      invariant income == most_income(design, most[..id], r)
+        and storage == most_storage(design, most[..id], r)
+
       income += most[id] * kind.yields[r]
       storage += most[id] * kind.stores[r]
     }
@@ -64,6 +100,8 @@ fn shortfalls(
   }
 
   for id, kind in design.kinds {
+    invariant reasons.is_empty() == might_have(design, most, stock, needs[..id])
+
     if needs[id] > most[id] {
       reasons.push(too_few(who, "{needs[id]} {kind.name}", most[id]))
     }

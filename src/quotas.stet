@@ -7,17 +7,41 @@ import ./rulebook { are_legal, begun, can_buy, finished, last_at, ready_at, stoc
 import ./timetable
 import ./word { Amount }
 
+pub spec fn are_required(design: Design, counts: [Count]) -> Bool {
+  counts.size == design.kinds.size and every id, count in counts {
+    count >= design.kinds[id].start and is_required(design, id, count)
+  }
+}
+
+pub spec fn is_required(design: Design, id: Int, count: Int) -> Bool {
+  every plan: Plan {
+    if rulebook.is_legal(design, plan) { begun(design, plan.steps, id) >= count }
+  }
+}
+
 // What the goal asks for, with all that those need and use.
 pub fn fewest(design: Design) -> List<Count> {
+  claim are_required(design, result)
+
   var counts = List.filled_by(design.kinds.size, id => {
     Count(max(design.kinds[id].start, design.goal.counts[id]))
   })
 
   // Each round follows the needs one step further.
   for _ in 0..design.kinds.size {
+    invariant are_required(design, counts)
+
     for id, kind in design.kinds {
+      invariant are_required(design, counts)
+
       if counts[id] == kind.start { continue }
-      for needed, count in kind.needs { counts[needed] = max(counts[needed], count) }
+      proof needs_are_required(design, counts, id)
+      for needed, count in kind.needs {
+        invariant are_required(design, counts)
+
+        counts[needed] = max(counts[needed], count)
+      }
+
       if kind.workplace is some(workplace) { counts[workplace] = max(counts[workplace], 1) }
     }
   }

@@ -274,3 +274,30 @@ proof fn kept_are_legal(design: Design, most: [Count], finish: Int, steps: [Step
   prove can_buy(design, fewer, last.at, last.kind)
   prove every i in 0..=fewer.size { (fewer + [last])[..i] == fewer[..i] }
 }
+
+proof fn needs_are_required(design: Design, counts: [Count], id: Int) {
+  require are_required(design, counts), 0 <= id < counts.size, counts[id] > design.kinds[id].start
+
+  spec kind = design.kinds[id]
+  claim every needed, count in kind.needs { is_required(design, needed, count) }
+  claim if kind.workplace is some(place) { is_required(design, place, 1) }
+
+  prove every plan: Plan {
+    if rulebook.is_legal(design, plan) {
+      every needed, count in kind.needs { begun(design, plan.steps, needed) >= count }
+        and if kind.workplace is some(place) { begun(design, plan.steps, place) >= 1 }
+    }
+  } by {
+    prove begun(design, plan.steps, id) > kind.start
+    if plan.steps.find_where(step => step.kind == id) is some(i) {
+      prove can_buy(design, plan.steps[..i], plan.steps[i].at, id)
+      prove every other in 0..counts.size {
+        finished(design, plan.steps[..i], plan.steps[i].at, other)
+          <= begun(design, plan.steps, other)
+      } by {
+        prove finished(design, plan.steps[..i], plan.steps[i].at, other)
+          <= begun(design, plan.steps[..i], other)
+      }
+    }
+  }
+}

@@ -129,7 +129,7 @@ proof fn only_grows(design: Design, steps: [Step], size: Int, from: Int, to: Int
   }
 }
 
-proof fn stock_fits(design: Design, steps: [Step], tick: Int, r: Int) {
+pub proof fn stock_fits(design: Design, steps: [Step], tick: Int, r: Int) {
   require rulebook.starts_with_room(design), 0 <= r < design.resources.size, tick >= 0
   decreases steps.size + tick
   claim rulebook.stock(design, steps, tick, r) <= storage(design, steps, tick, r)
@@ -296,5 +296,16 @@ pub proof fn never_overcrowds(design: Design, steps: [Step], tick: Int) {
   } else {
     never_overcrowds(design, before, tick)
     only_grows(design, steps, before.size, tick, tick, 0)
+  }
+}
+
+pub proof fn all_are_housed(design: Design, steps: [Step]) {
+  require rulebook.starts_with_room(design), design.has_housing(), are_legal(design, steps)
+  claim rulebook.workers(design, steps) <= homes(design, steps, 32_767)
+
+  never_overcrowds(design, steps, 32_767)
+  paid_by_kind(steps, 32_767, homes_taken(design))
+  prove every id in 0..design.kinds.size {
+    bought(steps, id, 32_767) == steps.count(step => step.kind == id)
   }
 }
