@@ -50,7 +50,11 @@ fn Kind.fits(self, resources: Size, kinds: Size) -> Bool {
 }
 
 // Workers need housing only in a design where something provides it.
-pub fn Design.has_housing(self) -> Bool { @kinds.any(kind => kind.houses > 0) }
+pub fn Design.has_housing(self) -> Bool {
+  claim result == any kind in @kinds { kind.houses > 0 }
+
+  @kinds.any(kind => kind.houses > 0)
+}
 
 // One purchase, and the tick on which it's paid for and begun.
 pub data Step { kind: KindId, at: Tick }

@@ -4,10 +4,10 @@
 // other's time it has as much of every stock. It can then copy whatever the other goes on to do.
 import masks
 import ./counts { max_kinds }
-import ./design { Tick, max_resources }
+import ./design { Tick, last_tick, max_resources }
 import ./rules { Rules }
 import ./stocks { Stocks }
-import ./village { Job, Snapshot, Totals, Village }
+import ./village { Job, Snapshot, Totals, Village, is_in_order }
 import ./word
 
 // Lanes in which a village has at least as much as any that it beats, so that one comparison of
@@ -106,17 +106,58 @@ inline fn Front.is_beaten(
 // Whether each job in `a` that's unfinished at `now` has its own match in `b`, of the same kind and
 // no earlier. Both have the last to finish first.
 inline fn finish_no_later(a: [Job], b: [Job], now: Tick) -> Bool {
+  claim if result and is_in_order(a) {
+    every kind in 0..max_kinds {
+      every tick in now..=last_tick { still_running(a, kind, tick) <= still_running(b, kind, tick) }
+    }
+  }
+
   var unmatched = [u8(0); max_kinds], next = 0
-  for job in a {
+  for done, job in a {
+    invariant 0 <= next <= b.size and every kind in 0..max_kinds {
+      unmatched[kind] == of_kind(b[..next], kind) - of_kind(a[..done], kind)
+    }
+
+    invariant if is_in_order(a) {
+      every i in 0..next { done > 0 and b[i].finish >= a[done - 1].finish }
+        and every kind in 0..max_kinds {
+          every tick in now..=last_tick {
+            still_running(a[..done], kind, tick) <= still_running(b, kind, tick)
+          }
+        }
+    }
+
     if job.finish <= now { break }
     while next < b.size and b[next].finish >= job.finish {
+      invariant 0 <= next <= b.size and every kind in 0..max_kinds {
+        unmatched[kind] == of_kind(b[..next], kind) - of_kind(a[..done], kind)
+      }
+
+      invariant if is_in_order(a) {
+        every i in 0..next { b[i].finish >= job.finish }
+      }
+
       unmatched[b[next].kind] += 1
       next += 1
     }
 
     if unmatched[job.kind] == 0 { return false }
     unmatched[job.kind] -= 1
+    prove every tick in now..Int(job.finish) {
+      if is_in_order(a) {
+        still_running(a[..done + 1], job.kind, tick) <= still_running(b, job.kind, tick)
+      }
+    } by {
+      prove still_running(a[..done + 1], job.kind, tick) <= of_kind(a[..done + 1], job.kind)
+      prove of_kind(b[..next], job.kind) <= still_running(b[..next], job.kind, tick)
+    }
   }
 
   true
+}
+
+spec fn of_kind(jobs: [Job], kind: Int) -> Int { jobs.count(job => job.kind == kind) }
+
+spec fn still_running(jobs: [Job], kind: Int, tick: Int) -> Int {
+  jobs.count(job => job.kind == kind and job.finish > tick)
 }

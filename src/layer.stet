@@ -76,6 +76,11 @@ pub fn Layer.at_start(course: Course) -> Layer {
   Layer { parts: [part] }
 }
 
+// No part has a state left, or one that met the goal.
+pub spec fn Layer.is_spent(self) -> Bool {
+  every part in @parts { part.labels.size == 0 and part.arrival is none }
+}
+
 pub fn Layer.size(self) -> Size { @parts.sum(part => part.labels.size) }
 
 pub fn Layer.add_tally_to(self, edit tally: Tally) {

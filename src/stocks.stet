@@ -77,6 +77,18 @@ pub inline fn Stocks.filled(self, income: Stocks, ticks: Amount, storage: Stocks
   @add_up_to(income.saturating_times(ticks), storage)
 }
 
+pub spec fn is_short_after(
+  stocks: Stocks,
+  cost: Stocks,
+  income: Stocks,
+  wait: Int,
+  storage: Stocks,
+) -> Bool {
+  any i in 0..8 {
+    min(amount(stocks, i) + amount(income, i) * wait, amount(storage, i)) < amount(cost, i)
+  }
+}
+
 // Returns how long it takes to save up for a cost, or none if this income and storage never can.
 pub inline fn Stocks.ticks_to_afford(
   self,
@@ -84,6 +96,10 @@ pub inline fn Stocks.ticks_to_afford(
   income: Stocks,
   storage: Stocks,
 ) -> Amount? {
+  claim every wait in 0..(result else max_amount + 1) {
+    is_short_after(self, cost, income, wait, storage)
+  }
+
   if not storage.covers(cost) { return none }
   max(
     try word.ticks_to_afford(@low, cost.low, income.low),

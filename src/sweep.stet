@@ -27,9 +27,7 @@ pub type Sweep {
 }
 
 // It has run out of states without dropping any for lack of room, and none met the goal.
-pub spec fn Sweep.has_ruled_out(self) -> Bool {
-  not @has_trimmed and @layer.size() == 0 and @layer.first_arrival() is none
-}
+pub spec fn Sweep.has_ruled_out(self) -> Bool { not @has_trimmed and @layer.is_spent() }
 
 pub fn Sweep.new(take rules: Rules, take agenda: Agenda, pinning: Pinning, width: Width) -> Sweep {
   claim result.agenda == old agenda

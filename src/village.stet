@@ -2,7 +2,7 @@
 import ./counts { Counts, KindId, count }
 import ./design { Plan, Step, Tick, last_tick }
 import ./rules { Blueprint, Price, Rules }
-import ./stocks { Stocks, amount }
+import ./stocks { Stocks, amount, is_short_after }
 
 pub data Job { kind: u8, finish: u16 }
 
@@ -241,18 +241,25 @@ pub inline fn Village.wait_for(edit self, rules: Rules, price: Price, deadline: 
     invariant has_same_totals(self, old self, rules)
     invariant old @now <= @now and ends_no_job_early(old @jobs, @jobs, @now)
 
-    var next = @next_event()
-    if @finished.covers(price.finished) & @idle.covers(price.idle) {
-      if @stock.ticks_to_afford(price.stock, @income, @storage) is some(ticks) {
-        next = min(next, @now + ticks)
-      }
-    }
-
+    next = @next_chance(price)
     if next > min(deadline, last_tick) { return false }
     @advance_to(rules, next)
   }
 
   @now <= deadline
+}
+
+// The first tick on which a job finishes, or on which gathering alone is enough to meet the price.
+inline fn Village.next_chance(self, price: Price) -> Int {
+  claim result <= @next_event()
+  claim every tick in @now..min(result, last_tick + 1) {
+    is_short_after(@stock, price.stock, @income, tick - @now, @storage)
+      or not (@finished.covers(price.finished) and @idle.covers(price.idle))
+  }
+
+  if not (@finished.covers(price.finished) & @idle.covers(price.idle)) { return @next_event() }
+  ticks = @stock.ticks_to_afford(price.stock, @income, @storage) else return @next_event()
+  min(@next_event(), @now + ticks)
 }
 
 // Waits until one of a kind can be bought, and begins it. Returns false if that's after `latest`.

@@ -90,6 +90,8 @@ pub inline fn saturating_product(word: u64, factor: Amount) -> u64 {
 pub inline fn each_short_lane(have: u64, need: u64, visit: fn(Int)) {
   var short = surviving_guards(have, need) ^ guards
   while short != 0 {
+    invariant short & ~(surviving_guards(have, need) ^ guards) == 0
+
     visit(short.trailing_zeros() / 16)
     short &= short - 1
   }
@@ -97,8 +99,22 @@ pub inline fn each_short_lane(have: u64, need: u64, visit: fn(Int)) {
 
 // Returns none if a lane is short and has no income. Only the lanes that are short need a division.
 pub inline fn ticks_to_afford(stock: u64, cost: u64, income: u64) -> Amount? {
+  claim if is_clear(stock) and is_clear(cost) and is_clear(income) {
+    every wait in 0..(result else max_amount + 1) {
+      any i in 0..4 { lane(stock, i) + lane(income, i) * wait < lane(cost, i) }
+    }
+  }
+
   var ticks: Amount = 0, is_stuck = false
   each_short_lane(stock, cost, i => {
+    invariant if is_clear(stock) and is_clear(cost) and is_clear(income) {
+      (ticks == 0 or any j in 0..4 {
+        lane(stock, j) + lane(income, j) * (ticks - 1) < lane(cost, j)
+      })
+        and (not is_stuck
+          or any j in 0..4 { lane(income, j) == 0 and lane(stock, j) < lane(cost, j) })
+    }
+
     rate = u32(get(income, i))
     if rate == 0 {
       is_stuck = true
