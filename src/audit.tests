@@ -1,44 +1,11 @@
-import random
 import ./counts { KindId }
-import ./design { Goal, last_tick }
+import ./design { last_tick }
 import ./parse
 import ./quotas
 import ./referee
-import ./samples { mixed_opening, odd_design, shuffled }
+import ./samples { mixed_opening, odd_design, played_at_random, shuffled }
 import ./search
 import ./village
-
-// Makes random purchases, and then sets a goal that they only just meet. That gives a plan with
-// little slack for a design of any size, with no search to say what's fastest.
-fn played_at_random(take design: Design, seed: u64) -> (Design, List<KindId>, Int) {
-  var rng = random.new(seed), order = List<KindId>()
-  rules = Rules.new(design)
-  var village = Village.at_start(rules), begun = design.kinds.map(kind => kind.start)
-  for _ in 0..rng.below(60) {
-    id = rng.below(design.kinds.size)
-    var buyer = copy village
-    if begun[id] == design.kinds[id].limit { continue }
-    if not buyer.buy(rules, id, village.now + 30) { continue }
-    village = buyer
-    begun[id] += 1
-    order.push(id)
-  }
-
-  finish = (village.jobs.first()?.finish else 0) + if rng.chance(0.5) { 0 } else { rng.below(20) }
-  village.advance_to(rules, max(finish, village.now))
-  design.goal = Goal {
-    stock: List.filled_by(design.resources.size, r => {
-      if rng.chance(0.7) { village.stock.get(r) } else { 0 }
-    }),
-    counts: begun.map(count => if rng.chance(0.6) { count } else { 0 }),
-  }
-
-  for id, edit kind in design.kinds {
-    if rng.chance(0.7) { kind.limit = begun[id] }
-  }
-
-  (design, order, village.now)
-}
 
 fn within_quotas(design: Design, order: [KindId]) -> List<KindId> {
   var room = quotas.most_useful(design).map(most => Int(most)), kept = List<KindId>()

@@ -1,5 +1,5 @@
-import ./design { last_tick }
 import ./parse
+import ./word { Amount }
 
 const camp = """
   resource wood cap 40  resource stone cap 40
@@ -67,4 +67,32 @@ test "each running job needs its own match, of its kind and no earlier" {
   expect not finish_no_later([late_mason], [mason], 0)
   expect not finish_no_later([mason, mason], [farmer, late_mason], 0)
   expect finish_no_later([mason], [], 5)
+}
+
+// Far from the horizon both supplies fill their lanes, so the summaries can't tell the two apart.
+test "one unit more of any resource keeps a village" {
+  (lane, wait) = (each(0..max_resources), each(0, 1))
+  all = List.filled_by(max_resources, r => r)
+  rules = Rules.new(parse.design("""
+    {all.map(r => "resource r{r} cap 99").join(" ")}
+    building hall start 1 limit 1 yields {all.map(r => "2 r{r}").join(" ")}
+    goal 1 hall
+    """))
+  totals = Totals.at_start(rules)
+  var front = Front.new(), village = Village.blank(), kept = 0
+  early = [Amount(9); 8]
+  var late = [Amount(0); 8]
+  late[lane] = 10 + 2 * wait
+  for (now, amounts) in [(0, early), (wait, late)] {
+    village.load(
+      rules,
+      totals,
+      Snapshot { stock: Stocks.of(amounts), first_job: 0, job_count: 0, now: u16(now) },
+      [],
+    )
+    front.enter(rules, village, last_tick)
+  }
+
+  front.each_unbeaten(rules, totals, edit village, (_, _, _) => { kept += 1 })
+  expect kept == 2
 }

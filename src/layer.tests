@@ -1,7 +1,7 @@
 import ./agenda { Agenda }
 import ./course { Pinning }
 import ./rules { Rules }
-import ./samples { mixed_opening }
+import ./samples { mixed_opening, odd_design, shuffled }
 import ./search
 import ./stocks { Stocks }
 
@@ -108,6 +108,59 @@ test "each state is the village that its links lead to" (seed: u64) {
       village.advance_to(course.rules, max(village.now, window.earliest))
       expect village.buy(course.rules, kind, window.latest)
       expect village == villages[i]
+    }
+  }
+}
+
+// Both have to have bought the same things.
+fn beats(rules: Rules, a: Village, b: Village) -> Bool {
+  if a.now > b.now { return false }
+  var later = copy a
+  later.advance_to(rules, b.now)
+  later.stock.covers(b.stock) and later.jobs.all(job => {
+    later.jobs.count(other => other.kind == job.kind and other.finish >= job.finish)
+      <= b.jobs.count(other => other.kind == job.kind and other.finish >= job.finish)
+  })
+}
+
+// What each village of a layer could buy next, one at a time, unless it's then too slow.
+fn Layer.children(self, course: Course) -> List<(Counts, Village)> {
+  var children = List<(Counts, Village)>(), dues = Dues.new()
+  states = @states()
+  for i, village in @villages(course) {
+    urgency = course.agenda.urgency(states[i].begun)
+    course.agenda.each_choice(states[i].begun, urgency, village.now, (kind, window) => {
+      var child = copy village, begun = copy states[i].begun
+      child.advance_to(course.rules, max(child.now, window.earliest))
+      if not child.buy(course.rules, kind, window.latest) { return }
+      begun.add(kind, 1)
+      course.outlook.work_out(begun, edit dues)
+      if course.outlook.margin(edit dues, child) >= 0.0 { children.push((begun, child)) }
+    })
+  }
+
+  children
+}
+
+// A lost state seldom changes the answer, since most designs have many fastest plans.
+test "a layer loses no state, unless it's too slow or another beats it" (seed: u64) {
+  design = shuffled(each(mixed_opening(seed), odd_design(seed, kinds: 6)), seed)
+  fastest = search.search(design, () => false).plan?.finish else return
+  course = Course.new(Rules.new(design), Agenda.new(design, fastest + each(1, 6)), :no_kinds)
+  var layer = Layer.at_start(course), spare = Layer.new()
+  while layer.size() > 0 {
+    if layer.size() > 60 { layer.drop_worst(60) }
+    children = layer.children(course)
+    _ = step(course, 60, 8, edit layer, edit spare)
+    var groups = Map<Counts, List<Village>>()
+    states = layer.states()
+    for i, village in layer.villages(course) {
+      groups.get_or_insert(states[i].begun, []).push(village)
+    }
+
+    for (begun, child) in children {
+      expect groups.get(begun) is some(kept)
+        and kept.any(rival => beats(course.rules, rival, child))
     }
   }
 }

@@ -2,7 +2,9 @@ import ./model
 import ./parse
 import ./plain
 import ./referee
-import ./samples { mixed_opening, odd_design, shuffled, small_design, small_opening }
+import ./samples {
+  mixed_opening, odd_design, played_at_random, shuffled, small_design, small_opening,
+}
 
 fn plan_for(text: Str) -> Plan? { search(parse.design(text), () => false).plan }
 
@@ -63,6 +65,20 @@ test "steps that make no difference are left out" {
     """))
   wasteful = village.schedule(rules, [2, 0, 1], 9) else panic("it's legal")
   expect tidy(rules, wasteful).steps.map(step => step.kind) == [2]
+}
+
+test "a tidied plan has no step to spare, and each tick's steps are in order" (seed: u64) {
+  sample = each(odd_design(seed, kinds: 8, scale: 2), mixed_opening(seed, scale: 2))
+  (design, order, deadline) = played_at_random(sample, seed)
+  rules = Rules.new(design)
+  plan = tidy(rules, village.schedule(rules, order, deadline) else panic("it was played"))
+  _ = referee.replay(design, plan)
+  expect plan.steps.map(step => (step.at, step.kind)).is_sorted()
+  for i in 0..plan.steps.size {
+    var fewer = plan.steps.map(step => step.kind)
+    fewer.remove(i)
+    expect village.schedule(rules, fewer, plan.finish) is none
+  }
 }
 
 test "a worker is bought only when it pays for itself" {
