@@ -203,7 +203,6 @@ pub fn Agenda.checkpoints(self) -> List<Checkpoint> {
   var checkpoints = List<Checkpoint>(), due = [0; max_resources], next_at = 0
   spacing = purchases.size.ceil_div(max_checkpoints - 1)
   for i, purchase in purchases {
-    invariant every checkpoint in checkpoints { is_owed(self, checkpoint) }
     invariant every r in 0..@design.resources.size {
       due[r] == paid(purchases[..i], no_latest, timetable.costs(@design, r))
     }
@@ -337,10 +336,6 @@ fn Agenda.required_purchases(self, is_wanted: fn(Kind) -> Bool) -> List<Step> {
 
     if not is_wanted(kind) { continue }
     for n, window in @windows(id) {
-      invariant every purchase in purchases {
-        purchase.kind <= id and purchase.at <= @deadline and is_wanted(@design.kinds[purchase.kind])
-      }
-
       invariant every other in 0..id {
         every tick in 0..no_latest {
           bought(purchases, other, tick) <= fewest_by(self, other, tick)
@@ -371,17 +366,8 @@ fn Agenda.tighten(edit self) {
     invariant loses_none(old self, self)
 
     @has_changed = false
-    for id in 0..@design.kinds.size {
-      invariant loses_none(old self, self)
-
-      @wait_for_needs(id)
-    }
-
-    for id in reverse 0..@design.kinds.size {
-      invariant loses_none(old self, self)
-
-      @demand_needs(id)
-    }
+    for id in 0..@design.kinds.size { @wait_for_needs(id) }
+    for id in reverse 0..@design.kinds.size { @demand_needs(id) }
 
     proof goal_is_due(self)
     @demand_storage(@design.goal.stock, @deadline)
@@ -406,7 +392,6 @@ fn Agenda.demand(edit self, id: KindId, count: Int, tick: Int) {
   if count - kind.start > @windows(id).size { fail Impossible {} }
   if count > @required[id] { @required[id] = u8(count) }
   for n in reverse 0..count - kind.start {
-    invariant @all_windows.size == (old @all_windows).size
     invariant every i, window in @all_windows {
       window.earliest == (old @all_windows)[i].earliest
         and if @run_starts[id] + n <= i < @run_starts[id] + count - kind.start {
@@ -438,7 +423,7 @@ fn Agenda.postpone(edit self, id: KindId, spared: Int, tick: Int) {
   proof purchases_are_in_order(self, id)
   earliest = min(tick, no_latest)
   for i in Int(@run_starts[id]) + spared..Int(@run_starts[id + 1]) {
-    invariant @all_windows.size == (old @all_windows).size
+    // Only the windows that it has passed have changed, so stopping early leaves them in order.
     invariant every j, window in @all_windows {
       window.latest == (old @all_windows)[j].latest
         and if @run_starts[id] + spared <= j < i {
@@ -463,7 +448,6 @@ fn Agenda.first_finish(self, id: KindId, count: Int) -> Int {
       if @allows(plan) and finished(@design, plan.steps, tick, id) >= count { result <= tick }
     }
   } by {
-    timetable.finished_by(@design, plan, @deadline, id, count, tick)
     due_by(self, id, count, tick)
   }
 
@@ -511,12 +495,9 @@ fn Agenda.demand_needs(edit self, id: KindId) {
   kind = @design.kinds[id]
   required = @fewest_bought(id, @deadline)
   if required == 0 { return }
-  proof splits_at_fewest(self, id, @deadline)
   if kind.workplace is some(workplace) {
     // A job can only begin if enough of those before it have finished.
     for n in reverse 0..required {
-      invariant loses_none(old self, self) and is_sooner(old self, self)
-
       tick = @windows(id)[n].latest
       proof earlier_jobs_are_done(self, id, workplace, n, tick)
       @demand(id, kind.start + n + 1 - max(@most_finished(workplace, tick), 1), tick)
@@ -547,7 +528,6 @@ fn Agenda.demand_storage(edit self, stock: [Amount], tick: Int) {
   }
 
   for r, amount in stock {
-    invariant is_same_question(old self, self)
     invariant every plan: Plan {
       if (old self).allows(plan)
           and every i, most in stock { most <= rulebook.storage(@design, plan.steps, tick, i) } {
@@ -703,7 +683,6 @@ fn Agenda.demand_gain(edit self, id: KindId, r: Int, total: Int, tick: Int) {
   kind = @design.kinds[id]
   var missing = total, n = 0
   while missing > 0 {
-    invariant is_sooner(old self, self) and n >= 0
     invariant every plan: Plan {
       if (old self).allows(plan) and real_gain(old self, plan, id, r, tick, 0) >= total {
         @allows(plan) and real_gain(self, plan, id, r, tick, n) >= missing

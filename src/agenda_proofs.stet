@@ -209,13 +209,6 @@ proof fn each_does_its_share(agenda: Agenda, shares: [Amount], total: Int, tick:
     }
   } by {
     one_gap_is_within_all(agenda, plan, shares, tick, id)
-    if shares[id] > 0 {
-      whole_shares(
-        most_by(agenda, id, tick) - finished(agenda.design, plan.steps, tick, id),
-        shares[id],
-        spare,
-      )
-    }
   }
 }
 
@@ -235,15 +228,9 @@ proof fn one_gap_is_within_all(agenda: Agenda, plan: Plan, shares: [Amount], tic
     == most_provided(agenda, tick, shares[..last]) + most * shares[last]
   prove provided(agenda.design, plan, tick, shares)
     == provided(agenda.design, plan, tick, shares[..last]) + count * shares[last]
-  prove count * shares[last] <= most * shares[last]
   if last > 0 {
     one_gap_is_within_all(agenda, plan, shares[..last], tick, min(id, last - 1))
   }
-}
-
-proof fn whole_shares(gap: Int, share: Int, spare: Int) {
-  require share > 0, 0 <= gap * share <= spare
-  claim gap <= spare / share
 }
 
 spec fn are_required(agenda: Agenda, purchases: [Step]) -> Bool {
@@ -381,22 +368,9 @@ spec fn most_gains(agenda: Agenda, r: Int, tick: Int, kinds: Int) -> Int {
   range_list(0, kinds).sum(id => most_gain(agenda, id, r, tick))
 }
 
-proof fn later_gains_less(kind: Kind, early: Int, late: Int, latest: Int, r: Int, tick: Int) {
-  require early <= late
-  claim gain_at(kind, late, latest, r, tick) <= gain_at(kind, early, latest, r, tick)
-}
-
 proof fn real_is_at_most(agenda: Agenda, plan: Plan, id: Int, r: Int, tick: Int) {
   require agenda.allows(plan), 0 <= id < agenda.design.kinds.size
   claim real_gain(agenda, plan, id, r, tick, 0) <= most_gain(agenda, id, r, tick)
-
-  spec kind = agenda.design.kinds[id]
-  prove every n, window in run_of(agenda, id) {
-    gain_at(kind, nth(plan.steps, id, n), window.latest, r, tick)
-      <= gain_at(kind, window.earliest, window.latest, r, tick)
-  } by {
-    later_gains_less(kind, window.earliest, nth(plan.steps, id, n), window.latest, r, tick)
-  }
 }
 
 proof fn each_gathers_its_share(agenda: Agenda, r: Int, tick: Int) {
@@ -417,8 +391,6 @@ proof fn each_gathers_its_share(agenda: Agenda, r: Int, tick: Int) {
     if agenda.allows(plan) {
       real_gains(agenda, plan, r, tick, kinds) <= most_gains(agenda, r, tick, kinds)
     }
-  } by {
-    if kinds > 0 { one_gain_gap_is_within_all(agenda, plan, r, tick, 0, kinds) }
   }
 }
 
@@ -446,7 +418,6 @@ proof fn sooner_gains_more(before: Agenda, after: Agenda, id: Int, r: Int, tick:
   claim every plan: Plan {
     real_gain(after, plan, id, r, tick, first) >= real_gain(before, plan, id, r, tick, first)
   } by {
-    sooner_run(before, after, id, tick)
     spec kind = before.design.kinds[id]
     prove every n, window in run_of(after, id) {
       gain_at(kind, nth(plan.steps, id, n), window.latest, r, tick)
@@ -465,8 +436,6 @@ proof fn rest_gather_the_rest(agenda: Agenda, id: Int, r: Int, tick: Int, n: Int
         <= gain_at(kind, window.earliest, window.latest, r, tick)
           + real_gain(agenda, plan, id, r, tick, n + 1)
     }
-  } by {
-    later_gains_less(kind, window.earliest, nth(plan.steps, id, n), window.latest, r, tick)
   }
 }
 
@@ -495,27 +464,6 @@ spec fn only_rise(losses: [Int]) -> Bool {
 proof fn losses_rise(agenda: Agenda, id: Int, n: Int, r: Int, tick: Int) {
   require 0 <= n < run_of(agenda, id).size
   claim only_rise(losses(agenda, id, n, r, tick))
-
-  spec (kind, all) = (agenda.design.kinds[id], losses(agenda, id, n, r, tick))
-  prove every i in 0..all.size {
-    every j in i..all.size { all[i] <= all[j] }
-  } by {
-    later_turns_lose_more(
-      i,
-      j,
-      max(most_at_once(agenda, kind), 1),
-      kind.time,
-      yield_of(agenda.design, id, r),
-    )
-  }
-}
-
-proof fn later_turns_lose_more(i: Int, j: Int, at_once: Int, time: Int, yields: Int) {
-  require 0 <= i <= j, at_once > 0, time >= 0, yields >= 0
-  claim yields * (i / at_once * time) <= yields * (j / at_once * time)
-
-  prove i / at_once <= j / at_once
-  prove i / at_once * time <= j / at_once * time
 }
 
 // Where one more sharer would no longer help, a shorter lead can't be made up by any number.
@@ -531,13 +479,8 @@ proof fn best_sharing(losses: [Int], sharers: Int, missing: Int, yields: Int, le
   claim falls_short(losses, yields * (lead - 1), missing)
 
   spec first_gain = yields * (lead - 1)
-  prove (lead - 1) * (yields * sharers) < work
-  prove first_gain * sharers < work
   spec most = max(first_gain, losses[sharers - 1])
-  prove most * sharers < work
   sharers_gain_at_most(losses[..sharers], first_gain, most)
-  prove if sharers < losses.size { losses[sharers] > first_gain }
-  prove losses[sharers..].sum(loss => max(first_gain - loss, 0)) == 0
 }
 
 proof fn sharers_gain_at_most(losses: [Int], first_gain: Int, most: Int) {
@@ -563,9 +506,6 @@ proof fn waits_its_turn(agenda: Agenda, plan: Plan, id: Int, n: Int, i: Int) {
   } else {
     waits_its_turn(agenda, plan, id, n, i - at_once)
     turns_are_taken(agenda, id)
-    prove nth(plan.steps, id, n + i)
-      >= min(nth(plan.steps, id, n + i - at_once) + kind.time, no_latest)
-    prove i / at_once == (i - at_once) / at_once + 1
   }
 }
 
@@ -624,8 +564,6 @@ proof fn late_gains_little(
   late_gains_little(agenda, plan, id, n, r, tick, lead, i)
   waits_its_turn(agenda, plan, id, n, i)
   spec (at, lag) = (nth(plan.steps, id, n + i), i / max(most_at_once(agenda, kind), 1) * kind.time)
-  prove lag >= 0
-  prove at == no_latest or tick - at - kind.time <= lead - 1 - lag
   prove yields * (tick - at - kind.time) <= max(yields * (lead - 1) - yields * lag, 0)
   prove gain_at(kind, at, run[n + i].latest, r, tick) <= max(yields * (lead - 1) - all[i], 0)
 }
@@ -667,9 +605,7 @@ proof fn gathered_by_kind(agenda: Agenda, plan: Plan, r: Int, tick: Int) {
       + range_list(0, design.kinds.size).sum(id => yielded(agenda, plan, id, r, tick))
 
   if tick == 0 {
-    prove every id in 0..design.kinds.size { yielded(agenda, plan, id, r, 0) == 0 } by {
-      prove worked(plan, id, design.kinds[id].time, 0, run_of(agenda, id).size) == 0
-    }
+    prove every id in 0..design.kinds.size { yielded(agenda, plan, id, r, 0) == 0 }
 
     return
   }
@@ -685,10 +621,6 @@ proof fn gathered_by_kind(agenda: Agenda, plan: Plan, r: Int, tick: Int) {
     worked_one_more(design, plan, agenda.deadline, id, time, tick - 1, size)
     timetable.bought_by(design, plan, agenda.deadline, id, size, tick - 1 - time)
     timetable.finished_is_bought(design, plan.steps, id, tick - 1)
-    prove finished(design, plan.steps, tick - 1, id)
-      == design.kinds[id].start
-        + worked(plan, id, time, tick, size)
-        - worked(plan, id, time, tick - 1, size)
   }
 }
 

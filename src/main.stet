@@ -30,6 +30,8 @@ fn read_design(file: cli.File?) -> Design {
 // Returns what to print, and the exit code.
 fn answer(design: Design, time_limit: Duration) -> (Text, u8) {
   claim result.1 is 0 | 1 | 3
+
+  // The headline and the exit code agree, and neither says more than the search has shown.
   claim report.says_fastest(result.0) == (result.1 == 0)
   claim report.says_out_of_reach(result.0) == (result.1 == 1)
   claim if result.1 == 0 {

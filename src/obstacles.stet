@@ -47,7 +47,6 @@ fn most_of_each(design: Design) -> List<Count> {
 
     has_changed = false
     for id, kind in design.kinds {
-      invariant are_in_range(design, most)
       invariant has_changed or every other in 0..id { is_settled(design, most, other) }
 
       if most[id] < kind.limit and kind_shortfalls(design, most, kind).is_empty() {

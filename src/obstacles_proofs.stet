@@ -96,7 +96,6 @@ proof fn has_no_more(
   require rulebook.has(design, steps, tick, cost, needs)
   claim might_have(design, most, cost, needs)
 
-  totals_stay_within(design, steps, most, tick, 0)
   prove every r, amount in cost { amount <= most_in_stock(design, most, r) } by {
     totals_stay_within(design, steps, most, tick, r)
     timetable.stock_fits(design, steps, tick, r)
@@ -124,7 +123,6 @@ proof fn plans_stay_within(design: Design, steps: [Step], most: [Count]) {
     design.kinds[last.kind].cost,
     design.kinds[last.kind].needs,
   )
-  totals_stay_within(design, before, most, last.at, 0)
   prove might_buy(design, most, design.kinds[last.kind])
 }
 

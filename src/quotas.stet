@@ -29,18 +29,10 @@ pub fn fewest(design: Design) -> List<Count> {
 
   // Each round follows the needs one step further.
   for _ in 0..design.kinds.size {
-    invariant are_required(design, counts)
-
     for id, kind in design.kinds {
-      invariant are_required(design, counts)
-
       if counts[id] == kind.start { continue }
       proof needs_are_required(design, counts, id)
-      for needed, count in kind.needs {
-        invariant are_required(design, counts)
-
-        counts[needed] = max(counts[needed], count)
-      }
+      for needed, count in kind.needs { counts[needed] = max(counts[needed], count) }
 
       if kind.workplace is some(workplace) { counts[workplace] = max(counts[workplace], 1) }
     }

@@ -40,14 +40,6 @@ proof fn still_enough(design: Design, most: [Count], id: Int, count: Count) {
 
   spec fewer = most.with_item_at(id, count)
   claim are_enough(design, fewer)
-
-  prove every other in 0..most.size {
-    if is_plenty(design, most, other, fewer[other]) {
-      is_plenty(design, fewer, other, fewer[other])
-    }
-  } by {
-    prove unhoused(design, fewer, other, most.size) <= unhoused(design, most, other, most.size)
-  }
 }
 
 spec fn kept(design: Design, most: [Count], finish: Int, steps: [Step]) -> [Step] {
@@ -65,7 +57,6 @@ proof fn kept_are_no_later(design: Design, most: [Count], finish: Int, steps: [S
   claim last_at(kept(design, most, finish, steps)) <= last_at(steps)
 
   if steps.size == 0 { return }
-  timetable.legal_before_last(design, steps)
   kept_are_no_later(design, most, finish, steps[..steps.size - 1])
 }
 
@@ -131,13 +122,8 @@ proof fn kept_leave_more(
   claim stock(design, kept(design, most, finish, steps), tick, r) >= stock(design, steps, tick, r)
 
   last = steps.last() else return
-  timetable.legal_before_last(design, steps)
   if last.at == tick {
     kept_leave_more(design, most, finish, steps[..steps.size - 1], tick, r)
-    spec kept_before = kept(design, most, finish, steps[..steps.size - 1])
-    prove (kept_before + [last])[..kept_before.size] == kept_before
-    prove stock(design, kept_before + [last], tick, r)
-      == stock(design, kept_before, tick, r) - rulebook.cost(design, last.kind, r)
   } else {
     kept_are_no_later(design, most, finish, steps)
     kept_leave_more(design, most, finish, steps, tick - 1, r)
@@ -203,16 +189,12 @@ proof fn kept_have_a_home(
   spec cut = range_list(0, most.size)
     .first_where(id => design.kinds[id].houses > 0 and most[id] < finished(design, steps, tick, id))
   if cut is some(house) {
-    prove is_plenty(design, most, house, most[house])
     one_kind_houses_all(design, most, fewer, tick, worker, house, most.size)
   } else {
     prove every id, kind in design.kinds {
       kind.houses == 0 or finished(design, fewer, tick, id) == finished(design, steps, tick, id)
-    } by {
-      prove range_list(0, most.size)[id] == id
     }
 
-    prove rulebook.homes(design, fewer, tick) == rulebook.homes(design, steps, tick)
     prove rulebook.workers(design, fewer) <= rulebook.workers(design, steps)
   }
 }
@@ -243,8 +225,6 @@ proof fn one_kind_houses_all(
 
   if kinds == 0 { return }
   one_kind_houses_all(design, most, steps, tick, worker, house, kinds - 1)
-  spec last = design.kinds[kinds - 1]
-  prove finished(design, steps, tick, kinds - 1) * last.houses >= last.start * last.houses
 }
 
 proof fn kept_are_legal(design: Design, most: [Count], finish: Int, steps: [Step]) {
@@ -253,7 +233,6 @@ proof fn kept_are_legal(design: Design, most: [Count], finish: Int, steps: [Step
 
   last = steps.last() else return
   spec before = steps[..steps.size - 1]
-  timetable.legal_before_last(design, steps)
   kept_are_legal(design, most, finish, before)
   spec fewer = kept(design, most, finish, before)
   if begun(design, fewer, last.kind) >= most[last.kind] or ready_at(design, last) > finish {
@@ -270,9 +249,6 @@ proof fn kept_are_legal(design: Design, most: [Count], finish: Int, steps: [Step
   if kind.is_worker and design.has_housing() {
     kept_have_a_home(design, most, finish, before, last.at, last.kind)
   }
-
-  prove can_buy(design, fewer, last.at, last.kind)
-  prove every i in 0..=fewer.size { (fewer + [last])[..i] == fewer[..i] }
 }
 
 proof fn needs_are_required(design: Design, counts: [Count], id: Int) {
@@ -288,9 +264,7 @@ proof fn needs_are_required(design: Design, counts: [Count], id: Int) {
         and if kind.workplace is some(place) { begun(design, plan.steps, place) >= 1 }
     }
   } by {
-    prove begun(design, plan.steps, id) > kind.start
     if plan.steps.find_where(step => step.kind == id) is some(i) {
-      prove can_buy(design, plan.steps[..i], plan.steps[i].at, id)
       prove every other in 0..counts.size {
         finished(design, plan.steps[..i], plan.steps[i].at, other)
           <= begun(design, plan.steps, other)

@@ -121,12 +121,7 @@ pub fn replay(design: Design, plan: Plan) -> Timeline {
   var entries = List<Entry>()
   for position, step in plan.steps {
     invariant is_right(game) and game.design == design and game.steps == plan.steps[..position]
-    invariant game.now == rulebook.last_at(game.steps)
     invariant rulebook.are_legal(design, plan.steps[..position])
-    invariant entries.size == position
-    invariant every i in 0..position {
-      is_true(entries[i], design, plan.steps[..i], plan.steps[i].kind, plan.steps[i].at)
-    }
 
     entries.push(game.play(position, step.kind, step.at))
   }
@@ -293,12 +288,6 @@ fn Game.workers(self) -> Int {
 
   var workers = 0
   for id, kind in @design.kinds {
-    invariant workers == range_list(0, id).sum(each => if @design.kinds[each].is_worker {
-      rulebook.begun(@design, @steps, each)
-    } else {
-      0
-    })
-
     if kind.is_worker { workers += @started(id) }
   }
 

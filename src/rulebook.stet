@@ -109,7 +109,7 @@ pub spec fn ready_at(design: Design, step: Step) -> Int {
   step.at + (design.kinds.get(step.kind)?.time else 0)
 }
 
-// The rest says what those rules are for, in other terms.
+// The rest shows that those rules prevent the harm that they're meant to.
 
 // By no tick has a plan paid more than it started with and has gathered.
 pub proof fn never_overspends(design: Design, steps: [Step], tick: Int, r: Int) {
@@ -185,9 +185,6 @@ proof fn more_steps_gather_more(design: Design, steps: [Step], tick: Int, r: Int
   if tick <= 0 { return }
   spec before = steps[..steps.size - 1]
   more_steps_gather_more(design, steps, tick - 1, r)
-  prove every id in 0..design.kinds.size {
-    finished(design, before, tick - 1, id) <= finished(design, steps, tick - 1, id)
-  }
 
   prove income(design, before, tick - 1, r) <= income(design, steps, tick - 1, r)
 }
@@ -199,5 +196,4 @@ pub proof fn gathering_adds_up(design: Design, steps: [Step], from: Int, to: Int
 
   if from == to { return }
   gathering_adds_up(design, steps, from, to - 1, r)
-  prove income(design, steps, to - 1, r) >= 0
 }

@@ -127,11 +127,7 @@ fn pack_counts(plain: [Count]) -> Counts {
   claim holds_counts(result, plain)
 
   var packed = Counts.zero()
-  for kind, n in plain {
-    invariant holds_counts(packed, plain[..kind])
-
-    packed.add(kind, n)
-  }
+  for kind, n in plain { packed.add(kind, n) }
 
   packed
 }

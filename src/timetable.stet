@@ -42,8 +42,6 @@ pub proof fn legal_before_last(design: Design, steps: [Step]) {
   claim are_legal(design, before) and can_buy(design, before, last.at, last.kind)
   claim every step in before { step.at <= last.at }
 
-  prove every i in 0..before.size { before[..i] == steps[..i] }
-  prove can_buy(design, before, last.at, last.kind)
   if before.size > 0 { legal_before_last(design, before) }
 }
 
@@ -100,7 +98,6 @@ pub proof fn finished_by(
   claim (finished(design, plan.steps, tick, id) >= count)
     == (count <= kind.start or (at < not_bought and at + kind.time <= tick))
 
-  finished_is_bought(design, plan.steps, id, tick)
   if count > kind.start {
     bought_by(design, plan, deadline, id, count - kind.start - 1, tick - kind.time)
   }
@@ -120,13 +117,6 @@ proof fn only_grows(design: Design, steps: [Step], size: Int, from: Int, to: Int
 
   claim storage(design, steps[..size], from, r) <= storage(design, steps, to, r)
   claim homes(design, steps[..size], from) <= homes(design, steps, to)
-
-  prove every id in 0..32 {
-    finished(design, steps[..size], from, id) <= finished(design, steps, to, id)
-  } by {
-    prove finished(design, steps[..size], from, id) <= finished(design, steps, from, id)
-    prove finished(design, steps, from, id) <= finished(design, steps, to, id)
-  }
 }
 
 pub proof fn stock_fits(design: Design, steps: [Step], tick: Int, r: Int) {
@@ -139,8 +129,6 @@ pub proof fn stock_fits(design: Design, steps: [Step], tick: Int, r: Int) {
     only_grows(design, steps, steps.size - 1, tick, tick, r)
   } else if tick > 0 {
     only_grows(design, steps, steps.size, tick - 1, tick, r)
-  } else {
-    only_grows(design, steps, 0, 0, 0, r)
   }
 }
 
@@ -196,7 +184,6 @@ proof fn was_ready(
   require rulebook.has(design, steps[..size], from, cost, needs)
   claim is_ready_for(design, steps, to, cost, needs)
 
-  only_grows(design, steps, size, from, to, 0)
   prove every r, amount in cost { amount <= storage(design, steps, to, r) } by {
     stock_fits(design, steps[..size], from, r)
     only_grows(design, steps, size, from, to, r)
@@ -265,9 +252,6 @@ pub proof fn stays_within_means(design: Design, plan: Plan, deadline: Int, tick:
     <= design.resources[r].start + rulebook.gathered(design, plan.steps, tick, r)
 
   rulebook.never_overspends(design, plan.steps, tick, r)
-  prove paid(plan.steps, tick, costs(design, r)) == rulebook.spent(design, plan.steps, tick, r)
-  prove rulebook.spent(design, plan.steps, tick, r)
-    <= plan.steps.sum(step => rulebook.cost(design, step.kind, r))
   rulebook.stock_is_what_is_left(design, plan.steps, plan.finish, r)
   rulebook.gathering_adds_up(design, plan.steps, plan.finish, deadline, r)
 }

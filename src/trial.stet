@@ -121,20 +121,20 @@ pub fn agendas_for(design: Design, deadline: Int, scope: Scope) -> List<Agenda> 
   var splits_left = windows_to_split / max(whole.size(), 1)
   var settled = List<Agenda>(), doubtful: List<Agenda> = [whole]
   while 0 < doubtful.size <= splits_left and settled.size + 2 * doubtful.size <= max_agendas {
-    invariant every agenda in settled { agenda.design == design and agenda.deadline == deadline }
-    invariant every agenda in doubtful { agenda.design == design and agenda.deadline == deadline }
+    // Each round of splits keeps every plan that the whole agenda allowed.
     invariant every plan: Plan {
       if scope == :everything and unsplit.allows(plan) {
         is_allowed(settled, plan) or is_allowed(doubtful, plan)
       }
     }
 
+    invariant every agenda in doubtful { agenda.design == design and agenda.deadline == deadline }
+
     splits_left -= doubtful.size
     var halves = List<Agenda>()
     spec before = doubtful
     for i, agenda in take doubtful {
       invariant every each in settled { each.design == design and each.deadline == deadline }
-      invariant every each in halves { each.design == design and each.deadline == deadline }
       invariant every plan: Plan {
         if scope == :everything and unsplit.allows(plan) {
           is_allowed(settled, plan) or is_allowed(halves, plan) or is_allowed(before[i..], plan)

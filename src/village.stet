@@ -189,10 +189,7 @@ pub inline fn Village.load(
 
   var income = totals.income, storage = totals.storage, finished = totals.begun, idle = totals.begun
   @jobs.clear()
-  for done, job in snapshot.jobs(shared_jobs) {
-    invariant @jobs == snapshot.jobs(shared_jobs)[..done]
-    invariant adds_up(Village { ..self, income, storage, finished, idle }, rules, totals)
-
+  for job in snapshot.jobs(shared_jobs) {
     blueprint = rules.blueprints[job.kind]
     (income, storage) = (income.minus(blueprint.yields), storage.minus(blueprint.stores))
     finished = finished.minus(blueprint.one)
@@ -238,9 +235,6 @@ pub inline fn Village.wait_for(edit self, rules: Rules, price: Price, deadline: 
   claim old @now <= @now and ends_no_job_early(old @jobs, @jobs, @now)
 
   while not @can_meet(price) {
-    invariant has_same_totals(self, old self, rules)
-    invariant old @now <= @now and ends_no_job_early(old @jobs, @jobs, @now)
-
     next = @next_chance(price)
     if next > min(deadline, last_tick) { return false }
     @advance_to(rules, next)
@@ -294,6 +288,19 @@ pub inline fn Village.buy(edit self, rules: Rules, kind: KindId, latest: Int) ->
     @finish(rules, kind)
   } else {
     @add_job(Job { kind: u8(kind), finish: u16(@now + blueprint.time) })
+  }
+
+  // Finished or not, the purchase is counted once. This keeps the proof quick.
+  prove every id in 0..32 {
+    begun(self, rules, id) == begun(old self, rules, id) + count(blueprint.one, id)
+      and unaccounted(self, rules, id) == unaccounted(old self, rules, id)
+  }
+
+  // The same goes for what it yields and stores.
+  prove every r in 0..8 {
+    final_income(self, rules, r) == final_income(old self, rules, r) + amount(blueprint.yields, r)
+      and final_storage(self, rules, r)
+        == final_storage(old self, rules, r) + amount(blueprint.stores, r)
   }
 
   true
@@ -350,8 +357,6 @@ inline fn Village.add_job(edit self, job: Job) {
   var at = @jobs.size - 1
   while at > 0 and @jobs[at - 1].finish < job.finish {
     invariant 0 <= at < @jobs.size and @jobs == (old @jobs)[..at] + [job] + (old @jobs)[at..]
-    invariant every i in at..(old @jobs).size { (old @jobs)[i].finish < job.finish }
-    invariant is_permutation(@jobs, old @jobs + [job])
 
     @jobs.swap(at - 1, at)
     at -= 1
