@@ -79,13 +79,31 @@ A design can have 7 resources, 32 kinds and 127 of each kind. Amounts, total sto
 | front | Dropping states that another beats in every respect |
 | outlook, obstacles | Ruling out what can't be paid for in time, or can't be done at all |
 | referee, report | Replaying the plan a tick at a time, and printing it |
+| audit | Trying the search's shortcuts on the plan that it found |
+| rulebook, timetable, *_proofs | The rules of the game as the claims state them, and what follows from them. None of this is run. |
 
 ## How sure it is
-**Proved:**
+A *legal* plan is one that src/rulebook.stet allows. The proofs are about runs that don't panic.
+
+**Proved**
+- A legal plan never pays more than it started with and has gathered, and never has more jobs at a workplace than it has finished workplaces.
+- The referee accepts exactly the legal plans. It blames each wait on exactly what was missing on the tick before, and gives the true stocks after each step. Putting that into words, and adding up the waits and what was lost to full storage, are only tested.
 - A full stock never spills. Gathering gives each resource exactly its income, up to its storage, and paying or changing a count leaves the neighboring lanes alone.
-- The packed test passes exactly when every stock, and every count of finished and of idle things, is enough. The search pays for a purchase only when it passes. Packing a design, and keeping those counts up to date, are only tested.
-- A sweep that dropped a state for lack of room rules nothing out. A search counts as complete only if its last trial was a full one, and not a scouting glance, and had no agenda left open. That a trial covers the right deadline, and only closes an agenda that a sweep ruled out, is only tested.
+- Packing a design puts each number in its own lane. The packed test passes exactly when every stock, and every count of finished and of idle things, is enough, and the search only pays when it passes.
+- As a village waits and buys, its finished, idle and running things add up to what it has begun, and no job ends early. A jump passes no tick on which gathering alone would have paid the price. A snapshot that's loaded with its own totals gives back the same counts, stocks and jobs. That a sweep loads each with its own totals, and that a village's stocks match the rulebook's across many jumps, are only tested.
+- If a goal is refused for a plain reason, such as too little storage, no legal plan meets it.
+- The quotas, the windows and their splits lose no plan. Every legal plan that meets a deadline still does so without its surplus purchases, and then keeps to one of the agendas for that deadline.
+- A search is only complete if every agenda for finishing a tick sooner, or with no plan for finishing at all, has had a sweep that ran out of states without dropping any for lack of room.
+- It prints "Fastest plan" and exits with 0 only for a complete search with a plan, and gives that plan's time. It prints "No plan meets the goal" and exits with 1 only for a plain reason or a complete search with no plan. Any other search exits with 3, unless its output is lost.
 
-**Checked on every run:** before a plan is printed, the referee replays it in plain numbers. It stops the program if the plan overspends, uses something unfinished or busy, exceeds the housing or a limit, or misses the goal.
+**Where the proof of "fastest" stops:** at the single sweep. That a sweep finds a plan whenever its agenda has one is only tested. That rests on buying as early as possible, on which purchases it offers next, on the easier rules, on the bounds in outlook and on dropping beaten states. Of the last, only the comparison of running jobs is proved.
 
-**Only tested:** that no faster plan is lost by buying as early as possible, by dropping beaten states, by the agendas, by the easier rules or by the bounds. On small generated designs, the answer is compared with a model that tries everything on every tick, and on small generated openings with a plain search that has no bounds. The parser, the referee, the reasons for a wait and the wording of the verdict are tested too.
+**Checked on every run.** If either of these fails, the program panics and prints no plan.
+- The referee replays the plan before it's printed. So that the search's own plan is legal is checked, and not proved.
+- Before a plan is called fastest, it's put through the agendas, the easier rules and the bounds with its own finish as the deadline, and none may rule it out. That can expose a faulty shortcut, but can't show that there's none. It doesn't try the dropping of beaten states, and "no plan" has no such check.
+
+**Only tested**
+- The answer is compared with a model that tries everything on every tick, and on larger designs with a plain search that has no bounds. Neither shares code with the search. The generated designs have up to seven resources, rival gatherers and shared workplaces, and are shuffled into every lane.
+- Designs that are too large for those are played at random, and no shortcut may rule out the plan that was played. The full openings have to take the same time with their lines in other orders.
+- Each layer of a sweep is compared with buying from one village at a time, and one that's shared among the cores with one that isn't.
+- The rulebook is compared with the model. The parser, the leaving out of needless steps, and that a search ends and finds a plan at all are tested too.
