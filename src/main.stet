@@ -36,6 +36,7 @@ fn answer(design: Design, time_limit: Duration) -> (Text, u8) {
   claim report.says_out_of_reach(result.0) == (result.1 == 1)
   claim if result.1 == 0 {
     last search.search returned outcome
+      and outcome.is_complete
       and outcome.plan is some(plan)
       and search.leaves_no_branch(design, outcome)
       and rulebook.is_legal(design, plan)
@@ -45,6 +46,7 @@ fn answer(design: Design, time_limit: Duration) -> (Text, u8) {
 
   claim if result.1 == 1 and obstacles.find(design).is_empty() {
     last search.search returned outcome
+      and outcome.is_complete
       and outcome.plan is none
       and search.leaves_no_branch(design, outcome)
   }

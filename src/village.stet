@@ -233,6 +233,7 @@ pub inline fn Village.wait_for(edit self, rules: Rules, price: Price, deadline: 
   claim if result { meets(self, price) and @now <= deadline }
   claim has_same_totals(self, old self, rules)
   claim old @now <= @now and ends_no_job_early(old @jobs, @jobs, @now)
+  claim before Village.advance_to(village, _, tick) { tick <= village.next_chance(price) }
 
   while not @can_meet(price) {
     next = @next_chance(price)
