@@ -5,7 +5,7 @@ import ./quotas
 import ./rulebook
 import ./rules { Rules }
 import ./sweep { Sweep, Width }
-import ./trial { Trial, cover_every_plan }
+import ./trial { Trial, Verdict, cover_every_plan }
 import ./village
 
 const first_width = 4
@@ -37,7 +37,8 @@ type Search {
   design: read Design,
   rules: read Rules,
   best: Plan?,
-  floor: Int = 0,  // Guesses below this have come to nothing.
+  is_tidy: Bool = true,  // If not, time ran out while the best plan was being tidied.
+  floor: Int = 0,        // Guesses below this have come to nothing.
   tally: Tally = Tally {},
 }
 
@@ -56,10 +57,16 @@ pub fn search(design: Design, should_stop: fn() -> Bool) -> Outcome {
   loop {
     invariant cover_every_plan(trial.agendas, design, progress.deadline())
 
-    verdict = trial.run(width, edit progress.tally, should_stop)
+    // A plan that may have steps to spare is never called fastest.
+    verdict: Verdict = if progress.is_tidy {
+      trial.run(width, edit progress.tally, should_stop)
+    } else {
+      :stopped
+    }
+
     var has_improved = true
     if verdict is :found(plan) {
-      progress.best = tidy(rules, plan)
+      progress.adopt(plan, should_stop)
       width = max(first_width, width / widening)
     } else if verdict is :trimmed and Width.of(widening * width) is some(wider) {
       width = wider
@@ -92,11 +99,14 @@ fn Search.scout(edit self, width: Width, should_stop: fn() -> Bool) -> Bool {
   claim result or @best == old @best
 
   var low = @floor, has_improved = false
-  while low < @deadline() {
+  while @is_tidy and low < @deadline() {
     guess = min(low + low / 4, (low + @deadline()) / 2)
     var trial = Trial.new(@design, @rules, guess, :glance)
     match trial.run(width, edit @tally, should_stop) {
-      :found(plan) => (@best, has_improved) = (tidy(@rules, plan), true)
+      :found(plan) => {
+        @adopt(plan, should_stop)
+        has_improved = true
+      }
       :ruled_out | :missed => (@floor, low) = (guess + 1, guess + 1)
       :trimmed => low = guess + 1
       :stopped => break
@@ -106,9 +116,14 @@ fn Search.scout(edit self, width: Width, should_stop: fn() -> Bool) -> Bool {
   has_improved
 }
 
-// A sweep's plan may buy things that make no difference, which would mislead the designer.
-fn tidy(rules: Rules, plan: Plan) -> Plan {
-  claim result.finish <= plan.finish
+fn Search.adopt(edit self, plan: Plan, should_stop: fn() -> Bool) {
+  (@best, @is_tidy) = tidy(@rules, plan, should_stop)
+}
+
+// A sweep's plan may buy things that make no difference, which would mislead the designer. Each is
+// tried by replaying the rest, which is slow for a long plan. Also returns false if it was stopped.
+fn tidy(rules: Rules, plan: Plan, should_stop: fn() -> Bool) -> (Plan, Bool) {
+  claim result.0.finish <= plan.finish
 
   var best = plan, has_changed = true
   while has_changed {
@@ -124,6 +139,7 @@ fn tidy(rules: Rules, plan: Plan) -> Plan {
       kind = best.steps[i].kind
       least = rules.required.get(kind) - rules.start_counts.get(kind)
       if best.steps.count(step => step.kind == kind) == least { continue }
+      if should_stop() { return (best, false) }
 
       var order = best.steps.map(step => step.kind)
       order.remove(i)
@@ -132,5 +148,5 @@ fn tidy(rules: Rules, plan: Plan) -> Plan {
     }
   }
 
-  best
+  (best, true)
 }

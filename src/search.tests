@@ -56,6 +56,26 @@ test "a search that's cut short only says it's complete if it's right" (seed: u6
   }
 }
 
+test "wherever a search is stopped, it only says it's complete with the usual plan" (seed: u64) {
+  design = each(small_design(seed, kinds: 5, most: 3), small_opening(seed))
+  var questions = 0
+  unhurried = search(design, () => {
+    questions += 1
+    false
+  })
+
+  for allowed in 0..questions {
+    var left = allowed
+    hurried = search(design, () => {
+      left -= 1
+      left < 0
+    })
+
+    if hurried.is_complete { expect hurried.plan == unhurried.plan }
+    if hurried.plan is some(found) { _ = referee.replay(design, found) }
+  }
+}
+
 test "steps that make no difference are left out" {
   rules = Rules.new(parse.design("""
     building shed limit 1 time 1
@@ -64,14 +84,17 @@ test "steps that make no difference are left out" {
     goal 1 wall
     """))
   wasteful = village.schedule(rules, [2, 0, 1], 9) else panic("it's legal")
-  expect tidy(rules, wasteful).steps.map(step => step.kind) == [2]
+  (plan, is_tidy) = tidy(rules, wasteful, () => false)
+  expect is_tidy and plan.steps.map(step => step.kind) == [2]
+  expect tidy(rules, wasteful, () => true).0.steps.size == 3
 }
 
 test "a tidied plan has no step to spare, and each tick's steps are in order" (seed: u64) {
   sample = each(odd_design(seed, kinds: 8, scale: 2), mixed_opening(seed, scale: 2))
   (design, order, deadline) = played_at_random(sample, seed)
   rules = Rules.new(design)
-  plan = tidy(rules, village.schedule(rules, order, deadline) else panic("it was played"))
+  played = village.schedule(rules, order, deadline) else panic("it was played")
+  (plan, _) = tidy(rules, played, () => false)
   _ = referee.replay(design, plan)
   expect plan.steps.map(step => (step.at, step.kind)).is_sorted()
   for i in 0..plan.steps.size {

@@ -38,6 +38,9 @@ pub fn Sweep.new(take rules: Rules, take agenda: Agenda, pinning: Pinning, width
   Sweep { agenda: proof_only(unpinned), course, width, layer }
 }
 
+// How many purchases its states have made.
+pub fn Sweep.depth(self) -> Size { @history.size }
+
 // Goes on to the next layer, or returns how the sweep has ended.
 pub fn Sweep.step(edit self, edit tally: Tally) -> Ending? {
   // Once a state has been dropped for lack of room, the sweep can't rule anything out.

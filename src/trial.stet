@@ -15,6 +15,10 @@ import ./village
 const batch_size = 4
 const states_per_round = 50_000
 
+// A state takes longer the more jobs it has running, so a round counts it once for every this many
+// purchases that it has made.
+const usual_depth = 100
+
 // Wide sweeps keep the cores busy by themselves, so they take turns, which saves memory.
 const batch_width = 8192
 
@@ -205,6 +209,10 @@ pub fn Trial.run(edit self, width: Width, edit tally: Tally, should_stop: fn() -
   }
 }
 
+fn Lead.is_round_over(self) -> Bool {
+  @tally.examined * max((@sweep?.depth() else 0) / usual_depth, 1) >= states_per_round
+}
+
 // Sweeps for one round, or until there's a verdict.
 fn Lead.follow(edit self, rules: Rules, width: Width) {
   claim if old @verdict is none and @verdict is some(:ruled_out) {
@@ -213,7 +221,7 @@ fn Lead.follow(edit self, rules: Rules, width: Width) {
 
   claim @agenda == old @agenda
 
-  while @verdict is none and @tally.examined < states_per_round {
+  while @verdict is none and not @is_round_over() {
     if @sweep is none { @sweep = Sweep.new(rules, @agenda, @pinning, width) }
 
     edit sweep = @sweep else panic("it was just made")
