@@ -1,4 +1,5 @@
 // Finds the fastest plan, by asking again and again whether one meets a deadline.
+import ./counts { KindId }
 import ./design { Design, Plan, last_tick }
 import ./layer { Tally }
 import ./quotas
@@ -135,8 +136,11 @@ fn tidy(rules: Rules, plan: Plan, should_stop: fn() -> Bool) -> (Plan, Bool) {
         else panic("the order within a tick makes no difference")
     }
 
+    // Whichever of a run of one kind is left out, the order is the same. So one failure settles it.
+    var needed: KindId? = none
     for i in reverse 0..best.steps.size {
       kind = best.steps[i].kind
+      if replace(edit needed, kind) == kind { continue }
       least = rules.required.get(kind) - rules.start_counts.get(kind)
       if best.steps.count(step => step.kind == kind) == least { continue }
       if should_stop() { return (best, false) }
@@ -144,7 +148,7 @@ fn tidy(rules: Rules, plan: Plan, should_stop: fn() -> Bool) -> (Plan, Bool) {
       var order = best.steps.map(step => step.kind)
       order.remove(i)
       best = village.schedule(rules, order, best.finish) else continue
-      has_changed = true
+      (has_changed, needed) = (true, none)
     }
   }
 

@@ -89,6 +89,24 @@ test "steps that make no difference are left out" {
   expect tidy(rules, wasteful, () => true).0.steps.size == 3
 }
 
+test "a run of steps that are all needed takes one replay" {
+  rules = Rules.new(parse.design("""
+    resource wood cap 0
+    building mill start 1 limit 1 yields 100 wood
+    building shed limit 127 time 5 stores 1 wood
+    goal 100 wood
+    """))
+  wasteful = village.schedule(rules, List.filled(103, 1), 6) else panic("it's legal")
+  var replays = 0
+  (plan, _) = tidy(rules, wasteful, () => {
+    replays += 1
+    false
+  })
+
+  // Three sheds go, the next is needed, and a last pass finds that it still is.
+  expect plan.steps.size == 100 and replays == 5
+}
+
 test "a tidied plan has no step to spare, and each tick's steps are in order" (seed: u64) {
   sample = each(odd_design(seed, kinds: 8, scale: 2), mixed_opening(seed, scale: 2))
   (design, order, deadline) = played_at_random(sample, seed)
