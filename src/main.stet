@@ -86,10 +86,16 @@ fn complain(message: Str) -> u8 { io.report(2, "opening: {system.unquoted_line(m
 fn main() -> u8 {
   // Unless the output is lost, it prints the answer and nothing else, and exits with its code.
   claim every answer(_, _) returned reply {
-    result == 2 or (result == reply.1 and io.printed() == reply.0.bytes)
+    if io.with_stdout failed _ {
+      result == 2
+    } else {
+      result == reply.1 and io.printed() == reply.0.bytes
+    }
   }
 
-  claim result == 2 or answer called or cli.read failed _
+  // It answers whenever it can read a design, and for the design that it read.
+  claim answer called or cli.read failed _ or (read_design failed _ and result == 2)
+  claim before answer(asked, _) { last read_design returned given and identical(given, asked) }
 
   options = cli.read<Options>("opening") catch e { return cli.report(e) }
   design = read_design(options.file) catch e {
