@@ -29,6 +29,28 @@ test "it prints the timeline, and what held up each step" with scenarios {
   })
 }
 
+test "a step that shares its tick still shows what held it up" with scenarios {
+  with_tool(() => {
+    run = run_command("", input: """
+      resource wood cap 99  resource stone cap 99
+      building mill start 1 limit 1 yields 1 wood, 1 stone
+      building hut  limit 1 time 1  cost 10 wood
+      building keep limit 1 time 50 cost 10 stone
+      goal 1 hut, 1 keep
+      """)
+    expect run.stdout.cut_text("\nStates examined: ").0 == """
+      Fastest plan: 60 ticks. Every other branch was ruled out.
+
+      tick  step      ready  waited  held up by       wood  stone
+        10  hut          11      10  wood                0     10
+        10  keep         60          stone               0      0
+        60  goal met             50  keep unfinished    50     50
+
+      Ticks held up by: keep unfinished 50, wood 10, stone 10.
+      """
+  })
+}
+
 test "what's lost to full storage is reported" with scenarios {
   with_tool(() => {
     run = run_command("", input: """
