@@ -91,13 +91,15 @@ pub spec fn is_true(entry: Entry, design: Design, steps: [Step], kind: Int?, at:
     and entry.waited == at - rulebook.last_at(steps)
     and every lack: Lack {
       entry.held_up_by.has(lack)
-        == (entry.waited > 0 and is_missing(design, steps, at - 1, kind, lack))
+        == (at > 0 and is_missing(design, made_before(steps, at), at - 1, kind, lack))
     }
     and entry.stock_left.size == design.resources.size
     and every r, left in entry.stock_left {
       left >= 0 and left == stock(design, steps, at, r) - rulebook.cost(design, kind else -1, r)
     }
 }
+
+spec fn made_before(steps: [Step], tick: Int) -> List<Step> { steps.filter(step => step.at < tick) }
 
 pub fn replay(design: Design, plan: Plan) -> Timeline {
   claim succeeds == rulebook.is_legal(design, plan)
