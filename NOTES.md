@@ -16,6 +16,7 @@ SPEC.md is a short brief, so these were decided here. The owner may want otherwi
 - A worker takes up housing from the moment that it's ordered.
 - Within a tick, income comes first, then jobs finish, and then any number of purchases can be made.
 - A wait is blamed on what was missing on its last tick. With two causes, it counts in full against both in the summary.
+- Steps on one tick share a wait, whose length is on the first of their rows. Each shows its own causes, and the summary counts each cause once.
 - Of equally fast plans, the same one is printed on every run that finishes. Which one that is may change with the search's design. It has no step that could be left out without slowing it, and the steps on one tick are in the order of the design.
 - The time limit isn't checked within a layer of the search, so a very wide search can run some way over it: 73 s for a limit of a minute.
 - If time runs out while needless steps are being left out of a plan, it's printed with those that remain, and isn't called fastest.

@@ -101,6 +101,15 @@ pub spec fn is_true(entry: Entry, design: Design, steps: [Step], kind: Int?, at:
 
 spec fn made_before(steps: [Step], tick: Int) -> List<Step> { steps.filter(step => step.at < tick) }
 
+// The eve is the game as it stood on the tick before. Tick 0 has none.
+spec fn is_eve_of(eve: Game?, game: Game) -> Bool {
+  before = eve else return game.now == 0
+  is_right(before)
+    and before.design == game.design
+    and before.now == game.now - 1
+    and before.steps == made_before(game.steps, game.now)
+}
+
 pub fn replay(design: Design, plan: Plan) -> Timeline {
   claim succeeds == rulebook.is_legal(design, plan)
   claim if succeeds {
@@ -120,21 +129,23 @@ pub fn replay(design: Design, plan: Plan) -> Timeline {
     overflow: design.resources.map(_ => 0),
   }
 
-  var entries = List<Entry>()
+  var entries = List<Entry>(), eve: Game? = none
   for position, step in plan.steps {
     invariant is_right(game) and game.design == design and game.steps == plan.steps[..position]
-    invariant rulebook.are_legal(design, plan.steps[..position])
+    invariant rulebook.are_legal(design, plan.steps[..position]) and is_eve_of(eve, game)
+    invariant every made in game.steps { made.at <= game.now }
 
-    entries.push(game.play(position, step.kind, step.at))
+    entries.push(game.play(edit eve, position, step.kind, step.at))
   }
 
-  entries.push(game.play(plan.steps.size, none, plan.finish))
+  entries.push(game.play(edit eve, plan.steps.size, none, plan.finish))
   Timeline { entries, overflow: game.overflow }
 }
 
 // Waits until `at`, and then begins one of a kind, or with none, checks the goal.
-fn Game.play(edit self, position: Int, kind: KindId?, at: Tick) -> Entry {
-  proved require is_right(self) and @now == rulebook.last_at(@steps)
+fn Game.play(edit self, edit eve: Game?, position: Int, kind: KindId?, at: Tick) -> Entry {
+  proved require is_right(self) and @now == rulebook.last_at(@steps) and is_eve_of(eve, self)
+  proved require every step in @steps { step.at <= @now }
   claim @design == old @design
   claim succeeds
     == if kind is some(id) {
@@ -145,25 +156,24 @@ fn Game.play(edit self, position: Int, kind: KindId?, at: Tick) -> Entry {
     }
 
   claim if succeeds {
-    is_right(self) and @now == at and is_true(result, @design, old @steps, kind, at)
+    is_right(self)
+      and @now == at
+      and is_eve_of(eve, self)
+      and is_true(result, @design, old @steps, kind, at)
   }
 
   claim if succeeds and kind is some(id) { @steps == old @steps + [Step { kind: id, at }] }
 
   waited = at - @now
   if waited < 0 { fail Foul.out_of_order(position) }
-  var held_up_by = List<Lack>()
   while @now < at {
     invariant is_right(self)
       and @design == old @design
       and @steps == old @steps
       and old @now <= @now <= at
-    invariant every lack: Lack {
-      held_up_by.has(lack)
-        == (waited > 0 and @now == at and is_missing(@design, @steps, at - 1, kind, lack))
-    }
+    invariant if @now == at { is_eve_of(eve, self) }
 
-    if @now == at - 1 { held_up_by = @lacks(kind) }
+    if @now == at - 1 { eve = copy self }
     @tick()
   }
 
@@ -174,6 +184,7 @@ fn Game.play(edit self, position: Int, kind: KindId?, at: Tick) -> Entry {
     @begin(Step { kind: id, at })
   }
 
+  held_up_by = eve?.lacks(kind) else []
   Entry { kind, at, waited, held_up_by, stock_left: @stock }
 }
 

@@ -75,11 +75,12 @@ fn describe(design: Design, lack: Lack) -> Text {
   }
 }
 
-// A wait with two causes counts in full against both.
+// A wait with two causes counts in full against both. The steps on one tick share a wait.
 fn waits(design: Design, entries: [Entry]) -> Text {
   var ticks = Map<Lack, Int>()
-  for entry in entries {
-    for lack in entry.held_up_by { ticks.get_or_insert(lack, 0) += entry.waited }
+  for together in entries.chunks_by(entry => entry.at) {
+    causes = Set.of(together.flat_map(entry => copy entry.held_up_by))
+    for lack in causes { ticks.get_or_insert(lack, 0) += together[0].waited }
   }
 
   longest_first = ticks.entry_list().sorted_by(wait => -wait.value)

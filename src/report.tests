@@ -25,6 +25,22 @@ test "each cause of a wait is named, and counts in full" {
     """
 }
 
+test "a cause that held up two steps on one tick counts once" {
+  design = parse.design("""
+    resource wood cap 9
+    building mill start 1 limit 1 yields 4 wood
+    building hall limit 1 time 3
+    building hut  limit 1 time 1 cost 1 wood needs 1 hall
+    building wall limit 1 time 1 cost 8 wood needs 1 hall
+    goal 1 hut, 1 wall
+    """)
+  steps: List<Step> = [Step { kind: 1, at: 0 }, Step { kind: 2, at: 3 }, Step { kind: 3, at: 3 }]
+  entries = referee.replay(design, Plan { steps, finish: 4 }).entries
+  expect entries[1].held_up_by == [:unfinished(1)] and entries[2].held_up_by == [:unfinished(1)]
+  expect waits(design, entries)
+    == "Ticks held up by: hall unfinished 3, hut unfinished 1, wall unfinished 1.\n"
+}
+
 test "each kind of lack has its own words" {
   design = parse.design("""
     resource food cap 9  resource wood cap 9
