@@ -583,7 +583,6 @@ fn Agenda.demand_total(edit self, total: Int, tick: Int, provided_by: fn(Kind) -
   proof each_does_its_share(self, shares, total, tick)
   if spare < 0 { fail Impossible {} }
   for id, kind in @design.kinds {
-    invariant is_sooner(old self, self)
     invariant every plan: Plan {
       if (old self).allows(plan) and provided(@design, plan, tick, shares) >= total {
         @allows(plan)

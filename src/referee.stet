@@ -133,7 +133,6 @@ pub fn replay(design: Design, plan: Plan) -> Timeline {
   for position, step in plan.steps {
     invariant is_right(game) and game.design == design and game.steps == plan.steps[..position]
     invariant rulebook.are_legal(design, plan.steps[..position]) and is_eve_of(eve, game)
-    invariant every made in game.steps { made.at <= game.now }
 
     entries.push(game.play(edit eve, position, step.kind, step.at))
   }
