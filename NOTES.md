@@ -2,6 +2,8 @@
 
 ## Open questions
 SPEC.md is a short brief, so these were decided here. The owner may want otherwise.
+- **Should a wait for storage be blamed on storage?** A wait is blamed on its last tick, and new storage always has to be filled. So a stock that sits full for 500 ticks while a shed goes up is reported as "wood 501", and the words "wood storage" are never printed. Only "Lost to full storage" hints at it. The alternative is to also blame storage when the stock stood full and short of the price at any time in the wait, which would change rule 5.
+- **Should memory have a limit?** It has none. One builder with 25 different buildings to raise took 4 GB in a minute and 10 GB in five. If memory runs out, the best plan so far is lost. The alternative is a `--memory-limit` that stops the search as the time limit does.
 - **Should there be upkeep, or workers who stop gathering while they build?** There are neither. With them, putting off a purchase could pay, and jumping to the next affordable action could miss the fastest plan.
 - **How large may a design be?** The lanes have fixed widths, so a design has at most 7 resources and 32 kinds of building and worker, 127 of each kind, and amounts of up to 32,767. A plan lasts at most 32,767 ticks. A design that could outgrow a lane is refused.
 

@@ -5,7 +5,7 @@ Finds the fastest build order for a village-building game. You list the resource
     tmp/opening designs/hamlet.txt
     tmp/opening --time-limit 5m designs/castle.txt
 
-This is designs/hamlet.txt, and what it prints. The last columns are the stocks left after each step.
+This is designs/hamlet.txt, and what it prints. The last columns are the stocks left after each step. A wait is blamed on what was missing on its last tick, so a wait for more storage shows as a wait for that resource.
 ```text
 # A small opening: raise a watchtower.
 resource food   start 100  cap 200
@@ -37,7 +37,7 @@ tick  step           ready  waited  held up by             food  wood
 Ticks held up by: wood 99, watchtower unfinished 40, housing 20, food 17, builder busy 8.
 States examined: 114, of which 12 were beaten by another and 22 were too slow.
 ```
-designs/ also has four full openings, of 8 to 14 kinds. Each is settled in under a tenth of a second on four cores, and in under 5 MB. The work grows very fast with the number of choices, so keep the limits low. After about a minute, or `--time-limit`, it prints the best plan so far and says that it isn't settled. A minute's search can take a few GB of memory.
+designs/ also has four full openings, of 8 to 14 kinds. Each is settled in under a tenth of a second on four cores, and in under 5 MB. The work grows very fast with the number of choices, so keep the limits low. After about a minute, or `--time-limit`, it prints the best plan so far and says that it isn't settled. A minute's search can take 4 GB of memory, and five minutes' 10 GB. If memory runs out, it prints no plan.
 
 | Exit code | Meaning |
 |-|-|
@@ -45,6 +45,7 @@ designs/ also has four full openings, of 8 to 14 kinds. Each is settled in under
 | 1 | No plan meets the goal. |
 | 2 | The design or the command line is wrong, or the output was lost. |
 | 3 | Time ran out with branches still untried. |
+| 102 | Memory ran out, unless the system killed the program first. |
 
 ## Writing a design
 Line breaks and commas are only for the eye, `#` begins a comment, and the order doesn't matter. Numbers are whole, so scale your amounts or your tick to suit.
@@ -87,10 +88,10 @@ A *legal* plan is one that src/rulebook.stet allows. The proofs are about runs t
 
 **Proved**
 - A legal plan never pays more than it started with and has gathered, and never has more jobs at a workplace than it has finished workplaces.
-- The referee accepts exactly the legal plans. It blames each wait on exactly what was missing on the tick before, and gives the true stocks after each step. Putting that into words, and adding up the waits and what was lost to full storage, are only tested.
+- The referee accepts exactly the legal plans. It blames each step on exactly what was missing for it on the tick before, and gives the true stocks after each step. Putting that into words, and adding up the waits and what was lost to full storage, are only tested.
 - A full stock never spills. Gathering gives each resource exactly its income, up to its storage, and paying or changing a count leaves the neighboring lanes alone.
 - Packing a design puts each number in its own lane. The packed test passes exactly when every stock, and every count of finished and of idle things, is enough, and the search only pays when it passes.
-- As a village waits and buys, its finished, idle and running things add up to what it has begun, and no job ends early. A jump passes no tick on which gathering alone would have paid the price. A snapshot that's loaded with its own totals gives back the same counts, stocks and jobs. That a sweep loads each with its own totals, and that a village's stocks match the rulebook's across many jumps, are only tested.
+- As a village waits and buys, its finished, idle and running things add up to what it has begun, and no job ends early. A jump passes no tick on which gathering alone would have paid the price. A snapshot that's loaded with its own totals gives back the same counts, stocks and jobs. That a sweep loads each with its own totals, and that a village's stocks match the rulebook's after a jump or a purchase, are only tested.
 - If a goal is refused for a plain reason, such as too little storage, no legal plan meets it.
 - The quotas, the windows and their splits lose no plan. Every legal plan that meets a deadline still does so without its surplus purchases, and then keeps to one of the agendas for that deadline.
 - A search is only complete if every agenda for finishing a tick sooner, or with no plan for finishing at all, has had a sweep that ran out of states without dropping any for lack of room.
@@ -106,4 +107,4 @@ A *legal* plan is one that src/rulebook.stet allows. The proofs are about runs t
 - The answer is compared with a model that tries everything on every tick, and on larger designs with a plain search that has no bounds. Neither shares code with the search. The generated designs have up to seven resources, rival gatherers and shared workplaces, and are shuffled into every lane.
 - Designs that are too large for those are played at random, and no shortcut may rule out the plan that was played. The full openings have to take the same time with their lines in other orders.
 - Each layer of a sweep is compared with buying from one village at a time, and one that's shared among the cores with one that isn't.
-- The rulebook is compared with the model. The parser, the leaving out of needless steps, and that a search ends and finds a plan at all are tested too.
+- The rulebook is compared with the model. The parser, the leaving out of needless steps, keeping to the time limit, and that a search ends and finds a plan at all are tested too.
