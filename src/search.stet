@@ -100,7 +100,7 @@ fn Search.scout(edit self, width: Width, should_stop: fn() -> Bool) -> Bool {
   claim result or @best == old @best
 
   var low = @floor, has_improved = false
-  while @is_tidy and low < @deadline() {
+  while @is_tidy and low < @deadline() and not should_stop() {
     guess = min(low + low / 4, (low + @deadline()) / 2)
     var trial = Trial.new(@design, @rules, guess, :glance)
     match trial.run(width, edit @tally, should_stop) {

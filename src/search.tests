@@ -1,3 +1,4 @@
+import random
 import ./model
 import ./parse
 import ./plain
@@ -43,7 +44,7 @@ test "it's as fast as the plain search on a mixed opening, in any order" (seed: 
 test "a search that's cut short only says it's complete if it's right" (seed: u64, layers: u8) {
   design = small_design(seed, kinds: 5, most: 3)
   fastest = search(design, () => false).plan?.finish
-  var left = Int(layers) % 40
+  var left = Int(layers)
   hurried = search(design, () => {
     left -= 1
     left < 0
@@ -56,15 +57,17 @@ test "a search that's cut short only says it's complete if it's right" (seed: u6
   }
 }
 
-test "wherever a search is stopped, it only says it's complete with the usual plan" (seed: u64) {
-  design = each(small_design(seed, kinds: 5, most: 3), small_opening(seed))
+// Each stop takes a search of its own, so it tries at most `most_stops` of them.
+fn expect_stops_safely(design: Design, most_stops: Size, seed: u64) {
   var questions = 0
   unhurried = search(design, () => {
     questions += 1
     false
   })
 
-  for allowed in 0..questions {
+  var stops = List.filled_by(questions, i => i), rng = random.new(seed)
+  rng.shuffle(edit stops)
+  for allowed in stops.first_items(most_stops) {
     var left = allowed
     hurried = search(design, () => {
       left -= 1
@@ -74,6 +77,26 @@ test "wherever a search is stopped, it only says it's complete with the usual pl
     if hurried.is_complete { expect hurried.plan == unhurried.plan }
     if hurried.plan is some(found) { _ = referee.replay(design, found) }
   }
+}
+
+test "wherever a search is stopped, it only says it's complete with the usual plan" (seed: u64) {
+  set_time_limit(120s)
+  expect_stops_safely(each(small_design(seed, kinds: 5, most: 3), small_opening(seed)), 4, seed)
+}
+
+test "even if it's stopped while it tidies its last plan" {
+  expect_stops_safely(small_opening(16_383), 1000, 0)
+}
+
+// The first few dozen guesses are too early to leave anything to sweep.
+test "a search can be stopped between guesses" {
+  var left = 9
+  hurried = search(parse.design("building hut limit 1 time 20000 goal 1 hut"), () => {
+    left -= 1
+    left < 0
+  })
+
+  expect not hurried.is_complete and hurried.tally.examined == 0
 }
 
 test "steps that make no difference are left out" {
