@@ -4,8 +4,6 @@
 SPEC.md is a short brief, so these were decided here. The owner may want otherwise.
 - **Should a wait for storage be blamed on storage?** A wait is blamed on its last tick, and new storage always has to be filled. So a stock that sits full for 500 ticks while a shed goes up is reported as "wood 501", and the words "wood storage" are never printed. Only "Lost to full storage" hints at it. The alternative is to also blame storage when the stock stood full and short of the price at any time in the wait, which would change rule 5.
 - **Should memory have a limit?** It has none. One builder with 25 different buildings to raise took 4 GB in a minute and 10 GB in five. If memory runs out, the best plan so far is lost. The alternative is a `--memory-limit` that stops the search as the time limit does.
-- **Should there be upkeep, or workers who stop gathering while they build?** There are neither. With them, putting off a purchase could pay, and jumping to the next affordable action could miss the fastest plan.
-- **How large may a design be?** The lanes have fixed widths, so a design has at most 7 resources and 32 kinds of building and worker, 127 of each kind, and amounts of up to 32,767. A plan lasts at most 32,767 ticks. A design that could outgrow a lane is refused.
 
 ## Rules that must always hold
 1. No plan spends what it doesn't have.
@@ -15,11 +13,13 @@ SPEC.md is a short brief, so these were decided here. The owner may want otherwi
 5. What the timeline blames for a wait really was still missing on the tick before that step.
 
 ## Other rules
+- There is no upkeep. With it, putting off a purchase could pay, and jumping to the next affordable action could miss the fastest plan.
+- A design that could outgrow a lane is refused.
 - A worker takes up housing from the moment that it's ordered.
 - Within a tick, income comes first, then jobs finish, and then any number of purchases can be made.
 - A wait is blamed on what was missing on its last tick. With two causes, it counts in full against both in the summary.
 - Steps on one tick share a wait, whose length is on the first of their rows. Each shows its own causes, and the summary counts each cause once.
 - Of equally fast plans, the same one is printed on every run that finishes. Which one that is may change with the search's design. It has no step that could be left out without slowing it, and the steps on one tick are in the order of the design.
-- The time limit isn't checked within a layer of the search, so a very wide search can run some way over it: 73 s for a limit of a minute.
+- The time limit isn't checked within a layer of the search, so a very wide search can run over it. A tenth or so is acceptable.
 - If time runs out while needless steps are being left out of a plan, it's printed with those that remain, and isn't called fastest.
 - If a check on the search's own plan fails, the program panics with exit code 101 and prints no plan, since a wrong verdict would mislead the designer.
