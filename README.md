@@ -35,8 +35,9 @@ tick  step           ready  waited  held up by             food  wood
  184  goal met                  40  watchtower unfinished    54   161
 
 Ticks held up by: wood 99, watchtower unfinished 40, housing 20, food 17, builder busy 8.
-States examined: 114, of which 12 were beaten by another and 22 were too slow.
 ```
+A search also writes a line such as "States examined: 114, of which 12 were beaten by another and 22 were too slow." to standard error. If that can't be written, the exit code stays the same.
+
 designs/ also has four full openings, of 8 to 14 kinds. Each is settled in under a tenth of a second on four cores, and in under 5 MB. The work grows very fast with the number of choices, so keep the limits low. After about a minute, or `--time-limit`, it prints the best plan so far and says that it isn't settled. A minute's search can take 4 GB of memory, and five minutes' 10 GB. If memory runs out, it prints no plan.
 
 | Exit code | Meaning |

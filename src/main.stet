@@ -6,6 +6,7 @@ import io
 import system
 import ./audit
 import ./design { Design }
+import ./layer { Tally }
 import ./obstacles
 import ./parse
 import ./referee
@@ -27,8 +28,8 @@ fn read_design(file: cli.File?) -> Design {
     else fail parse.BadDesign { line: none, message: "the design isn't UTF-8" })
 }
 
-// Returns what to print, and the exit code.
-fn answer(design: Design, time_limit: Duration) -> (Text, u8) {
+// Returns what to print, the exit code, and how much work the search did, if there was one.
+fn answer(design: Design, time_limit: Duration) -> (Text, u8, Tally?) {
   claim result.1 is 0 | 1 | 3
 
   // The headline and the exit code agree, and neither says more than the search has shown.
@@ -63,7 +64,7 @@ fn answer(design: Design, time_limit: Duration) -> (Text, u8) {
   }
 
   reasons = obstacles.find(design)
-  if not reasons.is_empty() { return (report.out_of_reach(reasons), 1) }
+  if not reasons.is_empty() { return (report.out_of_reach(reasons), 1, none) }
 
   start = Clock.monotonic()
   outcome = search.search(design, () => Clock.monotonic() - start >= time_limit)
@@ -77,8 +78,8 @@ fn answer(design: Design, time_limit: Duration) -> (Text, u8) {
     text += "\n{report.timeline(design, played)}"
   }
 
-  text += report.effort(outcome.tally)
-  (text, if not outcome.is_complete { 3 } else if outcome.plan is none { 1 } else { 0 })
+  exit_code: u8 = if not outcome.is_complete { 3 } else if outcome.plan is none { 1 } else { 0 }
+  (text, exit_code, outcome.tally)
 }
 
 fn complain(message: Str) -> u8 { io.report(2, "opening: {system.unquoted_line(message)}") }
@@ -106,10 +107,12 @@ fn main() -> u8 {
     }
   }
 
-  (text, exit_code) = answer(design, options.time_limit)
+  (text, exit_code, tally) = answer(design, options.time_limit)
   io.with_stdout(add => add(text)) catch e {
     return complain("the output is incomplete: {e.text()}")
   }
+
+  if tally is some(work) { io.print_error(report.effort(work)) }
 
   exit_code
 }

@@ -10,8 +10,10 @@ fn with_tool(scene: fn()) {
 test "it prints the timeline, and what held up each step" with scenarios {
   with_tool(() => {
     run = run_command("hamlet")
-    expect run.exit_code == 0 and run.stderr == ""
-    expect run.stdout.cut_text("\nStates examined: ").0 == """
+    expect run.exit_code == 0
+    expect run.stderr
+      == "States examined: 114, of which 12 were beaten by another and 22 were too slow.\n"
+    expect run.stdout == """
       Fastest plan: 184 ticks. Every other branch was ruled out.
 
       tick  step           ready  waited  held up by             food  wood
@@ -25,6 +27,7 @@ test "it prints the timeline, and what held up each step" with scenarios {
        184  goal met                  40  watchtower unfinished    54   161
 
       Ticks held up by: wood 99, watchtower unfinished 40, housing 20, food 17, builder busy 8.
+
       """
   })
 }
@@ -38,7 +41,7 @@ test "a step that shares its tick still shows what held it up" with scenarios {
       building keep limit 1 time 50 cost 10 stone
       goal 1 hut, 1 keep
       """)
-    expect run.stdout.cut_text("\nStates examined: ").0 == """
+    expect run.stdout == """
       Fastest plan: 60 ticks. Every other branch was ruled out.
 
       tick  step      ready  waited  held up by       wood  stone
@@ -47,6 +50,7 @@ test "a step that shares its tick still shows what held it up" with scenarios {
         60  goal met             50  keep unfinished    50     50
 
       Ticks held up by: keep unfinished 50, wood 10, stone 10.
+
       """
   })
 }

@@ -62,7 +62,7 @@ pub fn timeline(design: Design, played: Timeline) -> Text {
 
 pub fn effort(tally: Tally) -> Text {
   "States examined: {tally.examined.with_commas()}, of which {tally.beaten.with_commas()} were "
-    + "beaten by another and {tally.too_slow.with_commas()} were too slow.\n"
+    + "beaten by another and {tally.too_slow.with_commas()} were too slow."
 }
 
 fn describe(design: Design, lack: Lack) -> Text {

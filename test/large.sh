@@ -2,9 +2,9 @@
 # Runs the built program, $PROGRAM, on a real search and on the largest designs that it accepts.
 set -eu
 
-"$PROGRAM" --time-limit 10m "$(dirname "$0")/../designs/castle.txt" > out
+"$PROGRAM" --time-limit 10m "$(dirname "$0")/../designs/castle.txt" > out 2> err
 grep -q '^Fastest plan: 377 ticks' out
-grep -Eq '^States examined: [0-9]+,[0-9]{3},' out
+grep -Eq '^States examined: [0-9]+,[0-9]{3},' err
 
 for opening in fortress:410 next_age:646 army:226; do
   "$PROGRAM" --time-limit 10m "$(dirname "$0")/../designs/${opening%:*}.txt" > out
@@ -14,9 +14,10 @@ done
 # This one is wide enough to share each layer among the cores. Every run has to print the same.
 sed 's/limit 10, time 20/limit 11, time 20/; s/^goal.*/goal 1 keep, 6 archer, 200 gold, 400 food/' \
   "$(dirname "$0")/../designs/fortress.txt" > wide
-"$PROGRAM" --time-limit 10m wide > out
+"$PROGRAM" --time-limit 10m wide > out 2> err
 grep -q '^Fastest plan: 392 ticks' out
-"$PROGRAM" --time-limit 10m wide | cmp - out
+"$PROGRAM" --time-limit 10m wide 2> err_again | cmp - out
+cmp err err_again
 
 # Every lane is in use and gets full. Each kind waits for the one before, and the last finishes on
 # the last tick.
@@ -59,6 +60,6 @@ grep -q "Some branches weren't tried" out
   for k in $(seq 16 31); do echo "127 k$k"; done
 } > nested
 code=0
-"$PROGRAM" --time-limit 2s nested > out || code=$?
+"$PROGRAM" --time-limit 2s nested > out 2> err || code=$?
 [ "$code" = 3 ]
-grep -Eq '^States examined: [1-9]' out
+grep -Eq '^States examined: [1-9]' err

@@ -22,6 +22,15 @@ designs=$(dirname "$0")/../designs
 
 expect_exit 0 "$PROGRAM" "$designs/hamlet.txt"
 expect_text out 'Fastest plan: 184 ticks.'
+expect_text err 'States examined: '
+
+# It makes no difference if standard error is full, closed, or a pipe that nobody reads.
+mv out plan
+mkfifo pipe
+for redirect in '2> /dev/full' '2>&-' '3<> pipe 2> pipe 3<&-'; do
+  expect_exit 0 sh -c "exec \"\$@\" $redirect" sh "$PROGRAM" "$designs/hamlet.txt"
+  cmp out plan
+done
 
 expect_exit 2 "$PROGRAM" missing
 expect_text err 'no such file or folder'
