@@ -1,7 +1,9 @@
 // These tests run the real main on a simulated machine.
+import clock { FakeClock }
 import server/scenarios { CommandResult, run_command, start_command }
 
 const hamlet: [u8] = embed "../designs/hamlet.txt"
+const castle: [u8] = embed "../designs/castle.txt"
 
 fn with_tool(scene: fn()) {
   scenarios.run(main, autostart: false, files: [("hamlet", hamlet.utf8_lossy())], scene)
@@ -72,6 +74,16 @@ test "a search that runs out of time settles nothing" with scenarios {
     run = run_command("--time-limit 0s hamlet")
     expect run.exit_code == 3 and run.stdout.starts_with("No plan was found. Some branches")
   })
+}
+
+// A second passes at each reading, so this doesn't depend on the machine's speed.
+test "a search stops as soon as it sees that its time is up" with Clock = FakeClock { step: 1000 } {
+  seconds = each(1, 5, 30)
+  (text, exit_code, _) = answer(parse.design(castle.utf8_lossy()), Duration.from_seconds(seconds))
+  expect exit_code == 3 and text.contains("raise --time-limit")
+
+  // One reading starts the clock, and the search may ask again as it winds up.
+  expect 1 + seconds <= Clock.monotonic.calls.size <= 3 + seconds
 }
 
 test "a plan isn't called fastest while branches are left" {

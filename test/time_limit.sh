@@ -6,11 +6,11 @@ is_late=false
 # Whether the design is settled by then depends on the machine, so the exit code is 0 or 3.
 expect_on_time() {
   code=0
-  timeout 15 "$PROGRAM" --time-limit 5s "$1" > out || code=$?
+  timeout 9.9 "$PROGRAM" --time-limit 5s "$1" > out || code=$?
   case $code in
     0) grep -q '^Fastest plan' out ;;
     3) grep -q "Some branches weren't tried" out ;;
-    124) echo "$1: still running 10 s after its limit of 5 s"; is_late=true ;;
+    124) echo "$1: still running at nearly twice its limit of 5 s"; is_late=true ;;
     *) echo "$1: exit code $code"; exit 1 ;;
   esac
 }
