@@ -83,12 +83,16 @@ pub fn bought(design: Design, position: Position, id: Int) -> Position? {
   next
 }
 
+pub fn storage(design: Design, position: Position, r: Int) -> Int {
+  design.resources[r].cap + total(design, position, kind => kind.stores[r])
+}
+
 pub fn ticked(design: Design, position: Position) -> Position {
   var next = Position { ..position, jobs: [] }
-  for r, resource in design.resources {
+  for r in 0..design.resources.size {
     next.stock[r] = min(
       position.stock[r] + total(design, position, kind => kind.yields[r]),
-      resource.cap + total(design, position, kind => kind.stores[r]),
+      storage(design, position, r),
     )
   }
 

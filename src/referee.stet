@@ -91,12 +91,25 @@ pub spec fn is_true(entry: Entry, design: Design, steps: [Step], kind: Int?, at:
     and entry.waited == at - rulebook.last_at(steps)
     and every lack: Lack {
       entry.held_up_by.has(lack)
-        == (at > 0 and is_missing(design, made_before(steps, at), at - 1, kind, lack))
+        == (at > 0 and is_to_blame(design, made_before(steps, at), at, kind, lack))
     }
     and entry.stock_left.size == design.resources.size
     and every r, left in entry.stock_left {
       left >= 0 and left == stock(design, steps, at, r) - rulebook.cost(design, kind else -1, r)
     }
+}
+
+// What was missing on the wait's last tick is to blame. So is a missing resource's storage, if that
+// stock stood full during the wait. `steps` are those that were made before `at`.
+spec fn is_to_blame(design: Design, steps: [Step], at: Int, kind: Int?, lack: Lack) -> Bool {
+  :storage(r) = lack else return is_missing(design, steps, at - 1, kind, lack)
+  is_missing(design, steps, at - 1, kind, :resource(r)) and ticks_full(design, steps, at, r) > 0
+}
+
+// On how many ticks, from the last step's to the one before `end`, a stock equaled its storage.
+spec fn ticks_full(design: Design, steps: [Step], end: Int, r: Int) -> Int {
+  range_list(rulebook.last_at(steps), end)
+    .count(tick => stock(design, steps, tick, r) == storage(design, steps, tick, r))
 }
 
 spec fn made_before(steps: [Step], tick: Int) -> List<Step> { steps.filter(step => step.at < tick) }

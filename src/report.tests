@@ -1,6 +1,10 @@
 import ./design { Plan, Step }
+import ./model { Position }
 import ./parse
 import ./referee
+import ./rules { Rules }
+import ./samples { odd_design, played_at_random }
+import ./village
 
 test "each cause of a wait is named, and counts in full" {
   design = parse.design("""
@@ -39,6 +43,55 @@ test "a cause that held up two steps on one tick counts once" {
   expect entries[1].held_up_by == [:unfinished(1)] and entries[2].held_up_by == [:unfinished(1)]
   expect waits(design, entries)
     == "Ticks held up by: hall unfinished 3, hut unfinished 1, wall unfinished 1.\n"
+}
+
+// The model's village at the end of each tick before the finish.
+fn positions_of(design: Design, plan: Plan) -> List<Position> {
+  var positions = List<Position>(), position = model.at_start(design)
+  for now in 0..plan.finish {
+    for step in plan.steps.filter(each => each.at == now) {
+      position = model.bought(design, position, step.kind) else panic("the plan is legal")
+    }
+
+    positions.push(position)
+    position = model.ticked(design, position)
+  }
+
+  positions
+}
+
+test "each tick of a wait for a resource counts once, against it or its full storage" (seed: u64) {
+  (design, order, deadline) = played_at_random(odd_design(seed, kinds: 8), seed)
+  plan = village.schedule(Rules.new(design), order, deadline) else panic("it was played")
+  entries = referee.replay(design, plan).entries
+  positions = positions_of(design, plan)
+  var ticks = Map<Text, Int>(), counted = Set<(Int, Int)>()
+  for entry in entries.filter(each => each.at > 0) {
+    wait = positions[(plan.steps.last_where(step => step.at < entry.at)?.at else 0)..entry.at]
+    cost = if entry.kind is some(id) { design.kinds[id].cost } else { design.goal.stock }
+    var named = List<Text>()
+    for r, resource in design.resources {
+      if wait[wait.size - 1].stock[r] >= cost[r] { continue }
+      full = wait.count(position => position.stock[r] == model.storage(design, position, r))
+      is_new = counted.add((entry.at, r))
+      for (cause, share) in [("{resource.name} storage", full), (resource.name, wait.size - full)] {
+        if share == 0 { continue }
+        named.push(cause)
+        if is_new { ticks.get_or_insert(cause, 0) += share }
+      }
+    }
+
+    stocks = entry.held_up_by.filter(lack => lack is :resource(_) | :storage(_))
+    expect stocks.map(lack => describe(design, lack)) == named
+  }
+
+  // Only the resources' names begin with an r.
+  summary = waits(design, entries).trim_prefix("Ticks held up by: ").trim_suffix(".\n")
+  expect summary.split_text(", ").filter(item => item.starts_with("r")).join(", ")
+    == ticks.entry_list()
+      .sorted_by(each => -each.value)
+      .map(each => "{each.key} {each.value}")
+      .join(", ")
 }
 
 test "each kind of lack has its own words" {
