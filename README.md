@@ -5,7 +5,7 @@ Finds the fastest build order for a village-building game. You list the resource
     tmp/opening designs/hamlet.txt
     tmp/opening --time-limit 5m designs/castle.txt
 
-This is designs/hamlet.txt, and what it prints. The last columns are the stocks left after each step. A wait is blamed on what was missing on its last tick, so a wait for more storage shows as a wait for that resource.
+This is designs/hamlet.txt, and what it prints. The last columns are the stocks left after each step. A wait is blamed on what was missing on its last tick. If that's a resource whose stock stood full during the wait, the row says "wood storage, wood", and the summary counts those ticks against the storage and only the rest against the resource.
 ```text
 # A small opening: raise a watchtower.
 resource food   start 100  cap 200
@@ -89,7 +89,7 @@ A *legal* plan is one that src/rulebook.stet allows. The proofs are about runs t
 
 **Proved**
 - A legal plan never pays more than it started with and has gathered, and never has more jobs at a workplace than it has finished workplaces.
-- The referee accepts exactly the legal plans. It blames each step on exactly what was missing for it on the tick before, and gives the true stocks after each step. Putting that into words, and adding up the waits and what was lost to full storage, are only tested.
+- The referee accepts exactly the legal plans. It blames each step on exactly what was missing for it on the tick before, and on a missing resource's storage exactly when that stock stood full during the wait. It gives the true number of such ticks, and the true stocks after each step. Putting that into words and in order, and adding up the waits and what was lost to full storage, are only tested.
 - A full stock never spills. Gathering gives each resource exactly its income, up to its storage, and paying or changing a count leaves the neighboring lanes alone.
 - Packing a design puts each number in its own lane. The packed test passes exactly when every stock, and every count of finished and of idle things, is enough, and the search only pays when it passes.
 - As a village waits and buys, its finished, idle and running things add up to what it has begun, and no job ends early. A jump passes no tick on which gathering alone would have paid the price. A snapshot that's loaded with its own totals gives back the same counts, stocks and jobs. That a sweep loads each with its own totals, and that a village's stocks match the rulebook's after a jump or a purchase, are only tested.

@@ -193,7 +193,9 @@ test "what's lost to full storage is reported" with scenarios {
       building shed limit 1 time 5 stores 5 wood
       goal 12 wood
       """)
-    expect run.stdout.contains("Ticks held up by: wood 6.\nLost to full storage: 39 wood.\n")
+    expect run.stdout.contains(
+      "Ticks held up by: wood storage 3, wood 3.\nLost to full storage: 39 wood.\n"
+    )
   })
 }
 

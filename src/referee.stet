@@ -5,10 +5,10 @@ import ./design { Design, Kind, Plan, Step, Tick }
 import ./rulebook { busy, finished, stock, storage }
 import ./word { Amount }
 
-// Something that a step or the goal is missing. The number is a resource's or a kind's position.
+// Something that holds up a step or the goal. The number is a resource's or a kind's position.
 pub type Lack =
   | resource(Int)
-  | storage(Int)  // The resource is short, and there isn't yet room for enough of it.
+  | storage(Int)  // Its stock stood full during the wait. This alone never makes a step too early.
   | housing
   | unfinished(Int)
   | busy(Int)
@@ -20,7 +20,8 @@ pub data Entry {
   kind: Int?,  // This is none for the goal.
   at: Int,
   waited: Int,             // since the entry before
-  held_up_by: List<Lack>,  // what was still missing one tick earlier
+  held_up_by: List<Lack>,  // what was still missing one tick earlier, each after any full storage
+  ticks_full: List<Int>,   // for how much of the wait each stock stood full
   stock_left: List<Int>,
 }
 
@@ -36,6 +37,9 @@ type Game {
   overflow: List<Int>,
   steps: ProofOnly<List<Step>> = proof_only([]),
 }
+
+// The ticks that lead up to a step. The eve is the game as it stood on the last of them.
+type Wait { eve: Game, ticks_full: List<Int> }
 
 // The game's running figures are the ones that the rulebook gives.
 spec fn is_right(game: Game) -> Bool {
@@ -75,12 +79,9 @@ pub spec fn is_short(
   lack: Lack,
 ) -> Bool {
   match lack {
-    :resource(r) => 0 <= r < cost.size
-      and stock(design, steps, tick, r) < cost[r] <= storage(design, steps, tick, r)
-    :storage(r) => 0 <= r < cost.size
-      and max(stock(design, steps, tick, r), storage(design, steps, tick, r)) < cost[r]
+    :resource(r) => 0 <= r < cost.size and stock(design, steps, tick, r) < cost[r]
     :unfinished(id) => 0 <= id < needs.size and finished(design, steps, tick, id) < needs[id]
-    :housing | :busy(_) => false
+    :storage(_) | :housing | :busy(_) => false
   }
 }
 
@@ -92,6 +93,10 @@ pub spec fn is_true(entry: Entry, design: Design, steps: [Step], kind: Int?, at:
     and every lack: Lack {
       entry.held_up_by.has(lack)
         == (at > 0 and is_to_blame(design, made_before(steps, at), at, kind, lack))
+    }
+    and entry.ticks_full.size == design.resources.size
+    and every r, ticks in entry.ticks_full {
+      ticks == ticks_full(design, made_before(steps, at), at, r)
     }
     and entry.stock_left.size == design.resources.size
     and every r, left in entry.stock_left {
@@ -114,13 +119,21 @@ spec fn ticks_full(design: Design, steps: [Step], end: Int, r: Int) -> Int {
 
 spec fn made_before(steps: [Step], tick: Int) -> List<Step> { steps.filter(step => step.at < tick) }
 
-// The eve is the game as it stood on the tick before. Tick 0 has none.
-spec fn is_eve_of(eve: Game?, game: Game) -> Bool {
-  before = eve else return game.now == 0
-  is_right(before)
-    and before.design == game.design
-    and before.now == game.now - 1
-    and before.steps == made_before(game.steps, game.now)
+// Tick 0 has no wait.
+spec fn leads_up_to(latest: Wait?, game: Game) -> Bool {
+  wait = latest else return game.now == 0
+  is_wait_until(wait, game.now)
+    and wait.eve.design == game.design
+    and wait.eve.steps == made_before(game.steps, game.now)
+}
+
+spec fn is_wait_until(wait: Wait, at: Int) -> Bool {
+  is_right(wait.eve)
+    and wait.eve.now == at - 1
+    and wait.ticks_full.size == wait.eve.design.resources.size
+    and every r, ticks in wait.ticks_full {
+      ticks == ticks_full(wait.eve.design, wait.eve.steps, at, r)
+    }
 }
 
 pub fn replay(design: Design, plan: Plan) -> Timeline {
@@ -142,21 +155,21 @@ pub fn replay(design: Design, plan: Plan) -> Timeline {
     overflow: design.resources.map(_ => 0),
   }
 
-  var entries = List<Entry>(), eve: Game? = none
+  var entries = List<Entry>(), wait: Wait? = none
   for position, step in plan.steps {
     invariant is_right(game) and game.design == design and game.steps == plan.steps[..position]
-    invariant rulebook.are_legal(design, plan.steps[..position]) and is_eve_of(eve, game)
+    invariant rulebook.are_legal(design, plan.steps[..position]) and leads_up_to(wait, game)
 
-    entries.push(game.play(edit eve, position, step.kind, step.at))
+    entries.push(game.play(edit wait, position, step.kind, step.at))
   }
 
-  entries.push(game.play(edit eve, plan.steps.size, none, plan.finish))
+  entries.push(game.play(edit wait, plan.steps.size, none, plan.finish))
   Timeline { entries, overflow: game.overflow }
 }
 
 // Waits until `at`, and then begins one of a kind, or with none, checks the goal.
-fn Game.play(edit self, edit eve: Game?, position: Int, kind: KindId?, at: Tick) -> Entry {
-  proved require is_right(self) and @now == rulebook.last_at(@steps) and is_eve_of(eve, self)
+fn Game.play(edit self, edit wait: Wait?, position: Int, kind: KindId?, at: Tick) -> Entry {
+  proved require is_right(self) and @now == rulebook.last_at(@steps) and leads_up_to(wait, self)
   proved require every step in @steps { step.at <= @now }
   claim @design == old @design
   claim succeeds
@@ -170,7 +183,7 @@ fn Game.play(edit self, edit eve: Game?, position: Int, kind: KindId?, at: Tick)
   claim if succeeds {
     is_right(self)
       and @now == at
-      and is_eve_of(eve, self)
+      and leads_up_to(wait, self)
       and is_true(result, @design, old @steps, kind, at)
   }
 
@@ -178,16 +191,7 @@ fn Game.play(edit self, edit eve: Game?, position: Int, kind: KindId?, at: Tick)
 
   waited = at - @now
   if waited < 0 { fail Foul.out_of_order(position) }
-  while @now < at {
-    invariant is_right(self)
-      and @design == old @design
-      and @steps == old @steps
-      and old @now <= @now <= at
-    invariant if @now == at { is_eve_of(eve, self) }
-
-    if @now == at - 1 { eve = copy self }
-    @tick()
-  }
+  if waited > 0 { wait = @wait_until(at) }
 
   lacks = @lacks(kind)
   if not lacks.is_empty() { fail Foul.too_early(position, lacks) }
@@ -196,8 +200,68 @@ fn Game.play(edit self, edit eve: Game?, position: Int, kind: KindId?, at: Tick)
     @begin(Step { kind: id, at })
   }
 
-  held_up_by = eve?.lacks(kind) else []
-  Entry { kind, at, waited, held_up_by, stock_left: @stock }
+  Entry {
+    kind,
+    at,
+    waited,
+    held_up_by: wait?.causes(kind) else [],
+    ticks_full: wait?.ticks_full else @stock.map(_ => 0),
+    stock_left: @stock,
+  }
+}
+
+fn Game.wait_until(edit self, at: Tick) -> Wait {
+  proved require is_right(self) and rulebook.last_at(@steps) == @now < at
+  claim is_right(self) and @design == old @design and @steps == old @steps and @now == at
+  claim is_wait_until(result, at) and result.eve.design == @design and result.eve.steps == @steps
+
+  var counted = @stock.map(_ => 0)
+  loop {
+    invariant is_right(self) and @design == old @design and @steps == old @steps and @now < at
+    invariant counted.size == @stock.size
+    invariant every r, ticks in counted { ticks == ticks_full(@design, @steps, @now, r) }
+
+    for r, amount in @stock {
+      invariant counted.size == @stock.size
+      invariant every i, ticks in counted {
+        ticks == ticks_full(@design, @steps, if i < r { @now + 1 } else { @now }, i)
+      }
+
+      if amount == @storage(r) { counted[r] += 1 }
+    }
+
+    if @now == at - 1 { break }
+    @tick()
+  }
+
+  wait = Wait { eve: copy self, ticks_full: counted }
+  @tick()
+  wait
+}
+
+fn Wait.causes(self, wanted: Int?) -> List<Lack> {
+  proved require is_wait_until(self, @eve.now + 1)
+  claim every lack: Lack {
+    result.has(lack) == is_to_blame(@eve.design, @eve.steps, @eve.now + 1, wanted, lack)
+  }
+
+  var causes = List<Lack>()
+  lacks = @eve.lacks(wanted)
+  for done, lack in lacks {
+    invariant every cause: Lack {
+      causes.has(cause)
+        == (lacks[..done].has(cause)
+          or (cause is :storage(i)
+            and lacks[..done].has(:resource(i))
+            and @ticks_full.get(i) is some(ticks)
+            and ticks > 0))
+    }
+
+    if lack is :resource(r) and @ticks_full[r] > 0 { causes.push(:storage(r)) }
+    causes.push(lack)
+  }
+
+  causes
 }
 
 fn Game.begin(edit self, step: Step) {
@@ -281,9 +345,7 @@ fn Game.lacks_of(self, cost: [Amount], needs: [Count]) -> List<Lack> {
 
     invariant lacks.is_empty() == rulebook.has(@design, @steps, @now, cost[..r], [])
 
-    if @stock[r] < amount {
-      lacks.push(if @storage(r) < amount { :storage(r) } else { :resource(r) })
-    }
+    if @stock[r] < amount { lacks.push(:resource(r)) }
   }
 
   for id, count in needs {

@@ -35,7 +35,7 @@ test "a legal plan gets its waits, its stocks and its overflow" {
 
 test "a plan can't spend what it doesn't have" {
   expect played([(shed, 0), (tower, 9)], 20) fails Foul.too_early(1, [:resource(wood)])
-  expect played([(tower, 99)], 200) fails Foul.too_early(0, [:storage(wood), :unfinished(shed)])
+  expect played([(tower, 99)], 200) fails Foul.too_early(0, [:resource(wood), :unfinished(shed)])
 }
 
 test "a plan can't use what's unfinished or busy" {

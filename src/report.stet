@@ -75,12 +75,20 @@ fn describe(design: Design, lack: Lack) -> Text {
   }
 }
 
-// A wait with two causes counts in full against both. The steps on one tick share a wait.
+// A wait with two causes counts in full against both, except that a resource and its storage divide
+// it. The steps on one tick share a wait.
 fn waits(design: Design, entries: [Entry]) -> Text {
   var ticks = Map<Lack, Int>()
   for together in entries.chunks_by(entry => entry.at) {
     causes = Set.of(together.flat_map(entry => copy entry.held_up_by))
-    for lack in causes { ticks.get_or_insert(lack, 0) += together[0].waited }
+    Entry { waited, ticks_full, .. } = together[0]
+    for lack in causes {
+      ticks.get_or_insert(lack, 0) += match lack {
+        :storage(r) => ticks_full[r]
+        :resource(r) => waited - ticks_full[r]
+        :housing | :unfinished(_) | :busy(_) => waited
+      }
+    }
   }
 
   longest_first = ticks.entry_list().sorted_by(wait => -wait.value)
