@@ -33,3 +33,47 @@ orders() {
 orders 25 > many_groups
 expect_stop many_groups 200
 grep -q '^Best plan found: 575 ticks' out
+
+# Here the groups are few, and each has thousands of states.
+cat > large_groups <<END
+resource gold start 37 cap 2000
+building mill start 1 limit 1 yields 2 gold
+worker builder start 1 limit 4 time 30 cost 20 gold
+building mine  limit 15 time 38 cost 81 gold yields 1 gold uses builder
+building wall  limit 11 time 17 cost 9 gold uses builder
+building stall limit 18 time 7  cost 64 gold yields 1 gold uses builder
+goal 15 mine, 11 wall, 18 stall
+END
+expect_stop large_groups 100
+
+# Here each state has hundreds of jobs running.
+{
+  for k in 1 2 3 4; do echo "building field$k limit 127 time 574 yields 1 food"; done
+  echo "resource food cap 1"
+  orders 25
+  for k in 1 2 3 4; do echo "127 field$k"; done
+} > many_jobs
+expect_stop many_jobs 100
+
+# A design that's settled in some amount of memory is settled in the same way with twice that.
+expect_no_change() {
+  run "$1" 100000
+  [ $code = 0 ] || complain "$1"
+  cat out err > unlimited
+  run "$1" $((peak > 50000 ? peak / 500 + 1 : 100))
+  cat out err | cmp - unlimited || complain "$1"
+}
+
+orders 17 > fewer_groups
+expect_no_change fewer_groups
+
+cat > uneven_groups <<END
+resource wood start 70 cap 2000  resource stone start 166 cap 30000  resource gold start 135 cap 300
+building mill start 1 limit 1 yields 3 wood, 5 stone, 4 gold
+worker builder start 3 limit 3
+building tower  limit 20 time 52 cost 20 wood, 36 stone, 76 gold uses builder
+building quarry limit 7  time 28 cost 45 wood, 5 stone yields 1 stone uses builder
+building wall   limit 8  time 28 uses builder
+goal 20 tower, 7 quarry, 8 wall
+END
+expect_no_change uneven_groups
