@@ -3,7 +3,7 @@ Finds the fastest build order for a village-building game. You list the resource
 
     stet build -o tmp/opening
     tmp/opening designs/hamlet.txt
-    tmp/opening --time-limit 5m designs/castle.txt
+    tmp/opening --time-limit 5m --memory-limit 8000 designs/castle.txt
 
 This is designs/hamlet.txt, and what it prints. The last columns are the stocks left after each step. A wait is blamed on what was missing on its last tick. If that's a resource whose stock stood full during the wait, the row says "wood storage, wood", and the summary counts those ticks against the storage and only the rest against the resource.
 ```text
@@ -38,15 +38,15 @@ Ticks held up by: wood 99, watchtower unfinished 40, housing 20, food 17, builde
 ```
 A search also writes a line such as "States examined: 114, of which 12 were beaten by another and 22 were too slow." to standard error. If that can't be written, the exit code stays the same.
 
-designs/ also has four full openings, of 8 to 14 kinds. Each is settled in under a tenth of a second on four cores, and in under 5 MB. The work grows very fast with the number of choices, so keep the limits low. After about a minute, or `--time-limit`, it prints the best plan so far and says that it isn't settled. A minute's search can take 4 GB of memory, and five minutes' 10 GB. If memory runs out, it prints no plan.
+designs/ also has four full openings, of 8 to 14 kinds. Each is settled in under a tenth of a second on four cores, and in under 5 MB. The work grows very fast with the number of choices, so keep the limits low. After about a minute, or `--time-limit`, it prints the best plan so far and says that it isn't settled. It does the same if it would need more than 2000 MB of memory, or `--memory-limit`, which is in whole megabytes and at least 100. The headline names the limit to raise. A search may stop short of its memory limit, but not if it fits in half of it, and it never passes the limit by more than a quarter.
 
 | Exit code | Meaning |
 |-|-|
 | 0 | The plan is the fastest. |
 | 1 | No plan meets the goal. |
 | 2 | The design or the command line is wrong, or the output was lost. |
-| 3 | Time ran out with branches still untried. |
-| 102 | Memory ran out, unless the system killed the program first. |
+| 3 | The time limit or the memory limit was reached, with branches still untried. |
+| 102 | The machine ran out of memory below `--memory-limit`, unless the system killed the program first. |
 
 ## Writing a design
 Line breaks and commas are only for the eye, `#` begins a comment, and the order doesn't matter. Numbers are whole, so scale your amounts or your tick to suit.
@@ -78,6 +78,7 @@ A design can have 7 resources, 32 kinds and 127 of each kind. Amounts, total sto
 | quotas, agenda | When each purchase can be made under a deadline, split by when workplaces are built |
 | course | Easier rules that are tried first, with the goal's own purchases on their last tick |
 | sweep, layer | Going through the orders of purchases, on all cores |
+| budget | Counting what a layer stores against the memory that's left |
 | front | Dropping states that another beats in every respect |
 | outlook, obstacles | Ruling out what can't be paid for in time, or can't be done at all |
 | referee, report | Replaying the plan a tick at a time, and printing it |
@@ -97,6 +98,7 @@ A *legal* plan is one that src/rulebook.stet allows. The proofs are about runs t
 - The quotas, the windows and their splits lose no plan. Every legal plan that meets a deadline still does so without its surplus purchases, and then keeps to one of the agendas for that deadline.
 - A search is only complete if every agenda for finishing a tick sooner, or with no plan for finishing at all, has had a sweep that ran out of states without dropping any for lack of room.
 - It prints "Fastest plan" and exits with 0 only for a complete search with a plan, and gives that plan's time. It prints "No plan meets the goal" and exits with 1 only for a plain reason or a complete search with no plan. Any other search exits with 3, unless its output is lost.
+- A search that gives up for lack of memory is never complete, and no other search is put down to the memory limit. The words that name the limit are only tested, and so is that a sweep loses no state when it has to wait for more memory.
 
 **Where the proof of "fastest" stops:** at the single sweep. That a sweep finds a plan whenever its agenda has one is only tested. That rests on buying as early as possible, on which purchases it offers next, on the easier rules, on the bounds in outlook and on dropping beaten states. Of the last, only the comparison of running jobs is proved.
 
@@ -108,4 +110,5 @@ A *legal* plan is one that src/rulebook.stet allows. The proofs are about runs t
 - The answer is compared with a model that tries everything on every tick, and on larger designs with a plain search that has no bounds. Neither shares code with the search. The generated designs have up to seven resources, rival gatherers and shared workplaces, and are shuffled into every lane.
 - Designs that are too large for those are played at random, and no shortcut may rule out the plan that was played. The full openings have to take the same time with their lines in other orders.
 - Each layer of a sweep is compared with buying from one village at a time, and one that's shared among the cores with one that isn't.
+- Peak memory is measured on designs that grow in three different ways. A search with little memory has to give the usual plan or say that it ran out, and one with twice what it needs has to settle.
 - The rulebook is compared with the model. The parser, the leaving out of needless steps, keeping to the time limit, and that a search ends and finds a plan at all are tested too.

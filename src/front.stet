@@ -7,7 +7,7 @@ import ./counts { max_kinds }
 import ./design { Tick, last_tick, max_resources }
 import ./rules { Rules }
 import ./stocks { Stocks }
-import ./village { Job, Snapshot, Totals, Village, is_in_order }
+import ./village { Job, Snapshot, Totals, Village, is_in_order, job_bytes }
 import ./word
 
 // Lanes in which a village has at least as much as any that it beats, so that one comparison of
@@ -20,6 +20,10 @@ const timers = 32 - max_resources
 type Place { key: Int, entry: Size }
 
 type Entry { summary: Summary, snapshot: Snapshot }
+
+// A place counts twice, since sorting takes a copy.
+const entry_bytes = 88
+const place_bytes = 2 * 16
 
 // It's used for one group after another, and keeps its memory.
 pub type Front {
@@ -36,6 +40,12 @@ pub fn Front.clear(edit self) {
   @jobs.clear()
   @places.clear()
   @members.clear()
+}
+
+pub inline fn Front.bytes(self) -> Int {
+  (@entries.size + @members.size) * entry_bytes
+    + @places.size * place_bytes
+    + @jobs.size * job_bytes
 }
 
 // The horizon has to be the same for a whole group, and no earlier than any of its villages.

@@ -1,3 +1,4 @@
+import bytes
 import ./parse
 import ./word { Amount }
 
@@ -95,4 +96,14 @@ test "one unit more of any resource keeps a village" {
 
   front.each_unbeaten(rules, totals, edit village, (_, _, _) => { kept += 1 })
   expect kept == 2
+}
+
+test "what's counted is what things take in memory" {
+  entry = Entry {
+    summary: [0; 32],
+    snapshot: Snapshot { stock: Stocks.empty(), first_job: 0, job_count: 0, now: 0 },
+  }
+
+  expect bytes.memory_size(List.filled(10_000, entry)) is some(size)
+    and size / 10_000 == entry_bytes
 }

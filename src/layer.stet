@@ -3,16 +3,27 @@
 // A layer is split into parts. Each only reads the layer before it, so all cores can work on a
 // layer without locks, and the answer is the same on every run.
 import ./agenda { Urgency }
+import ./budget { Budget, OutOfMemory }
 import ./counts { Counts, KindId }
 import ./course { Course }
 import ./design { Tick }
 import ./front { Front }
 import ./outlook { Dues }
-import ./village { Job, Snapshot, Totals, Village }
+import ./village { Job, Snapshot, Totals, Village, job_bytes }
 
 // A part has at least about this many purchases to try, so that it's worth another core's while.
 const usual_part_work = 1000
 const max_parts = 64
+
+// What each of these takes in memory. A target's includes its entry in the map, and a rank counts
+// twice, since sorting takes a copy.
+const link_bytes = 8
+const rank_bytes = 2 * 4
+const label_bytes = 12
+const snapshot_bytes = 24
+const group_bytes = 120
+const move_bytes = 20
+const target_bytes = 80
 
 // How a state was reached: a state's number in the layer before, and what that one bought.
 pub data Link { parent: u32, kind: u8 }
@@ -43,6 +54,9 @@ type Part {
   first_number: Size = 0,  // States are numbered across their whole layer.
   arrival: Arrival? = none,
   tally: Tally = Tally {},
+  next_target: Size = 0,  // It has yet to make the groups for those from here to `end_target`.
+  end_target: Size = 0,
+  most_scratch_bytes: Int = 0,
   // The rest is scratch space.
   front: Front = Front.new(),
   entered: List<Label> = [],
@@ -98,6 +112,11 @@ pub fn Layer.first_arrival(self) -> Arrival? {
   first
 }
 
+// The memory that it takes to drop all but `width` states, and to number the rest.
+pub fn Layer.bytes_to_finish(self, width: Size) -> Int {
+  if @size() > width { @size() * rank_bytes + width * link_bytes } else { @size() * link_bytes }
+}
+
 // Keeps the states of the highest rank. Of those that tie for last place, the first stay.
 pub fn Layer.drop_worst(edit self, width: Size) {
   var ranks = List<u32>()
@@ -128,27 +147,62 @@ pub fn Layer.number_states(edit self) -> List<Link> {
   links
 }
 
-// Becomes the layer after another.
-pub fn Layer.follow(edit self, course: Course, before: Layer, part_work: Size = usual_part_work) {
-  @list_moves(course, before)
+// Becomes the layer after another. If that takes more than the budget, it fails half made.
+pub fn Layer.follow(
+  edit self,
+  course: Course,
+  before: Layer,
+  edit budget: Budget,
+  part_work: Size = usual_part_work,
+) {
+  // No part is left with groups that it had no memory for.
+  claim if succeeds {
+    every part in @parts { part.is_filled() }
+  }
+
+  @list_moves(course, before, edit budget)
+  @deal_targets(part_work)
+
+  // Each part gets an equal share. Those that need more go on with what the others have left.
+  var unfilled = @parts.size
+  while unfilled > 1 {
+    (share, spent) = (budget.share(unfilled), @parts.sum(part => part.bytes()))
+    @parts.parallel_each((_, edit part) => part.fill(course, before, @targets, @moves, share))
+    budget.spend(@parts.sum(part => part.bytes()) - spent)
+    left = @parts.count(part => not part.is_filled())
+    if left == unfilled { break }
+    unfilled = left
+  }
+
+  // One at a time they may still fit, since a part asks for more than it turns out to need.
+  for edit part in @parts {
+    spent = part.bytes()
+    part.fill(course, before, @targets, @moves, budget)
+    if not part.is_filled() { fail OutOfMemory {} }
+    budget.spend(part.bytes() - spent)
+  }
+}
+
+// Gives each part a run of the targets, with about as much work as the others.
+fn Layer.deal_targets(edit self, part_work: Size) {
   work = @targets.sum(target => target.work)
   part_count = (work / part_work).clamp(1, max_parts)
   while @parts.size < part_count { @parts.push(Part {}) }
   @parts.truncate(part_count)
-  if part_count == 1 { return @parts[0].fill(course, before, @targets, @moves) }
 
-  var bounds: List<Size> = [0], done = 0
-  for i, target in @targets {
-    done += target.work
-    while bounds.size <= done * part_count / work { bounds.push(i + 1) }
+  var end: Size = 0, done = 0
+  for i, edit part in @parts {
+    start = end
+    while done * part_count < (i + 1) * work {
+      done += @targets[end].work
+      end += 1
+    }
+
+    part.start_over(start, end)
   }
-
-  @parts.parallel_each((i, edit part) => {
-    part.fill(course, before, @targets[bounds[i]..bounds[i + 1]], @moves)
-  })
 }
 
-fn Layer.list_moves(edit self, course: Course, before: Layer) {
+fn Layer.list_moves(edit self, course: Course, before: Layer, edit budget: Budget) {
   @moves.clear()
   @targets.clear()
   @target_of.clear()
@@ -174,21 +228,80 @@ fn Layer.list_moves(edit self, course: Course, before: Layer) {
           next,
         })
       })
+
+      if @listed_bytes() > budget.bytes { fail OutOfMemory {} }
     }
   }
+
+  budget.spend(@listed_bytes())
 }
 
-simd fn Part.fill(edit self, course: Course, before: Layer, targets: [Target], moves: [Move]) {
+inline fn Layer.listed_bytes(self) -> Int {
+  @moves.size * move_bytes + @targets.size * target_bytes
+}
+
+fn Part.start_over(edit self, next_target: Size, end_target: Size) {
   @groups.clear()
   @snapshots.clear()
   @labels.clear()
   @jobs.clear()
-  (@arrival, @tally) = (none, Tally {})
-  for target in targets { @add_group(course, before, moves, target.first_move) }
+  (@arrival, @tally, @most_scratch_bytes) = (none, Tally {}, 0)
+  (@next_target, @end_target) = (next_target, end_target)
 }
 
-// Tries each move from each of its group's states, and keeps the results that are worth it.
-inline fn Part.add_group(edit self, course: Course, before: Layer, moves: [Move], first_move: u32) {
+inline fn Part.is_filled(self) -> Bool { @next_target == @end_target }
+
+inline fn Part.bytes(self) -> Int {
+  @groups.size * group_bytes
+    + @labels.size * (label_bytes + snapshot_bytes)
+    + @jobs.size * job_bytes
+    + @most_scratch_bytes
+}
+
+inline fn Part.scratch_bytes(self) -> Int { @front.bytes() + @entered.size * label_bytes }
+
+inline fn Part.clear_scratch(edit self) {
+  @most_scratch_bytes = max(@most_scratch_bytes, @scratch_bytes())
+  @front.clear()
+  @entered.clear()
+}
+
+// Makes as many of its groups as the budget allows. It can go on later with another.
+simd fn Part.fill(
+  edit self,
+  course: Course,
+  before: Layer,
+  targets: [Target],
+  moves: [Move],
+  budget: Budget,
+) {
+  bytes_at_start = @bytes()
+  while not @is_filled() {
+    // Closing a group can take as much again as entering its states did, and only the entering is
+    // sure to fit in the scratch space that's there already.
+    left = budget.bytes - (@bytes() - bytes_at_start) - group_bytes
+    scratch_limit = min(left, (left + @most_scratch_bytes) / 2)
+    tally = @tally
+    if not @add_group(course, before, moves, targets[@next_target].first_move, scratch_limit) {
+      @clear_scratch()
+      @tally = tally
+      return
+    }
+
+    @next_target += 1
+  }
+}
+
+// Tries each move from each of its group's states, and keeps the results that are worth it. Returns
+// false, with no group made, if they take too much scratch space.
+inline fn Part.add_group(
+  edit self,
+  course: Course,
+  before: Layer,
+  moves: [Move],
+  first_move: u32,
+  scratch_limit: Int,
+) -> Bool {
   first = moves[first_move]
   totals = before.parts[first.part].groups[first.group].totals.with_one(course.rules, first.kind)
   var urgency: Urgency? = none, next: u32? = first_move
@@ -215,10 +328,12 @@ inline fn Part.add_group(edit self, course: Course, before: Layer, moves: [Move]
       }
 
       @consider(course, urgency else panic("it was just worked out"), link)
+      if @scratch_bytes() > scratch_limit { return false }
     }
   }
 
   if urgency is some(known) { @close_group(course, totals, known) }
+  true
 }
 
 // Enters the scratch village in the front, unless it's too slow.
@@ -252,8 +367,7 @@ inline fn Part.close_group(edit self, course: Course, totals: Totals, urgency: U
   })
 
   @tally.beaten += @entered.size - (@labels.size - start)
-  @front.clear()
-  @entered.clear()
+  @clear_scratch()
   if @labels.size == start { return }
   @groups.push(Group { totals, urgency, start, end: @labels.size })
   if not urgency.has_bought_enough { return }

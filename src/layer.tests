@@ -1,4 +1,6 @@
+import bytes
 import ./agenda { Agenda }
+import ./budget { unlimited }
 import ./course { Pinning }
 import ./rules { Rules }
 import ./samples { mixed_opening, odd_design, shuffled }
@@ -64,7 +66,8 @@ fn step(
   }
 
   links = layer.number_states()
-  spare.follow(course, layer, work)
+  var budget = unlimited()
+  spare.follow(course, layer, edit budget, work)
   swap(edit layer, edit spare)
   links
 }
@@ -84,6 +87,52 @@ test "a layer that's shared among the cores is the same as one that isn't" (seed
     expect shared.first_arrival() == whole.first_arrival()
     expect shared.tally() == whole.tally()
   }
+}
+
+// Whatever the budget, a part that's held up has to go on from just where it was.
+test "a layer is made as usual within its budget, or not at all" (seed: u64, percent: u8) {
+  design = mixed_opening(seed)
+  fastest = search.search(design, () => false).plan?.finish else return
+  course = Course.new(Rules.new(design), Agenda.new(design, fastest + 2), :no_kinds)
+  work = each(8, 1_000_000)
+  var layer = Layer.at_start(course), usual = Layer.new(), tight = Layer.new()
+  while layer.size() > 0 {
+    if layer.size() > 100 { layer.drop_worst(100) }
+    _ = layer.number_states()
+    var plenty = unlimited()
+    usual.follow(course, layer, edit plenty, work)
+    needed = unlimited().bytes - plenty.bytes
+
+    var budget = Budget { bytes: needed * Int(percent) / 100 }, has_fit = true
+    tight.follow(course, layer, edit budget, work) catch OutOfMemory {} { has_fit = false }
+    if has_fit {
+      expect percent >= 100 or needed == 0
+      expect tight.states() == usual.states() and tight.tally() == usual.tally()
+      expect tight.first_arrival() == usual.first_arrival()
+    } else {
+      expect percent < 200
+    }
+
+    swap(edit layer, edit usual)
+  }
+}
+
+fn bytes_each<T: Owned + Copy>(item: T) -> Int {
+  (bytes.memory_size(List.filled(10_000, item)) else panic("it's plain data")) / 10_000
+}
+
+test "what's counted is what things take in memory" {
+  design = mixed_opening(1)
+  course = Course.new(Rules.new(design), Agenda.new(design, 1000), :no_kinds)
+  var first = Layer.at_start(course), second = Layer.new(), budget = unlimited()
+  second.follow(course, first, edit budget)
+  part = second.parts[0]
+  expect bytes_each(part.labels[0].link) == link_bytes
+  expect bytes_each(part.labels[0]) == label_bytes
+  expect bytes_each(part.snapshots[0]) == snapshot_bytes
+  expect bytes_each(part.groups[0]) == group_bytes
+  expect bytes_each(part.jobs[0]) == job_bytes
+  expect bytes_each(second.moves[0]) == move_bytes
 }
 
 // This is what ties a snapshot to its own group's totals, and a link to its own parent.

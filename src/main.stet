@@ -1,10 +1,12 @@
-// opening [--time-limit 5m] [FILE]
+// opening [--time-limit 5m] [--memory-limit 4000] [FILE]
 //
 // Reads a design, and prints the fastest way to reach its goal.
 import cli
 import io
+import runtime
 import system
 import ./audit
+import ./budget { Budget }
 import ./design { Design }
 import ./layer { Tally }
 import ./obstacles
@@ -14,10 +16,13 @@ import ./report
 import ./rulebook
 import ./search
 
+type Megabytes = Int where it >= 100, "has to be a whole number of megabytes, 100 or more"
+
 // Finds the fastest way to reach the goal of a village-building design.
 data Options {
-  file: cli.File?,            // the design (standard input if there's none)
-  time_limit: Duration = 1m,  // settle for the best plan so far after about this long
+  file: cli.File?,                 // the design (standard input if there's none)
+  time_limit: Duration = 1m,       // settle for the best plan so far after about this long
+  memory_limit: Megabytes = 2000,  // likewise if the search needs more megabytes than this
 }
 
 Options is cli.Cli { file as "FILE" }
@@ -28,8 +33,14 @@ fn read_design(file: cli.File?) -> Design {
     else fail parse.BadDesign { line: none, message: "the design isn't UTF-8" })
 }
 
+// A limit that's too large to count in bytes is as good as none. If the system doesn't say what's
+// in use, as in a test, each round of the search has the whole limit.
+fn memory_left(limit: Megabytes) -> Budget {
+  Budget { bytes: limit.saturating_mul(1_000_000) - (runtime.read(:resident) else 0) }
+}
+
 // Returns what to print, the exit code, and how much work the search did, if there was one.
-fn answer(design: Design, time_limit: Duration) -> (Text, u8, Tally?) {
+fn answer(design: Design, time_limit: Duration, memory_limit: Megabytes) -> (Text, u8, Tally?) {
   claim result.1 is 0 | 1 | 3
 
   // The headline and the exit code agree, and neither says more than the search has shown.
@@ -37,23 +48,26 @@ fn answer(design: Design, time_limit: Duration) -> (Text, u8, Tally?) {
   claim report.says_out_of_reach(result.0) == (result.1 == 1)
   claim if result.1 == 0 {
     last search.search returned outcome
-      and outcome.is_complete
+      and outcome.is_complete()
       and outcome.plan is some(plan)
       and search.leaves_no_branch(design, outcome)
       and rulebook.is_legal(design, plan)
       and audit.admits(design, plan)
-      and report.headline(plan.finish, true).bytes.is_prefix_of(result.0.bytes)
+      and report.headline(plan.finish, none).bytes.is_prefix_of(result.0.bytes)
   }
 
   claim if result.1 == 1 and obstacles.find(design).is_empty() {
     last search.search returned outcome
-      and outcome.is_complete
+      and outcome.is_complete()
       and outcome.plan is none
       and search.leaves_no_branch(design, outcome)
   }
 
   claim if result.1 == 3 {
-    last search.search returned outcome and not outcome.is_complete
+    last search.search returned outcome
+      and not outcome.is_complete()
+      and report.headline(outcome.plan?.finish, outcome.stopped_by).bytes
+        .is_prefix_of(result.0.bytes)
   }
 
   // A timeline is only printed for the plan that was found, and only if that's legal.
@@ -67,18 +81,22 @@ fn answer(design: Design, time_limit: Duration) -> (Text, u8, Tally?) {
   if not reasons.is_empty() { return (report.out_of_reach(reasons), 1, none) }
 
   start = Clock.monotonic()
-  outcome = search.search(design, () => Clock.monotonic() - start >= time_limit)
-  var text = report.headline(outcome.plan?.finish, outcome.is_complete)
+  outcome = search.search(
+    design,
+    () => Clock.monotonic() - start >= time_limit,
+    () => memory_left(memory_limit),
+  )
+  var text = report.headline(outcome.plan?.finish, outcome.stopped_by)
   if outcome.plan is some(plan) {
     played = referee.replay(design, plan) catch _ { panic("the search's plan breaks a rule") }
-    if outcome.is_complete and not audit.admits(design, plan) {
+    if outcome.is_complete() and not audit.admits(design, plan) {
       panic("the search's shortcuts rule out its own plan")
     }
 
     text += "\n{report.timeline(design, played)}"
   }
 
-  exit_code: u8 = if not outcome.is_complete { 3 } else if outcome.plan is none { 1 } else { 0 }
+  exit_code: u8 = if not outcome.is_complete() { 3 } else if outcome.plan is none { 1 } else { 0 }
   (text, exit_code, outcome.tally)
 }
 
@@ -86,7 +104,7 @@ fn complain(message: Str) -> u8 { io.report(2, "opening: {system.unquoted_line(m
 
 fn main() -> u8 {
   // Unless the output is lost, it prints the answer and nothing else, and exits with its code.
-  claim every answer(_, _) returned reply {
+  claim every answer(_, _, _) returned reply {
     if io.with_stdout failed _ {
       result == 2
     } else {
@@ -96,7 +114,7 @@ fn main() -> u8 {
 
   // It answers whenever it can read a design, and for the design that it read.
   claim answer called or cli.read failed _ or (read_design failed _ and result == 2)
-  claim before answer(asked, _) { last read_design returned given and identical(given, asked) }
+  claim before answer(asked, _, _) { last read_design returned given and identical(given, asked) }
 
   options = cli.read<Options>("opening") catch e { return cli.report(e) }
   design = read_design(options.file) catch e {
@@ -107,7 +125,7 @@ fn main() -> u8 {
     }
   }
 
-  (text, exit_code, tally) = answer(design, options.time_limit)
+  (text, exit_code, tally) = answer(design, options.time_limit, options.memory_limit)
   io.with_stdout(add => add(text)) catch e {
     return complain("the output is incomplete: {e.text()}")
   }

@@ -209,7 +209,8 @@ test "a search that runs out of time settles nothing" with scenarios {
 // A second passes at each reading, so this doesn't depend on the machine's speed.
 test "a search stops as soon as it sees that its time is up" with Clock = FakeClock { step: 1000 } {
   seconds = each(1, 5, 30)
-  (text, exit_code, _) = answer(parse.design(castle.utf8_lossy()), Duration.from_seconds(seconds))
+  (text, exit_code, _) =
+    answer(parse.design(castle.utf8_lossy()), Duration.from_seconds(seconds), 2000)
   expect exit_code == 3 and text.contains("raise --time-limit")
 
   // One reading starts the clock, and the search may ask again as it winds up.
@@ -217,8 +218,33 @@ test "a search stops as soon as it sees that its time is up" with Clock = FakeCl
 }
 
 test "a plan isn't called fastest while branches are left" {
-  expect report.headline(5, is_complete: false)
+  expect report.headline(5, stopped_by: :time)
     == "Best plan found: 5 ticks. Some branches weren't tried, so raise --time-limit to settle it.\n"
+  expect report.headline(5, stopped_by: :memory)
+    == "Best plan found: 5 ticks. Some branches weren't tried, so raise --memory-limit to settle it.\n"
+  expect report.headline(none, stopped_by: :memory)
+    == "No plan was found. Some branches weren't tried, so raise --memory-limit to settle it.\n"
+}
+
+test "a memory limit that isn't reached changes nothing" with scenarios {
+  with_tool(() => {
+    expect run_command("--memory-limit {each(100, Int.max_value())} hamlet")
+      == run_command("hamlet")
+    run = run_command(
+      "--memory-limit 100 --time-limit 0s",
+      input: "building hut limit 1 time 5 goal 1 hut",
+    )
+    expect run.exit_code == 3 and run.stderr.starts_with("States examined: ")
+    expect run.stdout
+      == "No plan was found. Some branches weren't tried, so raise --time-limit to settle it.\n"
+  })
+}
+
+test "a memory limit has to be a whole number of 100 or more" with scenarios {
+  with_tool(() => {
+    run = run_command("--memory-limit {each("99", "0", "-200", "100.5", "200M", "lots")} hamlet")
+    expect run.exit_code == 2 and run.stdout == "" and run.stderr.contains("--memory-limit")
+  })
 }
 
 test "a goal that's out of reach exits with 1" with scenarios {

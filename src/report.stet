@@ -3,24 +3,29 @@ import unicode { Align }
 import ./design { Design, last_tick }
 import ./layer { Tally }
 import ./referee { Entry, Lack, Timeline }
+import ./search { Limit }
 
 pub spec fn says_fastest(text: [u8]) -> Bool { "Fastest".bytes.is_prefix_of(text) }
 pub spec fn says_out_of_reach(text: [u8]) -> Bool { "No plan meets".bytes.is_prefix_of(text) }
 
-pub fn headline(finish: Int?, is_complete: Bool) -> Text {
+pub fn headline(finish: Int?, stopped_by: Limit?) -> Text {
+  spec is_complete = stopped_by is none
   claim says_fastest(result) == (is_complete and finish is not none)
   claim says_out_of_reach(result) == (is_complete and finish is none)
   claim if is_complete and finish is some(ticks) {
     "Fastest plan: {ticks.with_noun("tick", "ticks")}.".bytes.is_prefix_of(result.bytes)
   }
 
-  untried = "Some branches weren't tried, so raise --time-limit to settle it."
-  match (finish.map(ticks => ticks.with_noun("tick", "ticks")), is_complete) {
-    (some(time), true) => "Fastest plan: {time}. Every other branch was ruled out.\n"
-    (some(time), false) => "Best plan found: {time}. {untried}\n"
-    (none, true) => "No plan meets the goal within {last_tick.with_commas()} ticks.\n"
-    (none, false) => "No plan was found. {untried}\n"
+  match (finish.map(ticks => ticks.with_noun("tick", "ticks")), stopped_by) {
+    (some(time), none) => "Fastest plan: {time}. Every other branch was ruled out.\n"
+    (some(time), some(limit)) => "Best plan found: {time}. {untried(limit)}\n"
+    (none, none) => "No plan meets the goal within {last_tick.with_commas()} ticks.\n"
+    (none, some(limit)) => "No plan was found. {untried(limit)}\n"
   }
+}
+
+fn untried(limit: Limit) -> Text {
+  "Some branches weren't tried, so raise --{limit.name}-limit to settle it."
 }
 
 pub fn out_of_reach(reasons: [Text]) -> Text {

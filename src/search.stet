@@ -1,4 +1,5 @@
 // Finds the fastest plan, by asking again and again whether one meets a deadline.
+import ./budget { Budget, unlimited }
 import ./counts { KindId }
 import ./design { Design, Plan, last_tick }
 import ./layer { Tally }
@@ -13,9 +14,12 @@ const first_width = 4
 const widening = 8
 const max_scouting_width = 32
 
-// `is_complete` says that no branch was left untried, so there's no faster plan, or with no plan,
-// none at all.
-pub data Outcome { plan: Plan?, is_complete: Bool, tally: Tally, sweeps: ProofOnly<List<Sweep>> }
+pub type Limit = time | memory
+
+pub data Outcome { plan: Plan?, stopped_by: Limit?, tally: Tally, sweeps: ProofOnly<List<Sweep>> }
+
+// No branch was left untried, so there's no faster plan, or with no plan, none at all.
+pub fn Outcome.is_complete(self) -> Bool { @stopped_by is none }
 
 // Any plan that finished a tick sooner, or with no plan, any at all, would be within the agenda of
 // a sweep that ran out of states. So it could only exist if that sweep had missed it.
@@ -38,53 +42,61 @@ type Search {
   design: read Design,
   rules: read Rules,
   best: Plan?,
-  is_tidy: Bool = true,  // If not, time ran out while the best plan was being tidied.
-  floor: Int = 0,        // Guesses below this have come to nothing.
+  stopped_by: Limit? = none,  // the first that it has run into
+  floor: Int = 0,             // Guesses below this have come to nothing.
   tally: Tally = Tally {},
 }
 
 // Tries to beat the best plan with ever wider sweeps, until they have room for every state. The
 // narrow ones aren't wasted, since the faster the plan that they find, the more the next can rule
 // out.
-pub fn search(design: Design, should_stop: fn() -> Bool) -> Outcome {
-  claim result.is_complete == (last Trial.run returned :ruled_out)
-  claim if result.is_complete { leaves_no_branch(design, result) }
+pub fn search(
+  design: Design,
+  should_stop: fn() -> Bool,
+  memory_left: fn() -> Budget = unlimited,
+) -> Outcome {
+  claim result.is_complete() == (last Trial.run returned :ruled_out)
+  claim if result.is_complete() { leaves_no_branch(design, result) }
+  claim (result.stopped_by == :memory) == (Trial.run returned :out_of_memory(_))
 
   rules = Rules.new(design)
   var progress = Search { design, rules, best: village.schedule(rules, [], last_tick) }
   var width: Width = first_width
-  _ = progress.scout(width, should_stop)
+  _ = progress.scout(width, should_stop, memory_left)
   var trial = Trial.new(design, rules, progress.deadline(), :everything)
-  loop {
+
+  // Once it has been stopped, its plan may have steps to spare, and is never called fastest.
+  while progress.stopped_by is none {
     invariant cover_every_plan(trial.agendas, design, progress.deadline())
+    invariant (progress.stopped_by == :memory) == (Trial.run returned :out_of_memory(_))
+    invariant progress.stopped_by is none or not (last Trial.run returned :ruled_out)
 
-    // A plan that may have steps to spare is never called fastest.
-    verdict: Verdict = if progress.is_tidy {
-      trial.run(width, edit progress.tally, should_stop)
-    } else {
-      :stopped
-    }
-
+    verdict = trial.run(width, edit progress.tally, should_stop, memory_left)
     var has_improved = true
     if verdict is :found(plan) {
       progress.adopt(plan, should_stop)
       width = max(first_width, width / widening)
     } else if verdict is :trimmed and Width.of(widening * width) is some(wider) {
       width = wider
-      has_improved = width <= max_scouting_width and progress.scout(width, should_stop)
+      has_improved = width <= max_scouting_width and progress.scout(width, should_stop, memory_left)
+    } else if verdict is :out_of_memory(plan) {
+      progress.run_out_of_memory(plan, should_stop)
+      break
     } else {
-      is_complete = verdict is :ruled_out
-      return Outcome {
-        plan: progress.best,
-        is_complete,
-        tally: progress.tally,
-        sweeps: trial.spent_sweeps,
-      }
+      if verdict is not :ruled_out { progress.stopped_by = :time }
+      break
     }
 
     if has_improved {
       trial = Trial.new(design, rules, progress.deadline(), :everything)
     }
+  }
+
+  Outcome {
+    plan: progress.best,
+    stopped_by: progress.stopped_by,
+    tally: progress.tally,
+    sweeps: trial.spent_sweeps,
   }
 }
 
@@ -96,14 +108,25 @@ fn Search.deadline(self) -> Int {
 // A sweep finds a plan that meets its deadline, and seldom a much faster one. So this guesses at
 // tighter deadlines: upward until there's a plan, and then by bisection. Returns whether it found a
 // faster plan.
-fn Search.scout(edit self, width: Width, should_stop: fn() -> Bool) -> Bool {
+fn Search.scout(
+  edit self,
+  width: Width,
+  should_stop: fn() -> Bool,
+  memory_left: fn() -> Budget,
+) -> Bool {
+  proved require @stopped_by is none
   claim result or @best == old @best
+  claim (@stopped_by == :memory) == (Trial.run returned :out_of_memory(_))
+  claim @stopped_by is none or not (last Trial.run returned :ruled_out)
 
   var low = @floor, has_improved = false
-  while @is_tidy and low < @deadline() and not should_stop() {
+  while @stopped_by is none and low < @deadline() and not should_stop() {
+    invariant (@stopped_by == :memory) == (Trial.run returned :out_of_memory(_))
+    invariant @stopped_by is none or not (last Trial.run returned :ruled_out)
+
     guess = min(low + low / 4, (low + @deadline()) / 2)
     var trial = Trial.new(@design, @rules, guess, :glance)
-    match trial.run(width, edit @tally, should_stop) {
+    match trial.run(width, edit @tally, should_stop, memory_left) {
       :found(plan) => {
         @adopt(plan, should_stop)
         has_improved = true
@@ -111,6 +134,10 @@ fn Search.scout(edit self, width: Width, should_stop: fn() -> Bool) -> Bool {
       :ruled_out | :missed => (@floor, low) = (guess + 1, guess + 1)
       :trimmed => low = guess + 1
       :stopped => break
+      :out_of_memory(plan) => {
+        @run_out_of_memory(plan, should_stop)
+        has_improved |= plan is not none
+      }
     }
   }
 
@@ -118,7 +145,22 @@ fn Search.scout(edit self, width: Width, should_stop: fn() -> Bool) -> Bool {
 }
 
 fn Search.adopt(edit self, plan: Plan, should_stop: fn() -> Bool) {
-  (@best, @is_tidy) = tidy(@rules, plan, should_stop)
+  claim @best is some(kept) and kept.finish <= plan.finish
+  claim @stopped_by == old @stopped_by or @stopped_by == :time
+
+  (tidied, is_tidy) = tidy(@rules, plan, should_stop)
+  @best = tidied
+  if not is_tidy { @stopped_by = :time }
+}
+
+// Tidying takes next to no memory, so a plan from the last round can still be kept.
+fn Search.run_out_of_memory(edit self, found: Plan?, should_stop: fn() -> Bool) {
+  claim if found is some(plan) { @best is some(kept) and kept.finish <= plan.finish }
+  claim @stopped_by == :memory
+  claim if found is none { @best == old @best }
+
+  if found is some(plan) { @adopt(plan, should_stop) }
+  @stopped_by = :memory
 }
 
 // A sweep's plan may buy things that make no difference, which would mislead the designer. Each is

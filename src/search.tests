@@ -10,8 +10,8 @@ import ./samples {
 fn plan_for(text: Str) -> Plan? { search(parse.design(text), () => false).plan }
 
 fn expect_finish(design: Design, fastest: Int?) {
-  Outcome { plan, is_complete, .. } = search(design, () => false)
-  expect is_complete
+  Outcome { plan, stopped_by, .. } = search(design, () => false)
+  expect stopped_by is none
   expect plan?.finish == fastest
   if plan is some(found) { _ = referee.replay(design, found) }
 }
@@ -50,7 +50,7 @@ test "a search that's cut short only says it's complete if it's right" (seed: u6
     left < 0
   })
 
-  if hurried.is_complete { expect hurried.plan?.finish == fastest }
+  if hurried.is_complete() { expect hurried.plan?.finish == fastest }
   if hurried.plan is some(found) {
     _ = referee.replay(design, found)
     expect fastest is some(least) and least <= found.finish
@@ -74,7 +74,7 @@ fn expect_stops_safely(design: Design, most_stops: Size, seed: u64) {
       left < 0
     })
 
-    if hurried.is_complete { expect hurried.plan == unhurried.plan }
+    if hurried.is_complete() { expect hurried.plan == unhurried.plan }
     if hurried.plan is some(found) { _ = referee.replay(design, found) }
   }
 }
@@ -88,6 +88,62 @@ test "even if it's stopped while it tidies its last plan" {
   expect_stops_safely(small_opening(16_383), 1000, 0)
 }
 
+// A budget of a few kilobytes holds up parts and leads just as megabytes do in a large search.
+test "with any memory, a search is the same as usual or says that it ran out" (
+  seed: u64,
+  scale: u8,
+) {
+  set_time_limit(120s)
+  design = each(small_opening(seed), mixed_opening(seed))
+  usual = search(design, () => false)
+  tight = search(design, () => false, () => Budget { bytes: 4 * Int(scale) * Int(scale) })
+  if tight.is_complete() {
+    expect tight.plan == usual.plan and tight.tally == usual.tally
+  } else {
+    expect tight.stopped_by == :memory
+    if tight.plan is some(found) { _ = referee.replay(design, found) }
+  }
+}
+
+test "wherever memory runs out, the search stops there and keeps its best plan" {
+  design = parse.design("""
+    worker builder start 1 limit 1
+    building hut  limit 2 time 3 uses builder
+    building wall limit 2 time 5 uses builder
+    building gate limit 1 time 7 uses builder
+    goal 2 hut, 2 wall, 1 gate
+    """)
+  var questions = 0
+  usual = search(
+    design,
+    () => false,
+    () => {
+      questions += 1
+      unlimited()
+    },
+  )
+
+  var best = Int.max_value()
+  for allowed in 0..questions {
+    var left = allowed
+    cut = search(
+      design,
+      () => false,
+      () => {
+        left -= 1
+        if left < 0 { Budget { bytes: 0 } } else { unlimited() }
+      },
+    )
+
+    expect cut.stopped_by == :memory
+    finish = cut.plan?.finish else Int.max_value()
+    expect finish <= best
+    best = finish
+  }
+
+  expect best == usual.plan?.finish
+}
+
 // The first few dozen guesses are too early to leave anything to sweep.
 test "a search can be stopped between guesses" {
   var left = 9
@@ -96,7 +152,7 @@ test "a search can be stopped between guesses" {
     left < 0
   })
 
-  expect not hurried.is_complete and hurried.tally.examined == 0
+  expect not hurried.is_complete() and hurried.tally.examined == 0
 }
 
 test "steps that make no difference are left out" {

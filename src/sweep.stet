@@ -3,6 +3,7 @@
 // Nothing has upkeep, so a purchase is never better for being put off. A plan is therefore just an
 // order, with each purchase made as early as its window allows.
 import ./agenda { Agenda }
+import ./budget { Budget }
 import ./counts { KindId }
 import ./course { Course, Pinning }
 import ./layer { Layer, Link, Tally }
@@ -41,28 +42,42 @@ pub fn Sweep.new(take rules: Rules, take agenda: Agenda, pinning: Pinning, width
 // How many purchases its states have made.
 pub fn Sweep.depth(self) -> Size { @history.size }
 
-// Goes on to the next layer, or returns how the sweep has ended.
-pub fn Sweep.step(edit self, edit tally: Tally) -> Ending? {
+// Goes on to the next layer, or returns how the sweep has ended. If that takes more than the
+// budget, it fails, and can be tried again.
+pub fn Sweep.step(edit self, edit tally: Tally, edit budget: Budget) -> Ending? {
   // Once a state has been dropped for lack of room, the sweep can't rule anything out.
   claim @has_trimmed == (old @has_trimmed or Layer.drop_worst called)
-  claim if result is some(:ruled_out) { not @has_trimmed and @has_ruled_out() }
+  claim if succeeds and result is some(:ruled_out) { not @has_trimmed and @has_ruled_out() }
   claim @agenda == old @agenda
 
-  @layer.add_tally_to(edit tally)
-  if @layer.first_arrival() is some(arrival) { return :arrived(@order_of(arrival.link)) }
-  if @layer.size() == 0 {
-    return if @has_trimmed { :trimmed } else { :ruled_out }
+  // A layer that ran out of memory is never taken for a whole one.
+  claim if Layer.follow failed _ { fails }
+  claim if fails { @history == old @history and tally == old tally }
+
+  ending = @ending()
+  if ending is not none {
+    @layer.add_tally_to(edit tally)
+    return ending
   }
 
+  budget.spend(@layer.bytes_to_finish(@width))
   if @layer.size() > @width {
     @layer.drop_worst(@width)
     @has_trimmed = true
   }
 
-  @history.push(@layer.number_states())
-  @spare_layer.follow(@course, @layer)
+  links = @layer.number_states()
+  @spare_layer.follow(@course, @layer, edit budget)
+  @layer.add_tally_to(edit tally)
+  @history.push(links)
   swap(edit @layer, edit @spare_layer)
   none
+}
+
+fn Sweep.ending(self) -> Ending? {
+  if @layer.first_arrival() is some(arrival) { return :arrived(@order_of(arrival.link)) }
+  if @layer.size() > 0 { return none }
+  if @has_trimmed { :trimmed } else { :ruled_out }
 }
 
 // Follows the links back from a state in the current layer.

@@ -1,5 +1,6 @@
 // Settles whether any plan meets a deadline.
 import ./agenda { Agenda, Impossible, is_allowed }
+import ./budget { Budget, OutOfMemory, unlimited }
 import ./course { Pinning }
 import ./design { Design, Plan, Tick }
 import ./layer { Tally }
@@ -35,6 +36,7 @@ pub type Verdict =
   | missed   // A glance ruled out all that it looked at.
   | trimmed  // It needs wider sweeps.
   | stopped
+  | out_of_memory(Plan?)  // Another sweep may have found a plan in the same round.
 
 // An agenda that hasn't been ruled out.
 type Lead {
@@ -165,7 +167,14 @@ pub fn agendas_for(design: Design, deadline: Int, scope: Scope) -> List<Agenda> 
 }
 
 // After :trimmed it can be run again, and only sweeps what's left.
-pub fn Trial.run(edit self, width: Width, edit tally: Tally, should_stop: fn() -> Bool) -> Verdict {
+pub fn Trial.run(
+  edit self,
+  width: Width,
+  edit tally: Tally,
+  should_stop: fn() -> Bool,
+  memory_left: fn() -> Budget = unlimited,
+) -> Verdict {
+  claim (result is :out_of_memory(_)) == (play_round returned false)
   claim if result is :ruled_out {
     @scope == :everything and @leads.is_empty() and @trimmed_leads.is_empty()
   }
@@ -180,7 +189,7 @@ pub fn Trial.run(edit self, width: Width, edit tally: Tally, should_stop: fn() -
   while not @leads.is_empty() {
     if should_stop() { return :stopped }
     size = min(@leads.size, (batch_width / width).clamp(1, batch_size))
-    @leads[..size].parallel_each((_, edit lead) => lead.follow(@rules, width))
+    has_memory = play_round(edit @leads[..size], @rules, width, memory_left)
 
     var fastest: Plan? = none
     for i in reverse 0..size {
@@ -193,10 +202,11 @@ pub fn Trial.run(edit self, width: Width, edit tally: Tally, should_stop: fn() -
             proof_only(@spent_sweeps + if spent is some(sweep) { [sweep] } else { [] })
           _ = @leads.remove(i)
         }
-        :missed | :trimmed | :stopped => @trimmed_leads.push(@leads.remove(i))
+        :missed | :trimmed | :stopped | :out_of_memory(_) => @trimmed_leads.push(@leads.remove(i))
       }
     }
 
+    if not has_memory { return :out_of_memory(fastest) }
     if fastest is some(plan) { return :found(plan) }
   }
 
@@ -209,23 +219,47 @@ pub fn Trial.run(edit self, width: Width, edit tally: Tally, should_stop: fn() -
   }
 }
 
-fn Lead.is_round_over(self) -> Bool {
-  @tally.examined * max((@sweep?.depth() else 0) / usual_depth, 1) >= states_per_round
+// Returns false if memory runs out. Otherwise each lead gets just as far as it would with no limit.
+fn play_round(edit leads: [Lead], rules: Rules, width: Width, memory_left: fn() -> Budget) -> Bool {
+  claim leads.size == old leads.size
+    and every i, lead in leads { lead.agenda == (old leads)[i].agenda }
+
+  if leads.size > 1 {
+    share = memory_left().share(leads.size)
+    leads.parallel_each((_, edit lead) => { _ = lead.follow(rules, width, share) })
+  }
+
+  // Any lead that needed more than its share goes on alone, with all that's left.
+  for edit lead in leads {
+    while not lead.is_round_over() {
+      if not lead.follow(rules, width, memory_left()) { return false }
+    }
+  }
+
+  true
 }
 
-// Sweeps for one round, or until there's a verdict.
-fn Lead.follow(edit self, rules: Rules, width: Width) {
+fn Lead.is_round_over(self) -> Bool {
+  @verdict is not none
+    or @tally.examined * max((@sweep?.depth() else 0) / usual_depth, 1) >= states_per_round
+}
+
+// Sweeps until its round is over or its allowance is spent. Returns whether it made any step.
+fn Lead.follow(edit self, rules: Rules, width: Width, allowance: Budget) -> Bool {
   claim if old @verdict is none and @verdict is some(:ruled_out) {
     last Sweep.step returned some(:ruled_out)
   }
 
   claim @agenda == old @agenda
 
-  while @verdict is none and not @is_round_over() {
+  var budget = allowance, has_stepped = false
+  while not @is_round_over() {
     if @sweep is none { @sweep = Sweep.new(rules, @agenda, @pinning, width) }
 
     edit sweep = @sweep else panic("it was just made")
-    ending = sweep.step(edit @tally) else continue
+    step = sweep.step(edit @tally, edit budget) catch OutOfMemory {} { break }
+    has_stepped = true
+    ending = step else continue
     if ending is not :ruled_out { @sweep = none }
     match ending {
       :ruled_out => @verdict = :ruled_out
@@ -238,4 +272,6 @@ fn Lead.follow(edit self, rules: Rules, width: Width) {
       }
     }
   }
+
+  has_stepped
 }

@@ -52,7 +52,7 @@ test "a narrow sweep only rules out a deadline that can't be met" (
       and plan.finish <= deadline
     :ruled_out => expect fastest is none
     :trimmed => {}
-    :missed | :stopped => panic("it covers everything, and nothing stopped it")
+    :missed | :stopped | :out_of_memory(_) => panic("it covers everything, and nothing stopped it")
   }
 }
 
@@ -99,6 +99,25 @@ test "a glance rules nothing out" {
   rules = Rules.new(design)
   var trial = Trial.new(design, rules, 4, :glance), tally = Tally {}
   expect trial.run(1000, edit tally, () => false) == :missed
+}
+
+test "a plan isn't lost if another sweep runs out of memory in the same round" {
+  var kept = 0
+  for seed in 0..20 {
+    design = mixed_opening(u64(seed))
+    rules = Rules.new(design)
+    for share in 1..40 {
+      var trial = Trial.new(design, rules, 200, :everything), tally = Tally {}, bytes = 4000 * share
+      outcome =
+        trial.run(4, edit tally, () => false, () => Budget { bytes: replace(edit bytes, 0) })
+      if outcome is :out_of_memory(some(plan)) {
+        _ = referee.replay(design, plan)
+        kept += 1
+      }
+    }
+  }
+
+  expect kept > 0
 }
 
 test "a trial that's stopped or trimmed loses nothing when it's run again" (seed: u64, rounds: u8) {

@@ -6,6 +6,8 @@ import ./stocks { Stocks, amount, is_short_after }
 
 pub data Job { kind: u8, finish: u16 }
 
+pub const job_bytes = 4
+
 // What a village would have if all that it has begun were finished.
 pub data Totals { begun: Counts, income: Stocks, storage: Stocks }
 
