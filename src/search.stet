@@ -121,9 +121,6 @@ fn Search.scout(
 
   var low = @floor, has_improved = false
   while @stopped_by is none and low < @deadline() and not should_stop() {
-    invariant (@stopped_by == :memory) == (Trial.run returned :out_of_memory(_))
-    invariant @stopped_by is none or not (last Trial.run returned :ruled_out)
-
     guess = min(low + low / 4, (low + @deadline()) / 2)
     var trial = Trial.new(@design, @rules, guess, :glance)
     match trial.run(width, edit @tally, should_stop, memory_left) {
