@@ -240,6 +240,10 @@ test "a memory limit that isn't reached changes nothing" with scenarios {
   })
 }
 
+test "the limits are a minute and 2000 megabytes by default" {
+  expect Options { file: none }.time_limit == 1m and Options { file: none }.memory_limit == 2000
+}
+
 test "a memory limit has to be a whole number of 100 or more" with scenarios {
   with_tool(() => {
     run = run_command("--memory-limit {each("99", "0", "-200", "100.5", "200M", "lots")} hamlet")
