@@ -1,7 +1,7 @@
 # Notes
 
 ## Open questions
-- **Should the memory limit cover reading the design?** The text is read whole before the search begins, so a file of tens of megabytes could pass the limit by itself. A real design is a few kilobytes, and no size of file is refused.
+None.
 
 ## Rules that must always hold
 1. No plan spends what it doesn't have.
@@ -9,7 +9,9 @@
 3. A full stock stays full, and never spills into the neighboring field.
 4. A plan is called fastest, or a goal out of reach, only when every remaining branch has been ruled out. So a search that the time limit or the memory limit cuts short says neither.
 5. What the timeline blames for a wait really was still missing on the tick before that step. The one exception is a missing resource's storage, which is blamed only for ticks on which that stock really stood full.
-6. A search's peak resident memory never passes `--memory-limit` by more than a quarter. One that fits in half of the limit isn't stopped by it.
+6. A run's peak resident memory never passes `--memory-limit` by more than a quarter, apart from reading its files. One that fits in half of the limit isn't stopped by it.
+7. With `--order`, a printed plan begins with exactly the listed steps, less those dropped, and breaks no rule of the game.
+8. "At best", the fastest time, each loss and "No plan meets" are given only when every branch behind them was ruled out. The losses add up to the gap between the two times.
 
 ## Other rules
 - There is no upkeep. With it, putting off a purchase could pay, and jumping to the next affordable action could miss the fastest plan.
@@ -20,9 +22,16 @@
 - A wait runs from the last earlier tick with a step, or 0, to the tick before its own step. A stock stands full on a tick if it equals its storage once that tick's jobs have finished and its purchases are made, even if both are 0.
 - In the summary, equal totals are in the order in which the rows first name them.
 - Steps on one tick share a wait, whose length is on the first of their rows. Each shows its own causes, and the summary counts each cause once.
-- Of equally fast plans, the same one is printed on every run that finishes, whatever its limits. Which one that is may change with the search's design. It has no step that could be left out without slowing it, and the steps on one tick are in the order of the design.
+- Of equally fast plans, the same one is printed on every run that finishes, whatever its limits. Which one that is may change with the search's design. It has no step that could be left out without slowing it, and the steps on one tick are in the order of the design. With `--order`, that holds for the added steps, and the listed ones stay as listed.
 - The time limit isn't checked within a layer of the search, so a very wide search can run over it. A tenth or so is acceptable.
 - A megabyte is 1,000,000 bytes. A `--memory-limit` that doesn't fit in 63 bits is refused.
 - The memory limit is held against what the system says is in use, so just where it stops a search can vary between runs.
 - If time runs out while needless steps are being left out of a plan, it's printed with those that remain, and isn't called fastest.
 - If a check on the search's own plan fails, the program panics with exit code 101 and prints no plan, since a wrong verdict would mislead the designer.
+- A mistake in an order is refused before anything is said about the goal, even if it's in a step that would be dropped.
+- A listed step is made even if it wouldn't be finished by tick 32,767. One that's still waiting then is blamed as if it were made on the next tick.
+- A step that could never be made is dropped like any other, if the goal is met while it waits.
+- "The goal is met before step 9" follows every timeline that it applies to, even if a limit cut the run short. Added steps may then meet the goal sooner still.
+- If an order leaves no way to the goal, but a limit stops the run before it finds the step to blame, the answer is "No plan was found".
+- Losses and step numbers are written without commas, like the other totals.
+- With `--order`, "States examined" adds up all of the run's searches.

@@ -38,7 +38,7 @@ Ticks held up by: wood 99, watchtower unfinished 40, housing 20, food 17, builde
 ```
 A search also writes a line such as "States examined: 114, of which 12 were beaten by another and 22 were too slow." to standard error. If that can't be written, the exit code stays the same.
 
-designs/ also has four full openings, of 8 to 14 kinds. Each is settled in under a tenth of a second on four cores, and in under 5 MB. The work grows very fast with the number of choices, so keep the limits low. After about a minute, or `--time-limit`, it prints the best plan so far and says that it isn't settled. It does the same if it would need more than 2000 MB of memory, or `--memory-limit`, which is in whole megabytes and at least 100. The headline names the limit to raise. A search may stop short of its memory limit, but not if it fits in half of it, and it never passes the limit by more than a quarter.
+designs/ also has four full openings, of 8 to 14 kinds. Each is settled in under a tenth of a second on four cores, and in under 5 MB. The work grows very fast with the number of choices, so keep the limits low. After about a minute, or `--time-limit`, it prints the best plan so far and says that it isn't settled. It does the same if it would need more than 2000 MB of memory, or `--memory-limit`, which is in whole megabytes and at least 100. The headline names the limit to raise. A search may stop short of its memory limit, but not if it fits in half of it, and it never passes the limit by more than a quarter. The memory limit doesn't cover reading a file, which is read whole, whatever its size.
 
 | Exit code | Meaning |
 |-|-|
