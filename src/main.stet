@@ -30,7 +30,7 @@ Options is cli.Cli { file as "FILE" }
 fn read_design(file: cli.File?) -> Design {
   bytes = io.reader_or_stdin(file?.path()).read_all()
   parse.design(bytes.utf8()
-    else fail parse.BadDesign { line: none, message: "the design isn't UTF-8" })
+    else fail parse.BadInput { line: none, message: "the design isn't UTF-8" })
 }
 
 // A limit that's too large to count in bytes is as good as none. If the system doesn't say what's
@@ -120,7 +120,7 @@ fn main() -> u8 {
   design = read_design(options.file) catch e {
     return match e {
       io.Error(error) => complain("{error}")
-      parse.BadDesign(bad) =>
+      parse.BadInput(bad) =>
         complain(if bad.line is some(line) { "line {line}: {bad.message}" } else { bad.message })
     }
   }

@@ -1,10 +1,11 @@
-// Reads a design. It's a run of words, so lines, indents and commas are only for the eye.
-import ./counts { max_count, max_kinds }
+// Reads a design or an order. Each is a run of words, so lines, indents and commas are only for the
+// eye.
+import ./counts { KindId, max_count, max_kinds }
 import ./design { Design, Goal, Kind, Resource, last_tick, max_resources }
 import ./rulebook
 import ./word { max_amount }
 
-pub data BadDesign { line: Int?, message: Text }
+pub data BadInput { line: Int?, message: Text }
 
 const headings: List<Text> = ["resource", "building", "worker", "goal"]
 const resource_properties: List<Text> = ["start", "cap"]
@@ -41,14 +42,52 @@ pub fn design(text: Str) -> Design {
   design
 }
 
-fn Parser.new(text: Str) -> Parser {
+// Reads a list such as "house, 2 farmer", and returns the kind of each step.
+pub fn order(design: Design, text: Str) -> List<KindId> {
+  kind_names = design.kinds.map(kind => kind.name)
+  var parser = Parser { tokens: tokens_of(text), at: 0, resource_names: [], kind_names }
+  var steps = List<KindId>()
+  while parser.peek() is not none {
+    count = parser.count()
+    id = parser.kind_named()
+    kind = design.kinds[id]
+    room = kind.limit - kind.start
+    if count > room - steps.count(step => step == id) {
+      fail parser.tokens[parser.at - 1].error(
+        "too many of '{kind.name}': its limit of {kind.limit} leaves room for {room}"
+      )
+    }
+
+    steps.grow_by(count, id)
+  }
+
+  steps
+}
+
+// Reads the count before a name in an order, which may be left out.
+fn Parser.count(edit self) -> Int {
+  if not @tokens[@at].is_number() { return 1 }
+  count = @next("a count")
+  if not (@peek() is some(name) and not name.is_number()) {
+    fail count.error("the count '{count.text}' has no name")
+  }
+
+  if count.text.to_int() is some(n) and n > 0 { return n }
+  fail count.unexpected("a count of {@tokens[@at].text} from 1 to {max_count}")
+}
+
+fn tokens_of(text: Str) -> List<Token> {
   var tokens = List<Token>()
   for index, line in text.trim_prefix("\u{feff}").lines() {
     spaced = line.cut('#').0.replace(",", " ")
     for word in spaced.words() { tokens.push(Token { text: word, line: index + 1 }) }
   }
 
-  var parser = Parser { tokens, at: 0, resource_names: [], kind_names: [] }
+  tokens
+}
+
+fn Parser.new(text: Str) -> Parser {
+  var parser = Parser { tokens: tokens_of(text), at: 0, resource_names: [], kind_names: [] }
   while parser.peek() is not none {
     match parser.next("a word").text {
       "resource" => parser.resource_names.push(parser.new_name())
@@ -201,13 +240,13 @@ fn Parser.next(edit self, expected: Str) -> Token {
 
 fn Token.is_number(self) -> Bool { @text[0] is '0'..='9' | '-' | '+' }
 
-fn Token.error(self, message: Str) -> BadDesign { BadDesign { line: @line, message } }
+fn Token.error(self, message: Str) -> BadInput { BadInput { line: @line, message } }
 
-fn Token.unexpected(self, expected: Str) -> BadDesign {
+fn Token.unexpected(self, expected: Str) -> BadInput {
   @error("expected {expected}, but found '{@text}'")
 }
 
-fn whole_file_error(message: Str) -> BadDesign { BadDesign { line: none, message } }
+fn whole_file_error(message: Str) -> BadInput { BadInput { line: none, message } }
 
 fn check_storage(design: Design) {
   claim if succeeds {

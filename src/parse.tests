@@ -97,3 +97,32 @@ test "damaged text is read or refused, without a panic" (position: u16, new_byte
   if new_byte is some(byte) { text[at] = byte } else { text.truncate(at) }
   _ = error_of(text.utf8_lossy())
 }
+
+fn order_error_of(text: Str) -> Text {
+  sample_design = design(sample)
+  _ = order(sample_design, text) catch e { return "{e.line else 0}: {e.message}" }
+  "no error"
+}
+
+test "an order lists names, each with an optional count" {
+  read = design(sample)
+  expect order(read, "hut, 2 cutter hut") == [1, 0, 0, 1]
+  expect order(read, "\u{feff}# cutter\r\ncutter #2\r\n2,\n  hut,,") == [0, 1, 1]
+  expect order(read, each("", "\n, # hut")).is_empty()
+}
+
+test "a mistake in an order is reported with its line and its word" {
+  expect order_error_of("hut\nbarn") == "2: expected a building or a worker, but found 'barn'"
+  expect order_error_of("2 wood") == "1: expected a building or a worker, but found 'wood'"
+  expect order_error_of("hut\n2\n") == "2: the count '2' has no name"
+  expect order_error_of("2\n1 hut") == "1: the count '2' has no name"
+  count = each("0", "-1", "1.5", "2x", "99999999999999999999")
+  expect order_error_of("\n{count} hut")
+    == "2: expected a count of hut from 1 to 127, but found '{count}'"
+}
+
+test "an order has to keep to the limits, counting what the village starts with" {
+  expect order_error_of("2 cutter, 2 hut") == "no error"
+  expect order_error_of(each("2 cutter\ncutter", "\n3 cutter", "cutter\n{Int.max_value()} cutter"))
+    == "2: too many of 'cutter': its limit of 3 leaves room for 2"
+}
