@@ -1,8 +1,8 @@
 // The slow and obvious answer. On each tick it tries every set of purchases, including none, so it
 // doesn't assume that buying early is best. It has no lanes or bounds, and only drops a position
 // that it has already been in.
-import ./counts { Count }
-import ./design { Design, Kind }
+import ./counts { Count, KindId }
+import ./design { Design, Kind, Step }
 import ./word { Amount }
 
 // A job is a kind and the ticks that it has left.
@@ -38,6 +38,23 @@ pub fn fastest_finish(design: Design) -> Int? {
   }
 
   none
+}
+
+// The steps of an order that get made, and whether the next is stuck rather than dropped.
+pub fn played(design: Design, order: [KindId]) -> (List<Step>, Bool) {
+  var position = at_start(design), steps = List<Step>(), now = 0
+  while steps.size < order.size and not has(position, design.goal.stock, design.goal.counts) {
+    if bought(design, position, order[steps.size]) is some(next) {
+      steps.push(Step { kind: order[steps.size], at: now })
+      position = next
+    } else {
+      next = ticked(design, position)
+      if next == position or now == 32_767 { return (steps, true) }
+      (position, now) = (next, now + 1)
+    }
+  }
+
+  (steps, false)
 }
 
 pub fn has(position: Position, stock: [Amount], finished: [Count]) -> Bool {

@@ -1,7 +1,7 @@
 // Plays a plan a tick at a time in plain numbers, to check it and to see what held up each step. It
 // shares no code with the search, so that one slip can't fool both.
 import ./counts { Count, KindId }
-import ./design { Design, Kind, Plan, Step, Tick }
+import ./design { Design, Kind, Plan, Step, Tick, last_tick }
 import ./rulebook { busy, finished, stock, storage }
 import ./word { Amount }
 
@@ -146,15 +146,7 @@ pub fn replay(design: Design, plan: Plan) -> Timeline {
       and is_true(result.entries[plan.steps.size], design, plan.steps, none, plan.finish)
   }
 
-  var game = Game {
-    design,
-    now: 0,
-    stock: design.resources.map(resource => Int(resource.start)),
-    finished: design.kinds.map(kind => Int(kind.start)),
-    jobs: [],
-    overflow: design.resources.map(_ => 0),
-  }
-
+  var game = Game.new(design)
   var entries = List<Entry>(), wait: Wait? = none
   for position, step in plan.steps {
     invariant is_right(game) and game.design == design and game.steps == plan.steps[..position]
@@ -165,6 +157,56 @@ pub fn replay(design: Design, plan: Plan) -> Timeline {
 
   entries.push(game.play(edit wait, plan.steps.size, none, plan.finish))
   Timeline { entries, overflow: game.overflow }
+}
+
+// A step of an order that's still waiting on the last tick, and its position.
+pub data Stuck { position: Size, held_up_by: List<Lack> }
+
+// Makes each step of an order on its first tick, until the goal is met. The order has to keep to
+// the limits.
+pub fn play_order(design: Design, order: [KindId]) -> List<Step> {
+  var game = Game.new(design), steps = List<Step>()
+  for position, id in order {
+    if game.started(id) >= design.kinds[id].limit { panic("the order keeps to the limits") }
+    var ahead = copy game
+    match ahead.wait_for(id) {
+      :goal_met => break
+      :out_of_ticks => fail Stuck {
+        position,
+        held_up_by: game.wait_until(last_tick + 1).causes(id),
+      }
+      :ready => game = ahead
+    }
+
+    step = Step { kind: id, at: game.now }
+    game.begin(step)
+    steps.push(step)
+  }
+
+  steps
+}
+
+type WaitEnd = goal_met | ready | out_of_ticks
+
+// Goes on until the goal is met or, failing that, one of a kind can be bought.
+fn Game.wait_for(edit self, id: KindId) -> WaitEnd {
+  loop {
+    if @lacks(none).is_empty() { return :goal_met }
+    if @lacks(id).is_empty() { return :ready }
+    if @now == last_tick { return :out_of_ticks }
+    @tick()
+  }
+}
+
+fn Game.new(design: Design) -> Game {
+  Game {
+    design,
+    now: 0,
+    stock: design.resources.map(resource => Int(resource.start)),
+    finished: design.kinds.map(kind => Int(kind.start)),
+    jobs: [],
+    overflow: design.resources.map(_ => 0),
+  }
 }
 
 // Waits until `at`, and then begins one of a kind, or with none, checks the goal.
@@ -210,7 +252,7 @@ fn Game.play(edit self, edit wait: Wait?, position: Int, kind: KindId?, at: Tick
   }
 }
 
-fn Game.wait_until(edit self, at: Tick) -> Wait {
+fn Game.wait_until(edit self, at: Int) -> Wait {
   proved require is_right(self) and rulebook.last_at(@steps) == @now < at
   claim is_right(self) and @design == old @design and @steps == old @steps and @now == at
   claim is_wait_until(result, at) and result.eve.design == @design and result.eve.steps == @steps

@@ -2,7 +2,7 @@ import random
 import ./design { Goal }
 import ./model
 import ./parse
-import ./samples { odd_design }
+import ./samples { odd_design, random_order }
 
 const camp = """
   resource wood    start 10  cap 20
@@ -79,4 +79,61 @@ test "it allows the same purchases as the model, and leaves the same stocks" (se
       expect replay(design, plan) fails Foul.too_early(_, _) | Foul.over_limit(_)
     }
   }
+}
+
+test "an order is played as the model plays it" (seed: u64) {
+  design = odd_design(seed)
+  order = random_order(design, seed)
+  (steps, is_stuck) = model.played(design, order)
+  if is_stuck {
+    expect play_order(design, order) fails Stuck { position: steps.size, .. }
+  } else {
+    expect play_order(design, order) == steps
+  }
+}
+
+fn ticks_of(text: Str, order: Str) -> List<Int> {
+  design = parse.design(text)
+  play_order(design, parse.order(design, order)).map(step => step.at)
+}
+
+test "a step is dropped if the goal is met first, even on its own tick" {
+  farm = """
+    resource food cap 20
+    building mill start 1 limit 1 yields 1 food
+    building hut limit 1 time 1 cost 9 food
+    building barn limit 1 time 1 cost 10 food
+    building keep limit 1 time 1 cost 99 food
+    building flag limit 1 time 1
+    """
+  expect ticks_of("{farm} goal 10 food", "hut, flag") == [9, 9]
+  expect ticks_of("{farm} goal 10 food", "flag, {each("barn", "keep")}, hut") == [0]
+  expect ticks_of("{farm} goal 1 mill", "flag").is_empty()
+}
+
+test "a step can be made on the last tick, and is stuck if it's still waiting then" {
+  slow = """
+    resource wood cap 32767
+    building mill start 1 limit 1 yields 1 wood
+    building wall limit 1 time 32767 cost 32767 wood
+    building gate limit 1 time 1 cost 1 wood needs 1 wall
+    goal 1 gate
+    """
+  expect ticks_of(slow, "wall") == [32_767]
+  expect ticks_of(slow, "wall, gate") fails Stuck {
+    position: 1,
+    held_up_by: [:resource(0), :unfinished(1)],
+  }
+}
+
+test "a stuck step's storage is blamed even if it only stood full on the last tick" {
+  expect ticks_of(
+    """
+      resource wood cap 32766
+      building mill limit 1 time 1 yields 1 wood
+      building wall limit 1 time 1 cost 32767 wood
+      goal 1 wall
+      """,
+    "mill, wall",
+  ) fails Stuck { position: 1, held_up_by: [:storage(0), :resource(0)] }
 }

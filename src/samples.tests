@@ -255,3 +255,12 @@ pub fn played_at_random(take design: Design, seed: u64) -> (Design, List<KindId>
 
   (design, order, village.now)
 }
+
+// Some of what the limits leave room for, in any order. Many of these get stuck.
+pub fn random_order(design: Design, seed: u64) -> List<KindId> {
+  var rng = random.new(seed), order = List<KindId>()
+  for id, kind in design.kinds { order.grow_by(kind.limit - kind.start, id) }
+  rng.shuffle(edit order)
+  order.truncate(rng.between(0, order.size))
+  order
+}
