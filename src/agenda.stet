@@ -120,8 +120,23 @@ pub fn Agenda.new(design: Design, deadline: Tick) -> Agenda {
     agenda.demand(id, count, deadline)
   }
 
+  agenda.fix_listed()
   agenda.tighten()
   agenda
+}
+
+// Has each listed step made on its own tick, and every other purchase no sooner than the last.
+fn Agenda.fix_listed(edit self) {
+  if @design.listed_until() > @deadline { fail Impossible {} }
+  for id, kind in @design.kinds {
+    own = @design.listed.filter(step => step.kind == id)
+    for n, step in own {
+      @postpone(id, n, step.at)
+      @demand(id, kind.start + n + 1, step.at + kind.time)
+    }
+
+    @postpone(id, own.size, @design.listed_until())
+  }
 }
 
 pub fn Agenda.size(self) -> Size { @all_windows.size }
@@ -379,7 +394,7 @@ fn Agenda.tighten(edit self) {
 
 // Has `count` of a kind finished by `tick`.
 fn Agenda.demand(edit self, id: KindId, count: Int, tick: Int) {
-  require tick <= @deadline
+  require id < @design.kinds.size and tick - @design.kinds[id].time <= @deadline
   claim is_sooner(old self, self)
   claim every plan: Plan {
     if (old self).allows(plan) and finished(@design, plan.steps, tick, id) >= count {

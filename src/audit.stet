@@ -6,9 +6,10 @@ import ./design { Design, Plan, Step }
 import ./outlook { Dues }
 import ./rules { Rules }
 import ./trial
-import ./village { Village }
+import ./village { Totals, Village }
 
-// The plan has to be legal and within the quotas, and to leave no job running at its finish.
+// The plan has to be legal and within the quotas, and only a listed step may leave its job running
+// at the finish.
 pub fn admits(design: Design, plan: Plan) -> Bool {
   agendas = trial.agendas_for(design, plan.finish, :everything)
   agenda = agendas.first_where(each => keeps_to(plan, each)) else return false
@@ -39,7 +40,7 @@ fn keeps_to(plan: Plan, agenda: Agenda) -> Bool {
 // Whether a sweep would be offered each of the plan's purchases, find none of its villages too
 // slow, and see that it meets the goal.
 fn can_follow(course: Course, plan: Plan) -> Bool {
-  var village = Village.at_start(course.rules), begun = course.rules.start_counts
+  var village = copy course.start, begun = Totals.after_listed(course.rules).begun
   var left = pinned_steps(course.agenda, plan), dues = Dues.new()
   loop {
     course.outlook.work_out(begun, edit dues)
@@ -66,10 +67,12 @@ fn can_follow(course: Course, plan: Plan) -> Bool {
   }
 }
 
-// The plan's steps, with each pinned one moved to its last tick, or left out if it has none.
+// The plan's added steps, with each pinned one moved to its last tick, or left out if it has none.
 fn pinned_steps(agenda: Agenda, plan: Plan) -> List<Step> {
-  var steps = List<Step>(), bought = List.filled(agenda.design.kinds.size, 0)
-  for step in plan.steps {
+  design = agenda.design
+  var steps = List<Step>()
+  var bought = List.filled_by(design.kinds.size, id => design.listed_count(id))
+  for step in plan.steps[design.listed.size..] {
     at = max(step.at, agenda.windows(step.kind)[bought[step.kind]].earliest)
     bought[step.kind] += 1
     if at < no_latest { steps.push(Step { kind: step.kind, at }) }

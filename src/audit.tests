@@ -3,7 +3,7 @@ import ./design { last_tick }
 import ./parse
 import ./quotas
 import ./referee
-import ./samples { mixed_opening, odd_design, played_at_random, shuffled }
+import ./samples { mixed_opening, odd_design, played_at_random, shuffled, with_listed }
 import ./search
 import ./village
 
@@ -36,6 +36,11 @@ test "no shortcut rules out a random plan in a large design" (seed: u64) {
 
 test "nor the fastest plan" (seed: u64) {
   design = shuffled(each(odd_design(seed, kinds: 6), mixed_opening(seed)), seed)
+  expect admits(design, search.search(design, () => false).plan else return)
+}
+
+test "nor the fastest plan after listed steps" (seed: u64) {
+  design = with_listed(each(odd_design(seed, kinds: 6), mixed_opening(seed)), seed)
   expect admits(design, search.search(design, () => false).plan else return)
 }
 

@@ -10,7 +10,7 @@ import ./design { Design }
 import ./outlook { Outlook }
 import ./rules { Price, Rules }
 import ./stocks { Stocks }
-import ./village { Village }
+import ./village { Job, Totals, Village }
 import ./word { Amount, max_amount }
 
 // Which of the kinds that only serve the goal are pinned.
@@ -24,12 +24,17 @@ pub data Course {
   rules: Rules,
   agenda: Agenda,
   outlook: Outlook,
-  brim: Stocks,  // A stock above this may have overflowed a lane that the easier rules needed.
+  brim: Stocks,    // A stock above this may have overflowed a lane that the easier rules needed.
+  start: Village,  // as the listed steps leave it
 }
 
 pub fn Course.new(take rules: Rules, take agenda: Agenda, pinning: Pinning) -> Course {
   design = agenda.design
   outlook = Outlook.new(design, agenda)
+
+  // The listed steps are past, so they get no benefit from the easier rules.
+  var jobs = List<Job>()
+  snapshot = Village.after_listed(rules).save(edit jobs)
   is_pinned = pinned_kinds(design, pinning)
   for id, edit blueprint in rules.blueprints {
     if not is_pinned[id] { continue }
@@ -61,7 +66,9 @@ pub fn Course.new(take rules: Rules, take agenda: Agenda, pinning: Pinning) -> C
   }
 
   rules.base_storage = Stocks.of(storage)
-  Course { rules, agenda, outlook, brim: Stocks.of(brim) }
+  var start = Village.blank()
+  start.load(rules, Totals.after_listed(rules), snapshot, jobs)
+  Course { rules, agenda, outlook, brim: Stocks.of(brim), start }
 }
 
 // Whether a lane was full just before the village bought one of a kind. The easier rules can't

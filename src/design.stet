@@ -32,7 +32,12 @@ pub fn Kind.gathers(self) -> Bool { @yields.any(amount => amount > 0) }
 
 pub data Goal { stock: List<Amount>, counts: List<Count> }
 
-pub data Design { resources: List<Resource>, kinds: List<Kind>, goal: Goal }
+pub data Design {
+  resources: List<Resource>,
+  kinds: List<Kind>,
+  goal: Goal,
+  listed: List<Step> = [],  // Every plan has to begin with these, which come from a player's order.
+}
   where resources.size <= max_resources
     and kinds.size <= max_kinds
     and goal.stock.size == resources.size
@@ -55,6 +60,12 @@ pub fn Design.has_housing(self) -> Bool {
 
   @kinds.any(kind => kind.houses > 0)
 }
+
+// How many of a kind the listed steps buy.
+pub fn Design.listed_count(self, id: Int) -> Size { @listed.count(step => step.kind == id) }
+
+// The first tick on which a step can be added to the listed ones.
+pub fn Design.listed_until(self) -> Tick { @listed.last()?.at else 0 }
 
 // One purchase, and the tick on which it's paid for and begun.
 pub data Step { kind: KindId, at: Tick }

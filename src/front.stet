@@ -59,9 +59,9 @@ pub inline fn Front.enter(edit self, rules: Rules, village: Village, horizon: Ti
     }
 
     // A timer counts down to a kind's last job, or its last but one, and so on. Where two jobs
-    // share a timer, the later counts.
+    // share a timer, the later counts. A listed step's job may outlast the last tick.
     edit timer = summary[max_resources + (6 * Int(job.kind) + seen[job.kind]) % timers]
-    timer = min(timer, -i16(job.finish))
+    timer = min(timer, -i16(min(job.finish, last_tick)))
     seen[job.kind] += 1
     strength -= job.finish - village.now
   }

@@ -81,8 +81,8 @@ pub type Layer {
 pub fn Layer.new() -> Layer { Layer {} }
 
 pub fn Layer.at_start(course: Course) -> Layer {
-  var part = Part { village: Village.at_start(course.rules) }
-  totals = Totals.at_start(course.rules)
+  var part = Part { village: course.start }
+  totals = Totals.after_listed(course.rules)
   urgency = course.agenda.urgency(totals.begun)
   course.outlook.work_out(totals.begun, edit part.dues)
   part.consider(course, urgency, Link { parent: 0, kind: 0 })

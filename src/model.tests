@@ -16,9 +16,20 @@ pub fn at_start(design: Design) -> Position {
   }
 }
 
+// The village once the listed steps are made, and the tick of the last.
+pub fn after_listed(design: Design) -> (Position, Int) {
+  var position = at_start(design), now = 0
+  for step in design.listed {
+    while now < step.at { (position, now) = (ticked(design, position), now + 1) }
+    position = bought(design, position, step.kind) else panic("the listed steps are legal")
+  }
+
+  (position, now)
+}
+
 pub fn fastest_finish(design: Design) -> Int? {
-  start = at_start(design)
-  var seen = Set.of([start]), pending: List<Position> = [start], now = 0
+  (start, first_tick) = after_listed(design)
+  var seen = Set.of([start]), pending: List<Position> = [start], now = first_tick
   while not pending.is_empty() {
     var next_tick = List<Position>()
     while pending.pop() is some(position) {

@@ -197,7 +197,9 @@ pub simd fn Outlook.work_out(self, begun: Counts, edit dues: Dues) {
   for queue in @queues {
     for offer in queue.offers {
       dues.bought[offer.kind] = F32(begun.get(offer.kind))
-      dues.left[offer.kind] = F32(offer.most - begun.get(offer.kind))
+
+      // The listed steps may have begun more than can be finished in time.
+      dues.left[offer.kind] = positive(F32(offer.most - begun.get(offer.kind)))
     }
   }
 

@@ -9,7 +9,8 @@ type Seen { fronts: Map<List<Int>, List<Position>>, plenty: List<Int> }
 
 pub fn fastest_finish(design: Design) -> Int? {
   var seen = Seen { fronts: Map(), plenty: plenty(design) }
-  var pending: List<Position> = [model.at_start(design)], now = 0
+  (start, first_tick) = model.after_listed(design)
+  var pending: List<Position> = [start], now = first_tick
   while not pending.is_empty() {
     var next_tick = List<Position>(), done = 0
     while done < pending.size {

@@ -105,7 +105,7 @@ fn most_wanted(design: Design, most: [Count], id: KindId) -> Int {
 
   kind = design.kinds[id]
   if kind.gathers() or kind.stores.any(amount => amount > 0) { return kind.limit }
-  var wanted = Int(design.goal.counts[id]), homeless = 0
+  var wanted = max(design.goal.counts[id], kind.start + design.listed_count(id)), homeless = 0
   for other_id, other in design.kinds {
     invariant wanted >= design.goal.counts[id] and homeless == unhoused(design, most, id, other_id)
     invariant every user in 0..other_id { serves(design, most, user, id, wanted) }

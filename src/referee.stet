@@ -14,7 +14,7 @@ pub type Lack =
   | busy(Int)
 
 // A rule that the plan breaks. The number is the step's position, and the goal comes last.
-pub type Foul = too_early(Int, List<Lack>) | over_limit(Int) | out_of_order(Int)
+pub type Foul = too_early(Int, List<Lack>) | over_limit(Int) | out_of_order(Int) | not_as_listed
 
 pub data Entry {
   kind: Int?,  // This is none for the goal.
@@ -146,6 +146,7 @@ pub fn replay(design: Design, plan: Plan) -> Timeline {
       and is_true(result.entries[plan.steps.size], design, plan.steps, none, plan.finish)
   }
 
+  if not plan.steps.starts_with(design.listed) { fail Foul.not_as_listed }
   var game = Game.new(design)
   var entries = List<Entry>(), wait: Wait? = none
   for position, step in plan.steps {

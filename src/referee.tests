@@ -59,6 +59,16 @@ test "a plan has to keep to the limits, go forward in time and meet the goal" {
   expect played([(cutter, 0)], 3).entries[1].held_up_by == [:unfinished(cutter)]
 }
 
+test "a plan has to begin with the listed steps, on their ticks" {
+  (first, second) = (Step { kind: shed, at: 0 }, Step { kind: cutter, at: 0 })
+  design = Design { ..parse.design(camp), listed: [first, second] }
+  _ = replay(design, Plan { steps: [first, second], finish: 9 })
+  wrong: List<List<Step>> = [[second], [second, first], [first, Step { ..second, at: 1 }]]
+  for steps in wrong {
+    expect replay(design, Plan { steps, finish: 9 }) fails Foul.not_as_listed
+  }
+}
+
 // The referee is proved to follow the rulebook, so this tries the rulebook against another account.
 test "it allows the same purchases as the model, and leaves the same stocks" (seed: u64) {
   full = odd_design(seed)

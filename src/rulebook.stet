@@ -12,7 +12,8 @@ pub spec fn starts_with_room(design: Design) -> Bool {
 }
 
 pub spec fn is_legal(design: Design, plan: Plan) -> Bool {
-  are_legal(design, plan.steps)
+  design.listed.is_prefix_of(plan.steps)
+    and are_legal(design, plan.steps)
     and last_at(plan.steps) <= plan.finish
     and has(design, plan.steps, plan.finish, design.goal.stock, design.goal.counts)
 }

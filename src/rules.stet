@@ -1,7 +1,7 @@
 // A design, packed into lanes for the search. Housing becomes one more stock, which has no income:
 // a finished house adds to it, and ordering a worker spends one.
 import ./counts { Count, Counts, KindId, count }
-import ./design { Design, Kind, Tick }
+import ./design { Design, Kind, Step, Tick }
 import ./quotas
 import ./stocks { Stocks, amount }
 import ./word { Amount, max_amount }
@@ -28,6 +28,7 @@ pub data Rules {
   start_counts: Counts,
   start_stock: Stocks,
   base_storage: Stocks,
+  listed: List<Step>,
 }
 
 // Each resource has its own lane, any others are empty, and the last has `homes`.
@@ -83,6 +84,7 @@ pub fn Rules.new(design: Design) -> Rules {
     start_counts: pack_counts(design.kinds.map(kind => kind.start)),
     start_stock: pack_stocks(design.resources.map(resource => resource.start), spare_housing),
     base_storage: pack_stocks(design.resources.map(resource => resource.cap), max_amount),
+    listed: design.listed,
   }
 }
 

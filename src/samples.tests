@@ -2,6 +2,7 @@
 import random
 import ./counts { KindId, max_kinds }
 import ./design { Design, Goal, max_resources }
+import ./model
 import ./parse
 import ./rules { Rules }
 import ./village { Village }
@@ -263,4 +264,15 @@ pub fn random_order(design: Design, seed: u64) -> List<KindId> {
   rng.shuffle(edit order)
   order.truncate(rng.between(0, order.size))
   order
+}
+
+// Lists the steps of a random order, leaving out any that would get stuck.
+pub fn with_listed(take design: Design, seed: u64) -> Design {
+  var order = List<KindId>()
+  for id in random_order(design, seed) {
+    if not model.played(design, order + [id]).1 { order.push(id) }
+  }
+
+  design.listed = model.played(design, order).0
+  design
 }

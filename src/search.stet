@@ -161,15 +161,17 @@ fn Search.run_out_of_memory(edit self, found: Plan?, should_stop: fn() -> Bool) 
 }
 
 // A sweep's plan may buy things that make no difference, which would mislead the designer. Each is
-// tried by replaying the rest, which is slow for a long plan. Also returns false if it was stopped.
+// tried by replaying the rest, which is slow for a long plan. The listed steps stay as they are.
+// Also returns false if it was stopped.
 fn tidy(rules: Rules, plan: Plan, should_stop: fn() -> Bool) -> (Plan, Bool) {
   claim result.0.finish <= plan.finish
 
+  first = rules.listed.size
   var best = plan, has_changed = true
   while has_changed {
     // Steps on one tick go in the design's order, which may let one of them begin earlier.
-    in_order = best.steps.sorted_by(step => (step.at, step.kind))
-    has_changed = in_order != best.steps
+    in_order = best.steps[first..].sorted_by(step => (step.at, step.kind))
+    has_changed = in_order != best.steps[first..]
     if has_changed {
       best = village.schedule(rules, in_order.map(step => step.kind), best.finish)
         else panic("the order within a tick makes no difference")
@@ -177,15 +179,15 @@ fn tidy(rules: Rules, plan: Plan, should_stop: fn() -> Bool) -> (Plan, Bool) {
 
     // Whichever of a run of one kind is left out, the order is the same. So one failure settles it.
     var needed: KindId? = none
-    for i in reverse 0..best.steps.size {
+    for i in reverse first..best.steps.size {
       kind = best.steps[i].kind
       if replace(edit needed, kind) == kind { continue }
       least = rules.required.get(kind) - rules.start_counts.get(kind)
       if best.steps.count(step => step.kind == kind) == least { continue }
       if should_stop() { return (best, false) }
 
-      var order = best.steps.map(step => step.kind)
-      order.remove(i)
+      var order = best.steps[first..].map(step => step.kind)
+      order.remove(i - first)
       best = village.schedule(rules, order, best.finish) else continue
       (has_changed, needed) = (true, none)
     }

@@ -4,7 +4,7 @@ import ./parse
 import ./plain
 import ./referee
 import ./samples {
-  mixed_opening, odd_design, played_at_random, shuffled, small_design, small_opening,
+  mixed_opening, odd_design, played_at_random, shuffled, small_design, small_opening, with_listed,
 }
 
 fn plan_for(text: Str) -> Plan? { search(parse.design(text), () => false).plan }
@@ -39,6 +39,42 @@ test "it's as fast as the plain search on an odd design, in any order" (seed: u6
 test "it's as fast as the plain search on a mixed opening, in any order" (seed: u64) {
   design = mixed_opening(seed)
   expect_finish(shuffled(design, seed), plain.fastest_finish(design))
+}
+
+test "after listed steps, it's as fast as trying everything on every tick" (seed: u64) {
+  design = with_listed(small_design(seed), seed)
+  expect_finish(design, model.fastest_finish(design))
+}
+
+test "after listed steps, it's as fast as the plain search" (seed: u64) {
+  set_time_limit(120s)
+  sample = each(small_opening(seed), odd_design(seed), mixed_opening(seed))
+  design = with_listed(shuffled(sample, seed), seed)
+  expect_finish(design, plain.fastest_finish(design))
+}
+
+test "a listed step needn't be finished by the goal, or even by the last tick" {
+  unlisted = parse.design("""
+    resource wood cap 99
+    building mill start 1 limit 1 yields 1 wood
+    building dam limit 2 time {each(99, 32_767)} cost 2 wood yields 9 wood
+    building saw limit 2 time 1 cost 2 wood yields 1 wood
+    goal 20 wood
+    """)
+  design = Design { ..unlisted, listed: referee.play_order(unlisted, [1, 1]) }
+  expect_finish(design, 15)
+}
+
+test "added steps have none to spare, and each tick's are in order" (seed: u64) {
+  design = with_listed(each(odd_design(seed), mixed_opening(seed)), seed)
+  plan = search(design, () => false).plan else return
+  added = plan.steps[design.listed.size..]
+  expect added.map(step => (step.at, step.kind)).is_sorted()
+  for i in 0..added.size {
+    var fewer = added.map(step => step.kind)
+    fewer.remove(i)
+    expect village.schedule(Rules.new(design), fewer, plan.finish) is none
+  }
 }
 
 test "a search that's cut short only says it's complete if it's right" (seed: u64, layers: u8) {

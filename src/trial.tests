@@ -3,7 +3,9 @@ import ./model
 import ./parse
 import ./plain
 import ./referee
-import ./samples { mixed_opening, odd_design, scaled, shuffled, small_design, small_opening }
+import ./samples {
+  mixed_opening, odd_design, scaled, shuffled, small_design, small_opening, with_listed,
+}
 
 fn verdict(design: Design, deadline: Int, width: Width) -> Verdict {
   rules = Rules.new(design)
@@ -37,6 +39,13 @@ test "nor does it in an odd design, however large its amounts" (seed: u64) {
 test "nor does it in a mixed opening" (seed: u64) {
   design = mixed_opening(seed)
   expect_fastest(shuffled(design, seed), plain.fastest_finish(design) else return)
+}
+
+test "nor does it after listed steps" (seed: u64) {
+  set_time_limit(120s)
+  sample = each(scaled(small_opening(seed), 797), odd_design(seed), mixed_opening(seed))
+  design = with_listed(sample, seed)
+  expect_fastest(design, plain.fastest_finish(design) else return)
 }
 
 test "a narrow sweep only rules out a deadline that can't be met" (

@@ -47,6 +47,12 @@ pub spec fn at_start_of(rules: Rules, kinds: Int, property: fn(Blueprint) -> Int
     .sum(id => count(rules.start_counts, id) * property(rules.blueprints[id]))
 }
 
+pub fn Totals.after_listed(rules: Rules) -> Totals {
+  var totals = Totals.at_start(rules)
+  for step in rules.listed { totals = totals.with_one(rules, step.kind) }
+  totals
+}
+
 pub spec fn is_one_more(more: Totals, totals: Totals, blueprint: Blueprint) -> Bool {
   every id in 0..32 {
     count(more.begun, id) == count(totals.begun, id) + count(blueprint.one, id)
@@ -169,6 +175,18 @@ pub fn Village.at_start(rules: Rules) -> Village {
   }
 }
 
+// Each listed step has to be on its first tick.
+pub fn Village.after_listed(rules: Rules) -> Village {
+  var village = Village.at_start(rules)
+  for step in rules.listed {
+    if not village.buy(rules, step.kind, step.at) or village.now != step.at {
+      panic("the search and the referee play an order alike")
+    }
+  }
+
+  village
+}
+
 pub inline fn Village.save(self, edit shared_jobs: List<Job>) -> Snapshot {
   claim shared_jobs == old shared_jobs + @jobs
   claim result.stock == @stock and result.now == @now and result.jobs(shared_jobs) == @jobs
@@ -285,7 +303,7 @@ pub inline fn Village.buy(edit self, rules: Rules, kind: KindId, latest: Int) ->
   claim if is_in_order(old @jobs) { is_in_order(@jobs) }
 
   blueprint = rules.blueprints[kind]
-  if not @wait_for(rules, blueprint.price, min(latest, last_tick - blueprint.time)) { return false }
+  if not @wait_for(rules, blueprint.price, latest) { return false }
   @pay(blueprint.price)
   if blueprint.time == 0 {
     @finish(rules, kind)
@@ -375,12 +393,12 @@ inline fn Village.finish(edit self, rules: Rules, kind: KindId) {
   @idle = @idle.plus(blueprint.one).plus(blueprint.price.idle)
 }
 
-// Makes each purchase in turn, as early as it can be made. Returns none if the goal isn't then met
-// by the deadline.
+// After the listed steps, makes each purchase in turn, as early as it can be made. Returns none if
+// the goal isn't then met by the deadline.
 pub fn schedule(rules: Rules, order: [KindId], deadline: Tick) -> Plan? {
-  var village = Village.at_start(rules), steps = List<Step>()
+  var village = Village.after_listed(rules), steps = copy rules.listed
   for kind in order {
-    if not village.buy(rules, kind, last_tick) { return none }
+    if not village.buy(rules, kind, last_tick - rules.blueprints[kind].time) { return none }
     steps.push(Step { kind, at: village.now })
   }
 
