@@ -61,6 +61,9 @@ pub fn Design.has_housing(self) -> Bool {
   @kinds.any(kind => kind.houses > 0)
 }
 
+// The same design, with only the first few of its listed steps.
+pub fn Design.up_to(self, step: Size) -> Design { Design { ..self, listed: @listed[..step] } }
+
 // How many of a kind the listed steps buy.
 pub fn Design.listed_count(self, id: Int) -> Size { @listed.count(step => step.kind == id) }
 

@@ -1,7 +1,7 @@
 // Finds the fastest plan, by asking again and again whether one meets a deadline.
 import ./budget { Budget, unlimited }
 import ./counts { KindId }
-import ./design { Design, Plan, last_tick }
+import ./design { Design, Plan, Tick, last_tick }
 import ./layer { Tally }
 import ./quotas
 import ./rulebook
@@ -18,7 +18,8 @@ pub type Limit = time | memory
 
 pub data Outcome { plan: Plan?, stopped_by: Limit?, tally: Tally, sweeps: ProofOnly<List<Sweep>> }
 
-// No branch was left untried, so there's no faster plan, or with no plan, none at all.
+// No branch was left untried, so there's no faster plan, or with no plan, none at all. Or else the
+// plan is one that the caller said was good enough.
 pub fn Outcome.is_complete(self) -> Bool { @stopped_by is none }
 
 // Any plan that finished a tick sooner, or with no plan, any at all, would be within the agenda of
@@ -42,6 +43,7 @@ type Search {
   design: read Design,
   rules: read Rules,
   best: Plan?,
+  good_enough: Tick?,
   stopped_by: Limit? = none,  // the first that it has run into
   floor: Int = 0,             // Guesses below this have come to nothing.
   tally: Tally = Tally {},
@@ -49,18 +51,22 @@ type Search {
 
 // Tries to beat the best plan with ever wider sweeps, until they have room for every state. The
 // narrow ones aren't wasted, since the faster the plan that they find, the more the next can rule
-// out.
+// out. A plan that finishes by `good_enough` ends the search.
 pub fn search(
   design: Design,
   should_stop: fn() -> Bool,
   memory_left: fn() -> Budget = unlimited,
+  good_enough: Tick? = none,
 ) -> Outcome {
   claim result.is_complete() == (last Trial.run returned :ruled_out)
-  claim if result.is_complete() { leaves_no_branch(design, result) }
+  claim if result.is_complete() and (good_enough is none or result.plan is none) {
+    leaves_no_branch(design, result)
+  }
+
   claim (result.stopped_by == :memory) == (Trial.run returned :out_of_memory(_))
 
   rules = Rules.new(design)
-  var progress = Search { design, rules, best: village.schedule(rules, [], last_tick) }
+  var progress = Search { design, rules, best: village.schedule(rules, [], last_tick), good_enough }
   var width: Width = first_width
   _ = progress.scout(width, should_stop, memory_left)
   var trial = Trial.new(design, rules, progress.deadline(), :everything)
@@ -100,9 +106,10 @@ pub fn search(
   }
 }
 
-// Only a plan that's faster than the best so far is of interest.
+// Only a plan that's faster than the best so far is of interest, and none is if that's good enough.
 fn Search.deadline(self) -> Int {
-  if @best is some(plan) { plan.finish - 1 } else { last_tick }
+  plan = @best else return last_tick
+  if @good_enough is some(tick) and plan.finish <= tick { -1 } else { plan.finish - 1 }
 }
 
 // A sweep finds a plan that meets its deadline, and seldom a much faster one. So this guesses at

@@ -1,0 +1,128 @@
+// Compares a player's order with the fastest plan, and finds the steps that lose time.
+//
+// Each listed step can only make the best time later. So where two parts of the order have the same
+// best time, no step between them loses any, and the rest can be found by bisection.
+import ./audit
+import ./budget { Budget, unlimited }
+import ./design { Design, Plan, Tick, last_tick }
+import ./layer { Tally }
+import ./referee
+import ./search { Limit, Outcome }
+
+// Steps are numbered from 1.
+pub data Loss { step: Size, ticks: Int }
+
+pub type Comparison =
+  | settled(Plan, fastest: Tick, losses: List<Loss>)
+  | uncompared(Plan, Limit)  // Only the order's own time is settled.
+  | unsettled(Plan?, Limit)
+  | dead_end(step: Size)  // the first that leaves no way to the goal, or 0 if there never was one
+
+// The best time for the order up to a step.
+type Best { step: Size, time: Tick }
+
+// The plans that it returns begin with all of the design's listed steps.
+pub fn compare(
+  design: Design,
+  edit tally: Tally,
+  should_stop: fn() -> Bool,
+  memory_left: fn() -> Budget = unlimited,
+) -> Comparison {
+  own = checked_search(design, none, edit tally, should_stop, memory_left)
+  if own.stopped_by is some(limit) { return :unsettled(own.plan, limit) }
+  plan = own.plan else {
+    step = first_dead_end(design, edit tally, should_stop, memory_left) catch limit {
+      return :unsettled(none, limit)
+    }
+
+    return :dead_end(step)
+  }
+
+  if design.listed.is_empty() { return :settled(plan, plan.finish, []) }
+  {
+    fastest = best_up_to(design, 0, edit tally, should_stop, memory_left)
+    whole = Best { step: design.listed.size, time: plan.finish }
+    losses = losses_between(design, fastest, whole, edit tally, should_stop, memory_left)
+    :settled(plan, fastest.time, losses)
+  } catch limit {
+    :uncompared(plan, limit)
+  }
+}
+
+// Fails with the limit that stops it.
+fn losses_between(
+  design: Design,
+  low: Best,
+  high: Best,
+  edit tally: Tally,
+  should_stop: fn() -> Bool,
+  memory_left: fn() -> Budget,
+) -> List<Loss> {
+  if high.time < low.time { panic("a listed step can't save time") }
+  if high.time == low.time { return [] }
+  if high.step == low.step + 1 {
+    return [Loss { step: high.step, ticks: high.time - low.time }]
+  }
+
+  middle = best_up_to(design, (low.step + high.step) / 2, edit tally, should_stop, memory_left)
+  losses_between(design, low, middle, edit tally, should_stop, memory_left)
+    + losses_between(design, middle, high, edit tally, should_stop, memory_left)
+}
+
+// The whole order has to have a plan.
+fn best_up_to(
+  design: Design,
+  step: Size,
+  edit tally: Tally,
+  should_stop: fn() -> Bool,
+  memory_left: fn() -> Budget,
+) -> Best {
+  if should_stop() { fail Limit.time }
+  outcome = checked_search(design.up_to(step), none, edit tally, should_stop, memory_left)
+  if outcome.stopped_by is some(limit) { fail limit }
+  Best { step, time: outcome.plan?.finish else panic("the whole order's plan is one") }
+}
+
+// The whole order has to have no plan. Any plan clears the steps that it begins with, however slow.
+fn first_dead_end(
+  design: Design,
+  edit tally: Tally,
+  should_stop: fn() -> Bool,
+  memory_left: fn() -> Budget,
+) -> Size {
+  var first_suspect: Size = 0, dead_end = design.listed.size
+  while first_suspect < dead_end {
+    if should_stop() { fail Limit.time }
+    step = (first_suspect + dead_end) / 2
+    outcome = checked_search(design.up_to(step), last_tick, edit tally, should_stop, memory_left)
+    if outcome.plan is not none {
+      first_suspect = step + 1
+    } else if outcome.stopped_by is some(limit) {
+      fail limit
+    } else {
+      dead_end = step
+    }
+  }
+
+  dead_end
+}
+
+// An answer rests on these plans, so they get the checks that a printed one does.
+fn checked_search(
+  design: Design,
+  good_enough: Tick?,
+  edit tally: Tally,
+  should_stop: fn() -> Bool,
+  memory_left: fn() -> Budget,
+) -> Outcome {
+  outcome = search.search(design, should_stop, memory_left, good_enough)
+  tally.add(outcome.tally)
+  if outcome.plan is some(plan) {
+    _ = referee.replay(design, plan) catch _ { panic("the search's plan breaks a rule") }
+    if outcome.is_complete() and not audit.admits(design, plan) {
+      panic("the search's shortcuts rule out its own plan")
+    }
+  }
+
+  outcome
+}

@@ -1,0 +1,96 @@
+import ./model
+import ./parse
+import ./plain
+import ./samples { mixed_opening, odd_design, small_design, small_opening, with_listed }
+
+fn unhurried(design: Design) -> Comparison {
+  var tally = Tally {}
+  compare(design, edit tally, () => false)
+}
+
+// `times` has the best time for the order up to each step, from 0.
+fn expect_times(design: Design, times: [Int?]) {
+  if times.find(none) is some(step) {
+    expect unhurried(design) == :dead_end(step)
+    return
+  }
+
+  known = times.filter_map(time => time)
+  losses =
+    List.filled_by(design.listed.size, i => Loss { step: i + 1, ticks: known[i + 1] - known[i] })
+  :settled(plan, fastest, found) = unhurried(design) else panic("nothing stopped it")
+  expect plan.steps.starts_with(design.listed) and plan.finish == known.last()
+  expect fastest == known[0] and found == losses.filter(loss => loss.ticks != 0)
+}
+
+fn parts_of(design: Design) -> List<Design> {
+  List.filled_by(design.listed.size + 1, step => {
+    Design { ..design, listed: design.listed.first_items(step) }
+  })
+}
+
+test "each step loses what the model says" (seed: u64) {
+  set_time_limit(120s)
+  design = with_listed(small_design(seed), seed)
+  expect_times(design, parts_of(design).map(part => model.fastest_finish(part)))
+}
+
+test "each step of a longer order loses what the plain search says" (seed: u64) {
+  set_time_limit(120s)
+  design = with_listed(each(small_opening(seed), odd_design(seed)), seed)
+  expect_times(design, parts_of(design).map(part => plain.fastest_finish(part)))
+}
+
+// What a run that was cut short says has to agree with the usual answer.
+fn expect_agrees(design: Design, cut: Comparison, limit: Limit) {
+  usual = unhurried(design)
+  match cut {
+    :settled(_, _, _) | :dead_end(_) => expect cut == usual
+    :uncompared(plan, named) =>
+      expect named == limit and usual is :settled(best, _, _) and plan == best
+    :unsettled(plan, named) => {
+      expect named == limit
+      if plan is some(found) { _ = referee.replay(design, found) }
+    }
+  }
+}
+
+test "wherever time runs out, it says no more than it has settled" (seed: u64, stop: u16) {
+  set_time_limit(120s)
+  design = with_listed(each(odd_design(seed), small_opening(seed)), seed)
+  var tally = Tally {}, questions = 0
+  _ = compare(design, edit tally, () => {
+    questions += 1
+    false
+  })
+
+  var left = Int(stop) % (questions + 1)
+  hurried = compare(design, edit tally, () => {
+    left -= 1
+    left < 0
+  })
+
+  expect_agrees(design, hurried, :time)
+}
+
+test "and likewise with any memory" (seed: u64, scale: u8) {
+  set_time_limit(120s)
+  design = with_listed(mixed_opening(seed), seed)
+  var tally = Tally {}
+  tight = compare(design, edit tally, () => false, () => Budget { bytes: Int(scale) * Int(scale) })
+  expect_agrees(design, tight, :memory)
+}
+
+// Settling the fastest order for the 25 buildings would take gigabytes.
+test "a dead end is found without settling how fast the steps before it are" {
+  buildings = List.filled_by(25, k => "building k{k} limit 1 time {10 + k} uses builder")
+  unlisted = parse.design("""
+    resource stone start 5 cap 5
+    building wall limit 1 time 1 cost 1 stone
+    worker builder start 1 limit 1
+    {buildings.join(" ")}
+    goal 5 stone {List.filled_by(25, k => "1 k{k}").join(" ")}
+    """)
+  listed = referee.play_order(unlisted, parse.order(unlisted, "k0, wall, k1"))
+  expect unhurried(Design { ..unlisted, listed }) == :dead_end(2)
+}
