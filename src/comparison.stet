@@ -18,6 +18,14 @@ pub type Comparison =
   | unsettled(Plan?, Limit)
   | dead_end(step: Size)  // the first that leaves no way to the goal, or 0 if there never was one
 
+pub fn Comparison.plan(self) -> Plan? {
+  match self {
+    :settled(plan, _, _) | :uncompared(plan, _) => plan
+    :unsettled(plan, _) => plan
+    :dead_end(_) => none
+  }
+}
+
 // The best time for the order up to a step.
 type Best { step: Size, time: Tick }
 

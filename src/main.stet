@@ -1,12 +1,14 @@
-// opening [--time-limit 5m] [--memory-limit 4000] [FILE]
+// opening [--order FILE] [--time-limit 5m] [--memory-limit 4000] [FILE]
 //
-// Reads a design, and prints the fastest way to reach its goal.
+// Reads a design, and prints the fastest way to reach its goal, or how a player's order compares.
 import cli
 import io
 import runtime
 import system
 import ./audit
 import ./budget { Budget }
+import ./comparison
+import ./counts { KindId }
 import ./design { Design }
 import ./layer { Tally }
 import ./obstacles
@@ -21,6 +23,7 @@ type Megabytes = Int where it >= 100, "has to be a whole number of megabytes, 10
 // Finds the fastest way to reach the goal of a village-building design.
 data Options {
   file: cli.File?,                 // the design (standard input if there's none)
+  order: cli.File?,                // time this build order, and show which of its steps lose time
   time_limit: Duration = 1m,       // settle for the best plan so far after about this long
   memory_limit: Megabytes = 2000,  // likewise if the search needs more megabytes than this
 }
@@ -31,6 +34,12 @@ fn read_design(file: cli.File?) -> Design {
   bytes = io.reader_or_stdin(file?.path()).read_all()
   parse.design(bytes.utf8()
     else fail parse.BadInput { line: none, message: "the design isn't UTF-8" })
+}
+
+fn read_order(design: Design, file: cli.File) -> List<KindId> {
+  bytes = io.read(file.path())
+  parse.order(design, bytes.utf8()
+    else fail parse.BadInput { line: none, message: "the text isn't UTF-8" })
 }
 
 // A limit that's too large to count in bytes is as good as none. If the system doesn't say what's
@@ -100,6 +109,46 @@ fn answer(design: Design, time_limit: Duration, memory_limit: Megabytes) -> (Tex
   (text, exit_code, outcome.tally)
 }
 
+// Like `answer`, for a player's order.
+fn answer_order(
+  design: Design,
+  order: [KindId],
+  time_limit: Duration,
+  memory_limit: Megabytes,
+) -> (Text, u8, Tally?) {
+  reasons = obstacles.find(design)
+  if not reasons.is_empty() { return (report.out_of_reach(reasons), 1, none) }
+
+  start = Clock.monotonic()
+  listed = referee.play_order(design, order) catch stuck {
+    return (report.stuck_step(design, order, stuck), 1, none)
+  }
+
+  ordered = Design { ..design, listed }
+  var tally = Tally {}
+  compared = comparison.compare(
+    ordered,
+    edit tally,
+    () => Clock.monotonic() - start >= time_limit,
+    () => memory_left(memory_limit),
+  )
+  var text = report.order_headline(ordered, compared)
+  if compared.plan() is some(plan) {
+    played = referee.replay(ordered, plan) catch _ { panic("the search's plan breaks a rule") }
+    text += "\n{report.timeline(ordered, played, added_mark: "+ ")}"
+    if compared is :settled(_, _, losses) { text += report.losses(ordered, losses) }
+    text += report.dropped_step(ordered, order)
+  }
+
+  exit_code: u8 = match compared {
+    :settled(_, _, _) => 0
+    :dead_end(_) => 1
+    :uncompared(_, _) | :unsettled(_, _) => 3
+  }
+
+  (text, exit_code, tally)
+}
+
 fn complain(message: Str) -> u8 { io.report(2, "opening: {system.unquoted_line(message)}") }
 
 fn main() -> u8 {
@@ -120,12 +169,23 @@ fn main() -> u8 {
   design = read_design(options.file) catch e {
     return match e {
       io.Error(error) => complain("{error}")
-      parse.BadInput(bad) =>
-        complain(if bad.line is some(line) { "line {line}: {bad.message}" } else { bad.message })
+      parse.BadInput(bad) => complain(bad.text())
     }
   }
 
-  (text, exit_code, tally) = answer(design, options.time_limit, options.memory_limit)
+  (text, exit_code, tally) = if options.order is some(file) {
+    order = read_order(design, file) catch e {
+      return match e {
+        io.Error(error) => complain("{error}")
+        parse.BadInput(bad) => complain("in the order, {bad.text()}")
+      }
+    }
+
+    answer_order(design, order, options.time_limit, options.memory_limit)
+  } else {
+    answer(design, options.time_limit, options.memory_limit)
+  }
+
   io.with_stdout(add => add(text)) catch e {
     return complain("the output is incomplete: {e.text()}")
   }

@@ -7,6 +7,10 @@ import ./word { max_amount }
 
 pub data BadInput { line: Int?, message: Text }
 
+pub fn BadInput.text(self) -> Text {
+  if @line is some(line) { "line {line}: {@message}" } else { @message }
+}
+
 const headings: List<Text> = ["resource", "building", "worker", "goal"]
 const resource_properties: List<Text> = ["start", "cap"]
 

@@ -1,8 +1,10 @@
 // Words the answer for the designer.
 import unicode { Align }
+import ./comparison { Comparison, Loss }
+import ./counts { KindId }
 import ./design { Design, last_tick }
 import ./layer { Tally }
-import ./referee { Entry, Lack, Timeline }
+import ./referee { Entry, Lack, Stuck, Timeline }
 import ./search { Limit }
 
 pub spec fn says_fastest(text: [u8]) -> Bool { "Fastest".bytes.is_prefix_of(text) }
@@ -18,14 +20,51 @@ pub fn headline(finish: Int?, stopped_by: Limit?) -> Text {
 
   match (finish.map(ticks => ticks.with_noun("tick", "ticks")), stopped_by) {
     (some(time), none) => "Fastest plan: {time}. Every other branch was ruled out.\n"
-    (some(time), some(limit)) => "Best plan found: {time}. {untried(limit)}\n"
+    (some(time), some(limit)) => "Best plan found: {time}. {untried(limit, "settle")}\n"
     (none, none) => "No plan meets the goal within {last_tick.with_commas()} ticks.\n"
-    (none, some(limit)) => "No plan was found. {untried(limit)}\n"
+    (none, some(limit)) => "No plan was found. {untried(limit, "settle")}\n"
   }
 }
 
-fn untried(limit: Limit) -> Text {
-  "Some branches weren't tried, so raise --{limit.name}-limit to settle it."
+fn untried(limit: Limit, verb: Str) -> Text {
+  "Some branches weren't tried, so raise --{limit.name}-limit to {verb} it."
+}
+
+pub fn order_headline(design: Design, compared: Comparison) -> Text {
+  match compared {
+    :settled(plan, fastest, _) =>
+      "{at_best(plan.finish)} The fastest plan takes {fastest.with_noun("tick", "ticks")}.\n"
+    :uncompared(plan, limit) => "{at_best(plan.finish)} {untried(limit, "compare")}\n"
+    :unsettled(plan, limit) => headline(plan?.finish, limit)
+    :dead_end(0) => headline(none, none)
+    :dead_end(step) =>
+      "No plan meets the goal after {step_name(design, step, design.listed[step - 1].kind)}.\n"
+  }
+}
+
+fn at_best(finish: Int) -> Text {
+  "This order takes {finish.with_noun("tick", "ticks")} at best."
+}
+
+pub fn stuck_step(design: Design, order: [KindId], stuck: Stuck) -> Text {
+  "Step {stuck.position + 1} ({design.kinds[order[stuck.position]].name}) can't be made. "
+    + "It's held up by: {causes(design, stuck.held_up_by)}.\n"
+}
+
+pub fn losses(design: Design, lost: [Loss]) -> Text {
+  listing("Ticks lost", lost.map(loss => {
+    "{loss.ticks} at {step_name(design, loss.step, design.listed[loss.step - 1].kind)}"
+  }))
+}
+
+// Names the first of the order's steps that's not among the design's listed ones, if any.
+pub fn dropped_step(design: Design, order: [KindId]) -> Text {
+  kind = order.get(design.listed.size) else return ""
+  "The goal is met before {step_name(design, design.listed.size + 1, kind)}.\n"
+}
+
+fn step_name(design: Design, number: Int, kind: KindId) -> Text {
+  "step {number} ({design.kinds[kind].name})"
 }
 
 pub fn out_of_reach(reasons: [Text]) -> Text {
@@ -34,7 +73,8 @@ pub fn out_of_reach(reasons: [Text]) -> Text {
   "No plan meets the goal:\n" + reasons.map(reason => "- {reason}\n").join("")
 }
 
-pub fn timeline(design: Design, played: Timeline) -> Text {
+// Each step after the listed ones has `added_mark` before its name.
+pub fn timeline(design: Design, played: Timeline, added_mark: Str = "") -> Text {
   var rows: List<List<Text>> = [["tick", "step", "ready", "waited", "held up by"]]
   var alignments: List<Align> = [:right, :left, :right, :right, :left]
   for resource in design.resources {
@@ -43,19 +83,20 @@ pub fn timeline(design: Design, played: Timeline) -> Text {
   }
 
   var begun = design.kinds.map(kind => Int(kind.start))
-  for entry in played.entries {
+  for position, entry in played.entries {
     var row: List<Text> = ["{entry.at}"]
     if entry.kind is some(id) {
       kind = design.kinds[id]
       begun[id] += 1
-      row.push(if kind.limit == 1 { kind.name } else { "{kind.name} #{begun[id]}" })
+      name = if position < design.listed.size { kind.name } else { added_mark + kind.name }
+      row.push(if kind.limit == 1 { name } else { "{name} #{begun[id]}" })
       row.push("{entry.at + kind.time}")
     } else {
       row += ["goal met", ""]
     }
 
     row.push(if entry.waited == 0 { "" } else { "{entry.waited}" })
-    row.push(entry.held_up_by.map(lack => describe(design, lack)).join(", "))
+    row.push(causes(design, entry.held_up_by))
     rows.push(row + entry.stock_left.map(amount => "{amount}"))
   }
 
@@ -68,6 +109,10 @@ pub fn timeline(design: Design, played: Timeline) -> Text {
 pub fn effort(tally: Tally) -> Text {
   "States examined: {tally.examined.with_commas()}, of which {tally.beaten.with_commas()} were "
     + "beaten by another and {tally.too_slow.with_commas()} were too slow."
+}
+
+fn causes(design: Design, lacks: [Lack]) -> Text {
+  lacks.map(lack => describe(design, lack)).join(", ")
 }
 
 fn describe(design: Design, lack: Lack) -> Text {
@@ -85,9 +130,9 @@ fn describe(design: Design, lack: Lack) -> Text {
 fn waits(design: Design, entries: [Entry]) -> Text {
   var ticks = Map<Lack, Int>()
   for together in entries.chunks_by(entry => entry.at) {
-    causes = Set.of(together.flat_map(entry => copy entry.held_up_by))
+    lacks = Set.of(together.flat_map(entry => copy entry.held_up_by))
     Entry { waited, ticks_full, .. } = together[0]
-    for lack in causes {
+    for lack in lacks {
       ticks.get_or_insert(lack, 0) += match lack {
         :storage(r) => ticks_full[r]
         :resource(r) => waited - ticks_full[r]
