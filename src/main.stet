@@ -28,7 +28,7 @@ data Options {
   memory_limit: Megabytes = 2000,  // likewise if the search needs more megabytes than this
 }
 
-Options is cli.Cli { file as "FILE" }
+Options is cli.Cli { file as "FILE", order as "--order FILE" }
 
 fn read_design(file: cli.File?) -> Design {
   bytes = io.reader_or_stdin(file?.path()).read_all()

@@ -447,3 +447,111 @@ test "an order that can't be read exits with 2" with scenarios {
       == CommandResult { exit_code: 2, stderr: "opening: in the order, the text isn't UTF-8\n" }
   })
 }
+
+test "an empty order is the fastest plan, with every step added" with scenarios {
+  with_tool(() => {
+    run = run_order("", "building hut limit 1 time 1200 goal 1 hut")
+    expect run.exit_code == 0 and run.stdout == """
+      This order takes 1,200 ticks at best. The fastest plan takes 1,200 ticks.
+
+      tick  step      ready  waited  held up by
+         0  + hut      1200
+      1200  goal met           1200  hut unfinished
+
+      Ticks held up by: hut unfinished 1200.
+
+      """
+    expect run_order("hut", "building hut limit 1 time 1 goal 1 hut").stdout
+      .starts_with("This order takes 1 tick at best. The fastest plan takes 1 tick.\n")
+  })
+}
+
+test "a dropped step is as if never listed, so added steps can take its place" with scenarios {
+  with_tool(() => {
+    run = run_order(
+      "statue, mine",
+      """
+        resource gold start 10 cap 100
+        building mine start 1 limit 2 time 5 cost 10 gold yields 1 gold
+        building statue limit 1 time 10 cost 60 gold
+        goal 60 gold
+        """,
+    )
+    expect run.exit_code == 0 and run.stdout == """
+      This order takes 33 ticks at best. The fastest plan takes 33 ticks.
+
+      tick  step       ready  waited  held up by  gold
+         0  + mine #2      5                         0
+        33  goal met              33  gold          61
+
+      Ticks held up by: gold 33.
+      The goal is met before step 1 (statue).
+
+      """
+  })
+}
+
+test "with no plan, only the first reason that applies is given" with scenarios {
+  with_tool(() => {
+    slow = """
+      resource wood cap 5
+      building a limit 1 time 1
+      building b limit 1 time 32767 needs 1 a
+      """
+    expect run_order("b", "{slow} goal 1 wood") == CommandResult {
+      exit_code: 1,
+      stdout: "No plan meets the goal:\n- the goal needs 1 wood, but there can never be any\n",
+    }
+
+    expect run_order("b", "{slow} goal 1 b", "--time-limit 0s") == CommandResult {
+      exit_code: 1,
+      stdout: "Step 1 (b) can't be made. It's held up by: a unfinished.\n",
+    }
+
+    run = run_order(each("", "a", "a, b"), "{slow} goal 1 b")
+    expect run.exit_code == 1 and run.stdout == "No plan meets the goal within 32,767 ticks.\n"
+  })
+}
+
+test "an order that meets the goal by itself gets a timeline with no time to search"
+    with scenarios {
+  with_tool(() => {
+    run = run_order("house, 2 storehouse, watchtower, farmer", options: "--time-limit 0s")
+    expect run.exit_code == 3
+      and run.stdout.starts_with(
+        "This order takes 500 ticks at best. Some branches weren't tried, so raise --time-limit to compare it.\n\ntick"
+      )
+    expect run.stdout.contains("500  goal met") and not run.stdout.contains("Ticks lost")
+  })
+}
+
+test "an order whose own time isn't settled gets the usual headlines" with scenarios {
+  with_tool(() => {
+    untried = "Some branches weren't tried, so raise --time-limit to settle it.\n"
+    unfinished = run_order("house", options: "--time-limit 0s")
+    expect unfinished.exit_code == 3 and unfinished.stdout == "No plan was found. {untried}"
+
+    run = run_order(
+      "flag, keep",
+      """
+        resource gold start 10 cap 100
+        building mine start 1 limit 2 time 5 cost 10 gold yields 1 gold
+        building flag limit 1 time 1
+        building keep limit 1 time 1 cost 99 gold
+        goal 60 gold
+        """,
+      "--time-limit 0s",
+    )
+    expect run.exit_code == 3 and run.stdout.starts_with("Best plan found: 50 ticks. {untried}")
+    expect run.stdout.ends_with("gold 50.\nThe goal is met before step 2 (keep).\n")
+  })
+}
+
+test "one time limit covers all of an order's searches" with Clock = FakeClock { step: 1000 } {
+  design = parse.design(hamlet.utf8_lossy())
+  order = parse.order(design, "farmer, house, storehouse, 2 woodcutter, storehouse, watchtower")
+  seconds = each(1, 30, 100, 200)
+  (text, exit_code, _) = answer_order(design, order, Duration.from_seconds(seconds), 2000)
+  expect exit_code == 3 and text.contains("raise --time-limit to compare it")
+  expect 1 + seconds <= Clock.monotonic.calls.size <= 3 + seconds
+}
