@@ -49,6 +49,13 @@ code=0
 [ "$code" = 3 ]
 grep -q "Some branches weren't tried" out
 
+# This order lists every one of those purchases.
+for _ in $(seq 126); do seq -f 'k%g' 0 31; done > order
+code=0
+"$PROGRAM" --time-limit 2s --order order huge > out || code=$?
+[ "$code" = 3 ]
+[ "$(grep -Ec '^ *[0-9]+  k[0-9]+ #' out)" = 4032 ]
+
 # Here every kind is a workplace for others, so the agendas could be split for a long time.
 {
   for r in 0 1 2 3 4 5 6; do echo "resource r$r start 100 cap 20000"; done

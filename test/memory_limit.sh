@@ -3,11 +3,12 @@
 set -eu
 [ -x /usr/bin/time ] || { echo "GNU time is needed to measure memory" > "$SKIP_FILE"; exit 0; }
 
-# Runs the design $1 with a limit of $2 MB, and sets its exit code and its peak in kB.
+# Runs the design $1 with a limit of $2 MB and any option in $3, and sets its exit code and its peak
+# in kB.
 run() {
   code=0
-  /usr/bin/time -o usage -f %M "$PROGRAM" --memory-limit "$2" --time-limit 5m "$1" > out 2> err \
-    || code=$?
+  /usr/bin/time -o usage -f %M "$PROGRAM" --memory-limit "$2" --time-limit 5m ${3-} "$1" \
+    > out 2> err || code=$?
   peak=$(($(tail -n 1 usage) * 1024 / 1000))
 }
 
@@ -34,6 +35,12 @@ orders 25 > many_groups
 expect_stop many_groups 200
 grep -q '^Best plan found: 575 ticks' out
 
+# This order's own time is soon settled, but not the fastest.
+seq -f 'k%g' 20 > order
+run many_groups 100 '--order order'
+[ $code = 3 ] && [ $peak -le 125000 ] || complain order
+grep -q '^This order takes 575 ticks at best.* raise --memory-limit to compare' out || complain order
+
 # Here the groups are few, and each has thousands of states.
 cat > large_groups <<END
 resource gold start 37 cap 2000
@@ -57,15 +64,20 @@ expect_stop many_jobs 100
 
 # A design that's settled in some amount of memory is settled in the same way with twice that.
 expect_no_change() {
-  run "$1" 100000
+  run "$1" 100000 "${2-}"
   [ $code = 0 ] || complain "$1"
   cat out err > unlimited
-  run "$1" $((peak > 50000 ? peak / 500 + 1 : 100))
+  run "$1" $((peak > 50000 ? peak / 500 + 1 : 100)) "${2-}"
   cat out err | cmp - unlimited || complain "$1"
 }
 
 orders 17 > fewer_groups
 expect_no_change fewer_groups
+
+# That holds over all of an order's searches.
+echo 'building flag limit 1 time 1 uses builder' >> fewer_groups
+echo flag > order
+expect_no_change fewer_groups '--order order'
 
 cat > uneven_groups <<END
 resource wood start 70 cap 2000  resource stone start 166 cap 30000  resource gold start 135 cap 300
