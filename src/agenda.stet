@@ -127,10 +127,21 @@ pub fn Agenda.new(design: Design, deadline: Tick) -> Agenda {
 
 // Has each listed step made on its own tick, and every other purchase no sooner than the last.
 fn Agenda.fix_listed(edit self) {
+  claim is_same_question(old self, self)
+  claim every plan: Plan {
+    if (old self).allows(plan) { succeeds and @allows(plan) }
+  }
+
+  proof listed_are_in_time(self)
   if @design.listed_until() > @deadline { fail Impossible {} }
   for id, kind in @design.kinds {
+    invariant loses_none(old self, self)
+
     own = @design.listed.filter(step => step.kind == id)
+    proof listed_are_fixed(self, id)
     for n, step in own {
+      invariant loses_none(old self, self)
+
       @postpone(id, n, step.at)
       @demand(id, kind.start + n + 1, step.at + kind.time)
     }

@@ -161,7 +161,7 @@ proof fn turns_are_taken(agenda: Agenda, id: Int) {
     spec tick = nth(plan.steps, id, n)
     if kind.workplace is some(place) {
       timetable.jobs_take_turns(agenda.design, plan, agenda.deadline, id, place, tick)
-      timetable.finishes_in_time(agenda.design, plan, agenda.deadline, place, tick)
+      timetable.begins_in_time(agenda.design, plan, agenda.deadline, id, n)
       at_most(agenda, plan, place, agenda.deadline)
       timetable.bought_by(agenda.design, plan, agenda.deadline, id, n, tick)
       timetable.bought_by(agenda.design, plan, agenda.deadline, id, n - at_once, tick - kind.time)
@@ -712,6 +712,43 @@ proof fn goal_is_due(agenda: Agenda) {
     }
   } by {
     timetable.goal_is_met(design, plan, agenda.deadline)
+  }
+}
+
+proof fn listed_are_fixed(agenda: Agenda, id: Int) {
+  require 0 <= id < agenda.design.kinds.size
+
+  spec (design, kind) = (agenda.design, agenda.design.kinds[id])
+  spec own = design.listed.filter(step => step.kind == id)
+  claim every plan: Plan {
+    if agenda.allows(plan) {
+      nth(plan.steps, id, own.size) >= design.listed_until() and every n, step in own {
+        nth(plan.steps, id, n) == step.at
+          and finished(design, plan.steps, step.at + kind.time, id) >= kind.start + n + 1
+      }
+    }
+  } by {
+    timetable.listed_come_first(design, plan, agenda.deadline, id)
+    prove every n, step in own {
+      finished(design, plan.steps, step.at + kind.time, id) >= kind.start + n + 1
+    } by {
+      timetable.finished_by(
+        design,
+        plan,
+        agenda.deadline,
+        id,
+        kind.start + n + 1,
+        step.at + kind.time,
+      )
+    }
+  }
+}
+
+proof fn listed_are_in_time(agenda: Agenda) {
+  claim every plan: Plan {
+    if agenda.allows(plan) { agenda.design.listed_until() <= agenda.deadline }
+  } by {
+    timetable.listed_come_first(agenda.design, plan, agenda.deadline, 0)
   }
 }
 

@@ -45,7 +45,7 @@ pub spec fn is_within(design: Design, plan: Plan) -> Bool {
   every id, most in most_useful(design) { begun(design, plan.steps, id) <= most }
 }
 
-// The plan without what it buys beyond the quotas, or too late to be finished.
+// The plan without what it adds beyond the quotas, or too late to be finished.
 pub spec fn essentials(design: Design, plan: Plan) -> Plan {
   Plan { steps: kept(design, most_useful(design), plan.finish, plan.steps), finish: plan.finish }
 }
@@ -59,6 +59,7 @@ pub proof fn essentials_suffice(design: Design, plan: Plan, deadline: Int) {
 
   spec most = most_useful(design)
   kept_are_legal(design, most, plan.finish, plan.steps)
+  kept_begin_as_listed(design, most, plan.finish, plan.steps)
   kept_have_enough(
     design, most, plan.finish, plan.steps, plan.finish, design.goal.stock, design.goal.counts,
   )
@@ -107,6 +108,7 @@ fn most_wanted(design: Design, most: [Count], id: KindId) -> Int {
   if kind.gathers() or kind.stores.any(amount => amount > 0) { return kind.limit }
   var wanted = max(design.goal.counts[id], kind.start + design.listed_count(id)), homeless = 0
   for other_id, other in design.kinds {
+    invariant wanted >= begun(design, design.listed, id)
     invariant wanted >= design.goal.counts[id] and homeless == unhoused(design, most, id, other_id)
     invariant every user in 0..other_id { serves(design, most, user, id, wanted) }
 

@@ -14,6 +14,7 @@ spec fn is_plenty(design: Design, most: [Count], id: Int, count: Int) -> Bool {
   every amount in kind.yields { amount == 0 }
     and every amount in kind.stores { amount == 0 }
     and count >= design.goal.counts[id]
+    and count >= begun(design, design.listed, id)
     and every user in 0..design.kinds.size { serves(design, most, user, id, count) }
     and (kind.houses == 0 or count * kind.houses >= unhoused(design, most, id, design.kinds.size))
 }
@@ -44,12 +45,32 @@ proof fn still_enough(design: Design, most: [Count], id: Int, count: Count) {
 
 spec fn kept(design: Design, most: [Count], finish: Int, steps: [Step]) -> [Step] {
   claim result.size <= steps.size
-  claim every step in result { ready_at(design, step) <= finish }
 
   last = steps.last() else return []
   before = kept(design, most, finish, steps[..steps.size - 1])
   has_room = begun(design, before, last.kind) < (most.get(last.kind) else 0)
-  if has_room and ready_at(design, last) <= finish { before + [last] } else { before }
+  is_wanted = steps.size <= design.listed.size or ready_at(design, last) <= finish
+  if has_room and is_wanted { before + [last] } else { before }
+}
+
+// Every listed step is kept, and any other is finished in time.
+proof fn kept_begin_as_listed(design: Design, most: [Count], finish: Int, steps: [Step]) {
+  spec size = min(steps.size, design.listed.size)
+
+  require are_enough(design, most), are_legal(design, steps), steps[..size] == design.listed[..size]
+
+  spec fewer = kept(design, most, finish, steps)
+  claim steps[..size].is_prefix_of(fewer)
+  claim every i, step in fewer { i < size or ready_at(design, step) <= finish }
+
+  last = steps.last() else return
+  spec before = steps[..steps.size - 1]
+  timetable.legal_before_last(design, steps)
+  kept_begin_as_listed(design, most, finish, before)
+  if steps.size == size {
+    prove kept(design, most, finish, before) == before
+    prove begun(design, steps, last.kind) <= begun(design, design.listed, last.kind)
+  }
 }
 
 proof fn kept_are_no_later(design: Design, most: [Count], finish: Int, steps: [Step]) {
@@ -228,16 +249,15 @@ proof fn one_kind_houses_all(
 }
 
 proof fn kept_are_legal(design: Design, most: [Count], finish: Int, steps: [Step]) {
-  require are_enough(design, most), are_legal(design, steps)
+  require are_enough(design, most), are_legal(design, steps), last_at(steps) <= finish
   claim are_legal(design, kept(design, most, finish, steps))
 
   last = steps.last() else return
   spec before = steps[..steps.size - 1]
+  timetable.legal_before_last(design, steps)
   kept_are_legal(design, most, finish, before)
   spec fewer = kept(design, most, finish, before)
-  if begun(design, fewer, last.kind) >= most[last.kind] or ready_at(design, last) > finish {
-    return
-  }
+  if begun(design, fewer, last.kind) >= most[last.kind] { return }
 
   spec kind = design.kinds[last.kind]
   prove every id in 0..most.size {

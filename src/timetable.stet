@@ -7,14 +7,14 @@ import ./word { Amount }
 // A tick after the last.
 pub const not_bought = 32_768
 
-// A legal plan that meets the deadline, and buys nothing that isn't finished by then.
+// A legal plan that meets the deadline, and adds no step that isn't finished by then.
 pub spec fn meets(design: Design, plan: Plan, deadline: Int) -> Bool {
   opaque
 
   rulebook.starts_with_room(design)
     and is_legal(design, plan)
     and plan.finish <= deadline < not_bought
-    and every step in plan.steps { ready_at(design, step) <= deadline }
+    and every i, step in plan.steps { i < design.listed.size or ready_at(design, step) <= deadline }
 }
 
 // When one of a kind is bought, after `n` others.
@@ -103,9 +103,47 @@ pub proof fn finished_by(
   }
 }
 
-pub proof fn finishes_in_time(design: Design, plan: Plan, deadline: Int, id: Int, tick: Int) {
+pub proof fn begins_in_time(design: Design, plan: Plan, deadline: Int, id: Int, n: Int) {
   require meets(design, plan, deadline)
-  claim finished(design, plan.steps, tick, id) <= finished(design, plan.steps, deadline, id)
+  claim nth(plan.steps, id, n) <= deadline or nth(plan.steps, id, n) == not_bought
+
+  nth_is_no_later(design, plan.steps, id, n)
+}
+
+proof fn nth_is_no_later(design: Design, steps: [Step], id: Int, n: Int) {
+  require are_legal(design, steps)
+  claim nth(steps, id, n) <= rulebook.last_at(steps) or nth(steps, id, n) == not_bought
+
+  if steps.size == 0 { return }
+  legal_before_last(design, steps)
+  nth_is_no_later(design, steps[..steps.size - 1], id, n)
+}
+
+// A kind's listed steps are its first purchases, and any other comes after all that are listed.
+pub proof fn listed_come_first(design: Design, plan: Plan, deadline: Int, id: Int) {
+  require meets(design, plan, deadline)
+
+  spec own = design.listed.filter(step => step.kind == id)
+  claim every n, step in own { nth(plan.steps, id, n) == step.at }
+  claim nth(plan.steps, id, own.size) >= design.listed_until()
+  claim design.listed_until() <= deadline
+
+  first_steps_come_first(design, plan.steps, design.listed.size, id)
+}
+
+proof fn first_steps_come_first(design: Design, steps: [Step], size: Int, id: Int) {
+  require are_legal(design, steps), 0 <= size <= steps.size
+
+  spec own = steps[..size].filter(step => step.kind == id)
+  claim every n, step in own { nth(steps, id, n) == step.at }
+  claim nth(steps, id, own.size) >= rulebook.last_at(steps[..size])
+  claim rulebook.last_at(steps[..size]) <= rulebook.last_at(steps)
+
+  if steps.size == 0 { return }
+  spec before = steps[..steps.size - 1]
+  legal_before_last(design, steps)
+  first_steps_come_first(design, before, min(size, before.size), id)
+  nth_counts(design, steps, id, own.size, 0)
 }
 
 // Nothing that's finished is lost, whatever else is bought and however long it is.
