@@ -7,10 +7,11 @@ import ./budget { Budget, unlimited }
 import ./design { Design, Plan, Tick, last_tick }
 import ./layer { Tally }
 import ./referee
+import ./rulebook
 import ./search { Limit, Outcome }
 
-// Steps are numbered from 1.
-pub data Loss { step: Size, ticks: Int }
+// The best times for the order without a step and with it. Steps are numbered from 1.
+pub data Loss { step: Size, before: Tick, after: Tick }
 
 pub type Comparison =
   | settled(Plan, fastest: Tick, losses: List<Loss>)
@@ -29,6 +30,44 @@ pub fn Comparison.plan(self) -> Plan? {
 // The best time for the order up to a step.
 type Best { step: Size, time: Tick }
 
+// They can only differ in their listed steps.
+pub spec fn is_same_game(a: Design, b: Design) -> Bool {
+  a.resources == b.resources and a.kinds == b.kinds and a.goal == b.goal
+}
+
+spec fn is_up_to(part: Design, design: Design, step: Int) -> Bool {
+  is_same_game(part, design)
+    and part.listed.size == step
+    and part.listed.is_prefix_of(design.listed)
+}
+
+// A search found a legal plan with this time for the order up to a step, and left no branch that
+// could beat it. With no time, it left no branch at all.
+spec fn is_best(design: Design, step: Int, time: Int?) -> Bool {
+  any checked_search(part, _, _, _, _) returned outcome {
+    is_up_to(part, design, step)
+      and outcome.is_complete()
+      and outcome.plan?.finish == time
+      and search.leaves_no_branch(part, outcome)
+      and if outcome.plan is some(plan) { rulebook.is_legal(part, plan) }
+  }
+}
+
+spec fn has_a_plan(design: Design, step: Int) -> Bool {
+  any checked_search(part, _, _, _, _) returned outcome {
+    is_up_to(part, design, step) and outcome.plan is some(plan) and rulebook.is_legal(part, plan)
+  }
+}
+
+// They're in step order, after `low` and up to `high`, and add up to the gap between those.
+spec fn fill_gap(losses: [Loss], low: Int, high: Int, gap: Int) -> Bool {
+  losses.sum(loss => loss.after - loss.before) == gap and every i, loss in losses {
+    loss.before < loss.after
+      and low < loss.step <= high
+      and (i == 0 or losses[i - 1].step < loss.step)
+  }
+}
+
 // The plans that it returns begin with all of the design's listed steps.
 pub fn compare(
   design: Design,
@@ -36,6 +75,22 @@ pub fn compare(
   should_stop: fn() -> Bool,
   memory_left: fn() -> Budget = unlimited,
 ) -> Comparison {
+  claim if result is :settled(plan, _, _) | :uncompared(plan, _) {
+    is_best(design, design.listed.size, plan.finish)
+  }
+
+  claim if result is :settled(plan, fastest, losses) {
+    is_best(design, 0, fastest)
+      and fill_gap(losses, 0, design.listed.size, plan.finish - fastest)
+      and every loss in losses {
+        is_best(design, loss.step - 1, loss.before) and is_best(design, loss.step, loss.after)
+      }
+  }
+
+  claim if result is :dead_end(step) {
+    is_best(design, step, none) and (step == 0 or has_a_plan(design, step - 1))
+  }
+
   own = checked_search(design, none, edit tally, should_stop, memory_left)
   if own.stopped_by is some(limit) { return :unsettled(own.plan, limit) }
   plan = own.plan else {
@@ -66,10 +121,20 @@ fn losses_between(
   should_stop: fn() -> Bool,
   memory_left: fn() -> Budget,
 ) -> List<Loss> {
+  claim if succeeds { fill_gap(result, low.step, high.step, high.time - low.time) }
+  claim if succeeds {
+    every loss in result {
+      ((loss.step - 1 == low.step and loss.before == low.time)
+          or is_best(design, loss.step - 1, loss.before))
+        and ((loss.step == high.step and loss.after == high.time)
+          or is_best(design, loss.step, loss.after))
+    }
+  }
+
   if high.time < low.time { panic("a listed step can't save time") }
   if high.time == low.time { return [] }
   if high.step == low.step + 1 {
-    return [Loss { step: high.step, ticks: high.time - low.time }]
+    return [Loss { step: high.step, before: low.time, after: high.time }]
   }
 
   middle = best_up_to(design, (low.step + high.step) / 2, edit tally, should_stop, memory_left)
@@ -85,6 +150,8 @@ fn best_up_to(
   should_stop: fn() -> Bool,
   memory_left: fn() -> Budget,
 ) -> Best {
+  claim if succeeds { result.step == step and is_best(design, step, result.time) }
+
   if should_stop() { fail Limit.time }
   outcome = checked_search(design.up_to(step), none, edit tally, should_stop, memory_left)
   if outcome.stopped_by is some(limit) { fail limit }
@@ -123,6 +190,11 @@ fn checked_search(
   should_stop: fn() -> Bool,
   memory_left: fn() -> Budget,
 ) -> Outcome {
+  claim if result.plan is some(plan) { rulebook.is_legal(design, plan) }
+  claim if result.is_complete() and (good_enough is none or result.plan is none) {
+    search.leaves_no_branch(design, result)
+  }
+
   outcome = search.search(design, should_stop, memory_left, good_enough)
   tally.add(outcome.tally)
   if outcome.plan is some(plan) {

@@ -16,11 +16,15 @@ fn expect_times(design: Design, times: [Int?]) {
   }
 
   known = times.filter_map(time => time)
-  losses =
-    List.filled_by(design.listed.size, i => Loss { step: i + 1, ticks: known[i + 1] - known[i] })
+  losses = List.filled_by(design.listed.size, i => Loss {
+    step: i + 1,
+    before: known[i],
+    after: known[i + 1],
+  })
+
   :settled(plan, fastest, found) = unhurried(design) else panic("nothing stopped it")
   expect plan.steps.starts_with(design.listed) and plan.finish == known.last()
-  expect fastest == known[0] and found == losses.filter(loss => loss.ticks != 0)
+  expect fastest == known[0] and found == losses.filter(loss => loss.before != loss.after)
 }
 
 fn parts_of(design: Design) -> List<Design> {

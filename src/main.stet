@@ -116,6 +116,35 @@ fn answer_order(
   time_limit: Duration,
   memory_limit: Megabytes,
 ) -> (Text, u8, Tally?) {
+  // What's compared is the order as it plays, and the headline and the exit code are for that.
+  claim before comparison.compare(asked, _, _, _) {
+    referee.is_play_of(design, asked.listed, order) and comparison.is_same_game(asked, design)
+  }
+
+  claim every comparison.compare(asked, _, _, _) returned compared {
+    report.order_headline(asked, compared).bytes.is_prefix_of(result.0.bytes)
+      and result.1 == match compared {
+        :settled(_, _, _) => 0
+        :dead_end(_) => 1
+        :uncompared(_, _) | :unsettled(_, _) => 3
+      }
+  }
+
+  claim comparison.compare called
+    or (result.1 == 1 and (not obstacles.find(design).is_empty() or referee.play_order failed _))
+
+  // A timeline is only printed for the plan that was found, and only if that's legal. So it begins
+  // with the listed steps.
+  claim before report.timeline(_, shown, _) {
+    any comparison.compare(asked, _, _, _) returned compared {
+      compared.plan() is some(plan) and referee.replay(asked, plan) == shown
+    }
+  }
+
+  claim before report.losses(_, shown) {
+    last comparison.compare returned :settled(_, _, losses) and shown == losses
+  }
+
   reasons = obstacles.find(design)
   if not reasons.is_empty() { return (report.out_of_reach(reasons), 1, none) }
 
@@ -151,18 +180,31 @@ fn answer_order(
 
 fn complain(message: Str) -> u8 { io.report(2, "opening: {system.unquoted_line(message)}") }
 
+spec fn delivers(text: Str, code: u8, exit_code: u8) -> Bool {
+  if io.with_stdout failed _ {
+    exit_code == 2
+  } else {
+    exit_code == code and io.printed() == text.bytes
+  }
+}
+
 fn main() -> u8 {
   // Unless the output is lost, it prints the answer and nothing else, and exits with its code.
-  claim every answer(_, _, _) returned reply {
-    if io.with_stdout failed _ {
-      result == 2
-    } else {
-      result == reply.1 and io.printed() == reply.0.bytes
-    }
+  claim every answer(_, _, _) returned reply { delivers(reply.0, reply.1, result) }
+  claim every answer_order(_, _, _, _) returned reply { delivers(reply.0, reply.1, result) }
+
+  // It answers whenever it can read a design and any order, and for those that it read.
+  claim answer called
+    or answer_order called
+    or cli.read failed _
+    or ((read_design failed _ or read_order failed _) and result == 2)
+  claim before answer_order(asked, steps, _, _) {
+    last read_design returned given
+      and identical(given, asked)
+      and last read_order returned listed
+      and listed == steps
   }
 
-  // It answers whenever it can read a design, and for the design that it read.
-  claim answer called or cli.read failed _ or (read_design failed _ and result == 2)
   claim before answer(asked, _, _) { last read_design returned given and identical(given, asked) }
 
   options = cli.read<Options>("opening") catch e { return cli.report(e) }

@@ -160,20 +160,73 @@ pub fn replay(design: Design, plan: Plan) -> Timeline {
   Timeline { entries, overflow: game.overflow }
 }
 
-// A step of an order that's still waiting on the last tick, and its position.
-pub data Stuck { position: Size, held_up_by: List<Lack> }
+// A step of an order that's still waiting on the last tick, and the steps before it.
+pub data Stuck { made: List<Step>, held_up_by: List<Lack> }
+
+pub spec fn is_goal_met(design: Design, steps: [Step], tick: Int) -> Bool {
+  rulebook.has(design, steps, tick, design.goal.stock, design.goal.counts)
+}
+
+// From the last step's tick to the one before `end`, the goal isn't met and the kind can't be
+// bought.
+pub spec fn waits_until(design: Design, steps: [Step], id: Int, end: Int) -> Bool {
+  every tick in rulebook.last_at(steps)..end {
+    not is_goal_met(design, steps, tick) and not rulebook.can_buy(design, steps, tick, id)
+  }
+}
+
+// They're the order's first steps, each on the first tick that allows it, and before the goal is
+// met.
+pub spec fn are_as_ordered(design: Design, steps: [Step], order: [KindId]) -> Bool {
+  steps.size <= order.size and every i, step in steps {
+    step.kind == order[i] and is_first_chance(design, steps[..i], step)
+  }
+}
+
+spec fn is_first_chance(design: Design, steps: [Step], step: Step) -> Bool {
+  waits_until(design, steps, step.kind, step.at)
+    and rulebook.can_buy(design, steps, step.at, step.kind)
+    and not is_goal_met(design, steps, step.at)
+}
+
+// They're all of the order's steps, less those from the first that the goal is met before.
+pub spec fn is_play_of(design: Design, steps: [Step], order: [KindId]) -> Bool {
+  are_as_ordered(design, steps, order)
+    and if order.get(steps.size) is some(next) {
+      any tick in rulebook.last_at(steps)..=32_767 {
+        waits_until(design, steps, next, tick) and is_goal_met(design, steps, tick)
+      }
+    }
+}
+
+// It's blamed as if it were made on the tick after the last.
+pub spec fn is_stuck(design: Design, order: [KindId], stuck: Stuck) -> Bool {
+  id = order.get(stuck.made.size) else return false
+  are_as_ordered(design, stuck.made, order)
+    and waits_until(design, stuck.made, id, 32_768)
+    and every lack: Lack {
+      stuck.held_up_by.has(lack) == is_to_blame(design, stuck.made, 32_768, id, lack)
+    }
+}
 
 // Makes each step of an order on its first tick, until the goal is met. The order has to keep to
 // the limits.
 pub fn play_order(design: Design, order: [KindId]) -> List<Step> {
+  claim if succeeds { is_play_of(design, result, order) }
+  claim if fails Stuck(stuck) { is_stuck(design, order, stuck) }
+
   var game = Game.new(design), steps = List<Step>()
   for position, id in order {
+    invariant is_right(game) and game.design == design and game.steps == steps
+    invariant steps.size == position and game.now == rulebook.last_at(steps)
+    invariant are_as_ordered(design, steps, order)
+
     if game.started(id) >= design.kinds[id].limit { panic("the order keeps to the limits") }
     var ahead = copy game
     match ahead.wait_for(id) {
       :goal_met => break
       :out_of_ticks => fail Stuck {
-        position,
+        made: steps,
         held_up_by: game.wait_until(last_tick + 1).causes(id),
       }
       :ready => game = ahead
@@ -191,7 +244,18 @@ type WaitEnd = goal_met | ready | out_of_ticks
 
 // Goes on until the goal is met or, failing that, one of a kind can be bought.
 fn Game.wait_for(edit self, id: KindId) -> WaitEnd {
+  proved require is_right(self) and rulebook.last_at(@steps) == @now <= 32_767
+  proved require id < @design.kinds.size
+    and rulebook.begun(@design, @steps, id) < @design.kinds[id].limit
+  claim is_right(self) and @design == old @design and @steps == old @steps and @now <= 32_767
+  claim waits_until(@design, @steps, id, if result == :out_of_ticks { 32_768 } else { @now })
+  claim (result == :goal_met) == is_goal_met(@design, @steps, @now)
+  claim if result == :ready { rulebook.can_buy(@design, @steps, @now, id) }
+
   loop {
+    invariant is_right(self) and @design == old @design and @steps == old @steps and @now <= 32_767
+    invariant waits_until(@design, @steps, id, @now)
+
     if @lacks(none).is_empty() { return :goal_met }
     if @lacks(id).is_empty() { return :ready }
     if @now == last_tick { return :out_of_ticks }
@@ -200,6 +264,8 @@ fn Game.wait_for(edit self, id: KindId) -> WaitEnd {
 }
 
 fn Game.new(design: Design) -> Game {
+  claim is_right(result) and result.design == design and result.now == 0 and result.steps.is_empty()
+
   Game {
     design,
     now: 0,
@@ -355,6 +421,13 @@ fn Game.lacks(self, wanted: Int?) -> List<Lack> {
   proved require is_right(self)
   claim every lack: Lack {
     result.has(lack) == is_missing(@design, @steps, @now, wanted, lack)
+  }
+
+  claim if wanted is none { result.is_empty() == is_goal_met(@design, @steps, @now) }
+  claim if wanted is some(id)
+      and 0 <= id < @design.kinds.size
+      and rulebook.begun(@design, @steps, id) < @design.kinds[id].limit {
+    result.is_empty() == rulebook.can_buy(@design, @steps, @now, id)
   }
 
   id = wanted else return @lacks_of(@design.goal.stock, @design.goal.counts)

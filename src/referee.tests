@@ -96,7 +96,7 @@ test "an order is played as the model plays it" (seed: u64) {
   order = random_order(design, seed)
   (steps, is_stuck) = model.played(design, order)
   if is_stuck {
-    expect play_order(design, order) fails Stuck { position: steps.size, .. }
+    expect play_order(design, order) fails Stuck { made: steps, .. }
   } else {
     expect play_order(design, order) == steps
   }
@@ -131,7 +131,7 @@ test "a step can be made on the last tick, and is stuck if it's still waiting th
     """
   expect ticks_of(slow, "wall") == [32_767]
   expect ticks_of(slow, "wall, gate") fails Stuck {
-    position: 1,
+    made: [Step { kind: 1, at: 32_767 }],
     held_up_by: [:resource(0), :unfinished(1)],
   }
 }
@@ -145,5 +145,5 @@ test "a stuck step's storage is blamed even if it only stood full on the last ti
       goal 1 wall
       """,
     "mill, wall",
-  ) fails Stuck { position: 1, held_up_by: [:storage(0), :resource(0)] }
+  ) fails Stuck { made: [Step { kind: 0, at: 0 }], held_up_by: [:storage(0), :resource(0)] }
 }

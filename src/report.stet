@@ -10,8 +10,11 @@ import ./search { Limit }
 pub spec fn says_fastest(text: [u8]) -> Bool { "Fastest".bytes.is_prefix_of(text) }
 pub spec fn says_out_of_reach(text: [u8]) -> Bool { "No plan meets".bytes.is_prefix_of(text) }
 
+pub spec fn says_at_best(text: [u8]) -> Bool { "This order takes".bytes.is_prefix_of(text) }
+
 pub fn headline(finish: Int?, stopped_by: Limit?) -> Text {
   spec is_complete = stopped_by is none
+  claim not says_at_best(result)
   claim says_fastest(result) == (is_complete and finish is not none)
   claim says_out_of_reach(result) == (is_complete and finish is none)
   claim if is_complete and finish is some(ticks) {
@@ -31,6 +34,14 @@ fn untried(limit: Limit, verb: Str) -> Text {
 }
 
 pub fn order_headline(design: Design, compared: Comparison) -> Text {
+  claim not says_fastest(result)
+  claim says_at_best(result) == (compared is :settled(_, _, _) | :uncompared(_, _))
+  claim says_out_of_reach(result) == (compared is :dead_end(_))
+  claim if compared is :settled(plan, fastest, _) {
+    result
+      == "This order takes {plan.finish.with_noun("tick", "ticks")} at best. The fastest plan takes {fastest.with_noun("tick", "ticks")}.\n"
+  }
+
   match compared {
     :settled(plan, fastest, _) =>
       "{at_best(plan.finish)} The fastest plan takes {fastest.with_noun("tick", "ticks")}.\n"
@@ -47,13 +58,13 @@ fn at_best(finish: Int) -> Text {
 }
 
 pub fn stuck_step(design: Design, order: [KindId], stuck: Stuck) -> Text {
-  "Step {stuck.position + 1} ({design.kinds[order[stuck.position]].name}) can't be made. "
+  "Step {stuck.made.size + 1} ({design.kinds[order[stuck.made.size]].name}) can't be made. "
     + "It's held up by: {causes(design, stuck.held_up_by)}.\n"
 }
 
 pub fn losses(design: Design, lost: [Loss]) -> Text {
   listing("Ticks lost", lost.map(loss => {
-    "{loss.ticks} at {step_name(design, loss.step, design.listed[loss.step - 1].kind)}"
+    "{loss.after - loss.before} at {step_name(design, loss.step, design.listed[loss.step - 1].kind)}"
   }))
 }
 
