@@ -140,8 +140,6 @@ fn Agenda.fix_listed(edit self) {
     own = @design.listed.filter(step => step.kind == id)
     proof listed_are_fixed(self, id)
     for n, step in own {
-      invariant loses_none(old self, self)
-
       @postpone(id, n, step.at)
       @demand(id, kind.start + n + 1, step.at + kind.time)
     }

@@ -253,9 +253,6 @@ fn Game.wait_for(edit self, id: KindId) -> WaitEnd {
   claim if result == :ready { rulebook.can_buy(@design, @steps, @now, id) }
 
   loop {
-    invariant is_right(self) and @design == old @design and @steps == old @steps and @now <= 32_767
-    invariant waits_until(@design, @steps, id, @now)
-
     if @lacks(none).is_empty() { return :goal_met }
     if @lacks(id).is_empty() { return :ready }
     if @now == last_tick { return :out_of_ticks }

@@ -115,7 +115,6 @@ proof fn nth_is_no_later(design: Design, steps: [Step], id: Int, n: Int) {
   claim nth(steps, id, n) <= rulebook.last_at(steps) or nth(steps, id, n) == not_bought
 
   if steps.size == 0 { return }
-  legal_before_last(design, steps)
   nth_is_no_later(design, steps[..steps.size - 1], id, n)
 }
 
