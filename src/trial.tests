@@ -48,6 +48,17 @@ test "nor does it after listed steps" (seed: u64) {
   expect_fastest(design, plain.fastest_finish(design) else return)
 }
 
+test "a listed gatherer that's finished too late doesn't count against its rivals" {
+  unlisted = parse.design("""
+    resource wood cap 99  resource gold start 20 cap 99
+    building hall start 2 limit 2 yields 1 gold
+    building grove limit 2 time 20 cost 20 gold uses hall yields 1 wood
+    building saw limit 1 time 1 uses hall yields 1 wood
+    goal 9 wood
+    """)
+  expect_fastest(Design { ..unlisted, listed: referee.play_order(unlisted, [1, 1]) }, 25)
+}
+
 test "a narrow sweep only rules out a deadline that can't be met" (
   seed: u64,
   width: u8,
