@@ -1,9 +1,10 @@
 # opening
-Finds the fastest build order for a village-building game. You list the resources, buildings, workers and a goal. It prints a timeline, and what held up each step.
+Finds the fastest build order for a village-building game. You list the resources, buildings, workers and a goal. It prints a timeline, and what held up each step. It can also time a player's own order, and show which of its steps lose time.
 
     stet build -o tmp/opening
     tmp/opening designs/hamlet.txt
     tmp/opening --time-limit 5m --memory-limit 8000 designs/castle.txt
+    tmp/opening --order order.txt designs/hamlet.txt
 
 This is designs/hamlet.txt, and what it prints. The last columns are the stocks left after each step. A wait is blamed on what was missing on its last tick. If that's a resource whose stock stood full during the wait, the row says "wood storage, wood", and the summary counts those ticks against the storage and only the rest against the resource.
 ```text
@@ -42,9 +43,9 @@ designs/ also has four full openings, of 8 to 14 kinds. Each is settled in under
 
 | Exit code | Meaning |
 |-|-|
-| 0 | The plan is the fastest. |
-| 1 | No plan meets the goal. |
-| 2 | The design or the command line is wrong, or the output was lost. |
+| 0 | The plan is the fastest, or with `--order`, both times and every loss are settled. |
+| 1 | No plan meets the goal, or with `--order`, none that begins with the order. |
+| 2 | The design, the order or the command line is wrong, or the output was lost. |
 | 3 | The time limit or the memory limit was reached, with branches still untried. |
 | 102 | The machine ran out of memory below `--memory-limit`, unless the system killed the program first. |
 
@@ -68,6 +69,38 @@ Line breaks and commas are only for the eye, `#` begins a comment, and the order
 
 A design can have 7 resources, 32 kinds and 127 of each kind. Amounts, total storage, total income and a plan's length go up to 32,767.
 
+## Timing an order
+`--order FILE` reads purchases by name, each with an optional count, so `house, 2 farmer, mill` is steps 1 to 4. Line breaks, commas and comments are as in a design, and the file may be empty. An unknown name, a count that's 0 or has no name, or more of a kind than its limit leaves room for is refused.
+
+Each step is made on the first tick that the rules allow, no sooner than the step before, even if it's needless. The program then finishes the order as fast as possible, and marks the steps that it adds with "+". For the hamlet, `farmer, house, storehouse` gives:
+```text
+This order takes 215 ticks at best. The fastest plan takes 184 ticks.
+
+tick  step             ready  waited  held up by             food  wood
+   0  farmer #2           15                                   50    40
+   0  house               20                                   50    10
+  50  storehouse #1       75      50  wood                    135     0
+  50  + woodcutter #2     65                                   85     0
+  65  + woodcutter #3     80      15  hall busy                65    15
+  80  + woodcutter #4     95      15  hall busy                45    45
+  85  + storehouse #2    110       5  wood                     55     0
+ 175  + watchtower       215      90  wood                    120     0
+ 215  goal met                    40  watchtower unfinished   200   160
+
+Ticks held up by: wood 145, watchtower unfinished 40, hall busy 30.
+Lost to full storage: 35 food.
+Ticks lost: 11 at step 1 (farmer), 20 at step 3 (storehouse).
+```
+A step's loss is the best time for the order up to that step, less the best time up to the step before. If the goal is met before a step is made, even on its own tick, that step and the later ones are dropped, and a last line says "The goal is met before step 9 (mill)."
+
+With no plan, it prints the first of these that applies:
+1. The plain reasons that rule out the goal.
+2. "Step 4 (keep) can't be made. It's held up by: wood storage, wood." That step is still waiting on tick 32,767.
+3. That the design has no plan at all.
+4. "No plan meets the goal after step 2 (wall)." That's the first step that leaves no way to the goal.
+
+The time and memory limits cover the whole run, which may take a search for each step. If either cuts it short, no losses are given. The headline then gives the order's own time if that's settled, and otherwise the best plan found that begins with the order. An order that meets the goal with nothing added always gets a timeline. Of 1,600 random whole orders for the full openings, the slowest took under 3 seconds on four cores.
+
 ## How it works
 | In src/ | What it has |
 |-|-|
@@ -75,18 +108,19 @@ A design can have 7 resources, 32 kinds and 127 of each kind. Amounts, total sto
 | design, parse, rules | The design, in plain numbers and then packed |
 | village | Jumping ahead to the next affordable purchase |
 | search, trial | Asking whether any plan meets a deadline, until none beats the best |
+| comparison | Searching from parts of an order, to find the steps that lose time |
 | quotas, agenda | When each purchase can be made under a deadline, split by when workplaces are built |
 | course | Easier rules that are tried first, with the goal's own purchases on their last tick |
 | sweep, layer | Going through the orders of purchases, on all cores |
 | budget | Counting what a layer stores against the memory that's left |
 | front | Dropping states that another beats in every respect |
 | outlook, obstacles | Ruling out what can't be paid for in time, or can't be done at all |
-| referee, report | Replaying the plan a tick at a time, and printing it |
+| referee, report | Playing an order or replaying a plan a tick at a time, and printing it |
 | audit | Trying the search's shortcuts on the plan that it found |
 | rulebook, timetable, *_proofs | The rules of the game as the claims state them, and what follows from them. None of this is run. |
 
 ## How sure it is
-A *legal* plan is one that src/rulebook.stet allows. The proofs are about runs that don't panic.
+A *legal* plan is one that src/rulebook.stet allows. With `--order`, it also has to begin with the listed steps, on their ticks. The proofs are about runs that don't panic.
 
 **Proved**
 - A legal plan never pays more than it started with and has gathered, and never has more jobs at a workplace than it has finished workplaces.
@@ -96,18 +130,23 @@ A *legal* plan is one that src/rulebook.stet allows. The proofs are about runs t
 - As a village waits and buys, its finished, idle and running things add up to what it has begun, and no job ends early. A jump passes no tick on which gathering alone would have paid the price. A snapshot that's loaded with its own totals gives back the same counts, stocks and jobs. That a sweep loads each with its own totals, and that a village's stocks match the rulebook's after a jump or a purchase, are only tested.
 - If a goal is refused for a plain reason, such as too little storage, no legal plan meets it.
 - The quotas, the windows and their splits lose no plan. Every legal plan that meets a deadline still does so without its surplus purchases, and then keeps to one of the agendas for that deadline.
-- A search is only complete if every agenda for finishing a tick sooner, or with no plan for finishing at all, has had a sweep that ran out of states without dropping any for lack of room.
-- It prints "Fastest plan" and exits with 0 only for a complete search with a plan, and gives that plan's time. It prints "No plan meets the goal" and exits with 1 only for a plain reason or a complete search with no plan. Any other search exits with 3, unless its output is lost.
+- A search for the fastest plan is only complete if every agenda for finishing a tick sooner, or with no plan for finishing at all, has had a sweep that ran out of states without dropping any for lack of room.
+- Without `--order`, it prints "Fastest plan" and exits with 0 only for a complete search with a plan, and gives that plan's time. It prints "No plan meets the goal" and exits with 1 only for a plain reason or a complete search with no plan. Any other search exits with 3, unless its output is lost.
 - A search that gives up for lack of memory is never complete, and no other search is put down to the memory limit. The words that name the limit are only tested, and so is that a sweep loses no state when it has to wait for more memory.
+- An order is played as listed. Each step is made on the first tick that allows it, steps are dropped exactly from the first that the goal is met before, and a step is only called stuck if it's still waiting on the last tick, and is blamed as in a timeline. Reading the order's text is only tested.
+- An order's best time, the fastest time, and the two times behind each loss each come from a complete search with a legal plan of that time. The losses are in step order, and add up to the gap. A step is only said to leave no way to the goal if a complete search found no plan after it, and a legal plan was found without it.
+- With `--order`, the headline says "at best" or "No plan meets" only in those cases, or for a design with no plan, and the exit code agrees with it. A settled headline has the two times that were found. The rest of the wording, with its step numbers, names and "+" marks, is only tested.
 
 **Where the proof of "fastest" stops:** at the single sweep. That a sweep finds a plan whenever its agenda has one is only tested. That rests on buying as early as possible, on which purchases it offers next, on the easier rules, on the bounds in outlook and on dropping beaten states. Of the last, only the comparison of running jobs is proved.
 
-**Checked on every run.** If either of these fails, the program panics and prints no plan.
-- The referee replays the plan before it's printed. So that the search's own plan is legal is checked, and not proved.
+**Checked on every run.** If any of these fails, the program panics and prints no plan.
+- The referee replays the plan before it's printed. So that the search's own plan is legal, and begins with the listed steps, is checked, and not proved.
 - Before a plan is called fastest, it's put through the agendas, the easier rules and the bounds with its own finish as the deadline, and none may rule it out. That can expose a faulty shortcut, but can't show that there's none. It doesn't try the dropping of beaten states, and "no plan" has no such check.
+- With `--order`, every search gets both of those checks, even if its plan isn't printed. The search also has to put the listed steps on the same ticks as the referee, and a longer part of the order mustn't come out faster than a shorter one.
 
 **Only tested**
 - The answer is compared with a model that tries everything on every tick, and on larger designs with a plain search that has no bounds. Neither shares code with the search. The generated designs have up to seven resources, rival gatherers and shared workplaces, and are shuffled into every lane.
+- With random orders, each step's loss, or the step that leaves no way to the goal, is compared with what the model or the plain search gives for every part of the order. A run that's cut short has to agree with the usual answer as far as it goes.
 - Designs that are too large for those are played at random, and no shortcut may rule out the plan that was played. The full openings have to take the same time with their lines in other orders.
 - Each layer of a sweep is compared with buying from one village at a time, and one that's shared among the cores with one that isn't.
 - Peak memory is measured on designs that grow in three different ways. A search with little memory has to give the usual plan or say that it ran out, and one with twice what it needs has to settle.
