@@ -12,14 +12,15 @@ None.
 6. A run's peak resident memory never passes `--memory-limit` by more than a quarter, apart from reading its files. One that fits in half of the limit isn't stopped by it.
 7. With `--order`, a printed plan begins with exactly the listed steps, less those dropped, and breaks no rule of the game.
 8. "At best", the fastest time, each loss and "No plan meets" are given only when every branch behind them was ruled out. The losses add up to the gap between the two times.
+9. A stock with no cap keeps all that's gathered, even past 32,767, and all of it can be spent. Its storage is never blamed, and never loses any. So leaving out a cap that's never reached doesn't change the fastest time.
 
 ## Other rules
 - There is no upkeep. With it, putting off a purchase could pay, and jumping to the next affordable action could miss the fastest plan.
-- A design that could outgrow a lane is refused.
+- A design whose storage, income or housing could outgrow a lane is refused. What's stored of a resource with no cap doesn't count toward that, though each amount after `stores` still has to be from 1 to 32,767.
 - A worker takes up housing from the moment that it's ordered.
 - Within a tick, income comes first, then jobs finish, and then any number of purchases can be made.
 - A wait is blamed on what was missing on its last tick. With two causes, it counts in full against both in the summary, except that a resource and its storage divide it.
-- A wait runs from the last earlier tick with a step, or 0, to the tick before its own step. A stock stands full on a tick if it equals its storage once that tick's jobs have finished and its purchases are made, even if both are 0.
+- A wait runs from the last earlier tick with a step, or 0, to the tick before its own step. A stock stands full on a tick if it equals its storage once that tick's jobs have finished and its purchases are made, even if both are 0. One with no cap never does.
 - In the summary, equal totals are in the order in which the rows first name them.
 - Steps on one tick share a wait, whose length is on the first of their rows. Each shows its own causes, and the summary counts each cause once.
 - Of equally fast plans, the same one is printed on every run that finishes, whatever its limits. Which one that is may change with the search's design. It has no step that could be left out without slowing it, and the steps on one tick are in the order of the design. With `--order`, that holds for the added steps, and the listed ones stay as listed.
