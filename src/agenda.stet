@@ -546,7 +546,7 @@ fn Agenda.demand_storage(edit self, stock: [Amount], tick: Int) {
   claim is_same_question(old self, self)
   claim every plan: Plan {
     if (old self).allows(plan)
-        and every r, amount in stock { amount <= rulebook.storage(@design, plan.steps, tick, r) } {
+        and every r, amount in stock { rulebook.fits(@design, plan.steps, tick, r, amount) } {
       succeeds and @allows(plan)
     }
   }
@@ -554,13 +554,12 @@ fn Agenda.demand_storage(edit self, stock: [Amount], tick: Int) {
   for r, amount in stock {
     invariant every plan: Plan {
       if (old self).allows(plan)
-          and every i, most in stock { most <= rulebook.storage(@design, plan.steps, tick, i) } {
+          and every i, most in stock { rulebook.fits(@design, plan.steps, tick, i, most) } {
         @allows(plan)
       }
     }
 
-    cap = @design.resources[r].cap
-    if amount > cap {
+    if @design.resources[r].cap is some(cap) and amount > cap {
       _ = @demand_total(amount - cap, tick, kind => kind.stores[r])
     }
   }

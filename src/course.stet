@@ -47,7 +47,8 @@ pub fn Course.new(take rules: Rules, take agenda: Agenda, pinning: Pinning) -> C
   // paying.
   var storage: [Amount; 8] = [max_amount; 8], brim = copy storage
   for r, resource in design.resources {
-    var base = Int(resource.cap), to_build = 0
+    cap = resource.cap else continue
+    var base = Int(cap), to_build = 0
     for id, kind in design.kinds {
       if is_pinned[id] {
         base += kind.limit * kind.stores[r]

@@ -10,7 +10,8 @@ pub const last_tick = max_amount
 
 pub type Tick = Amount
 
-pub data Resource { name: Text, start: Amount = 0, cap: Amount = 0 }
+// With no cap, its stock keeps all that's gathered, and nothing stores any of it.
+pub data Resource { name: Text, start: Amount = 0, cap: Amount? = none }
 
 // A kind of building or worker. `needs` has an item for each kind, and the other lists have one for
 // each resource.
@@ -43,6 +44,9 @@ pub data Design {
     and goal.stock.size == resources.size
     and goal.counts.size == kinds.size
     and every kind in kinds { kind.fits(resources.size, kinds.size) }
+    and every r, resource in resources {
+      resource.cap is not none or every kind in kinds { kind.stores[r] == 0 }
+    }
 
 fn Kind.fits(self, resources: Size, kinds: Size) -> Bool {
   @cost.size == resources

@@ -27,22 +27,40 @@ pub fn after_listed(design: Design) -> (Position, Int) {
   (position, now)
 }
 
+// A stock with no cap never comes back to where it was. So for telling whether a position is new,
+// it only counts as far as would buy all that's left and meet the goal.
+fn gist(design: Design, take position: Position) -> Position {
+  for r, resource in design.resources {
+    if resource.cap is not none { continue }
+    var enough = Int(design.goal.stock[r])
+    for id, kind in design.kinds {
+      enough += (kind.limit - position.finished[id]) * kind.cost[r]
+    }
+
+    position.stock[r] = min(position.stock[r], enough)
+  }
+
+  position
+}
+
 pub fn fastest_finish(design: Design) -> Int? {
   (start, first_tick) = after_listed(design)
-  var seen = Set.of([start]), pending: List<Position> = [start], now = first_tick
+  var seen = Set.of([gist(design, start)]), pending: List<Position> = [start], now = first_tick
   while not pending.is_empty() {
     var next_tick = List<Position>()
     while pending.pop() is some(position) {
       if has(position, design.goal.stock, design.goal.counts) { return now }
       for id in 0..design.kinds.size {
-        if bought(design, position, id) is some(next) and seen.add(next) { pending.push(next) }
+        if bought(design, position, id) is some(next) and seen.add(gist(design, next)) {
+          pending.push(next)
+        }
       }
 
       next_tick.push(ticked(design, position))
     }
 
     for position in next_tick {
-      if seen.add(position) { pending.push(position) }
+      if seen.add(gist(design, position)) { pending.push(position) }
     }
 
     now += 1
@@ -60,7 +78,7 @@ pub fn played(design: Design, order: [KindId]) -> (List<Step>, Bool) {
       position = next
     } else {
       next = ticked(design, position)
-      if next == position or now == 32_767 { return (steps, true) }
+      if gist(design, next) == gist(design, position) or now == 32_767 { return (steps, true) }
       (position, now) = (next, now + 1)
     }
   }
@@ -111,17 +129,16 @@ pub fn bought(design: Design, position: Position, id: Int) -> Position? {
   next
 }
 
-pub fn storage(design: Design, position: Position, r: Int) -> Int {
-  design.resources[r].cap + total(design, position, kind => kind.stores[r])
+pub fn storage(design: Design, position: Position, r: Int) -> Int? {
+  cap = try design.resources[r].cap
+  cap + total(design, position, kind => kind.stores[r])
 }
 
 pub fn ticked(design: Design, position: Position) -> Position {
   var next = Position { ..position, jobs: [] }
   for r in 0..design.resources.size {
-    next.stock[r] = min(
-      position.stock[r] + total(design, position, kind => kind.yields[r]),
-      storage(design, position, r),
-    )
+    next.stock[r] += total(design, position, kind => kind.yields[r])
+    if storage(design, position, r) is some(room) { next.stock[r] = min(next.stock[r], room) }
   }
 
   for (id, left) in position.jobs {

@@ -83,16 +83,17 @@ fn shortfalls(
   for r, resource in design.resources {
     invariant reasons.is_empty() == might_have(design, most, stock[..r], [])
 
-    var income = 0, storage = Int(resource.cap)
+    var income = 0, stored = 0
     for id, kind in design.kinds {
       invariant income == most_income(design, most[..id], r)
-        and storage == most_storage(design, most[..id], r)
+        and stored == most_stored(design, most[..id], r)
 
       income += most[id] * kind.yields[r]
-      storage += most[id] * kind.stores[r]
+      stored += most[id] * kind.stores[r]
     }
 
-    most_stock = if income > 0 { storage } else { resource.start }
+    // With an income and no cap, it's only a matter of time.
+    most_stock = if income > 0 { stored + (resource.cap else continue) } else { resource.start }
     if stock[r] > most_stock {
       reasons.push(too_few(who, "{stock[r]} {resource.name}", most_stock))
     }

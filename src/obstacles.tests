@@ -1,7 +1,7 @@
 import ./model
 import ./parse
 import ./plain
-import ./samples { odd_design, small_design }
+import ./samples { odd_design, small_design, uncapped }
 
 fn reasons(text: Str) -> List<Text> { find(parse.design(text)) }
 
@@ -11,7 +11,7 @@ test "a goal that can be met has no obstacle" (seed: u64) {
 }
 
 test "nor has one in an odd design" (seed: u64) {
-  design = odd_design(seed)
+  design = each(odd_design(seed), uncapped(odd_design(seed), seed))
   if not find(design).is_empty() { expect plain.fastest_finish(design) is none }
 }
 

@@ -15,8 +15,12 @@ spec fn most_income(design: Design, most: [Count], r: Int) -> Int {
   total(design, most, kind => kind.yields.get(r) else 0)
 }
 
+spec fn most_stored(design: Design, most: [Count], r: Int) -> Int {
+  total(design, most, kind => kind.stores.get(r) else 0)
+}
+
 spec fn most_storage(design: Design, most: [Count], r: Int) -> Int {
-  (design.resources.get(r)?.cap else 0) + total(design, most, kind => kind.stores.get(r) else 0)
+  (design.resources.get(r)?.cap else 0) + most_stored(design, most, r)
 }
 
 spec fn workers_among(design: Design, counts: [Count]) -> Int {
@@ -27,16 +31,16 @@ spec fn homes_among(design: Design, counts: [Count]) -> Int {
   total(design, counts, kind => kind.houses)
 }
 
-spec fn most_in_stock(design: Design, most: [Count], r: Int) -> Int {
+spec fn might_stock(design: Design, most: [Count], r: Int, amount: Int) -> Bool {
   if most_income(design, most, r) > 0 {
-    most_storage(design, most, r)
+    not rulebook.has_cap(design, r) or amount <= most_storage(design, most, r)
   } else {
-    design.resources.get(r)?.start else 0
+    amount <= (design.resources.get(r)?.start else 0)
   }
 }
 
 spec fn might_have(design: Design, most: [Count], cost: [Amount], needs: [Count]) -> Bool {
-  every r, amount in cost { amount <= most_in_stock(design, most, r) }
+  every r, amount in cost { might_stock(design, most, r, amount) }
     and every id, count in needs { count <= (most.get(id) else 0) }
 }
 
@@ -96,7 +100,7 @@ proof fn has_no_more(
   require rulebook.has(design, steps, tick, cost, needs)
   claim might_have(design, most, cost, needs)
 
-  prove every r, amount in cost { amount <= most_in_stock(design, most, r) } by {
+  prove every r, amount in cost { might_stock(design, most, r, amount) } by {
     totals_stay_within(design, steps, most, tick, r)
     timetable.stock_fits(design, steps, tick, r)
     rulebook.stock_is_what_is_left(design, steps, tick, r)

@@ -254,19 +254,22 @@ fn whole_file_error(message: Str) -> BadInput { BadInput { line: none, message }
 
 fn check_storage(design: Design) {
   claim if succeeds {
-    every r, resource in design.resources { resource.start <= rulebook.storage(design, [], 0, r) }
+    every r, resource in design.resources { rulebook.fits(design, [], 0, r, resource.start) }
   }
 
   for r, resource in design.resources {
-    storage = resource.cap + design.kinds.sum(kind => kind.start * kind.stores[r])
-    if resource.start > storage {
-      fail whole_file_error("{resource.name} starts at {resource.start}, but only {storage} fits")
+    if resource.cap is some(cap) {
+      storage = cap + design.kinds.sum(kind => kind.start * kind.stores[r])
+      if resource.start > storage {
+        fail whole_file_error("{resource.name} starts at {resource.start}, but only {storage} fits")
+      }
+
+      check_fits_lane(
+        "the storage for {resource.name}",
+        cap + design.kinds.sum(kind => kind.limit * kind.stores[r]),
+      )
     }
 
-    check_fits_lane(
-      "the storage for {resource.name}",
-      resource.cap + design.kinds.sum(kind => kind.limit * kind.stores[r]),
-    )
     check_fits_lane(
       "the income of {resource.name}",
       design.kinds.sum(kind => kind.limit * kind.yields[r]),

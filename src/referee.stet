@@ -2,7 +2,7 @@
 // shares no code with the search, so that one slip can't fool both.
 import ./counts { Count, KindId }
 import ./design { Design, Kind, Plan, Step, Tick, last_tick }
-import ./rulebook { busy, finished, stock, storage }
+import ./rulebook { busy, finished, has_cap, stock, storage }
 import ./word { Amount }
 
 // Something that holds up a step or the goal. The number is a resource's or a kind's position.
@@ -113,8 +113,9 @@ spec fn is_to_blame(design: Design, steps: [Step], at: Int, kind: Int?, lack: La
 
 // On how many ticks, from the last step's to the one before `end`, a stock equaled its storage.
 spec fn ticks_full(design: Design, steps: [Step], end: Int, r: Int) -> Int {
-  range_list(rulebook.last_at(steps), end)
-    .count(tick => stock(design, steps, tick, r) == storage(design, steps, tick, r))
+  range_list(rulebook.last_at(steps), end).count(
+    tick => has_cap(design, r) and stock(design, steps, tick, r) == storage(design, steps, tick, r)
+  )
 }
 
 spec fn made_before(steps: [Step], tick: Int) -> List<Step> { steps.filter(step => step.at < tick) }
@@ -333,7 +334,7 @@ fn Game.wait_until(edit self, at: Int) -> Wait {
         ticks == ticks_full(@design, @steps, if i < r { @now + 1 } else { @now }, i)
       }
 
-      if amount == @storage(r) { counted[r] += 1 }
+      if @storage(r) == amount { counted[r] += 1 }
     }
 
     if @now == at - 1 { break }
@@ -392,7 +393,7 @@ fn Game.tick(edit self) {
     }
 
     gathered = @stock[r] + @income(r)
-    @stock[r] = min(gathered, @storage(r))
+    @stock[r] = if @storage(r) is some(room) { min(gathered, room) } else { gathered }
     @overflow[r] += gathered - @stock[r]
   }
 
@@ -501,11 +502,13 @@ fn Game.income(self, r: Int) -> Int {
   @total(kind => kind.yields[r])
 }
 
-fn Game.storage(self, r: Int) -> Int {
+fn Game.storage(self, r: Int) -> Int? {
   proved require counts_are_right(self)
-  claim result == storage(@design, @steps, @now, r)
+  claim (result is not none) == has_cap(@design, r)
+  claim if result is some(room) { room == storage(@design, @steps, @now, r) }
 
-  @design.resources[r].cap + @total(kind => kind.stores[r])
+  cap = try @design.resources[r].cap
+  cap + @total(kind => kind.stores[r])
 }
 
 fn Game.is_housing_full(self) -> Bool {

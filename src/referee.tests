@@ -2,7 +2,7 @@ import random
 import ./design { Goal }
 import ./model
 import ./parse
-import ./samples { odd_design, random_order }
+import ./samples { odd_design, random_order, scaled, uncapped }
 
 const camp = """
   resource wood    start 10  cap 20
@@ -71,7 +71,7 @@ test "a plan has to begin with the listed steps, on their ticks" {
 
 // The referee is proved to follow the rulebook, so this tries the rulebook against another account.
 test "it allows the same purchases as the model, and leaves the same stocks" (seed: u64) {
-  full = odd_design(seed)
+  full = each(odd_design(seed), scaled(uncapped(odd_design(seed), seed), 367))
   design = Design {
     ..full,
     goal: Goal { stock: full.resources.map(_ => 0), counts: full.kinds.map(_ => 0) },
@@ -92,7 +92,7 @@ test "it allows the same purchases as the model, and leaves the same stocks" (se
 }
 
 test "an order is played as the model plays it" (seed: u64) {
-  design = odd_design(seed)
+  design = each(odd_design(seed), uncapped(odd_design(seed), seed))
   order = random_order(design, seed)
   (steps, is_stuck) = model.played(design, order)
   if is_stuck {

@@ -3,7 +3,7 @@ import ./model { Position }
 import ./parse
 import ./referee
 import ./rules { Rules }
-import ./samples { odd_design, played_at_random }
+import ./samples { odd_design, played_at_random, uncapped }
 import ./village
 
 test "each cause of a wait is named, and counts in full" {
@@ -61,7 +61,8 @@ fn positions_of(design: Design, plan: Plan) -> List<Position> {
 }
 
 test "each tick of a wait for a resource counts once, against it or its full storage" (seed: u64) {
-  (design, order, deadline) = played_at_random(odd_design(seed, kinds: 8), seed)
+  sample = odd_design(seed, kinds: 8)
+  (design, order, deadline) = played_at_random(each(sample, uncapped(sample, seed)), seed)
   plan = village.schedule(Rules.new(design), order, deadline) else panic("it was played")
   entries = referee.replay(design, plan).entries
   positions = positions_of(design, plan)
@@ -72,7 +73,7 @@ test "each tick of a wait for a resource counts once, against it or its full sto
     var named = List<Text>()
     for r, resource in design.resources {
       if wait[wait.size - 1].stock[r] >= cost[r] { continue }
-      full = wait.count(position => position.stock[r] == model.storage(design, position, r))
+      full = wait.count(position => model.storage(design, position, r) == position.stock[r])
       is_new = counted.add((entry.at, r))
       for (cause, share) in [("{resource.name} storage", full), (resource.name, wait.size - full)] {
         if share == 0 { continue }

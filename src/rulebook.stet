@@ -7,7 +7,7 @@ import ./word { Amount }
 
 // What the village starts with fits in its storage and its housing.
 pub spec fn starts_with_room(design: Design) -> Bool {
-  every r, resource in design.resources { resource.start <= storage(design, [], 0, r) }
+  every r, resource in design.resources { fits(design, [], 0, r, resource.start) }
     and if design.has_housing() { workers(design, []) <= homes(design, [], 0) }
 }
 
@@ -50,7 +50,7 @@ pub spec fn stock(design: Design, steps: [Step], tick: Int, r: Int) -> Int {
     stock(design, steps[..steps.size - 1], tick, r) - cost(design, step.kind, r)
   } else if tick > 0 {
     gathered = stock(design, steps, tick - 1, r) + income(design, steps, tick - 1, r)
-    min(gathered, storage(design, steps, tick - 1, r))
+    if has_cap(design, r) { min(gathered, storage(design, steps, tick - 1, r)) } else { gathered }
   } else {
     design.resources.get(r)?.start else 0
   }
@@ -67,6 +67,13 @@ pub spec fn income(design: Design, steps: [Step], tick: Int, r: Int) -> Int {
   })
 }
 
+pub spec fn has_cap(design: Design, r: Int) -> Bool { design.resources.get(r)?.cap is not none }
+
+pub spec fn fits(design: Design, steps: [Step], tick: Int, r: Int, amount: Int) -> Bool {
+  not has_cap(design, r) or amount <= storage(design, steps, tick, r)
+}
+
+// This only limits a resource that has a cap.
 pub spec fn storage(design: Design, steps: [Step], tick: Int, r: Int) -> Int {
   (design.resources.get(r)?.cap else 0) + range_list(0, design.kinds.size).sum(id => {
     finished(design, steps, tick, id) * (design.kinds[id].stores.get(r) else 0)

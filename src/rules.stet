@@ -67,7 +67,11 @@ pub fn Rules.new(design: Design) -> Rules {
   claim holds_amounts(result.goal.stock, design.goal.stock, 0)
   claim holds_counts(result.goal.finished, design.goal.counts) and holds_one(result.goal.idle, none)
   claim holds_counts(result.start_counts, design.kinds.map(kind => kind.start))
-  claim holds_amounts(result.base_storage, design.resources.map(resource => resource.cap), 32_767)
+  claim holds_amounts(
+    result.base_storage,
+    design.resources.map(resource => resource.cap else 32_767),
+    32_767,
+  )
   claim holds_amounts(
     result.start_stock,
     design.resources.map(resource => resource.start),
@@ -83,7 +87,10 @@ pub fn Rules.new(design: Design) -> Rules {
     required: pack_counts(quotas.fewest(design)),
     start_counts: pack_counts(design.kinds.map(kind => kind.start)),
     start_stock: pack_stocks(design.resources.map(resource => resource.start), spare_housing),
-    base_storage: pack_stocks(design.resources.map(resource => resource.cap), max_amount),
+    base_storage: pack_stocks(
+      design.resources.map(resource => resource.cap else max_amount),
+      max_amount,
+    ),
     listed: design.listed,
   }
 }

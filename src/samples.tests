@@ -174,7 +174,8 @@ pub fn shuffled(design: Design, seed: u64) -> Design {
   (resources, kinds) =
     (design.resources.map(each => each.name), design.kinds.map(each => each.name))
   for resource in design.resources {
-    lines.push("resource {resource.name} start {resource.start} cap {resource.cap}")
+    cap = if resource.cap is some(amount) { "cap {amount}" } else { "" }
+    lines.push("resource {resource.name} start {resource.start} {cap}")
   }
 
   for kind in design.kinds {
@@ -204,11 +205,23 @@ fn listed(property: Str, numbers: [Int], names: [Text]) -> Text {
   if text.is_empty() { "" } else { " {property}{text}" }
 }
 
+// Takes away most of the caps.
+pub fn uncapped(design: Design, seed: u64) -> Design {
+  var rng = random.new(~seed), resources = copy design.resources, kinds = copy design.kinds
+  for r, edit resource in resources {
+    if rng.chance(0.25) { continue }
+    resource.cap = none
+    for edit kind in kinds { kind.stores[r] = 0 }
+  }
+
+  Design { ..design, resources, kinds }
+}
+
 // Multiplies every amount, as far as a lane allows.
 pub fn scaled(take design: Design, factor: Int) -> Design {
   for edit resource in design.resources {
     (resource.start, resource.cap) =
-      (resource.start * factor, min(resource.cap * factor, max_amount))
+      (resource.start * factor, resource.cap.map(cap => min(cap * factor, max_amount)))
   }
 
   for edit kind in design.kinds {

@@ -4,7 +4,8 @@ import ./parse
 import ./plain
 import ./referee
 import ./samples {
-  mixed_opening, odd_design, played_at_random, shuffled, small_design, small_opening, with_listed,
+  mixed_opening, odd_design, played_at_random, shuffled, small_design, small_opening, uncapped,
+  with_listed,
 }
 
 fn plan_for(text: Str) -> Plan? { search(parse.design(text), () => false).plan }
@@ -22,7 +23,7 @@ test "it's as fast as trying everything on every tick" (seed: u64) {
 }
 
 test "the plain search agrees with the model" (seed: u64) {
-  design = small_design(seed)
+  design = each(small_design(seed), uncapped(small_design(seed), seed))
   expect plain.fastest_finish(design) == model.fastest_finish(design)
 }
 

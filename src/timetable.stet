@@ -1,7 +1,7 @@
 // What follows from the rulebook about when a plan makes its purchases. None of this is ever run.
 import ./counts { Count }
 import ./design { Design, Plan, Step }
-import ./rulebook { are_legal, can_buy, finished, homes, is_legal, ready_at, storage }
+import ./rulebook { are_legal, can_buy, finished, fits, homes, is_legal, ready_at, storage }
 import ./word { Amount }
 
 // A tick after the last.
@@ -159,7 +159,7 @@ proof fn only_grows(design: Design, steps: [Step], size: Int, from: Int, to: Int
 pub proof fn stock_fits(design: Design, steps: [Step], tick: Int, r: Int) {
   require rulebook.starts_with_room(design), 0 <= r < design.resources.size, tick >= 0
   decreases steps.size + tick
-  claim rulebook.stock(design, steps, tick, r) <= storage(design, steps, tick, r)
+  claim fits(design, steps, tick, r, rulebook.stock(design, steps, tick, r))
 
   if steps.last() is some(step) and step.at >= tick {
     stock_fits(design, steps[..steps.size - 1], tick, r)
@@ -203,7 +203,7 @@ pub spec fn is_ready_for(
   cost: [Amount],
   needs: [Count],
 ) -> Bool {
-  every r, amount in cost { amount <= storage(design, steps, tick, r) }
+  every r, amount in cost { fits(design, steps, tick, r, amount) }
     and every id, count in needs { count <= finished(design, steps, tick, id) }
 }
 
@@ -221,7 +221,7 @@ proof fn was_ready(
   require rulebook.has(design, steps[..size], from, cost, needs)
   claim is_ready_for(design, steps, to, cost, needs)
 
-  prove every r, amount in cost { amount <= storage(design, steps, to, r) } by {
+  prove every r, amount in cost { fits(design, steps, to, r, amount) } by {
     stock_fits(design, steps[..size], from, r)
     only_grows(design, steps, size, from, to, r)
   }
