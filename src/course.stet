@@ -75,7 +75,7 @@ pub fn Course.new(take rules: Rules, take agenda: Agenda, pinning: Pinning) -> C
 // Whether a lane was full just before the village bought one of a kind. The easier rules can't
 // follow it any further, so they mustn't rule it out.
 pub inline fn Course.may_have_overflowed(self, village: Village, kind: KindId) -> Bool {
-  not @brim.covers(village.stock.plus(@rules.blueprints[kind].price.stock))
+  not @brim.covers(village.stock.saturating_plus(@rules.blueprints[kind].price.stock))
 }
 
 // Skips any that pins the same kinds as this one.

@@ -2,7 +2,7 @@ import random
 import ./design { Goal }
 import ./model
 import ./parse
-import ./samples { odd_design, random_order, scaled, uncapped }
+import ./samples { odd_design, overflowing, random_order, uncapped }
 
 const camp = """
   resource wood    start 10  cap 20
@@ -71,7 +71,7 @@ test "a plan has to begin with the listed steps, on their ticks" {
 
 // The referee is proved to follow the rulebook, so this tries the rulebook against another account.
 test "it allows the same purchases as the model, and leaves the same stocks" (seed: u64) {
-  full = each(odd_design(seed), scaled(uncapped(odd_design(seed), seed), 367))
+  full = each(odd_design(seed), overflowing(odd_design(seed), seed))
   design = Design {
     ..full,
     goal: Goal { stock: full.resources.map(_ => 0), counts: full.kinds.map(_ => 0) },

@@ -3,7 +3,7 @@
 import ./counts { Count, Counts, KindId, count }
 import ./design { Design, Kind, Step, Tick }
 import ./quotas
-import ./stocks { Stocks, amount }
+import ./stocks { Lane, Stocks, amount }
 import ./word { Amount, max_amount }
 
 pub const housing = stocks.lanes - 1
@@ -28,6 +28,7 @@ pub data Rules {
   start_counts: Counts,
   start_stock: Stocks,
   base_storage: Stocks,
+  deep: List<Lane>,  // These keep a surplus.
   listed: List<Step>,
 }
 
@@ -91,8 +92,16 @@ pub fn Rules.new(design: Design) -> Rules {
       design.resources.map(resource => resource.cap else max_amount),
       max_amount,
     ),
+    deep: List.filled_by(design.resources.size, r => Lane(r)).filter(r => is_deep(design, r)),
     listed: design.listed,
   }
+}
+
+// With no cap, a stock can outgrow its lane. That only matters if a plan could use more than a lane
+// holds, since otherwise a lane that has once been full pays for all the rest.
+fn is_deep(design: Design, r: Lane) -> Bool {
+  outlay = design.kinds.sum(kind => (kind.limit - kind.start) * kind.cost[r])
+  design.resources[r].cap is none and outlay + design.goal.stock[r] > max_amount
 }
 
 fn blueprint(design: Design, id: KindId) -> Blueprint {

@@ -234,6 +234,28 @@ pub fn scaled(take design: Design, factor: Int) -> Design {
   design
 }
 
+// Takes away most of the caps, and multiplies each such resource's amounts as far as the limits
+// allow, so that a few ticks of income outgrow a lane.
+pub fn overflowing(design: Design, seed: u64) -> Design {
+  var large = uncapped(design, seed)
+  for r, resource in design.resources {
+    if large.resources[r].cap is not none { continue }
+    var most = max(resource.start, design.goal.stock[r])
+    most = max(most, design.kinds.sum(kind => kind.limit * kind.yields[r]))
+    for kind in design.kinds { most = max(most, kind.cost[r]) }
+
+    factor = max_amount / max(most, 1)
+    large.resources[r].start *= factor
+    large.goal.stock[r] *= factor
+    for edit kind in large.kinds {
+      kind.cost[r] *= factor
+      kind.yields[r] *= factor
+    }
+  }
+
+  large
+}
+
 fn scale(edit amounts: [Amount], factor: Int) {
   for edit amount in amounts { amount *= factor }
 }

@@ -3,6 +3,7 @@ import ./counts { Counts, KindId, count }
 import ./design { Plan, Step, Tick, last_tick }
 import ./rules { Blueprint, Price, Rules }
 import ./stocks { Stocks, amount, is_short_after }
+import ./surplus { Surplus, whole }
 
 pub data Job { kind: u8, finish: u16 }
 
@@ -84,6 +85,7 @@ pub inline fn Snapshot.jobs(self, shared_jobs: [Job]) -> [Job] {
 pub type Village {
   pub readonly now: Tick,
   pub readonly stock: Stocks,
+  pub readonly surplus: Surplus,
   pub readonly income: Stocks,
   pub readonly storage: Stocks,
   pub readonly finished: Counts,
@@ -151,6 +153,7 @@ pub fn Village.blank() -> Village {
   Village {
     now: 0,
     stock: nothing,
+    surplus: Surplus.empty(),
     income: nothing,
     storage: nothing,
     finished: nobody,
@@ -167,6 +170,7 @@ pub fn Village.at_start(rules: Rules) -> Village {
   Village {
     now: 0,
     stock: rules.start_stock,
+    surplus: Surplus.empty(),
     income,
     storage,
     finished: begun,
@@ -304,7 +308,7 @@ pub inline fn Village.buy(edit self, rules: Rules, kind: KindId, latest: Int) ->
 
   blueprint = rules.blueprints[kind]
   if not @wait_for(rules, blueprint.price, latest) { return false }
-  @pay(blueprint.price)
+  @pay(rules, blueprint.price)
   if blueprint.time == 0 {
     @finish(rules, kind)
   } else {
@@ -342,11 +346,11 @@ pub inline fn Village.advance_to(edit self, rules: Rules, tick: Tick) {
 
     Job { kind, finish } = job
     @jobs.pop()
-    @gather_until(finish)
+    @gather_until(rules, finish)
     @finish(rules, kind)
   }
 
-  @gather_until(tick)
+  @gather_until(rules, tick)
 }
 
 // Returns when the next job finishes, or a tick past the last if there's none.
@@ -355,17 +359,19 @@ pub inline fn Village.next_event(self) -> Int {
 }
 
 // The workplace is taken until the purchase is finished.
-inline fn Village.pay(edit self, price: Price) {
+inline fn Village.pay(edit self, rules: Rules, price: Price) {
   proved require meets(self, price)
   claim every r in 0..8 {
-    amount(@stock, r) == amount(old @stock, r) - amount(price.stock, r)
+    whole(@stock, @surplus, r) == whole(old @stock, old @surplus, r) - amount(price.stock, r)
   }
 
   @stock = @stock.minus(price.stock)
+  if not rules.deep.is_empty() { @surplus.refill(edit @stock) }
   @idle = @idle.minus(price.idle)
 }
 
-inline fn Village.gather_until(edit self, tick: Tick) {
+inline fn Village.gather_until(edit self, rules: Rules, tick: Tick) {
+  if not rules.deep.is_empty() { @surplus.collect(rules.deep, @stock, @income, tick - @now) }
   @stock = @stock.filled(@income, tick - @now, @storage)
   @now = tick
 }

@@ -1,13 +1,14 @@
 import ./design { Design, Goal }
 import ./parse
 import ./referee
-import ./samples { odd_design, small_design }
+import ./samples { odd_design, overflowing, small_design, with_listed }
 
 test "each purchase is made on the first tick that the referee allows" (
   seed: u64,
   picks: List<u8>,
 ) {
-  full = each(small_design(seed, most: 3), odd_design(seed, kinds: 4, scale: 2))
+  sample = each(small_design(seed, most: 3), odd_design(seed, kinds: 4, scale: 2))
+  full = each(sample, overflowing(sample, seed))
   no_goal = Goal { stock: full.resources.map(_ => 0), counts: full.kinds.map(_ => 0) }
   design = Design { ..full, goal: no_goal }
   rules = Rules.new(design)
@@ -34,6 +35,21 @@ test "a long wait at a full store doesn't leak into the next resource" {
   village.advance_to(rules, 32_767)
   expect village.stock.get(0) == 32_767 and village.stock.get(1) == 0
   expect schedule(rules, [], 32_767) is none
+}
+
+test "a deep stock is just what the referee has after each purchase" (seed: u64) {
+  design = with_listed(overflowing(odd_design(seed, scale: 2), seed), seed)
+  no_goal = Goal { stock: design.resources.map(_ => 0), counts: design.kinds.map(_ => 0) }
+  plan = Plan { steps: design.listed, finish: design.listed_until() }
+  entries = referee.replay(Design { ..design, goal: no_goal }, plan).entries
+  rules = Rules.new(design)
+  var village = Village.at_start(rules)
+  for i, step in plan.steps {
+    expect village.buy(rules, step.kind, step.at) and village.now == step.at
+    for r in rules.deep {
+      expect village.stock.get(r) + village.surplus.get(r) == entries[i].stock_left[r]
+    }
+  }
 }
 
 test "a job may still be running when the goal is met" {
