@@ -3,7 +3,7 @@ import ./design { last_tick }
 import ./parse
 import ./quotas
 import ./referee
-import ./samples { mixed_opening, odd_design, played_at_random, shuffled, with_listed }
+import ./samples { mixed_opening, odd_design, overflowing, played_at_random, shuffled, with_listed }
 import ./search
 import ./village
 
@@ -31,6 +31,7 @@ test "no shortcut rules out a random plan in a large design" (seed: u64) {
   for round in 0..4 {
     expect_admits_random_play(odd_design(seed, kinds: 4 + 3 * round, scale: 3), seed)
     expect_admits_random_play(mixed_opening(seed, scale: 1 + round), seed)
+    expect_admits_random_play(overflowing(mixed_opening(seed, scale: 1 + round), seed), seed)
   }
 }
 

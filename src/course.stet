@@ -34,7 +34,8 @@ pub fn Course.new(take rules: Rules, take agenda: Agenda, pinning: Pinning) -> C
 
   // The listed steps are past, so they get no benefit from the easier rules.
   var jobs = List<Job>()
-  snapshot = Village.after_listed(rules).save(edit jobs)
+  listed = Village.after_listed(rules)
+  snapshot = listed.save(edit jobs)
   is_pinned = pinned_kinds(design, pinning)
   for id, edit blueprint in rules.blueprints {
     if not is_pinned[id] { continue }
@@ -44,7 +45,7 @@ pub fn Course.new(take rules: Rules, take agenda: Agenda, pinning: Pinning) -> C
   }
 
   // The storage is all there from the start, with room for what the pinned purchases put off
-  // paying.
+  // paying. A stock with no cap has that already.
   var storage: [Amount; 8] = [max_amount; 8], brim = copy storage
   for r, resource in design.resources {
     cap = resource.cap else continue
@@ -68,7 +69,7 @@ pub fn Course.new(take rules: Rules, take agenda: Agenda, pinning: Pinning) -> C
 
   rules.base_storage = Stocks.of(storage)
   var start = Village.blank()
-  start.load(rules, Totals.after_listed(rules), snapshot, jobs)
+  start.load(rules, Totals.after_listed(rules), snapshot, jobs, listed.surplus)
   Course { rules, agenda, outlook, brim: Stocks.of(brim), start }
 }
 

@@ -7,6 +7,7 @@ import ./counts { max_kinds }
 import ./design { Tick, last_tick, max_resources }
 import ./rules { Rules }
 import ./stocks { Stocks }
+import ./surplus { Surplus, surplus_at, surplus_bytes }
 import ./village { Job, Snapshot, Totals, Village, is_in_order, job_bytes }
 import ./word
 
@@ -29,6 +30,7 @@ const place_bytes = 2 * 16
 pub type Front {
   entries: List<Entry> = [],
   jobs: List<Job> = [],
+  surpluses: List<Surplus> = [],  // for each entry
   places: List<Place> = [],
   members: List<Entry> = [],
 }
@@ -38,6 +40,7 @@ pub fn Front.new() -> Front { Front {} }
 pub fn Front.clear(edit self) {
   @entries.clear()
   @jobs.clear()
+  @surpluses.clear()
   @places.clear()
   @members.clear()
 }
@@ -46,6 +49,7 @@ pub inline fn Front.bytes(self) -> Int {
   (@entries.size + @members.size) * entry_bytes
     + @places.size * place_bytes
     + @jobs.size * job_bytes
+    + @surpluses.size * surplus_bytes
 }
 
 // The horizon has to be the same for a whole group, and no earlier than any of its villages.
@@ -66,27 +70,36 @@ pub inline fn Front.enter(edit self, rules: Rules, village: Village, horizon: Ti
     strength -= job.finish - village.now
   }
 
+  if not rules.deep.is_empty() {
+    strength += village.surplus.total()
+    @surpluses.push(village.surplus)
+  }
+
   // Housing is left out, since it follows from the jobs.
   for r in 0..max_resources { summary[r] = i16(supply.get(r)) }
-  @places.push(Place { key: (village.now << 32) - strength, entry: @entries.size })
+  @places.push(Place { key: (village.now << 40) - strength, entry: @entries.size })
   @entries.push(Entry { summary, snapshot: village.save(edit @jobs) })
 }
 
 // Calls `keep` for each village that isn't beaten, in order of time, with its position among those
-// entered and its jobs. Of equals, the first stays. `village` is scratch space.
+// entered, its jobs and its surplus. Of equals, the first stays. `village` is scratch space.
 pub inline fn Front.each_unbeaten(
   edit self,
   rules: Rules,
   totals: Totals,
   edit village: Village,
-  keep: fn(Size, Snapshot, [Job]),
+  keep: fn(Size, Snapshot, [Job], Surplus),
 ) {
   @places.sort_by(place => place.key)
-  for place in @places {
-    entry = @entries[place.entry]
-    if @is_beaten(rules, totals, entry, edit village) { continue }
+  for i in 0..@places.size {
+    place = @places[i]
+    (entry, surplus) = (@entries[place.entry], surplus_at(@surpluses, place.entry))
+    if @is_beaten(rules, totals, entry, surplus, edit village) { continue }
+
+    // The places that it has passed are reused, so that each member has its own at its index.
+    @places[@members.size] = place
     @members.push(entry)
-    keep(place.entry, entry.snapshot, entry.snapshot.jobs(@jobs))
+    keep(place.entry, entry.snapshot, entry.snapshot.jobs(@jobs), surplus)
   }
 }
 
@@ -96,18 +109,20 @@ inline fn Front.is_beaten(
   rules: Rules,
   totals: Totals,
   entry: Entry,
+  b_surplus: Surplus,
   edit village: Village,
 ) -> Bool {
   (summary, b) = (entry.summary, entry.snapshot)
-  for member in reverse @members {
+  for i, member in reverse @members {
     if masks.bitmask_x32(k => member.summary[k] < summary[k]) != 0 { continue }
 
     a = member.snapshot
     if not finish_no_later(a.jobs(@jobs), b.jobs(@jobs), b.now) { continue }
-    if a.stock.covers(b.stock) { return true }
-    village.load(rules, totals, a, @jobs)
+    a_surplus = surplus_at(@surpluses, @places[i].entry)
+    if a.stock.covers(b.stock) and a_surplus.covers(b_surplus) { return true }
+    village.load(rules, totals, a, @jobs, a_surplus)
     village.advance_to(rules, b.now)
-    if village.stock.covers(b.stock) { return true }
+    if village.stock.covers(b.stock) and village.surplus.covers(b_surplus) { return true }
   }
 
   false

@@ -1,4 +1,5 @@
 import bytes
+import ./design { Design, Resource }
 import ./parse
 import ./word { Amount }
 
@@ -30,7 +31,7 @@ fn Sketch.village(self, rules: Rules, totals: Totals) -> Village {
   stock = Stocks.of([@wood, @stone, 0, 0, 0, 0, 0, 0])
   var village = Village.blank()
   snapshot = Snapshot { stock, first_job: 0, job_count: u16(jobs.size), now: u16(@now) }
-  village.load(rules, totals, snapshot, jobs)
+  village.load(rules, totals, snapshot, jobs, Surplus.empty())
   village
 }
 
@@ -42,7 +43,7 @@ test "it keeps just the states that no other beats" (sketches: List<Sketch>, far
     front.enter(rules, sketch.village(rules, totals), if far { last_tick } else { 12 })
   }
 
-  front.each_unbeaten(rules, totals, edit scratch, (i, _, _) => kept.push(i))
+  front.each_unbeaten(rules, totals, edit scratch, (i, _, _, _) => kept.push(i))
   expect kept.map(i => sketches[i].now).is_sorted()
   for i, sketch in sketches {
     var is_beaten = false
@@ -57,7 +58,7 @@ test "it keeps just the states that no other beats" (sketches: List<Sketch>, far
 test "an empty front keeps nothing" {
   rules = Rules.new(parse.design(camp))
   var front = Front.new(), scratch = Village.blank(), kept = 0
-  front.each_unbeaten(rules, Totals.at_start(rules), edit scratch, (_, _, _) => { kept += 1 })
+  front.each_unbeaten(rules, Totals.at_start(rules), edit scratch, (_, _, _, _) => { kept += 1 })
   expect kept == 0
 }
 
@@ -90,12 +91,51 @@ test "one unit more of any resource keeps a village" {
       totals,
       Snapshot { stock: Stocks.of(amounts), first_job: 0, job_count: 0, now: u16(now) },
       [],
+      Surplus.empty(),
     )
     front.enter(rules, village, last_tick)
   }
 
-  front.each_unbeaten(rules, totals, edit village, (_, _, _) => { kept += 1 })
+  front.each_unbeaten(rules, totals, edit village, (_, _, _, _) => { kept += 1 })
   expect kept == 2
+}
+
+test "above a full lane too, it keeps just the states that no other beats" (
+  states: List<(Small, Small)>,
+) {
+  rules = Rules.new(uncapped_mine())
+  totals = Totals.at_start(rules)
+  var front = Front.new(), village = Village.blank(), kept = List<Int>()
+  full = Stocks.of([32_767, 0, 0, 0, 0, 0, 0, 0])
+  for (now, extra) in states {
+    var surplus = Surplus.empty()
+    surplus.collect(rules.deep, full, totals.income, extra)
+    snapshot = Snapshot { stock: full, first_job: 0, job_count: 0, now: u16(now) }
+    village.load(rules, totals, snapshot, [], surplus)
+    front.enter(rules, village, last_tick)
+  }
+
+  front.each_unbeaten(rules, totals, edit village, (i, _, _, surplus) => {
+    expect surplus.get(0) == states[i].1
+    kept.push(i)
+  })
+
+  for i, (now, extra) in states {
+    is_beaten = states[..i].has((now, extra)) or states.any(other => {
+      other != (now, extra) and other.0 <= now and other.1 + (now - other.0) >= extra
+    })
+
+    expect kept.has(i) == not is_beaten
+  }
+}
+
+fn uncapped_mine() -> Design {
+  capped = parse.design("""
+    resource gold cap 1
+    building mine start 1 limit 3 time 1 cost 30000 gold yields 1 gold
+    goal 1 mine
+    """)
+  Design { ..capped, resources: [Resource { name: "gold" }] }
 }
 
 test "what's counted is what things take in memory" {

@@ -9,6 +9,7 @@ import ./course { Course }
 import ./design { Tick }
 import ./front { Front }
 import ./outlook { Dues }
+import ./surplus { Surplus, surplus_at, surplus_bytes }
 import ./village { Job, Snapshot, Totals, Village, job_bytes }
 
 // A part has at least about this many purchases to try, so that it's worth another core's while.
@@ -51,6 +52,7 @@ type Part {
   snapshots: List<Snapshot> = [],
   labels: List<Label> = [],
   jobs: List<Job> = [],
+  surpluses: List<Surplus> = [],
   first_number: Size = 0,  // States are numbered across their whole layer.
   arrival: Arrival? = none,
   tally: Tally = Tally {},
@@ -245,6 +247,7 @@ fn Part.start_over(edit self, next_target: Size, end_target: Size) {
   @snapshots.clear()
   @labels.clear()
   @jobs.clear()
+  @surpluses.clear()
   (@arrival, @tally, @most_scratch_bytes) = (none, Tally {}, 0)
   (@next_target, @end_target) = (next_target, end_target)
 }
@@ -255,6 +258,7 @@ inline fn Part.bytes(self) -> Int {
   @groups.size * group_bytes
     + @labels.size * (label_bytes + snapshot_bytes)
     + @jobs.size * job_bytes
+    + @surpluses.size * surplus_bytes
     + @most_scratch_bytes
 }
 
@@ -312,7 +316,8 @@ inline fn Part.add_group(
     group = parents.groups[move.group]
     for i in group.start..group.end {
       if parents.snapshots[i].now > move.latest { break }
-      @village.load(course.rules, group.totals, parents.snapshots[i], parents.jobs)
+      surplus = surplus_at(parents.surpluses, i)
+      @village.load(course.rules, group.totals, parents.snapshots[i], parents.jobs, surplus)
       if move.earliest > @village.now { @village.advance_to(course.rules, move.earliest) }
       if not @village.buy(course.rules, move.kind, move.latest) { continue }
 
@@ -360,10 +365,11 @@ inline fn rank(village: Village, margin: F32, deadline: Tick) -> u32 {
 // Makes a group of the states that were entered and aren't beaten.
 inline fn Part.close_group(edit self, course: Course, totals: Totals, urgency: Urgency) {
   start = @labels.size
-  @front.each_unbeaten(course.rules, totals, edit @village, (entry, snapshot, jobs) => {
+  @front.each_unbeaten(course.rules, totals, edit @village, (entry, snapshot, jobs, surplus) => {
     @snapshots.push(Snapshot { ..snapshot, first_job: u32(@jobs.size) })
     @labels.push(@entered[entry])
     @jobs.extend(jobs)
+    if not course.rules.deep.is_empty() { @surpluses.push(surplus) }
   })
 
   @tally.beaten += @entered.size - (@labels.size - start)
@@ -372,7 +378,7 @@ inline fn Part.close_group(edit self, course: Course, totals: Totals, urgency: U
   @groups.push(Group { totals, urgency, start, end: @labels.size })
   if not urgency.has_bought_enough { return }
   for i in start..@labels.size {
-    @village.load(course.rules, totals, @snapshots[i], @jobs)
+    @village.load(course.rules, totals, @snapshots[i], @jobs, surplus_at(@surpluses, i))
     latest = if @arrival is some(earlier) { earlier.finish - 1 } else { course.agenda.deadline }
     if @village.wait_for(course.rules, course.rules.goal, latest) {
       @arrival = Arrival { finish: @village.now, link: @labels[i].link }
@@ -388,6 +394,7 @@ fn Part.retain(edit self, keep: fn(u32) -> Bool) {
     for i in group.start..group.end {
       if not keep(@labels[i].rank) { continue }
       (@snapshots[kept], @labels[kept]) = (@snapshots[i], @labels[i])
+      if not @surpluses.is_empty() { @surpluses[kept] = @surpluses[i] }
       kept += 1
     }
 
@@ -397,4 +404,5 @@ fn Part.retain(edit self, keep: fn(u32) -> Bool) {
   @groups.retain(group => group.start < group.end)
   @snapshots.truncate(kept)
   @labels.truncate(kept)
+  @surpluses.truncate(kept)
 }

@@ -3,7 +3,7 @@ import ./agenda { Agenda }
 import ./budget { unlimited }
 import ./course { Pinning }
 import ./rules { Rules }
-import ./samples { mixed_opening, odd_design, shuffled }
+import ./samples { mixed_opening, odd_design, overflowing, shuffled }
 import ./search
 import ./stocks { Stocks }
 
@@ -34,9 +34,10 @@ fn Layer.villages(self, course: Course) -> List<Village> {
   var villages = List<Village>()
   for part in @parts {
     for group in part.groups {
-      for snapshot in part.snapshots[group.start..group.end] {
+      for i in group.start..group.end {
         var village = Village.blank()
-        village.load(course.rules, group.totals, snapshot, part.jobs)
+        surplus = surplus_at(part.surpluses, i)
+        village.load(course.rules, group.totals, part.snapshots[i], part.jobs, surplus)
         villages.push(village)
       }
     }
@@ -91,7 +92,7 @@ test "a layer that's shared among the cores is the same as one that isn't" (seed
 
 // Whatever the budget, a part that's held up has to go on from just where it was.
 test "a layer is made as usual within its budget, or not at all" (seed: u64, percent: u8) {
-  design = mixed_opening(seed)
+  design = each(mixed_opening(seed), overflowing(mixed_opening(seed), seed))
   fastest = search.search(design, () => false).plan?.finish else return
   course = Course.new(Rules.new(design), Agenda.new(design, fastest + 2), :no_kinds)
   work = each(8, 1_000_000)
@@ -132,12 +133,13 @@ test "what's counted is what things take in memory" {
   expect bytes_each(part.snapshots[0]) == snapshot_bytes
   expect bytes_each(part.groups[0]) == group_bytes
   expect bytes_each(part.jobs[0]) == job_bytes
+  expect bytes_each(part.village.surplus) == surplus_bytes
   expect bytes_each(second.moves[0]) == move_bytes
 }
 
 // This is what ties a snapshot to its own group's totals, and a link to its own parent.
 test "each state is the village that its links lead to" (seed: u64) {
-  design = mixed_opening(seed)
+  design = each(mixed_opening(seed), overflowing(mixed_opening(seed), seed))
   fastest = search.search(design, () => false).plan?.finish else return
   course = Course.new(
     Rules.new(design),
@@ -166,7 +168,7 @@ fn beats(rules: Rules, a: Village, b: Village) -> Bool {
   if a.now > b.now { return false }
   var later = copy a
   later.advance_to(rules, b.now)
-  later.stock.covers(b.stock) and later.jobs.all(job => {
+  later.stock.covers(b.stock) and later.surplus.covers(b.surplus) and later.jobs.all(job => {
     later.jobs.count(other => other.kind == job.kind and other.finish >= job.finish)
       <= b.jobs.count(other => other.kind == job.kind and other.finish >= job.finish)
   })
@@ -193,7 +195,8 @@ fn Layer.children(self, course: Course) -> List<(Counts, Village)> {
 
 // A lost state seldom changes the answer, since most designs have many fastest plans.
 test "a layer loses no state, unless it's too slow or another beats it" (seed: u64) {
-  design = shuffled(each(mixed_opening(seed), odd_design(seed, kinds: 6)), seed)
+  sample = shuffled(each(mixed_opening(seed), odd_design(seed, kinds: 6)), seed)
+  design = each(sample, overflowing(sample, seed))
   fastest = search.search(design, () => false).plan?.finish else return
   course = Course.new(Rules.new(design), Agenda.new(design, fastest + each(1, 6)), :no_kinds)
   var layer = Layer.at_start(course), spare = Layer.new()

@@ -280,7 +280,8 @@ inline fn Outlook.count_supply(
   for k in 0..lanes { span[k] = positive(ticks[k] - F32(village.now)) }
   for r in 0..max_resources {
     if r == @resources { break }
-    (stock, income) = (F32(village.stock.get(r)), F32(village.income.get(r)))
+    stock = F32(village.stock.get(r) + village.surplus.get(r))
+    income = F32(village.income.get(r))
     for k in 0..lanes { supply[r][k] = stock + income * span[k] }
   }
 

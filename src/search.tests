@@ -4,8 +4,8 @@ import ./parse
 import ./plain
 import ./referee
 import ./samples {
-  mixed_opening, odd_design, played_at_random, shuffled, small_design, small_opening, uncapped,
-  with_listed,
+  mixed_opening, odd_design, overflowing, played_at_random, shuffled, small_design, small_opening,
+  uncapped, with_listed,
 }
 
 fn plan_for(text: Str) -> Plan? { search(parse.design(text), () => false).plan }
@@ -51,6 +51,20 @@ test "after listed steps, it's as fast as the plain search" (seed: u64) {
   set_time_limit(120s)
   sample = each(small_opening(seed), odd_design(seed), mixed_opening(seed))
   design = with_listed(shuffled(sample, seed), seed)
+  expect_finish(design, plain.fastest_finish(design))
+}
+
+test "with no cap, it's as fast as trying everything on every tick" (seed: u64) {
+  set_time_limit(120s)
+  sample = each(uncapped(small_design(seed), seed), overflowing(small_design(seed), seed))
+  design = each(sample, with_listed(sample, seed))
+  expect_finish(design, model.fastest_finish(design))
+}
+
+test "with stocks that outgrow their lanes, it's as fast as the plain search" (seed: u64) {
+  set_time_limit(120s)
+  sample = shuffled(each(small_opening(seed), odd_design(seed), mixed_opening(seed)), seed)
+  design = each(overflowing(sample, seed), with_listed(overflowing(sample, seed), seed))
   expect_finish(design, plain.fastest_finish(design))
 }
 

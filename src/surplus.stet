@@ -25,7 +25,7 @@ pub inline fn Surplus.get(self, r: Lane) -> Int { Int(@amounts[r]) }
 
 pub fn Surplus.total(self) -> Int { @amounts.sum(each => Int(each)) }
 
-pub fn Surplus.covers(self, other: Surplus) -> Bool {
+pub inline fn Surplus.covers(self, other: Surplus) -> Bool {
   for r in 0..lanes {
     if @amounts[r] < other.amounts[r] { return false }
   }
@@ -50,4 +50,9 @@ pub fn Surplus.refill(edit self, edit stock: Stocks) {
   }
 
   stock = stock.plus(Stocks.of(moved))
+}
+
+// States keep theirs in a list to one side. With no deep lanes it stays empty, and takes no memory.
+pub inline fn surplus_at(surpluses: [Surplus], state: Size) -> Surplus {
+  if surpluses.is_empty() { Surplus.empty() } else { surpluses[state] }
 }

@@ -4,7 +4,8 @@ import ./parse
 import ./plain
 import ./referee
 import ./samples {
-  mixed_opening, odd_design, scaled, shuffled, small_design, small_opening, with_listed,
+  mixed_opening, odd_design, overflowing, scaled, shuffled, small_design, small_opening,
+  with_listed,
 }
 
 fn verdict(design: Design, deadline: Int, width: Width) -> Verdict {
@@ -99,6 +100,12 @@ test "a plan that only works with its purchases pinned isn't taken" {
 
 test "nor do amounts that fill a lane" (seed: u64) {
   design = scaled(small_opening(seed), 797)
+  expect_fastest(design, plain.fastest_finish(design) else return)
+}
+
+test "nor do stocks that outgrow one" (seed: u64) {
+  set_time_limit(120s)
+  design = overflowing(each(small_opening(seed), odd_design(seed), mixed_opening(seed)), seed)
   expect_fastest(design, plain.fastest_finish(design) else return)
 }
 

@@ -75,7 +75,8 @@ pub inline fn Totals.with_one(self, rules: Rules, kind: KindId) -> Totals {
   }
 }
 
-// With its totals, this is all that there is to a village. Its jobs are in a list that many share.
+// With its totals and its surplus, this is all that there is to a village. Its jobs are in a list
+// that many share.
 pub data Snapshot { stock: Stocks, first_job: u32, job_count: u16, now: u16 }
 
 pub inline fn Snapshot.jobs(self, shared_jobs: [Job]) -> [Job] {
@@ -207,7 +208,9 @@ pub inline fn Village.load(
   totals: Totals,
   snapshot: Snapshot,
   shared_jobs: [Job],
+  surplus: Surplus,
 ) {
+  claim @surplus == surplus
   claim @stock == snapshot.stock and @now == snapshot.now and @jobs == snapshot.jobs(shared_jobs)
   claim adds_up(self, rules, totals)
 
@@ -222,7 +225,7 @@ pub inline fn Village.load(
   }
 
   (@now, @stock, @income, @storage) = (snapshot.now, snapshot.stock, income, storage)
-  (@finished, @idle) = (finished, idle)
+  (@finished, @idle, @surplus) = (finished, idle, surplus)
 }
 
 // So a village that's loaded with its own totals is the one that was saved.

@@ -64,7 +64,8 @@ test "the deadline is the last tick that counts" {
 }
 
 test "a village comes back from its snapshot" (seed: u64, picks: List<u8>) {
-  rules = Rules.new(small_design(seed, most: 6))
+  sample = small_design(seed, most: 6)
+  rules = Rules.new(each(sample, overflowing(sample, seed)))
   var village = Village.at_start(rules), loaded = Village.blank()
   var totals = Totals.at_start(rules), jobs = List<Job>()
   for pick in picks {
@@ -73,7 +74,7 @@ test "a village comes back from its snapshot" (seed: u64, picks: List<u8>) {
     if village.buy(rules, kind, last_tick) { totals = totals.with_one(rules, kind) }
 
     snapshot = village.save(edit jobs)
-    loaded.load(rules, totals, snapshot, jobs)
+    loaded.load(rules, totals, snapshot, jobs, village.surplus)
     expect loaded == village
   }
 }
