@@ -1,5 +1,4 @@
 import bytes
-import ./design { Design, Resource }
 import ./parse
 import ./word { Amount }
 
@@ -103,7 +102,11 @@ test "one unit more of any resource keeps a village" {
 test "above a full lane too, it keeps just the states that no other beats" (
   states: List<(Small, Small)>,
 ) {
-  rules = Rules.new(uncapped_mine())
+  rules = Rules.new(parse.design("""
+    resource gold
+    building mine start 1 limit 3 time 1 cost 30000 gold yields 1 gold
+    goal 1 mine
+    """))
   totals = Totals.at_start(rules)
   var front = Front.new(), village = Village.blank(), kept = List<Int>()
   full = Stocks.of([32_767, 0, 0, 0, 0, 0, 0, 0])
@@ -127,15 +130,6 @@ test "above a full lane too, it keeps just the states that no other beats" (
 
     expect kept.has(i) == not is_beaten
   }
-}
-
-fn uncapped_mine() -> Design {
-  capped = parse.design("""
-    resource gold cap 1
-    building mine start 1 limit 3 time 1 cost 30000 gold yields 1 gold
-    goal 1 mine
-    """)
-  Design { ..capped, resources: [Resource { name: "gold" }] }
 }
 
 test "what's counted is what things take in memory" {

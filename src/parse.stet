@@ -40,6 +40,12 @@ pub fn design(text: Str) -> Design {
     }
   }
 
+  // Storage does nothing for a resource with no cap.
+  for r, resource in resources {
+    if resource.cap is not none { continue }
+    for edit kind in kinds { kind.stores[r] = 0 }
+  }
+
   design = Design { resources, kinds, goal: goal else fail whole_file_error("there's no goal") }
   check_storage(design)
   check_housing(design)
@@ -139,7 +145,6 @@ fn Parser.resource(edit self) -> Resource {
     if property == "start" { resource.start = amount } else { resource.cap = amount }
   }
 
-  if not seen.has("cap") { fail name.error("{name.text} has no cap") }
   resource
 }
 

@@ -49,13 +49,36 @@ test "every property is read" {
   expect design("building hall start 1 limit 1 houses 5 goal 1 hall").kinds[0].houses == 5
 }
 
+test "a cap may be left out, and then nothing stores that resource" {
+  read = design("""
+    building shed limit 2 time 1 stores 32767 gold, 5 wood, 32767 gas yields 1 gold houses 2
+    resource gold start 32767  resource wood cap 0  goal 1 shed  resource gas
+    """)
+  expect read.resources.map(resource => resource.cap) == [none, 0, none]
+  expect read.resources.map(resource => resource.start) == [32_767, 0, 0]
+  expect read.kinds[0].stores == [0, 5, 0]
+  expect read.kinds[0].yields == [1, 0, 0] and read.kinds[0].houses == 2
+}
+
+test "the other limits hold for a resource with no cap" {
+  start = "resource a goal 1 a building b time 1 limit 2"
+  expect error_of("{start} yields 16384 a")
+    == "the income of a could reach 32768, but a lane holds at most 32767"
+  expect error_of("{start} {each("cost", "stores")} 32768 a")
+    == "1: expected a whole number from 1 to 32767, but found '32768'"
+  expect error_of("{start} stores 1 a, 1 a") == "1: a is listed twice"
+  expect error_of("resource a start 32768")
+    == "1: expected a whole number from 0 to 32767, but found '32768'"
+}
+
 test "a mistake is reported with its line" {
   expect error_of("\nfarm") == "2: expected resource, building, worker or goal, but found 'farm'"
   expect error_of("resource") == "1: expected a name, but the file ends"
   expect error_of("resource 5") == "1: expected a name, but found '5'"
   expect error_of("worker time") == "1: 'time' is a keyword, so it can't be a name"
   expect error_of("resource a\nworker a") == "2: 'a' is declared twice"
-  expect error_of("resource a") == "1: a has no cap"
+  expect error_of("resource a cap")
+    == "1: expected a whole number from 0 to 32767, but the file ends"
   expect error_of("resource a time 1") == "1: expected one of start, cap, but found 'time'"
   expect error_of("resource a cap 1 cap 2") == "1: 'cap' is given twice"
   expect error_of("worker a") == "1: a has no limit"

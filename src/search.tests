@@ -68,6 +68,28 @@ test "with stocks that outgrow their lanes, it's as fast as the plain search" (s
   expect_finish(design, plain.fastest_finish(design))
 }
 
+test "leaving out a cap that's never reached doesn't change the fastest time" (seed: u64) {
+  var roomy = each(small_opening(seed), mixed_opening(seed))
+  for edit resource in roomy.resources { resource.cap = 30_000 }
+  plan = search(roomy, () => false).plan else return
+  expect referee.replay(roomy, plan).overflow.all(lost => lost == 0)
+  expect_finish(shuffled(uncapped(roomy, seed), seed), plan.finish)
+}
+
+test "one unit more than a lane holds isn't lost" {
+  price = each(16_383, 16_384)
+  design = parse.design("""
+    resource gold
+    building mine start 1 limit 1 yields 1000 gold
+    building hall limit 1 time 40
+    building keep limit 1 time 9 cost 16384 gold needs 1 hall
+    building wall limit 1 time 9 cost {price} gold needs 1 hall
+    goal 1 keep, 1 wall
+    """)
+  expect Rules.new(design).deep.is_empty() == (price == 16_383)
+  expect_finish(design, 49)
+}
+
 test "a listed step needn't be finished by the goal, or even by the last tick" {
   unlisted = parse.design("""
     resource wood cap 99
