@@ -1,6 +1,6 @@
 # The gatherers also do the building. The goal is an army from several barracks and factories.
-resource minerals  start 50  cap 10000
-resource gas       start 0   cap 10000
+resource minerals  start 50
+resource gas       start 0
 
 building base      start 1  limit 1  houses 15
 worker gatherer    start 8  limit 16  time 12  cost 50 minerals  uses base  yields 1 minerals

@@ -1,7 +1,7 @@
-# An advance to the next age, and then archers. Storage is ample.
-resource food  start 100  cap 5000
-resource wood  start 100  cap 5000
-resource gold  start 100  cap 5000
+# An advance to the next age, and then archers.
+resource food  start 100
+resource wood  start 100
+resource gold  start 100
 
 building town_center  start 1  limit 1  houses 5
 worker builder        start 1  limit 1
