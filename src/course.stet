@@ -69,7 +69,7 @@ pub fn Course.new(take rules: Rules, take agenda: Agenda, pinning: Pinning) -> C
 
   rules.base_storage = Stocks.of(storage)
   var start = Village.blank()
-  start.load(rules, Totals.after_listed(rules), snapshot, jobs, listed.surplus)
+  start.load(rules, Totals.after_listed(rules), snapshot, jobs, [listed.surplus], 0)
   Course { rules, agenda, outlook, brim: Stocks.of(brim), start }
 }
 

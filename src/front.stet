@@ -7,7 +7,7 @@ import ./counts { max_kinds }
 import ./design { Tick, last_tick, max_resources }
 import ./rules { Rules }
 import ./stocks { Stocks }
-import ./surplus { Surplus, surplus_at, surplus_bytes }
+import ./surplus { Surplus, surplus_bytes }
 import ./village { Job, Snapshot, Totals, Village, is_in_order, job_bytes }
 import ./word
 
@@ -30,7 +30,7 @@ const place_bytes = 2 * 16
 pub type Front {
   entries: List<Entry> = [],
   jobs: List<Job> = [],
-  surpluses: List<Surplus> = [],  // for each entry
+  surpluses: List<Surplus> = [],  // for each entry, if any lane is deep
   places: List<Place> = [],
   members: List<Entry> = [],
 }
@@ -82,18 +82,18 @@ pub inline fn Front.enter(edit self, rules: Rules, village: Village, horizon: Ti
 }
 
 // Calls `keep` for each village that isn't beaten, in order of time, with its position among those
-// entered, its jobs and its surplus. Of equals, the first stays. `village` is scratch space.
+// entered, its jobs and any surplus. Of equals, the first stays. `village` is scratch space.
 pub inline fn Front.each_unbeaten(
   edit self,
   rules: Rules,
   totals: Totals,
   edit village: Village,
-  keep: fn(Size, Snapshot, [Job], Surplus),
+  keep: fn(Size, Snapshot, [Job], read Surplus?),
 ) {
   @places.sort_by(place => place.key)
   for i in 0..@places.size {
     place = @places[i]
-    (entry, surplus) = (@entries[place.entry], surplus_at(@surpluses, place.entry))
+    (entry, surplus) = (@entries[place.entry], @surpluses.get(place.entry))
     if @is_beaten(rules, totals, entry, surplus, edit village) { continue }
 
     // The places that it has passed are reused, so that each member has its own at its index.
@@ -103,26 +103,41 @@ pub inline fn Front.each_unbeaten(
   }
 }
 
-// It starts with the newest members, which are the likeliest to beat an entry.
+// Most designs have no deep lane, and get a loop of their own, which is quicker.
 inline fn Front.is_beaten(
   self,
   rules: Rules,
   totals: Totals,
   entry: Entry,
-  b_surplus: Surplus,
+  surplus: read Surplus?,
   edit village: Village,
 ) -> Bool {
+  b = entry.snapshot
+  if surplus is some(held) {
+    return @any_rival(entry, (member, a) => {
+      village.load(rules, totals, a, @jobs, @surpluses, @places[member].entry)
+      village.advance_to(rules, b.now)
+      village.stock.covers(b.stock) and village.surplus.covers(held)
+    })
+  }
+
+  @any_rival(entry, (_, a) => {
+    if a.stock.covers(b.stock) { return true }
+    village.load(rules, totals, a, @jobs, [], 0)
+    village.advance_to(rules, b.now)
+    village.stock.covers(b.stock)
+  })
+}
+
+// Asks about each member whose summary and jobs are no worse than an entry's. It starts with the
+// newest, which are the likeliest to beat it.
+inline fn Front.any_rival(self, entry: Entry, has_as_much: fn(Size, Snapshot) -> Bool) -> Bool {
   (summary, b) = (entry.summary, entry.snapshot)
   for i, member in reverse @members {
     if masks.bitmask_x32(k => member.summary[k] < summary[k]) != 0 { continue }
 
     a = member.snapshot
-    if not finish_no_later(a.jobs(@jobs), b.jobs(@jobs), b.now) { continue }
-    a_surplus = surplus_at(@surpluses, @places[i].entry)
-    if a.stock.covers(b.stock) and a_surplus.covers(b_surplus) { return true }
-    village.load(rules, totals, a, @jobs, a_surplus)
-    village.advance_to(rules, b.now)
-    if village.stock.covers(b.stock) and village.surplus.covers(b_surplus) { return true }
+    if finish_no_later(a.jobs(@jobs), b.jobs(@jobs), b.now) and has_as_much(i, a) { return true }
   }
 
   false

@@ -30,7 +30,7 @@ fn Sketch.village(self, rules: Rules, totals: Totals) -> Village {
   stock = Stocks.of([@wood, @stone, 0, 0, 0, 0, 0, 0])
   var village = Village.blank()
   snapshot = Snapshot { stock, first_job: 0, job_count: u16(jobs.size), now: u16(@now) }
-  village.load(rules, totals, snapshot, jobs, Surplus.empty())
+  village.load(rules, totals, snapshot, jobs, [], 0)
   village
 }
 
@@ -90,7 +90,8 @@ test "one unit more of any resource keeps a village" {
       totals,
       Snapshot { stock: Stocks.of(amounts), first_job: 0, job_count: 0, now: u16(now) },
       [],
-      Surplus.empty(),
+      [],
+      0,
     )
     front.enter(rules, village, last_tick)
   }
@@ -114,12 +115,12 @@ test "above a full lane too, it keeps just the states that no other beats" (
     var surplus = Surplus.empty()
     surplus.collect(rules.deep, full, totals.income, extra)
     snapshot = Snapshot { stock: full, first_job: 0, job_count: 0, now: u16(now) }
-    village.load(rules, totals, snapshot, [], surplus)
+    village.load(rules, totals, snapshot, [], [surplus], 0)
     front.enter(rules, village, last_tick)
   }
 
   front.each_unbeaten(rules, totals, edit village, (i, _, _, surplus) => {
-    expect surplus.get(0) == states[i].1
+    expect surplus?.get(0) == states[i].1
     kept.push(i)
   })
 

@@ -9,7 +9,7 @@ import ./course { Course }
 import ./design { Tick }
 import ./front { Front }
 import ./outlook { Dues }
-import ./surplus { Surplus, surplus_at, surplus_bytes }
+import ./surplus { Surplus, surplus_bytes }
 import ./village { Job, Snapshot, Totals, Village, job_bytes }
 
 // A part has at least about this many purchases to try, so that it's worth another core's while.
@@ -52,8 +52,8 @@ type Part {
   snapshots: List<Snapshot> = [],
   labels: List<Label> = [],
   jobs: List<Job> = [],
-  surpluses: List<Surplus> = [],
-  first_number: Size = 0,  // States are numbered across their whole layer.
+  surpluses: List<Surplus> = [],  // for each state, if any lane is deep
+  first_number: Size = 0,         // States are numbered across their whole layer.
   arrival: Arrival? = none,
   tally: Tally = Tally {},
   next_target: Size = 0,  // It has yet to make the groups for those from here to `end_target`.
@@ -316,8 +316,14 @@ inline fn Part.add_group(
     group = parents.groups[move.group]
     for i in group.start..group.end {
       if parents.snapshots[i].now > move.latest { break }
-      surplus = surplus_at(parents.surpluses, i)
-      @village.load(course.rules, group.totals, parents.snapshots[i], parents.jobs, surplus)
+      @village.load(
+        course.rules,
+        group.totals,
+        parents.snapshots[i],
+        parents.jobs,
+        parents.surpluses,
+        i,
+      )
       if move.earliest > @village.now { @village.advance_to(course.rules, move.earliest) }
       if not @village.buy(course.rules, move.kind, move.latest) { continue }
 
@@ -369,7 +375,7 @@ inline fn Part.close_group(edit self, course: Course, totals: Totals, urgency: U
     @snapshots.push(Snapshot { ..snapshot, first_job: u32(@jobs.size) })
     @labels.push(@entered[entry])
     @jobs.extend(jobs)
-    if not course.rules.deep.is_empty() { @surpluses.push(surplus) }
+    if surplus is some(held) { @surpluses.push(held) }
   })
 
   @tally.beaten += @entered.size - (@labels.size - start)
@@ -378,7 +384,7 @@ inline fn Part.close_group(edit self, course: Course, totals: Totals, urgency: U
   @groups.push(Group { totals, urgency, start, end: @labels.size })
   if not urgency.has_bought_enough { return }
   for i in start..@labels.size {
-    @village.load(course.rules, totals, @snapshots[i], @jobs, surplus_at(@surpluses, i))
+    @village.load(course.rules, totals, @snapshots[i], @jobs, @surpluses, i)
     latest = if @arrival is some(earlier) { earlier.finish - 1 } else { course.agenda.deadline }
     if @village.wait_for(course.rules, course.rules.goal, latest) {
       @arrival = Arrival { finish: @village.now, link: @labels[i].link }

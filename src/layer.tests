@@ -36,8 +36,7 @@ fn Layer.villages(self, course: Course) -> List<Village> {
     for group in part.groups {
       for i in group.start..group.end {
         var village = Village.blank()
-        surplus = surplus_at(part.surpluses, i)
-        village.load(course.rules, group.totals, part.snapshots[i], part.jobs, surplus)
+        village.load(course.rules, group.totals, part.snapshots[i], part.jobs, part.surpluses, i)
         villages.push(village)
       }
     }

@@ -51,8 +51,3 @@ pub fn Surplus.refill(edit self, edit stock: Stocks) {
 
   stock = stock.plus(Stocks.of(moved))
 }
-
-// States keep theirs in a list to one side. With no deep lanes it stays empty, and takes no memory.
-pub inline fn surplus_at(surpluses: [Surplus], state: Size) -> Surplus {
-  if surpluses.is_empty() { Surplus.empty() } else { surpluses[state] }
-}

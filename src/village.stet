@@ -201,16 +201,18 @@ pub inline fn Village.save(self, edit shared_jobs: List<Job>) -> Snapshot {
   Snapshot { stock: @stock, first_job, job_count: u16(@jobs.size), now: u16(@now) }
 }
 
-// Becomes a village that was saved. It keeps its memory for jobs.
+// Becomes a village that was saved. It keeps its memory for jobs. With no deep lanes, no village
+// has a surplus, so none is saved.
 pub inline fn Village.load(
   edit self,
   rules: Rules,
   totals: Totals,
   snapshot: Snapshot,
   shared_jobs: [Job],
-  surplus: Surplus,
+  surpluses: [Surplus],
+  state: Size,
 ) {
-  claim @surplus == surplus
+  claim if not rules.deep.is_empty() { surpluses.get(state) == @surplus }
   claim @stock == snapshot.stock and @now == snapshot.now and @jobs == snapshot.jobs(shared_jobs)
   claim adds_up(self, rules, totals)
 
@@ -225,7 +227,8 @@ pub inline fn Village.load(
   }
 
   (@now, @stock, @income, @storage) = (snapshot.now, snapshot.stock, income, storage)
-  (@finished, @idle, @surplus) = (finished, idle, surplus)
+  (@finished, @idle) = (finished, idle)
+  if not rules.deep.is_empty() { @surplus = surpluses[state] }
 }
 
 // So a village that's loaded with its own totals is the one that was saved.

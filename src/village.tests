@@ -74,7 +74,7 @@ test "a village comes back from its snapshot" (seed: u64, picks: List<u8>) {
     if village.buy(rules, kind, last_tick) { totals = totals.with_one(rules, kind) }
 
     snapshot = village.save(edit jobs)
-    loaded.load(rules, totals, snapshot, jobs, village.surplus)
+    loaded.load(rules, totals, snapshot, jobs, [village.surplus], 0)
     expect loaded == village
   }
 }
