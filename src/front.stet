@@ -6,7 +6,7 @@ import masks
 import ./counts { max_kinds }
 import ./design { Tick, last_tick, max_resources }
 import ./rules { Rules }
-import ./stocks { Stocks }
+import ./stocks { Lane, Stocks }
 import ./surplus { Surplus, surplus_bytes }
 import ./village { Job, Snapshot, Totals, Village, is_in_order, job_bytes }
 import ./word
@@ -70,16 +70,31 @@ pub inline fn Front.enter(edit self, rules: Rules, village: Village, horizon: Ti
     strength -= job.finish - village.now
   }
 
+  // Housing is left out, since it follows from the jobs.
+  for r in 0..max_resources { summary[r] = i16(supply.get(r)) }
   if not rules.deep.is_empty() {
+    for r in rules.deep { summary[r] = rough(deep_supply(rules, village, r, horizon)) }
     strength += village.surplus.total()
     @surpluses.push(village.surplus)
   }
 
-  // Housing is left out, since it follows from the jobs.
-  for r in 0..max_resources { summary[r] = i16(supply.get(r)) }
   @places.push(Place { key: (village.now << 40) - strength, entry: @entries.size })
   @entries.push(Entry { summary, snapshot: village.save(edit @jobs) })
 }
+
+// What a village would have by the horizon. In a deep lane that's often more than fits, which would
+// make all of the summaries alike.
+fn deep_supply(rules: Rules, village: Village, r: Lane, horizon: Tick) -> Int {
+  from_jobs = village.jobs.sum(job => {
+    rules.blueprints[job.kind].yields.get(r) * max(horizon - job.finish, 0)
+  })
+
+  from_income = village.income.get(r) * (horizon - village.now)
+  village.stock.get(r) + village.surplus.get(r) + from_income + from_jobs
+}
+
+// An amount's exponent and its first ten bits, so that a larger amount never gets a smaller number.
+fn rough(amount: Int) -> i16 { i16((F32(amount + 1).bits() - F32(1).bits()) >> 13) }
 
 // Calls `keep` for each village that isn't beaten, in order of time, with its position among those
 // entered, its jobs and any surplus. Of equals, the first stays. `village` is scratch space.

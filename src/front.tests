@@ -133,6 +133,13 @@ test "above a full lane too, it keeps just the states that no other beats" (
   }
 }
 
+test "a rough amount keeps its order, up to the most that can be gathered" (amount: u32) {
+  most = 32_767 + 32_767 * 32_767
+  less = each(Int(amount) % most, most - 1)
+  expect 0 <= rough(less) <= rough(less + 1) <= rough(most)
+  expect rough(less / 2) < rough(less + 1)
+}
+
 test "what's counted is what things take in memory" {
   entry = Entry {
     summary: [0; 32],
