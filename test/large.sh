@@ -34,6 +34,22 @@ cmp err err_again
 "$PROGRAM" full > out
 grep -q '^Fastest plan: 32,767 ticks' out
 
+# With no caps, each stock keeps all of that income, and the last has only paid for four kinds.
+sed 's/ cap 32767//' full > uncapped
+"$PROGRAM" uncapped > out
+grep -q '^Fastest plan: 32,767 ticks' out
+grep -q "goal met .* $((32767 * (32767 - 4)))\$" out
+if grep -q storage out; then exit 1; fi
+
+# The unit can't change the time, though in a smaller one these stocks outgrow their lanes.
+for opening in next_age:646 army:226; do
+  awk '/^resource/ { $4 *= 25 } /^(building|worker)/ {
+    for (i = 3; i < NF; i++) if ($(i + 1) ~ /^(food|wood|gold|minerals|gas),?$/) $i *= 25
+  } { print }' "$(dirname "$0")/../designs/${opening%:*}.txt" > scaled
+  "$PROGRAM" --time-limit 10m scaled > out
+  grep -q "^Fastest plan: ${opening#*:} ticks" out
+done
+
 # This needs some 4,000 purchases, which is far too many to settle. It has to stop and say so.
 {
   for r in 0 1 2 3 4 5 6; do echo "resource r$r start 100 cap 20000"; done
@@ -55,6 +71,15 @@ code=0
 "$PROGRAM" --time-limit 2s --order order huge > out || code=$?
 [ "$code" = 3 ]
 [ "$(grep -Ec '^ *[0-9]+  k[0-9]+ #' out)" = 4032 ]
+
+# It also has to stop with no caps, and amounts that give every state a surplus to keep.
+sed -E 's/ cap 20000//; s/cost ([0-9]+)/cost \100/; s/yields 1/yields 50/' huge > huge_uncapped
+for option in '' '--order order'; do
+  code=0
+  "$PROGRAM" --time-limit 2s $option huge_uncapped > out || code=$?
+  [ "$code" = 3 ]
+  grep -q "Some branches weren't tried" out
+done
 
 # Here every kind is a workplace for others, so the agendas could be split for a long time.
 {

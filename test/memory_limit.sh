@@ -53,6 +53,11 @@ goal 15 mine, 11 wall, 18 stall
 END
 expect_stop large_groups 100
 
+# With no cap and amounts that outgrow a lane, each of those states keeps a surplus too.
+sed -E 's/ cap 2000//; s/start 37/start 3700/; s/([0-9]+) gold/\100 gold/g' \
+  large_groups > surpluses
+expect_stop surpluses 100
+
 # Here each state has hundreds of jobs running.
 {
   for k in 1 2 3 4; do echo "building field$k limit 127 time 574 yields 1 food"; done
