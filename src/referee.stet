@@ -120,6 +120,20 @@ spec fn ticks_full(design: Design, steps: [Step], end: Int, r: Int) -> Int {
 
 spec fn made_before(steps: [Step], tick: Int) -> List<Step> { steps.filter(step => step.at < tick) }
 
+// So a timeline never blames the storage of a resource with no cap, or counts it as full.
+pub proof fn no_cap_is_never_full(
+  entry: Entry,
+  design: Design,
+  steps: [Step],
+  kind: Int?,
+  at: Int,
+  r: Int,
+) {
+  require is_true(entry, design, steps, kind, at)
+  require 0 <= r < design.resources.size, design.resources[r].cap is none
+  claim not entry.held_up_by.has(:storage(r)) and entry.ticks_full[r] == 0
+}
+
 // Tick 0 has no wait.
 spec fn leads_up_to(latest: Wait?, game: Game) -> Bool {
   wait = latest else return game.now == 0

@@ -186,6 +186,31 @@ pub proof fn stock_is_what_is_left(design: Design, steps: [Step], tick: Int, r: 
   }
 }
 
+// A stock with no cap is all that it started with and has gathered, less what has been paid.
+pub proof fn keeps_all_it_gathers(design: Design, steps: [Step], tick: Int, r: Int) {
+  require 0 <= r < design.resources.size, design.resources[r].cap is none, tick >= 0
+  decreases steps.size + max(tick, 0)
+  claim stock(design, steps, tick, r) + steps.sum(step => cost(design, step.kind, r))
+    == design.resources[r].start + gathered(design, steps, tick, r)
+
+  if steps.last() is some(step) and step.at >= tick {
+    keeps_all_it_gathers(design, steps[..steps.size - 1], tick, r)
+    last_step_gathers_nothing_yet(design, steps, tick, r)
+  } else if tick > 0 {
+    keeps_all_it_gathers(design, steps, tick - 1, r)
+  }
+}
+
+proof fn last_step_gathers_nothing_yet(design: Design, steps: [Step], tick: Int, r: Int) {
+  require steps.size > 0, tick <= last_at(steps)
+  claim gathered(design, steps[..steps.size - 1], tick, r) == gathered(design, steps, tick, r)
+
+  if tick <= 0 { return }
+  spec before = steps[..steps.size - 1]
+  last_step_gathers_nothing_yet(design, steps, tick - 1, r)
+  prove income(design, before, tick - 1, r) == income(design, steps, tick - 1, r)
+}
+
 proof fn more_steps_gather_more(design: Design, steps: [Step], tick: Int, r: Int) {
   require steps.size > 0
   claim gathered(design, steps[..steps.size - 1], tick, r) <= gathered(design, steps, tick, r)

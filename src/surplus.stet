@@ -19,13 +19,19 @@ pub spec fn whole(stock: Stocks, surplus: Surplus, r: Int) -> Int {
   amount(stock, r) + beyond(surplus, r)
 }
 
-pub inline fn Surplus.empty() -> Surplus { Surplus {} }
+pub inline fn Surplus.empty() -> Surplus {
+  claim every r in 0..8 { beyond(result, r) == 0 }
+
+  Surplus {}
+}
 
 pub inline fn Surplus.get(self, r: Lane) -> Int { Int(@amounts[r]) }
 
 pub fn Surplus.total(self) -> Int { @amounts.sum(each => Int(each)) }
 
 pub inline fn Surplus.covers(self, other: Surplus) -> Bool {
+  claim result == every r in 0..8 { beyond(self, r) >= beyond(other, r) }
+
   for r in 0..lanes {
     if @amounts[r] < other.amounts[r] { return false }
   }
@@ -35,6 +41,16 @@ pub inline fn Surplus.covers(self, other: Surplus) -> Bool {
 
 // Takes what some ticks of income would add beyond the top of each of the `deep` lanes.
 pub fn Surplus.collect(edit self, deep: [Lane], stock: Stocks, income: Stocks, ticks: Amount) {
+  claim every r in 0..8 {
+    beyond(self, r)
+      == beyond(old self, r)
+        + if deep.has(r) {
+          max(amount(stock, r) + amount(income, r) * ticks - max_amount, 0)
+        } else {
+          0
+        }
+  }
+
   for r in 0..lanes {
     if not deep.has(r) { continue }
     @amounts[r] += u32(max(stock.get(r) + income.get(r) * ticks - max_amount, 0))
@@ -43,6 +59,9 @@ pub fn Surplus.collect(edit self, deep: [Lane], stock: Stocks, income: Stocks, t
 
 // Moves all that fits back into the lanes.
 pub fn Surplus.refill(edit self, edit stock: Stocks) {
+  claim every r in 0..8 { whole(stock, self, r) == whole(old stock, old self, r) }
+  claim every r in 0..8 { beyond(self, r) == 0 or amount(stock, r) == max_amount }
+
   var moved: [Amount; lanes] = [0; lanes]
   for r in 0..lanes {
     moved[r] = min(@get(r), max_amount - stock.get(r))

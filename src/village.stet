@@ -377,6 +377,14 @@ inline fn Village.pay(edit self, rules: Rules, price: Price) {
 }
 
 inline fn Village.gather_until(edit self, rules: Rules, tick: Tick) {
+  // A deep stock keeps all that's gathered, so long as its storage is the whole lane.
+  claim every r in 0..8 {
+    if rules.deep.has(r) and amount(@storage, r) == 32_767 {
+      whole(@stock, @surplus, r)
+        == whole(old @stock, old @surplus, r) + amount(@income, r) * (tick - old @now)
+    }
+  }
+
   if not rules.deep.is_empty() { @surplus.collect(rules.deep, @stock, @income, tick - @now) }
   @stock = @stock.filled(@income, tick - @now, @storage)
   @now = tick
