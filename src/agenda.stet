@@ -352,12 +352,6 @@ fn Agenda.required_purchases(self, is_wanted: fn(Kind) -> Bool) -> List<Step> {
       purchase.kind < id and purchase.at <= @deadline and is_wanted(@design.kinds[purchase.kind])
     }
 
-    invariant every other in 0..id {
-      every tick in 0..no_latest {
-        bought(purchases, other, tick) <= fewest_by(self, other, tick)
-      }
-    }
-
     if not is_wanted(kind) { continue }
     for n, window in @windows(id) {
       invariant every other in 0..id {

@@ -65,10 +65,8 @@ proof fn kept_begin_as_listed(design: Design, most: [Count], finish: Int, steps:
 
   last = steps.last() else return
   spec before = steps[..steps.size - 1]
-  timetable.legal_before_last(design, steps)
   kept_begin_as_listed(design, most, finish, before)
   if steps.size == size {
-    prove kept(design, most, finish, before) == before
     prove begun(design, steps, last.kind) <= begun(design, design.listed, last.kind)
   }
 }

@@ -161,13 +161,15 @@ pub proof fn never_overbooks(design: Design, steps: [Step], tick: Int, place: In
 
   last = steps.last() else return
   spec before = steps[..steps.size - 1]
-  prove every i in 0..before.size { before[..i] == steps[..i] }
   prove can_buy(design, before, last.at, last.kind)
   never_overbooks(design, before, tick, place)
   if last.at <= tick {
+    // The other jobs were already running when the last began,
     prove before.count(
       step => works_at(design, step, place) and step.at <= tick < ready_at(design, step)
     ) <= busy(design, before, last.at, place)
+
+    // and no workplace has been lost since.
     prove finished(design, before, last.at, place) <= finished(design, before, tick, place)
   }
 }
