@@ -54,7 +54,8 @@ Line breaks and commas are only for the eye, `#` begins a comment, and the order
 
 | Write | Meaning |
 |-|-|
-| `resource wood start 40 cap 100` | A stock. Income above its storage is lost. `cap` is required. |
+| `resource wood start 40 cap 100` | A stock. Income above its storage is lost, even with `cap 0`. |
+| `resource gold start 100`, `resource gold` | A stock with no cap, which keeps all that's gathered. Its storage is never blamed for anything. One design can have both sorts. |
 | `building NAME`, `worker NAME` | A kind of thing to buy, followed by any of the next rows. |
 | `limit 4` | The most there can be, counting those at the start. It's required. |
 | `start 1` | How many are finished at tick 0. |
@@ -63,11 +64,13 @@ Line breaks and commas are only for the eye, `#` begins a comment, and the order
 | `needs 1 mill, 2 farm` | These have to be finished before it begins. |
 | `uses hall` | One finished hall is busy for the whole job. A busy one still yields. |
 | `yields 1 wood` | Income on each tick after it's finished. |
-| `stores 150 wood` | Storage that's added to the cap once it's finished. |
+| `stores 150 wood` | Storage that's added to the cap once it's finished. It does nothing for a resource with no cap. |
 | `houses 4` | Room for workers once it's finished. If nothing has `houses`, workers need none. |
 | `goal 1 keep, 200 gold` | What has to be finished and in stock at the same time. |
 
-A design can have 7 resources, 32 kinds and 127 of each kind. Amounts, total storage, total income and a plan's length go up to 32,767.
+A design can have 7 resources, 32 kinds and 127 of each kind. Amounts, total storage, total income and a plan's length go up to 32,767. A stock with no cap can grow past that, and all of it can be spent.
+
+To see how much time a storage costs, delete its cap and run the design again. With no cap on wood, the hamlet takes 163 ticks instead of 184.
 
 ## Timing an order
 `--order FILE` reads purchases by name, each with an optional count, so `house, 2 farmer, mill` is steps 1 to 4. Line breaks, commas and comments are as in a design, and the file may be empty. An unknown name, a count that's 0 or has no name, or more of a kind than its limit leaves room for is refused.
@@ -105,6 +108,7 @@ The time and memory limits cover the whole run, which may take a search for each
 | In src/ | What it has |
 |-|-|
 | word, stocks, counts | Lanes with guard bits, so that one subtraction a word tests a purchase |
+| surplus | What a stock with no cap holds beyond its lane, if a plan could use that much |
 | design, parse, rules | The design, in plain numbers and then packed |
 | village | Jumping ahead to the next affordable purchase |
 | search, trial | Asking whether any plan meets a deadline, until none beats the best |
@@ -125,7 +129,9 @@ A *legal* plan is one that src/rulebook.stet allows. With `--order`, it also has
 **Proved**
 - A legal plan never pays more than it started with and has gathered, and never has more jobs at a workplace than it has finished workplaces.
 - The referee accepts exactly the legal plans. It blames each step on exactly what was missing for it on the tick before, and on a missing resource's storage exactly when that stock stood full during the wait. It gives the true number of such ticks, and the true stocks after each step. Putting that into words and in order, and adding up the waits and what was lost to full storage, are only tested.
-- A full stock never spills. Gathering gives each resource exactly its income, up to its storage, and paying or changing a count leaves the neighboring lanes alone.
+- By those rules, a stock with no cap is all that it started with and has gathered, less what has been paid, and no step is blamed on its storage. That it's never listed as lost to full storage is only tested.
+- A full stock never spills. Gathering gives each lane exactly its income, up to its storage, and paying or changing a count leaves the neighboring lanes alone.
+- Where the search keeps a surplus beside a lane, paying takes exactly the price from the two together, and gathering adds exactly the income to them if the lane's storage is 32,767. That it is, that the search keeps a surplus wherever one could matter, and that each state gets its own back, are only tested.
 - Packing a design puts each number in its own lane. The packed test passes exactly when every stock, and every count of finished and of idle things, is enough, and the search only pays when it passes.
 - As a village waits and buys, its finished, idle and running things add up to what it has begun, and no job ends early. A jump passes no tick on which gathering alone would have paid the price. A snapshot that's loaded with its own totals gives back the same counts, stocks and jobs. That a sweep loads each with its own totals, and that a village's stocks match the rulebook's after a jump or a purchase, are only tested.
 - If a goal is refused for a plain reason, such as too little storage, no legal plan meets it.
@@ -146,8 +152,9 @@ A *legal* plan is one that src/rulebook.stet allows. With `--order`, it also has
 
 **Only tested**
 - The answer is compared with a model that tries everything on every tick, and on larger designs with a plain search that has no bounds. Neither shares code with the search. The generated designs have up to seven resources, rival gatherers and shared workplaces, and are shuffled into every lane.
+- So are designs with most of their caps taken out, and with amounts so large that their stocks outgrow a lane. Leaving out a cap that's never reached has to give the same time.
 - With random orders, each step's loss, or the step that leaves no way to the goal, is compared with what the model or the plain search gives for every part of the order. A run that's cut short has to agree with the usual answer as far as it goes.
 - Designs that are too large for those are played at random, and no shortcut may rule out the plan that was played. The full openings have to take the same time with their lines in other orders.
 - Each layer of a sweep is compared with buying from one village at a time, and one that's shared among the cores with one that isn't.
-- Peak memory is measured on designs that grow in three different ways. A search with little memory has to give the usual plan or say that it ran out, and one with twice what it needs has to settle.
+- Peak memory is measured on designs that grow in three different ways, and on one whose states keep surpluses. A search with little memory has to give the usual plan or say that it ran out, and one with twice what it needs has to settle.
 - The rulebook is compared with the model. The parser, the leaving out of needless steps, keeping to the time limit, and that a search ends and finds a plan at all are tested too.
