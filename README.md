@@ -124,26 +124,41 @@ The time and memory limits cover the whole run, which may take a search for each
 | rulebook, timetable, *_proofs | The rules of the game as the claims state them, and what follows from them. None of this is run. |
 
 ## How sure it is
-A *legal* plan is one that src/rulebook.stet allows. With `--order`, it also has to begin with the listed steps, on their ticks. The proofs are about runs that don't panic.
+**"Fastest" is only partly proved.** To rule out a deadline, the search divides the possible plans into *agendas*, which give each purchase a span of ticks. A *sweep* then goes through the orders of purchases that an agenda allows. It's proved that no agenda is skipped. That a sweep finds a plan whenever its agenda has one is only tested. That rests on buying as early as possible, on which purchases it offers next, on the easier rules, on the bounds in outlook and on dropping beaten states, where only the comparison of running jobs is proved. "At best", each loss and a search's "No plan meets" have the same gap.
+
+**Reading and most printing are only tested.** The proofs begin once the design and the order have been read, and are about runs that don't panic. They end at the figures behind the output, apart from the headlines named below. So they don't cover the table's text, the totals of waits and of what's lost to full storage, the wording and numbers of the reasons for no plan, or the time and the limit named in the headline of a run that's cut short.
 
 **Proved**
-- A legal plan never pays more than it started with and has gathered, and never has more jobs at a workplace than it has finished workplaces.
-- The referee accepts exactly the legal plans. It blames each step on exactly what was missing for it on the tick before, and on a missing resource's storage exactly when that stock stood full during the wait. It gives the true number of such ticks, and the true stocks after each step. Putting that into words and in order, and adding up the waits and what was lost to full storage, are only tested.
-- By those rules, a stock with no cap is all that it started with and has gathered, less what has been paid, and no step is blamed on its storage. That it's never listed as lost to full storage is only tested.
-- A full stock never spills. Gathering gives each lane exactly its income, up to its storage, and paying or changing a count leaves the neighboring lanes alone.
-- Where the search keeps a surplus beside a lane, paying takes exactly the price from the two together, and gathering adds exactly the income to them if the lane's storage is 32,767. That it is, that the search keeps a surplus wherever one could matter, and that each state gets its own back, are only tested.
-- Packing a design puts each number in its own lane. The packed test passes exactly when every stock, and every count of finished and of idle things, is enough, and the search only pays when it passes.
-- As a village waits and buys, its finished, idle and running things add up to what it has begun, and no job ends early. A jump passes no tick on which gathering alone would have paid the price. A snapshot that's loaded with its own totals gives back the same counts, stocks and jobs. That a sweep loads each with its own totals, and that a village's stocks match the rulebook's after a jump or a purchase, are only tested.
-- If a goal is refused for a plain reason, such as too little storage, no legal plan meets it.
-- The quotas, the windows and their splits lose no plan. Every legal plan that meets a deadline still does so without its surplus purchases, and then keeps to one of the agendas for that deadline.
-- A search for the fastest plan is only complete if every agenda for finishing a tick sooner, or with no plan for finishing at all, has had a sweep that ran out of states without dropping any for lack of room.
-- Without `--order`, it prints "Fastest plan" and exits with 0 only for a complete search with a plan, and gives that plan's time. It prints "No plan meets the goal" and exits with 1 only for a plain reason or a complete search with no plan. Any other search exits with 3, unless its output is lost.
-- A search that gives up for lack of memory is never complete, and no other search is put down to the memory limit. The words that name the limit are only tested, and so is that a sweep loses no state when it has to wait for more memory.
-- An order is played as listed. Each step is made on the first tick that allows it, steps are dropped exactly from the first that the goal is met before, and a step is only called stuck if it's still waiting on the last tick, and is blamed as in a timeline. Reading the order's text is only tested.
-- An order's best time, the fastest time, and the two times behind each loss each come from a complete search with a legal plan of that time. The losses are in step order, and add up to the gap. A step is only said to leave no way to the goal if a complete search found no plan after it, and a legal plan was found without it.
-- With `--order`, the headline says "at best" or "No plan meets" only in those cases, or for a design with no plan, and the exit code agrees with it. A settled headline has the two times that were found. The rest of the wording, with its step numbers, names and "+" marks, is only tested.
 
-**Where the proof of "fastest" stops:** at the single sweep. That a sweep finds a plan whenever its agenda has one is only tested. That rests on buying as early as possible, on which purchases it offers next, on the easier rules, on the bounds in outlook and on dropping beaten states. Of the last, only the comparison of running jobs is proved.
+A *legal* plan is one that src/rulebook.stet allows. With `--order`, it also has to begin with the listed steps, on their ticks.
+
+Of plans and timelines:
+- A legal plan never pays more than it started with and has gathered, and never has more jobs at a workplace than it has finished workplaces.
+- The referee accepts exactly the legal plans, and gives the true stocks after each step.
+- It blames each step on exactly what was missing on the tick before. It blames a missing resource's storage exactly when that stock stood full during the wait, and counts those ticks correctly.
+- In a timeline, a stock with no cap is all that it started with and has gathered, less what has been paid. No step is blamed on its storage.
+
+Of verdicts:
+- If a goal is refused for a plain reason, such as too little storage, no legal plan meets it.
+- If a legal plan meets a deadline, one of that deadline's agendas has a plan that does.
+- A search for the fastest plan only counts as *complete* once it has swept every agenda for finishing a tick sooner, or for finishing at all if it found no plan. Each of those sweeps has to run out of states without dropping any for lack of room.
+- A search that gives up for lack of memory is never complete. That a sweep loses no state while it waits for more memory is only tested.
+- Without `--order`, "Fastest plan" and exit code 0 come only from a complete search with a plan, and the headline has that plan's time. "No plan meets the goal" and exit code 1 come only from a plain reason or a complete search with no plan. Any other search exits with 3, unless its output is lost.
+
+Of orders:
+- Each listed step is made on the first tick that allows it. Once the goal is met, the steps that are left are dropped, and no others are. A step is only found stuck if it's still waiting on tick 32,767, and is then blamed as in a timeline.
+- The order's best time, the fastest time and the two times behind each loss each come from a complete search. The losses are in step order, and add up to the gap.
+- A step is only found to leave no way to the goal if a complete search found no plan after it, and a plan was found for the steps before it.
+- After a search, the headline says "at best" only if the search for the whole order was complete. It says "No plan meets" only for a step that leaves no way to the goal, or a design with no plan. The exit code is 0 only if everything is settled, and the headline then has the two times that were found.
+
+Of the packed lanes:
+- A full stock never spills. Gathering gives each lane exactly its income, up to its storage, and paying leaves the neighboring lanes alone. Other sums, such as counts and total income, are checked on every call, and panic rather than spill.
+- Packing a design puts each number in its own lane. The packed test passes exactly when every stock, and every count of finished and of idle things, is enough. The search only pays when it passes.
+- Where a stock with no cap has a surplus beside its lane, paying takes exactly the price from the two together. Gathering adds exactly the income to them, so long as the lane can fill to 32,767.
+- As the search waits and buys, its finished, idle and running things add up to what it has begun, and no job ends early. A jump passes no tick on which gathering alone would have paid the price.
+- A saved state gives back the same counts, stocks and jobs, so long as it's loaded with its own totals.
+
+How the search puts those operations on lanes together is only tested: that it keeps a surplus wherever one could matter and lets that lane fill, that each state gets its own totals and surplus back, and that its stocks match the rulebook's.
 
 **Checked on every run.** If any of these fails, the program panics and prints no plan.
 - The referee replays the plan before it's printed. So that the search's own plan is legal, and begins with the listed steps, is checked, and not proved.
@@ -152,7 +167,7 @@ A *legal* plan is one that src/rulebook.stet allows. With `--order`, it also has
 
 **Only tested**
 - The answer is compared with a model that tries everything on every tick, and on larger designs with a plain search that has no bounds. Neither shares code with the search. The generated designs have up to seven resources, rival gatherers and shared workplaces, and are shuffled into every lane.
-- So are designs with most of their caps taken out, and with amounts so large that their stocks outgrow a lane. Leaving out a cap that's never reached has to give the same time.
+- So are designs with most of their caps taken out, and with amounts so large that their stocks outgrow a lane. Leaving out a cap that's never reached has to give the same time, and a stock with no cap is never listed as lost to full storage.
 - With random orders, each step's loss, or the step that leaves no way to the goal, is compared with what the model or the plain search gives for every part of the order. A run that's cut short has to agree with the usual answer as far as it goes.
 - Designs that are too large for those are played at random, and no shortcut may rule out the plan that was played. The full openings have to take the same time with their lines in other orders.
 - Each layer of a sweep is compared with buying from one village at a time, and one that's shared among the cores with one that isn't.
