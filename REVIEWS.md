@@ -1,5 +1,31 @@
 # Reviews
 
+## 2027-01-07, second review, at 3e32817
+This one looked where the first, below, didn't. I found no wrong verdict, panic or overrun of the memory limit, and one more bug in how long a run takes. The code hasn't changed since the first review, so its two bugs are still open. Times are for `stet build`, on four cores with nothing else of mine running.
+
+### Bug
+**With one longer job, a sample runs for three minutes and doesn't find its fastest plan.** Make next_age's mill take 600 ticks, and leave its limits as they are:
+
+    sed '/^building mill/s/time 35/time 600/' designs/next_age.txt
+
+- Right answer: a plan of 1,074 ticks or less, in seconds. Given the order `house, 2 woodcutter, mining_camp`, the program itself says "This order takes 1,074 ticks at best" within 3 s. Random changes to its own plan also reach 1,074, in 0.4 s on one core.
+- What it did: it printed "Best plan found: 1,118 ticks" after the default minute, and the same with `--time-limit 3m` (216 million states).
+- The sample itself is settled in 0.02 s. With `time 350` it takes 38 s, and with `time 450` it isn't settled in a minute.
+- What it prints is true. But README.md only warns of high limits, and changing one job's time is ordinary balancing.
+
+### For the owner to decide
+- **An order written with the timeline's own labels loses steps, with no warning.** The timeline prints `farmer #2`, and in an order `#` begins a comment, as README.md says. So for the hamlet, `farmer #2, house, storehouse #1` is read as just `farmer`, and gets "195 ticks at best" in place of 215.
+- **"Best plan found" can be far from the fastest, and nothing says how far.** On two large designs, of 12 and 14 kinds, the default minute gave 495 and 611 ticks. A second or less of random changes to those plans gave 436 and 476, which `--order` confirmed. I picked those two as among the worst of 156 runs that were cut short.
+- **If `--order` is given twice, the first is ignored** with no warning.
+
+### What I tried
+- **About 1,900 settled openings of up to the samples' size,** with housing, storage, chains of needs and armies. A solver of my own, which improves a plan by random changes, never beat a plan called fastest. That's evidence on the unproved part of "Fastest", and no proof of it.
+- **The same openings, changed in ways with a known effect.** Scaling amounts up to the top of a lane and shuffling the lines kept the time. Ticks up to 20 times finer, or no caps, never made the plan slower. The start of a fastest plan, given as an order, lost nothing.
+- **About 2,200 more** printed the same bytes on one core with `--memory-limit 100`, and kept their times when padded to 7 resources and 32 kinds. About 1,100 with every cap printed the same bytes as the build from before caps were optional (7079557).
+- **About 1,700 orders that were a few edits from the fastest.** Each loss agreed with separate runs on every part of the order, and my solver beat none of those.
+- **About 300 large designs with `--memory-limit 100`,** some with up to 32 kinds. The highest peak was 97 MB. Of the larger ones that settle, 32 runs with and without an order gave the same output with a limit of twice their peak, or 100.
+- **About 1,700 single edits of the samples,** an order of 3,937 steps, odd values and forms of each option, and numbers such as `+0350`, `3_50` and `0x15e`.
+
 ## 2027-01-07, at 5146c47
 I found no wrong time, illegal plan, false "No plan meets" or panic. I found two bugs in how long a run takes. Times are for `stet build`, on four cores with nothing else of mine running.
 
