@@ -345,6 +345,22 @@ test "an order is finished with added steps, which are marked" with scenarios {
   })
 }
 
+test "an order that's copied from a timeline keeps all of its steps" with scenarios {
+  with_tool(() => {
+    run = run_order("farmer #2, house, storehouse #1\n")
+    expect run.stdout.starts_with("This order takes 215 ticks at best.")
+    expect run == run_order("farmer, house, storehouse\n")
+    expect run_order("""
+      #1 opening, with a house
+      farmer#7, house #2nd try: farmer
+      storehouse #1 # 2 woodcutter
+      #3 woodcutter
+      2 woodcutter #3
+      """)
+      == run_order("farmer, house, storehouse, 2 woodcutter")
+  })
+}
+
 test "needless steps are made too, and stay as listed" with scenarios {
   with_tool(() => {
     run = run_order(
