@@ -1,3 +1,5 @@
+import random
+
 const sample = """
   # Names may be used before they're declared.
   goal 1 hut, 30 wood
@@ -148,4 +150,42 @@ test "an order has to keep to the limits, counting what the village starts with"
   expect order_error_of("2 cutter, 2 hut") == "no error"
   expect order_error_of(each("2 cutter\ncutter", "\n3 cutter", "cutter\n{Int.max_value()} cutter"))
     == "2: too many of 'cutter': its limit of 3 leaves room for 2"
+}
+
+fn one_of(edit rng: random.Rng, choices: [Text]) -> Text { choices[rng.below(choices.size)] }
+
+// Draws some steps, and writes them in lines, with all that an order may have for the eye.
+fn written_order(design: Design, edit rng: random.Rng) -> (List<KindId>, List<Text>) {
+  var steps = List<KindId>(), lines = List<Text>()
+  for _ in 0..rng.below(6) {
+    var items = List<Text>()
+    for _ in 0..rng.below(4) {
+      (id, count) = (rng.below(design.kinds.size), rng.between(1, 2))
+      steps.grow_by(count, id)
+      label = one_of(edit rng, ["", "#0", " #2", " \t#007", "  #99999999999999999999"])
+      items.push("{if count > 1 { "{count} " } else { "" }}{design.kinds[id].name}{label}")
+    }
+
+    listed = items.join(one_of(edit rng, [" ", "\t", ",", " , "]))
+    lines.push(listed + one_of(edit rng, ["", " ", ",", " # 2 a", " #2nd a", ", #1 a", " ##1 a"]))
+  }
+
+  (steps, lines)
+}
+
+const roomy = "building a limit 99 time 1  worker b2 limit 99 time 1  goal 1 a"
+
+test "however an order is written, just its steps are read" (seed: u64) {
+  var rng = random.new(seed)
+  read = design(roomy)
+  (steps, lines) = written_order(read, edit rng)
+  expect order(read, lines.join("\n")) == steps
+}
+
+test "a # that isn't a label begins a comment" {
+  read = design(roomy)
+  comment = each("#", "# 2", "#2nd", "#2#3", "#-2", "#2.", "#2 #3", ", #2", "\n#2", "\n #2")
+  expect order(read, "a {comment} b2") == [0]
+  expect order(read, "a 2 #1 a\nb2") == [0, 1, 1]
+  expect design("{roomy} #2 b2") == read
 }
