@@ -75,6 +75,8 @@ To see how much time a storage costs, delete its cap and run the design again. W
 ## Timing an order
 `--order FILE` reads purchases by name, each with an optional count, so `house, 2 farmer, mill` is steps 1 to 4. Line breaks, commas and comments are as in a design, and the file may be empty. An unknown name, a count that's 0 or has no name, or more of a kind than its limit leaves room for is refused.
 
+Steps can keep the labels that a timeline gives them, as in `farmer #2, house, storehouse #1`. In an order, `#` and digits are a label if they follow a name on the same line, with nothing or only blanks between, and end at a blank, a comma or the line's end. A label is skipped, and the line goes on. Its number isn't a count, and isn't checked. Any other `#` begins a comment, as in `house #2nd try`, `house # 2`, a line that begins `#1`, or anywhere in a design.
+
 Each step is made on the first tick that the rules allow, no sooner than the step before, even if it's needless. The program then finishes the order as fast as possible, and marks the steps that it adds with "+". For the hamlet, `farmer, house, storehouse` gives:
 ```text
 This order takes 215 ticks at best. The fastest plan takes 184 ticks.

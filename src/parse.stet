@@ -18,6 +18,8 @@ const kind_properties: List<Text> = [
   "start", "limit", "time", "cost", "needs", "uses", "yields", "stores", "houses",
 ]
 
+const digits = ascii_set("0123456789")
+
 type Token { text: Text, line: Int }
 
 // The names are collected first, so that one can be used above its declaration.
@@ -52,10 +54,12 @@ pub fn design(text: Str) -> Design {
   design
 }
 
-// Reads a list such as "house, 2 farmer", and returns the kind of each step.
+// Reads a list such as "house, 2 farmer", and returns the kind of each step. A name may have the
+// label that a timeline gives it, as in "farmer #2".
 pub fn order(design: Design, text: Str) -> List<KindId> {
   kind_names = design.kinds.map(kind => kind.name)
-  var parser = Parser { tokens: tokens_of(text), at: 0, resource_names: [], kind_names }
+  tokens = tokens_of(text, has_labels: true)
+  var parser = Parser { tokens, at: 0, resource_names: [], kind_names }
   var steps = List<KindId>()
   while parser.peek() is not none {
     count = parser.count()
@@ -86,15 +90,34 @@ fn Parser.count(edit self) -> Int {
   fail count.unexpected("a count of {@tokens[@at].text} from 1 to {max_count}")
 }
 
-fn tokens_of(text: Str) -> List<Token> {
+fn tokens_of(text: Str, has_labels: Bool = false) -> List<Token> {
   var tokens = List<Token>()
   for index, line in text.trim_prefix("\u{feff}").lines() {
-    spaced = line.cut('#').0.replace(",", " ")
-    for word in spaced.words() { tokens.push(Token { text: word, line: index + 1 }) }
+    var rest: Str? = line
+    while rest is some(unread) {
+      (before, after) = unread.cut('#')
+      spaced = before.replace(",", " ")
+      for word in spaced.words() { tokens.push(Token { text: word, line: index + 1 }) }
+      rest = if has_labels and ends_with_name(before) { skip_label(after else break) } else { none }
+    }
   }
 
   tokens
 }
+
+fn ends_with_name(text: Str) -> Bool {
+  word = text.words().last()?.split(',').last() else return false
+  not word.is_empty() and not begins_like_number(word)
+}
+
+// Takes what follows a "#", and returns the rest of the line if that begins with a label's number.
+fn skip_label(text: Str) -> Str? {
+  end = text.bytes.skip(0, digits)
+  next = text.get(end) else ' '
+  if end > 0 and (next.is_space() or next == ',') { text[end..] } else { none }
+}
+
+fn begins_like_number(word: Str) -> Bool { word[0] is '0'..='9' | '-' | '+' }
 
 fn Parser.new(text: Str) -> Parser {
   var parser = Parser { tokens: tokens_of(text), at: 0, resource_names: [], kind_names: [] }
@@ -247,7 +270,7 @@ fn Parser.next(edit self, expected: Str) -> Token {
   @tokens[@at - 1]
 }
 
-fn Token.is_number(self) -> Bool { @text[0] is '0'..='9' | '-' | '+' }
+fn Token.is_number(self) -> Bool { begins_like_number(@text) }
 
 fn Token.error(self, message: Str) -> BadInput { BadInput { line: @line, message } }
 
