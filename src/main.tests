@@ -361,6 +361,17 @@ test "an order that's copied from a timeline keeps all of its steps" with scenar
   })
 }
 
+test "a lone CR ends a line" with scenarios {
+  with_tool(() => {
+    run = run_order("# mine\rfarmer\rhouse\rstorehouse\r", hamlet.utf8_lossy().replace("\n", "\r"))
+    expect run == run_order("farmer, house, storehouse\n")
+    expect run_order("# mine\r\nfarmer\rhouse\nbarn\n") == CommandResult {
+      exit_code: 2,
+      stderr: "opening: in the order, line 4: expected a building or a worker, but found 'barn'\n",
+    }
+  })
+}
+
 test "needless steps are made too, and stay as listed" with scenarios {
   with_tool(() => {
     run = run_order(
