@@ -189,3 +189,37 @@ test "a # that isn't a label begins a comment" {
   expect order(read, "a 2 #1 a\nb2") == [0, 1, 1]
   expect design("{roomy} #2 b2") == read
 }
+
+// Gives each line an ending of its own. A CR is never put just before an LF, since that's one
+// ending.
+fn with_any_endings(lines: [Text], edit rng: random.Rng) -> Text {
+  var text = ""
+  for line in lines {
+    text += line
+    text += one_of(
+      edit rng,
+      if text.ends_with("\r") { ["\r\n", "\r"] } else { ["\r\n", "\r", "\n"] },
+    )
+  }
+
+  text
+}
+
+test "line endings change neither what's read nor the line of a mistake" (seed: u64) {
+  var rng = random.new(seed)
+  var lines = sample.lines().map(line => Text(line))
+  expect design(with_any_endings(lines, edit rng)) == design(sample)
+
+  at = rng.between(0, lines.size)
+  lines.insert(at, "worker 5")
+  expect error_of(with_any_endings(lines, edit rng)) == "{at + 1}: expected a name, but found '5'"
+
+  read = design(roomy)
+  (steps, listed) = written_order(read, edit rng)
+  text = with_any_endings(listed, edit rng)
+  expect order(read, text) == steps
+  expect order(read, "{text}2") fails BadInput {
+    line: listed.size + 1,
+    message: "the count '2' has no name",
+  }
+}
