@@ -50,7 +50,7 @@ designs/ also has four full openings, of 8 to 14 kinds. Each is settled in under
 | 102 | The machine ran out of memory below `--memory-limit`, unless the system killed the program first. |
 
 ## Writing a design
-Line breaks and commas are only for the eye, `#` begins a comment, and the order doesn't matter. Numbers are whole, so scale your amounts or your tick to suit.
+Line breaks and commas are only for the eye, `#` begins a comment, and the order doesn't matter. LF, CR LF and a lone CR each end one line. Numbers are whole, so scale your amounts or your tick to suit.
 
 | Write | Meaning |
 |-|-|

@@ -91,8 +91,9 @@ fn Parser.count(edit self) -> Int {
 }
 
 fn tokens_of(text: Str, has_labels: Bool = false) -> List<Token> {
+  with_lf = text.replace("\r\n", "\n").replace("\r", "\n")
   var tokens = List<Token>()
-  for index, line in text.trim_prefix("\u{feff}").lines() {
+  for index, line in with_lf.trim_prefix("\u{feff}").lines() {
     var rest: Str? = line
     while rest is some(unread) {
       (before, after) = unread.cut('#')
