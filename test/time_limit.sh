@@ -3,14 +3,15 @@
 set -eu
 is_late=false
 
-# Whether the design is settled by then depends on the machine, so the exit code is 0 or 3.
+# The design is $1, and the limit is $2 seconds. Whether it's settled by then depends on the machine,
+# so the exit code is 0 or 3. The other scripts share the cores, so this allows a second extra.
 expect_on_time() {
   code=0
-  timeout 9.9 "$PROGRAM" --time-limit 5s "$1" > out || code=$?
+  timeout $(($2 + 1)).5 "$PROGRAM" --time-limit "$2s" "$1" > out || code=$?
   case $code in
     0) grep -q '^Fastest plan' out ;;
     3) grep -q "Some branches weren't tried" out ;;
-    124) echo "$1: still running at nearly twice its limit of 5 s"; is_late=true ;;
+    124) echo "$1: still running 1.5 s after its limit of $2 s"; is_late=true ;;
     *) echo "$1: exit code $code"; exit 1 ;;
   esac
 }
@@ -55,5 +56,18 @@ long_design 'houses 1' "$workers" 4 > housing
   for k in $(seq 1 25); do echo "1 k$k"; done
 } > orders
 
-for design in sheds storage income housing orders; do expect_on_time $design; done
+# Here one group can have 100,000 states, hardly any of which beats another.
+cat > manors <<END
+resource food start 30 cap 200
+resource wood start 30
+resource stone start 30
+building hall start 1 limit 4 time 20 cost 20 food, 20 wood, 20 stone yields 3 food, 1 wood, 2 stone
+building camp limit 20 time 430 cost 50 food, 75 stone yields 1 wood
+building manor limit 25 time 185 cost 75 food, 200 wood, 65 stone yields 3 food, 1 wood
+goal 25 manor
+END
+
+for design in sheds storage income housing orders; do expect_on_time $design 5; done
+for seconds in 6 7 8; do expect_on_time manors $seconds; done
 [ $is_late = false ]
+[ "$(grep -Eo -m 1 '[0-9,]+ ticks' out | tr -dc 0-9)" -le 803 ]
