@@ -32,8 +32,10 @@ type Game {
   design: read Design,
   now: Int,
   stock: List<Int>,
+  begun: List<Int>,
   finished: List<Int>,
   jobs: List<Step>,
+  quiet_until: Int = 0,  // No job finishes before this, so most ticks needn't look at the jobs.
   overflow: List<Int>,
   steps: ProofOnly<List<Step>> = proof_only([]),
 }
@@ -49,6 +51,9 @@ spec fn is_right(game: Game) -> Bool {
     and every r, amount in game.stock { amount == stock(design, steps, now, r) }
     and counts_are_right(game)
     and game.jobs == steps.filter(step => rulebook.ready_at(design, step) > now)
+    and every job in game.jobs { rulebook.ready_at(design, job) >= game.quiet_until }
+    and game.begun.size == design.kinds.size
+    and every id, count in game.begun { count == rulebook.begun(design, steps, id) }
 }
 
 spec fn counts_are_right(game: Game) -> Bool {
@@ -236,7 +241,7 @@ pub fn play_order(design: Design, order: [KindId]) -> List<Step> {
     invariant steps.size == position and game.now == rulebook.last_at(steps)
     invariant are_as_ordered(design, steps, order)
 
-    if game.started(id) >= design.kinds[id].limit { panic("the order keeps to the limits") }
+    if game.begun[id] >= design.kinds[id].limit { panic("the order keeps to the limits") }
     var ahead = copy game
     match ahead.wait_for(id) {
       :goal_met => break
@@ -282,6 +287,7 @@ fn Game.new(design: Design) -> Game {
     design,
     now: 0,
     stock: design.resources.map(resource => Int(resource.start)),
+    begun: design.kinds.map(kind => Int(kind.start)),
     finished: design.kinds.map(kind => Int(kind.start)),
     jobs: [],
     overflow: design.resources.map(_ => 0),
@@ -317,7 +323,7 @@ fn Game.play(edit self, edit wait: Wait?, position: Int, kind: KindId?, at: Tick
   lacks = @lacks(kind)
   if not lacks.is_empty() { fail Foul.too_early(position, lacks) }
   if kind is some(id) {
-    if @started(id) >= @design.kinds[id].limit { fail Foul.over_limit(position) }
+    if @begun[id] >= @design.kinds[id].limit { fail Foul.over_limit(position) }
     @begin(Step { kind: id, at })
   }
 
@@ -391,7 +397,9 @@ fn Game.begin(edit self, step: Step) {
   claim @steps == old @steps + [step]
 
   for r, cost in @design.kinds[step.kind].cost { @stock[r] -= cost }
+  @begun[step.kind] += 1
   @jobs.push(step)
+  @quiet_until = min(@quiet_until, ready_at(@design, step))
   @steps = proof_only(@steps + [step])
 }
 
@@ -411,7 +419,9 @@ fn Game.tick(edit self) {
     @overflow[r] += gathered - @stock[r]
   }
 
+  proof one_tick_on(@design, @steps, @now)
   @now += 1
+  if @now < @quiet_until { return }
   for i, job in @jobs {
     invariant @finished.size == old @finished.size
     invariant every id, count in @finished {
@@ -423,8 +433,8 @@ fn Game.tick(edit self) {
     if ready_at(@design, job) == @now { @finished[job.kind] += 1 }
   }
 
-  proof one_tick_on(@design, @steps, @now - 1)
   @jobs.retain(job => ready_at(@design, job) > @now)
+  @quiet_until = @jobs.map(job => ready_at(@design, job)).min() else @now
 }
 
 fn ready_at(design: Design, job: Step) -> Int { job.at + design.kinds[job.kind].time }
@@ -489,13 +499,6 @@ fn Game.lacks_of(self, cost: [Amount], needs: [Count]) -> List<Lack> {
   lacks
 }
 
-fn Game.started(self, id: Int) -> Int {
-  proved require is_right(self)
-  claim result == rulebook.begun(@design, @steps, id)
-
-  @finished[id] + @jobs.count(job => job.kind == id)
-}
-
 // A worker takes up housing from the moment that it's ordered.
 fn Game.workers(self) -> Int {
   proved require is_right(self)
@@ -503,7 +506,7 @@ fn Game.workers(self) -> Int {
 
   var workers = 0
   for id, kind in @design.kinds {
-    if kind.is_worker { workers += @started(id) }
+    if kind.is_worker { workers += @begun[id] }
   }
 
   workers
