@@ -6,6 +6,7 @@ import masks
 import ./counts { max_kinds }
 import ./design { Tick, last_tick, max_resources }
 import ./rules { Rules }
+import ./stint { Stint }
 import ./stocks { Lane, Stocks }
 import ./surplus { Surplus, surplus_bytes }
 import ./village { Job, Snapshot, Totals, Village, is_in_order, job_bytes }
@@ -26,6 +27,10 @@ type Entry { summary: Summary, snapshot: Snapshot }
 const entry_bytes = 88
 const place_bytes = 2 * 16
 
+// Comparing two summaries is a unit of effort. A closer look takes this, and more for each job.
+const look_effort = 20
+const job_effort = 4
+
 // It's used for one group after another, and keeps its memory.
 pub type Front {
   entries: List<Entry> = [],
@@ -33,6 +38,7 @@ pub type Front {
   surpluses: List<Surplus> = [],  // for each entry, if any lane is deep
   places: List<Place> = [],
   members: List<Entry> = [],
+  next_place: Size = 0,  // the first that hasn't been compared with the members
 }
 
 pub fn Front.new() -> Front { Front {} }
@@ -43,6 +49,7 @@ pub fn Front.clear(edit self) {
   @surpluses.clear()
   @places.clear()
   @members.clear()
+  @next_place = 0
 }
 
 pub inline fn Front.bytes(self) -> Int {
@@ -98,24 +105,33 @@ fn rough(amount: Int) -> i16 { i16((F32(amount + 1).bits() - F32(1).bits()) >> 1
 
 // Calls `keep` for each village that isn't beaten, in order of time, with its position among those
 // entered, its jobs and any surplus. Of equals, the first stays. `village` is scratch space.
+// Returns false if it has paused, and has to be called again for the rest.
 pub inline fn Front.each_unbeaten(
   edit self,
   rules: Rules,
   totals: Totals,
   edit village: Village,
+  edit stint: Stint,
   keep: fn(Size, Snapshot, [Job], read Surplus?),
-) {
-  @places.sort_by(place => place.key)
-  for i in 0..@places.size {
+) -> Bool {
+  if @next_place == 0 { @places.sort_by(place => place.key) }
+  for i in @next_place..@places.size {
+    if stint.is_over() {
+      @next_place = i
+      return false
+    }
+
     place = @places[i]
     (entry, surplus) = (@entries[place.entry], @surpluses.get(place.entry))
-    if @is_beaten(rules, totals, entry, surplus, edit village) { continue }
+    if @is_beaten(rules, totals, entry, surplus, edit village, edit stint) { continue }
 
     // The places that it has passed are reused, so that each member has its own at its index.
     @places[@members.size] = place
     @members.push(entry)
     keep(place.entry, entry.snapshot, entry.snapshot.jobs(@jobs), surplus)
   }
+
+  true
 }
 
 // Most designs have no deep lane, and get a loop of their own, which is quicker.
@@ -126,17 +142,18 @@ inline fn Front.is_beaten(
   entry: Entry,
   surplus: read Surplus?,
   edit village: Village,
+  edit stint: Stint,
 ) -> Bool {
   b = entry.snapshot
   if surplus is some(held) {
-    return @any_rival(entry, (member, a) => {
+    return @any_rival(entry, edit stint, (member, a) => {
       village.load(rules, totals, a, @jobs, @surpluses, @places[member].entry)
       village.advance_to(rules, b.now)
       village.stock.covers(b.stock) and village.surplus.covers(held)
     })
   }
 
-  @any_rival(entry, (_, a) => {
+  @any_rival(entry, edit stint, (_, a) => {
     if a.stock.covers(b.stock) { return true }
     village.load(rules, totals, a, @jobs, [], 0)
     village.advance_to(rules, b.now)
@@ -146,15 +163,25 @@ inline fn Front.is_beaten(
 
 // Asks about each member whose summary and jobs are no worse than an entry's. It starts with the
 // newest, which are the likeliest to beat it.
-inline fn Front.any_rival(self, entry: Entry, has_as_much: fn(Size, Snapshot) -> Bool) -> Bool {
+inline fn Front.any_rival(
+  self,
+  entry: Entry,
+  edit stint: Stint,
+  has_as_much: fn(Size, Snapshot) -> Bool,
+) -> Bool {
   (summary, b) = (entry.summary, entry.snapshot)
   for i, member in reverse @members {
     if masks.bitmask_x32(k => member.summary[k] < summary[k]) != 0 { continue }
 
     a = member.snapshot
-    if finish_no_later(a.jobs(@jobs), b.jobs(@jobs), b.now) and has_as_much(i, a) { return true }
+    stint.spend(look_effort + job_effort * Int(a.job_count))
+    if finish_no_later(a.jobs(@jobs), b.jobs(@jobs), b.now) and has_as_much(i, a) {
+      stint.spend(@members.size - i)
+      return true
+    }
   }
 
+  stint.spend(@members.size)
   false
 }
 

@@ -34,15 +34,33 @@ fn Sketch.village(self, rules: Rules, totals: Totals) -> Village {
   village
 }
 
+// The position and any surplus of each village that's kept, in as many stints as it takes.
+fn Front.unbeaten(
+  edit self,
+  rules: Rules,
+  totals: Totals,
+  each_stint: Stint = Stint.endless(),
+) -> List<(Int, Surplus?)> {
+  var scratch = Village.blank(), kept = List<(Int, Surplus?)>(), is_done = false
+  while not is_done {
+    var stint = each_stint
+    is_done = @each_unbeaten(rules, totals, edit scratch, edit stint, (i, _, _, surplus) => {
+      kept.push((i, surplus))
+    })
+  }
+
+  kept
+}
+
 test "it keeps just the states that no other beats" (sketches: List<Sketch>, far: Bool) {
   rules = Rules.new(parse.design(camp))
   totals = Totals.at_start(rules).with_one(rules, 1).with_one(rules, 1)
-  var front = Front.new(), scratch = Village.blank(), kept = List<Int>()
+  var front = Front.new()
   for sketch in sketches {
     front.enter(rules, sketch.village(rules, totals), if far { last_tick } else { 12 })
   }
 
-  front.each_unbeaten(rules, totals, edit scratch, (i, _, _, _) => kept.push(i))
+  kept = front.unbeaten(rules, totals, each(Stint.endless(), Stint { left: 1 })).map(((i, _)) => i)
   expect kept.map(i => sketches[i].now).is_sorted()
   for i, sketch in sketches {
     var is_beaten = false
@@ -56,9 +74,8 @@ test "it keeps just the states that no other beats" (sketches: List<Sketch>, far
 
 test "an empty front keeps nothing" {
   rules = Rules.new(parse.design(camp))
-  var front = Front.new(), scratch = Village.blank(), kept = 0
-  front.each_unbeaten(rules, Totals.at_start(rules), edit scratch, (_, _, _, _) => { kept += 1 })
-  expect kept == 0
+  var front = Front.new()
+  expect front.unbeaten(rules, Totals.at_start(rules)).is_empty()
 }
 
 test "each running job needs its own match, of its kind and no earlier" {
@@ -80,7 +97,7 @@ test "one unit more of any resource keeps a village" {
     goal 1 hall
     """))
   totals = Totals.at_start(rules)
-  var front = Front.new(), village = Village.blank(), kept = 0
+  var front = Front.new(), village = Village.blank()
   early = [Amount(9); 8]
   var late = [Amount(0); 8]
   late[lane] = 10 + 2 * wait
@@ -96,8 +113,7 @@ test "one unit more of any resource keeps a village" {
     front.enter(rules, village, last_tick)
   }
 
-  front.each_unbeaten(rules, totals, edit village, (_, _, _, _) => { kept += 1 })
-  expect kept == 2
+  expect front.unbeaten(rules, totals).size == 2
 }
 
 test "above a full lane too, it keeps just the states that no other beats" (
@@ -119,10 +135,10 @@ test "above a full lane too, it keeps just the states that no other beats" (
     front.enter(rules, village, last_tick)
   }
 
-  front.each_unbeaten(rules, totals, edit village, (i, _, _, surplus) => {
+  for (i, surplus) in front.unbeaten(rules, totals, each(Stint.endless(), Stint { left: 1 })) {
     expect surplus?.get(0) == states[i].1
     kept.push(i)
-  })
+  }
 
   for i, (now, extra) in states {
     is_beaten = states[..i].has((now, extra)) or states.any(other => {

@@ -9,6 +9,7 @@ import ./course { Course }
 import ./design { Tick }
 import ./front { Front }
 import ./outlook { Dues }
+import ./stint { Stint }
 import ./surplus { Surplus, surplus_bytes }
 import ./village { Job, Snapshot, Totals, Village, job_bytes }
 
@@ -371,12 +372,19 @@ inline fn rank(village: Village, margin: F32, deadline: Tick) -> u32 {
 // Makes a group of the states that were entered and aren't beaten.
 inline fn Part.close_group(edit self, course: Course, totals: Totals, urgency: Urgency) {
   start = @labels.size
-  @front.each_unbeaten(course.rules, totals, edit @village, (entry, snapshot, jobs, surplus) => {
-    @snapshots.push(Snapshot { ..snapshot, first_job: u32(@jobs.size) })
-    @labels.push(@entered[entry])
-    @jobs.extend(jobs)
-    if surplus is some(held) { @surpluses.push(held) }
-  })
+  var stint = Stint.endless()
+  _ = @front.each_unbeaten(
+    course.rules,
+    totals,
+    edit @village,
+    edit stint,
+    (entry, snapshot, jobs, surplus) => {
+      @snapshots.push(Snapshot { ..snapshot, first_job: u32(@jobs.size) })
+      @labels.push(@entered[entry])
+      @jobs.extend(jobs)
+      if surplus is some(held) { @surpluses.push(held) }
+    },
+  )
 
   @tally.beaten += @entered.size - (@labels.size - start)
   @clear_scratch()
