@@ -27,6 +27,11 @@ const group_bytes = 120
 const move_bytes = 20
 const target_bytes = 80
 
+// The effort of listing a move, and of trying it from a state, with more for each running job.
+const move_effort = 200
+const try_effort = 150
+const job_effort = 5
+
 // How a state was reached: a state's number in the layer before, and what that one bought.
 pub data Link { parent: u32, kind: u8 }
 
@@ -59,7 +64,10 @@ type Part {
   tally: Tally = Tally {},
   next_target: Size = 0,  // It has yet to make the groups for those from here to `end_target`.
   end_target: Size = 0,
+  open_group: Group? = none,  // the next target's, while its states are being compared
+  byte_limit: Int? = none,    // This is none while it has nothing to do, or waits for more memory.
   most_scratch_bytes: Int = 0,
+  stint: Stint = Stint.endless(),
   // The rest is scratch space.
   front: Front = Front.new(),
   entered: List<Label> = [],
@@ -73,12 +81,21 @@ type Move { part: u8, kind: u8, earliest: u16, latest: u16, group: u32, next: u3
 // A group that's about to be made, and how many purchases that will try.
 type Target { first_move: u32, work: Size }
 
+// How far a layer has got with being made.
+type Progress {
+  next_part: Size = 0,  // It has yet to list the moves from this group of this part on.
+  next_group: Size = 0,
+  unfilled: Size = 0,  // how many parts were, when memory was last dealt
+  stalls: Int = 0,     // how many deals in a row have filled none
+}
+
 // A sweep uses two by turns, and they keep their memory.
 pub type Layer {
   parts: List<Part> = [],
   moves: List<Move> = [],
   targets: List<Target> = [],
   target_of: Map<Counts, Size> = Map(),
+  progress: Progress = Progress {},
 }
 
 pub fn Layer.new() -> Layer { Layer {} }
@@ -89,7 +106,8 @@ pub fn Layer.at_start(course: Course) -> Layer {
   urgency = course.agenda.urgency(totals.begun)
   course.outlook.work_out(totals.begun, edit part.dues)
   part.consider(course, urgency, Link { parent: 0, kind: 0 })
-  part.close_group(course, totals, urgency)
+  part.open_group = Group { totals, urgency, start: 0, end: 0 }
+  _ = part.close_group(course)
   Layer { parts: [part] }
 }
 
@@ -150,39 +168,60 @@ pub fn Layer.number_states(edit self) -> List<Link> {
   links
 }
 
-// Becomes the layer after another. If that takes more than the budget, it fails half made.
+pub fn Layer.start_over(edit self) {
+  @moves.clear()
+  @targets.clear()
+  @target_of.clear()
+  @progress = Progress {}
+}
+
+// Once it has started over, this makes it the layer after another. Returns false if it has paused,
+// and has to be called again. If it takes more than the budget, it fails, and has to start over.
 pub fn Layer.follow(
   edit self,
   course: Course,
   before: Layer,
   edit budget: Budget,
+  edit stint: Stint,
   part_work: Size = usual_part_work,
-) {
-  // No part is left with groups that it had no memory for.
-  claim if succeeds {
+) -> Bool {
+  // No part is left with groups that it had no memory or no time for.
+  claim if succeeds and result {
     every part in @parts { part.is_filled() }
   }
 
-  @list_moves(course, before, edit budget)
-  @deal_targets(part_work)
-
-  // Each part gets an equal share. Those that need more go on with what the others have left.
-  var unfilled = @parts.size
-  while unfilled > 1 {
-    (share, spent) = (budget.share(unfilled), @parts.sum(part => part.bytes()))
-    @parts.parallel_each((_, edit part) => part.fill(course, before, @targets, @moves, share))
-    budget.spend(@parts.sum(part => part.bytes()) - spent)
-    left = @parts.count(part => not part.is_filled())
-    if left == unfilled { break }
-    unfilled = left
+  if @progress.next_part < before.parts.size {
+    if not @list_moves(course, before, edit budget, edit stint) { return false }
+    @deal_targets(part_work)
   }
 
+  while not @parts.all(part => part.is_filled()) {
+    if stint.is_over() { return false }
+    if @parts.all(part => part.byte_limit is none) { @deal_memory(budget) }
+
+    share = stint.share(@parts.count(part => part.byte_limit is not none))
+    stored = @parts.sum(part => part.bytes())
+    @parts.parallel_each((_, edit part) => part.fill(course, before, @targets, @moves, share))
+    stint.spend(@parts.sum(part => share.left - part.stint.left))
+    budget.spend(@parts.sum(part => part.bytes()) - stored)
+  }
+
+  true
+}
+
+// Each part gets an equal share. Those that need more go on with what the others have left.
+fn Layer.deal_memory(edit self, budget: Budget) {
+  unfilled = @parts.count(part => not part.is_filled())
+  has_stalled = replace(edit @progress.unfilled, unfilled) == unfilled
+  @progress.stalls = if has_stalled { @progress.stalls + 1 } else { 0 }
+  if @progress.stalls > 1 { fail OutOfMemory {} }
+
   // One at a time they may still fit, since a part asks for more than it turns out to need.
+  share = if has_stalled { budget } else { budget.share(unfilled) }
   for edit part in @parts {
-    spent = part.bytes()
-    part.fill(course, before, @targets, @moves, budget)
-    if not part.is_filled() { fail OutOfMemory {} }
-    budget.spend(part.bytes() - spent)
+    if part.is_filled() { continue }
+    part.byte_limit = part.bytes() + share.bytes
+    if has_stalled { break }
   }
 }
 
@@ -205,12 +244,23 @@ fn Layer.deal_targets(edit self, part_work: Size) {
   }
 }
 
-fn Layer.list_moves(edit self, course: Course, before: Layer, edit budget: Budget) {
-  @moves.clear()
-  @targets.clear()
-  @target_of.clear()
-  for p, part in before.parts {
-    for g, group in part.groups {
+// Returns false if it has paused.
+fn Layer.list_moves(
+  edit self,
+  course: Course,
+  before: Layer,
+  edit budget: Budget,
+  edit stint: Stint,
+) -> Bool {
+  for p in @progress.next_part..before.parts.size {
+    part = before.parts[p]
+    for g in replace(edit @progress.next_group, 0)..part.groups.size {
+      if stint.is_over() {
+        @progress.next_group = g
+        return false
+      }
+
+      (group, listed) = (part.groups[g], @moves.size)
       now = part.snapshots[group.start].now
       course.agenda.each_choice(group.totals.begun, group.urgency, now, (kind, window) => {
         price = course.rules.blueprints[kind].price
@@ -232,11 +282,15 @@ fn Layer.list_moves(edit self, course: Course, before: Layer, edit budget: Budge
         })
       })
 
+      stint.spend(move_effort * (1 + @moves.size - listed))
       if @listed_bytes() > budget.bytes { fail OutOfMemory {} }
     }
+
+    @progress.next_part += 1
   }
 
   budget.spend(@listed_bytes())
+  true
 }
 
 inline fn Layer.listed_bytes(self) -> Int {
@@ -250,6 +304,7 @@ fn Part.start_over(edit self, next_target: Size, end_target: Size) {
   @jobs.clear()
   @surpluses.clear()
   (@arrival, @tally, @most_scratch_bytes) = (none, Tally {}, 0)
+  (@open_group, @byte_limit) = (none, none)
   (@next_target, @end_target) = (next_target, end_target)
 }
 
@@ -271,35 +326,42 @@ inline fn Part.clear_scratch(edit self) {
   @entered.clear()
 }
 
-// Makes as many of its groups as the budget allows. It can go on later with another.
+// Makes as many of its groups as its byte limit and the stint allow. It can go on later.
 simd fn Part.fill(
   edit self,
   course: Course,
   before: Layer,
   targets: [Target],
   moves: [Move],
-  budget: Budget,
+  stint: Stint,
 ) {
-  bytes_at_start = @bytes()
+  @stint = stint
+  byte_limit = @byte_limit else return
   while not @is_filled() {
-    // Closing a group can take as much again as entering its states did, and only the entering is
-    // sure to fit in the scratch space that's there already.
-    left = budget.bytes - (@bytes() - bytes_at_start) - group_bytes
-    scratch_limit = min(left, (left + @most_scratch_bytes) / 2)
-    tally = @tally
-    if not @add_group(course, before, moves, targets[@next_target].first_move, scratch_limit) {
-      @clear_scratch()
-      @tally = tally
-      return
+    if @stint.is_over() { return }
+    if @open_group is none {
+      // Closing a group can take as much again as entering its states did, and only the entering is
+      // sure to fit in the scratch space that's there already.
+      left = byte_limit - @bytes() - group_bytes
+      scratch_limit = min(left, (left + @most_scratch_bytes) / 2)
+      tally = @tally
+      if not @try_moves(course, before, moves, targets[@next_target].first_move, scratch_limit) {
+        @clear_scratch()
+        @tally = tally
+        break
+      }
     }
 
+    if not @close_group(course) { return }
     @next_target += 1
   }
+
+  @byte_limit = none
 }
 
-// Tries each move from each of its group's states, and keeps the results that are worth it. Returns
-// false, with no group made, if they take too much scratch space.
-inline fn Part.add_group(
+// Tries each move from each of its group's states, and opens a group for any results. Returns
+// false, with none opened, if they take too much scratch space.
+inline fn Part.try_moves(
   edit self,
   course: Course,
   before: Layer,
@@ -317,6 +379,7 @@ inline fn Part.add_group(
     group = parents.groups[move.group]
     for i in group.start..group.end {
       if parents.snapshots[i].now > move.latest { break }
+      @stint.spend(try_effort + job_effort * Int(parents.snapshots[i].job_count))
       @village.load(
         course.rules,
         group.totals,
@@ -344,7 +407,10 @@ inline fn Part.add_group(
     }
   }
 
-  if urgency is some(known) { @close_group(course, totals, known) }
+  if urgency is some(known) {
+    @open_group = Group { totals, urgency: known, start: @labels.size, end: @labels.size }
+  }
+
   true
 }
 
@@ -369,15 +435,15 @@ inline fn rank(village: Village, margin: F32, deadline: Tick) -> u32 {
   u32(score.to_int_clamped(0, 1 << 24))
 }
 
-// Makes a group of the states that were entered and aren't beaten.
-inline fn Part.close_group(edit self, course: Course, totals: Totals, urgency: Urgency) {
-  start = @labels.size
-  var stint = Stint.endless()
-  _ = @front.each_unbeaten(
+// Fills any open group with the states that were entered and aren't beaten. Returns false if it has
+// paused.
+inline fn Part.close_group(edit self, course: Course) -> Bool {
+  Group { totals, urgency, start, .. } = @open_group else return true
+  is_done = @front.each_unbeaten(
     course.rules,
     totals,
     edit @village,
-    edit stint,
+    edit @stint,
     (entry, snapshot, jobs, surplus) => {
       @snapshots.push(Snapshot { ..snapshot, first_job: u32(@jobs.size) })
       @labels.push(@entered[entry])
@@ -386,11 +452,20 @@ inline fn Part.close_group(edit self, course: Course, totals: Totals, urgency: U
     },
   )
 
+  if not is_done { return false }
   @tally.beaten += @entered.size - (@labels.size - start)
   @clear_scratch()
-  if @labels.size == start { return }
-  @groups.push(Group { totals, urgency, start, end: @labels.size })
-  if not urgency.has_bought_enough { return }
+  if @labels.size > start {
+    @groups.push(Group { totals, urgency, start, end: @labels.size })
+  }
+
+  if urgency.has_bought_enough { @look_for_arrival(course, totals, start) }
+  @open_group = none
+  true
+}
+
+// Tries the states from `start` on, which all have these totals.
+inline fn Part.look_for_arrival(edit self, course: Course, totals: Totals, start: Size) {
   for i in start..@labels.size {
     @village.load(course.rules, totals, @snapshots[i], @jobs, @surpluses, i)
     latest = if @arrival is some(earlier) { earlier.finish - 1 } else { course.agenda.deadline }

@@ -51,6 +51,24 @@ fn Layer.tally(self) -> Tally {
   tally
 }
 
+// Becomes the layer after another. Returns how many stints that took.
+fn Layer.make(
+  edit self,
+  course: Course,
+  before: Layer,
+  edit budget: Budget,
+  work: Size = usual_part_work,
+  each_stint: Stint = Stint.endless(),
+) -> Int {
+  @start_over()
+  var stint = each_stint, stints = 1
+  while not @follow(course, before, edit budget, edit stint, work) {
+    (stint, stints) = (each_stint, stints + 1)
+  }
+
+  stints
+}
+
 // Goes on as a sweep does, with two layers by turns. Returns the links of the layer that it leaves.
 fn step(
   course: Course,
@@ -67,7 +85,7 @@ fn step(
 
   links = layer.number_states()
   var budget = unlimited()
-  spare.follow(course, layer, edit budget, work)
+  _ = spare.make(course, layer, edit budget, work)
   swap(edit layer, edit spare)
   links
 }
@@ -94,17 +112,17 @@ test "a layer is made as usual within its budget, or not at all" (seed: u64, per
   design = each(mixed_opening(seed), overflowing(mixed_opening(seed), seed))
   fastest = search.search(design, () => false).plan?.finish else return
   course = Course.new(Rules.new(design), Agenda.new(design, fastest + 2), :no_kinds)
-  work = each(8, 1_000_000)
+  (work, stint) = (each(8, 1_000_000), each(Stint.endless(), Stint { left: 500 }))
   var layer = Layer.at_start(course), usual = Layer.new(), tight = Layer.new()
   while layer.size() > 0 {
     if layer.size() > 100 { layer.drop_worst(100) }
     _ = layer.number_states()
     var plenty = unlimited()
-    usual.follow(course, layer, edit plenty, work)
+    _ = usual.make(course, layer, edit plenty, work)
     needed = unlimited().bytes - plenty.bytes
 
     var budget = Budget { bytes: needed * Int(percent) / 100 }, has_fit = true
-    tight.follow(course, layer, edit budget, work) catch OutOfMemory {} { has_fit = false }
+    _ = tight.make(course, layer, edit budget, work, stint) catch OutOfMemory {} { has_fit = false }
     if has_fit {
       expect percent >= 100 or needed == 0
       expect tight.states() == usual.states() and tight.tally() == usual.tally()
@@ -117,6 +135,27 @@ test "a layer is made as usual within its budget, or not at all" (seed: u64, per
   }
 }
 
+test "a layer that pauses at every chance is the same as one that never does" (seed: u64) {
+  design = each(mixed_opening(seed), overflowing(mixed_opening(seed), seed))
+  fastest = search.search(design, () => false).plan?.finish else return
+  course = Course.new(Rules.new(design), Agenda.new(design, fastest + 2), :no_kinds)
+  work = each(8, 1_000_000)
+  var layer = Layer.at_start(course), usual = Layer.new(), paused = Layer.new()
+  var budget = unlimited()
+  while layer.size() > 0 {
+    if layer.size() > 100 { layer.drop_worst(100) }
+    _ = layer.number_states()
+    _ = usual.make(course, layer, edit budget, work)
+    stints = paused.make(course, layer, edit budget, work, Stint { left: 1 })
+    expect paused.states() == usual.states() and paused.tally() == usual.tally()
+    expect paused.first_arrival() == usual.first_arrival()
+
+    // It can pause after listing any group's moves, and after comparing any state.
+    expect stints >= layer.parts.sum(part => part.groups.size) + paused.parts[0].labels.size
+    swap(edit layer, edit usual)
+  }
+}
+
 fn bytes_each<T: Owned + Copy>(item: T) -> Int {
   (bytes.memory_size(List.filled(10_000, item)) else panic("it's plain data")) / 10_000
 }
@@ -125,7 +164,7 @@ test "what's counted is what things take in memory" {
   design = mixed_opening(1)
   course = Course.new(Rules.new(design), Agenda.new(design, 1000), :no_kinds)
   var first = Layer.at_start(course), second = Layer.new(), budget = unlimited()
-  second.follow(course, first, edit budget)
+  _ = second.make(course, first, edit budget)
   part = second.parts[0]
   expect bytes_each(part.labels[0].link) == link_bytes
   expect bytes_each(part.labels[0]) == label_bytes

@@ -8,6 +8,7 @@ import ./counts { KindId }
 import ./course { Course, Pinning }
 import ./layer { Layer, Link, Tally }
 import ./rules { Rules }
+import ./stint { Stint }
 
 // How many states a sweep keeps in each layer. They're numbered by a u32.
 pub type Width = Int where 1 <= it < 1 << 32
@@ -24,6 +25,7 @@ pub type Sweep {
   layer: Layer,
   spare_layer: Layer = Layer.new(),
   history: List<List<Link>> = [],
+  paused_links: List<Link>? = none,  // the layer's, while the next one is half made
   has_trimmed: Bool = false,
 }
 
@@ -42,15 +44,16 @@ pub fn Sweep.new(take rules: Rules, take agenda: Agenda, pinning: Pinning, width
 // How many purchases its states have made.
 pub fn Sweep.depth(self) -> Size { @history.size }
 
-// Goes on to the next layer, or returns how the sweep has ended. If that takes more than the
-// budget, it fails, and can be tried again.
-pub fn Sweep.step(edit self, edit tally: Tally, edit budget: Budget) -> Ending? {
+// Goes on toward the next layer for as long as the stint lasts, or returns how the sweep has ended.
+// If that layer takes more than the budget, it fails, and can be tried again.
+pub fn Sweep.step(edit self, edit tally: Tally, edit budget: Budget, edit stint: Stint) -> Ending? {
   // Once a state has been dropped for lack of room, the sweep can't rule anything out.
   claim @has_trimmed == (old @has_trimmed or Layer.drop_worst called)
   claim if succeeds and result is some(:ruled_out) { not @has_trimmed and @has_ruled_out() }
   claim @agenda == old @agenda
 
-  // A layer that ran out of memory is never taken for a whole one.
+  // A layer that ran out of memory or paused is never taken for a whole one.
+  claim (@history.size > old @history.size) == (Layer.follow returned true)
   claim if Layer.follow failed _ { fails }
   claim if fails { @history == old @history and tally == old tally }
 
@@ -60,14 +63,22 @@ pub fn Sweep.step(edit self, edit tally: Tally, edit budget: Budget) -> Ending? 
     return ending
   }
 
-  budget.spend(@layer.bytes_to_finish(@width))
-  if @layer.size() > @width {
-    @layer.drop_worst(@width)
-    @has_trimmed = true
+  if @paused_links is none {
+    budget.spend(@layer.bytes_to_finish(@width))
+    if @layer.size() > @width {
+      @layer.drop_worst(@width)
+      @has_trimmed = true
+    }
+
+    @spare_layer.start_over()
   }
 
-  links = @layer.number_states()
-  @spare_layer.follow(@course, @layer, edit budget)
+  links = @paused_links.take() else @layer.number_states()
+  if not @spare_layer.follow(@course, @layer, edit budget, edit stint) {
+    @paused_links = links
+    return none
+  }
+
   @layer.add_tally_to(edit tally)
   @history.push(links)
   swap(edit @layer, edit @spare_layer)

@@ -7,6 +7,7 @@ import ./layer { Tally }
 import ./quotas
 import ./rulebook
 import ./rules { Rules }
+import ./stint { Stint }
 import ./sweep { Sweep, Width }
 import ./timetable
 import ./village
@@ -252,12 +253,12 @@ fn Lead.follow(edit self, rules: Rules, width: Width, allowance: Budget) -> Bool
 
   claim @agenda == old @agenda
 
-  var budget = allowance, has_stepped = false
+  var budget = allowance, stint = Stint.endless(), has_stepped = false
   while not @is_round_over() {
     if @sweep is none { @sweep = Sweep.new(rules, @agenda, @pinning, width) }
 
     edit sweep = @sweep else panic("it was just made")
-    step = sweep.step(edit @tally, edit budget) catch OutOfMemory {} { break }
+    step = sweep.step(edit @tally, edit budget, edit stint) catch OutOfMemory {} { break }
     has_stepped = true
     ending = step else continue
     if ending is not :ruled_out { @sweep = none }
