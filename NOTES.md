@@ -13,6 +13,8 @@ None.
 7. With `--order`, a printed plan begins with exactly the listed steps, less those dropped, and breaks no rule of the game.
 8. "At best", the fastest time, each loss and "No plan meets" are given only when every branch behind them was ruled out. The losses add up to the gap between the two times.
 9. A stock with no cap keeps all that's gathered, even past 32,767, and all of it can be spent. Its storage is never blamed, and never loses any. So leaving out a cap that's never reached doesn't change the fastest time.
+10. Adding labels to an order's steps, or changing a file's line endings, never changes the answer.
+11. Apart from reading its files, a run passes `--time-limit` by at most a tenth, or half a second if that's more.
 
 ## Other rules
 - There is no upkeep. With it, putting off a purchase could pay, and jumping to the next affordable action could miss the fastest plan.
@@ -24,7 +26,6 @@ None.
 - In the summary, equal totals are in the order in which the rows first name them.
 - Steps on one tick share a wait, whose length is on the first of their rows. Each shows its own causes, and the summary counts each cause once.
 - Of equally fast plans, the same one is printed on every run that finishes, whatever its limits. Which one that is may change with the search's design. It has no step that could be left out without slowing it, and the steps on one tick are in the order of the design. With `--order`, that holds for the added steps, and the listed ones stay as listed.
-- The time limit isn't checked within a layer of the search, so a very wide search can run over it. A tenth or so is acceptable.
 - A megabyte is 1,000,000 bytes. A `--memory-limit` that doesn't fit in 63 bits is refused.
 - The memory limit is held against what the system says is in use, so just where it stops a search can vary between runs.
 - If time runs out while needless steps are being left out of a plan, it's printed with those that remain, and isn't called fastest.

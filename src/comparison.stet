@@ -8,7 +8,8 @@ import ./design { Design, Plan, Tick, last_tick }
 import ./layer { Tally }
 import ./referee
 import ./rulebook
-import ./search { Limit, Outcome }
+import ./search { Outcome }
+import ./trial { Limit }
 
 // The best times for the order without a step and with it. Steps are numbered from 1.
 pub data Loss { step: Size, before: Tick, after: Tick }

@@ -5,7 +5,7 @@ import ./counts { KindId }
 import ./design { Design, last_tick }
 import ./layer { Tally }
 import ./referee { Entry, Lack, Stuck, Timeline }
-import ./search { Limit }
+import ./trial { Limit }
 
 pub spec fn says_fastest(text: [u8]) -> Bool { "Fastest".bytes.is_prefix_of(text) }
 pub spec fn says_out_of_reach(text: [u8]) -> Bool { "No plan meets".bytes.is_prefix_of(text) }

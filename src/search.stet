@@ -7,14 +7,12 @@ import ./quotas
 import ./rulebook
 import ./rules { Rules }
 import ./sweep { Sweep, Width }
-import ./trial { Trial, Verdict, cover_every_plan }
+import ./trial { Limit, Trial, Verdict, cover_every_plan }
 import ./village
 
 const first_width = 4
 const widening = 8
 const max_scouting_width = 32
-
-pub type Limit = time | memory
 
 pub data Outcome { plan: Plan?, stopped_by: Limit?, tally: Tally, sweeps: ProofOnly<List<Sweep>> }
 
@@ -63,7 +61,7 @@ pub fn search(
     leaves_no_branch(design, result)
   }
 
-  claim (result.stopped_by == :memory) == (Trial.run returned :out_of_memory(_))
+  claim (result.stopped_by == :memory) == (Trial.run returned :stopped(:memory, _))
 
   rules = Rules.new(design)
   var progress = Search { design, rules, best: village.schedule(rules, [], last_tick), good_enough }
@@ -74,7 +72,7 @@ pub fn search(
   // Once it has been stopped, its plan may have steps to spare, and is never called fastest.
   while progress.stopped_by is none {
     invariant cover_every_plan(trial.agendas, design, progress.deadline())
-    invariant (progress.stopped_by == :memory) == (Trial.run returned :out_of_memory(_))
+    invariant (progress.stopped_by == :memory) == (Trial.run returned :stopped(:memory, _))
     invariant progress.stopped_by is none or not (last Trial.run returned :ruled_out)
 
     verdict = trial.run(width, edit progress.tally, should_stop, memory_left)
@@ -85,8 +83,8 @@ pub fn search(
     } else if verdict is :trimmed and Width.of(widening * width) is some(wider) {
       width = wider
       has_improved = width <= max_scouting_width and progress.scout(width, should_stop, memory_left)
-    } else if verdict is :out_of_memory(plan) {
-      progress.run_out_of_memory(plan, should_stop)
+    } else if verdict is :stopped(limit, plan) {
+      progress.stop(limit, plan, should_stop)
       break
     } else {
       if verdict is not :ruled_out { progress.stopped_by = :time }
@@ -123,7 +121,7 @@ fn Search.scout(
 ) -> Bool {
   proved require @stopped_by is none
   claim result or @best == old @best
-  claim (@stopped_by == :memory) == (Trial.run returned :out_of_memory(_))
+  claim (@stopped_by == :memory) == (Trial.run returned :stopped(:memory, _))
   claim @stopped_by is none or not (last Trial.run returned :ruled_out)
 
   var low = @floor, has_improved = false
@@ -137,9 +135,8 @@ fn Search.scout(
       }
       :ruled_out | :missed => (@floor, low) = (guess + 1, guess + 1)
       :trimmed => low = guess + 1
-      :stopped => break
-      :out_of_memory(plan) => {
-        @run_out_of_memory(plan, should_stop)
+      :stopped(limit, plan) => {
+        @stop(limit, plan, should_stop)
         has_improved |= plan is not none
       }
     }
@@ -157,14 +154,15 @@ fn Search.adopt(edit self, plan: Plan, should_stop: fn() -> Bool) {
   if not is_tidy { @stopped_by = :time }
 }
 
-// Tidying takes next to no memory, so a plan from the last round can still be kept.
-fn Search.run_out_of_memory(edit self, found: Plan?, should_stop: fn() -> Bool) {
+// Tidying takes next to no memory and heeds the clock, so a plan from the last round can still be
+// kept.
+fn Search.stop(edit self, limit: Limit, found: Plan?, should_stop: fn() -> Bool) {
   claim if found is some(plan) { @best is some(kept) and kept.finish <= plan.finish }
-  claim @stopped_by == :memory
+  claim @stopped_by == limit
   claim if found is none { @best == old @best }
 
   if found is some(plan) { @adopt(plan, should_stop) }
-  @stopped_by = :memory
+  @stopped_by = limit
 }
 
 // A sweep's plan may buy things that make no difference, which would mislead the designer. Each is

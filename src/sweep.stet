@@ -44,6 +44,8 @@ pub fn Sweep.new(take rules: Rules, take agenda: Agenda, pinning: Pinning, width
 // How many purchases its states have made.
 pub fn Sweep.depth(self) -> Size { @history.size }
 
+pub fn Sweep.is_paused(self) -> Bool { @paused_links is not none }
+
 // Goes on toward the next layer for as long as the stint lasts, or returns how the sweep has ended.
 // If that layer takes more than the budget, it fails, and can be tried again.
 pub fn Sweep.step(edit self, edit tally: Tally, edit budget: Budget, edit stint: Stint) -> Ending? {

@@ -12,8 +12,8 @@ import ./sweep { Sweep, Width }
 import ./timetable
 import ./village
 
-// A few sweeps run at a time, each for about this many states before the clock is read. None of
-// this depends on the machine, so that the answer doesn't.
+// A few sweeps run at a time, each for about this many states before their plans are compared. None
+// of this depends on the machine, so that the answer doesn't.
 const batch_size = 4
 const states_per_round = 50_000
 
@@ -31,13 +31,14 @@ const glance_size = 4
 // thousands of purchases only gets a few.
 const windows_to_split = 32_768
 
+pub type Limit = time | memory
+
 pub type Verdict =
   | found(Plan)
   | ruled_out
-  | missed   // A glance ruled out all that it looked at.
-  | trimmed  // It needs wider sweeps.
-  | stopped
-  | out_of_memory(Plan?)  // Another sweep may have found a plan in the same round.
+  | missed                 // A glance ruled out all that it looked at.
+  | trimmed                // It needs wider sweeps.
+  | stopped(Limit, Plan?)  // Another sweep may have found a plan in the same round.
 
 // An agenda that hasn't been ruled out.
 type Lead {
@@ -46,6 +47,8 @@ type Lead {
   sweep: Sweep? = none,  // One that has ruled the agenda out is kept, for the claims to point to.
   verdict: Verdict? = none,
   tally: Tally = Tally {},
+  budget: Budget? = none,     // This is none once its round is over, or it needs more.
+  has_stepped: Bool = false,  // with that budget
 }
   claim if @sweep is some(sweep) { sweep.agenda == @agenda }
   claim if @verdict is some(:ruled_out) { @sweep is some(sweep) and sweep.has_ruled_out() }
@@ -175,7 +178,7 @@ pub fn Trial.run(
   should_stop: fn() -> Bool,
   memory_left: fn() -> Budget = unlimited,
 ) -> Verdict {
-  claim (result is :out_of_memory(_)) == (play_round returned false)
+  claim (result is :stopped(:memory, _)) == (play_round returned some(:memory))
   claim if result is :ruled_out {
     @scope == :everything and @leads.is_empty() and @trimmed_leads.is_empty()
   }
@@ -188,9 +191,9 @@ pub fn Trial.run(
 
   @leads.append(replace(edit @trimmed_leads, []))
   while not @leads.is_empty() {
-    if should_stop() { return :stopped }
+    if should_stop() { return :stopped(:time, none) }
     size = min(@leads.size, (batch_width / width).clamp(1, batch_size))
-    has_memory = play_round(edit @leads[..size], @rules, width, memory_left)
+    stopped_by = play_round(edit @leads[..size], @rules, width, should_stop, memory_left)
 
     var fastest: Plan? = none
     for i in reverse 0..size {
@@ -203,11 +206,11 @@ pub fn Trial.run(
             proof_only(@spent_sweeps + if spent is some(sweep) { [sweep] } else { [] })
           _ = @leads.remove(i)
         }
-        :missed | :trimmed | :stopped | :out_of_memory(_) => @trimmed_leads.push(@leads.remove(i))
+        :missed | :trimmed | :stopped(_, _) => @trimmed_leads.push(@leads.remove(i))
       }
     }
 
-    if not has_memory { return :out_of_memory(fastest) }
+    if stopped_by is some(limit) { return :stopped(limit, fastest) }
     if fastest is some(plan) { return :found(plan) }
   }
 
@@ -220,24 +223,58 @@ pub fn Trial.run(
   }
 }
 
-// Returns false if memory runs out. Otherwise each lead gets just as far as it would with no limit.
-fn play_round(edit leads: [Lead], rules: Rules, width: Width, memory_left: fn() -> Budget) -> Bool {
-  claim leads.size == old leads.size
-    and every i, lead in leads { lead.agenda == (old leads)[i].agenda }
+// Returns the limit that stops it, if any. Otherwise each lead gets just as far as it would with
+// none.
+fn play_round(
+  edit leads: [Lead],
+  rules: Rules,
+  width: Width,
+  should_stop: fn() -> Bool,
+  memory_left: fn() -> Budget,
+) -> Limit? {
+  claim have_same_agendas(leads, old leads)
 
   if leads.size > 1 {
     share = memory_left().share(leads.size)
-    leads.parallel_each((_, edit lead) => { _ = lead.follow(rules, width, share) })
+    if not follow_all(edit leads, rules, width, share, should_stop) { return :time }
   }
 
   // Any lead that needed more than its share goes on alone, with all that's left.
-  for edit lead in leads {
-    while not lead.is_round_over() {
-      if not lead.follow(rules, width, memory_left()) { return false }
+  for i in 0..leads.size {
+    while not leads[i].is_round_over() {
+      if not follow_all(edit leads[i..i + 1], rules, width, memory_left(), should_stop) {
+        return :time
+      }
+
+      if not leads[i].has_stepped { return :memory }
     }
   }
 
-  true
+  none
+}
+
+spec fn have_same_agendas(a: [Lead], b: [Lead]) -> Bool {
+  a.size == b.size and every i, lead in a { lead.agenda == b[i].agenda }
+}
+
+// Each lead sweeps until its round is over or its allowance is spent. Returns false if time runs
+// out first.
+fn follow_all(
+  edit leads: [Lead],
+  rules: Rules,
+  width: Width,
+  allowance: Budget,
+  should_stop: fn() -> Bool,
+) -> Bool {
+  claim have_same_agendas(leads, old leads)
+
+  for edit lead in leads { (lead.budget, lead.has_stepped) = (allowance, false) }
+  stint = Stint.usual().share(leads.size)
+  loop {
+    leads.parallel_each((_, edit lead) => lead.follow(rules, width, stint))
+    if leads.all(lead => lead.budget is none) { return true }
+    if should_stop() { return false }
+  }
 }
 
 fn Lead.is_round_over(self) -> Bool {
@@ -245,21 +282,26 @@ fn Lead.is_round_over(self) -> Bool {
     or @tally.examined * max((@sweep?.depth() else 0) / usual_depth, 1) >= states_per_round
 }
 
-// Sweeps until its round is over or its allowance is spent. Returns whether it made any step.
-fn Lead.follow(edit self, rules: Rules, width: Width, allowance: Budget) -> Bool {
+fn Lead.follow(edit self, rules: Rules, width: Width, allowed: Stint) {
   claim if old @verdict is none and @verdict is some(:ruled_out) {
     last Sweep.step returned some(:ruled_out)
   }
 
   claim @agenda == old @agenda
 
-  var budget = allowance, stint = Stint.endless(), has_stepped = false
+  var budget = @budget.take() else return
+  var stint = allowed
   while not @is_round_over() {
+    if stint.is_over() {
+      @budget = budget
+      return
+    }
+
     if @sweep is none { @sweep = Sweep.new(rules, @agenda, @pinning, width) }
 
     edit sweep = @sweep else panic("it was just made")
     step = sweep.step(edit @tally, edit budget, edit stint) catch OutOfMemory {} { break }
-    has_stepped = true
+    @has_stepped |= not sweep.is_paused()
     ending = step else continue
     if ending is not :ruled_out { @sweep = none }
     match ending {
@@ -273,6 +315,4 @@ fn Lead.follow(edit self, rules: Rules, width: Width, allowance: Budget) -> Bool
       }
     }
   }
-
-  has_stepped
 }

@@ -73,7 +73,7 @@ test "a narrow sweep only rules out a deadline that can't be met" (
       and plan.finish <= deadline
     :ruled_out => expect fastest is none
     :trimmed => {}
-    :missed | :stopped | :out_of_memory(_) => panic("it covers everything, and nothing stopped it")
+    :missed | :stopped(_, _) => panic("it covers everything, and nothing stopped it")
   }
 }
 
@@ -137,7 +137,7 @@ test "a plan isn't lost if another sweep runs out of memory in the same round" {
       var trial = Trial.new(design, rules, 200, :everything), tally = Tally {}, bytes = 4000 * share
       outcome =
         trial.run(4, edit tally, () => false, () => Budget { bytes: replace(edit bytes, 0) })
-      if outcome is :out_of_memory(some(plan)) {
+      if outcome is :stopped(:memory, some(plan)) {
         _ = referee.replay(design, plan)
         kept += 1
       }
@@ -160,4 +160,28 @@ test "a trial that's stopped or trimmed loses nothing when it's run again" (seed
   })
 
   expect first is :found(_) or trial.run(1_000_000, edit tally, () => false) is :found(_)
+}
+
+// The middle layers take more than a stint each.
+test "a trial can be stopped within a layer, and doesn't take that layer for a whole one" {
+  set_time_limit(120s)
+  design = parse.design("""
+    worker builder start 1 limit 1
+    {List.filled_by(17, k => "building k{k} limit 1 time 10 uses builder").join(" ")}
+    goal {List.filled_by(17, k => "1 k{k}").join(" ")}
+    """)
+  rules = Rules.new(design)
+  var usual = Trial.new(design, rules, 169, :everything), usual_tally = Tally {}
+  expect usual.run(1_000_000, edit usual_tally, () => false) == :ruled_out
+
+  var hurried = Trial.new(design, rules, 169, :everything), tally = Tally {}, has_paused = false
+  loop {
+    var has_asked = false
+    outcome = hurried.run(1_000_000, edit tally, () => replace(edit has_asked, true))
+    if outcome == :ruled_out { break }
+    expect outcome == :stopped(:time, none)
+    has_paused |= hurried.leads.any(lead => lead.sweep?.is_paused() else false)
+  }
+
+  expect has_paused and tally == usual_tally
 }
