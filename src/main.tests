@@ -4,6 +4,7 @@ import server/scenarios { CommandResult, run_command, start_command }
 
 const hamlet: [u8] = embed "../designs/hamlet.txt"
 const castle: [u8] = embed "../designs/castle.txt"
+const next_age: [u8] = embed "../designs/next_age.txt"
 
 fn with_tool(scene: fn()) {
   scenarios.run(main, autostart: false, files: [("hamlet", hamlet.utf8_lossy())], scene)
@@ -453,6 +454,20 @@ test "the first step that leaves no way to the goal is named" with scenarios {
     expect run.exit_code == 1
     expect run.stdout == "No plan meets the goal after step 2 (wall).\n"
   })
+}
+
+test "a plain dead end is settled, however much else could be bought"
+    with Clock = FakeClock { step: 20 } {
+  design = parse.design(
+    next_age.utf8_lossy()
+      .replace("cost 100 wood", "cost 100 wood, 60 gold")
+      .replace("limit 14", "limit 40")
+      .replace("limit 10  time 25", "limit 40  time 25")
+      .replace("limit 8", "limit 20")
+  )
+  (order, step) = each(("mill", 1), ("farmer, house, mill, barracks, woodcutter", 3))
+  (text, exit_code, _) = answer_order(design, parse.order(design, order), 5s, 2000)
+  expect text == "No plan meets the goal after step {step} (mill).\n" and exit_code == 1
 }
 
 test "an order that can't be read exits with 2" with scenarios {
