@@ -1,7 +1,9 @@
 import ./model
 import ./parse
 import ./plain
-import ./samples { mixed_opening, odd_design, small_design, small_opening, with_listed }
+import ./samples {
+  mixed_opening, odd_design, scarce_design, small_design, small_opening, with_listed,
+}
 
 fn unhurried(design: Design) -> Comparison {
   var tally = Tally {}
@@ -97,4 +99,33 @@ test "a dead end is found without settling how fast the steps before it are" {
     """)
   listed = referee.play_order(unlisted, parse.order(unlisted, "k0, wall, k1"))
   expect unhurried(Design { ..unlisted, listed }) == :dead_end(2)
+}
+
+// Twenty more things for the goal that nothing else depends on, with far too many orders to sweep.
+fn side_work() -> Text {
+  """
+    {List.filled_by(20, k => "1 side{k}").join(" ")}
+    resource clay
+    building pit start 1 limit 1 yields 1 clay
+    {List.filled_by(20, k => "building side{k} limit 1 time {9 + k} uses pit yields 1 clay").join(" ")}
+    """
+}
+
+test "a dead end is soon put down to its step, however much else there is to do" (seed: u64) {
+  set_time_limit(120s)
+  small = with_listed(scarce_design(seed), seed)
+  if plain.fastest_finish(small) is not none { return }
+  step = parts_of(small).partition_point(part => plain.fastest_finish(part) is not none)
+
+  large = Design { ..scarce_design(seed, side_work()), listed: small.listed }
+  var tally = Tally {}, questions = 0
+  expect compare(
+    large,
+    edit tally,
+    () => {
+      questions += 1
+      questions > 200
+    },
+    () => Budget { bytes: 5_000_000 },
+  ) == :dead_end(step)
 }

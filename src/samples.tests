@@ -161,6 +161,35 @@ pub fn mixed_opening(seed: u64, scale: Int = 1) -> Design {
     """)
 }
 
+// Only wood comes in at first. There's little gold and stone, and anything may cost some: the goal,
+// their gatherers, and the housing, storage and buildings that those need. `extra` is added after
+// the goal's last item.
+pub fn scarce_design(seed: u64, extra: Str = "") -> Design {
+  var rng = random.new(seed)
+  var text = """
+    resource wood cap 4
+    resource gold start {rng.between(3, 9)} cap 12
+    resource stone start {rng.between(2, 7)} cap 9
+    building k0 start 1 limit 1 yields 2 wood houses {rng.between(1, 2)}
+    """
+  var roles: List<Text> = ["yields 3 gold", "yields 3 stone", "houses 1", "stores 2 wood", ""]
+  roles.push(one_of(edit rng, roles))
+  rng.shuffle(edit roles)
+  roles.push("")
+  for i, role in roles {
+    k = i + 1
+    text.add("\n{if rng.chance(0.4) { "worker" } else { "building" }} k{k} limit 2 time 1 {role}")
+    text.add(" cost {one_of(edit rng, [1, 1, 1, 4, 6, 8])} wood")
+    if rng.chance(0.7) { text.add(" {rng.between(1, 4)} gold") }
+    if rng.chance(0.4) { text.add(" {rng.between(1, 3)} stone") }
+    if rng.chance(0.2) { text.add(" uses k{rng.below(k)}") }
+    if k > 1 and rng.chance(0.3) { text.add(" needs {rng.between(1, 2)} k{rng.between(1, i)}") }
+  }
+
+  stock = one_of(edit rng, ["", "{rng.between(1, 12)} gold", "{rng.between(1, 9)} stone", "7 wood"])
+  parsed("{text}\ngoal {rng.between(1, 2)} k{roles.size} {stock} {extra}")
+}
+
 fn one_of<T: Copy>(edit rng: random.Rng, choices: [T]) -> T { choices[rng.below(choices.size)] }
 
 fn parsed(text: Str) -> Design {
