@@ -23,22 +23,39 @@ pub spec fn is_required(design: Design, id: Int, count: Int) -> Bool {
 pub fn fewest(design: Design) -> List<Count> {
   claim are_required(design, result)
 
-  var counts = List.filled_by(design.kinds.size, id => {
+  with_needs(design, List.filled_by(design.kinds.size, id => {
     Count(max(design.kinds[id].start, design.goal.counts[id]))
-  })
+  }))
+}
 
-  // Each round follows the needs one step further.
-  for _ in 0..design.kinds.size {
-    for id, kind in design.kinds {
-      if counts[id] == kind.start { continue }
-      proof needs_are_required(design, counts, id)
+pub spec fn has_begun(design: Design, steps: [Step], counts: [Count]) -> Bool {
+  counts.size == design.kinds.size
+    and every id, count in counts { count <= begun(design, steps, id) }
+}
+
+// Adds all that a village must have had, to have begun so many of each kind.
+pub fn with_needs(design: Design, take counts: List<Count>) -> List<Count> {
+  require counts.size == design.kinds.size
+  claim result.size == design.kinds.size and every id, count in old counts { result[id] >= count }
+  claim every steps: List<Step> {
+    if are_legal(design, steps) and has_begun(design, steps, old counts) {
+      has_begun(design, steps, result)
+    }
+  }
+
+  // Each round follows the needs at least one step further.
+  loop {
+    before = copy counts
+    for id, kind in reverse design.kinds {
+      if counts[id] <= kind.start { continue }
+      proof needs_are_begun(design, id)
       for needed, count in kind.needs { counts[needed] = max(counts[needed], count) }
 
       if kind.workplace is some(workplace) { counts[workplace] = max(counts[workplace], 1) }
     }
-  }
 
-  counts
+    if counts == before { return counts }
+  }
 }
 
 pub spec fn is_within(design: Design, plan: Plan) -> Bool {

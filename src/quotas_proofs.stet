@@ -269,26 +269,21 @@ proof fn kept_are_legal(design: Design, most: [Count], finish: Int, steps: [Step
   }
 }
 
-proof fn needs_are_required(design: Design, counts: [Count], id: Int) {
-  require are_required(design, counts), 0 <= id < counts.size, counts[id] > design.kinds[id].start
+proof fn needs_are_begun(design: Design, id: Int) {
+  require 0 <= id < design.kinds.size
 
   spec kind = design.kinds[id]
-  claim every needed, count in kind.needs { is_required(design, needed, count) }
-  claim if kind.workplace is some(place) { is_required(design, place, 1) }
-
-  prove every plan: Plan {
-    if rulebook.is_legal(design, plan) {
-      every needed, count in kind.needs { begun(design, plan.steps, needed) >= count }
-        and if kind.workplace is some(place) { begun(design, plan.steps, place) >= 1 }
+  claim every steps: List<Step> {
+    if are_legal(design, steps) and begun(design, steps, id) > kind.start {
+      every needed, count in kind.needs { begun(design, steps, needed) >= count }
+        and if kind.workplace is some(place) { begun(design, steps, place) >= 1 }
     }
   } by {
-    if plan.steps.find_where(step => step.kind == id) is some(i) {
-      prove every other in 0..counts.size {
-        finished(design, plan.steps[..i], plan.steps[i].at, other)
-          <= begun(design, plan.steps, other)
+    if steps.find_where(step => step.kind == id) is some(i) {
+      prove every other in 0..design.kinds.size {
+        finished(design, steps[..i], steps[i].at, other) <= begun(design, steps, other)
       } by {
-        prove finished(design, plan.steps[..i], plan.steps[i].at, other)
-          <= begun(design, plan.steps[..i], other)
+        prove finished(design, steps[..i], steps[i].at, other) <= begun(design, steps[..i], other)
       }
     }
   }
