@@ -1,9 +1,9 @@
 // Finds plain reasons why a goal can never be met. They tell the designer what to mend, and spare a
 // search that would have no deadline to cut it short.
-part obstacles_proofs
+part dead_end, dead_end_proofs, obstacles_proofs
 
-import ./counts { Count }
-import ./design { Design, Kind, Plan, Step }
+import ./counts { Count, KindId }
+import ./design { Design, Goal, Kind, Plan, Step }
 import ./quotas
 import ./rulebook { are_legal, begun, finished, is_legal, starts_with_room }
 import ./timetable

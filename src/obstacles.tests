@@ -1,7 +1,7 @@
 import ./model
 import ./parse
 import ./plain
-import ./samples { odd_design, small_design, uncapped }
+import ./samples { odd_design, scarce_design, small_design, uncapped, with_listed }
 
 fn reasons(text: Str) -> List<Text> { find(parse.design(text)) }
 
@@ -36,4 +36,11 @@ test "limits, cycles and housing are named" {
     .has("a needs 1 a, but there can never be any")
   expect reasons("building a limit 1 time 1 houses 2 worker b limit 3 time 1 goal 3 b")
     == ["the goal needs housing for 3, but there can never be more than 2"]
+}
+
+test "in a small design, it's a dead end exactly when there's no plan" (seed: u64) {
+  set_time_limit(120s)
+  sample = each(scarce_design(seed), uncapped(scarce_design(seed), seed), odd_design(seed))
+  design = each(sample, with_listed(sample, seed))
+  expect is_dead_end(design) == (plain.fastest_finish(design) is none)
 }
