@@ -3,6 +3,7 @@ import ./budget { Budget, unlimited }
 import ./counts { KindId }
 import ./design { Design, Plan, Tick, last_tick }
 import ./layer { Tally }
+import ./obstacles
 import ./quotas
 import ./rulebook
 import ./rules { Rules }
@@ -42,6 +43,7 @@ type Search {
   rules: read Rules,
   best: Plan?,
   good_enough: Tick?,
+  is_dead_end: Bool,
   stopped_by: Limit? = none,  // the first that it has run into
   floor: Int = 0,             // Guesses below this have come to nothing.
   tally: Tally = Tally {},
@@ -64,7 +66,14 @@ pub fn search(
   claim (result.stopped_by == :memory) == (Trial.run returned :stopped(:memory, _))
 
   rules = Rules.new(design)
-  var progress = Search { design, rules, best: village.schedule(rules, [], last_tick), good_enough }
+  var progress = Search {
+    design,
+    rules,
+    best: village.schedule(rules, [], last_tick),
+    good_enough,
+    is_dead_end: obstacles.is_dead_end(design),
+  }
+
   var width: Width = first_width
   _ = progress.scout(width, should_stop, memory_left)
   var trial = Trial.new(design, rules, progress.deadline(), :everything)
@@ -105,8 +114,9 @@ pub fn search(
 }
 
 // Only a plan that's faster than the best so far is of interest, and none is if that's good enough.
+// After a dead end, there's none to look for.
 fn Search.deadline(self) -> Int {
-  plan = @best else return last_tick
+  plan = @best else return if @is_dead_end { -1 } else { last_tick }
   if @good_enough is some(tick) and plan.finish <= tick { -1 } else { plan.finish - 1 }
 }
 
