@@ -2,7 +2,7 @@
 // that one can't do without, and then whatever the goal still lacks.
 import random { Rng }
 import ./counts { Counts, KindId }
-import ./design { Plan, Step, Tick }
+import ./design { Plan, Step, Tick, last_tick }
 import ./rules { Blueprint, Price, Rules }
 import ./stint { Stint }
 import ./stocks { Lane, Stocks }
@@ -11,6 +11,26 @@ import ./word { max_amount }
 
 // The effort of trying a purchase. It takes one more for each running job.
 const step_effort = 60
+
+const max_tries = 10_000
+
+// Looks for a plan, however slow. Each try begins with a few helpful kinds that are drawn at
+// random, in the hope that they get a scarce resource gathered before it's spent.
+pub fn any_plan(rules: Rules) -> Plan? {
+  start = Draft.new(rules)
+  kinds =
+    List.filled_by(rules.blueprints.size, id => KindId(id)).filter(id => start.is_eased_by(id))
+  var rng = random.new(0), stint = Stint.usual()
+  for _ in 0..max_tries {
+    if stint.is_over() { break }
+    var wishes = kinds.flat_map(kind => List.filled(rng.below(3), kind))
+    rng.shuffle(edit wishes)
+    wishes.truncate(rng.between(0, wishes.size))
+    if (copy start).complete(wishes, last_tick, edit rng, edit stint) is some(plan) { return plan }
+  }
+
+  none
+}
 
 // A plan in the making.
 pub type Draft {
@@ -121,4 +141,14 @@ fn Draft.buy_help(edit self, lane: Lane, amount: Int, edit rng: Rng, edit stint:
 fn Draft.is_helped_by(self, blueprint: Blueprint, lane: Lane, amount: Int) -> Bool {
   if @totals.storage.get(lane) < amount { return blueprint.stores.get(lane) > 0 }
   blueprint.yields.get(lane) > 0 or blueprint.houses.get(lane) > 0
+}
+
+// Whether a kind houses, stores, or gathers what nothing else does yet.
+fn Draft.is_eased_by(self, kind: KindId) -> Bool {
+  Blueprint { yields, stores, houses, .. } = @rules.blueprints[kind]
+  for lane in 0..stocks.lanes {
+    if yields.get(lane) > 0 and @totals.income.get(lane) == 0 { return true }
+  }
+
+  stores != Stocks.empty() or houses != Stocks.empty()
 }

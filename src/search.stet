@@ -2,6 +2,7 @@
 import ./budget { Budget, unlimited }
 import ./counts { KindId }
 import ./design { Design, Plan, Tick, last_tick }
+import ./draft
 import ./layer { Tally }
 import ./obstacles
 import ./quotas
@@ -72,6 +73,11 @@ pub fn search(
     best: village.schedule(rules, [], last_tick),
     good_enough,
     is_dead_end: obstacles.is_dead_end(design),
+  }
+
+  // Where any plan will do, a draft is far quicker than a sweep.
+  if good_enough == last_tick and progress.deadline() >= 0 and draft.any_plan(rules) is some(plan) {
+    progress.adopt(plan, should_stop)
   }
 
   var width: Width = first_width
