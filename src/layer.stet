@@ -39,12 +39,14 @@ pub data Link { parent: u32, kind: u8 }
 // be one that they can't follow any further.
 pub data Arrival { finish: Tick, link: Link }
 
-pub data Tally { examined: Int = 0, beaten: Int = 0, too_slow: Int = 0 }
+// It leaves out any work that had to be done again for lack of memory.
+pub data Tally { examined: Int = 0, beaten: Int = 0, too_slow: Int = 0, effort: Int = 0 }
 
 pub fn Tally.add(edit self, other: Tally) {
   @examined += other.examined
   @beaten += other.beaten
   @too_slow += other.too_slow
+  @effort += other.effort
 }
 
 // The higher its rank, the likelier a state is to lead to a plan.
@@ -339,6 +341,7 @@ simd fn Part.fill(
   byte_limit = @byte_limit else return
   while not @is_filled() {
     if @stint.is_over() { return }
+    effort_left = @stint.left
     if @open_group is none {
       // Closing a group can take as much again as entering its states did, and only the entering is
       // sure to fit in the scratch space that's there already.
@@ -352,7 +355,9 @@ simd fn Part.fill(
       }
     }
 
-    if not @close_group(course) { return }
+    is_closed = @close_group(course)
+    @tally.effort += effort_left - @stint.left
+    if not is_closed { return }
     @next_target += 1
   }
 

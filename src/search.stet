@@ -1,4 +1,5 @@
 // Finds the fastest plan, by asking again and again whether one meets a deadline.
+import ./annealing { Annealing }
 import ./budget { Budget, unlimited }
 import ./counts { KindId }
 import ./design { Design, Plan, Tick, last_tick }
@@ -48,6 +49,7 @@ type Search {
   stopped_by: Limit? = none,  // the first that it has run into
   floor: Int = 0,             // Guesses below this have come to nothing.
   tally: Tally = Tally {},
+  annealing: Annealing,
 }
 
 // Tries to beat the best plan with ever wider sweeps, until they have room for every state. The
@@ -73,15 +75,17 @@ pub fn search(
     best: village.schedule(rules, [], last_tick),
     good_enough,
     is_dead_end: obstacles.is_dead_end(design),
+    annealing: Annealing.new(rules),
   }
 
   // Where any plan will do, a draft is far quicker than a sweep.
   if good_enough == last_tick and progress.deadline() >= 0 and draft.any_plan(rules) is some(plan) {
     progress.adopt(plan, should_stop)
+  } else {
+    _ = progress.scout(first_width, should_stop, memory_left)
   }
 
   var width: Width = first_width
-  _ = progress.scout(width, should_stop, memory_left)
   var trial = Trial.new(design, rules, progress.deadline(), :everything)
 
   // Once it has been stopped, its plan may have steps to spare, and is never called fastest.
@@ -90,7 +94,7 @@ pub fn search(
     invariant (progress.stopped_by == :memory) == (Trial.run returned :stopped(:memory, _))
     invariant progress.stopped_by is none or not (last Trial.run returned :ruled_out)
 
-    verdict = trial.run(width, edit progress.tally, should_stop, memory_left)
+    verdict = progress.run(edit trial, width, should_stop, memory_left)
     var has_improved = true
     if verdict is :found(plan) {
       progress.adopt(plan, should_stop)
@@ -144,13 +148,14 @@ fn Search.scout(
   while @stopped_by is none and low < @deadline() and not should_stop() {
     guess = min(low + low / 4, (low + @deadline()) / 2)
     var trial = Trial.new(@design, @rules, guess, :glance)
-    match trial.run(width, edit @tally, should_stop, memory_left) {
+    match @run(edit trial, width, should_stop, memory_left) {
       :found(plan) => {
         @adopt(plan, should_stop)
         has_improved = true
       }
       :ruled_out | :missed => (@floor, low) = (guess + 1, guess + 1)
       :trimmed => low = guess + 1
+      :paused => panic("it goes on after each pause")
       :stopped(limit, plan) => {
         @stop(limit, plan, should_stop)
         has_improved |= plan is not none
@@ -159,6 +164,28 @@ fn Search.scout(
   }
 
   has_improved
+}
+
+// Runs a trial by turns with annealing. Any plan from that counts as found if it beats the best.
+fn Search.run(
+  edit self,
+  edit trial: Trial,
+  width: Width,
+  should_stop: fn() -> Bool,
+  memory_left: fn() -> Budget,
+) -> Verdict {
+  claim @best == old @best and @stopped_by == old @stopped_by
+  claim (result is :ruled_out) == (last Trial.run returned :ruled_out)
+  claim (result is :stopped(:memory, _)) == (Trial.run returned :stopped(:memory, _))
+
+  loop {
+    verdict = trial.run(width, edit @tally, should_stop, memory_left, @annealing.next_turn())
+    if verdict is not :paused { return verdict }
+
+    (faster, is_whole) = @annealing.take_turn(@best, @tally.effort, should_stop)
+    if not is_whole { return :stopped(:time, faster) }
+    if faster is some(plan) { return :found(plan) }
+  }
 }
 
 fn Search.adopt(edit self, plan: Plan, should_stop: fn() -> Bool) {

@@ -1,12 +1,15 @@
 import random
+import ./audit
+import ./draft { Draft }
 import ./model
 import ./parse
 import ./plain
 import ./referee
 import ./samples {
-  mixed_opening, odd_design, overflowing, played_at_random, shuffled, small_design, small_opening,
-  uncapped, with_listed,
+  mixed_opening, odd_design, overflowing, played_at_random, random_order, scarce_design, shuffled,
+  small_design, small_opening, uncapped, with_listed,
 }
+import ./stint { Stint }
 
 fn plan_for(text: Str) -> Plan? { search(parse.design(text), () => false).plan }
 
@@ -272,6 +275,17 @@ test "a tidied plan has no step to spare, and each tick's steps are in order" (s
     fewer.remove(i)
     expect village.schedule(rules, fewer, plan.finish) is none
   }
+}
+
+test "once it's tidied, a drafted plan passes the audit like a sweep's" (seed: u64) {
+  sample =
+    each(odd_design(seed, kinds: 8, scale: 2), mixed_opening(seed, scale: 2), scarce_design(seed))
+  design = each(sample, with_listed(sample, seed))
+  rules = Rules.new(design)
+  var rng = random.new(seed), stint = Stint.endless()
+  wishes = random_order(design, ~seed)
+  plan = Draft.new(rules).complete(wishes, last_tick, edit rng, edit stint) else return
+  expect audit.admits(design, tidy(rules, plan, () => false).0)
 }
 
 test "a worker is bought only when it pays for itself" {

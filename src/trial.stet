@@ -36,8 +36,9 @@ pub type Limit = time | memory
 pub type Verdict =
   | found(Plan)
   | ruled_out
-  | missed                 // A glance ruled out all that it looked at.
-  | trimmed                // It needs wider sweeps.
+  | missed   // A glance ruled out all that it looked at.
+  | trimmed  // It needs wider sweeps.
+  | paused
   | stopped(Limit, Plan?)  // Another sweep may have found a plan in the same round.
 
 // An agenda that hasn't been ruled out.
@@ -56,6 +57,7 @@ type Lead {
 pub type Trial {
   rules: read Rules,
   scope: Scope,
+  last_width: Width? = none,
   leads: List<Lead>,
   trimmed_leads: List<Lead> = [],                 // These wait for a wider run.
   pub readonly agendas: ProofOnly<List<Agenda>>,  // all that it began with
@@ -170,13 +172,15 @@ pub fn agendas_for(design: Design, deadline: Int, scope: Scope) -> List<Agenda> 
   agendas
 }
 
-// After :trimmed it can be run again, and only sweeps what's left.
+// It pauses between rounds once the tally's effort has reached `pause_at`. After that or :trimmed
+// it can be run again, and only sweeps what's left.
 pub fn Trial.run(
   edit self,
   width: Width,
   edit tally: Tally,
   should_stop: fn() -> Bool,
   memory_left: fn() -> Budget = unlimited,
+  pause_at: Int = Int.max_value(),
 ) -> Verdict {
   claim (result is :stopped(:memory, _)) == (play_round returned some(:memory))
   claim if result is :ruled_out {
@@ -189,9 +193,10 @@ pub fn Trial.run(
 
   claim @agendas == old @agendas
 
-  @leads.append(replace(edit @trimmed_leads, []))
+  if replace(edit @last_width, width) != width { @leads.append(replace(edit @trimmed_leads, [])) }
   while not @leads.is_empty() {
     if should_stop() { return :stopped(:time, none) }
+    if tally.effort >= pause_at { return :paused }
     size = min(@leads.size, (batch_width / width).clamp(1, batch_size))
     stopped_by = play_round(edit @leads[..size], @rules, width, should_stop, memory_left)
 
@@ -206,7 +211,7 @@ pub fn Trial.run(
             proof_only(@spent_sweeps + if spent is some(sweep) { [sweep] } else { [] })
           _ = @leads.remove(i)
         }
-        :missed | :trimmed | :stopped(_, _) => @trimmed_leads.push(@leads.remove(i))
+        :missed | :trimmed | :paused | :stopped(_, _) => @trimmed_leads.push(@leads.remove(i))
       }
     }
 

@@ -73,7 +73,7 @@ test "a narrow sweep only rules out a deadline that can't be met" (
       and plan.finish <= deadline
     :ruled_out => expect fastest is none
     :trimmed => {}
-    :missed | :stopped(_, _) => panic("it covers everything, and nothing stopped it")
+    :missed | :paused | :stopped(_, _) => panic("it covers everything, and nothing stopped it")
   }
 }
 
@@ -184,4 +184,20 @@ test "a trial can be stopped within a layer, and doesn't take that layer for a w
   }
 
   expect has_paused and tally == usual_tally
+}
+
+test "a trial that pauses after every round does just the same work" (seed: u64, width: u8) {
+  design = mixed_opening(seed, scale: 2)
+  rules = Rules.new(design)
+  (deadline, narrow) = (each(30, 60), 1 + Int(width) % 8)
+  var usual = Trial.new(design, rules, deadline, :everything), usual_tally = Tally {}
+  expected = usual.run(narrow, edit usual_tally, () => false)
+
+  var paused = Trial.new(design, rules, deadline, :everything), tally = Tally {}
+  var outcome: Verdict = :paused
+  while outcome == :paused and tally.effort <= usual_tally.effort {
+    outcome = paused.run(narrow, edit tally, () => false, pause_at: tally.effort + 1)
+  }
+
+  expect outcome == expected and tally == usual_tally
 }
