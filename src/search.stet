@@ -223,6 +223,7 @@ fn tidy(rules: Rules, plan: Plan, should_stop: fn() -> Bool) -> (Plan, Bool) {
     if has_changed {
       best = village.schedule(rules, in_order.map(step => step.kind), best.finish)
         else panic("the order within a tick makes no difference")
+      if should_stop() { return (best, false) }
     }
 
     // Whichever of a run of one kind is left out, the order is the same. So one failure settles it.

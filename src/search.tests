@@ -244,6 +244,13 @@ test "steps that make no difference are left out" {
   expect tidy(rules, wasteful, () => true).0.steps.size == 3
 }
 
+test "tidying can be stopped even if every step is needed" {
+  rules =
+    Rules.new(parse.design("building a limit 1 time 1 building b limit 1 time 1 goal 1 a 1 b"))
+  unsorted = village.schedule(rules, [1, 0], 1) else panic("it's legal")
+  expect not tidy(rules, unsorted, () => true).1
+}
+
 test "a run of steps that are all needed takes one replay" {
   rules = Rules.new(parse.design("""
     resource wood cap 0
