@@ -6,7 +6,7 @@
 part of obstacles
 
 // After this many, it takes no purchase for a choice. That only rules out less, and keeps it quick.
-const max_spans = 256
+const max_spans = 1024
 
 // The villages that have begun from `least` to `most` of each kind. They're charged for the least,
 // and get the good of the most.

@@ -44,3 +44,14 @@ test "in a small design, it's a dead end exactly when there's no plan" (seed: u6
   design = each(sample, with_listed(sample, seed))
   expect is_dead_end(design) == (plain.fastest_finish(design) is none)
 }
+
+test "with too many choices to follow, a gatherer that's out of reach is still seen to be" {
+  price = each(100, 101)
+  design = parse.design("""
+    resource gold start 100
+    {List.filled_by(4, k => "building hut{k} limit 99 time 1 cost 1 gold houses 1").join(" ")}
+    building mine limit 1 time 1 cost {price} gold yields 1 gold
+    goal 200 gold
+    """)
+  expect is_dead_end(design) == (price == 101)
+}
