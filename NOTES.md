@@ -28,8 +28,9 @@ None.
 - Of equally fast plans, the same one is printed on every run that finishes, whatever its limits. Which one that is may change with the search's design. It has no step that could be left out without slowing it, and the steps on one tick are in the order of the design. With `--order`, that holds for the added steps, and the listed ones stay as listed.
 - A megabyte is 1,000,000 bytes. A `--memory-limit` that doesn't fit in 63 bits is refused.
 - The memory limit is held against what the system says is in use, so just where it stops a search can vary between runs.
-- If time runs out while needless steps are being left out of a plan, it's printed with those that remain, and isn't called fastest.
+- If time runs out while a plan's steps are being put in order or its needless ones left out, it's printed as it stands, and isn't called fastest.
 - If a check on the search's own plan fails, the program panics with exit code 101 and prints no plan, since a wrong verdict would mislead the designer.
+- A name takes one label, so in `farmer #2 #3` the second `#` begins a comment. So does one after a comma or a count.
 - A mistake in an order is refused before anything is said about the goal, even if it's in a step that would be dropped.
 - A listed step is made even if it wouldn't be finished by tick 32,767. One that's still waiting then is blamed as if it were made on the next tick.
 - A step that could never be made is dropped like any other, if the goal is met while it waits.

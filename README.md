@@ -39,7 +39,11 @@ Ticks held up by: wood 99, watchtower unfinished 40, housing 20, food 17, builde
 ```
 A search also writes a line such as "States examined: 114, of which 12 were beaten by another and 22 were too slow." to standard error. If that can't be written, the exit code stays the same.
 
-designs/ also has four full openings, of 8 to 14 kinds. Each is settled in under a tenth of a second on four cores, and in under 5 MB. The work grows very fast with the number of choices, so keep the limits low. After about a minute, or `--time-limit`, it prints the best plan so far and says that it isn't settled. It does the same if it would need more than 2000 MB of memory, or `--memory-limit`, which is in whole megabytes and at least 100. The headline names the limit to raise. A search may stop short of its memory limit, but not if it fits in half of it, and it never passes the limit by more than a quarter. The memory limit doesn't cover reading a file, which is read whole, whatever its size.
+designs/ also has four full openings, of 8 to 14 kinds. Each is settled in under a tenth of a second on four cores, and in under 5 MB. The work grows very fast with the number of choices, so keep the limits low. One long job can keep a search from settling too, since so much else can be bought while it runs.
+
+After a minute, or `--time-limit`, it prints the best plan so far and says that it isn't settled. **An unsettled plan may be far from the fastest,** and nothing says how far. Apart from reading its files, a run passes its time limit by at most a tenth, or half a second if that's more.
+
+It also stops with the best plan so far if it would need more than 2000 MB of memory, or `--memory-limit`, which is in whole megabytes and at least 100. The headline names the limit to raise. A search may stop short of its memory limit, but not if it fits in half of it, and it never passes the limit by more than a quarter. The memory limit doesn't cover reading a file, which is read whole, whatever its size.
 
 | Exit code | Meaning |
 |-|-|
@@ -102,7 +106,7 @@ With no plan, it prints the first of these that applies:
 1. The plain reasons that rule out the goal.
 2. "Step 4 (keep) can't be made. It's held up by: wood storage, wood." That step is still waiting on tick 32,767.
 3. That the design has no plan at all.
-4. "No plan meets the goal after step 2 (wall)." That's the first step that leaves no way to the goal.
+4. "No plan meets the goal after step 2 (wall)." That's the first step that leaves no way to the goal. If it leaves too little of a resource with no income to pay for the goal or for a way to gather more, that's normally seen at once. It can still take a full search if the answer turns on which of over a thousand mixes of housing, storage and gatherers is bought first.
 
 The time and memory limits cover the whole run, which may take a search for each step. If either cuts it short, no losses are given. The headline then gives the order's own time if that's settled, and otherwise the best plan found that begins with the order. An order that meets the goal with nothing added always gets a timeline. Of 1,600 random whole orders for the full openings, the slowest took under 3 seconds on four cores.
 
@@ -114,13 +118,14 @@ The time and memory limits cover the whole run, which may take a search for each
 | design, parse, rules | The design, in plain numbers and then packed |
 | village | Jumping ahead to the next affordable purchase |
 | search, trial | Asking whether any plan meets a deadline, until none beats the best |
+| draft, annealing | Making a plan from any list of wishes, and improving the best one by random changes, by turns with the sweeps |
 | comparison | Searching from parts of an order, to find the steps that lose time |
 | quotas, agenda | When each purchase can be made under a deadline, split by when workplaces are built |
 | course | Easier rules that are tried first, with the goal's own purchases on their last tick |
 | sweep, layer | Going through the orders of purchases, on all cores |
-| budget | Counting what a layer stores against the memory that's left |
+| budget, stint | Counting what a layer stores against the memory that's left, and pausing its work so that the clock can be read |
 | front | Dropping states that another beats in every respect |
-| outlook, obstacles | Ruling out what can't be paid for in time, or can't be done at all |
+| outlook, obstacles, dead_end | Ruling out what can't be paid for in time, can't be done at all, or can't be done with what an order leaves |
 | referee, report | Playing an order or replaying a plan a tick at a time, and printing it |
 | audit | Trying the search's shortcuts on the plan that it found |
 | rulebook, timetable, *_proofs | The rules of the game as the claims state them, and what follows from them. None of this is run. |
@@ -143,8 +148,9 @@ Of plans and timelines:
 Of verdicts:
 - If a goal is refused for a plain reason, such as too little storage, no legal plan meets it.
 - If a legal plan meets a deadline, one of that deadline's agendas has a plan that does.
-- A search for the fastest plan only counts as *complete* once it has swept every agenda for finishing a tick sooner, or for finishing at all if it found no plan. Each of those sweeps has to run out of states without dropping any for lack of room.
-- A search that gives up for lack of memory is never complete. That a sweep loses no state while it waits for more memory is only tested.
+- If a search ends at once because too little is left of a resource with no income, no legal plan meets the goal. That every such dead end is seen is only tested.
+- Any other search for the fastest plan only counts as *complete* once it has swept every agenda for finishing a tick sooner, or for finishing at all if it found no plan. Each of those sweeps has to run out of states without dropping any for lack of room.
+- A search that gives up for lack of memory is never complete. That a sweep loses no state while it pauses or waits for more memory is only tested.
 - Without `--order`, "Fastest plan" and exit code 0 come only from a complete search with a plan, and the headline has that plan's time. "No plan meets the goal" and exit code 1 come only from a plain reason or a complete search with no plan. Any other search exits with 3, unless its output is lost.
 
 Of orders:
@@ -172,6 +178,11 @@ How the search puts those operations on lanes together is only tested: that it k
 - So are designs with most of their caps taken out, and with amounts so large that their stocks outgrow a lane. Leaving out a cap that's never reached has to give the same time, and a stock with no cap is never listed as lost to full storage.
 - With random orders, each step's loss, or the step that leaves no way to the goal, is compared with what the model or the plain search gives for every part of the order. A run that's cut short has to agree with the usual answer as far as it goes.
 - Designs that are too large for those are played at random, and no shortcut may rule out the plan that was played. The full openings have to take the same time with their lines in other orders.
-- Each layer of a sweep is compared with buying from one village at a time, and one that's shared among the cores with one that isn't.
+- Each layer of a sweep is compared with buying from one village at a time, and one that's shared among the cores or paused with one that isn't.
+- In small designs with scarce resources, a dead end has to be seen exactly when the plain search finds no plan. With those designs made too large to sweep, the same step has to be blamed.
+- An unsettled plan has to be as fast as the obvious order, on designs with one long job or with thousands of purchases.
+- Orders are drawn with labels and comments, and files with every line ending, and have to be read alike.
 - Peak memory is measured on designs that grow in three different ways, and on one whose states keep surpluses. A search with little memory has to give the usual plan or say that it ran out, and one with twice what it needs has to settle.
 - The rulebook is compared with the model. The parser, the leaving out of needless steps, keeping to the time limit, and that a search ends and finds a plan at all are tested too.
+
+The scripts in slow/ draw designs to try the time limit and unsettled plans on. They take minutes and need the cores to themselves, so run them by hand, as in `PROGRAM=tmp/opening slow/time_limit.sh`.
