@@ -52,7 +52,6 @@ proof fn steps_stay_among(design: Design, spans: [Span], steps: [Step]) {
   claim is_among(design, spans, steps)
 
   if steps.size == design.listed.size { return }
-  timetable.legal_before_last(design, steps)
   steps_stay_among(design, spans, steps[..steps.size - 1])
 }
 
@@ -82,8 +81,6 @@ proof fn outlay_is_paid(design: Design, steps: [Step], counts: [Count], r: Int) 
   prove every id, kind in design.kinds {
     (counts[id] - kind.start) * rulebook.cost(design, id, r)
       <= timetable.bought(steps, id, 32_767) * prices[id]
-  } by {
-    prove timetable.bought(steps, id, 32_767) == steps.count(step => step.kind == id)
   }
 }
 
@@ -96,7 +93,6 @@ proof fn last_step_was_possible(design: Design, span: Span) {
     }
   } by {
     spec (before, last) = (steps[..steps.size - 1], steps[steps.size - 1])
-    timetable.legal_before_last(design, steps)
     spec kind = design.kinds[last.kind]
     has_no_more(design, before, span.most, last.at, kind.cost, kind.needs)
     totals_stay_within(design, before, span.most, last.at, 0)
