@@ -51,6 +51,7 @@ It also stops with the best plan so far if it would need more than 2000 MB of me
 | 1 | No plan meets the goal, or with `--order`, none that begins with the order. |
 | 2 | The design, the order or the command line is wrong, or the output was lost. |
 | 3 | The time limit or the memory limit was reached, with branches still untried. |
+| 101 | One of the program's checks on itself failed, so it panicked and printed no plan. |
 | 102 | The machine ran out of memory below `--memory-limit`, unless the system killed the program first. |
 
 ## Writing a design
@@ -72,7 +73,7 @@ Line breaks and commas are only for the eye, `#` begins a comment, and the order
 | `houses 4` | Room for workers once it's finished. If nothing has `houses`, workers need none. |
 | `goal 1 keep, 200 gold` | What has to be finished and in stock at the same time. |
 
-A design can have 7 resources, 32 kinds and 127 of each kind. Amounts, total storage, total income and a plan's length go up to 32,767. A stock with no cap can grow past that, and all of it can be spent.
+A design can have 7 resources, 32 kinds and 127 of each kind. Amounts, a plan's length, and total storage, income and housing go up to 32,767, and a design whose totals could pass that is refused. A stock with no cap can grow past that, and all of it can be spent.
 
 To see how much time a storage costs, delete its cap and run the design again. With no cap on wood, the hamlet takes 163 ticks instead of 184.
 
