@@ -31,6 +31,35 @@ test "a memory limit has to be a whole number of 100 or more" with scenarios {
   })
 }
 
+test "the last of a repeated option counts" with scenarios {
+  with_tool(() => {
+    scenarios.write_file("first", "mine\n")
+    scenarios.write_file("last", "flag\n")
+    scenarios.write_file(
+      "design",
+      """
+        resource gold start 10 cap 100
+        building mine start 1 limit 2 time 5 cost 10 gold yields 1 gold
+        building flag limit 1 time 2 cost 6 gold
+        goal 61 gold
+        """,
+    )
+    run = run_command("--order first --time-limit 0s --order last --time-limit 5s design")
+    expect run.exit_code == 0 and run.stdout == """
+      This order takes 39 ticks at best. The fastest plan takes 33 ticks.
+
+      tick  step       ready  waited  held up by  gold
+         0  flag           2                         4
+         6  + mine #2     11       6  gold           0
+        39  goal met              33  gold          61
+
+      Ticks held up by: gold 39.
+      Ticks lost: 6 at step 1 (flag).
+
+      """
+  })
+}
+
 // Input and output
 
 test "a design that can't be read exits with 2" with scenarios {
@@ -57,6 +86,28 @@ test "a cap without a number is refused" with scenarios {
   })
 }
 
+test "storage that could outgrow a lane by one is refused" with scenarios {
+  with_tool(() => {
+    run = run_command("", input: """
+      resource wood cap 2
+      building shed limit 2 time 1 stores 16383 wood
+      goal 1 shed
+      """)
+    expect run == CommandResult {
+      exit_code: 2,
+      stderr: "opening: the storage for wood could reach 32768, but a lane holds at most 32767\n",
+    }
+  })
+}
+
+test "a design that isn't UTF-8 is refused" with scenarios {
+  with_tool(() => {
+    scenarios.write_file("x", [0xff])
+    expect run_command("x")
+      == CommandResult { exit_code: 2, stderr: "opening: the design isn't UTF-8\n" }
+  })
+}
+
 test "a reader that goes away ends the tool with 141" with scenarios {
   with_tool(() => {
     process = start_command("hamlet")
@@ -80,6 +131,22 @@ test "a goal that's out of reach exits with 1" with scenarios {
     )
     expect run.exit_code == 1
     expect run.stdout.starts_with("No plan meets the goal within 32,767 ticks.\n")
+  })
+}
+
+test "too little housing for the goal is a plain reason" with scenarios {
+  with_tool(() => {
+    run = run_command("", input: """
+      building hall start 1 limit 1 houses 1
+      building house limit 2 time 4 houses 2
+      worker archer limit 6 time 3 uses hall
+      goal 6 archer
+      """)
+    expect run.exit_code == 1 and run.stdout == """
+      No plan meets the goal:
+      - the goal needs housing for 6, but there can never be more than 5
+
+      """
   })
 }
 

@@ -75,6 +75,29 @@ test "an empty order is the fastest plan, with every step added" with scenarios 
   })
 }
 
+test "an empty order's added steps are paid for" with scenarios {
+  with_tool(() => {
+    run = run_order(
+      "",
+      """
+        resource wood start 4
+        building hut limit 1 time 1 cost 3 wood
+        goal 1 hut
+        """,
+    )
+    expect run.exit_code == 0 and run.stdout == """
+      This order takes 1 tick at best. The fastest plan takes 1 tick.
+
+      tick  step      ready  waited  held up by      wood
+         0  + hut         1                             1
+         1  goal met              1  hut unfinished     1
+
+      Ticks held up by: hut unfinished 1.
+
+      """
+  })
+}
+
 test "needless steps are made too, and stay as listed" with scenarios {
   with_tool(() => {
     run = run_order(
@@ -182,6 +205,21 @@ test "the first step that leaves no way to the goal is named" with scenarios {
     )
     expect run.exit_code == 1
     expect run.stdout == "No plan meets the goal after step 2 (wall).\n"
+  })
+}
+
+test "no step is blamed if the design never had a plan" with scenarios {
+  with_tool(() => {
+    run = run_order(
+      "wall\n",
+      """
+        resource stone start 50
+        building wall limit 1 time 5 cost 30 stone
+        building keep limit 1 time 9 cost 30 stone
+        goal 1 wall, 1 keep
+        """,
+    )
+    expect run.exit_code == 1 and run.stdout == "No plan meets the goal within 32,767 ticks.\n"
   })
 }
 

@@ -27,6 +27,45 @@ test "it prints the timeline, and what held up each step" with scenarios {
   })
 }
 
+test "a goal that's met from the start has one row, and no summary" with scenarios {
+  with_tool(() => {
+    run = run_command("", input: """
+      resource wood start 5 cap 5
+      building hall start 1 limit 2 time 3
+      goal 5 wood, 1 hall
+      """)
+    expect run.exit_code == 0 and run.stdout == """
+      Fastest plan: 0 ticks. Every other branch was ruled out.
+
+      tick  step      ready  waited  held up by  wood
+         0  goal met                                5
+
+
+      """
+  })
+}
+
+test "a plan can end on the last tick, and its design begin with a byte-order mark" with scenarios {
+  with_tool(() => {
+    run = run_command("", input: """
+      \u{feff}goal 1 keep
+      building keep limit 1 time 32760 needs 1 wall
+      building wall limit 1 time 7
+      """)
+    expect run.exit_code == 0 and run.stdout == """
+      Fastest plan: 32,767 ticks. Every other branch was ruled out.
+
+       tick  step      ready  waited  held up by
+          0  wall          7
+          7  keep      32767       7  wall unfinished
+      32767  goal met          32760  keep unfinished
+
+      Ticks held up by: keep unfinished 32760, wall unfinished 7.
+
+      """
+  })
+}
+
 test "a step that shares its tick still shows what held it up" with scenarios {
   with_tool(() => {
     run = run_command("", input: """
