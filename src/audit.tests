@@ -35,12 +35,12 @@ test "no shortcut rules out a random plan in a large design" (seed: u64) {
   }
 }
 
-test "nor the fastest plan" (seed: u64) {
+test "no shortcut rules out the fastest plan" (seed: u64) {
   design = shuffled(each(odd_design(seed, kinds: 6), mixed_opening(seed)), seed)
   expect admits(design, search.search(design, () => false).plan else return)
 }
 
-test "nor the fastest plan after listed steps" (seed: u64) {
+test "no shortcut rules out the fastest plan after listed steps" (seed: u64) {
   design = with_listed(each(odd_design(seed, kinds: 6), mixed_opening(seed)), seed)
   expect admits(design, search.search(design, () => false).plan else return)
 }

@@ -79,7 +79,7 @@ test "wherever time runs out, it says no more than it has settled" (seed: u64, s
   expect_agrees(design, hurried, :time)
 }
 
-test "and likewise with any memory" (seed: u64, scale: u8) {
+test "with any memory, it says no more than it has settled" (seed: u64, scale: u8) {
   set_time_limit(120s)
   design = with_listed(mixed_opening(seed), seed)
   var tally = Tally {}

@@ -10,7 +10,7 @@ test "a goal that can be met has no obstacle" (seed: u64) {
   if not find(design).is_empty() { expect model.fastest_finish(design) is none }
 }
 
-test "nor has one in an odd design" (seed: u64) {
+test "a goal that can be met has no obstacle in an odd design" (seed: u64) {
   design = each(odd_design(seed), uncapped(odd_design(seed), seed))
   if not find(design).is_empty() { expect plain.fastest_finish(design) is none }
 }

@@ -160,7 +160,7 @@ test "wherever a search is stopped, it only says it's complete with the usual pl
   expect_stops_safely(each(small_design(seed, kinds: 5, most: 3), small_opening(seed)), 4, seed)
 }
 
-test "even if it's stopped while it tidies its last plan" {
+test "a search that's stopped while it tidies its last plan doesn't say it's complete" {
   expect_stops_safely(small_opening(16_383), 1000, 0)
 }
 

@@ -20,33 +20,56 @@ fn expect_fastest(design: Design, fastest: Int) {
   expect verdict(design, fastest - 1, 1_000_000) == :ruled_out
 }
 
-test "a deadline of the fastest time doesn't rule out the fastest plan" (seed: u64) {
+test "the fastest time isn't ruled out in a small design" (seed: u64) {
   design = small_design(seed)
   expect_fastest(design, model.fastest_finish(design) else return)
 }
 
-test "nor does it in a small opening" (seed: u64) {
+test "the fastest time isn't ruled out in a small opening" (seed: u64) {
   design = small_opening(seed)
   expect_fastest(design, plain.fastest_finish(design) else return)
 }
 
-test "nor does it in an odd design, however large its amounts" (seed: u64) {
+test "the fastest time isn't ruled out in an odd design, however large its amounts" (seed: u64) {
   design = odd_design(seed)
   fastest = plain.fastest_finish(design) else return
   expect_fastest(shuffled(design, seed), fastest)
   expect_fastest(scaled(design, 367), fastest)
 }
 
-test "nor does it in a mixed opening" (seed: u64) {
+test "the fastest time isn't ruled out in a mixed opening" (seed: u64) {
   design = mixed_opening(seed)
   expect_fastest(shuffled(design, seed), plain.fastest_finish(design) else return)
 }
 
-test "nor does it after listed steps" (seed: u64) {
+test "the fastest time isn't ruled out after listed steps" (seed: u64) {
   set_time_limit(120s)
   sample = each(scaled(small_opening(seed), 797), odd_design(seed), mixed_opening(seed))
   design = with_listed(sample, seed)
   expect_fastest(design, plain.fastest_finish(design) else return)
+}
+
+test "the fastest time isn't ruled out with amounts that fill a lane" (seed: u64) {
+  design = scaled(small_opening(seed), 797)
+  expect_fastest(design, plain.fastest_finish(design) else return)
+}
+
+test "the fastest time isn't ruled out with stocks that outgrow a lane" (seed: u64) {
+  set_time_limit(120s)
+  design = overflowing(each(small_opening(seed), odd_design(seed), mixed_opening(seed)), seed)
+  expect_fastest(design, plain.fastest_finish(design) else return)
+}
+
+test "the fastest time isn't ruled out with more purchases than there are checkpoints" {
+  huts = each(15, 17, 40, 127)
+  design = parse.design("""
+    resource wood start 2 cap 50
+    building mill start 1 limit 3 time 9 cost 11 wood yields 1 wood
+    worker builder start 1 limit 1
+    building hut limit 127 time 2 cost 5 wood uses builder
+    goal {huts} hut, 7 wood
+    """)
+  expect_fastest(design, plain.fastest_finish(design) else panic("it can be met"))
 }
 
 test "a listed gatherer that's finished too late doesn't count against its rivals" {
@@ -96,29 +119,6 @@ test "a plan that only works with its purchases pinned isn't taken" {
     goal 1 wall, 1 gate
     """)
   expect_fastest(design, 10)
-}
-
-test "nor do amounts that fill a lane" (seed: u64) {
-  design = scaled(small_opening(seed), 797)
-  expect_fastest(design, plain.fastest_finish(design) else return)
-}
-
-test "nor do stocks that outgrow one" (seed: u64) {
-  set_time_limit(120s)
-  design = overflowing(each(small_opening(seed), odd_design(seed), mixed_opening(seed)), seed)
-  expect_fastest(design, plain.fastest_finish(design) else return)
-}
-
-test "nor do more purchases than there are checkpoints" {
-  huts = each(15, 17, 40, 127)
-  design = parse.design("""
-    resource wood start 2 cap 50
-    building mill start 1 limit 3 time 9 cost 11 wood yields 1 wood
-    worker builder start 1 limit 1
-    building hut limit 127 time 2 cost 5 wood uses builder
-    goal {huts} hut, 7 wood
-    """)
-  expect_fastest(design, plain.fastest_finish(design) else panic("it can be met"))
 }
 
 test "a glance rules nothing out" {
