@@ -2,7 +2,7 @@ import ./model
 import ./parse
 import ./plain
 import ./samples {
-  mixed_opening, odd_design, scarce_design, small_design, small_opening, with_listed,
+  mixed_opening, odd_design, one_builder, scarce_design, small_design, small_opening, with_listed,
 }
 
 fn unhurried(design: Design) -> Comparison {
@@ -89,13 +89,10 @@ test "with any memory, it says no more than it has settled" (seed: u64, scale: u
 
 // Settling the fastest order for the 25 buildings would take gigabytes.
 test "a dead end is found without settling how fast the steps before it are" {
-  buildings = List.filled_by(25, k => "building k{k} limit 1 time {10 + k} uses builder")
-  unlisted = parse.design("""
+  unlisted = one_builder(List.filled_by(25, k => 10 + k), """
+    5 stone
     resource stone start 5 cap 5
     building wall limit 1 time 1 cost 1 stone
-    worker builder start 1 limit 1
-    {buildings.join(" ")}
-    goal 5 stone {List.filled_by(25, k => "1 k{k}").join(" ")}
     """)
   listed = referee.play_order(unlisted, parse.order(unlisted, "k0, wall, k1"))
   expect unhurried(Design { ..unlisted, listed }) == :dead_end(2)

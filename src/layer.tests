@@ -2,10 +2,17 @@ import bytes
 import ./agenda { Agenda }
 import ./budget { unlimited }
 import ./course { Pinning }
+import ./design { Design }
 import ./rules { Rules }
 import ./samples { mixed_opening, odd_design, overflowing, shuffled }
 import ./search
 import ./stocks { Stocks }
+
+// Its deadline is a little after the fastest time. Returns none if the design has no plan.
+fn tight_course(design: Design, pinning: Pinning = :no_kinds, spare_ticks: Int = 2) -> Course? {
+  fastest = try search.search(design, () => false).plan
+  Course.new(Rules.new(design), Agenda.new(design, fastest.finish + spare_ticks), pinning)
+}
 
 data State { begun: Counts, now: u16, stock: Stocks, jobs: List<Job>, label: Label }
 
@@ -92,9 +99,7 @@ fn step(
 
 test "a layer that's shared among the cores is the same as one that isn't" (seed: u64, work: u8) {
   design = mixed_opening(seed)
-  fastest = search.search(design, () => false).plan?.finish else return
-  agenda = Agenda.new(design, fastest + 2)
-  course = Course.new(Rules.new(design), agenda, each(Pinning.all_kinds, :no_kinds))
+  course = tight_course(design, each(Pinning.all_kinds, :no_kinds)) else return
   width = each(20, 300)
   var whole = Layer.at_start(course), spare_whole = Layer.new()
   var shared = Layer.at_start(course), spare_shared = Layer.new()
@@ -110,8 +115,7 @@ test "a layer that's shared among the cores is the same as one that isn't" (seed
 // Whatever the budget, a part that's held up has to go on from just where it was.
 test "a layer is made as usual within its budget, or not at all" (seed: u64, percent: u8) {
   design = each(mixed_opening(seed), overflowing(mixed_opening(seed), seed))
-  fastest = search.search(design, () => false).plan?.finish else return
-  course = Course.new(Rules.new(design), Agenda.new(design, fastest + 2), :no_kinds)
+  course = tight_course(design) else return
   (work, stint) = (each(8, 1_000_000), each(Stint.endless(), Stint { left: 500 }))
   var layer = Layer.at_start(course), usual = Layer.new(), tight = Layer.new()
   while layer.size() > 0 {
@@ -137,8 +141,7 @@ test "a layer is made as usual within its budget, or not at all" (seed: u64, per
 
 test "a layer that pauses at every chance is the same as one that never does" (seed: u64) {
   design = each(mixed_opening(seed), overflowing(mixed_opening(seed), seed))
-  fastest = search.search(design, () => false).plan?.finish else return
-  course = Course.new(Rules.new(design), Agenda.new(design, fastest + 2), :no_kinds)
+  course = tight_course(design) else return
   work = each(8, 1_000_000)
   var layer = Layer.at_start(course), usual = Layer.new(), paused = Layer.new()
   var budget = unlimited()
@@ -178,12 +181,7 @@ test "what's counted is what things take in memory" {
 // This is what ties a snapshot to its own group's totals, and a link to its own parent.
 test "each state is the village that its links lead to" (seed: u64) {
   design = each(mixed_opening(seed), overflowing(mixed_opening(seed), seed))
-  fastest = search.search(design, () => false).plan?.finish else return
-  course = Course.new(
-    Rules.new(design),
-    Agenda.new(design, fastest + 2),
-    each(Pinning.all_kinds, :no_kinds),
-  )
+  course = tight_course(design, each(Pinning.all_kinds, :no_kinds)) else return
   var layer = Layer.at_start(course), spare = Layer.new()
   var villages = layer.villages(course)
   while layer.size() > 0 {
@@ -235,8 +233,7 @@ fn Layer.children(self, course: Course) -> List<(Counts, Village)> {
 test "a layer loses no state, unless it's too slow or another beats it" (seed: u64) {
   sample = shuffled(each(mixed_opening(seed), odd_design(seed, kinds: 6)), seed)
   design = each(sample, overflowing(sample, seed))
-  fastest = search.search(design, () => false).plan?.finish else return
-  course = Course.new(Rules.new(design), Agenda.new(design, fastest + each(1, 6)), :no_kinds)
+  course = tight_course(design, spare_ticks: each(1, 6)) else return
   var layer = Layer.at_start(course), spare = Layer.new()
   while layer.size() > 0 {
     if layer.size() > 60 { layer.drop_worst(60) }

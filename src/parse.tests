@@ -1,4 +1,5 @@
 import random
+import ./samples { one_of }
 
 const sample = """
   # Names may be used before they're declared.
@@ -151,8 +152,6 @@ test "an order has to keep to the limits, counting what the village starts with"
   expect order_error_of(each("2 cutter\ncutter", "\n3 cutter", "cutter\n{Int.max_value()} cutter"))
     == "2: too many of 'cutter': its limit of 3 leaves room for 2"
 }
-
-fn one_of(edit rng: random.Rng, choices: [Text]) -> Text { choices[rng.below(choices.size)] }
 
 // Draws some steps, and writes them in lines, with all that an order may have for the eye.
 fn written_order(design: Design, edit rng: random.Rng) -> (List<KindId>, List<Text>) {

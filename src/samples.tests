@@ -190,7 +190,19 @@ pub fn scarce_design(seed: u64, extra: Str = "") -> Design {
   parsed("{text}\ngoal {rng.between(1, 2)} k{roles.size} {stock} {extra}")
 }
 
-fn one_of<T: Copy>(edit rng: random.Rng, choices: [T]) -> T { choices[rng.below(choices.size)] }
+// One builder has to raise k0, k1 and so on, which take these times, in any order. `extra` is added
+// after the goal's last item.
+pub fn one_builder(times: [Int], extra: Str = "") -> Design {
+  var text = "worker builder start 1 limit 1\n", goal = ""
+  for k, time in times {
+    text.add("building k{k} limit 1 time {time} uses builder\n")
+    goal.add(" 1 k{k}")
+  }
+
+  parsed("{text}goal{goal} {extra}")
+}
+
+pub fn one_of<T: Copy>(edit rng: random.Rng, choices: [T]) -> T { choices[rng.below(choices.size)] }
 
 fn parsed(text: Str) -> Design {
   parse.design(text) catch e { panic("{e.message} in {text}") }
@@ -210,14 +222,14 @@ pub fn shuffled(design: Design, seed: u64) -> Design {
   for kind in design.kinds {
     var line = "{if kind.is_worker { "worker" } else { "building" }} {kind.name}"
     line += " start {kind.start} limit {kind.limit} time {max(kind.time, 1)}"
-    line += listed("cost", kind.cost, resources) + listed("needs", kind.needs, kinds)
-    line += listed("yields", kind.yields, resources) + listed("stores", kind.stores, resources)
+    line += written("cost", kind.cost, resources) + written("needs", kind.needs, kinds)
+    line += written("yields", kind.yields, resources) + written("stores", kind.stores, resources)
     if kind.workplace is some(workplace) { line += " uses {kinds[workplace]}" }
     if kind.houses > 0 { line += " houses {kind.houses}" }
     lines.push(line)
   }
 
-  goal = listed("", design.goal.stock, resources) + listed("", design.goal.counts, kinds)
+  goal = written("", design.goal.stock, resources) + written("", design.goal.counts, kinds)
   lines.push("goal {goal}")
   for i in 0..rng.between(0, max_resources - resources.size) { lines.push("resource x{i} cap 0") }
   for i in 0..rng.between(0, max_kinds - kinds.size) { lines.push("building y{i} limit 0") }
@@ -225,7 +237,7 @@ pub fn shuffled(design: Design, seed: u64) -> Design {
   parsed(lines.join("\n"))
 }
 
-fn listed(property: Str, numbers: [Int], names: [Text]) -> Text {
+fn written(property: Str, numbers: [Int], names: [Text]) -> Text {
   var text = ""
   for i, number in numbers {
     if number > 0 { text.add(" {number} {names[i]}") }

@@ -4,8 +4,8 @@ import ./parse
 import ./plain
 import ./referee
 import ./samples {
-  mixed_opening, odd_design, overflowing, scaled, shuffled, small_design, small_opening,
-  with_listed,
+  mixed_opening, odd_design, one_builder, overflowing, scaled, shuffled, small_design,
+  small_opening, with_listed,
 }
 
 fn verdict(design: Design, deadline: Int, width: Width) -> Verdict {
@@ -165,11 +165,7 @@ test "a trial that's stopped or trimmed loses nothing when it's run again" (seed
 // The middle layers take more than a stint each.
 test "a trial can be stopped within a layer, and doesn't take that layer for a whole one" {
   set_time_limit(120s)
-  design = parse.design("""
-    worker builder start 1 limit 1
-    {List.filled_by(17, k => "building k{k} limit 1 time 10 uses builder").join(" ")}
-    goal {List.filled_by(17, k => "1 k{k}").join(" ")}
-    """)
+  design = one_builder(List.filled(17, 10))
   rules = Rules.new(design)
   var usual = Trial.new(design, rules, 169, :everything), usual_tally = Tally {}
   expect usual.run(1_000_000, edit usual_tally, () => false) == :ruled_out
