@@ -4,13 +4,14 @@
 #
 # It takes a few minutes, and needs the cores to itself.
 set -eu
+. "$(dirname "$0")/../test/helpers.sh"
 folder=$(mktemp -d)
 trap 'rm -r "$folder"' EXIT
 is_late=false
 
 # Prints a design of the shape $1, drawn from the seed $2. Some shapes also write an order.
 draw() {
-  awk -v shape="$1" -v seed="$2" -v order="$folder/order" '
+  drawn=$(awk -v shape="$1" -v seed="$2" -v order="$folder/order" '
     function between(low, high) {
       seed = seed * 16807 % 2147483647
       return low + seed % (high - low + 1)
@@ -27,14 +28,8 @@ draw() {
       print "goal 25 manor"
     }
 
-    function wide_layers() {
-      print "worker builder start 1 limit 1"
-      for (k = between(24, 31); k > 0; k--) {
-        print "building k" k, "limit 1 time", between(10, 40), "uses builder"
-        goal = goal " 1 k" k
-      }
-      print "goal" goal
-    }
+    # These are just the times, for one_builder.
+    function wide_layers() { for (k = between(24, 31); k > 0; k--) print between(10, 40) }
 
     # Thousands of jobs run at once, for most of the ticks that there are.
     function long_jobs(last_cost) {
@@ -55,7 +50,8 @@ draw() {
       if (shape == "large_groups") large_groups()
       else if (shape == "wide_layers") wide_layers()
       else long_jobs(shape == "stuck_order" ? 30000 : 1)
-    }'
+    }')
+  if [ "$1" = wide_layers ]; then one_builder $drawn; else echo "$drawn"; fi
 }
 
 seed=${1-1}

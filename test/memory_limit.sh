@@ -1,6 +1,7 @@
 #!/bin/sh
 # The built program, $PROGRAM, has to keep to its memory limit, and still print its best plan.
 set -eu
+. "$(dirname "$0")/helpers.sh"
 [ -x /usr/bin/time ] || { echo "GNU time is needed to measure memory" > "$SKIP_FILE"; exit 0; }
 
 # Runs the design $1 with a limit of $2 MB and any option in $3, and sets its exit code and its peak
@@ -23,15 +24,7 @@ expect_stop() {
   grep -q '^Best plan found: .* raise --memory-limit ' out && grep -q 'goal met' out || complain "$1"
 }
 
-# Prints a design in which one builder can raise $1 buildings in any order.
-orders() {
-  echo "worker builder start 1 limit 1"
-  for k in $(seq 1 "$1"); do echo "building k$k limit 1 time $((10 + k)) uses builder"; done
-  echo goal
-  for k in $(seq 1 "$1"); do echo "1 k$k"; done
-}
-
-orders 25 > many_groups
+one_builder $(seq 11 35) > many_groups
 expect_stop many_groups 200
 grep -q '^Best plan found: 575 ticks' out
 
@@ -62,7 +55,7 @@ expect_stop surpluses 100
 {
   for k in 1 2 3 4; do echo "building field$k limit 127 time 574 yields 1 food"; done
   echo "resource food cap 1"
-  orders 25
+  one_builder $(seq 11 35)
   for k in 1 2 3 4; do echo "127 field$k"; done
 } > many_jobs
 expect_stop many_jobs 100
@@ -76,7 +69,7 @@ expect_no_change() {
   cat out err | cmp - unlimited || complain "$1"
 }
 
-orders 17 > fewer_groups
+one_builder $(seq 11 27) > fewer_groups
 expect_no_change fewer_groups
 
 # That holds over all of an order's searches.

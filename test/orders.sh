@@ -2,6 +2,7 @@
 # A player's whole order for each full opening has to settle within the default limits. Its losses
 # have to add up, and to be the same with the design's lines in another order.
 set -eu
+. "$(dirname "$0")/helpers.sh"
 
 # The design is $1, the order's best time is $2, and the fastest is $3. It reads the order.
 expect_settled() {
@@ -14,8 +15,7 @@ expect_settled() {
   [ "$lost" = $(($2 - $3)) ] || { echo "$1: the losses add up to $lost"; exit 1; }
 
   grep '^Ticks lost' out > losses
-  sed 's/#.*//' "$design" | awk '/^[a-z]/ { print "" } { printf " %s", $0 } END { print "" }' \
-    | sort -r -k 2 > reordered
+  reorder "$design" '-r -k 2' > reordered
   "$PROGRAM" --order order reordered | grep '^Ticks lost' | cmp - losses
 }
 

@@ -1,6 +1,7 @@
 #!/bin/sh
 # The built program, $PROGRAM, has to answer soon after its time limit.
 set -eu
+. "$(dirname "$0")/helpers.sh"
 is_late=false
 
 # The design is $1, and the limit is $2 seconds. Whether it's settled by then depends on the machine,
@@ -49,12 +50,7 @@ long_design 'yields 1 gold' '32767 gold' 3 > income
 long_design 'houses 1' "$workers" 4 > housing
 
 # This plan is short, but the layers are very wide.
-{
-  echo "worker builder start 1 limit 1"
-  for k in $(seq 1 25); do echo "building k$k limit 1 time $((10 + k)) uses builder"; done
-  echo goal
-  for k in $(seq 1 25); do echo "1 k$k"; done
-} > orders
+one_builder $(seq 11 35) > wide
 
 # Here one group can have 100,000 states, hardly any of which beats another.
 cat > manors <<END
@@ -67,7 +63,7 @@ building manor limit 25 time 185 cost 75 food, 200 wood, 65 stone yields 3 food,
 goal 25 manor
 END
 
-for design in sheds storage income housing orders; do expect_on_time $design 5; done
+for design in sheds storage income housing wide; do expect_on_time $design 5; done
 for seconds in 6 7 8; do expect_on_time manors $seconds; done
 [ $is_late = false ]
 [ "$(grep -Eo -m 1 '[0-9,]+ ticks' out | tr -dc 0-9)" -le 803 ]
