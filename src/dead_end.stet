@@ -168,15 +168,3 @@ fn outlay(design: Design, counts: [Count], r: Int) -> Int {
   for id, kind in design.kinds { sum += (counts[id] - kind.start) * kind.cost[r] }
   sum
 }
-
-fn workforce(design: Design, counts: [Count]) -> Int {
-  claim result == workers_among(design, counts)
-
-  add_up(design, counts, kind => Int(kind.is_worker))
-}
-
-fn add_up(design: Design, counts: [Count], property: fn(Kind) -> Int) -> Int {
-  var sum = 0
-  for id, kind in design.kinds { sum += counts[id] * property(kind) }
-  sum
-}

@@ -18,7 +18,17 @@ type Summary = [i16; 32]
 
 const timers = 32 - max_resources
 
-// The lower key comes first, so that no village comes before one that beats it.
+// Each kind's timers begin this far after the last kind's, so that neighbors in a design can run
+// several jobs each before they share one. It has no factor in common with `timers`, so that the
+// kinds begin at every timer before two begin at the same. It only affects speed.
+const timer_stride = 6
+
+// A village's strength, which is its stocks less its jobs' time left, is within 2^34 of zero. So no
+// difference in strength outweighs a tick.
+const tick_weight = 1 << 40
+
+// The lower key comes first: the earlier village, and then the stronger. So no village comes before
+// one that beats it.
 type Place { key: Int, entry: Size }
 
 type Entry { summary: Summary, snapshot: Snapshot }
@@ -71,7 +81,7 @@ pub inline fn Front.enter(edit self, rules: Rules, village: Village, horizon: Ti
 
     // A timer counts down to a kind's last job, or its last but one, and so on. Where two jobs
     // share a timer, the later counts. A listed step's job may outlast the last tick.
-    edit timer = summary[max_resources + (6 * Int(job.kind) + seen[job.kind]) % timers]
+    edit timer = summary[max_resources + (timer_stride * Int(job.kind) + seen[job.kind]) % timers]
     timer = min(timer, -i16(min(job.finish, last_tick)))
     seen[job.kind] += 1
     strength -= job.finish - village.now
@@ -85,7 +95,7 @@ pub inline fn Front.enter(edit self, rules: Rules, village: Village, horizon: Ti
     @surpluses.push(village.surplus)
   }
 
-  @places.push(Place { key: (village.now << 40) - strength, entry: @entries.size })
+  @places.push(Place { key: village.now * tick_weight - strength, entry: @entries.size })
   @entries.push(Entry { summary, snapshot: village.save(edit @jobs) })
 }
 

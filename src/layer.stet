@@ -27,7 +27,7 @@ const group_bytes = 120
 const move_bytes = 20
 const target_bytes = 80
 
-// The effort of listing a move, and of trying it from a state, with more for each running job.
+// The effort of finding a move, and of trying it from a state, with more for each running job.
 const move_effort = 200
 const try_effort = 150
 const job_effort = 5
@@ -85,7 +85,7 @@ type Target { first_move: u32, work: Size }
 
 // How far a layer has got with being made.
 type Progress {
-  next_part: Size = 0,  // It has yet to list the moves from this group of this part on.
+  next_part: Size = 0,  // It has yet to find the moves from this group of this part on.
   next_group: Size = 0,
   unfilled: Size = 0,  // how many parts were, when memory was last dealt
   stalls: Int = 0,     // how many deals in a row have filled none
@@ -193,7 +193,7 @@ pub fn Layer.follow(
   }
 
   if @progress.next_part < before.parts.size {
-    if not @list_moves(course, before, edit budget, edit stint) { return false }
+    if not @find_moves(course, before, edit budget, edit stint) { return false }
     @deal_targets(part_work)
   }
 
@@ -247,7 +247,7 @@ fn Layer.deal_targets(edit self, part_work: Size) {
 }
 
 // Returns false if it has paused.
-fn Layer.list_moves(
+fn Layer.find_moves(
   edit self,
   course: Course,
   before: Layer,
@@ -262,7 +262,7 @@ fn Layer.list_moves(
         return false
       }
 
-      (group, listed) = (part.groups[g], @moves.size)
+      (group, first_move) = (part.groups[g], @moves.size)
       now = part.snapshots[group.start].now
       course.agenda.each_choice(group.totals.begun, group.urgency, now, (kind, window) => {
         price = course.rules.blueprints[kind].price
@@ -284,18 +284,18 @@ fn Layer.list_moves(
         })
       })
 
-      stint.spend(move_effort * (1 + @moves.size - listed))
-      if @listed_bytes() > budget.bytes { fail OutOfMemory {} }
+      stint.spend(move_effort * (1 + @moves.size - first_move))
+      if @bytes_for_moves() > budget.bytes { fail OutOfMemory {} }
     }
 
     @progress.next_part += 1
   }
 
-  budget.spend(@listed_bytes())
+  budget.spend(@bytes_for_moves())
   true
 }
 
-inline fn Layer.listed_bytes(self) -> Int {
+inline fn Layer.bytes_for_moves(self) -> Int {
   @moves.size * move_bytes + @targets.size * target_bytes
 }
 

@@ -153,7 +153,7 @@ test "a layer that pauses at every chance is the same as one that never does" (s
     expect paused.states() == usual.states() and paused.tally() == usual.tally()
     expect paused.first_arrival() == usual.first_arrival()
 
-    // It can pause after listing any group's moves, and after comparing any state.
+    // It can pause after finding any group's moves, and after comparing any state.
     expect stints >= layer.parts.sum(part => part.groups.size) + paused.parts[0].labels.size
     swap(edit layer, edit usual)
   }

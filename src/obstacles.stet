@@ -19,17 +19,13 @@ pub fn find(design: Design) -> List<Text> {
   wanted = quotas.fewest(design)
   proof no_obstacle_to_a_plan(design, most, wanted)
   var reasons = shortfalls(design, most, "the goal", design.goal.stock, design.goal.counts)
-  var workers = 0, housing = 0
   for id, kind in design.kinds {
-    invariant workers == workers_among(design, wanted[..id])
-      and housing == homes_among(design, most[..id])
     invariant if has_a_plan(design) { reasons.is_empty() }
 
     if wanted[id] > kind.start { reasons += kind_shortfalls(design, most, kind) }
-    if kind.is_worker { workers += wanted[id] }
-    housing += most[id] * kind.houses
   }
 
+  (workers, housing) = (workforce(design, wanted), add_up(design, most, kind => kind.houses))
   if design.has_housing() and workers > housing {
     reasons.push(too_few("the goal", "housing for {workers}", housing))
   }
@@ -83,14 +79,8 @@ fn shortfalls(
   for r, resource in design.resources {
     invariant reasons.is_empty() == might_have(design, most, stock[..r], [])
 
-    var income = 0, stored = 0
-    for id, kind in design.kinds {
-      invariant income == most_income(design, most[..id], r)
-        and stored == most_stored(design, most[..id], r)
-
-      income += most[id] * kind.yields[r]
-      stored += most[id] * kind.stores[r]
-    }
+    income = add_up(design, most, kind => kind.yields[r])
+    stored = add_up(design, most, kind => kind.stores[r])
 
     // With an income and no cap, it's only a matter of time.
     most_stock = if income > 0 { stored + (resource.cap else continue) } else { resource.start }
@@ -112,4 +102,16 @@ fn shortfalls(
 
 fn too_few(who: Str, what: Str, most: Int) -> Text {
   "{who} needs {what}, but there can never be {if most == 0 { "any" } else { "more than {most}" }}"
+}
+
+fn workforce(design: Design, counts: [Count]) -> Int {
+  claim result == workers_among(design, counts)
+
+  add_up(design, counts, kind => Int(kind.is_worker))
+}
+
+fn add_up(design: Design, counts: [Count], property: fn(Kind) -> Int) -> Int {
+  var sum = 0
+  for id, kind in design.kinds { sum += counts[id] * property(kind) }
+  sum
 }

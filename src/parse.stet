@@ -1,9 +1,9 @@
 // Reads a design or an order. Each is a run of words, so lines, indents and commas are only for the
 // eye.
-import ./counts { KindId, max_count, max_kinds }
+import ./counts { Count, KindId, max_count, max_kinds }
 import ./design { Design, Goal, Kind, Resource, last_tick, max_resources }
 import ./rulebook
-import ./word { max_amount }
+import ./word { Amount, max_amount }
 
 pub data BadInput { line: Int?, message: Text }
 
@@ -205,7 +205,10 @@ fn Parser.kind(edit self, is_worker: Bool) -> Kind {
   kind
 }
 
-fn Parser.goal(edit self) -> Goal { @amounts(:either) }
+fn Parser.goal(edit self) -> Goal {
+  Amounts { stock, counts } = @amounts(:either)
+  Goal { stock, counts }
+}
 
 // Returns the next property of a declaration, or none where the declaration ends.
 fn Parser.property(edit self, allowed: [Text], edit seen: List<Text>) -> Text? {
@@ -217,23 +220,27 @@ fn Parser.property(edit self, allowed: [Text], edit seen: List<Text>) -> Text? {
   token.text
 }
 
-table Listed | expected: Str {
-  resources  | "a resource"
-  kinds      | "a building or a worker"
-  either     | "a resource, a building or a worker"
+// What the names in a list may stand for.
+table Named | expected: Str {
+  resources | "a resource"
+  kinds     | "a building or a worker"
+  either    | "a resource, a building or a worker"
 }
 
+// It has an item for each resource and for each kind, which is 0 if that isn't named.
+type Amounts { stock: List<Amount>, counts: List<Count> }
+
 // Reads a list such as "50 wood, 2 farm".
-fn Parser.amounts(edit self, listed: Listed) -> Goal {
-  var stock = List.filled(@resource_names.size, word.Amount(0))
-  var counts = List.filled(@kind_names.size, counts.Count(0))
+fn Parser.amounts(edit self, named: Named) -> Amounts {
+  var stock = List.filled(@resource_names.size, Amount(0))
+  var counts = List.filled(@kind_names.size, Count(0))
   loop {
     amount = @number(1, max_amount)
-    name = @next(listed.expected)
-    if listed != :kinds and @resource_names.find(name.text) is some(resource) {
+    name = @next(named.expected)
+    if named != :kinds and @resource_names.find(name.text) is some(resource) {
       if stock[resource] > 0 { fail name.error("{name.text} is listed twice") }
       stock[resource] = amount
-    } else if listed != :resources and @kind_names.find(name.text) is some(kind) {
+    } else if named != :resources and @kind_names.find(name.text) is some(kind) {
       if counts[kind] > 0 { fail name.error("{name.text} is listed twice") }
       if amount > max_count {
         fail name.error("there can be at most {max_count} of {name.text}")
@@ -241,16 +248,16 @@ fn Parser.amounts(edit self, listed: Listed) -> Goal {
 
       counts[kind] = amount
     } else {
-      fail name.unexpected(listed.expected)
+      fail name.unexpected(named.expected)
     }
 
-    if not (@peek() is some(token) and token.is_number()) { return Goal { stock, counts } }
+    if not (@peek() is some(token) and token.is_number()) { return Amounts { stock, counts } }
   }
 }
 
 fn Parser.kind_named(edit self) -> Int {
-  name = @next(Listed.kinds.expected)
-  @kind_names.find(name.text) else fail name.unexpected(Listed.kinds.expected)
+  name = @next(Named.kinds.expected)
+  @kind_names.find(name.text) else fail name.unexpected(Named.kinds.expected)
 }
 
 fn Parser.number(edit self, low: Int, high: Int) -> Int {

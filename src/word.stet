@@ -30,14 +30,6 @@ pub inline fn pack(a: Amount, b: Amount, c: Amount, d: Amount) -> u64 {
   u64(a) | (u64(b) << 16) | (u64(c) << 32) | (u64(d) << 48)
 }
 
-pub inline fn repeated(amount: Amount) -> u64 { u64(amount) * 0x0001_0001_0001_0001 }
-
-pub inline fn only(i: Int, amount: Amount) -> u64 {
-  require 0 <= i < lanes
-
-  u64(amount) << (16 * i)
-}
-
 pub inline fn get(word: u64, i: Int) -> Amount {
   require 0 <= i < lanes
   claim if is_clear(word) { result == lane(word, i) } by bits
