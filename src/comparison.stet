@@ -5,10 +5,10 @@
 import ./audit
 import ./budget { Budget, unlimited }
 import ./design { Design, Plan, Tick, last_tick }
-import ./layer { Tally }
 import ./referee
 import ./rulebook
 import ./search { Outcome }
+import ./tally { Tally }
 import ./trial { Limit }
 
 // The best times for the order without a step and with it. Steps are numbered from 1.

@@ -11,6 +11,7 @@ import ./front { Front }
 import ./outlook { Dues }
 import ./stint { Stint }
 import ./surplus { Surplus, surplus_bytes }
+import ./tally { Tally }
 import ./village { Job, Snapshot, Totals, Village, job_bytes }
 
 // A part has at least about this many purchases to try, so that it's worth another core's while.
@@ -38,16 +39,6 @@ pub data Link { parent: u32, kind: u8 }
 // A state that meets the goal at `finish`, with no more purchases. Under easier rules, it may also
 // be one that they can't follow any further.
 pub data Arrival { finish: Tick, link: Link }
-
-// It leaves out any work that had to be done again for lack of memory.
-pub data Tally { examined: Int = 0, beaten: Int = 0, too_slow: Int = 0, effort: Int = 0 }
-
-pub fn Tally.add(edit self, other: Tally) {
-  @examined += other.examined
-  @beaten += other.beaten
-  @too_slow += other.too_slow
-  @effort += other.effort
-}
 
 // The higher its rank, the likelier a state is to lead to a plan.
 type Label { link: Link, rank: u32 }

@@ -10,13 +10,13 @@ import ./budget { Budget }
 import ./comparison
 import ./counts { KindId }
 import ./design { Design }
-import ./layer { Tally }
 import ./obstacles
 import ./parse
 import ./referee
 import ./report
 import ./rulebook
 import ./search
+import ./tally { Tally }
 
 type Megabytes = Int where it >= 100, "has to be a whole number of megabytes, 100 or more"
 

@@ -3,8 +3,8 @@ import unicode { Align }
 import ./comparison { Comparison, Loss }
 import ./counts { KindId }
 import ./design { Design, last_tick }
-import ./layer { Tally }
 import ./referee { Entry, Lack, Stuck, Timeline }
+import ./tally { Tally }
 import ./trial { Limit }
 
 pub spec fn says_fastest(text: [u8]) -> Bool { "Fastest".bytes.is_prefix_of(text) }

@@ -4,12 +4,12 @@ import ./budget { Budget, unlimited }
 import ./counts { KindId }
 import ./design { Design, Plan, Tick, last_tick }
 import ./draft
-import ./layer { Tally }
 import ./obstacles
 import ./quotas
 import ./rulebook
 import ./rules { Rules }
 import ./sweep { Sweep, Width }
+import ./tally { Tally }
 import ./trial { Limit, Trial, Verdict, cover_every_plan }
 import ./village
 

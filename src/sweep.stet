@@ -6,9 +6,10 @@ import ./agenda { Agenda }
 import ./budget { Budget }
 import ./counts { KindId }
 import ./course { Course, Pinning }
-import ./layer { Layer, Link, Tally }
+import ./layer { Layer, Link }
 import ./rules { Rules }
 import ./stint { Stint }
+import ./tally { Tally }
 
 // How many states a sweep keeps in each layer. They're numbered by a u32.
 pub type Width = Int where 1 <= it < 1 << 32

@@ -3,12 +3,12 @@ import ./agenda { Agenda, Impossible, is_allowed }
 import ./budget { Budget, OutOfMemory, unlimited }
 import ./course { Pinning }
 import ./design { Design, Plan, Tick }
-import ./layer { Tally }
 import ./quotas
 import ./rulebook
 import ./rules { Rules }
 import ./stint { Stint }
 import ./sweep { Sweep, Width }
+import ./tally { Tally }
 import ./timetable
 import ./village
 
