@@ -111,6 +111,8 @@ fn workforce(design: Design, counts: [Count]) -> Int {
 }
 
 fn add_up(design: Design, counts: [Count], property: fn(Kind) -> Int) -> Int {
+  claim result == total(design, counts, property)
+
   var sum = 0
   for id, kind in design.kinds { sum += counts[id] * property(kind) }
   sum
