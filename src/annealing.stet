@@ -6,6 +6,7 @@ import random { Rng }
 import ./counts { KindId }
 import ./design { Plan, last_tick }
 import ./draft { Draft }
+import ./limits { Limits }
 import ./rules { Rules }
 import ./stint { Stint }
 import ./stocks { Stocks }
@@ -52,16 +53,11 @@ pub fn Annealing.new(rules: Rules) -> Annealing {
 pub fn Annealing.next_turn(self) -> Int { @last_turn + @gap }
 
 // Returns any plan that's faster than the best, and false if it was stopped.
-pub fn Annealing.take_turn(
-  edit self,
-  best: Plan?,
-  sweep_effort: Int,
-  should_stop: fn() -> Bool,
-) -> (Plan?, Bool) {
+pub fn Annealing.take_turn(edit self, best: Plan?, sweep_effort: Int) -> (Plan?, Bool) {
   due = (sweep_effort - replace(edit @last_turn, sweep_effort)) / @gap
   var faster: Plan? = none, fruitless = 0
   for _ in 0..due * max_bonus {
-    if should_stop() { return (faster, false) }
+    if Limits.is_time_up() { return (faster, false) }
     known = if faster is none { best } else { copy faster }
     if @improve(known, Stint.usual()) is some(plan) { faster = plan } else { fruitless += 1 }
     if fruitless == due { break }

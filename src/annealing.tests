@@ -1,6 +1,9 @@
+import ./limits { FakeLimits }
 import ./parse
 import ./referee
 import ./samples { mixed_opening, odd_design, overflowing, scarce_design, with_listed }
+
+with Limits = FakeLimits {}
 
 const next_age: [u8] = embed "../designs/next_age.txt"
 
@@ -25,11 +28,12 @@ test "one turn finds the fastest way around a long job, unless it's stopped" {
     )
   )
   var stopped = Annealing.new(rules), annealing = Annealing.new(rules)
-  expect stopped.take_turn(none, min_gap, () => true) == (none, false)
-  (plan, is_whole) = annealing.take_turn(none, min_gap, () => false)
+  Limits.is_time_up.answer_next(true)
+  expect stopped.take_turn(none, min_gap) == (none, false)
+  (plan, is_whole) = annealing.take_turn(none, min_gap)
   expect is_whole and plan?.finish == 1074 and annealing.next_turn() == 2 * min_gap
 
   // With nothing left to find, it has to wait longer.
-  expect annealing.take_turn(plan, 2 * min_gap, () => false) == (none, true)
+  expect annealing.take_turn(plan, 2 * min_gap) == (none, true)
   expect annealing.next_turn() > 3 * min_gap
 }

@@ -1,11 +1,14 @@
 import ./counts { KindId }
 import ./design { last_tick }
+import ./limits { FakeLimits, Limits }
 import ./parse
 import ./quotas
 import ./referee
 import ./samples { mixed_opening, odd_design, overflowing, played_at_random, shuffled, with_listed }
 import ./search
 import ./village
+
+with Limits = FakeLimits {}
 
 fn within_quotas(design: Design, order: [KindId]) -> List<KindId> {
   var room = quotas.most_useful(design).map(most => Int(most)), kept = List<KindId>()
@@ -37,12 +40,12 @@ test "no shortcut rules out a random plan in a large design" (seed: u64) {
 
 test "no shortcut rules out the fastest plan" (seed: u64) {
   design = shuffled(each(odd_design(seed, kinds: 6), mixed_opening(seed)), seed)
-  expect admits(design, search.search(design, () => false).plan else return)
+  expect admits(design, search.search(design).plan else return)
 }
 
 test "no shortcut rules out the fastest plan after listed steps" (seed: u64) {
   design = with_listed(each(odd_design(seed, kinds: 6), mixed_opening(seed)), seed)
-  expect admits(design, search.search(design, () => false).plan else return)
+  expect admits(design, search.search(design).plan else return)
 }
 
 const camp = """

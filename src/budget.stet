@@ -13,6 +13,3 @@ pub fn Budget.spend(edit self, bytes: Int) {
 }
 
 pub fn Budget.share(self, among: Size) -> Budget { Budget { bytes: @bytes / among } }
-
-// For work that has no limit.
-pub fn unlimited() -> Budget { Budget { bytes: Int.max_value() } }

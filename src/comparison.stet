@@ -3,13 +3,12 @@
 // Each listed step can only make the best time later. So where two parts of the order have the same
 // best time, no step between them loses any, and the rest can be found by bisection.
 import ./audit
-import ./budget { Budget, unlimited }
 import ./design { Design, Plan, Tick, last_tick }
+import ./limits { Limit, Limits }
 import ./referee
 import ./rulebook
 import ./search { Outcome }
 import ./tally { Tally }
-import ./trial { Limit }
 
 // The best times for the order without a step and with it. Steps are numbered from 1.
 pub data Loss { step: Size, before: Tick, after: Tick }
@@ -45,7 +44,7 @@ spec fn is_up_to(part: Design, design: Design, step: Int) -> Bool {
 // A search found a legal plan with this time for the order up to a step, and left no branch that
 // could beat it. With no time, it left no branch at all.
 spec fn is_best(design: Design, step: Int, time: Int?) -> Bool {
-  any checked_search(part, _, _, _, _) returned outcome {
+  any checked_search(part, _, _) returned outcome {
     is_up_to(part, design, step)
       and outcome.is_complete()
       and outcome.plan?.finish == time
@@ -55,7 +54,7 @@ spec fn is_best(design: Design, step: Int, time: Int?) -> Bool {
 }
 
 spec fn has_a_plan(design: Design, step: Int) -> Bool {
-  any checked_search(part, _, _, _, _) returned outcome {
+  any checked_search(part, _, _) returned outcome {
     is_up_to(part, design, step) and outcome.plan is some(plan) and rulebook.is_legal(part, plan)
   }
 }
@@ -70,12 +69,7 @@ spec fn fill_gap(losses: [Loss], low: Int, high: Int, gap: Int) -> Bool {
 }
 
 // The plans that it returns begin with all of the design's listed steps.
-pub fn compare(
-  design: Design,
-  edit tally: Tally,
-  should_stop: fn() -> Bool,
-  memory_left: fn() -> Budget = unlimited,
-) -> Comparison {
+pub fn compare(design: Design, edit tally: Tally) -> Comparison {
   claim if result is :settled(plan, _, _) | :uncompared(plan, _) {
     is_best(design, design.listed.size, plan.finish)
   }
@@ -92,21 +86,19 @@ pub fn compare(
     is_best(design, step, none) and (step == 0 or has_a_plan(design, step - 1))
   }
 
-  own = checked_search(design, none, edit tally, should_stop, memory_left)
+  own = checked_search(design, none, edit tally)
   if own.stopped_by is some(limit) { return :unsettled(own.plan, limit) }
   plan = own.plan else {
-    step = first_dead_end(design, edit tally, should_stop, memory_left) catch limit {
-      return :unsettled(none, limit)
-    }
+    step = first_dead_end(design, edit tally) catch limit { return :unsettled(none, limit) }
 
     return :dead_end(step)
   }
 
   if design.listed.is_empty() { return :settled(plan, plan.finish, []) }
   {
-    fastest = best_up_to(design, 0, edit tally, should_stop, memory_left)
+    fastest = best_up_to(design, 0, edit tally)
     whole = Best { step: design.listed.size, time: plan.finish }
-    losses = losses_between(design, fastest, whole, edit tally, should_stop, memory_left)
+    losses = losses_between(design, fastest, whole, edit tally)
     :settled(plan, fastest.time, losses)
   } catch limit {
     :uncompared(plan, limit)
@@ -114,14 +106,7 @@ pub fn compare(
 }
 
 // Fails with the limit that stops it.
-fn losses_between(
-  design: Design,
-  low: Best,
-  high: Best,
-  edit tally: Tally,
-  should_stop: fn() -> Bool,
-  memory_left: fn() -> Budget,
-) -> List<Loss> {
+fn losses_between(design: Design, low: Best, high: Best, edit tally: Tally) -> List<Loss> {
   claim if succeeds { fill_gap(result, low.step, high.step, high.time - low.time) }
   claim if succeeds {
     every loss in result {
@@ -138,39 +123,27 @@ fn losses_between(
     return [Loss { step: high.step, before: low.time, after: high.time }]
   }
 
-  middle = best_up_to(design, (low.step + high.step) / 2, edit tally, should_stop, memory_left)
-  losses_between(design, low, middle, edit tally, should_stop, memory_left)
-    + losses_between(design, middle, high, edit tally, should_stop, memory_left)
+  middle = best_up_to(design, (low.step + high.step) / 2, edit tally)
+  losses_between(design, low, middle, edit tally) + losses_between(design, middle, high, edit tally)
 }
 
 // The whole order has to have a plan.
-fn best_up_to(
-  design: Design,
-  step: Size,
-  edit tally: Tally,
-  should_stop: fn() -> Bool,
-  memory_left: fn() -> Budget,
-) -> Best {
+fn best_up_to(design: Design, step: Size, edit tally: Tally) -> Best {
   claim if succeeds { result.step == step and is_best(design, step, result.time) }
 
-  if should_stop() { fail Limit.time }
-  outcome = checked_search(design.up_to(step), none, edit tally, should_stop, memory_left)
+  if Limits.is_time_up() { fail Limit.time }
+  outcome = checked_search(design.up_to(step), none, edit tally)
   if outcome.stopped_by is some(limit) { fail limit }
   Best { step, time: outcome.plan?.finish else panic("the whole order's plan is one") }
 }
 
 // The whole order has to have no plan. Any plan clears the steps that it begins with, however slow.
-fn first_dead_end(
-  design: Design,
-  edit tally: Tally,
-  should_stop: fn() -> Bool,
-  memory_left: fn() -> Budget,
-) -> Size {
+fn first_dead_end(design: Design, edit tally: Tally) -> Size {
   var first_suspect: Size = 0, dead_end = design.listed.size
   while first_suspect < dead_end {
-    if should_stop() { fail Limit.time }
+    if Limits.is_time_up() { fail Limit.time }
     step = (first_suspect + dead_end) / 2
-    outcome = checked_search(design.up_to(step), last_tick, edit tally, should_stop, memory_left)
+    outcome = checked_search(design.up_to(step), last_tick, edit tally)
     if outcome.plan is not none {
       first_suspect = step + 1
     } else if outcome.stopped_by is some(limit) {
@@ -184,19 +157,13 @@ fn first_dead_end(
 }
 
 // An answer rests on these plans, so they get the checks that a printed one does.
-fn checked_search(
-  design: Design,
-  good_enough: Tick?,
-  edit tally: Tally,
-  should_stop: fn() -> Bool,
-  memory_left: fn() -> Budget,
-) -> Outcome {
+fn checked_search(design: Design, good_enough: Tick?, edit tally: Tally) -> Outcome {
   claim if result.plan is some(plan) { rulebook.is_legal(design, plan) }
   claim if result.is_complete() and (good_enough is none or result.plan is none) {
     search.leaves_no_branch(design, result)
   }
 
-  outcome = search.search(design, should_stop, memory_left, good_enough)
+  outcome = search.search(design, good_enough)
   tally.add(outcome.tally)
   if outcome.plan is some(plan) {
     _ = referee.replay(design, plan) catch _ { panic("the search's plan breaks a rule") }

@@ -1,3 +1,4 @@
+import ./limits { FakeLimits }
 import ./model
 import ./parse
 import ./plain
@@ -5,9 +6,11 @@ import ./samples {
   mixed_opening, odd_design, one_builder, scarce_design, small_design, small_opening, with_listed,
 }
 
+with Limits = FakeLimits {}
+
 fn unhurried(design: Design) -> Comparison {
   var tally = Tally {}
-  compare(design, edit tally, () => false)
+  compare(design, edit tally)
 }
 
 // `times` has the best time for the order up to each step, from 0.
@@ -64,17 +67,12 @@ fn expect_agrees(design: Design, cut: Comparison, limit: Limit) {
 test "wherever time runs out, it says no more than it has settled" (seed: u64, stop: u16) {
   set_time_limit(120s)
   design = with_listed(each(odd_design(seed), small_opening(seed)), seed)
-  var tally = Tally {}, questions = 0
-  _ = compare(design, edit tally, () => {
-    questions += 1
-    false
-  })
-
-  var left = Int(stop) % (questions + 1)
-  hurried = compare(design, edit tally, () => {
-    left -= 1
-    left < 0
-  })
+  var tally = Tally {}
+  _ = compare(design, edit tally)
+  questions = Limits.is_time_up.calls.size
+  hurried = with Limits = FakeLimits { time_checks: Int(stop) % (questions + 1) } {
+    compare(design, edit tally)
+  }
 
   expect_agrees(design, hurried, :time)
 }
@@ -83,7 +81,10 @@ test "with any memory, it says no more than it has settled" (seed: u64, scale: u
   set_time_limit(120s)
   design = with_listed(mixed_opening(seed), seed)
   var tally = Tally {}
-  tight = compare(design, edit tally, () => false, () => Budget { bytes: Int(scale) * Int(scale) })
+  tight = with Limits = FakeLimits { bytes: Int(scale) * Int(scale) } {
+    compare(design, edit tally)
+  }
+
   expect_agrees(design, tight, :memory)
 }
 
@@ -115,14 +116,8 @@ test "a dead end is soon put down to its step, however much else there is to do"
   step = parts_of(small).partition_point(part => plain.fastest_finish(part) is not none)
 
   large = Design { ..scarce_design(seed, side_work()), listed: small.listed }
-  var tally = Tally {}, questions = 0
-  expect compare(
-    large,
-    edit tally,
-    () => {
-      questions += 1
-      questions > 200
-    },
-    () => Budget { bytes: 5_000_000 },
-  ) == :dead_end(step)
+  var tally = Tally {}
+  with Limits = FakeLimits { time_checks: 200, bytes: 5_000_000 } {
+    expect compare(large, edit tally) == :dead_end(step)
+  }
 }

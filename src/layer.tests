@@ -1,16 +1,18 @@
 import bytes
 import ./agenda { Agenda }
-import ./budget { unlimited }
 import ./course { Pinning }
 import ./design { Design }
+import ./limits { FakeLimits, Limits, unlimited }
 import ./rules { Rules }
 import ./samples { mixed_opening, odd_design, overflowing, shuffled }
 import ./search
 import ./stocks { Stocks }
 
+with Limits = FakeLimits {}
+
 // Its deadline is a little after the fastest time. Returns none if the design has no plan.
 fn tight_course(design: Design, pinning: Pinning = :no_kinds, spare_ticks: Int = 2) -> Course? {
-  fastest = try search.search(design, () => false).plan
+  fastest = try search.search(design).plan
   Course.new(Rules.new(design), Agenda.new(design, fastest.finish + spare_ticks), pinning)
 }
 

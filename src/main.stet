@@ -10,6 +10,7 @@ import ./budget { Budget }
 import ./comparison
 import ./counts { KindId }
 import ./design { Design }
+import ./limits { Limits }
 import ./obstacles
 import ./parse
 import ./referee
@@ -42,10 +43,16 @@ fn read_order(design: Design, file: cli.File) -> List<KindId> {
     else fail parse.BadInput { line: none, message: "the text isn't UTF-8" })
 }
 
-// A limit that's too large to count in bytes is as good as none. If the system doesn't say what's
-// in use, as in a test, each round of the search has the whole limit.
-fn memory_left(limit: Megabytes) -> Budget {
-  Budget { bytes: limit.saturating_mul(1_000_000) - (runtime.read(:resident) else 0) }
+type RunLimits { start: MonotonicTime, time_limit: Duration, memory_limit: Megabytes }
+
+RunLimits is Limits {
+  fn is_time_up(self) -> Bool { Clock.monotonic() - @start >= @time_limit }
+
+  // A limit that's too large to count in bytes is as good as none. If the system doesn't say what's
+  // in use, as in a test, each round of the search has the whole limit.
+  fn memory_left(self) -> Budget {
+    Budget { bytes: @memory_limit.saturating_mul(1_000_000) - (runtime.read(:resident) else 0) }
+  }
 }
 
 // Returns what to print, the exit code, and how much work the search did, if there was one.
@@ -90,11 +97,7 @@ fn answer(design: Design, time_limit: Duration, memory_limit: Megabytes) -> (Tex
   if not reasons.is_empty() { return (report.out_of_reach(reasons), 1, none) }
 
   start = Clock.monotonic()
-  outcome = search.search(
-    design,
-    () => Clock.monotonic() - start >= time_limit,
-    () => memory_left(memory_limit),
-  )
+  outcome = with Limits = RunLimits { start, time_limit, memory_limit } { search.search(design) }
   var text = report.headline(outcome.plan?.finish, outcome.stopped_by)
   if outcome.plan is some(plan) {
     played = referee.replay(design, plan) catch _ { panic("the search's plan breaks a rule") }
@@ -117,11 +120,11 @@ fn answer_order(
   memory_limit: Megabytes,
 ) -> (Text, u8, Tally?) {
   // What's compared is the order as it plays, and the headline and the exit code are for that.
-  claim before comparison.compare(asked, _, _, _) {
+  claim before comparison.compare(asked, _) {
     referee.is_play_of(design, asked.listed, order) and comparison.is_same_game(asked, design)
   }
 
-  claim every comparison.compare(asked, _, _, _) returned compared {
+  claim every comparison.compare(asked, _) returned compared {
     report.order_headline(asked, compared).bytes.is_prefix_of(result.0.bytes)
       and result.1 == match compared {
         :settled(_, _, _) => 0
@@ -136,7 +139,7 @@ fn answer_order(
   // A timeline is only printed for the plan that was found, and only if that's legal. So it begins
   // with the listed steps.
   claim before report.timeline(_, shown, _) {
-    any comparison.compare(asked, _, _, _) returned compared {
+    any comparison.compare(asked, _) returned compared {
       compared.plan() is some(plan) and referee.replay(asked, plan) == shown
     }
   }
@@ -155,12 +158,10 @@ fn answer_order(
 
   ordered = Design { ..design, listed }
   var tally = Tally {}
-  compared = comparison.compare(
-    ordered,
-    edit tally,
-    () => Clock.monotonic() - start >= time_limit,
-    () => memory_left(memory_limit),
-  )
+  compared = with Limits = RunLimits { start, time_limit, memory_limit } {
+    comparison.compare(ordered, edit tally)
+  }
+
   var text = report.order_headline(ordered, compared)
   if compared.plan() is some(plan) {
     played = referee.replay(ordered, plan) catch _ { panic("the search's plan breaks a rule") }

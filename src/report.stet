@@ -3,9 +3,9 @@ import unicode { Align }
 import ./comparison { Comparison, Loss }
 import ./counts { KindId }
 import ./design { Design, last_tick }
+import ./limits { Limit }
 import ./referee { Entry, Lack, Stuck, Timeline }
 import ./tally { Tally }
-import ./trial { Limit }
 
 pub spec fn says_fastest(text: [u8]) -> Bool { "Fastest".bytes.is_prefix_of(text) }
 pub spec fn says_out_of_reach(text: [u8]) -> Bool { "No plan meets".bytes.is_prefix_of(text) }

@@ -1,16 +1,16 @@
 // Finds the fastest plan, by asking again and again whether one meets a deadline.
 import ./annealing { Annealing }
-import ./budget { Budget, unlimited }
 import ./counts { KindId }
 import ./design { Design, Plan, Tick, last_tick }
 import ./draft
+import ./limits { Limit, Limits }
 import ./obstacles
 import ./quotas
 import ./rulebook
 import ./rules { Rules }
 import ./sweep { Sweep, Width }
 import ./tally { Tally }
-import ./trial { Limit, Trial, Verdict, cover_every_plan }
+import ./trial { Trial, Verdict, cover_every_plan }
 import ./village
 
 const first_width = 4
@@ -55,12 +55,7 @@ type Search {
 // Tries to beat the best plan with ever wider sweeps, until they have room for every state. The
 // narrow ones aren't wasted, since the faster the plan that they find, the more the next can rule
 // out. A plan that finishes by `good_enough` ends the search.
-pub fn search(
-  design: Design,
-  should_stop: fn() -> Bool,
-  memory_left: fn() -> Budget = unlimited,
-  good_enough: Tick? = none,
-) -> Outcome {
+pub fn search(design: Design, good_enough: Tick? = none) -> Outcome {
   claim result.is_complete() == (last Trial.run returned :ruled_out)
   claim if result.is_complete() and (good_enough is none or result.plan is none) {
     leaves_no_branch(design, result)
@@ -80,9 +75,9 @@ pub fn search(
 
   // Where any plan will do, a draft is far quicker than a sweep.
   if good_enough == last_tick and progress.deadline() >= 0 and draft.any_plan(rules) is some(plan) {
-    progress.adopt(plan, should_stop)
+    progress.adopt(plan)
   } else {
-    _ = progress.scout(first_width, should_stop, memory_left)
+    _ = progress.scout(first_width)
   }
 
   var width: Width = first_width
@@ -94,16 +89,16 @@ pub fn search(
     invariant (progress.stopped_by == :memory) == (Trial.run returned :stopped(:memory, _))
     invariant progress.stopped_by is none or not (last Trial.run returned :ruled_out)
 
-    verdict = progress.run(edit trial, width, should_stop, memory_left)
+    verdict = progress.run(edit trial, width)
     var has_improved = true
     if verdict is :found(plan) {
-      progress.adopt(plan, should_stop)
+      progress.adopt(plan)
       width = max(first_width, width / widening)
     } else if verdict is :trimmed and Width.of(widening * width) is some(wider) {
       width = wider
-      has_improved = width <= max_scouting_width and progress.scout(width, should_stop, memory_left)
+      has_improved = width <= max_scouting_width and progress.scout(width)
     } else if verdict is :stopped(limit, plan) {
-      progress.stop(limit, plan, should_stop)
+      progress.stop(limit, plan)
       break
     } else {
       if verdict is not :ruled_out { progress.stopped_by = :time }
@@ -133,31 +128,26 @@ fn Search.deadline(self) -> Int {
 // A sweep finds a plan that meets its deadline, and seldom a much faster one. So this guesses at
 // tighter deadlines: upward until there's a plan, and then by bisection. Returns whether it found a
 // faster plan.
-fn Search.scout(
-  edit self,
-  width: Width,
-  should_stop: fn() -> Bool,
-  memory_left: fn() -> Budget,
-) -> Bool {
+fn Search.scout(edit self, width: Width) -> Bool {
   proved require @stopped_by is none
   claim result or @best == old @best
   claim (@stopped_by == :memory) == (Trial.run returned :stopped(:memory, _))
   claim @stopped_by is none or not (last Trial.run returned :ruled_out)
 
   var low = @floor, has_improved = false
-  while @stopped_by is none and low < @deadline() and not should_stop() {
+  while @stopped_by is none and low < @deadline() and not Limits.is_time_up() {
     guess = min(low + low / 4, (low + @deadline()) / 2)
     var trial = Trial.new(@design, @rules, guess, :glance)
-    match @run(edit trial, width, should_stop, memory_left) {
+    match @run(edit trial, width) {
       :found(plan) => {
-        @adopt(plan, should_stop)
+        @adopt(plan)
         has_improved = true
       }
       :ruled_out | :missed => (@floor, low) = (guess + 1, guess + 1)
       :trimmed => low = guess + 1
       :paused => panic("it goes on after each pause")
       :stopped(limit, plan) => {
-        @stop(limit, plan, should_stop)
+        @stop(limit, plan)
         has_improved |= plan is not none
       }
     }
@@ -167,51 +157,45 @@ fn Search.scout(
 }
 
 // Runs a trial by turns with annealing. Any plan from that counts as found if it beats the best.
-fn Search.run(
-  edit self,
-  edit trial: Trial,
-  width: Width,
-  should_stop: fn() -> Bool,
-  memory_left: fn() -> Budget,
-) -> Verdict {
+fn Search.run(edit self, edit trial: Trial, width: Width) -> Verdict {
   claim @best == old @best and @stopped_by == old @stopped_by
   claim (result is :ruled_out) == (last Trial.run returned :ruled_out)
   claim (result is :stopped(:memory, _)) == (Trial.run returned :stopped(:memory, _))
 
   loop {
-    verdict = trial.run(width, edit @tally, should_stop, memory_left, @annealing.next_turn())
+    verdict = trial.run(width, edit @tally, @annealing.next_turn())
     if verdict is not :paused { return verdict }
 
-    (faster, is_whole) = @annealing.take_turn(@best, @tally.effort, should_stop)
+    (faster, is_whole) = @annealing.take_turn(@best, @tally.effort)
     if not is_whole { return :stopped(:time, faster) }
     if faster is some(plan) { return :found(plan) }
   }
 }
 
-fn Search.adopt(edit self, plan: Plan, should_stop: fn() -> Bool) {
+fn Search.adopt(edit self, plan: Plan) {
   claim @best is some(kept) and kept.finish <= plan.finish
   claim @stopped_by == old @stopped_by or @stopped_by == :time
 
-  (tidied, is_tidy) = tidy(@rules, plan, should_stop)
+  (tidied, is_tidy) = tidy(@rules, plan)
   @best = tidied
   if not is_tidy { @stopped_by = :time }
 }
 
 // Tidying takes next to no memory and heeds the clock, so a plan from the last round can still be
 // kept.
-fn Search.stop(edit self, limit: Limit, found: Plan?, should_stop: fn() -> Bool) {
+fn Search.stop(edit self, limit: Limit, found: Plan?) {
   claim if found is some(plan) { @best is some(kept) and kept.finish <= plan.finish }
   claim @stopped_by == limit
   claim if found is none { @best == old @best }
 
-  if found is some(plan) { @adopt(plan, should_stop) }
+  if found is some(plan) { @adopt(plan) }
   @stopped_by = limit
 }
 
 // A sweep's plan may buy things that make no difference, which would mislead the designer. Each is
 // tried by replaying the rest, which is slow for a long plan. The listed steps stay as they are.
 // Also returns false if it was stopped.
-fn tidy(rules: Rules, plan: Plan, should_stop: fn() -> Bool) -> (Plan, Bool) {
+fn tidy(rules: Rules, plan: Plan) -> (Plan, Bool) {
   claim result.0.finish <= plan.finish
 
   first = rules.listed.size
@@ -223,7 +207,7 @@ fn tidy(rules: Rules, plan: Plan, should_stop: fn() -> Bool) -> (Plan, Bool) {
     if has_changed {
       best = village.schedule(rules, in_order.map(step => step.kind), best.finish)
         else panic("the order within a tick makes no difference")
-      if should_stop() { return (best, false) }
+      if Limits.is_time_up() { return (best, false) }
     }
 
     // Whichever of a run of one kind is left out, the order is the same. So one failure settles it.
@@ -233,7 +217,7 @@ fn tidy(rules: Rules, plan: Plan, should_stop: fn() -> Bool) -> (Plan, Bool) {
       if replace(edit needed, kind) == kind { continue }
       least = rules.required.get(kind) - rules.start_counts.get(kind)
       if best.steps.count(step => step.kind == kind) == least { continue }
-      if should_stop() { return (best, false) }
+      if Limits.is_time_up() { return (best, false) }
 
       var order = best.steps[first..].map(step => step.kind)
       order.remove(i - first)

@@ -1,6 +1,7 @@
 import random
 import ./audit
 import ./draft { Draft }
+import ./limits { FakeLimits }
 import ./model
 import ./parse
 import ./plain
@@ -11,10 +12,12 @@ import ./samples {
 }
 import ./stint { Stint }
 
-fn plan_for(text: Str) -> Plan? { search(parse.design(text), () => false).plan }
+with Limits = FakeLimits {}
+
+fn plan_for(text: Str) -> Plan? { search(parse.design(text)).plan }
 
 fn expect_finish(design: Design, fastest: Int?) {
-  Outcome { plan, stopped_by, .. } = search(design, () => false)
+  Outcome { plan, stopped_by, .. } = search(design)
   expect stopped_by is none
   expect plan?.finish == fastest
   if plan is some(found) { _ = referee.replay(design, found) }
@@ -74,7 +77,7 @@ test "with stocks that outgrow their lanes, it's as fast as the plain search" (s
 test "leaving out a cap that's never reached doesn't change the fastest time" (seed: u64) {
   var roomy = each(small_opening(seed), mixed_opening(seed))
   for edit resource in roomy.resources { resource.cap = 30_000 }
-  plan = search(roomy, () => false).plan else return
+  plan = search(roomy).plan else return
   expect referee.replay(roomy, plan).overflow.all(lost => lost == 0)
   expect_finish(shuffled(uncapped(roomy, seed), seed), plan.finish)
 }
@@ -107,7 +110,7 @@ test "a listed step needn't be finished by the goal, or even by the last tick" {
 
 test "added steps have none to spare, and each tick's are in order" (seed: u64) {
   design = with_listed(each(odd_design(seed), mixed_opening(seed)), seed)
-  plan = search(design, () => false).plan else return
+  plan = search(design).plan else return
   added = plan.steps[design.listed.size..]
   expect added.map(step => (step.at, step.kind)).is_sorted()
   for i in 0..added.size {
@@ -119,13 +122,8 @@ test "added steps have none to spare, and each tick's are in order" (seed: u64) 
 
 test "a search that's cut short only says it's complete if it's right" (seed: u64, layers: u8) {
   design = small_design(seed, kinds: 5, most: 3)
-  fastest = search(design, () => false).plan?.finish
-  var left = Int(layers)
-  hurried = search(design, () => {
-    left -= 1
-    left < 0
-  })
-
+  fastest = search(design).plan?.finish
+  hurried = with Limits = FakeLimits { time_checks: Int(layers) } { search(design) }
   if hurried.is_complete() { expect hurried.plan?.finish == fastest }
   if hurried.plan is some(found) {
     _ = referee.replay(design, found)
@@ -135,21 +133,11 @@ test "a search that's cut short only says it's complete if it's right" (seed: u6
 
 // Each stop takes a search of its own, so it tries at most `most_stops` of them.
 fn expect_stops_safely(design: Design, most_stops: Size, seed: u64) {
-  var questions = 0
-  unhurried = search(design, () => {
-    questions += 1
-    false
-  })
-
-  var stops = List.filled_by(questions, i => i), rng = random.new(seed)
+  unhurried = search(design)
+  var stops = List.filled_by(Limits.is_time_up.calls.size, i => i), rng = random.new(seed)
   rng.shuffle(edit stops)
   for allowed in stops.first_items(most_stops) {
-    var left = allowed
-    hurried = search(design, () => {
-      left -= 1
-      left < 0
-    })
-
+    hurried = with Limits = FakeLimits { time_checks: allowed } { search(design) }
     if hurried.is_complete() { expect hurried.plan == unhurried.plan }
     if hurried.plan is some(found) { _ = referee.replay(design, found) }
   }
@@ -171,8 +159,8 @@ test "with any memory, a search is the same as usual or says that it ran out" (
 ) {
   set_time_limit(120s)
   design = each(small_opening(seed), mixed_opening(seed))
-  usual = search(design, () => false)
-  tight = search(design, () => false, () => Budget { bytes: 4 * Int(scale) * Int(scale) })
+  usual = search(design)
+  tight = with Limits = FakeLimits { bytes: 4 * Int(scale) * Int(scale) } { search(design) }
   if tight.is_complete() {
     expect tight.plan == usual.plan and tight.tally == usual.tally
   } else {
@@ -189,28 +177,11 @@ test "wherever memory runs out, the search stops there and keeps its best plan" 
     building gate limit 1 time 7 uses builder
     goal 2 hut, 2 wall, 1 gate
     """)
-  var questions = 0
-  usual = search(
-    design,
-    () => false,
-    () => {
-      questions += 1
-      unlimited()
-    },
-  )
-
+  usual = search(design)
+  questions = Limits.memory_left.calls.size
   var best = Int.max_value()
   for allowed in 0..questions {
-    var left = allowed
-    cut = search(
-      design,
-      () => false,
-      () => {
-        left -= 1
-        if left < 0 { Budget { bytes: 0 } } else { unlimited() }
-      },
-    )
-
+    cut = with Limits = FakeLimits { memory_checks: allowed } { search(design) }
     expect cut.stopped_by == :memory
     finish = cut.plan?.finish else Int.max_value()
     expect finish <= best
@@ -222,11 +193,9 @@ test "wherever memory runs out, the search stops there and keeps its best plan" 
 
 // The first few dozen guesses are too early to leave anything to sweep.
 test "a search can be stopped between guesses" {
-  var left = 9
-  hurried = search(parse.design("building hut limit 1 time 20000 goal 1 hut"), () => {
-    left -= 1
-    left < 0
-  })
+  hurried = with Limits = FakeLimits { time_checks: 9 } {
+    search(parse.design("building hut limit 1 time 20000 goal 1 hut"))
+  }
 
   expect not hurried.is_complete() and hurried.tally.examined == 0
 }
@@ -239,16 +208,18 @@ test "steps that make no difference are left out" {
     goal 1 wall
     """))
   wasteful = village.schedule(rules, [2, 0, 1], 9) else panic("it's legal")
-  (plan, is_tidy) = tidy(rules, wasteful, () => false)
+  (plan, is_tidy) = tidy(rules, wasteful)
   expect is_tidy and plan.steps.map(step => step.kind) == [2]
-  expect tidy(rules, wasteful, () => true).0.steps.size == 3
+  Limits.time_checks = 0
+  expect tidy(rules, wasteful).0.steps.size == 3
 }
 
 test "tidying can be stopped even if every step is needed" {
   rules =
     Rules.new(parse.design("building a limit 1 time 1 building b limit 1 time 1 goal 1 a 1 b"))
   unsorted = village.schedule(rules, [1, 0], 1) else panic("it's legal")
-  expect not tidy(rules, unsorted, () => true).1
+  Limits.time_checks = 0
+  expect not tidy(rules, unsorted).1
 }
 
 test "a run of steps that are all needed takes one replay" {
@@ -259,14 +230,10 @@ test "a run of steps that are all needed takes one replay" {
     goal 100 wood
     """))
   wasteful = village.schedule(rules, List.filled(103, 1), 6) else panic("it's legal")
-  var replays = 0
-  (plan, _) = tidy(rules, wasteful, () => {
-    replays += 1
-    false
-  })
+  (plan, _) = tidy(rules, wasteful)
 
   // Three sheds go, the next is needed, and a last pass finds that it still is.
-  expect plan.steps.size == 100 and replays == 5
+  expect plan.steps.size == 100 and Limits.is_time_up.calls.size == 5
 }
 
 test "a tidied plan has no step to spare, and each tick's steps are in order" (seed: u64) {
@@ -274,7 +241,7 @@ test "a tidied plan has no step to spare, and each tick's steps are in order" (s
   (design, order, deadline) = played_at_random(sample, seed)
   rules = Rules.new(design)
   played = village.schedule(rules, order, deadline) else panic("it was played")
-  (plan, _) = tidy(rules, played, () => false)
+  (plan, _) = tidy(rules, played)
   _ = referee.replay(design, plan)
   expect plan.steps.map(step => (step.at, step.kind)).is_sorted()
   for i in 0..plan.steps.size {
@@ -292,7 +259,7 @@ test "once it's tidied, a drafted plan passes the audit like a sweep's" (seed: u
   var rng = random.new(seed), stint = Stint.endless()
   wishes = random_order(design, ~seed)
   plan = Draft.new(rules).complete(wishes, last_tick, edit rng, edit stint) else return
-  expect audit.admits(design, tidy(rules, plan, () => false).0)
+  expect audit.admits(design, tidy(rules, plan).0)
 }
 
 test "a worker is bought only when it pays for itself" {

@@ -1,8 +1,9 @@
 // Settles whether any plan meets a deadline.
 import ./agenda { Agenda, Impossible, is_allowed }
-import ./budget { Budget, OutOfMemory, unlimited }
+import ./budget { Budget, OutOfMemory }
 import ./course { Pinning }
 import ./design { Design, Plan, Tick }
+import ./limits { Limit, Limits }
 import ./quotas
 import ./rulebook
 import ./rules { Rules }
@@ -30,8 +31,6 @@ const glance_size = 4
 // A split takes time for each window, and the clock isn't read meanwhile. So a design with
 // thousands of purchases only gets a few.
 const windows_to_split = 32_768
-
-pub type Limit = time | memory
 
 pub type Verdict =
   | found(Plan)
@@ -178,8 +177,6 @@ pub fn Trial.run(
   edit self,
   width: Width,
   edit tally: Tally,
-  should_stop: fn() -> Bool,
-  memory_left: fn() -> Budget = unlimited,
   pause_at: Int = Int.max_value(),
 ) -> Verdict {
   claim (result is :stopped(:memory, _)) == (play_round returned some(:memory))
@@ -195,10 +192,10 @@ pub fn Trial.run(
 
   if replace(edit @last_width, width) != width { @leads.append(replace(edit @trimmed_leads, [])) }
   while not @leads.is_empty() {
-    if should_stop() { return :stopped(:time, none) }
+    if Limits.is_time_up() { return :stopped(:time, none) }
     if tally.effort >= pause_at { return :paused }
     size = min(@leads.size, (batch_width / width).clamp(1, batch_size))
-    stopped_by = play_round(edit @leads[..size], @rules, width, should_stop, memory_left)
+    stopped_by = play_round(edit @leads[..size], @rules, width)
 
     var fastest: Plan? = none
     for i in reverse 0..size {
@@ -230,26 +227,18 @@ pub fn Trial.run(
 
 // Returns the limit that stops it, if any. Otherwise each lead gets just as far as it would with
 // none.
-fn play_round(
-  edit leads: [Lead],
-  rules: Rules,
-  width: Width,
-  should_stop: fn() -> Bool,
-  memory_left: fn() -> Budget,
-) -> Limit? {
+fn play_round(edit leads: [Lead], rules: Rules, width: Width) -> Limit? {
   claim have_same_agendas(leads, old leads)
 
   if leads.size > 1 {
-    share = memory_left().share(leads.size)
-    if not follow_all(edit leads, rules, width, share, should_stop) { return :time }
+    share = Limits.memory_left().share(leads.size)
+    if not follow_all(edit leads, rules, width, share) { return :time }
   }
 
   // Any lead that needed more than its share goes on alone, with all that's left.
   for i in 0..leads.size {
     while not leads[i].is_round_over() {
-      if not follow_all(edit leads[i..i + 1], rules, width, memory_left(), should_stop) {
-        return :time
-      }
+      if not follow_all(edit leads[i..i + 1], rules, width, Limits.memory_left()) { return :time }
 
       if not leads[i].has_stepped { return :memory }
     }
@@ -264,13 +253,7 @@ spec fn have_same_agendas(a: [Lead], b: [Lead]) -> Bool {
 
 // Each lead sweeps until its round is over or its allowance is spent. Returns false if time runs
 // out first.
-fn follow_all(
-  edit leads: [Lead],
-  rules: Rules,
-  width: Width,
-  allowance: Budget,
-  should_stop: fn() -> Bool,
-) -> Bool {
+fn follow_all(edit leads: [Lead], rules: Rules, width: Width, allowance: Budget) -> Bool {
   claim have_same_agendas(leads, old leads)
 
   for edit lead in leads { (lead.budget, lead.has_stepped) = (allowance, false) }
@@ -278,7 +261,7 @@ fn follow_all(
   loop {
     leads.parallel_each((_, edit lead) => lead.follow(rules, width, stint))
     if leads.all(lead => lead.budget is none) { return true }
-    if should_stop() { return false }
+    if Limits.is_time_up() { return false }
   }
 }
 

@@ -1,4 +1,5 @@
 import ./design { last_tick }
+import ./limits { FakeLimits }
 import ./model
 import ./parse
 import ./plain
@@ -8,10 +9,12 @@ import ./samples {
   small_opening, with_listed,
 }
 
+with Limits = FakeLimits {}
+
 fn verdict(design: Design, deadline: Int, width: Width) -> Verdict {
   rules = Rules.new(design)
   var trial = Trial.new(design, rules, deadline, :everything), tally = Tally {}
-  trial.run(width, edit tally, () => false)
+  trial.run(width, edit tally)
 }
 
 // The bounds are at their tightest when the deadline is the fastest time itself.
@@ -125,7 +128,7 @@ test "a glance rules nothing out" {
   design = parse.design("building hut limit 1 time 5 goal 1 hut")
   rules = Rules.new(design)
   var trial = Trial.new(design, rules, 4, :glance), tally = Tally {}
-  expect trial.run(1000, edit tally, () => false) == :missed
+  expect trial.run(1000, edit tally) == :missed
 }
 
 test "a plan isn't lost if another sweep runs out of memory in the same round" {
@@ -134,9 +137,11 @@ test "a plan isn't lost if another sweep runs out of memory in the same round" {
     design = mixed_opening(u64(seed))
     rules = Rules.new(design)
     for share in 1..40 {
-      var trial = Trial.new(design, rules, 200, :everything), tally = Tally {}, bytes = 4000 * share
-      outcome =
-        trial.run(4, edit tally, () => false, () => Budget { bytes: replace(edit bytes, 0) })
+      var trial = Trial.new(design, rules, 200, :everything), tally = Tally {}
+      outcome = with Limits = FakeLimits { memory_checks: 1, bytes: 4000 * share } {
+        trial.run(4, edit tally)
+      }
+
       if outcome is :stopped(:memory, some(plan)) {
         _ = referee.replay(design, plan)
         kept += 1
@@ -153,13 +158,8 @@ test "a trial that's stopped or trimmed loses nothing when it's run again" (seed
   fastest = plain.fastest_finish(design) else return
   var trial = Trial.new(design, rules, fastest, :everything)
   var tally = Tally {}
-  var left = Int(rounds) % 3
-  first = trial.run(1, edit tally, () => {
-    left -= 1
-    left < 0
-  })
-
-  expect first is :found(_) or trial.run(1_000_000, edit tally, () => false) is :found(_)
+  first = with Limits = FakeLimits { time_checks: Int(rounds) % 3 } { trial.run(1, edit tally) }
+  expect first is :found(_) or trial.run(1_000_000, edit tally) is :found(_)
 }
 
 // The middle layers take more than a stint each.
@@ -168,12 +168,12 @@ test "a trial can be stopped within a layer, and doesn't take that layer for a w
   design = one_builder(List.filled(17, 10))
   rules = Rules.new(design)
   var usual = Trial.new(design, rules, 169, :everything), usual_tally = Tally {}
-  expect usual.run(1_000_000, edit usual_tally, () => false) == :ruled_out
+  expect usual.run(1_000_000, edit usual_tally) == :ruled_out
 
   var hurried = Trial.new(design, rules, 169, :everything), tally = Tally {}, has_paused = false
   loop {
-    var has_asked = false
-    outcome = hurried.run(1_000_000, edit tally, () => replace(edit has_asked, true))
+    Limits.time_checks = 1
+    outcome = hurried.run(1_000_000, edit tally)
     if outcome == :ruled_out { break }
     expect outcome == :stopped(:time, none)
     has_paused |= hurried.leads.any(lead => lead.sweep?.is_paused() else false)
@@ -187,12 +187,12 @@ test "a trial that pauses after every round does just the same work" (seed: u64,
   rules = Rules.new(design)
   (deadline, narrow) = (each(30, 60), 1 + Int(width) % 8)
   var usual = Trial.new(design, rules, deadline, :everything), usual_tally = Tally {}
-  expected = usual.run(narrow, edit usual_tally, () => false)
+  expected = usual.run(narrow, edit usual_tally)
 
   var paused = Trial.new(design, rules, deadline, :everything), tally = Tally {}
   var outcome: Verdict = :paused
   while outcome == :paused and tally.effort <= usual_tally.effort {
-    outcome = paused.run(narrow, edit tally, () => false, pause_at: tally.effort + 1)
+    outcome = paused.run(narrow, edit tally, pause_at: tally.effort + 1)
   }
 
   expect outcome == expected and tally == usual_tally
