@@ -6,7 +6,7 @@ import random { Rng }
 import ./counts { KindId }
 import ./design { Plan, last_tick }
 import ./draft { Draft }
-import ./limits { Limits }
+import ./limits { Limits, Stopped }
 import ./rules { Rules }
 import ./stint { Stint }
 import ./stocks { Stocks }
@@ -52,19 +52,19 @@ pub fn Annealing.new(rules: Rules) -> Annealing {
 // The sweeps' effort at which it's next due.
 pub fn Annealing.next_turn(self) -> Int { @last_turn + @gap }
 
-// Returns any plan that's faster than the best, and false if it was stopped.
-pub fn Annealing.take_turn(edit self, best: Plan?, sweep_effort: Int) -> (Plan?, Bool) {
+// Returns any plan that's faster than the best.
+pub fn Annealing.take_turn(edit self, best: Plan?, sweep_effort: Int) -> Plan? {
   due = (sweep_effort - replace(edit @last_turn, sweep_effort)) / @gap
   var faster: Plan? = none, fruitless = 0
   for _ in 0..due * max_bonus {
-    if Limits.is_time_up() { return (faster, false) }
+    if Limits.is_time_up() { fail Stopped { limit: :time, found: faster } }
     known = if faster is none { best } else { copy faster }
     if @improve(known, Stint.usual()) is some(plan) { faster = plan } else { fruitless += 1 }
     if fruitless == due { break }
   }
 
   @gap = if faster is none { min(@gap + @gap / 2, max_gap) } else { min_gap }
-  (faster, true)
+  faster
 }
 
 // Goes on for a stint, and returns its fastest plan if that beats the one that's known.

@@ -29,11 +29,11 @@ test "one turn finds the fastest way around a long job, unless it's stopped" {
   )
   var stopped = Annealing.new(rules), annealing = Annealing.new(rules)
   Limits.is_time_up.answer_next(true)
-  expect stopped.take_turn(none, min_gap) == (none, false)
-  (plan, is_whole) = annealing.take_turn(none, min_gap)
-  expect is_whole and plan?.finish == 1074 and annealing.next_turn() == 2 * min_gap
+  expect stopped.take_turn(none, min_gap) fails Stopped { limit: :time, found: none }
+  plan = annealing.take_turn(none, min_gap)
+  expect plan?.finish == 1074 and annealing.next_turn() == 2 * min_gap
 
   // With nothing left to find, it has to wait longer.
-  expect annealing.take_turn(plan, 2 * min_gap) == (none, true)
+  expect annealing.take_turn(plan, 2 * min_gap) is none
   expect annealing.next_turn() > 3 * min_gap
 }

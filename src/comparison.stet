@@ -4,7 +4,7 @@
 // best time, no step between them loses any, and the rest can be found by bisection.
 import ./audit
 import ./design { Design, Plan, Tick, last_tick }
-import ./limits { Limit, Limits }
+import ./limits { Limit, Stopped }
 import ./referee
 import ./rulebook
 import ./search { Outcome }
@@ -89,7 +89,7 @@ pub fn compare(design: Design, edit tally: Tally) -> Comparison {
   own = checked_search(design, none, edit tally)
   if own.stopped_by is some(limit) { return :unsettled(own.plan, limit) }
   plan = own.plan else {
-    step = first_dead_end(design, edit tally) catch limit { return :unsettled(none, limit) }
+    step = first_dead_end(design, edit tally) catch stop { return :unsettled(none, stop.limit) }
 
     return :dead_end(step)
   }
@@ -100,12 +100,11 @@ pub fn compare(design: Design, edit tally: Tally) -> Comparison {
     whole = Best { step: design.listed.size, time: plan.finish }
     losses = losses_between(design, fastest, whole, edit tally)
     :settled(plan, fastest.time, losses)
-  } catch limit {
-    :uncompared(plan, limit)
+  } catch stop {
+    :uncompared(plan, stop.limit)
   }
 }
 
-// Fails with the limit that stops it.
 fn losses_between(design: Design, low: Best, high: Best, edit tally: Tally) -> List<Loss> {
   claim if succeeds { fill_gap(result, low.step, high.step, high.time - low.time) }
   claim if succeeds {
@@ -131,9 +130,9 @@ fn losses_between(design: Design, low: Best, high: Best, edit tally: Tally) -> L
 fn best_up_to(design: Design, step: Size, edit tally: Tally) -> Best {
   claim if succeeds { result.step == step and is_best(design, step, result.time) }
 
-  if Limits.is_time_up() { fail Limit.time }
+  limits.check_time()
   outcome = checked_search(design.up_to(step), none, edit tally)
-  if outcome.stopped_by is some(limit) { fail limit }
+  if outcome.stopped_by is some(limit) { fail Stopped { limit } }
   Best { step, time: outcome.plan?.finish else panic("the whole order's plan is one") }
 }
 
@@ -141,13 +140,13 @@ fn best_up_to(design: Design, step: Size, edit tally: Tally) -> Best {
 fn first_dead_end(design: Design, edit tally: Tally) -> Size {
   var first_suspect: Size = 0, dead_end = design.listed.size
   while first_suspect < dead_end {
-    if Limits.is_time_up() { fail Limit.time }
+    limits.check_time()
     step = (first_suspect + dead_end) / 2
     outcome = checked_search(design.up_to(step), last_tick, edit tally)
     if outcome.plan is not none {
       first_suspect = step + 1
     } else if outcome.stopped_by is some(limit) {
-      fail limit
+      fail Stopped { limit }
     } else {
       dead_end = step
     }

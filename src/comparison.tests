@@ -1,4 +1,4 @@
-import ./limits { FakeLimits }
+import ./limits { FakeLimits, Limits }
 import ./model
 import ./parse
 import ./plain

@@ -1,5 +1,6 @@
 // The time and the memory that a run may take.
 import ./budget { Budget }
+import ./design { Plan }
 
 pub type Limit = time | memory
 
@@ -7,4 +8,11 @@ pub type Limit = time | memory
 pub port Limits {
   is_time_up() -> Bool
   memory_left() -> Budget
+}
+
+// Whatever reaches a limit fails with this, and hands over any plan that it had just found.
+pub data Stopped { limit: Limit, found: Plan? = none }
+
+pub fn check_time() {
+  if Limits.is_time_up() { fail Stopped { limit: :time } }
 }

@@ -3,7 +3,7 @@ import ./annealing { Annealing }
 import ./counts { KindId }
 import ./design { Design, Plan, Tick, last_tick }
 import ./draft
-import ./limits { Limit, Limits }
+import ./limits { Limit, Limits, Stopped }
 import ./obstacles
 import ./quotas
 import ./rulebook
@@ -46,8 +46,8 @@ type Search {
   best: Plan?,
   good_enough: Tick?,
   is_dead_end: Bool,
-  stopped_by: Limit? = none,  // the first that it has run into
-  floor: Int = 0,             // Guesses below this have come to nothing.
+  spent_sweeps: ProofOnly<List<Sweep>> = proof_only([]),
+  floor: Int = 0,  // Guesses below this have come to nothing.
   tally: Tally = Tally {},
   annealing: Annealing,
 }
@@ -61,7 +61,7 @@ pub fn search(design: Design, good_enough: Tick? = none) -> Outcome {
     leaves_no_branch(design, result)
   }
 
-  claim (result.stopped_by == :memory) == (Trial.run returned :stopped(:memory, _))
+  claim (result.stopped_by == :memory) == (Trial.run failed Stopped { limit: :memory, .. })
 
   rules = Rules.new(design)
   var progress = Search {
@@ -73,49 +73,46 @@ pub fn search(design: Design, good_enough: Tick? = none) -> Outcome {
     annealing: Annealing.new(rules),
   }
 
+  var stopped_by: Limit? = none
+  progress.settle() catch stop {
+    // Tidying takes next to no memory and heeds the clock, so a last plan can still be kept.
+    if stop.found is some(plan) {
+      progress.adopt(plan) catch _ {}
+    }
+
+    stopped_by = stop.limit
+  }
+
+  Outcome { plan: progress.best, stopped_by, tally: progress.tally, sweeps: progress.spent_sweeps }
+}
+
+fn Search.settle(edit self) {
   // Where any plan will do, a draft is far quicker than a sweep.
-  if good_enough == last_tick and progress.deadline() >= 0 and draft.any_plan(rules) is some(plan) {
-    progress.adopt(plan)
+  if @good_enough == last_tick and @deadline() >= 0 and draft.any_plan(@rules) is some(plan) {
+    @adopt(plan)
   } else {
-    _ = progress.scout(first_width)
+    _ = @scout(first_width)
   }
 
   var width: Width = first_width
-  var trial = Trial.new(design, rules, progress.deadline(), :everything)
+  var trial = Trial.new(@design, @rules, @deadline(), :everything)
+  loop {
+    invariant cover_every_plan(trial.agendas, @design, @deadline())
 
-  // Once it has been stopped, its plan may have steps to spare, and is never called fastest.
-  while progress.stopped_by is none {
-    invariant cover_every_plan(trial.agendas, design, progress.deadline())
-    invariant (progress.stopped_by == :memory) == (Trial.run returned :stopped(:memory, _))
-    invariant progress.stopped_by is none or not (last Trial.run returned :ruled_out)
-
-    verdict = progress.run(edit trial, width)
-    var has_improved = true
+    verdict = @run(edit trial, width)
+    if verdict is :ruled_out { break }
     if verdict is :found(plan) {
-      progress.adopt(plan)
+      @adopt(plan)
       width = max(first_width, width / widening)
-    } else if verdict is :trimmed and Width.of(widening * width) is some(wider) {
-      width = wider
-      has_improved = width <= max_scouting_width and progress.scout(width)
-    } else if verdict is :stopped(limit, plan) {
-      progress.stop(limit, plan)
-      break
     } else {
-      if verdict is not :ruled_out { progress.stopped_by = :time }
-      break
+      width = Width.of(widening * width) else fail Stopped { limit: :time }
+      if not (width <= max_scouting_width and @scout(width)) { continue }
     }
 
-    if has_improved {
-      trial = Trial.new(design, rules, progress.deadline(), :everything)
-    }
+    trial = Trial.new(@design, @rules, @deadline(), :everything)
   }
 
-  Outcome {
-    plan: progress.best,
-    stopped_by: progress.stopped_by,
-    tally: progress.tally,
-    sweeps: trial.spent_sweeps,
-  }
+  @spent_sweeps = trial.spent_sweeps
 }
 
 // Only a plan that's faster than the best so far is of interest, and none is if that's good enough.
@@ -129,13 +126,8 @@ fn Search.deadline(self) -> Int {
 // tighter deadlines: upward until there's a plan, and then by bisection. Returns whether it found a
 // faster plan.
 fn Search.scout(edit self, width: Width) -> Bool {
-  proved require @stopped_by is none
-  claim result or @best == old @best
-  claim (@stopped_by == :memory) == (Trial.run returned :stopped(:memory, _))
-  claim @stopped_by is none or not (last Trial.run returned :ruled_out)
-
   var low = @floor, has_improved = false
-  while @stopped_by is none and low < @deadline() and not Limits.is_time_up() {
+  while low < @deadline() and not Limits.is_time_up() {
     guess = min(low + low / 4, (low + @deadline()) / 2)
     var trial = Trial.new(@design, @rules, guess, :glance)
     match @run(edit trial, width) {
@@ -146,10 +138,6 @@ fn Search.scout(edit self, width: Width) -> Bool {
       :ruled_out | :missed => (@floor, low) = (guess + 1, guess + 1)
       :trimmed => low = guess + 1
       :paused => panic("it goes on after each pause")
-      :stopped(limit, plan) => {
-        @stop(limit, plan)
-        has_improved |= plan is not none
-      }
     }
   }
 
@@ -158,73 +146,56 @@ fn Search.scout(edit self, width: Width) -> Bool {
 
 // Runs a trial by turns with annealing. Any plan from that counts as found if it beats the best.
 fn Search.run(edit self, edit trial: Trial, width: Width) -> Verdict {
-  claim @best == old @best and @stopped_by == old @stopped_by
-  claim (result is :ruled_out) == (last Trial.run returned :ruled_out)
-  claim (result is :stopped(:memory, _)) == (Trial.run returned :stopped(:memory, _))
+  claim @best == old @best
+  claim (succeeds and result is :ruled_out) == (last Trial.run returned :ruled_out)
+  claim (fails Stopped { limit: :memory, .. }) == (Trial.run failed Stopped { limit: :memory, .. })
 
   loop {
     verdict = trial.run(width, edit @tally, @annealing.next_turn())
     if verdict is not :paused { return verdict }
 
-    (faster, is_whole) = @annealing.take_turn(@best, @tally.effort)
-    if not is_whole { return :stopped(:time, faster) }
-    if faster is some(plan) { return :found(plan) }
+    if @annealing.take_turn(@best, @tally.effort) is some(plan) { return :found(plan) }
   }
 }
 
-fn Search.adopt(edit self, plan: Plan) {
-  claim @best is some(kept) and kept.finish <= plan.finish
-  claim @stopped_by == old @stopped_by or @stopped_by == :time
+fn Search.adopt(edit self, take plan: Plan) {
+  claim @best is some(kept) and kept.finish <= old plan.finish
 
-  (tidied, is_tidy) = tidy(@rules, plan)
-  @best = tidied
-  if not is_tidy { @stopped_by = :time }
-}
-
-// Tidying takes next to no memory and heeds the clock, so a plan from the last round can still be
-// kept.
-fn Search.stop(edit self, limit: Limit, found: Plan?) {
-  claim if found is some(plan) { @best is some(kept) and kept.finish <= plan.finish }
-  claim @stopped_by == limit
-  claim if found is none { @best == old @best }
-
-  if found is some(plan) { @adopt(plan) }
-  @stopped_by = limit
+  @best = plan
+  if edit @best is some(best) { tidy(@rules, edit best) }
 }
 
 // A sweep's plan may buy things that make no difference, which would mislead the designer. Each is
 // tried by replaying the rest, which is slow for a long plan. The listed steps stay as they are.
-// Also returns false if it was stopped.
-fn tidy(rules: Rules, plan: Plan) -> (Plan, Bool) {
-  claim result.0.finish <= plan.finish
+// If it's stopped, the plan is still legal.
+fn tidy(rules: Rules, edit plan: Plan) {
+  claim plan.finish <= old plan.finish
 
   first = rules.listed.size
-  var best = plan, has_changed = true
+  var has_changed = true
   while has_changed {
     // Steps on one tick go in the design's order, which may let one of them begin earlier.
-    in_order = best.steps[first..].sorted_by(step => (step.at, step.kind))
-    has_changed = in_order != best.steps[first..]
+    in_order = plan.steps[first..].sorted_by(step => (step.at, step.kind))
+    has_changed = in_order != plan.steps[first..]
     if has_changed {
-      best = village.schedule(rules, in_order.map(step => step.kind), best.finish)
+      plan = village.schedule(rules, in_order.map(step => step.kind), plan.finish)
         else panic("the order within a tick makes no difference")
-      if Limits.is_time_up() { return (best, false) }
+      limits.check_time()
     }
 
     // Whichever of a run of one kind is left out, the order is the same. So one failure settles it.
     var needed: KindId? = none
-    for i in reverse first..best.steps.size {
-      kind = best.steps[i].kind
+    for i in reverse first..plan.steps.size {
+      kind = plan.steps[i].kind
       if replace(edit needed, kind) == kind { continue }
       least = rules.required.get(kind) - rules.start_counts.get(kind)
-      if best.steps.count(step => step.kind == kind) == least { continue }
-      if Limits.is_time_up() { return (best, false) }
+      if plan.steps.count(step => step.kind == kind) == least { continue }
+      limits.check_time()
 
-      var order = best.steps[first..].map(step => step.kind)
+      var order = plan.steps[first..].map(step => step.kind)
       order.remove(i - first)
-      best = village.schedule(rules, order, best.finish) else continue
+      plan = village.schedule(rules, order, plan.finish) else continue
       (has_changed, needed) = (true, none)
     }
   }
-
-  (best, true)
 }

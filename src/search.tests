@@ -200,6 +200,11 @@ test "a search can be stopped between guesses" {
   expect not hurried.is_complete() and hurried.tally.examined == 0
 }
 
+fn tidied(rules: Rules, take plan: Plan) -> Plan {
+  tidy(rules, edit plan)
+  plan
+}
+
 test "steps that make no difference are left out" {
   rules = Rules.new(parse.design("""
     building shed limit 1 time 1
@@ -207,19 +212,19 @@ test "steps that make no difference are left out" {
     building wall limit 1 time 9
     goal 1 wall
     """))
-  wasteful = village.schedule(rules, [2, 0, 1], 9) else panic("it's legal")
-  (plan, is_tidy) = tidy(rules, wasteful)
-  expect is_tidy and plan.steps.map(step => step.kind) == [2]
+  var wasteful = village.schedule(rules, [2, 0, 1], 9) else panic("it's legal")
+  expect tidied(rules, wasteful).steps.map(step => step.kind) == [2]
   Limits.time_checks = 0
-  expect tidy(rules, wasteful).0.steps.size == 3
+  expect tidy(rules, edit wasteful) fails Stopped { limit: :time, .. }
+  expect wasteful.steps.size == 3
 }
 
 test "tidying can be stopped even if every step is needed" {
   rules =
     Rules.new(parse.design("building a limit 1 time 1 building b limit 1 time 1 goal 1 a 1 b"))
-  unsorted = village.schedule(rules, [1, 0], 1) else panic("it's legal")
+  var unsorted = village.schedule(rules, [1, 0], 1) else panic("it's legal")
   Limits.time_checks = 0
-  expect not tidy(rules, unsorted).1
+  expect tidy(rules, edit unsorted) fails Stopped { limit: :time, .. }
 }
 
 test "a run of steps that are all needed takes one replay" {
@@ -230,7 +235,7 @@ test "a run of steps that are all needed takes one replay" {
     goal 100 wood
     """))
   wasteful = village.schedule(rules, List.filled(103, 1), 6) else panic("it's legal")
-  (plan, _) = tidy(rules, wasteful)
+  plan = tidied(rules, wasteful)
 
   // Three sheds go, the next is needed, and a last pass finds that it still is.
   expect plan.steps.size == 100 and Limits.is_time_up.calls.size == 5
@@ -241,7 +246,7 @@ test "a tidied plan has no step to spare, and each tick's steps are in order" (s
   (design, order, deadline) = played_at_random(sample, seed)
   rules = Rules.new(design)
   played = village.schedule(rules, order, deadline) else panic("it was played")
-  (plan, _) = tidy(rules, played)
+  plan = tidied(rules, played)
   _ = referee.replay(design, plan)
   expect plan.steps.map(step => (step.at, step.kind)).is_sorted()
   for i in 0..plan.steps.size {
@@ -259,7 +264,7 @@ test "once it's tidied, a drafted plan passes the audit like a sweep's" (seed: u
   var rng = random.new(seed), stint = Stint.endless()
   wishes = random_order(design, ~seed)
   plan = Draft.new(rules).complete(wishes, last_tick, edit rng, edit stint) else return
-  expect audit.admits(design, tidy(rules, plan).0)
+  expect audit.admits(design, tidied(rules, plan))
 }
 
 test "a worker is bought only when it pays for itself" {

@@ -3,7 +3,7 @@ import ./agenda { Agenda, Impossible, is_allowed }
 import ./budget { Budget, OutOfMemory }
 import ./course { Pinning }
 import ./design { Design, Plan, Tick }
-import ./limits { Limit, Limits }
+import ./limits { Limits, Stopped }
 import ./quotas
 import ./rulebook
 import ./rules { Rules }
@@ -38,7 +38,6 @@ pub type Verdict =
   | missed   // A glance ruled out all that it looked at.
   | trimmed  // It needs wider sweeps.
   | paused
-  | stopped(Limit, Plan?)  // Another sweep may have found a plan in the same round.
 
 // An agenda that hasn't been ruled out.
 type Lead {
@@ -179,12 +178,12 @@ pub fn Trial.run(
   edit tally: Tally,
   pause_at: Int = Int.max_value(),
 ) -> Verdict {
-  claim (result is :stopped(:memory, _)) == (play_round returned some(:memory))
-  claim if result is :ruled_out {
+  claim (fails Stopped { limit: :memory, .. }) == (play_round failed Stopped { limit: :memory, .. })
+  claim if succeeds and result is :ruled_out {
     @scope == :everything and @leads.is_empty() and @trimmed_leads.is_empty()
   }
 
-  claim if result is :ruled_out {
+  claim if succeeds and result is :ruled_out {
     every agenda in @agendas { is_ruled_out(@spent_sweeps, agenda) }
   }
 
@@ -192,28 +191,15 @@ pub fn Trial.run(
 
   if replace(edit @last_width, width) != width { @leads.append(replace(edit @trimmed_leads, [])) }
   while not @leads.is_empty() {
-    if Limits.is_time_up() { return :stopped(:time, none) }
+    limits.check_time()
     if tally.effort >= pause_at { return :paused }
     size = min(@leads.size, (batch_width / width).clamp(1, batch_size))
-    stopped_by = play_round(edit @leads[..size], @rules, width)
-
-    var fastest: Plan? = none
-    for i in reverse 0..size {
-      tally.add(replace(edit @leads[i].tally, Tally {}))
-      match @leads[i].verdict.take() else continue {
-        :found(plan) => if plan.finish <= (fastest?.finish else plan.finish) { fastest = plan }
-        :ruled_out => {
-          spec spent = @leads[i].sweep
-          @spent_sweeps =
-            proof_only(@spent_sweeps + if spent is some(sweep) { [sweep] } else { [] })
-          _ = @leads.remove(i)
-        }
-        :missed | :trimmed | :paused | :stopped(_, _) => @trimmed_leads.push(@leads.remove(i))
-      }
+    play_round(edit @leads[..size], @rules, width) catch stop {
+      // Another sweep may have found a plan in the same round.
+      fail Stopped { ..stop, found: @end_round(size, edit tally) }
     }
 
-    if stopped_by is some(limit) { return :stopped(limit, fastest) }
-    if fastest is some(plan) { return :found(plan) }
+    if @end_round(size, edit tally) is some(plan) { return :found(plan) }
   }
 
   if not @trimmed_leads.is_empty() {
@@ -225,43 +211,58 @@ pub fn Trial.run(
   }
 }
 
-// Returns the limit that stops it, if any. Otherwise each lead gets just as far as it would with
-// none.
-fn play_round(edit leads: [Lead], rules: Rules, width: Width) -> Limit? {
+// Collects the work and the verdicts of the first `size` leads, and returns their fastest plan.
+fn Trial.end_round(edit self, size: Size, edit tally: Tally) -> Plan? {
+  claim @agendas == old @agendas
+
+  var fastest: Plan? = none
+  for i in reverse 0..size {
+    tally.add(replace(edit @leads[i].tally, Tally {}))
+    match @leads[i].verdict.take() else continue {
+      :found(plan) => if plan.finish <= (fastest?.finish else plan.finish) { fastest = plan }
+      :ruled_out => {
+        spec spent = @leads[i].sweep
+        @spent_sweeps = proof_only(@spent_sweeps + if spent is some(sweep) { [sweep] } else { [] })
+        _ = @leads.remove(i)
+      }
+      :missed | :trimmed | :paused => @trimmed_leads.push(@leads.remove(i))
+    }
+  }
+
+  fastest
+}
+
+// Unless a limit stops it, each lead gets just as far as it would with none.
+fn play_round(edit leads: [Lead], rules: Rules, width: Width) {
   claim have_same_agendas(leads, old leads)
 
   if leads.size > 1 {
-    share = Limits.memory_left().share(leads.size)
-    if not follow_all(edit leads, rules, width, share) { return :time }
+    follow_all(edit leads, rules, width, Limits.memory_left().share(leads.size))
   }
 
   // Any lead that needed more than its share goes on alone, with all that's left.
   for i in 0..leads.size {
     while not leads[i].is_round_over() {
-      if not follow_all(edit leads[i..i + 1], rules, width, Limits.memory_left()) { return :time }
-
-      if not leads[i].has_stepped { return :memory }
+      follow_all(edit leads[i..i + 1], rules, width, Limits.memory_left())
+      if not leads[i].has_stepped { fail Stopped { limit: :memory } }
     }
   }
-
-  none
 }
 
 spec fn have_same_agendas(a: [Lead], b: [Lead]) -> Bool {
   a.size == b.size and every i, lead in a { lead.agenda == b[i].agenda }
 }
 
-// Each lead sweeps until its round is over or its allowance is spent. Returns false if time runs
-// out first.
-fn follow_all(edit leads: [Lead], rules: Rules, width: Width, allowance: Budget) -> Bool {
+// Each lead sweeps until its round is over or its allowance is spent.
+fn follow_all(edit leads: [Lead], rules: Rules, width: Width, allowance: Budget) {
   claim have_same_agendas(leads, old leads)
 
   for edit lead in leads { (lead.budget, lead.has_stepped) = (allowance, false) }
   stint = Stint.usual().share(leads.size)
   loop {
     leads.parallel_each((_, edit lead) => lead.follow(rules, width, stint))
-    if leads.all(lead => lead.budget is none) { return true }
-    if Limits.is_time_up() { return false }
+    if leads.all(lead => lead.budget is none) { return }
+    limits.check_time()
   }
 }
 

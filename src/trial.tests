@@ -99,7 +99,7 @@ test "a narrow sweep only rules out a deadline that can't be met" (
       and plan.finish <= deadline
     :ruled_out => expect fastest is none
     :trimmed => {}
-    :missed | :paused | :stopped(_, _) => panic("it covers everything, and nothing stopped it")
+    :missed | :paused => panic("it covers everything, and nothing stopped it")
   }
 }
 
@@ -138,12 +138,10 @@ test "a plan isn't lost if another sweep runs out of memory in the same round" {
     rules = Rules.new(design)
     for share in 1..40 {
       var trial = Trial.new(design, rules, 200, :everything), tally = Tally {}
-      outcome = with Limits = FakeLimits { memory_checks: 1, bytes: 4000 * share } {
-        trial.run(4, edit tally)
-      }
-
-      if outcome is :stopped(:memory, some(plan)) {
-        _ = referee.replay(design, plan)
+      (Limits.memory_checks, Limits.bytes) = (1, 4000 * share)
+      _ = trial.run(4, edit tally) catch stop {
+        expect stop.limit == :memory
+        _ = referee.replay(design, stop.found else continue)
         kept += 1
       }
     }
@@ -158,8 +156,12 @@ test "a trial that's stopped or trimmed loses nothing when it's run again" (seed
   fastest = plain.fastest_finish(design) else return
   var trial = Trial.new(design, rules, fastest, :everything)
   var tally = Tally {}
-  first = with Limits = FakeLimits { time_checks: Int(rounds) % 3 } { trial.run(1, edit tally) }
-  expect first is :found(_) or trial.run(1_000_000, edit tally) is :found(_)
+  with Limits = FakeLimits { time_checks: Int(rounds) % 3 } {
+    has_found = (trial.run(1, edit tally) is :found(_)) catch _ { false }
+    if has_found { return }
+  }
+
+  expect trial.run(1_000_000, edit tally) is :found(_)
 }
 
 // The middle layers take more than a stint each.
@@ -173,10 +175,14 @@ test "a trial can be stopped within a layer, and doesn't take that layer for a w
   var hurried = Trial.new(design, rules, 169, :everything), tally = Tally {}, has_paused = false
   loop {
     Limits.time_checks = 1
-    outcome = hurried.run(1_000_000, edit tally)
-    if outcome == :ruled_out { break }
-    expect outcome == :stopped(:time, none)
-    has_paused |= hurried.leads.any(lead => lead.sweep?.is_paused() else false)
+    outcome = hurried.run(1_000_000, edit tally) catch stop {
+      expect stop == Stopped { limit: :time }
+      has_paused |= hurried.leads.any(lead => lead.sweep?.is_paused() else false)
+      continue
+    }
+
+    expect outcome == :ruled_out
+    break
   }
 
   expect has_paused and tally == usual_tally
