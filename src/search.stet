@@ -56,7 +56,7 @@ type Search {
 // narrow ones aren't wasted, since the faster the plan that they find, the more the next can rule
 // out. A plan that finishes by `good_enough` ends the search.
 pub fn search(design: Design, good_enough: Tick? = none) -> Outcome {
-  claim result.is_complete() == (last Trial.run returned :ruled_out)
+  claim result.is_complete() == (last Trial.run returned some(:ruled_out))
   claim if result.is_complete() and (good_enough is none or result.plan is none) {
     leaves_no_branch(design, result)
   }
@@ -96,11 +96,11 @@ fn Search.settle(edit self) {
 
   var width: Width = first_width
   var trial = Trial.new(@design, @rules, @deadline(), :everything)
-  loop {
+  while not trial.has_ruled_out_deadline() {
     invariant cover_every_plan(trial.agendas, @design, @deadline())
 
     verdict = @run(edit trial, width)
-    if verdict is :ruled_out { break }
+    if verdict is :ruled_out { continue }
     if verdict is :found(plan) {
       @adopt(plan)
       width = max(first_width, width / widening)
@@ -135,9 +135,8 @@ fn Search.scout(edit self, width: Width) -> Bool {
         @adopt(plan)
         has_improved = true
       }
-      :ruled_out | :missed => (@floor, low) = (guess + 1, guess + 1)
+      :ruled_out => (@floor, low) = (guess + 1, guess + 1)
       :trimmed => low = guess + 1
-      :paused => panic("it goes on after each pause")
     }
   }
 
@@ -147,12 +146,11 @@ fn Search.scout(edit self, width: Width) -> Bool {
 // Runs a trial by turns with annealing. Any plan from that counts as found if it beats the best.
 fn Search.run(edit self, edit trial: Trial, width: Width) -> Verdict {
   claim @best == old @best
-  claim (succeeds and result is :ruled_out) == (last Trial.run returned :ruled_out)
+  claim (succeeds and result is :ruled_out) == (last Trial.run returned some(:ruled_out))
   claim (fails Stopped { limit: :memory, .. }) == (Trial.run failed Stopped { limit: :memory, .. })
 
   loop {
-    verdict = trial.run(width, edit @tally, @annealing.next_turn())
-    if verdict is not :paused { return verdict }
+    if trial.run(width, edit @tally, @annealing.next_turn()) is some(verdict) { return verdict }
 
     if @annealing.take_turn(@best, @tally.effort) is some(plan) { return :found(plan) }
   }

@@ -32,12 +32,11 @@ const glance_size = 4
 // thousands of purchases only gets a few.
 const windows_to_split = 32_768
 
+// What came of sweeping a lead's agenda, or all of a trial's.
 pub type Verdict =
   | found(Plan)
   | ruled_out
-  | missed   // A glance ruled out all that it looked at.
   | trimmed  // It needs wider sweeps.
-  | paused
 
 // An agenda that hasn't been ruled out.
 type Lead {
@@ -46,7 +45,7 @@ type Lead {
   sweep: Sweep? = none,  // One that has ruled the agenda out is kept, for the claims to point to.
   verdict: Verdict? = none,
   tally: Tally = Tally {},
-  budget: Budget? = none,     // This is none once its round is over, or it needs more.
+  budget: Budget? = none,     // This is none while it waits for memory.
   has_stepped: Bool = false,  // with that budget
 }
   claim if @sweep is some(sweep) { sweep.agenda == @agenda }
@@ -170,20 +169,30 @@ pub fn agendas_for(design: Design, deadline: Int, scope: Scope) -> List<Agenda> 
   agendas
 }
 
-// It pauses between rounds once the tally's effort has reached `pause_at`. After that or :trimmed
-// it can be run again, and only sweeps what's left.
+// A glance may rule out all of its agendas, but there are others.
+pub fn Trial.has_ruled_out_deadline(self) -> Bool {
+  claim if result { @scope == :everything }
+  claim if result {
+    every agenda in @agendas { is_ruled_out(@spent_sweeps, agenda) }
+  }
+
+  @scope == :everything and @leads.is_empty() and @trimmed_leads.is_empty()
+}
+
+// It pauses between rounds, with no verdict, once the tally's effort has reached `pause_at`. After
+// that or :trimmed it can be run again, and only sweeps what's left.
 pub fn Trial.run(
   edit self,
   width: Width,
   edit tally: Tally,
   pause_at: Int = Int.max_value(),
-) -> Verdict {
+) -> Verdict? {
   claim (fails Stopped { limit: :memory, .. }) == (play_round failed Stopped { limit: :memory, .. })
-  claim if succeeds and result is :ruled_out {
-    @scope == :everything and @leads.is_empty() and @trimmed_leads.is_empty()
+  claim if succeeds and result is some(:ruled_out) {
+    @leads.is_empty() and @trimmed_leads.is_empty()
   }
 
-  claim if succeeds and result is :ruled_out {
+  claim if succeeds and result is some(:ruled_out) {
     every agenda in @agendas { is_ruled_out(@spent_sweeps, agenda) }
   }
 
@@ -192,7 +201,7 @@ pub fn Trial.run(
   if replace(edit @last_width, width) != width { @leads.append(replace(edit @trimmed_leads, [])) }
   while not @leads.is_empty() {
     limits.check_time()
-    if tally.effort >= pause_at { return :paused }
+    if tally.effort >= pause_at { return none }
     size = min(@leads.size, (batch_width / width).clamp(1, batch_size))
     play_round(edit @leads[..size], @rules, width) catch stop {
       // Another sweep may have found a plan in the same round.
@@ -202,13 +211,7 @@ pub fn Trial.run(
     if @end_round(size, edit tally) is some(plan) { return :found(plan) }
   }
 
-  if not @trimmed_leads.is_empty() {
-    :trimmed
-  } else if @scope == :glance {
-    :missed
-  } else {
-    :ruled_out
-  }
+  if @trimmed_leads.is_empty() { :ruled_out } else { :trimmed }
 }
 
 // Collects the work and the verdicts of the first `size` leads, and returns their fastest plan.
@@ -225,7 +228,7 @@ fn Trial.end_round(edit self, size: Size, edit tally: Tally) -> Plan? {
         @spent_sweeps = proof_only(@spent_sweeps + if spent is some(sweep) { [sweep] } else { [] })
         _ = @leads.remove(i)
       }
-      :missed | :trimmed | :paused => @trimmed_leads.push(@leads.remove(i))
+      :trimmed => @trimmed_leads.push(@leads.remove(i))
     }
   }
 
@@ -261,7 +264,7 @@ fn follow_all(edit leads: [Lead], rules: Rules, width: Width, allowance: Budget)
   stint = Stint.usual().share(leads.size)
   loop {
     leads.parallel_each((_, edit lead) => lead.follow(rules, width, stint))
-    if leads.all(lead => lead.budget is none) { return }
+    if leads.all(lead => lead.is_round_over() or lead.budget is none) { return }
     limits.check_time()
   }
 }
@@ -278,18 +281,17 @@ fn Lead.follow(edit self, rules: Rules, width: Width, allowed: Stint) {
 
   claim @agenda == old @agenda
 
-  var budget = @budget.take() else return
   var stint = allowed
-  while not @is_round_over() {
-    if stint.is_over() {
-      @budget = budget
-      return
-    }
-
+  while not @is_round_over() and not stint.is_over() {
+    edit budget = @budget else return
     if @sweep is none { @sweep = Sweep.new(rules, @agenda, @pinning, width) }
 
     edit sweep = @sweep else panic("it was just made")
-    step = sweep.step(edit @tally, edit budget, edit stint) catch OutOfMemory {} { break }
+    step = sweep.step(edit @tally, edit budget, edit stint) catch OutOfMemory {} {
+      @budget = none
+      return
+    }
+
     @has_stepped |= not sweep.is_paused()
     ending = step else continue
     if ending is not :ruled_out { @sweep = none }

@@ -14,7 +14,9 @@ with Limits = FakeLimits {}
 fn verdict(design: Design, deadline: Int, width: Width) -> Verdict {
   rules = Rules.new(design)
   var trial = Trial.new(design, rules, deadline, :everything), tally = Tally {}
-  trial.run(width, edit tally)
+  outcome = trial.run(width, edit tally) else panic("nothing paused it")
+  expect trial.has_ruled_out_deadline() == (outcome == :ruled_out)
+  outcome
 }
 
 // The bounds are at their tightest when the deadline is the fastest time itself.
@@ -99,7 +101,6 @@ test "a narrow sweep only rules out a deadline that can't be met" (
       and plan.finish <= deadline
     :ruled_out => expect fastest is none
     :trimmed => {}
-    :missed | :paused => panic("it covers everything, and nothing stopped it")
   }
 }
 
@@ -124,11 +125,11 @@ test "a plan that only works with its purchases pinned isn't taken" {
   expect_fastest(design, 10)
 }
 
-test "a glance rules nothing out" {
+test "a glance doesn't rule out its deadline" {
   design = parse.design("building hut limit 1 time 5 goal 1 hut")
   rules = Rules.new(design)
   var trial = Trial.new(design, rules, 4, :glance), tally = Tally {}
-  expect trial.run(1000, edit tally) == :missed
+  expect trial.run(1000, edit tally) == :ruled_out and not trial.has_ruled_out_deadline()
 }
 
 test "a plan isn't lost if another sweep runs out of memory in the same round" {
@@ -196,8 +197,8 @@ test "a trial that pauses after every round does just the same work" (seed: u64,
   expected = usual.run(narrow, edit usual_tally)
 
   var paused = Trial.new(design, rules, deadline, :everything), tally = Tally {}
-  var outcome: Verdict = :paused
-  while outcome == :paused and tally.effort <= usual_tally.effort {
+  var outcome: Verdict? = none
+  while outcome is none and tally.effort <= usual_tally.effort {
     outcome = paused.run(narrow, edit tally, pause_at: tally.effort + 1)
   }
 
