@@ -3,11 +3,11 @@
 // Each listed step can only make the best time later. So where two parts of the order have the same
 // best time, no step between them loses any, and the rest can be found by bisection.
 import ./audit
-import ./design { Design, Plan, Tick, last_tick }
+import ./design { Design, Plan, Tick }
 import ./limits { Limit, Stopped }
 import ./referee
 import ./rulebook
-import ./search { Outcome }
+import ./search { Aim, Outcome }
 import ./tally { Tally }
 
 // The best times for the order without a step and with it. Steps are numbered from 1.
@@ -86,8 +86,8 @@ pub fn compare(design: Design, edit tally: Tally) -> Comparison {
     is_best(design, step, none) and (step == 0 or has_a_plan(design, step - 1))
   }
 
-  own = checked_search(design, none, edit tally)
-  if own.stopped_by is some(limit) { return :unsettled(own.plan, limit) }
+  own = checked_search(design, :fastest, edit tally)
+  if own.stopped_by() is some(limit) { return :unsettled(own.plan, limit) }
   plan = own.plan else {
     step = first_dead_end(design, edit tally) catch stop { return :unsettled(none, stop.limit) }
 
@@ -131,8 +131,8 @@ fn best_up_to(design: Design, step: Size, edit tally: Tally) -> Best {
   claim if succeeds { result.step == step and is_best(design, step, result.time) }
 
   limits.check_time()
-  outcome = checked_search(design.up_to(step), none, edit tally)
-  if outcome.stopped_by is some(limit) { fail Stopped { limit } }
+  outcome = checked_search(design.up_to(step), :fastest, edit tally)
+  if outcome.stopped_by() is some(limit) { fail Stopped { limit } }
   Best { step, time: outcome.plan?.finish else panic("the whole order's plan is one") }
 }
 
@@ -142,10 +142,10 @@ fn first_dead_end(design: Design, edit tally: Tally) -> Size {
   while first_suspect < dead_end {
     limits.check_time()
     step = (first_suspect + dead_end) / 2
-    outcome = checked_search(design.up_to(step), last_tick, edit tally)
+    outcome = checked_search(design.up_to(step), :any_plan, edit tally)
     if outcome.plan is not none {
       first_suspect = step + 1
-    } else if outcome.stopped_by is some(limit) {
+    } else if outcome.stopped_by() is some(limit) {
       fail Stopped { limit }
     } else {
       dead_end = step
@@ -156,17 +156,15 @@ fn first_dead_end(design: Design, edit tally: Tally) -> Size {
 }
 
 // An answer rests on these plans, so they get the checks that a printed one does.
-fn checked_search(design: Design, good_enough: Tick?, edit tally: Tally) -> Outcome {
+fn checked_search(design: Design, aim: Aim, edit tally: Tally) -> Outcome {
   claim if result.plan is some(plan) { rulebook.is_legal(design, plan) }
-  claim if result.is_complete() and (good_enough is none or result.plan is none) {
-    search.leaves_no_branch(design, result)
-  }
+  claim if result.is_complete() { search.leaves_no_branch(design, result) }
 
-  outcome = search.search(design, good_enough)
+  outcome = search.search(design, aim)
   tally.add(outcome.tally)
   if outcome.plan is some(plan) {
     _ = referee.replay(design, plan) catch _ { panic("the search's plan breaks a rule") }
-    if outcome.is_complete() and not audit.admits(design, plan) {
+    if outcome.stopped_by() is none and not audit.admits(design, plan) {
       panic("the search's shortcuts rule out its own plan")
     }
   }

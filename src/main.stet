@@ -82,7 +82,7 @@ fn answer(design: Design, time_limit: Duration, memory_limit: Megabytes) -> (Tex
   claim if result.1 == 3 {
     last search.search returned outcome
       and not outcome.is_complete()
-      and report.headline(outcome.plan?.finish, outcome.stopped_by).bytes
+      and report.headline(outcome.plan?.finish, outcome.stopped_by()).bytes
         .is_prefix_of(result.0.bytes)
   }
 
@@ -98,7 +98,7 @@ fn answer(design: Design, time_limit: Duration, memory_limit: Megabytes) -> (Tex
 
   start = Clock.monotonic()
   outcome = with Limits = RunLimits { start, time_limit, memory_limit } { search.search(design) }
-  var text = report.headline(outcome.plan?.finish, outcome.stopped_by)
+  var text = report.headline(outcome.plan?.finish, outcome.stopped_by())
   if outcome.plan is some(plan) {
     played = referee.replay(design, plan) catch _ { panic("the search's plan breaks a rule") }
     if outcome.is_complete() and not audit.admits(design, plan) {

@@ -10,18 +10,27 @@ import ./rulebook
 import ./rules { Rules }
 import ./sweep { Sweep, Width }
 import ./tally { Tally }
-import ./trial { Trial, Verdict, cover_every_plan }
+import ./trial { Trial, Verdict }
 import ./village
 
 const first_width = 4
 const widening = 8
 const max_scouting_width = 32
 
-pub data Outcome { plan: Plan?, stopped_by: Limit?, tally: Tally, sweeps: ProofOnly<List<Sweep>> }
+pub type Aim = fastest | any_plan
 
-// No branch was left untried, so there's no faster plan, or with no plan, none at all. Or else the
-// plan is one that the caller said was good enough.
-pub fn Outcome.is_complete(self) -> Bool { @stopped_by is none }
+pub type Ending =
+  | complete   // No branch is left, so there's no faster plan, or with no plan, none at all.
+  | found_any  // It has a plan, and any would do.
+  | stopped(Limit)
+
+pub data Outcome { plan: Plan?, ending: Ending, tally: Tally, sweeps: ProofOnly<List<Sweep>> }
+
+pub fn Outcome.is_complete(self) -> Bool { @ending is :complete }
+
+pub fn Outcome.stopped_by(self) -> Limit? {
+  if @ending is :stopped(limit) { limit } else { none }
+}
 
 // Any plan that finished a tick sooner, or with no plan, any at all, would be within the agenda of
 // a sweep that ran out of states. So it could only exist if that sweep had missed it.
@@ -44,113 +53,122 @@ type Search {
   design: read Design,
   rules: read Rules,
   best: Plan?,
-  good_enough: Tick?,
-  is_dead_end: Bool,
-  spent_sweeps: ProofOnly<List<Sweep>> = proof_only([]),
-  floor: Int = 0,  // Guesses below this have come to nothing.
+  width: Width = first_width,
+  floor: Int = 0,       // Guesses below this have come to nothing, and would at any width.
+  scouted_to: Int = 0,  // Those below this have at the width that was last scouted.
   tally: Tally = Tally {},
   annealing: Annealing,
+  spent_sweeps: ProofOnly<List<Sweep>> = proof_only([]),
 }
 
-// Tries to beat the best plan with ever wider sweeps, until they have room for every state. The
-// narrow ones aren't wasted, since the faster the plan that they find, the more the next can rule
-// out. A plan that finishes by `good_enough` ends the search.
-pub fn search(design: Design, good_enough: Tick? = none) -> Outcome {
-  claim result.is_complete() == (last Trial.run returned some(:ruled_out))
-  claim if result.is_complete() and (good_enough is none or result.plan is none) {
-    leaves_no_branch(design, result)
-  }
-
-  claim (result.stopped_by == :memory) == (Trial.run failed Stopped { limit: :memory, .. })
+pub fn search(design: Design, aim: Aim = :fastest) -> Outcome {
+  claim result.is_complete()
+    == (obstacles.is_dead_end returned true or last Trial.has_ruled_out_deadline returned true)
+  claim if result.is_complete() { leaves_no_branch(design, result) }
+  claim if result.ending is :found_any { aim == :any_plan and result.plan is not none }
+  claim (result.stopped_by() == :memory) == (Trial.run failed Stopped { limit: :memory, .. })
 
   rules = Rules.new(design)
-  var progress = Search {
-    design,
-    rules,
-    best: village.schedule(rules, [], last_tick),
-    good_enough,
-    is_dead_end: obstacles.is_dead_end(design),
-    annealing: Annealing.new(rules),
-  }
-
-  var stopped_by: Limit? = none
-  progress.settle() catch stop {
-    // Tidying takes next to no memory and heeds the clock, so a last plan can still be kept.
+  best = village.schedule(rules, [], last_tick)
+  var progress = Search { design, rules, best, annealing: Annealing.new(rules) }
+  ending = progress.pursue(aim) catch stop {
+    // Tidying takes next to no memory and heeds the clock, so a last plan can still be kept. The
+    // limit to name is the first that was reached.
     if stop.found is some(plan) {
       progress.adopt(plan) catch _ {}
     }
 
-    stopped_by = stop.limit
+    Ending.stopped(stop.limit)
   }
 
-  Outcome { plan: progress.best, stopped_by, tally: progress.tally, sweeps: progress.spent_sweeps }
+  Outcome { plan: progress.best, ending, tally: progress.tally, sweeps: progress.spent_sweeps }
 }
 
-fn Search.settle(edit self) {
-  // Where any plan will do, a draft is far quicker than a sweep.
-  if @good_enough == last_tick and @deadline() >= 0 and draft.any_plan(@rules) is some(plan) {
-    @adopt(plan)
-  } else {
-    _ = @scout(first_width)
-  }
+fn Search.pursue(edit self, aim: Aim) -> Ending {
+  if obstacles.is_dead_end(@design) { return :complete }
+  match aim {
+    :fastest => {
+      while @find_faster() is some(plan) { @adopt(plan) }
+      :complete
+    }
+    :any_plan => {
+      // A draft is far quicker than a sweep.
+      if @best is none {
+        plan = draft.any_plan(@rules) else @find_faster() else return :complete
+        @adopt(plan)
+      }
 
-  var width: Width = first_width
+      :found_any
+    }
+  }
+}
+
+// Only a plan that's faster than the best so far is of interest.
+fn Search.deadline(self) -> Int {
+  if @best is some(plan) { plan.finish - 1 } else { last_tick }
+}
+
+// Tries to beat the best plan with ever wider sweeps, until they have room for every state. The
+// narrow ones aren't wasted, since the faster the plan that they find, the more the next can rule
+// out. Returns none if it has ruled out every branch.
+fn Search.find_faster(edit self) -> Plan? {
+  if @scout() is some(plan) { return plan }
+
   var trial = Trial.new(@design, @rules, @deadline(), :everything)
   while not trial.has_ruled_out_deadline() {
-    invariant cover_every_plan(trial.agendas, @design, @deadline())
-
-    verdict = @run(edit trial, width)
-    if verdict is :ruled_out { continue }
-    if verdict is :found(plan) {
-      @adopt(plan)
-      width = max(first_width, width / widening)
-    } else {
-      width = Width.of(widening * width) else fail Stopped { limit: :time }
-      if not (width <= max_scouting_width and @scout(width)) { continue }
+    match @run(edit trial) {
+      :found(plan) => {
+        @width = max(first_width, @width / widening)
+        return plan
+      }
+      :ruled_out => {}
+      :trimmed => {
+        @widen()
+        if @scout() is some(plan) { return plan }
+      }
     }
-
-    trial = Trial.new(@design, @rules, @deadline(), :everything)
   }
 
   @spent_sweeps = trial.spent_sweeps
+  none
 }
 
-// Only a plan that's faster than the best so far is of interest, and none is if that's good enough.
-// After a dead end, there's none to look for.
-fn Search.deadline(self) -> Int {
-  plan = @best else return if @is_dead_end { -1 } else { last_tick }
-  if @good_enough is some(tick) and plan.finish <= tick { -1 } else { plan.finish - 1 }
+// While sweeps are still narrow, the guesses that were trimmed are worth scouting again.
+fn Search.widen(edit self) {
+  // Past the widest sweep, states can't be numbered, so branches have to be left untried. That's
+  // put down to time, since the memory limit mustn't be blamed by a search that fits in it.
+  @width = Width.of(widening * @width) else fail Stopped { limit: :time }
+  if @width <= max_scouting_width { @scouted_to = @floor }
 }
 
 // A sweep finds a plan that meets its deadline, and seldom a much faster one. So this guesses at
-// tighter deadlines: upward until there's a plan, and then by bisection. Returns whether it found a
-// faster plan.
-fn Search.scout(edit self, width: Width) -> Bool {
-  var low = @floor, has_improved = false
-  while low < @deadline() and not Limits.is_time_up() {
-    guess = min(low + low / 4, (low + @deadline()) / 2)
+// tighter deadlines: upward until there's a plan, and then by bisection. It returns the first
+// faster plan, and goes on from there when it's next called.
+fn Search.scout(edit self) -> Plan? {
+  claim @best == old @best
+
+  // It doesn't fail between guesses, since the real deadline may be ruled out with no sweep at all.
+  while @scouted_to < @deadline() and not Limits.is_time_up() {
+    guess = min(@scouted_to + @scouted_to / 4, (@scouted_to + @deadline()) / 2)
     var trial = Trial.new(@design, @rules, guess, :glance)
-    match @run(edit trial, width) {
-      :found(plan) => {
-        @adopt(plan)
-        has_improved = true
-      }
-      :ruled_out => (@floor, low) = (guess + 1, guess + 1)
-      :trimmed => low = guess + 1
+    match @run(edit trial) {
+      :found(plan) => return plan
+      :ruled_out => (@floor, @scouted_to) = (guess + 1, guess + 1)
+      :trimmed => @scouted_to = guess + 1
     }
   }
 
-  has_improved
+  none
 }
 
 // Runs a trial by turns with annealing. Any plan from that counts as found if it beats the best.
-fn Search.run(edit self, edit trial: Trial, width: Width) -> Verdict {
+fn Search.run(edit self, edit trial: Trial) -> Verdict {
   claim @best == old @best
   claim (succeeds and result is :ruled_out) == (last Trial.run returned some(:ruled_out))
   claim (fails Stopped { limit: :memory, .. }) == (Trial.run failed Stopped { limit: :memory, .. })
 
   loop {
-    if trial.run(width, edit @tally, @annealing.next_turn()) is some(verdict) { return verdict }
+    if trial.run(@width, edit @tally, @annealing.next_turn()) is some(verdict) { return verdict }
 
     if @annealing.take_turn(@best, @tally.effort) is some(plan) { return :found(plan) }
   }

@@ -17,8 +17,8 @@ with Limits = FakeLimits {}
 fn plan_for(text: Str) -> Plan? { search(parse.design(text)).plan }
 
 fn expect_finish(design: Design, fastest: Int?) {
-  Outcome { plan, stopped_by, .. } = search(design)
-  expect stopped_by is none
+  Outcome { plan, ending, .. } = search(design)
+  expect ending == :complete
   expect plan?.finish == fastest
   if plan is some(found) { _ = referee.replay(design, found) }
 }
@@ -120,6 +120,17 @@ test "added steps have none to spare, and each tick's are in order" (seed: u64) 
   }
 }
 
+test "a search for any plan finds one if there is one, and doesn't call it fastest" (seed: u64) {
+  design = with_listed(each(small_design(seed), scarce_design(seed)), seed)
+  outcome = search(design, :any_plan)
+  if plain.fastest_finish(design) is none {
+    expect outcome.is_complete() and outcome.plan is none
+  } else {
+    expect outcome.ending == :found_any
+    _ = referee.replay(design, outcome.plan else panic("it found one"))
+  }
+}
+
 test "a search that's cut short only says it's complete if it's right" (seed: u64, layers: u8) {
   design = small_design(seed, kinds: 5, most: 3)
   fastest = search(design).plan?.finish
@@ -164,7 +175,7 @@ test "with any memory, a search is the same as usual or says that it ran out" (
   if tight.is_complete() {
     expect tight.plan == usual.plan and tight.tally == usual.tally
   } else {
-    expect tight.stopped_by == :memory
+    expect tight.stopped_by() == :memory
     if tight.plan is some(found) { _ = referee.replay(design, found) }
   }
 }
@@ -182,7 +193,7 @@ test "wherever memory runs out, the search stops there and keeps its best plan" 
   var best = Int.max_value()
   for allowed in 0..questions {
     cut = with Limits = FakeLimits { memory_checks: allowed } { search(design) }
-    expect cut.stopped_by == :memory
+    expect cut.stopped_by() == :memory
     finish = cut.plan?.finish else Int.max_value()
     expect finish <= best
     best = finish
