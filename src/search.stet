@@ -49,6 +49,8 @@ pub spec fn leaves_no_branch(design: Design, outcome: Outcome) -> Bool {
   }
 }
 
+spec fn has_run_out_of_memory() -> Bool { Trial.run failed Stopped { limit: :memory, .. } }
+
 type Search {
   design: read Design,
   rules: read Rules,
@@ -66,7 +68,7 @@ pub fn search(design: Design, aim: Aim = :fastest) -> Outcome {
     == (obstacles.is_dead_end returned true or last Trial.has_ruled_out_deadline returned true)
   claim if result.is_complete() { leaves_no_branch(design, result) }
   claim if result.ending is :found_any { aim == :any_plan and result.plan is not none }
-  claim (result.stopped_by() == :memory) == (Trial.run failed Stopped { limit: :memory, .. })
+  claim (result.stopped_by() == :memory) == has_run_out_of_memory()
 
   rules = Rules.new(design)
   best = village.schedule(rules, [], last_tick)
@@ -85,6 +87,8 @@ pub fn search(design: Design, aim: Aim = :fastest) -> Outcome {
 }
 
 fn Search.pursue(edit self, aim: Aim) -> Ending {
+  claim (fails Stopped { limit: :memory, .. }) == has_run_out_of_memory()
+
   if obstacles.is_dead_end(@design) { return :complete }
   match aim {
     :fastest => {
@@ -112,6 +116,8 @@ fn Search.deadline(self) -> Int {
 // narrow ones aren't wasted, since the faster the plan that they find, the more the next can rule
 // out. Returns none if it has ruled out every branch.
 fn Search.find_faster(edit self) -> Plan? {
+  claim (fails Stopped { limit: :memory, .. }) == has_run_out_of_memory()
+
   if @scout() is some(plan) { return plan }
 
   var trial = Trial.new(@design, @rules, @deadline(), :everything)
@@ -146,6 +152,7 @@ fn Search.widen(edit self) {
 // faster plan, and goes on from there when it's next called.
 fn Search.scout(edit self) -> Plan? {
   claim @best == old @best
+  claim (fails Stopped { limit: :memory, .. }) == has_run_out_of_memory()
 
   // It doesn't fail between guesses, since the real deadline may be ruled out with no sweep at all.
   while @scouted_to < @deadline() and not Limits.is_time_up() {
@@ -165,7 +172,7 @@ fn Search.scout(edit self) -> Plan? {
 fn Search.run(edit self, edit trial: Trial) -> Verdict {
   claim @best == old @best
   claim (succeeds and result is :ruled_out) == (last Trial.run returned some(:ruled_out))
-  claim (fails Stopped { limit: :memory, .. }) == (Trial.run failed Stopped { limit: :memory, .. })
+  claim (fails Stopped { limit: :memory, .. }) == has_run_out_of_memory()
 
   loop {
     if trial.run(@width, edit @tally, @annealing.next_turn()) is some(verdict) { return verdict }
