@@ -2,10 +2,9 @@
 //
 // Each listed step can only make the best time later. So where two parts of the order have the same
 // best time, no step between them loses any, and the rest can be found by bisection.
-import ./audit
+import ./checks
 import ./design { Design, Plan, Tick }
 import ./limits { Limit, Stopped }
-import ./referee
 import ./rulebook
 import ./search { Aim, Outcome }
 import ./tally { Tally }
@@ -162,12 +161,6 @@ fn checked_search(design: Design, aim: Aim, edit tally: Tally) -> Outcome {
 
   outcome = search.search(design, aim)
   tally.add(outcome.tally)
-  if outcome.plan is some(plan) {
-    _ = referee.replay(design, plan) catch _ { panic("the search's plan breaks a rule") }
-    if outcome.stopped_by() is none and not audit.admits(design, plan) {
-      panic("the search's shortcuts rule out its own plan")
-    }
-  }
-
+  _ = checks.verify(design, outcome)
   outcome
 }

@@ -2,6 +2,7 @@ import ./limits { FakeLimits, Limits }
 import ./model
 import ./parse
 import ./plain
+import ./referee
 import ./samples {
   mixed_opening, odd_design, one_builder, scarce_design, small_design, small_opening, with_listed,
 }

@@ -7,6 +7,7 @@ import runtime
 import system
 import ./audit
 import ./budget { Budget }
+import ./checks
 import ./comparison
 import ./counts { KindId }
 import ./design { Design }
@@ -99,12 +100,7 @@ fn answer(design: Design, time_limit: Duration, memory_limit: Megabytes) -> (Tex
   start = Clock.monotonic()
   outcome = with Limits = RunLimits { start, time_limit, memory_limit } { search.search(design) }
   var text = report.headline(outcome.plan?.finish, outcome.stopped_by())
-  if outcome.plan is some(plan) {
-    played = referee.replay(design, plan) catch _ { panic("the search's plan breaks a rule") }
-    if outcome.is_complete() and not audit.admits(design, plan) {
-      panic("the search's shortcuts rule out its own plan")
-    }
-
+  if checks.verify(design, outcome) is some(played) {
     text += "\n{report.timeline(design, played)}"
   }
 
@@ -164,7 +160,7 @@ fn answer_order(
 
   var text = report.order_headline(ordered, compared)
   if compared.plan() is some(plan) {
-    played = referee.replay(ordered, plan) catch _ { panic("the search's plan breaks a rule") }
+    played = checks.replay(ordered, plan)
     text += "\n{report.timeline(ordered, played, added_mark: "+ ")}"
     if compared is :settled(_, _, losses) { text += report.losses(ordered, losses) }
     text += report.dropped_step(ordered, order)
