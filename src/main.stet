@@ -13,7 +13,7 @@ import ./counts { KindId }
 import ./design { Design }
 import ./limits { Limits }
 import ./obstacles
-import ./parse
+import ./parse { BadInput }
 import ./referee
 import ./report
 import ./rulebook
@@ -32,16 +32,23 @@ data Options {
 
 Options is cli.Cli { file as "FILE", order as "--order FILE" }
 
-fn read_design(file: cli.File?) -> Design {
-  bytes = io.reader_or_stdin(file?.path()).read_all()
-  parse.design(bytes.utf8()
-    else fail parse.BadInput { line: none, message: "the design isn't UTF-8" })
+data Question { design: Design, order: List<KindId>? = none }
+
+// It has a tally if there was a search.
+data Reply { text: Text, exit_code: u8, tally: Tally? = none }
+
+fn read_question(options: Options) -> Question {
+  design = parse.design(decode(io.reader_or_stdin(options.file?.path()).read_all(), "the design"))
+  file = options.order else return Question { design }
+  order = parse.order(design, decode(io.read(file.path()), "the text")) catch BadInput(bad) {
+    fail BadInput { line: none, message: "in the order, {bad.text()}" }
+  }
+
+  Question { design, order }
 }
 
-fn read_order(design: Design, file: cli.File) -> List<KindId> {
-  bytes = io.read(file.path())
-  parse.order(design, bytes.utf8()
-    else fail parse.BadInput { line: none, message: "the text isn't UTF-8" })
+fn decode(bytes: [u8], what: Str) -> Str {
+  bytes.utf8() else fail BadInput { line: none, message: "{what} isn't UTF-8" }
 }
 
 type RunLimits { start: MonotonicTime, time_limit: Duration, memory_limit: Megabytes }
@@ -56,35 +63,61 @@ RunLimits is Limits {
   }
 }
 
-// Returns what to print, the exit code, and how much work the search did, if there was one.
-fn answer(design: Design, time_limit: Duration, memory_limit: Megabytes) -> (Text, u8, Tally?) {
-  claim result.1 is 0 | 1 | 3
+fn answer(question: Question, time_limit: Duration, memory_limit: Megabytes) -> Reply {
+  // Unless there's a plain reason for no plan, it passes the question on, and that reply back.
+  claim before answer_design(asked) { identical(asked, question.design) and question.order is none }
+  claim before answer_order(asked, steps) {
+    identical(asked, question.design) and question.order is some(listed) and listed == steps
+  }
+
+  claim every answer_design(_) returned reply { result == reply }
+  claim every answer_order(_, _) returned reply { result == reply }
+  claim answer_design called
+    or answer_order called
+    or (not obstacles.find(question.design).is_empty()
+      and result.exit_code == 1
+      and report.says_out_of_reach(result.text)
+      and not report.says_fastest(result.text))
+
+  Question { design, order } = question
+  reasons = obstacles.find(design)
+  if not reasons.is_empty() {
+    return Reply { text: report.out_of_reach(reasons), exit_code: 1 }
+  }
+
+  with Limits = RunLimits { start: Clock.monotonic(), time_limit, memory_limit } {
+    if order is some(steps) { answer_order(design, steps) } else { answer_design(design) }
+  }
+}
+
+fn answer_design(design: Design) -> Reply {
+  claim result.exit_code is 0 | 1 | 3
 
   // The headline and the exit code agree, and neither says more than the search has shown.
-  claim report.says_fastest(result.0) == (result.1 == 0)
-  claim report.says_out_of_reach(result.0) == (result.1 == 1)
-  claim if result.1 == 0 {
+  claim report.says_fastest(result.text) == (result.exit_code == 0)
+  claim report.says_out_of_reach(result.text) == (result.exit_code == 1)
+  claim if result.exit_code == 0 {
     last search.search returned outcome
       and outcome.is_complete()
       and outcome.plan is some(plan)
       and search.leaves_no_branch(design, outcome)
       and rulebook.is_legal(design, plan)
       and audit.admits(design, plan)
-      and report.headline(plan.finish, none).bytes.is_prefix_of(result.0.bytes)
+      and report.headline(plan.finish, none).bytes.is_prefix_of(result.text.bytes)
   }
 
-  claim if result.1 == 1 and obstacles.find(design).is_empty() {
+  claim if result.exit_code == 1 {
     last search.search returned outcome
       and outcome.is_complete()
       and outcome.plan is none
       and search.leaves_no_branch(design, outcome)
   }
 
-  claim if result.1 == 3 {
+  claim if result.exit_code == 3 {
     last search.search returned outcome
       and not outcome.is_complete()
       and report.headline(outcome.plan?.finish, outcome.stopped_by()).bytes
-        .is_prefix_of(result.0.bytes)
+        .is_prefix_of(result.text.bytes)
   }
 
   // A timeline is only printed for the plan that was found, and only if that's legal.
@@ -94,43 +127,32 @@ fn answer(design: Design, time_limit: Duration, memory_limit: Megabytes) -> (Tex
       and referee.replay(design, plan) == shown
   }
 
-  reasons = obstacles.find(design)
-  if not reasons.is_empty() { return (report.out_of_reach(reasons), 1, none) }
-
-  start = Clock.monotonic()
-  outcome = with Limits = RunLimits { start, time_limit, memory_limit } { search.search(design) }
+  outcome = search.search(design)
   var text = report.headline(outcome.plan?.finish, outcome.stopped_by())
   if checks.verify(design, outcome) is some(played) {
     text += "\n{report.timeline(design, played)}"
   }
 
   exit_code: u8 = if not outcome.is_complete() { 3 } else if outcome.plan is none { 1 } else { 0 }
-  (text, exit_code, outcome.tally)
+  Reply { text, exit_code, tally: outcome.tally }
 }
 
-// Like `answer`, for a player's order.
-fn answer_order(
-  design: Design,
-  order: [KindId],
-  time_limit: Duration,
-  memory_limit: Megabytes,
-) -> (Text, u8, Tally?) {
+fn answer_order(design: Design, order: [KindId]) -> Reply {
   // What's compared is the order as it plays, and the headline and the exit code are for that.
   claim before comparison.compare(asked, _) {
     referee.is_play_of(design, asked.listed, order) and comparison.is_same_game(asked, design)
   }
 
   claim every comparison.compare(asked, _) returned compared {
-    report.order_headline(asked, compared).bytes.is_prefix_of(result.0.bytes)
-      and result.1 == match compared {
+    report.order_headline(asked, compared).bytes.is_prefix_of(result.text.bytes)
+      and result.exit_code == match compared {
         :settled(_, _, _) => 0
         :dead_end(_) => 1
         :uncompared(_, _) | :unsettled(_, _) => 3
       }
   }
 
-  claim comparison.compare called
-    or (result.1 == 1 and (not obstacles.find(design).is_empty() or referee.play_order failed _))
+  claim comparison.compare called or (result.exit_code == 1 and referee.play_order failed _)
 
   // A timeline is only printed for the plan that was found, and only if that's legal. So it begins
   // with the listed steps.
@@ -144,20 +166,13 @@ fn answer_order(
     last comparison.compare returned :settled(_, _, losses) and shown == losses
   }
 
-  reasons = obstacles.find(design)
-  if not reasons.is_empty() { return (report.out_of_reach(reasons), 1, none) }
-
-  start = Clock.monotonic()
   listed = referee.play_order(design, order) catch stuck {
-    return (report.stuck_step(design, order, stuck), 1, none)
+    return Reply { text: report.stuck_step(design, order, stuck), exit_code: 1 }
   }
 
   ordered = Design { ..design, listed }
   var tally = Tally {}
-  compared = with Limits = RunLimits { start, time_limit, memory_limit } {
-    comparison.compare(ordered, edit tally)
-  }
-
+  compared = comparison.compare(ordered, edit tally)
   var text = report.order_headline(ordered, compared)
   if compared.plan() is some(plan) {
     played = checks.replay(ordered, plan)
@@ -172,64 +187,41 @@ fn answer_order(
     :uncompared(_, _) | :unsettled(_, _) => 3
   }
 
-  (text, exit_code, tally)
+  Reply { text, exit_code, tally }
 }
 
 fn complain(message: Str) -> u8 { io.report(2, "opening: {system.unquoted_line(message)}") }
 
-spec fn delivers(text: Str, code: u8, exit_code: u8) -> Bool {
-  if io.with_stdout failed _ {
-    exit_code == 2
-  } else {
-    exit_code == code and io.printed() == text.bytes
-  }
-}
-
 fn main() -> u8 {
   // Unless the output is lost, it prints the answer and nothing else, and exits with its code.
-  claim every answer(_, _, _) returned reply { delivers(reply.0, reply.1, result) }
-  claim every answer_order(_, _, _, _) returned reply { delivers(reply.0, reply.1, result) }
+  claim every answer(_, _, _) returned reply {
+    if io.with_stdout failed _ {
+      result == 2
+    } else {
+      result == reply.exit_code and io.printed() == reply.text.bytes
+    }
+  }
 
   // It answers whenever it can read a design and any order, and for those that it read.
-  claim answer called
-    or answer_order called
-    or cli.read failed _
-    or ((read_design failed _ or read_order failed _) and result == 2)
-  claim before answer_order(asked, steps, _, _) {
-    last read_design returned given
-      and identical(given, asked)
-      and last read_order returned listed
-      and listed == steps
+  claim answer called or cli.read failed _ or (read_question failed _ and result == 2)
+  claim before answer(asked, _, _) {
+    last read_question returned given and identical(given, asked)
   }
-
-  claim before answer(asked, _, _) { last read_design returned given and identical(given, asked) }
 
   options = cli.read<Options>("opening") catch e { return cli.report(e) }
-  design = read_design(options.file) catch e {
+  question = read_question(options) catch e {
     return match e {
       io.Error(error) => complain("{error}")
-      parse.BadInput(bad) => complain(bad.text())
+      BadInput(bad) => complain(bad.text())
     }
   }
 
-  (text, exit_code, tally) = if options.order is some(file) {
-    order = read_order(design, file) catch e {
-      return match e {
-        io.Error(error) => complain("{error}")
-        parse.BadInput(bad) => complain("in the order, {bad.text()}")
-      }
-    }
-
-    answer_order(design, order, options.time_limit, options.memory_limit)
-  } else {
-    answer(design, options.time_limit, options.memory_limit)
-  }
-
-  io.with_stdout(add => add(text)) catch e {
+  reply = answer(question, options.time_limit, options.memory_limit)
+  io.with_stdout(add => add(reply.text)) catch e {
     return complain("the output is incomplete: {e.text()}")
   }
 
-  if tally is some(work) { io.print_error(report.effort(work)) }
+  if reply.tally is some(work) { io.print_error(report.effort(work)) }
 
-  exit_code
+  reply.exit_code
 }

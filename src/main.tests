@@ -160,8 +160,9 @@ test "a plain dead end is settled, however much else could be bought"
       .replace("limit 8", "limit 20")
   )
   (order, step) = each(("mill", 1), ("farmer, house, mill, barracks, woodcutter", 3))
-  (text, exit_code, _) = answer_order(design, parse.order(design, order), 5s, 2000)
-  expect text == "No plan meets the goal after step {step} (mill).\n" and exit_code == 1
+  reply = answer(Question { design, order: parse.order(design, order) }, 5s, 2000)
+  expect reply.text == "No plan meets the goal after step {step} (mill).\n"
+  expect reply.exit_code == 1
 }
 
 // The time and memory limits
@@ -176,9 +177,9 @@ test "a search that runs out of time settles nothing" with scenarios {
 // A second passes at each reading, so this doesn't depend on the machine's speed.
 test "a search stops as soon as it sees that its time is up" with Clock = FakeClock { step: 1000 } {
   seconds = each(1, 5, 30)
-  (text, exit_code, _) =
-    answer(parse.design(castle.utf8_lossy()), Duration.from_seconds(seconds), 2000)
-  expect exit_code == 3 and text.contains("raise --time-limit")
+  design = parse.design(castle.utf8_lossy())
+  reply = answer(Question { design }, Duration.from_seconds(seconds), 2000)
+  expect reply.exit_code == 3 and reply.text.contains("raise --time-limit")
 
   // One reading starts the clock, and the search may ask again as it winds up.
   expect 1 + seconds <= Clock.monotonic.calls.size <= 3 + seconds
@@ -245,7 +246,7 @@ test "one time limit covers all of an order's searches" with Clock = FakeClock {
   design = parse.design(hamlet.utf8_lossy())
   order = parse.order(design, "farmer, house, storehouse, 2 woodcutter, storehouse, watchtower")
   seconds = each(1, 30, 100, 200)
-  (text, exit_code, _) = answer_order(design, order, Duration.from_seconds(seconds), 2000)
-  expect exit_code == 3 and text.contains("raise --time-limit to compare it")
+  reply = answer(Question { design, order }, Duration.from_seconds(seconds), 2000)
+  expect reply.exit_code == 3 and reply.text.contains("raise --time-limit to compare it")
   expect 1 + seconds <= Clock.monotonic.calls.size <= 3 + seconds
 }
