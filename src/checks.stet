@@ -3,10 +3,14 @@
 import ./audit
 import ./design { Design, Plan }
 import ./referee { Timeline }
+import ./rulebook
 import ./search { Outcome }
 
 // Returns the timeline of the plan, if there is one.
 pub fn verify(design: Design, outcome: Outcome) -> Timeline? {
+  claim (result is none) == (outcome.plan is none)
+  claim if outcome.plan is some(plan) { rulebook.is_legal(design, plan) }
+
   plan = try outcome.plan
   played = replay(design, plan)
 

@@ -38,6 +38,14 @@ data Question { design: Design, order: List<KindId>? = none }
 data Reply { text: Text, exit_code: u8, tally: Tally? = none }
 
 fn read_question(options: Options) -> Question {
+  claim if succeeds {
+    last parse.design returned given and identical(given, result.design)
+  }
+
+  claim if succeeds and options.order is not none {
+    last parse.order returned steps and result.order == steps
+  }
+
   design = parse.design(decode(io.reader_or_stdin(options.file?.path()).read_all(), "the design"))
   file = options.order else return Question { design }
   order = parse.order(design, decode(io.read(file.path()), "the text")) catch BadInput(bad) {
