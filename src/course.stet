@@ -10,7 +10,7 @@ import ./design { Design }
 import ./outlook { Outlook }
 import ./rules { Price, Rules }
 import ./stocks { Stocks }
-import ./village { Job, Totals, Village }
+import ./village { Totals, Village }
 import ./word { Amount, max_amount }
 
 // Which of the kinds that only serve the goal are pinned.
@@ -33,9 +33,7 @@ pub fn Course.new(take rules: Rules, take agenda: Agenda, pinning: Pinning) -> C
   outlook = Outlook.new(design, agenda)
 
   // The listed steps are past, so they get no benefit from the easier rules.
-  var jobs = List<Job>()
   listed = Village.after_listed(rules)
-  snapshot = listed.save(edit jobs)
   is_pinned = pinned_kinds(design, pinning)
   for id, edit blueprint in rules.blueprints {
     if not is_pinned[id] { continue }
@@ -69,7 +67,7 @@ pub fn Course.new(take rules: Rules, take agenda: Agenda, pinning: Pinning) -> C
 
   rules.base_storage = Stocks.of(storage)
   var start = Village.blank()
-  start.load(rules, Totals.after_listed(rules), snapshot, jobs, [listed.surplus], 0)
+  start.load(rules, Totals.after_listed(rules), listed.snapshot(rules))
   Course { rules, agenda, outlook, brim: Stocks.of(brim), start }
 }
 

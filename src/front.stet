@@ -6,10 +6,10 @@ import masks
 import ./counts { max_kinds }
 import ./design { Tick, last_tick, max_resources }
 import ./rules { Rules }
+import ./snapshots { Snapshots }
 import ./stint { Stint }
 import ./stocks { Lane, Stocks }
-import ./surplus { Surplus, surplus_bytes }
-import ./village { Job, Snapshot, Totals, Village, is_in_order, job_bytes }
+import ./village { Job, Snapshot, Totals, Village, is_in_order }
 import ./word
 
 // Lanes in which a village has at least as much as any that it beats, so that one comparison of
@@ -31,10 +31,8 @@ const tick_weight = 1 << 40
 // one that beats it.
 type Place { key: Int, entry: Size }
 
-type Entry { summary: Summary, snapshot: Snapshot }
-
 // A place counts twice, since sorting takes a copy.
-const entry_bytes = 88
+const summary_bytes = 64
 const place_bytes = 2 * 16
 
 // Comparing two summaries is a unit of effort. A closer look takes this, and more for each job.
@@ -43,30 +41,25 @@ const job_effort = 4
 
 // It's used for one group after another, and keeps its memory.
 pub type Front {
-  entries: List<Entry> = [],
-  jobs: List<Job> = [],
-  surpluses: List<Surplus> = [],  // for each entry, if any lane is deep
+  entries: Snapshots = Snapshots.new(),
+  summaries: List<Summary> = [],  // for each entry
   places: List<Place> = [],
-  members: List<Entry> = [],
-  next_place: Size = 0,  // the first that hasn't been compared with the members
+  members: List<Summary> = [],  // for each entry that has been kept
+  next_place: Size = 0,         // the first that hasn't been compared with the members
 }
 
 pub fn Front.new() -> Front { Front {} }
 
 pub fn Front.clear(edit self) {
   @entries.clear()
-  @jobs.clear()
-  @surpluses.clear()
+  @summaries.clear()
   @places.clear()
   @members.clear()
   @next_place = 0
 }
 
 pub inline fn Front.bytes(self) -> Int {
-  (@entries.size + @members.size) * entry_bytes
-    + @places.size * place_bytes
-    + @jobs.size * job_bytes
-    + @surpluses.size * surplus_bytes
+  @entries.bytes() + (@summaries.size + @members.size) * summary_bytes + @places.size * place_bytes
 }
 
 // The horizon has to be the same for a whole group, and no earlier than any of its villages.
@@ -92,11 +85,11 @@ pub inline fn Front.enter(edit self, rules: Rules, village: Village, horizon: Ti
   if not rules.deep.is_empty() {
     for r in rules.deep { summary[r] = rough(deep_supply(rules, village, r, horizon)) }
     strength += village.surplus.total()
-    @surpluses.push(village.surplus)
   }
 
-  @places.push(Place { key: village.now * tick_weight - strength, entry: @entries.size })
-  @entries.push(Entry { summary, snapshot: village.save(edit @jobs) })
+  @places.push(Place { key: village.now * tick_weight - strength, entry: @entries.size() })
+  @entries.push(village.snapshot(rules))
+  @summaries.push(summary)
 }
 
 // What a village would have by the horizon. In a deep lane that's often more than fits, which would
@@ -114,7 +107,7 @@ fn deep_supply(rules: Rules, village: Village, r: Lane, horizon: Tick) -> Int {
 fn rough(amount: Int) -> i16 { i16((F32(amount + 1).bits() - F32(1).bits()) >> 13) }
 
 // Calls `keep` for each village that isn't beaten, in order of time, with its position among those
-// entered, its jobs and any surplus. Of equals, the first stays. `village` is scratch space.
+// entered. Of equals, the first stays. `village` is scratch space.
 // Returns false if it has paused, and has to be called again for the rest.
 pub inline fn Front.each_unbeaten(
   edit self,
@@ -122,7 +115,7 @@ pub inline fn Front.each_unbeaten(
   totals: Totals,
   edit village: Village,
   edit stint: Stint,
-  keep: fn(Size, Snapshot, [Job], read Surplus?),
+  keep: fn(Size, Snapshot),
 ) -> Bool {
   if @next_place == 0 { @places.sort_by(place => place.key) }
   for i in @next_place..@places.size {
@@ -132,13 +125,13 @@ pub inline fn Front.each_unbeaten(
     }
 
     place = @places[i]
-    (entry, surplus) = (@entries[place.entry], @surpluses.get(place.entry))
-    if @is_beaten(rules, totals, entry, surplus, edit village, edit stint) { continue }
+    (summary, snapshot) = (@summaries[place.entry], @entries.get(place.entry))
+    if @is_beaten(rules, totals, summary, snapshot, edit village, edit stint) { continue }
 
     // The places that it has passed are reused, so that each member has its own at its index.
     @places[@members.size] = place
-    @members.push(entry)
-    keep(place.entry, entry.snapshot, entry.snapshot.jobs(@jobs), surplus)
+    @members.push(summary)
+    keep(place.entry, snapshot)
   }
 
   true
@@ -149,23 +142,22 @@ inline fn Front.is_beaten(
   self,
   rules: Rules,
   totals: Totals,
-  entry: Entry,
-  surplus: read Surplus?,
+  summary: Summary,
+  b: Snapshot,
   edit village: Village,
   edit stint: Stint,
 ) -> Bool {
-  b = entry.snapshot
-  if surplus is some(held) {
-    return @any_rival(entry, edit stint, (member, a) => {
-      village.load(rules, totals, a, @jobs, @surpluses, @places[member].entry)
+  if b.surplus is some(held) {
+    return @any_rival(summary, b, edit stint, a => {
+      village.load(rules, totals, a)
       village.advance_to(rules, b.now)
       village.stock.covers(b.stock) and village.surplus.covers(held)
     })
   }
 
-  @any_rival(entry, edit stint, (_, a) => {
+  @any_rival(summary, b, edit stint, a => {
     if a.stock.covers(b.stock) { return true }
-    village.load(rules, totals, a, @jobs, [], 0)
+    village.load(rules, totals, a)
     village.advance_to(rules, b.now)
     village.stock.covers(b.stock)
   })
@@ -175,17 +167,17 @@ inline fn Front.is_beaten(
 // newest, which are the likeliest to beat it.
 inline fn Front.any_rival(
   self,
-  entry: Entry,
+  summary: Summary,
+  b: Snapshot,
   edit stint: Stint,
-  has_as_much: fn(Size, Snapshot) -> Bool,
+  has_as_much: fn(Snapshot) -> Bool,
 ) -> Bool {
-  (summary, b) = (entry.summary, entry.snapshot)
   for i, member in reverse @members {
-    if masks.bitmask_x32(k => member.summary[k] < summary[k]) != 0 { continue }
+    if masks.bitmask_x32(k => member[k] < summary[k]) != 0 { continue }
 
-    a = member.snapshot
-    stint.spend(look_effort + job_effort * Int(a.job_count))
-    if finish_no_later(a.jobs(@jobs), b.jobs(@jobs), b.now) and has_as_much(i, a) {
+    a = @entries.get(@places[i].entry)
+    stint.spend(look_effort + job_effort * a.jobs.size)
+    if finish_no_later(a.jobs, b.jobs, b.now) and has_as_much(a) {
       stint.spend(@members.size - i)
       return true
     }

@@ -1,5 +1,6 @@
-import bytes
+import ./budget { bytes_each }
 import ./parse
+import ./surplus { Surplus }
 import ./word { Amount }
 
 const camp = """
@@ -29,8 +30,7 @@ fn Sketch.village(self, rules: Rules, totals: Totals) -> Village {
   jobs = running.map(finish => Job { kind: 1, finish: u16(finish) })
   stock = Stocks.of([@wood, @stone, 0, 0, 0, 0, 0, 0])
   var village = Village.blank()
-  snapshot = Snapshot { stock, first_job: 0, job_count: u16(jobs.size), now: u16(@now) }
-  village.load(rules, totals, snapshot, jobs, [], 0)
+  village.load(rules, totals, Snapshot { now: u16(@now), stock, jobs })
   village
 }
 
@@ -44,8 +44,8 @@ fn Front.unbeaten(
   var scratch = Village.blank(), kept = List<(Int, Surplus?)>(), is_done = false
   while not is_done {
     var stint = each_stint
-    is_done = @each_unbeaten(rules, totals, edit scratch, edit stint, (i, _, _, surplus) => {
-      kept.push((i, surplus))
+    is_done = @each_unbeaten(rules, totals, edit scratch, edit stint, (i, snapshot) => {
+      kept.push((i, snapshot.surplus))
     })
   }
 
@@ -102,14 +102,7 @@ test "one unit more of any resource keeps a village" {
   var late = [Amount(0); 8]
   late[lane] = 10 + 2 * wait
   for (now, amounts) in [(0, early), (wait, late)] {
-    village.load(
-      rules,
-      totals,
-      Snapshot { stock: Stocks.of(amounts), first_job: 0, job_count: 0, now: u16(now) },
-      [],
-      [],
-      0,
-    )
+    village.load(rules, totals, Snapshot { now: u16(now), stock: Stocks.of(amounts) })
     front.enter(rules, village, last_tick)
   }
 
@@ -130,8 +123,7 @@ test "above a full lane too, it keeps just the states that no other beats" (
   for (now, extra) in states {
     var surplus = Surplus.empty()
     surplus.collect(rules.deep, full, totals.income, extra)
-    snapshot = Snapshot { stock: full, first_job: 0, job_count: 0, now: u16(now) }
-    village.load(rules, totals, snapshot, [], [surplus], 0)
+    village.load(rules, totals, Snapshot { now: u16(now), stock: full, surplus })
     front.enter(rules, village, last_tick)
   }
 
@@ -157,11 +149,6 @@ test "a rough amount keeps its order, up to the most that can be gathered" (amou
 }
 
 test "what's counted is what things take in memory" {
-  entry = Entry {
-    summary: [0; 32],
-    snapshot: Snapshot { stock: Stocks.empty(), first_job: 0, job_count: 0, now: 0 },
-  }
-
-  expect bytes.memory_size(List.filled(10_000, entry)) is some(size)
-    and size / 10_000 == entry_bytes
+  summary: Summary = [0; 32]
+  expect bytes_each(summary) == summary_bytes
 }

@@ -9,10 +9,10 @@ import ./course { Course }
 import ./design { Tick }
 import ./front { Front }
 import ./outlook { Dues }
+import ./snapshots { Snapshots }
 import ./stint { Stint }
-import ./surplus { Surplus, surplus_bytes }
 import ./tally { Tally }
-import ./village { Job, Snapshot, Totals, Village, job_bytes }
+import ./village { Totals, Village }
 
 // A part has at least about this many purchases to try, so that it's worth another core's while.
 const usual_part_work = 1000
@@ -23,7 +23,6 @@ const max_parts = 64
 const link_bytes = 8
 const rank_bytes = 2 * 4
 const label_bytes = 12
-const snapshot_bytes = 24
 const group_bytes = 120
 const move_bytes = 20
 const target_bytes = 80
@@ -48,11 +47,9 @@ type Group { totals: Totals, urgency: Urgency, start: Size, end: Size }
 
 type Part {
   groups: List<Group> = [],
-  snapshots: List<Snapshot> = [],
+  snapshots: Snapshots = Snapshots.new(),
   labels: List<Label> = [],
-  jobs: List<Job> = [],
-  surpluses: List<Surplus> = [],  // for each state, if any lane is deep
-  first_number: Size = 0,         // States are numbered across their whole layer.
+  first_number: Size = 0,  // States are numbered across their whole layer.
   arrival: Arrival? = none,
   tally: Tally = Tally {},
   next_target: Size = 0,  // It has yet to make the groups for those from here to `end_target`.
@@ -254,7 +251,7 @@ fn Layer.find_moves(
       }
 
       (group, first_move) = (part.groups[g], @moves.size)
-      now = part.snapshots[group.start].now
+      now = part.snapshots.get(group.start).now
       course.agenda.each_choice(group.totals.begun, group.urgency, now, (kind, window) => {
         price = course.rules.blueprints[kind].price
         if not group.totals.begun.covers(price.finished) { return }
@@ -294,8 +291,6 @@ fn Part.start_over(edit self, next_target: Size, end_target: Size) {
   @groups.clear()
   @snapshots.clear()
   @labels.clear()
-  @jobs.clear()
-  @surpluses.clear()
   (@arrival, @tally, @most_scratch_bytes) = (none, Tally {}, 0)
   (@open_group, @byte_limit) = (none, none)
   (@next_target, @end_target) = (next_target, end_target)
@@ -304,11 +299,7 @@ fn Part.start_over(edit self, next_target: Size, end_target: Size) {
 inline fn Part.is_filled(self) -> Bool { @next_target == @end_target }
 
 inline fn Part.bytes(self) -> Int {
-  @groups.size * group_bytes
-    + @labels.size * (label_bytes + snapshot_bytes)
-    + @jobs.size * job_bytes
-    + @surpluses.size * surplus_bytes
-    + @most_scratch_bytes
+  @groups.size * group_bytes + @labels.size * label_bytes + @snapshots.bytes() + @most_scratch_bytes
 }
 
 inline fn Part.scratch_bytes(self) -> Int { @front.bytes() + @entered.size * label_bytes }
@@ -374,16 +365,10 @@ inline fn Part.try_moves(
     parents = before.parts[move.part]
     group = parents.groups[move.group]
     for i in group.start..group.end {
-      if parents.snapshots[i].now > move.latest { break }
-      @stint.spend(try_effort + job_effort * Int(parents.snapshots[i].job_count))
-      @village.load(
-        course.rules,
-        group.totals,
-        parents.snapshots[i],
-        parents.jobs,
-        parents.surpluses,
-        i,
-      )
+      parent = parents.snapshots.get(i)
+      if parent.now > move.latest { break }
+      @stint.spend(try_effort + job_effort * parent.jobs.size)
+      @village.load(course.rules, group.totals, parent)
       if move.earliest > @village.now { @village.advance_to(course.rules, move.earliest) }
       if not @village.buy(course.rules, move.kind, move.latest) { continue }
 
@@ -440,11 +425,9 @@ inline fn Part.close_group(edit self, course: Course) -> Bool {
     totals,
     edit @village,
     edit @stint,
-    (entry, snapshot, jobs, surplus) => {
-      @snapshots.push(Snapshot { ..snapshot, first_job: u32(@jobs.size) })
+    (entry, snapshot) => {
+      @snapshots.push(snapshot)
       @labels.push(@entered[entry])
-      @jobs.extend(jobs)
-      if surplus is some(held) { @surpluses.push(held) }
     },
   )
 
@@ -463,7 +446,7 @@ inline fn Part.close_group(edit self, course: Course) -> Bool {
 // Tries the states from `start` on, which all have these totals.
 inline fn Part.look_for_arrival(edit self, course: Course, totals: Totals, start: Size) {
   for i in start..@labels.size {
-    @village.load(course.rules, totals, @snapshots[i], @jobs, @surpluses, i)
+    @village.load(course.rules, totals, @snapshots.get(i))
     latest = if @arrival is some(earlier) { earlier.finish - 1 } else { course.agenda.deadline }
     if @village.wait_for(course.rules, course.rules.goal, latest) {
       @arrival = Arrival { finish: @village.now, link: @labels[i].link }
@@ -478,8 +461,8 @@ fn Part.retain(edit self, keep: fn(u32) -> Bool) {
     start = kept
     for i in group.start..group.end {
       if not keep(@labels[i].rank) { continue }
-      (@snapshots[kept], @labels[kept]) = (@snapshots[i], @labels[i])
-      if not @surpluses.is_empty() { @surpluses[kept] = @surpluses[i] }
+      @snapshots.overwrite(kept, from: i)
+      @labels[kept] = @labels[i]
       kept += 1
     }
 
@@ -489,5 +472,4 @@ fn Part.retain(edit self, keep: fn(u32) -> Bool) {
   @groups.retain(group => group.start < group.end)
   @snapshots.truncate(kept)
   @labels.truncate(kept)
-  @surpluses.truncate(kept)
 }

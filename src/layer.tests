@@ -1,5 +1,5 @@
-import bytes
 import ./agenda { Agenda }
+import ./budget { bytes_each }
 import ./course { Pinning }
 import ./design { Design }
 import ./limits { FakeLimits, Limits, unlimited }
@@ -7,6 +7,7 @@ import ./rules { Rules }
 import ./samples { mixed_opening, odd_design, overflowing, shuffled }
 import ./search
 import ./stocks { Stocks }
+import ./village { Job }
 
 with Limits = FakeLimits {}
 
@@ -24,12 +25,12 @@ fn Layer.states(self) -> List<State> {
   for part in @parts {
     for group in part.groups {
       for i in group.start..group.end {
-        snapshot = part.snapshots[i]
+        snapshot = part.snapshots.get(i)
         states.push(State {
           begun: group.totals.begun,
           now: snapshot.now,
           stock: snapshot.stock,
-          jobs: copy snapshot.jobs(part.jobs),
+          jobs: copy snapshot.jobs,
           label: part.labels[i],
         })
       }
@@ -45,7 +46,7 @@ fn Layer.villages(self, course: Course) -> List<Village> {
     for group in part.groups {
       for i in group.start..group.end {
         var village = Village.blank()
-        village.load(course.rules, group.totals, part.snapshots[i], part.jobs, part.surpluses, i)
+        village.load(course.rules, group.totals, part.snapshots.get(i))
         villages.push(village)
       }
     }
@@ -161,10 +162,6 @@ test "a layer that pauses at every chance is the same as one that never does" (s
   }
 }
 
-fn bytes_each<T: Owned + Copy>(item: T) -> Int {
-  (bytes.memory_size(List.filled(10_000, item)) else panic("it's plain data")) / 10_000
-}
-
 test "what's counted is what things take in memory" {
   design = mixed_opening(1)
   course = Course.new(Rules.new(design), Agenda.new(design, 1000), :no_kinds)
@@ -173,10 +170,7 @@ test "what's counted is what things take in memory" {
   part = second.parts[0]
   expect bytes_each(part.labels[0].link) == link_bytes
   expect bytes_each(part.labels[0]) == label_bytes
-  expect bytes_each(part.snapshots[0]) == snapshot_bytes
   expect bytes_each(part.groups[0]) == group_bytes
-  expect bytes_each(part.jobs[0]) == job_bytes
-  expect bytes_each(part.village.surplus) == surplus_bytes
   expect bytes_each(second.moves[0]) == move_bytes
 }
 

@@ -75,13 +75,8 @@ pub inline fn Totals.with_one(self, rules: Rules, kind: KindId) -> Totals {
   }
 }
 
-// With its totals and its surplus, this is all that there is to a village. Its jobs are in a list
-// that many share.
-pub data Snapshot { stock: Stocks, first_job: u32, job_count: u16, now: u16 }
-
-pub inline fn Snapshot.jobs(self, shared_jobs: [Job]) -> [Job] {
-  shared_jobs[Int(@first_job)..Int(@first_job) + @job_count]
-}
+// With its totals, this is all that there is to a village. With no deep lanes, it has no surplus.
+pub data Snapshot { now: u16, stock: Stocks, jobs: [Job] = [], surplus: read Surplus? = none }
 
 pub type Village {
   pub readonly now: Tick,
@@ -192,33 +187,23 @@ pub fn Village.after_listed(rules: Rules) -> Village {
   village
 }
 
-pub inline fn Village.save(self, edit shared_jobs: List<Job>) -> Snapshot {
-  claim shared_jobs == old shared_jobs + @jobs
-  claim result.stock == @stock and result.now == @now and result.jobs(shared_jobs) == @jobs
+pub inline fn Village.snapshot(self, rules: Rules) -> Snapshot {
+  claim if not rules.deep.is_empty() { result.surplus == @surplus }
+  claim result.stock == @stock and result.now == @now and result.jobs == @jobs
 
-  first_job = u32(shared_jobs.size)
-  for job in @jobs { shared_jobs.push(job) }
-  Snapshot { stock: @stock, first_job, job_count: u16(@jobs.size), now: u16(@now) }
+  snapshot = Snapshot { now: u16(@now), stock: @stock, jobs: @jobs }
+  if rules.deep.is_empty() { snapshot } else { Snapshot { ..snapshot, surplus: @surplus } }
 }
 
-// Becomes a village that was saved. It keeps its memory for jobs. With no deep lanes, no village
-// has a surplus, so none is saved.
-pub inline fn Village.load(
-  edit self,
-  rules: Rules,
-  totals: Totals,
-  snapshot: Snapshot,
-  shared_jobs: [Job],
-  surpluses: [Surplus],
-  state: Size,
-) {
-  claim if not rules.deep.is_empty() { surpluses.get(state) == @surplus }
-  claim @stock == snapshot.stock and @now == snapshot.now and @jobs == snapshot.jobs(shared_jobs)
+// Becomes a village that was saved. It keeps its memory for jobs.
+pub inline fn Village.load(edit self, rules: Rules, totals: Totals, snapshot: Snapshot) {
+  claim if not rules.deep.is_empty() { snapshot.surplus == @surplus }
+  claim @stock == snapshot.stock and @now == snapshot.now and @jobs == snapshot.jobs
   claim adds_up(self, rules, totals)
 
   var income = totals.income, storage = totals.storage, finished = totals.begun, idle = totals.begun
   @jobs.clear()
-  for job in snapshot.jobs(shared_jobs) {
+  for job in snapshot.jobs {
     blueprint = rules.blueprints[job.kind]
     (income, storage) = (income.minus(blueprint.yields), storage.minus(blueprint.stores))
     finished = finished.minus(blueprint.one)
@@ -228,7 +213,9 @@ pub inline fn Village.load(
 
   (@now, @stock, @income, @storage) = (snapshot.now, snapshot.stock, income, storage)
   (@finished, @idle) = (finished, idle)
-  if not rules.deep.is_empty() { @surplus = surpluses[state] }
+  if not rules.deep.is_empty() {
+    @surplus = snapshot.surplus else panic("a deep lane's surplus is saved")
+  }
 }
 
 // So a village that's loaded with its own totals is the one that was saved.

@@ -2,6 +2,7 @@ import ./design { Design, Goal }
 import ./parse
 import ./referee
 import ./samples { odd_design, overflowing, small_design, with_listed }
+import ./snapshots { Snapshots }
 
 test "each purchase is made on the first tick that the referee allows" (
   seed: u64,
@@ -67,14 +68,14 @@ test "a village comes back from its snapshot" (seed: u64, picks: List<u8>) {
   sample = small_design(seed, most: 6)
   rules = Rules.new(each(sample, overflowing(sample, seed)))
   var village = Village.at_start(rules), loaded = Village.blank()
-  var totals = Totals.at_start(rules), jobs = List<Job>()
+  var totals = Totals.at_start(rules), saved = Snapshots.new()
   for pick in picks {
     kind = rules.blueprints.size - 1 - Int(pick) % 4
     if totals.begun.get(kind) == rules.blueprints[kind].limit { continue }
     if village.buy(rules, kind, last_tick) { totals = totals.with_one(rules, kind) }
 
-    snapshot = village.save(edit jobs)
-    loaded.load(rules, totals, snapshot, jobs, [village.surplus], 0)
+    saved.push(village.snapshot(rules))
+    loaded.load(rules, totals, saved.get(saved.size() - 1))
     expect loaded == village
   }
 }
