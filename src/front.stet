@@ -7,7 +7,7 @@ import ./counts { max_kinds }
 import ./design { Tick, last_tick, max_resources }
 import ./rules { Rules }
 import ./snapshots { Snapshots }
-import ./stint { Stint }
+import ./stint { Status, Stint }
 import ./stocks { Lane, Stocks }
 import ./village { Job, Snapshot, Totals, Village, is_in_order }
 import ./word
@@ -108,7 +108,6 @@ fn rough(amount: Int) -> i16 { i16((F32(amount + 1).bits() - F32(1).bits()) >> 1
 
 // Calls `keep` for each village that isn't beaten, in order of time, with its position among those
 // entered. Of equals, the first stays. `village` is scratch space.
-// Returns false if it has paused, and has to be called again for the rest.
 pub inline fn Front.each_unbeaten(
   edit self,
   rules: Rules,
@@ -116,12 +115,12 @@ pub inline fn Front.each_unbeaten(
   edit village: Village,
   edit stint: Stint,
   keep: fn(Size, Snapshot),
-) -> Bool {
+) -> Status {
   if @next_place == 0 { @places.sort_by(place => place.key) }
   for i in @next_place..@places.size {
     if stint.is_over() {
       @next_place = i
-      return false
+      return :paused
     }
 
     place = @places[i]
@@ -134,7 +133,7 @@ pub inline fn Front.each_unbeaten(
     keep(place.entry, snapshot)
   }
 
-  true
+  :done
 }
 
 // Most designs have no deep lane, and get a loop of their own, which is quicker.

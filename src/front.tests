@@ -41,10 +41,10 @@ fn Front.unbeaten(
   totals: Totals,
   each_stint: Stint = Stint.endless(),
 ) -> List<(Int, Surplus?)> {
-  var scratch = Village.blank(), kept = List<(Int, Surplus?)>(), is_done = false
-  while not is_done {
+  var scratch = Village.blank(), kept = List<(Int, Surplus?)>(), status = Status.paused
+  while status is :paused {
     var stint = each_stint
-    is_done = @each_unbeaten(rules, totals, edit scratch, edit stint, (i, snapshot) => {
+    status = @each_unbeaten(rules, totals, edit scratch, edit stint, (i, snapshot) => {
       kept.push((i, snapshot.surplus))
     })
   }

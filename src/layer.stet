@@ -10,7 +10,7 @@ import ./design { Tick }
 import ./front { Front }
 import ./outlook { Dues }
 import ./snapshots { Snapshots }
-import ./stint { Stint }
+import ./stint { Status, Stint }
 import ./tally { Tally }
 import ./village { Totals, Village }
 
@@ -165,8 +165,8 @@ pub fn Layer.start_over(edit self) {
   @progress = Progress {}
 }
 
-// Once it has started over, this makes it the layer after another. Returns false if it has paused,
-// and has to be called again. If it takes more than the budget, it fails, and has to start over.
+// Once it has started over, this makes it the layer after another. If it takes more than the
+// budget, it fails, and has to start over.
 pub fn Layer.follow(
   edit self,
   course: Course,
@@ -174,19 +174,19 @@ pub fn Layer.follow(
   edit budget: Budget,
   edit stint: Stint,
   part_work: Size = usual_part_work,
-) -> Bool {
+) -> Status {
   // No part is left with groups that it had no memory or no time for.
-  claim if succeeds and result {
+  claim if succeeds and result is :done {
     every part in @parts { part.is_filled() }
   }
 
   if @progress.next_part < before.parts.size {
-    if not @find_moves(course, before, edit budget, edit stint) { return false }
+    if @find_moves(course, before, edit budget, edit stint) is :paused { return :paused }
     @deal_targets(part_work)
   }
 
   while not @parts.all(part => part.is_filled()) {
-    if stint.is_over() { return false }
+    if stint.is_over() { return :paused }
     if @parts.all(part => part.byte_limit is none) { @deal_memory(budget) }
 
     share = stint.share(@parts.count(part => part.byte_limit is not none))
@@ -196,7 +196,7 @@ pub fn Layer.follow(
     budget.spend(@parts.sum(part => part.bytes()) - stored)
   }
 
-  true
+  :done
 }
 
 // Each part gets an equal share. Those that need more go on with what the others have left.
@@ -234,20 +234,19 @@ fn Layer.deal_targets(edit self, part_work: Size) {
   }
 }
 
-// Returns false if it has paused.
 fn Layer.find_moves(
   edit self,
   course: Course,
   before: Layer,
   edit budget: Budget,
   edit stint: Stint,
-) -> Bool {
+) -> Status {
   for p in @progress.next_part..before.parts.size {
     part = before.parts[p]
     for g in replace(edit @progress.next_group, 0)..part.groups.size {
       if stint.is_over() {
         @progress.next_group = g
-        return false
+        return :paused
       }
 
       (group, first_move) = (part.groups[g], @moves.size)
@@ -280,7 +279,7 @@ fn Layer.find_moves(
   }
 
   budget.spend(@bytes_for_moves())
-  true
+  :done
 }
 
 inline fn Layer.bytes_for_moves(self) -> Int {
@@ -337,9 +336,9 @@ simd fn Part.fill(
       }
     }
 
-    is_closed = @close_group(course)
+    status = @close_group(course)
     @tally.effort += effort_left - @stint.left
-    if not is_closed { return }
+    if status is :paused { return }
     @next_target += 1
   }
 
@@ -416,11 +415,10 @@ inline fn rank(village: Village, margin: F32, deadline: Tick) -> u32 {
   u32(score.to_int_clamped(0, 1 << 24))
 }
 
-// Fills any open group with the states that were entered and aren't beaten. Returns false if it has
-// paused.
-inline fn Part.close_group(edit self, course: Course) -> Bool {
-  Group { totals, urgency, start, .. } = @open_group else return true
-  is_done = @front.each_unbeaten(
+// Fills any open group with the states that were entered and aren't beaten.
+inline fn Part.close_group(edit self, course: Course) -> Status {
+  Group { totals, urgency, start, .. } = @open_group else return :done
+  status = @front.each_unbeaten(
     course.rules,
     totals,
     edit @village,
@@ -431,7 +429,7 @@ inline fn Part.close_group(edit self, course: Course) -> Bool {
     },
   )
 
-  if not is_done { return false }
+  if status is :paused { return :paused }
   @tally.beaten += @entered.size - (@labels.size - start)
   @clear_scratch()
   if @labels.size > start {
@@ -440,7 +438,7 @@ inline fn Part.close_group(edit self, course: Course) -> Bool {
 
   if urgency.has_bought_enough { @look_for_arrival(course, totals, start) }
   @open_group = none
-  true
+  :done
 }
 
 // Tries the states from `start` on, which all have these totals.

@@ -72,7 +72,7 @@ fn Layer.make(
 ) -> Int {
   @start_over()
   var stint = each_stint, stints = 1
-  while not @follow(course, before, edit budget, edit stint, work) {
+  while @follow(course, before, edit budget, edit stint, work) is :paused {
     (stint, stints) = (each_stint, stints + 1)
   }
 

@@ -5,6 +5,9 @@
 
 pub data Stint { left: Int }
 
+// Work that has paused has to be called again for the rest.
+pub type Status = done | paused
+
 pub fn Stint.usual() -> Stint { Stint { left: 60_000_000 } }
 
 // For work that's known to be short.

@@ -56,7 +56,7 @@ pub fn Sweep.step(edit self, edit tally: Tally, edit budget: Budget, edit stint:
   claim @agenda == old @agenda
 
   // A layer that ran out of memory or paused is never taken for a whole one.
-  claim (@history.size > old @history.size) == (Layer.follow returned true)
+  claim (@history.size > old @history.size) == (Layer.follow returned :done)
   claim if Layer.follow failed _ { fails }
   claim if fails { @history == old @history and tally == old tally }
 
@@ -77,7 +77,7 @@ pub fn Sweep.step(edit self, edit tally: Tally, edit budget: Budget, edit stint:
   }
 
   links = @paused_links.take() else @layer.number_states()
-  if not @spare_layer.follow(@course, @layer, edit budget, edit stint) {
+  if @spare_layer.follow(@course, @layer, edit budget, edit stint) is :paused {
     @paused_links = links
     return none
   }
