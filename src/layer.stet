@@ -9,7 +9,7 @@ import ./course { Course }
 import ./design { Tick }
 import ./front { Front }
 import ./outlook { Dues }
-import ./snapshots { Snapshots }
+import ./states { Group, Label, Link, States, group_bytes, label_bytes, link_bytes }
 import ./stint { Status, Stint }
 import ./tally { Tally }
 import ./village { Totals, Village }
@@ -20,10 +20,7 @@ const max_parts = 64
 
 // What each of these takes in memory. A target's includes its entry in the map, and a rank counts
 // twice, since sorting takes a copy.
-const link_bytes = 8
 const rank_bytes = 2 * 4
-const label_bytes = 12
-const group_bytes = 120
 const move_bytes = 20
 const target_bytes = 80
 
@@ -32,24 +29,12 @@ const move_effort = 200
 const try_effort = 150
 const job_effort = 5
 
-// How a state was reached: a state's number in the layer before, and what that one bought.
-pub data Link { parent: u32, kind: u8 }
-
 // A state that meets the goal at `finish`, with no more purchases. Under easier rules, it may also
 // be one that they can't follow any further.
 pub data Arrival { finish: Tick, link: Link }
 
-// The higher its rank, the likelier a state is to lead to a plan.
-type Label { link: Link, rank: u32 }
-
-// Its states are those from `start` to `end` in its part, in order of time.
-type Group { totals: Totals, urgency: Urgency, start: Size, end: Size }
-
 type Part {
-  groups: List<Group> = [],
-  snapshots: Snapshots = Snapshots.new(),
-  labels: List<Label> = [],
-  first_number: Size = 0,  // States are numbered across their whole layer.
+  states: States = States.new(),
   arrival: Arrival? = none,
   tally: Tally = Tally {},
   next_target: Size = 0,  // It has yet to make the groups for those from here to `end_target`.
@@ -103,10 +88,10 @@ pub fn Layer.at_start(course: Course) -> Layer {
 
 // No part has a state left, or one that met the goal.
 pub spec fn Layer.is_spent(self) -> Bool {
-  every part in @parts { part.labels.size == 0 and part.arrival is none }
+  every part in @parts { part.states.size() == 0 and part.arrival is none }
 }
 
-pub fn Layer.size(self) -> Size { @parts.sum(part => part.labels.size) }
+pub fn Layer.size(self) -> Size { @parts.sum(part => part.states.size()) }
 
 pub fn Layer.add_tally_to(self, edit tally: Tally) {
   for part in @parts { tally.add(part.tally) }
@@ -132,14 +117,14 @@ pub fn Layer.bytes_to_finish(self, width: Size) -> Int {
 pub fn Layer.drop_worst(edit self, width: Size) {
   var ranks = List<u32>()
   for part in @parts {
-    for label in part.labels { ranks.push(label.rank) }
+    for label in part.states.labels { ranks.push(label.rank) }
   }
 
   ranks.sort_by_int(rank => -Int(rank))
   cutoff = ranks[width - 1]
   var room = width - ranks.partition_point(rank => rank > cutoff)
   for edit part in @parts {
-    part.retain(rank => {
+    part.states.retain(rank => {
       if rank == cutoff { room -= 1 }
       rank > cutoff or (rank == cutoff and room >= 0)
     })
@@ -150,10 +135,7 @@ pub fn Layer.drop_worst(edit self, width: Size) {
 pub fn Layer.number_states(edit self) -> List<Link> {
   var links = List<Link>()
   links.reserve(@size())
-  for edit part in @parts {
-    part.first_number = links.size
-    for label in part.labels { links.push(label.link) }
-  }
+  for edit part in @parts { part.states.number(edit links) }
 
   links
 }
@@ -242,15 +224,15 @@ fn Layer.find_moves(
   edit stint: Stint,
 ) -> Status {
   for p in @progress.next_part..before.parts.size {
-    part = before.parts[p]
-    for g in replace(edit @progress.next_group, 0)..part.groups.size {
+    parents = before.parts[p].states
+    for g in replace(edit @progress.next_group, 0)..parents.groups.size {
       if stint.is_over() {
         @progress.next_group = g
         return :paused
       }
 
-      (group, first_move) = (part.groups[g], @moves.size)
-      now = part.snapshots.get(group.start).now
+      (group, first_move) = (parents.groups[g], @moves.size)
+      now = parents.snapshots.get(group.start).now
       course.agenda.each_choice(group.totals.begun, group.urgency, now, (kind, window) => {
         price = course.rules.blueprints[kind].price
         if not group.totals.begun.covers(price.finished) { return }
@@ -287,9 +269,7 @@ inline fn Layer.bytes_for_moves(self) -> Int {
 }
 
 fn Part.start_over(edit self, next_target: Size, end_target: Size) {
-  @groups.clear()
-  @snapshots.clear()
-  @labels.clear()
+  @states.clear()
   (@arrival, @tally, @most_scratch_bytes) = (none, Tally {}, 0)
   (@open_group, @byte_limit) = (none, none)
   (@next_target, @end_target) = (next_target, end_target)
@@ -297,9 +277,7 @@ fn Part.start_over(edit self, next_target: Size, end_target: Size) {
 
 inline fn Part.is_filled(self) -> Bool { @next_target == @end_target }
 
-inline fn Part.bytes(self) -> Int {
-  @groups.size * group_bytes + @labels.size * label_bytes + @snapshots.bytes() + @most_scratch_bytes
-}
+inline fn Part.bytes(self) -> Int { @states.bytes() + @most_scratch_bytes }
 
 inline fn Part.scratch_bytes(self) -> Int { @front.bytes() + @entered.size * label_bytes }
 
@@ -356,12 +334,13 @@ inline fn Part.try_moves(
   scratch_limit: Int,
 ) -> Bool {
   first = moves[first_move]
-  totals = before.parts[first.part].groups[first.group].totals.with_one(course.rules, first.kind)
+  totals =
+    before.parts[first.part].states.groups[first.group].totals.with_one(course.rules, first.kind)
   var urgency: Urgency? = none, next: u32? = first_move
   while next is some(index) {
     move = moves[index]
     next = move.next
-    parents = before.parts[move.part]
+    parents = before.parts[move.part].states
     group = parents.groups[move.group]
     for i in group.start..group.end {
       parent = parents.snapshots.get(i)
@@ -388,7 +367,7 @@ inline fn Part.try_moves(
   }
 
   if urgency is some(known) {
-    @open_group = Group { totals, urgency: known, start: @labels.size, end: @labels.size }
+    @open_group = Group { totals, urgency: known, start: @states.size(), end: @states.size() }
   }
 
   true
@@ -417,57 +396,31 @@ inline fn rank(village: Village, margin: F32, deadline: Tick) -> u32 {
 
 // Fills any open group with the states that were entered and aren't beaten.
 inline fn Part.close_group(edit self, course: Course) -> Status {
-  Group { totals, urgency, start, .. } = @open_group else return :done
+  group = @open_group else return :done
   status = @front.each_unbeaten(
     course.rules,
-    totals,
+    group.totals,
     edit @village,
     edit @stint,
-    (entry, snapshot) => {
-      @snapshots.push(snapshot)
-      @labels.push(@entered[entry])
-    },
+    (entry, snapshot) => @states.push(snapshot, @entered[entry]),
   )
 
   if status is :paused { return :paused }
-  @tally.beaten += @entered.size - (@labels.size - start)
+  @tally.beaten += @entered.size - (@states.size() - group.start)
   @clear_scratch()
-  if @labels.size > start {
-    @groups.push(Group { totals, urgency, start, end: @labels.size })
-  }
-
-  if urgency.has_bought_enough { @look_for_arrival(course, totals, start) }
+  @states.add_group(group)
+  if group.urgency.has_bought_enough { @look_for_arrival(course, group.totals, group.start) }
   @open_group = none
   :done
 }
 
 // Tries the states from `start` on, which all have these totals.
 inline fn Part.look_for_arrival(edit self, course: Course, totals: Totals, start: Size) {
-  for i in start..@labels.size {
-    @village.load(course.rules, totals, @snapshots.get(i))
+  for i in start..@states.size() {
+    @village.load(course.rules, totals, @states.snapshots.get(i))
     latest = if @arrival is some(earlier) { earlier.finish - 1 } else { course.agenda.deadline }
     if @village.wait_for(course.rules, course.rules.goal, latest) {
-      @arrival = Arrival { finish: @village.now, link: @labels[i].link }
+      @arrival = Arrival { finish: @village.now, link: @states.labels[i].link }
     }
   }
-}
-
-// `keep` is asked about each state's rank in turn.
-fn Part.retain(edit self, keep: fn(u32) -> Bool) {
-  var kept: Size = 0
-  for edit group in @groups {
-    start = kept
-    for i in group.start..group.end {
-      if not keep(@labels[i].rank) { continue }
-      @snapshots.overwrite(kept, from: i)
-      @labels[kept] = @labels[i]
-      kept += 1
-    }
-
-    (group.start, group.end) = (start, kept)
-  }
-
-  @groups.retain(group => group.start < group.end)
-  @snapshots.truncate(kept)
-  @labels.truncate(kept)
 }

@@ -23,15 +23,15 @@ data State { begun: Counts, now: u16, stock: Stocks, jobs: List<Job>, label: Lab
 fn Layer.states(self) -> List<State> {
   var states = List<State>()
   for part in @parts {
-    for group in part.groups {
+    for group in part.states.groups {
       for i in group.start..group.end {
-        snapshot = part.snapshots.get(i)
+        snapshot = part.states.snapshots.get(i)
         states.push(State {
           begun: group.totals.begun,
           now: snapshot.now,
           stock: snapshot.stock,
           jobs: copy snapshot.jobs,
-          label: part.labels[i],
+          label: part.states.labels[i],
         })
       }
     }
@@ -43,10 +43,10 @@ fn Layer.states(self) -> List<State> {
 fn Layer.villages(self, course: Course) -> List<Village> {
   var villages = List<Village>()
   for part in @parts {
-    for group in part.groups {
+    for group in part.states.groups {
       for i in group.start..group.end {
         var village = Village.blank()
-        village.load(course.rules, group.totals, part.snapshots.get(i))
+        village.load(course.rules, group.totals, part.states.snapshots.get(i))
         villages.push(village)
       }
     }
@@ -157,7 +157,8 @@ test "a layer that pauses at every chance is the same as one that never does" (s
     expect paused.first_arrival() == usual.first_arrival()
 
     // It can pause after finding any group's moves, and after comparing any state.
-    expect stints >= layer.parts.sum(part => part.groups.size) + paused.parts[0].labels.size
+    expect stints
+      >= layer.parts.sum(part => part.states.groups.size) + paused.parts[0].states.size()
     swap(edit layer, edit usual)
   }
 }
@@ -168,9 +169,9 @@ test "what's counted is what things take in memory" {
   var first = Layer.at_start(course), second = Layer.new(), budget = unlimited()
   _ = second.make(course, first, edit budget)
   part = second.parts[0]
-  expect bytes_each(part.labels[0].link) == link_bytes
-  expect bytes_each(part.labels[0]) == label_bytes
-  expect bytes_each(part.groups[0]) == group_bytes
+  expect bytes_each(part.states.labels[0].link) == link_bytes
+  expect bytes_each(part.states.labels[0]) == label_bytes
+  expect bytes_each(part.states.groups[0]) == group_bytes
   expect bytes_each(second.moves[0]) == move_bytes
 }
 

@@ -6,8 +6,9 @@ import ./agenda { Agenda }
 import ./budget { Budget }
 import ./counts { KindId }
 import ./course { Course, Pinning }
-import ./layer { Layer, Link }
+import ./layer { Layer }
 import ./rules { Rules }
+import ./states { Link }
 import ./stint { Stint }
 import ./tally { Tally }
 
