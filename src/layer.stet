@@ -2,6 +2,8 @@
 //
 // A layer is split into parts. Each only reads the layer before it, so all cores can work on a
 // layer without locks, and the answer is the same on every run.
+part layer_part
+
 import ./agenda { Urgency }
 import ./budget { Budget, OutOfMemory }
 import ./counts { Counts, KindId }
@@ -24,31 +26,12 @@ const rank_bytes = 2 * 4
 const move_bytes = 20
 const target_bytes = 80
 
-// The effort of finding a move, and of trying it from a state, with more for each running job.
+// The effort of finding a move.
 const move_effort = 200
-const try_effort = 150
-const job_effort = 5
 
 // A state that meets the goal at `finish`, with no more purchases. Under easier rules, it may also
 // be one that they can't follow any further.
 pub data Arrival { finish: Tick, link: Link }
-
-type Part {
-  states: States = States.new(),
-  arrival: Arrival? = none,
-  tally: Tally = Tally {},
-  next_target: Size = 0,  // It has yet to make the groups for those from here to `end_target`.
-  end_target: Size = 0,
-  open_group: Group? = none,  // the next target's, while its states are being compared
-  byte_limit: Int? = none,    // This is none while it has nothing to do, or waits for more memory.
-  most_scratch_bytes: Int = 0,
-  stint: Stint = Stint.endless(),
-  // The rest is scratch space.
-  front: Front = Front.new(),
-  entered: List<Label> = [],
-  dues: Dues = Dues.new(),
-  village: Village = Village.blank(),
-}
 
 // A purchase that leads from a group in the layer before to a target. `next` is its next such move.
 type Move { part: u8, kind: u8, earliest: u16, latest: u16, group: u32, next: u32? }
@@ -75,16 +58,7 @@ pub type Layer {
 
 pub fn Layer.new() -> Layer { Layer {} }
 
-pub fn Layer.at_start(course: Course) -> Layer {
-  var part = Part { village: course.start }
-  totals = Totals.after_listed(course.rules)
-  urgency = course.agenda.urgency(totals.begun)
-  course.outlook.work_out(totals.begun, edit part.dues)
-  part.consider(course, urgency, Link { parent: 0, kind: 0 })
-  part.open_group = Group { totals, urgency, start: 0, end: 0 }
-  _ = part.close_group(course)
-  Layer { parts: [part] }
-}
+pub fn Layer.at_start(course: Course) -> Layer { Layer { parts: [Part.at_start(course)] } }
 
 // No part has a state left, or one that met the goal.
 pub spec fn Layer.is_spent(self) -> Bool {
@@ -169,9 +143,9 @@ pub fn Layer.follow(
 
   while not @parts.all(part => part.is_filled()) {
     if stint.is_over() { return :paused }
-    if @parts.all(part => part.byte_limit is none) { @deal_memory(budget) }
+    if not @parts.any(part => part.can_go_on()) { @deal_memory(budget) }
 
-    share = stint.share(@parts.count(part => part.byte_limit is not none))
+    share = stint.share(@parts.count(part => part.can_go_on()))
     stored = @parts.sum(part => part.bytes())
     @parts.parallel_each((_, edit part) => part.fill(course, before, @targets, @moves, share))
     stint.spend(@parts.sum(part => share.left - part.stint.left))
@@ -266,161 +240,4 @@ fn Layer.find_moves(
 
 inline fn Layer.bytes_for_moves(self) -> Int {
   @moves.size * move_bytes + @targets.size * target_bytes
-}
-
-fn Part.start_over(edit self, next_target: Size, end_target: Size) {
-  @states.clear()
-  (@arrival, @tally, @most_scratch_bytes) = (none, Tally {}, 0)
-  (@open_group, @byte_limit) = (none, none)
-  (@next_target, @end_target) = (next_target, end_target)
-}
-
-inline fn Part.is_filled(self) -> Bool { @next_target == @end_target }
-
-inline fn Part.bytes(self) -> Int { @states.bytes() + @most_scratch_bytes }
-
-inline fn Part.scratch_bytes(self) -> Int { @front.bytes() + @entered.size * label_bytes }
-
-inline fn Part.clear_scratch(edit self) {
-  @most_scratch_bytes = max(@most_scratch_bytes, @scratch_bytes())
-  @front.clear()
-  @entered.clear()
-}
-
-// Makes as many of its groups as its byte limit and the stint allow. It can go on later.
-simd fn Part.fill(
-  edit self,
-  course: Course,
-  before: Layer,
-  targets: [Target],
-  moves: [Move],
-  stint: Stint,
-) {
-  @stint = stint
-  byte_limit = @byte_limit else return
-  while not @is_filled() {
-    if @stint.is_over() { return }
-    effort_left = @stint.left
-    if @open_group is none {
-      // Closing a group can take as much again as entering its states did, and only the entering is
-      // sure to fit in the scratch space that's there already.
-      left = byte_limit - @bytes() - group_bytes
-      scratch_limit = min(left, (left + @most_scratch_bytes) / 2)
-      tally = @tally
-      if not @try_moves(course, before, moves, targets[@next_target].first_move, scratch_limit) {
-        @clear_scratch()
-        @tally = tally
-        break
-      }
-    }
-
-    status = @close_group(course)
-    @tally.effort += effort_left - @stint.left
-    if status is :paused { return }
-    @next_target += 1
-  }
-
-  @byte_limit = none
-}
-
-// Tries each move from each of its group's states, and opens a group for any results. Returns
-// false, with none opened, if they take too much scratch space.
-inline fn Part.try_moves(
-  edit self,
-  course: Course,
-  before: Layer,
-  moves: [Move],
-  first_move: u32,
-  scratch_limit: Int,
-) -> Bool {
-  first = moves[first_move]
-  totals =
-    before.parts[first.part].states.groups[first.group].totals.with_one(course.rules, first.kind)
-  var urgency: Urgency? = none, next: u32? = first_move
-  while next is some(index) {
-    move = moves[index]
-    next = move.next
-    parents = before.parts[move.part].states
-    group = parents.groups[move.group]
-    for i in group.start..group.end {
-      parent = parents.snapshots.get(i)
-      if parent.now > move.latest { break }
-      @stint.spend(try_effort + job_effort * parent.jobs.size)
-      @village.load(course.rules, group.totals, parent)
-      if move.earliest > @village.now { @village.advance_to(course.rules, move.earliest) }
-      if not @village.buy(course.rules, move.kind, move.latest) { continue }
-
-      // Many targets are never reached, so this waits for the first state.
-      if urgency is none {
-        urgency = course.agenda.urgency(totals.begun)
-        course.outlook.work_out(totals.begun, edit @dues)
-      }
-
-      link = Link { parent: u32(parents.first_number + i), kind: move.kind }
-      if course.may_have_overflowed(@village, move.kind) {
-        @arrival = Arrival { finish: course.agenda.deadline, link }
-      }
-
-      @consider(course, urgency else panic("it was just worked out"), link)
-      if @scratch_bytes() > scratch_limit { return false }
-    }
-  }
-
-  if urgency is some(known) {
-    @open_group = Group { totals, urgency: known, start: @states.size(), end: @states.size() }
-  }
-
-  true
-}
-
-// Enters the scratch village in the front, unless it's too slow.
-inline fn Part.consider(edit self, course: Course, urgency: Urgency, link: Link) {
-  @tally.examined += 1
-  margin = course.outlook.margin(edit @dues, @village)
-  if margin < 0.0 {
-    @tally.too_slow += 1
-    return
-  }
-
-  @entered.push(Label { link, rank: rank(@village, margin, course.agenda.deadline) })
-  @front.enter(course.rules, @village, urgency.latest)
-}
-
-// It favors a wide margin and plenty of time left. The margin has blind spots, such as a lack of
-// housing, so some jitter keeps a narrow sweep from filling up with states that share one.
-inline fn rank(village: Village, margin: F32, deadline: Tick) -> u32 {
-  jitter = ((village.stock.low +% village.stock.high) *% 0x9e37_79b9_7f4a_7c15) >> 59
-  score = (min(margin, 1.0) + 0.1) * F32(deadline - village.now) * F32(256 + jitter)
-  u32(score.to_int_clamped(0, 1 << 24))
-}
-
-// Fills any open group with the states that were entered and aren't beaten.
-inline fn Part.close_group(edit self, course: Course) -> Status {
-  group = @open_group else return :done
-  status = @front.each_unbeaten(
-    course.rules,
-    group.totals,
-    edit @village,
-    edit @stint,
-    (entry, snapshot) => @states.push(snapshot, @entered[entry]),
-  )
-
-  if status is :paused { return :paused }
-  @tally.beaten += @entered.size - (@states.size() - group.start)
-  @clear_scratch()
-  @states.add_group(group)
-  if group.urgency.has_bought_enough { @look_for_arrival(course, group.totals, group.start) }
-  @open_group = none
-  :done
-}
-
-// Tries the states from `start` on, which all have these totals.
-inline fn Part.look_for_arrival(edit self, course: Course, totals: Totals, start: Size) {
-  for i in start..@states.size() {
-    @village.load(course.rules, totals, @states.snapshots.get(i))
-    latest = if @arrival is some(earlier) { earlier.finish - 1 } else { course.agenda.deadline }
-    if @village.wait_for(course.rules, course.rules.goal, latest) {
-      @arrival = Arrival { finish: @village.now, link: @states.labels[i].link }
-    }
-  }
 }
