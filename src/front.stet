@@ -31,8 +31,12 @@ const tick_weight = 1 << 40
 // one that beats it.
 type Place { key: Int, entry: Size }
 
+// An entry that has been kept.
+type Member { summary: Summary, entry: Size }
+
 // A place counts twice, since sorting takes a copy.
 const summary_bytes = 64
+const member_bytes = 72
 const place_bytes = 2 * 16
 
 // Comparing two summaries is a unit of effort. A closer look takes this, and more for each job.
@@ -44,8 +48,8 @@ pub type Front {
   entries: Snapshots = Snapshots.new(),
   summaries: List<Summary> = [],  // for each entry
   places: List<Place> = [],
-  members: List<Summary> = [],  // for each entry that has been kept
-  next_place: Size = 0,         // the first that hasn't been compared with the members
+  members: List<Member> = [],
+  next_place: Size = 0,  // the first that hasn't been compared with the members
 }
 
 pub fn Front.new() -> Front { Front {} }
@@ -59,7 +63,10 @@ pub fn Front.clear(edit self) {
 }
 
 pub inline fn Front.bytes(self) -> Int {
-  @entries.bytes() + (@summaries.size + @members.size) * summary_bytes + @places.size * place_bytes
+  @entries.bytes()
+    + @summaries.size * summary_bytes
+    + @members.size * member_bytes
+    + @places.size * place_bytes
 }
 
 // The horizon has to be the same for a whole group, and no earlier than any of its villages.
@@ -68,8 +75,9 @@ pub inline fn Front.enter(edit self, rules: Rules, village: Village, horizon: Ti
   var summary = [i16(-village.now); 32], seen = [u8(0); max_kinds]
   var strength = word.total(village.stock.low) + word.total(village.stock.high)
   for job in village.jobs {
-    if job.finish < horizon {
-      supply = supply.filled(rules.blueprints[job.kind].yields, horizon - job.finish, Stocks.full())
+    yields = rules.blueprints[job.kind].yields
+    if job.finish < horizon and yields != Stocks.empty() {
+      supply = supply.filled(yields, horizon - job.finish, Stocks.full())
     }
 
     // A timer counts down to a kind's last job, or its last but one, and so on. Where two jobs
@@ -127,9 +135,7 @@ pub inline fn Front.each_unbeaten(
     (summary, snapshot) = (@summaries[place.entry], @entries.get(place.entry))
     if @is_beaten(rules, totals, summary, snapshot, edit village, edit stint) { continue }
 
-    // The places that it has passed are reused, so that each member has its own at its index.
-    @places[@members.size] = place
-    @members.push(summary)
+    @members.push(Member { summary, entry: place.entry })
     keep(place.entry, snapshot)
   }
 
@@ -172,9 +178,9 @@ inline fn Front.any_rival(
   has_as_much: fn(Snapshot) -> Bool,
 ) -> Bool {
   for i, member in reverse @members {
-    if masks.bitmask_x32(k => member[k] < summary[k]) != 0 { continue }
+    if masks.bitmask_x32(k => member.summary[k] < summary[k]) != 0 { continue }
 
-    a = @entries.get(@places[i].entry)
+    a = @entries.get(member.entry)
     stint.spend(look_effort + job_effort * a.jobs.size)
     if finish_no_later(a.jobs, b.jobs, b.now) and has_as_much(a) {
       stint.spend(@members.size - i)

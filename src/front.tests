@@ -151,4 +151,5 @@ test "a rough amount keeps its order, up to the most that can be gathered" (amou
 test "what's counted is what things take in memory" {
   summary: Summary = [0; 32]
   expect bytes_each(summary) == summary_bytes
+  expect bytes_each(Member { summary, entry: 0 }) == member_bytes
 }

@@ -26,13 +26,18 @@ pub inline fn Snapshots.get(self, i: Size) -> Snapshot {
 }
 
 pub inline fn Snapshots.push(edit self, snapshot: Snapshot) {
-  require @surpluses.size == if snapshot.surplus is none { 0 } else { @rows.size }
-  claim @size() == old @size() + 1 and @get(@size() - 1) == snapshot
+  claim @size() == old @size() + 1
+  claim if old @surpluses.size == (if snapshot.surplus is none { 0 } else { old @size() }) {
+    @get(@size() - 1) == snapshot
+  }
+
   claim (old @rows).is_prefix_of(@rows) and @jobs == old @jobs + snapshot.jobs
 
   Snapshot { now, stock, jobs, surplus } = snapshot
   @rows.push(Row { stock, first_job: u32(@jobs.size), job_count: u16(jobs.size), now })
-  @jobs.extend(jobs)
+
+  // For a lone job, a push is quicker.
+  if jobs.size == 1 { @jobs.push(jobs[0]) } else { @jobs.extend(jobs) }
   if surplus is some(held) { @surpluses.push(held) }
 }
 
