@@ -1,7 +1,8 @@
 // The states after some number of purchases, in groups by what they bought.
 //
 // A layer is split into parts. Each only reads the layer before it, so all cores can work on a
-// layer without locks, and the answer is the same on every run.
+// layer without locks, and the answer is the same on every run. This file deals out the work and
+// the memory, and layer_part.stet does the work.
 part layer_part
 
 import ./agenda { Urgency }

@@ -1,0 +1,2 @@
+# How a playtester began the hamlet.
+farmer, house, storehouse
