@@ -138,9 +138,9 @@ A search also writes a line such as "States examined: 114, of which 12 were beat
 
 It's also proved that a goal has no plan if it's refused for a plain reason, such as too little storage, or at once because too little is left of a resource that isn't coming in.
 
-**"Fastest" is only partly proved.** The search divides all the plans that could be faster into groups, and then looks through each group, with shortcuts. It's proved that if there is a faster plan, some group has one, and that the program only says "Fastest" once it has come to the end of every group. **That the shortcuts never miss a plan is only tested.** Each run also checks that most of them would let its own plan through, which can expose a faulty one, but can't show that there's none.
+**"Fastest" is only partly proved.** The search divides all the plans that could be faster into groups, and then looks through each group, with shortcuts. It's proved that if there is a faster plan, some group has one, and that the program only says "Fastest" once it has come to the end of every group. **That the shortcuts never miss a plan is only tested.** Before it calls a plan fastest, the program also checks that most of them would let that plan through, which can expose a faulty one, but can't show that there's none.
 
-"At best", each loss, and a search's "No plan meets" are proved just as far, and have the same gap. "No plan meets" has no plan to try the shortcuts on. It's proved that the losses add up to the difference between the two times.
+"At best", each loss, and a search's "No plan meets" are proved just as far, and have the same gap. "No plan meets" has no plan to try the shortcuts on. It's proved that the losses add up to the difference between the two times, and that a search only leads to exit code 0 or 1 if it has come to its end.
 
 **A full stock never spills into another.** The search packs its stocks side by side. It's proved that gathering and paying change each by just the right amount, and that a purchase passes exactly when there's enough of everything. Other sums, such as total income, are checked on every call. How the search puts those operations together is partly proved, but that its stocks then match the rules is only tested.
 

@@ -70,6 +70,15 @@ pub fn search(design: Design, aim: Aim = :fastest) -> Outcome {
   claim if result.ending is :found_any { aim == :any_plan and result.plan is not none }
   claim (result.stopped_by() == :memory) == has_run_out_of_memory()
 
+  // Once it's stopped, it names that limit and keeps any last plan. Its plan may then have steps to
+  // spare, and is never called fastest.
+  claim every Search.pursue(_, _) failed stop {
+    result.stopped_by() == stop.limit
+      and if stop.found is some(plan) { result.plan is some(kept) and kept.finish <= plan.finish }
+  }
+
+  claim if tidy failed _ { result.ending is :stopped(_) }
+
   rules = Rules.new(design)
   best = village.schedule(rules, [], last_tick)
   var progress = Search { design, rules, best, annealing: Annealing.new(rules) }
@@ -87,6 +96,7 @@ pub fn search(design: Design, aim: Aim = :fastest) -> Outcome {
 }
 
 fn Search.pursue(edit self, aim: Aim) -> Ending {
+  claim if tidy failed _ { fails }
   claim (fails Stopped { limit: :memory, .. }) == has_run_out_of_memory()
 
   if obstacles.is_dead_end(@design) { return :complete }
