@@ -95,7 +95,6 @@ proof fn last_step_was_possible(design: Design, span: Span) {
     spec (before, last) = (steps[..steps.size - 1], steps[steps.size - 1])
     spec kind = design.kinds[last.kind]
     has_no_more(design, before, span.most, last.at, kind.cost, kind.needs)
-    totals_stay_within(design, before, span.most, last.at, 0)
   }
 }
 

@@ -20,6 +20,7 @@ pub fn find(design: Design) -> List<Text> {
   proof no_obstacle_to_a_plan(design, most, wanted)
   var reasons = shortfalls(design, most, "the goal", design.goal.stock, design.goal.counts)
   for id, kind in design.kinds {
+    // No reason is ever given against a goal that has a plan.
     invariant if has_a_plan(design) { reasons.is_empty() }
 
     if wanted[id] > kind.start { reasons += kind_shortfalls(design, most, kind) }

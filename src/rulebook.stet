@@ -161,7 +161,6 @@ pub proof fn never_overbooks(design: Design, steps: [Step], tick: Int, place: In
 
   last = steps.last() else return
   spec before = steps[..steps.size - 1]
-  prove can_buy(design, before, last.at, last.kind)
   never_overbooks(design, before, tick, place)
   if last.at <= tick {
     // The other jobs were already running when the last began,
